@@ -1,0 +1,3 @@
+# Spell Out Every Ibid
+
+Rewrites scholarly footnotes so that each citation stands alone.
