@@ -1,0 +1,47 @@
+// Shows each note as "chapter/label wording".
+fn shown(book: Str) -> List<Text> {
+  split(book).map(note => "{note.chapter}/{note.label} {book[note.start..note.end]}")
+}
+
+test "each style of label" {
+  expect shown("1. A.\n2) B.\n3\tC.\n4 D.\n[5] E.\n[^6]: F.\n[^last]: G.")
+    == ["1/1 A.", "1/2 B.", "1/3 C.", "1/4 D.", "1/5 E.", "1/6 F.", "1/last G."]
+}
+
+test "a note can have several lines and paragraphs" {
+  expect shown("1. A\n   b.\n\n   C.\n\n2. D.\n") == ["1/1 A\n   b.\n\n   C.", "1/2 D."]
+}
+
+test "a wrapped line that begins with a number isn't a note" {
+  expect shown("1. Ibid.,\n2. See also.") == ["1/1 Ibid.,\n2. See also."]
+  expect shown("1. Ibid., p.\n45. See also.") == ["1/1 Ibid., p.\n45. See also."]
+  expect shown("1. He died in\n1832. So did she.") == ["1/1 He died in\n1832. So did she."]
+  expect shown("1. He left.\n40 men stayed.") == ["1/1 He left.\n40 men stayed."]
+}
+
+test "numbers may be skipped, and a note needn't end with a period" {
+  expect shown("7. A, 4\n12. b\n13. C") == ["1/7 A, 4", "1/12 b", "1/13 C"]
+}
+
+test "a new chapter begins where the numbering starts again" {
+  expect shown("Notes\n\n1. A.\n2. B.\n\nChapter 2: 1914\n\n1. C.\n# Three\nAn epigraph.\n2. D.")
+    == ["1/1 A.", "1/2 B.", "2/1 C.", "2/2 D."]
+}
+
+test "without labels, each line is a note" {
+  expect shown("A.\n\nB.\n") == ["1/1 A.", "1/2 B."]
+  expect shown("").is_empty()
+}
+
+test "a byte-order mark and CR LF aren't part of a note" {
+  expect shown("\u{feff}1. A.\r\n2. B.\r\n") == ["1/1 A.", "1/2 B."]
+}
+
+test "notes are in order and don't overlap" (lines: List<Text>) {
+  book = lines.join("\n")
+  var position = 0
+  for note in split(book) {
+    expect position <= note.start <= note.end <= book.size
+    position = note.end
+  }
+}
