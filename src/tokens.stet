@@ -1,0 +1,212 @@
+// Breaks a note into words and punctuation, and works out its italics, quotations and parentheses.
+import text_search
+import unicode
+import ./vocabulary
+
+pub type Kind =
+  | word
+  | comma
+  | colon
+  | dash
+  | stop         // The end of a sentence, or a semicolon.
+  | parenthesis  // An opening one, or an opening square bracket.
+  | quote        // An opening quotation mark that's closed later.
+  | closer       // The end of a parenthesis or a quotation.
+  | symbol
+  | edge  // Before the first token or after the last.
+
+data Token {
+  kind: Kind,
+  start: Int,  // The marks around italics count as part of the first and the last token in them.
+  end: Int,
+  key: Text,  // For comparing: in lower case, with no accents and no final period.
+  is_capitalized: Bool = false,
+  is_abbreviated: Bool = false,
+  is_italic: Bool = false,
+  closer: Int? = none,  // For a parenthesis or a quote, the token that closes it.
+}
+
+// A note and its tokens. Its methods take any position, so a parser can look ahead freely.
+pub type Passage { text: Str, tokens: List<Token> }
+
+pub fn Passage.size(self) -> Int { @tokens.size }
+pub fn Passage.kind(self, at: Int) -> Kind { @tokens.get(at)?.kind else :edge }
+pub fn Passage.key(self, at: Int) -> Str { (@tokens.get(at) else return "").key }
+pub fn Passage.is_capitalized(self, at: Int) -> Bool { @tokens.get(at)?.is_capitalized == true }
+pub fn Passage.is_abbreviated(self, at: Int) -> Bool { @tokens.get(at)?.is_abbreviated == true }
+pub fn Passage.is_italic(self, at: Int) -> Bool { @tokens.get(at)?.is_italic == true }
+pub fn Passage.closer(self, at: Int) -> Int? { (try @tokens.get(at)).closer }
+pub fn Passage.is_number(self, at: Int) -> Bool { @key(at).get(0) is some('0'..='9') }
+
+// The byte offsets of a token in the note.
+pub fn Passage.start(self, at: Int) -> Int { @tokens[at].start }
+pub fn Passage.end(self, at: Int) -> Int { @tokens[at].end }
+
+// Returns the tokens from..to as they were written, on one line.
+pub fn Passage.wording(self, from: Int, to: Int) -> Text {
+  if from == to { return "" }
+  unicode.words(@text[@start(from)..@end(to - 1)]).join(" ")
+}
+
+pub fn Passage.skip_comma(self, at: Int) -> Int {
+  if @kind(at) == :comma { at + 1 } else { at }
+}
+
+// Returns the position after this token, or after the whole parenthesis or quotation that it opens.
+pub fn Passage.skip_group(self, at: Int) -> Int { (@closer(at) else at) + 1 }
+
+pub fn Passage.new(text: Str) -> Passage {
+  var lexer = Lexer { text }
+  while text[lexer.at..].chars.first() is some(next) { lexer.read(next) }
+  Passage { text, tokens: take lexer.tokens }
+}
+
+type OpenItalics { offset: Int, first_token: Int }
+
+type Lexer {
+  text: Str,
+  at: Int = 0,
+  tokens: List<Token> = [],
+  italics: OpenItalics? = none,
+  parentheses: List<Int> = [],  // These three hold the tokens that are waiting to be closed.
+  double_quote: Int? = none,
+  single_quote: Int? = none,
+}
+
+fn Lexer.read(edit self, next: Char) {
+  match next {
+    '*' | '_' => @read_italics_mark()
+    ',' => @add(:comma, next)
+    ':' => @add(:colon, next)
+    '.' | ';' | '?' | '!' => @add(:stop, next)
+    '-' | '‐' | '‑' | '‒' | '–' | '—' | '⸺' | '⸻' => @add(:dash, next)
+    '(' | '[' => {
+      @parentheses.push(@tokens.size)
+      @add(:parenthesis, next)
+    }
+    ')' | ']' => {
+      if @parentheses.pop() is some(opener) { @tokens[opener].closer = @tokens.size }
+      @add(:closer, next)
+    }
+    '"' | '“' | '”' | '„' | '«' | '»' => { @double_quote = @read_quote(next, @double_quote) }
+    '\'' | '‘' | '’' => @single_quote = @read_quote(next, @single_quote)
+    else => if is_word_char(next) {
+      @read_word(next)
+    } else if next.is_space() {
+      @at += next.utf8_size()
+    } else {
+      @add(:symbol, next)
+    }
+  }
+}
+
+fn Lexer.add(edit self, kind: Kind, mark: Char) {
+  end = @at + mark.utf8_size()
+  @tokens.push(Token { kind, start: @at, end, key: "{mark}" })
+  @at = end
+}
+
+fn Lexer.char_at(self, offset: Int) -> Char { @text[offset..].chars.first() else ' ' }
+
+fn Lexer.char_before(self) -> Char {
+  var before = @text[..@at]
+  before.next_back() else ' '
+}
+
+const italics_marks = ascii_set("*_")
+
+fn Lexer.read_italics_mark(edit self) {
+  end = @text.skip(@at, italics_marks)
+  if @italics is some(open) and not @char_before().is_space() {
+    for edit token in @tokens[open.first_token..] { token.is_italic = true }
+    @tokens[open.first_token].start = open.offset
+    @tokens[@tokens.size - 1].end = end
+    @italics = none
+  } else if not @char_at(end).is_space() and not is_word_char(@char_before()) {
+    @italics = OpenItalics { offset: @at, first_token: @tokens.size }
+  }
+
+  @at = end
+}
+
+// Takes the quotation of this sort that's open, and returns the one that's open afterward. A mark
+// stays a mere symbol until it's closed, since it may be an apostrophe.
+fn Lexer.read_quote(edit self, mark: Char, open: Int?) -> Int? {
+  position = @tokens.size
+  before = @char_before()
+  @add(:symbol, mark)
+
+  follows_gap = before.is_space() or before is '(' | '[' | '—'
+  if follows_gap and mark is not '’' | '”' and (mark != '»' or open is none) { return position }
+
+  opener = try open
+  rest = @text[@at..]
+  is_possessive = mark is '\'' | '’'
+    and before == 's'
+    and is_word_char(rest.trim_start().chars.first() else ' ')
+    and not rest.starts_with(" in ")
+  if is_possessive { return opener }
+
+  @tokens[opener].kind = :quote
+  @tokens[opener].closer = position
+  @tokens[position].kind = :closer
+  none
+}
+
+fn is_word_char(c: Char) -> Bool {
+  unicode.is_letter(c) or c.is_digit() or unicode.category(c).label.starts_with("M")
+}
+
+fn Lexer.read_word(edit self, first: Char) {
+  start = @at
+  @at = @end_of_address() else @end_of_word()
+  key = text_search.fold(@text[start..@at]).replace("’", "'")
+  is_capitalized = unicode.is_upper(first) or (unicode.is_letter(first) and not has_case(first))
+  is_abbreviated = @char_at(@at) == '.' and @is_abbreviation(key, first)
+  if is_abbreviated { @at += 1 }
+  @tokens.push(Token { kind: :word, start, end: @at, key, is_capitalized, is_abbreviated })
+}
+
+fn has_case(letter: Char) -> Bool { unicode.is_upper(letter) or unicode.is_lower(letter) }
+
+const closing_punctuation = ascii_set(".,;:)]>\"'*")
+
+// A web address is one word, whatever punctuation it has inside.
+fn Lexer.end_of_address(self) -> Int? {
+  rest = @text[@at..]
+  if not ["http://", "https://", "www."].any(prefix => rest.starts_with(prefix)) { return none }
+
+  (address, _) = unicode.split_prefix_where(rest, c => not c.is_space())
+  @at + address.trim_end_chars(closing_punctuation).size
+}
+
+// O'Brien, Lévi-Strauss and 3.2 are one word each, but 45-47 is two.
+fn Lexer.end_of_word(self) -> Int {
+  var end = @at, last = ' '
+  loop {
+    next = @char_at(end)
+    if end == @text.size { return end }
+
+    after = @char_at(end + next.utf8_size())
+    joins = match next {
+      '\'' | '’' => unicode.is_letter(after)
+      '-' => unicode.is_letter(last) and unicode.is_letter(after)
+      '.' => last.is_digit() and after.is_digit()
+      else => is_word_char(next)
+    }
+
+    if not joins { return end }
+
+    last = next
+    end += next.utf8_size()
+  }
+}
+
+// Says whether the period that comes next belongs to the word, and so doesn't end a sentence.
+fn Lexer.is_abbreviation(self, key: Str, first: Char) -> Bool {
+  is_initial = key.char_count() == 1 and has_case(first)
+  if is_initial or vocabulary.abbreviations.has(key) { return true }
+
+  following = @text[@at + 1..].trim_start_chars(italics_marks)
+  following.starts_with(",") and not first.is_digit()
+}
