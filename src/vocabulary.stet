@@ -13,3 +13,35 @@ pub const abbreviations = word_set("""
   fig figs pl app doc esp ser suppl ms mss diss ph univ co inc ltd jr sr st mr mrs dr vs
   jan feb mar apr aug sept oct nov dec
   """)
+
+pub const volume_markers = word_set("vol vols volume bd")
+pub const page_markers = word_set("p pp page pages")
+
+// These come before a number, and say what it counts if that isn't pages.
+pub const division_markers = word_set("""
+  f ff fol fols folio n nn note notes chap chaps ch chs chapter chapters sec sect section § ¶
+  para paras col cols l ll line lines bk book pt part fig figs figure table pl plate no nos doc
+  app appendix
+  """)
+
+// These say where in a work to look, with no number.
+pub const unnumbered_places = word_set("passim preface foreword introduction epilogue")
+
+// These lead from a citation back into commentary, or on to the next citation.
+pub const connectives = word_set("""
+  and but or for on where which who whose while whereas although though with see cf compare
+  quoted quoting cited citing emphasis italics my is are was were has have argues notes also
+  """)
+
+// Higher ones are rare in a citation, and c. means circa.
+pub const roman_numerals = small_roman_numerals()
+
+fn small_roman_numerals() -> Set<Text> {
+  var numerals = Set<Text>()
+  for tens in ",x,xx,xxx,xl,l,lx,lxx,lxxx".split(',') {
+    for units in ",i,ii,iii,iv,v,vi,vii,viii,ix".split(',') { numerals.add("{tens}{units}") }
+  }
+
+  numerals.swap_remove("")
+  numerals
+}

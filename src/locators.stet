@@ -1,0 +1,133 @@
+// A locator says where in a work to look, as in "vol. 2, pp. 45–47".
+import ./tokens { Passage }
+import ./vocabulary
+
+// `pages` is as it was written, less any "p." or "pp.". It may name a folio or a chapter instead.
+pub data Locator { volume: Text? = none, pages: Text? = none }
+
+// Fills in what this locator leaves out from the one that it refers back to.
+pub fn Locator.inheriting(self, earlier: Locator) -> Locator {
+  claim if @pages is not none { result.pages == @pages }
+  claim if @volume is not none { result == self }  // One volume's page is never put in another.
+  claim if @volume is none { result.volume == earlier.volume }
+  claim if @volume is none and @pages is none { result == earlier }
+
+  if @volume is not none { return self }
+  Locator { volume: earlier.volume, pages: @pages else earlier.pages }
+}
+
+// Returns what to write after a work to cite this place in it.
+pub fn Locator.suffix(self) -> Text {
+  var text = ""
+  if @volume is some(volume) { text.add(", vol. {volume}") }
+  if @pages is some(pages) { text.add(", {pages}") }
+  text
+}
+
+// Reads a locator and the comma or colon before it. Returns it with the position after it.
+pub fn read(passage: Passage, from: Int) -> (Locator, Int)? {
+  at = skip_lead_in(passage, from)
+  (volume, volume_end) = read_volume(passage, at) else {
+    (pages, end) = try read_pages(passage, at)
+    return (Locator { pages }, end)
+  }
+
+  has_period = passage.key(volume_end) == "." and passage.is_number(volume_end + 1)
+  pages_at = if has_period { volume_end + 1 } else { skip_lead_in(passage, volume_end) }
+  (pages, end) = read_pages(passage, pages_at) else return (Locator { volume }, volume_end)
+  (Locator { volume, pages }, end)
+}
+
+fn skip_lead_in(passage: Passage, from: Int) -> Int {
+  at = if passage.kind(from) is :comma | :colon { from + 1 } else { from }
+  if passage.key(at) is "at" | "esp" | "especially" | "here" { at + 1 } else { at }
+}
+
+// Reads the volume of "vol. 2", "2:45", "II, 45" or "ii. 45".
+pub fn read_volume(passage: Passage, at: Int) -> (Text, Int)? {
+  if vocabulary.volume_markers.has(passage.key(at)) {
+    end = try skip_range(passage, at + 1)
+    return (numbers_wording(passage, at + 1, end), end)
+  }
+
+  is_volume = if is_roman(passage, at) {
+    after_comma = passage.skip_comma(at + 1)
+    passage.key(at) != "l"
+      and ((passage.is_capitalized(at) and passage.is_number(after_comma))
+        or (passage.is_abbreviated(at) and passage.is_number(at + 1))
+        or (passage.key(at + 1) is "." | ":" and passage.is_number(at + 2))
+        or vocabulary.page_markers.has(passage.key(after_comma)))
+  } else {
+    passage.is_number(at) and passage.kind(at + 1) == :colon and is_numeral(passage, at + 2)
+  }
+
+  if is_volume { (numbers_wording(passage, at, at + 1), at + 1) } else { none }
+}
+
+// Reads a list such as "pp. 45–47, 50 n. 3 and 61ff.".
+fn read_pages(passage: Passage, from: Int) -> (Text, Int)? {
+  var end = try skip_place(passage, from)
+  loop {
+    var at = skip_lead_in(passage, end)
+    if passage.key(at) is "and" | "&" { at += 1 }
+    next_end = skip_place(passage, at) else break
+    if runs_into_prose(passage, next_end) { break }
+    end = next_end
+  }
+
+  start = if vocabulary.page_markers.has(passage.key(from)) { from + 1 } else { from }
+  (numbers_wording(passage, start, end), end)
+}
+
+// Says whether the number that ends here counts something else, as in "45 people".
+pub fn runs_into_prose(passage: Passage, end: Int) -> Bool {
+  passage.kind(end) == :word
+    and not passage.is_abbreviated(end - 1)
+    and not vocabulary.connectives.has(passage.key(end))
+    and not is_marker(passage, end)
+}
+
+pub fn is_marker(passage: Passage, at: Int) -> Bool {
+  key = passage.key(at)
+  vocabulary.page_markers.has(key) or vocabulary.division_markers.has(key)
+}
+
+fn skip_place(passage: Passage, from: Int) -> Int? {
+  if passage.is_italic(from) and passage.is_capitalized(from) { return none }  // It's a title.
+  if vocabulary.unnumbered_places.has(passage.key(from)) {
+    return if passage.kind(from + 1) == :word { none } else { from + 1 }
+  }
+
+  var at = from
+  while is_marker(passage, at) { at += 1 }
+  end = try skip_range(passage, at)
+  if passage.key(end) == "et" and passage.key(end + 1) == "seq" { return end + 2 }
+
+  has_suffix = passage.key(end) is "f" | "ff" | "n" | "sq" | "sqq" | "passim"
+  if has_suffix and not passage.is_number(end + 1) { end + 1 } else { end }
+}
+
+fn skip_range(passage: Passage, at: Int) -> Int? {
+  if not is_numeral(passage, at) { return none }
+
+  is_range = passage.kind(at + 1) is :dash | :colon and is_numeral(passage, at + 2)
+  if is_range { at + 3 } else { at + 1 }
+}
+
+// A roman numeral before a word is more likely a word or an initial, as in "I think".
+fn is_numeral(passage: Passage, at: Int) -> Bool {
+  if passage.is_number(at) { return true }
+
+  is_initial = passage.is_capitalized(at) and passage.is_capitalized(at + 1)
+  is_roman(passage, at) and not is_initial and not runs_into_prose(passage, at + 1)
+}
+
+fn is_roman(passage: Passage, at: Int) -> Bool {
+  passage.key(at).split('-').all(part => vocabulary.roman_numerals.has(part))
+}
+
+// The period after a numeral such as x. is taken for an initial's, and isn't part of the number.
+fn numbers_wording(passage: Passage, from: Int, to: Int) -> Text {
+  wording = passage.wording(from, to).replace("*", "").replace("_", "")
+  if is_roman(passage, to - 1) { wording.trim_suffix(".") } else { wording }
+}
