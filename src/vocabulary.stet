@@ -45,3 +45,25 @@ fn small_roman_numerals() -> Set<Text> {
   numerals.swap_remove("")
   numerals
 }
+
+// These introduce a citation.
+pub const signals =
+  word_set("see cf compare also but contra and in by from generally especially esp")
+
+// These often begin a sentence, and aren't names however they're capitalized.
+pub const common_words = word_set("""
+  a an the this that these those he she it we they his her its their our my i there here some
+  many most both all one see cf compare also but contra and or in on at by for from to of with as
+  if when where while whereas although though since because after before during like unlike
+  following according against among quoted cited however moreover nevertheless nonetheless thus
+  hence therefore indeed instead likewise similarly later earlier afterward afterwards meanwhile
+  then now still yet so again first second third finally recently elsewhere today unfortunately
+  interestingly significantly curiously ironically naturally conversely consequently furthermore
+  note notes ibid ibidem idem eadem op loc supra infra above below
+  """)
+
+// These are part of a name, though they're often in lower case.
+pub const name_particles =
+  word_set("de del della den der des di da dos du la le van von ten ter zu bin ibn al el y")
+
+pub const editor_roles = word_set("ed eds editor editors trans tr comp")
