@@ -67,3 +67,12 @@ pub const name_particles =
   word_set("de del della den der des di da dos du la le van von ten ter zu bin ibn al el y")
 
 pub const editor_roles = word_set("ed eds editor editors trans tr comp")
+
+// A title leaves these in lower case, and a shortened title may leave them out.
+pub const minor_words = word_set("""
+  a an the and or of in on at to for from by with as into
+  le la les un une de du des et der die das und von il el los las y
+  """)
+
+// These begin the words that refer back to an earlier citation.
+pub const back_references = word_set("ibid ibidem op loc supra infra")
