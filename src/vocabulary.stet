@@ -76,3 +76,13 @@ pub const minor_words = word_set("""
 
 // These begin the words that refer back to an earlier citation.
 pub const back_references = word_set("ibid ibidem op loc supra infra")
+
+pub const months = word_set("""
+  january february march april may june july august september october november december
+  jan feb mar apr jun jul aug sep sept oct nov dec spring summer autumn fall winter
+  """)
+
+// These can begin one of a publication's details, as in "edited by" or "new ed.".
+pub const detail_words = word_set(
+  "in edited translated revised new second third ed eds edn trans vol unpublished paper forthcoming"
+)

@@ -1,0 +1,217 @@
+// A work, as its full citation describes it.
+import ./authors { Authors }
+import ./locators
+import ./titles { Title, is_year }
+import ./tokens { Passage }
+import ./vocabulary
+
+pub data Work { authors: Authors?, publication: Publication }
+
+// All that a full citation says between its authors and its pages.
+pub data Publication {
+  wording: Text,
+  title: List<Text>,       // These three are keywords.
+  main_title: List<Text>,  // The title without its subtitle.
+  everything: List<Text>,
+}
+
+pub fn Work.wording(self) -> Text {
+  authors = @authors else return @publication.wording
+  "{authors.wording}, {@publication.wording}"
+}
+
+// Books often cite a work in full again in each chapter, perhaps with fewer details. Another
+// edition has another year, and so counts as another work.
+pub fn Work.is_same_as(self, other: Work) -> Bool {
+  if @publication.main_title != other.publication.main_title { return false }
+
+  authors_agree = match (@authors, other.authors) {
+    (some(ours), some(theirs)) => ours.agrees_with(theirs)
+    (none, none) => true
+    else => false
+  }
+
+  (ours, theirs) = (@publication.everything[..], other.publication.everything[..])
+  authors_agree and (titles.is_shortening(ours, theirs) or titles.is_shortening(theirs, ours))
+}
+
+// How a full citation gives its date. The earlier ones are less easily mistaken for prose.
+pub type Dating =
+  | imprint      // (London, 1963)
+  | parenthesis  // (1963)
+  | bare         // , London, 1963
+
+pub data Reading {
+  publication: Publication,
+  dating: Dating,
+  volume: Text?,  // From "Title, vol. 2 (London, 1963)". It's part of the locator, not the work.
+  end: Int,
+}
+
+// Reads the details that follow a title, as far as the date. With no date, it's not a full
+// citation.
+pub fn read(passage: Passage, title: Title) -> Reading? {
+  (date_at, dating) = try find_date(passage, title)
+  date_end = passage.skip_group(date_at)
+  end = if title.style == :quoted { skip_law_journal(passage, date_end) } else { date_end }
+
+  // Nothing marks the end of a plain title in "Title, London, 1963".
+  is_place_in_title = dating == :bare and not title.is_marked() and date_at == title.end + 1
+  place_comma = if is_place_in_title { last_comma(passage, title) } else { none }
+  title_end = place_comma else title.end
+
+  var wording = passage.wording(title.start, end), volume: Text? = none
+  var everything = titles.keywords(passage, title.start, end)
+  volume_comma = date_at - 3
+  if title.style != :quoted
+      and passage.kind(volume_comma) == :comma
+      and locators.read_volume(passage, volume_comma + 1) is some((number, volume_end))
+      and volume_end == date_at {
+    volume = number
+    wording = "{passage.wording(title.start, volume_comma)} {passage.wording(date_at, end)}"
+    everything =
+      titles.keywords(passage, title.start, volume_comma) + titles.keywords(passage, date_at, end)
+  }
+
+  publication = Publication {
+    wording,
+    title: titles.keywords(passage, title.start, title_end),
+    main_title: titles.keywords(passage, title.start, subtitle_at(passage, title.start, title_end)),
+    everything,
+  }
+
+  Reading { publication, dating, volume, end }
+}
+
+fn last_comma(passage: Passage, title: Title) -> Int? {
+  for at in reverse title.start..title.end {
+    if passage.kind(at) == :comma { return at }
+  }
+
+  none
+}
+
+fn subtitle_at(passage: Passage, from: Int, to: Int) -> Int {
+  for at in from..to {
+    if passage.kind(at) == :colon { return at }
+  }
+
+  to
+}
+
+// Steps over editors, journals, editions and the like, and gives up at anything else.
+fn find_date(passage: Passage, title: Title) -> (Int, Dating)? {
+  if has_pages_next(passage, title) or not starts_details(passage, title) { return none }
+
+  var at = title.end, has_prose = false, lists_editors = false
+  loop {
+    match passage.kind(at) {
+      :parenthesis => {
+        if dating_of(passage, at) is some(dating) { return (at, dating) }
+        if not vocabulary.editor_roles.has(passage.key(at + 1)) { return none }
+      }
+      :comma => {
+        is_last_editor = passage.key(at + 1) == "and" and lists_editors
+        if not is_last_editor and not starts_detail(passage, at + 1) { return none }
+      }
+      :stop => if not is_in_journal_name(passage, at, title) { return none }
+      :closer | :edge => return none
+      :word => {
+        if is_bare_date(passage, at) and not has_prose { return (at, :bare) }
+        if vocabulary.back_references.has(passage.key(at)) { return none }
+        if passage.key(at) is "in" | "ed" | "eds" | "edited" | "trans" { lists_editors = true }
+        if titles.is_prose_word(passage, at) and not vocabulary.detail_words.has(passage.key(at)) {
+          has_prose = true
+        }
+      }
+      :colon | :dash | :quote | :symbol => {}
+    }
+
+    at = passage.skip_group(at)
+  }
+}
+
+// "Making, 45" is a shortened citation, whatever date comes later in the sentence.
+fn has_pages_next(passage: Passage, title: Title) -> Bool {
+  (locator, end) = locators.read(passage, title.end) else return false
+  locator.pages is not none
+    and not is_year(passage, passage.skip_comma(title.end))
+    and not locators.runs_into_prose(passage, end)
+    and dating_of(passage, end) != :imprint
+}
+
+fn starts_details(passage: Passage, title: Title) -> Bool {
+  passage.kind(title.end) is :comma | :parenthesis
+    or (title.style == :quoted and passage.key(title.end) == "in")
+    or (ends_with_comma(passage, title) and starts_detail(passage, title.end))
+}
+
+// American style puts the comma inside the quotation marks.
+fn ends_with_comma(passage: Passage, title: Title) -> Bool {
+  last = if title.style == :quoted { title.end - 2 } else { title.end - 1 }
+  passage.key(last) is "," | "?" | "!"
+}
+
+fn starts_detail(passage: Passage, at: Int) -> Bool {
+  key = passage.key(at)
+  if vocabulary.page_markers.has(key) and not passage.is_capitalized(at) { return false }
+
+  passage.is_capitalized(at)
+    or passage.is_number(at)
+    or passage.is_italic(at)
+    or passage.kind(at) is :quote | :parenthesis
+    or (passage.is_abbreviated(at) and key != "cf")
+    or vocabulary.detail_words.has(key)
+    or vocabulary.roman_numerals.has(key)
+}
+
+// The periods in "Am. Hist. Rev." don't end the sentence.
+fn is_in_journal_name(passage: Passage, stop: Int, title: Title) -> Bool {
+  passage.is_italic(stop)
+    or (passage.key(stop) == "."
+      and stop > title.end
+      and passage.is_capitalized(stop - 1)
+      and passage.key(stop - 1).size <= 5)
+}
+
+fn is_bare_date(passage: Passage, at: Int) -> Bool {
+  is_year(passage, at)
+    and not passage.is_italic(at)
+    and passage.kind(at + 1) != :dash
+    and (passage.kind(at - 1) == :comma or vocabulary.months.has(passage.key(at - 1)))
+}
+
+// Returns none unless a parenthesis opens here that holds the facts of publication.
+pub fn dating_of(passage: Passage, opener: Int) -> Dating? {
+  closer = try passage.closer(opener)
+  if passage.kind(opener) != :parenthesis or not starts_detail(passage, opener + 1) { return none }
+  if passage.key(opener + 1) is "see" | "in" | "ibid" { return none }
+
+  last = if passage.kind(closer - 1) == :closer { closer - 2 } else { closer - 1 }
+  ends_with_date = is_year(passage, last)
+    or (passage.kind(last - 1) == :dash and is_year(passage, last - 2))
+    or (passage.key(last - 1) == "n" and passage.key(last) == "d")
+    or passage.key(last) == "forthcoming"
+  if not ends_with_date { return none }
+
+  for at in opener + 1..closer {
+    if passage.is_capitalized(at) and not vocabulary.months.has(passage.key(at)) { return :imprint }
+  }
+
+  :parenthesis
+}
+
+// Skips the "64 CLJ" of "'Title' (2005) 64 CLJ 100".
+fn skip_law_journal(passage: Passage, from: Int) -> Int {
+  if not passage.is_number(from) { return from }
+
+  name_at = if passage.kind(from + 1) == :parenthesis {
+    passage.skip_group(from + 1)
+  } else {
+    from + 1
+  }
+
+  var end = name_at
+  while passage.kind(end) == :word and not passage.is_number(end) { end += 1 }
+  if passage.is_capitalized(name_at) and passage.is_number(end) { end } else { from }
+}
