@@ -46,9 +46,14 @@ fn small_roman_numerals() -> Set<Text> {
   numerals
 }
 
-// These introduce a citation.
-pub const signals =
-  word_set("see cf compare also but contra and in by from generally especially esp")
+// These announce a citation, wherever they are in a sentence.
+pub const signals = word_set("see cf compare contra quoted quoting cited citing")
+
+// These can come between the start of a clause and a citation, as in "and also, e.g.,".
+pub const fillers = word_set("and but also e g generally especially esp")
+
+// These can as well, but only after a signal, as in "quoted in" or "see, for example,".
+pub const fillers_after_signal = word_set("in by from with for example instance however further")
 
 // These often begin a sentence, and aren't names however they're capitalized.
 pub const common_words = word_set("""

@@ -1,0 +1,62 @@
+// Shows the note with each citation marked, as <form: wording>.
+fn marked(note: Str) -> Text {
+  var text = "", position = 0
+  for citation in find(note) {
+    wording = note[citation.start..citation.end]
+    text.add("{note[position..citation.start]}<{form_name(citation.form)}: {wording}>")
+    position = citation.end
+  }
+
+  text + note[position..]
+}
+
+fn form_name(form: Form) -> Str {
+  match form {
+    :full(_) => "full"
+    :ibid => "ibid"
+  }
+}
+
+fn locator_of(note: Str) -> Text { find(note)[0].locator.suffix() }
+
+test "full citations" {
+  citation = each(
+    "E. P. Thompson, The Making of the English Working Class (London, 1963), 45–47",
+    "Thompson, E. P., *The Making*, London, 1963, p. 45",
+    "Marc Bloch, La société féodale (Paris, 1939)",
+    "Joan Scott, \"Gender,\" *American Historical Review* 91, no. 5 (1986): 1053–75",
+    "*Oxford English Dictionary* (Oxford, 1989)",
+    "The Cambridge History of India, vol. 2 (Cambridge, 1922), 4",
+    "“Strike Ends,” *New York Times*, May 5, 1990",
+  )
+  lead = each("", "See ", "It's disputed. See, e.g., ", "On this, cf. ")
+  expect marked("{lead}{citation}. So it goes.") == "{lead}<full: {citation}>. So it goes."
+}
+
+test "citations in the middle of commentary" {
+  expect marked("As Bo Bell, Rome (Oxford, 1990), 4, shows, few did (but see ibid., 9); Ibid.")
+    == "As <full: Bo Bell, Rome (Oxford, 1990), 4>, shows, few did (but see <ibid: ibid., 9>); <ibid: Ibid.>"
+}
+
+test "each spelling of ibid." {
+  ibid = each("Ibid.", "ibid", "*Ibid.*", "_Ibid_", "Ibidem", "Ib.", "Id.")
+  expect marked("{ibid}, 45.") == "<ibid: {ibid}, 45>."
+  expect locator_of("Id. at 45.") == ", 45"
+}
+
+test "an unusual place after ibid. is kept word for word" {
+  place = each("Smith to Jones, 3 May 1820", "Appendix B", "s.v. “Rome”", "letter of 3 May")
+  expect locator_of("Ibid., {place}, where he says so.") == ", {place}"
+  expect locator_of(each("Ibid., emphasis added.", "Ibid., where 40 are listed.")) == ""
+}
+
+test "commentary isn't a citation" {
+  note = each(
+    "Afterwards, Thompson published his book (1963).",
+    "In England, Parliament met in May 1640.",
+    "*Capital* (1867) sold poorly.",
+    "Freud called it the id.",
+    "Her note says only \"ibid., 4\" here.",
+  )
+  expect marked(note) == note
+}
