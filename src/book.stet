@@ -1,0 +1,32 @@
+// Reads a book's notes in order, and resolves every citation in them.
+import ./citations { Citation }
+import ./notes { Note }
+import ./resolver { Outcome, Place, Resolver }
+import ./works { Work }
+
+pub data Entry { note: Note, citation: Citation, outcome: Outcome }
+
+// An entry's wording is at these offsets in the book's text.
+pub fn Entry.start(self) -> Int { @note.start + @citation.start }
+pub fn Entry.end(self) -> Int { @note.start + @citation.end }
+
+pub data Book { text: Str, entries: List<Entry>, works: List<Work> }
+
+pub fn read(text: Str) -> Book {
+  var resolver = Resolver(), entries = List<Entry>()
+  for note in notes.split(text) {
+    resolver.start_note()
+    for citation in citations.find(text[note.start..note.end]) {
+      outcome = resolver.resolve(citation.form, citation.locator)
+      entries.push(Entry { note, citation, outcome })
+    }
+  }
+
+  Book { text, entries, works: resolver.works }
+}
+
+pub fn Book.original(self, entry: Entry) -> Str { @text[entry.start()..entry.end()] }
+
+pub fn Book.full_citation(self, place: Place) -> Text {
+  @works[place.work].wording() + place.locator.suffix()
+}

@@ -1,0 +1,24 @@
+// Helpers for the tests of whole books.
+import ./book
+
+// Numbers the notes from 1.
+pub fn numbered(notes: [Str]) -> Text {
+  var text = ""
+  for index, note in notes { text.add("{index + 1}. {note}\n") }
+  text
+}
+
+// Shows what the book's last citation comes to: its candidates, or why it has none.
+pub fn last_of(text: Str) -> Text {
+  resolved = book.read(text)
+  entry = resolved.entries.last() else return "no citations"
+  if entry.outcome is :unresolved(reason) { return "unresolved: {reason.name}" }
+
+  entry.outcome.places().map(place => resolved.full_citation(place)).join(" | ")
+}
+
+pub fn last(notes: [Str]) -> Text { last_of(numbered(notes)) }
+
+pub const making = "E. P. Thompson, The Making of the English Working Class (London, 1963)"
+pub const customs = "E. P. Thompson, Customs in Common (London, 1991)"
+pub const world = "Christopher Hill, The World Turned Upside Down (London, 1972)"

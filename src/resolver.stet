@@ -1,0 +1,84 @@
+// Remembers what a book has cited so far, and works out what each citation refers to.
+import ./citations { Form }
+import ./locators { Locator }
+import ./works { Work }
+
+// `work` is a position in Resolver.works.
+pub data Place { work: Int, locator: Locator }
+
+pub type Outcome = resolved(Place) | ambiguous(List<Place>) | unresolved(Reason)
+
+pub table Reason   | message: Str {
+  nothing_before   | "nothing is cited before it"
+  after_unresolved | "it follows an unresolved citation"
+}
+
+pub fn Outcome.places(self) -> List<Place> {
+  match self {
+    :resolved(place) => [place]
+    :ambiguous(places) => places
+    :unresolved(_) => []
+  }
+}
+
+pub type Resolver {
+  pub readonly works: List<Work>,  // In the order that they were first cited in full.
+  recent: List<Outcome>,           // The citations of the latest note that has any.
+  is_new_note: Bool,               // The current note hasn't cited anything yet.
+}
+
+pub fn Resolver.new() -> Resolver { Resolver { works: [], recent: [], is_new_note: true } }
+
+pub fn Resolver.start_note(edit self) { @is_new_note = true }
+
+// Takes the book's next citation, whose own volume and pages are `written`.
+pub fn Resolver.resolve(edit self, form: Form, written: Locator) -> Outcome {
+  if form is :full(work) and not @works.any(known => known.is_same_as(work)) { @works.push(work) }
+
+  outcome = @outcome_of(form, written)
+  if @is_new_note { @recent.clear() }
+  @is_new_note = false
+  @recent.push(outcome)
+  outcome
+}
+
+fn Resolver.outcome_of(self, form: Form, written: Locator) -> Outcome {
+  candidates = @candidates(form) catch reason { return :unresolved(reason) }
+  decide(candidates.map(place => Place { ..place, locator: written.inheriting(place.locator) }))
+}
+
+// Returns each work that fits, with the locator that a citation of this form would inherit.
+fn Resolver.candidates(self, form: Form) -> List<Place> {
+  match form {
+    :full(work) => @works_where(known => known.is_same_as(work))
+    :ibid => @just_cited()
+  }
+}
+
+fn Resolver.works_where(self, fits: fn(Work) -> Bool) -> List<Place> {
+  var places = List<Place>()
+  for id, work in @works {
+    if fits(work) { places.push(Place { work: id, locator: Locator {} }) }
+  }
+
+  places
+}
+
+// An ibid. that opens a note could mean any work in the note before.
+fn Resolver.just_cited(self) -> List<Place> {
+  if @recent.is_empty() { fail Reason.nothing_before }
+
+  antecedents = if @is_new_note { @recent[..] } else { @recent.last_items(1) }
+  if antecedents.any(outcome => outcome is :unresolved(_)) { fail Reason.after_unresolved }
+
+  antecedents.flat_map(outcome => outcome.places())
+}
+
+// A work that's among the candidates twice counts once, at its later place.
+fn decide(candidates: [Place]) -> Outcome {
+  var latest = Map<Int, Place>()
+  for place in candidates { latest[place.work] = place }
+
+  places = latest.values()
+  if places is [only] { :resolved(only) } else { :ambiguous(places) }
+}
