@@ -1,0 +1,43 @@
+import server/scenarios { CommandResult, run_command, write_file }
+
+fn with_tool(scene: fn()) { scenarios.run(main, autostart: false, scene) }
+
+const rome = "Bo Bell, Rome (Oxford, 1990)"
+
+test "a shorthand is spelled out, and everything else is left as it was" with scenarios {
+  with_tool(() => {
+    write_file("notes", "# One\r\n1.  {rome},\r\n  p. 4.\r\n2. Ibid. Few agree (but cf. ibid., 9).")
+    expect run_command("notes") == CommandResult {
+      stdout: "# One\r\n1.  {rome},\r\n  p. 4.\r\n2. {rome}, 4 [was: Ibid.]. "
+        + "Few agree (but cf. {rome}, 9 [was: ibid., 9]).",
+    }
+  })
+}
+
+test "what can't be resolved is marked, and counted on standard error" with scenarios {
+  both = "{rome}; Al Ames, Troy (York, 1980)"
+  with_tool(() => {
+    expect run_command(each("", "-"), input: "1. Ibid.\n2. {both}.\n3. Ibid., 5.\n")
+      == CommandResult {
+        stdout: "1. Ibid. [unresolved: nothing is cited before it].\n2. {both}.\n"
+          + "3. Ibid., 5 [candidates: {rome}, 5 | Al Ames, Troy (York, 1980), 5].\n",
+        stderr: "ibid: 1 ambiguous and 1 unresolved, of 4 citations\n",
+      }
+  })
+}
+
+test "no notes, no output" with scenarios {
+  with_tool(() => { expect run_command("", input: "") == CommandResult {} })
+}
+
+test "input that can't be read" with scenarios {
+  with_tool(() => {
+    expect run_command("x")
+      == CommandResult { exit_code: 2, stderr: "ibid: \"x\": no such file or folder\n" }
+
+    latin1: List<u8> = [0xe9]
+    write_file("latin1", latin1)
+    expect run_command("latin1")
+      == CommandResult { exit_code: 2, stderr: "ibid: the notes aren't in UTF-8\n" }
+  })
+}
