@@ -1,13 +1,20 @@
 // Separates a note's citations from its commentary. This only reads what's written, and knows
 // nothing of earlier notes.
+part back_references
+
 import ./authors { Authors }
+import ./clues { Clue }
 import ./locators { Locator }
 import ./titles { Title }
 import ./tokens { Passage }
 import ./vocabulary
 import ./works { Work }
 
-pub type Form = full(Work) | ibid
+pub type Form =
+  | full(Work)
+  | ibid(Clue)
+  | short(Clue)  // An author's name or a shortened title, with or without op. cit.
+  | loc_cit(Clue)
 
 pub data Citation {
   start: Int,  // These are byte offsets in the note.
@@ -69,64 +76,22 @@ fn Match.citation(self, passage: Passage, from: Int) -> Citation {
 }
 
 fn read_citation(passage: Passage, at: Int, starts_clause: Bool) -> Match? {
-  if is_ibid(passage, at, starts_clause) { return read_ibid(passage, at) }
-
-  read_with_authors(passage, at, starts_clause)
+  read_reference(passage, at, Clue {}, starts_clause)
+    else read_with_authors(passage, at, starts_clause)
     else read_without_authors(passage, at, starts_clause)
 }
 
-// Id. is the lawyers' ibid., but it's also a word that can end a sentence.
-fn is_ibid(passage: Passage, at: Int, starts_clause: Bool) -> Bool {
-  match passage.key(at) {
-    "ibid" | "ibidem" => true
-    "ib" | "id" =>
-      passage.is_abbreviated(at) and (starts_clause or locators.read(passage, at + 1) is not none)
-    else => false
-  }
-}
-
-fn read_ibid(passage: Passage, at: Int) -> Match {
-  after = at + 1
-  (locator, end) = read_any_place(passage, after) else (Locator {}, after)
-  Match { form: :ibid, locator, end }
-}
-
-// An ibid. with no locator inherits a page, so it's important not to overlook one that has an
-// unusual form, such as "Ibid., Smith to Jones, 3 May 1820". That's taken word for word.
-fn read_any_place(passage: Passage, from: Int) -> (Locator, Int)? {
-  usual = locators.read(passage, from)
-  if usual is some((_, end)) and not locators.runs_into_prose(passage, end) { return usual }
-  if passage.kind(from) != :comma { return usual }
-
-  start = from + 1
-  var end = start, has_number = false
-  while not ends_free_place(passage, end, start) {
-    if passage.is_number(end) { has_number = true }
-    end = passage.skip_group(end)
-  }
-
-  is_place = has_number
-    or passage.is_abbreviated(start)
-    or passage.kind(start) == :quote
-    or (passage.is_capitalized(start) and passage.key(start) != "i")
-  if end == start or not is_place { return usual }
-
-  (Locator { pages: passage.wording(start, end) }, end)
-}
-
-fn ends_free_place(passage: Passage, at: Int, start: Int) -> Bool {
-  word_at = passage.skip_comma(at)
-  passage.kind(at) is :stop | :parenthesis | :closer | :edge
-    or (at > start and ends_with_stop(passage, at))
-    or vocabulary.back_references.has(passage.key(word_at))
-    or ((word_at > at or at == start) and vocabulary.connectives.has(passage.key(word_at)))
-}
-
 fn read_with_authors(passage: Passage, at: Int, starts_clause: Bool) -> Match? {
-  (cited, authors_end) = try authors.read(passage, at, starts_clause)
-  if passage.kind(authors_end) != :comma { return none }
+  (cited, end) = try authors.read(passage, at, starts_clause)
+  if read_reference_after(passage, end, Clue { authors: cited }) is some(matched) { return matched }
+  if passage.kind(end) != :comma { return none }
 
-  title = try titles.read(passage, authors_end + 1)
+  title = try titles.read(passage, end + 1)
+  read_reference_after(passage, title.end, Clue { authors: cited, title: title.keywords(passage) })
+    else read_full(passage, cited, title, starts_clause)
+}
+
+fn read_full(passage: Passage, cited: Authors, title: Title, starts_clause: Bool) -> Match? {
   reading = try works.read(passage, title)
   has_full_name = not cited.names[0].others.is_empty()
   is_credible = match reading.dating {
@@ -149,6 +114,11 @@ fn read_without_authors(passage: Passage, at: Int, starts_clause: Bool) -> Match
   if is_lead_in and not passage.is_italic(at) { return none }
 
   title = try titles.read(passage, at)
+  clue = Clue { title: title.keywords(passage) }
+  if title.style == :italic and read_reference_after(passage, title.end, clue) is some(matched) {
+    return matched
+  }
+
   reading = try works.read(passage, title)
   is_credible = if title.is_marked() {
     reading.dating == :imprint or (starts_clause and passage.kind(reading.end) != :word)

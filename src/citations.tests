@@ -13,7 +13,9 @@ fn marked(note: Str) -> Text {
 fn form_name(form: Form) -> Str {
   match form {
     :full(_) => "full"
-    :ibid => "ibid"
+    :ibid(_) => "ibid"
+    :short(_) => "short"
+    :loc_cit(_) => "loc_cit"
   }
 }
 
@@ -59,4 +61,10 @@ test "commentary isn't a citation" {
     "Her note says only \"ibid., 4\" here.",
   )
   expect marked(note) == note
+}
+
+test "op. cit. and loc. cit. take in the name before them" {
+  expect marked("As Bell (*op. cit.*, 4) says.") == "As <short: Bell (*op. cit.*, 4)> says."
+  expect marked("Bell, Rome, loc. cit.; Ames art. cit.")
+    == "<loc_cit: Bell, Rome, loc. cit.>; <short: Ames art. cit.>"
 }

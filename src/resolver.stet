@@ -1,5 +1,6 @@
 // Remembers what a book has cited so far, and works out what each citation refers to.
 import ./citations { Form }
+import ./clues { Clue }
 import ./locators { Locator }
 import ./works { Work }
 
@@ -11,6 +12,9 @@ pub type Outcome = resolved(Place) | ambiguous(List<Place>) | unresolved(Reason)
 pub table Reason   | message: Str {
   nothing_before   | "nothing is cited before it"
   after_unresolved | "it follows an unresolved citation"
+  no_fit           | "no earlier work fits"
+  no_clue          | "it names no author or title"
+  other_work       | "it doesn't fit the citation before it"
 }
 
 pub fn Outcome.places(self) -> List<Place> {
@@ -23,11 +27,14 @@ pub fn Outcome.places(self) -> List<Place> {
 
 pub type Resolver {
   pub readonly works: List<Work>,  // In the order that they were first cited in full.
+  last_cited: Map<Int, Locator>,   // Where each work was last cited, if that's certain.
   recent: List<Outcome>,           // The citations of the latest note that has any.
   is_new_note: Bool,               // The current note hasn't cited anything yet.
 }
 
-pub fn Resolver.new() -> Resolver { Resolver { works: [], recent: [], is_new_note: true } }
+pub fn Resolver.new() -> Resolver {
+  Resolver { works: [], last_cited: Map(), recent: [], is_new_note: true }
+}
 
 pub fn Resolver.start_note(edit self) { @is_new_note = true }
 
@@ -36,10 +43,20 @@ pub fn Resolver.resolve(edit self, form: Form, written: Locator) -> Outcome {
   if form is :full(work) and not @works.any(known => known.is_same_as(work)) { @works.push(work) }
 
   outcome = @outcome_of(form, written)
+  @remember(outcome)
+  outcome
+}
+
+fn Resolver.remember(edit self, outcome: Outcome) {
+  match outcome {
+    :resolved(place) => @last_cited[place.work] = place.locator
+    :ambiguous(places) => for place in places { _ = @last_cited.swap_remove(place.work) }
+    :unresolved(_) => {}
+  }
+
   if @is_new_note { @recent.clear() }
   @is_new_note = false
   @recent.push(outcome)
-  outcome
 }
 
 fn Resolver.outcome_of(self, form: Form, written: Locator) -> Outcome {
@@ -51,8 +68,18 @@ fn Resolver.outcome_of(self, form: Form, written: Locator) -> Outcome {
 fn Resolver.candidates(self, form: Form) -> List<Place> {
   match form {
     :full(work) => @works_where(known => known.is_same_as(work))
-    :ibid => @just_cited()
+    :ibid(clue) => @just_cited(clue)
+    :short(clue) => @fitting(clue)
+    :loc_cit(clue) => @fitting(clue).map(place => Place {
+      work: place.work,
+      locator: @last_cited.get(place.work) else Locator {},
+    })
   }
+}
+
+fn Resolver.fitting(self, clue: Clue) -> List<Place> {
+  if clue.is_empty() { fail Reason.no_clue }
+  @works_where(work => clue.fits(work))
 }
 
 fn Resolver.works_where(self, fits: fn(Work) -> Bool) -> List<Place> {
@@ -65,13 +92,18 @@ fn Resolver.works_where(self, fits: fn(Work) -> Bool) -> List<Place> {
 }
 
 // An ibid. that opens a note could mean any work in the note before.
-fn Resolver.just_cited(self) -> List<Place> {
+fn Resolver.just_cited(self, clue: Clue) -> List<Place> {
   if @recent.is_empty() { fail Reason.nothing_before }
 
   antecedents = if @is_new_note { @recent[..] } else { @recent.last_items(1) }
   if antecedents.any(outcome => outcome is :unresolved(_)) { fail Reason.after_unresolved }
 
-  antecedents.flat_map(outcome => outcome.places())
+  // A name chooses among the citations, but doesn't settle one that was ambiguous.
+  named =
+    antecedents.filter(outcome => outcome.places().any(place => clue.fits(@works[place.work])))
+  if named.is_empty() { fail Reason.other_work }
+
+  named.flat_map(outcome => outcome.places())
 }
 
 // A work that's among the candidates twice counts once, at its later place.
@@ -80,5 +112,9 @@ fn decide(candidates: [Place]) -> Outcome {
   for place in candidates { latest[place.work] = place }
 
   places = latest.values()
-  if places is [only] { :resolved(only) } else { :ambiguous(places) }
+  match places {
+    [] => :unresolved(:no_fit)
+    [only] => :resolved(only)
+    else => :ambiguous(places)
+  }
 }

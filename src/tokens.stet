@@ -208,5 +208,7 @@ fn Lexer.is_abbreviation(self, key: Str, first: Char) -> Bool {
   if is_initial or vocabulary.abbreviations.has(key) { return true }
 
   following = @text[@at + 1..].trim_start_chars(italics_marks)
+  if key == "art" and following.trim_start().starts_with("cit") { return true }
+
   following.starts_with(",") and not first.is_digit()
 }

@@ -1,0 +1,18 @@
+// What a shorthand says about the work that it means.
+import ./authors { Authors }
+import ./titles
+import ./works { Work }
+
+// A clue with nothing in it fits every work.
+pub data Clue { authors: Authors? = none, title: List<Text> = [] }
+
+pub fn Clue.is_empty(self) -> Bool { @authors is none and @title.is_empty() }
+
+pub fn Clue.fits(self, work: Work) -> Bool {
+  if @authors is some(cited) {
+    known = work.authors else return false
+    if not cited.agrees_with(known) { return false }
+  }
+
+  titles.is_shortening(@title, work.publication.title)
+}
