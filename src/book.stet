@@ -17,6 +17,10 @@ pub fn read(text: Str) -> Book {
   for note in notes.split(text) {
     resolver.start_note()
     for citation in citations.find(text[note.start..note.end]) {
+      if citation.is_tentative and citation.form is :short(clue) and not resolver.has_fit(clue) {
+        continue
+      }
+
       outcome = resolver.resolve(citation.form, citation.locator)
       entries.push(Entry { note, citation, outcome })
     }

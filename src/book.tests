@@ -74,3 +74,29 @@ test "a name before ibid. has to agree with it" {
   expect last(["{making}, 45; {world}, 7.", "Thompson, ibid."]) == "{making}, 45"
   expect last([making, world, "Thompson, ibid."]) == "unresolved: other_work"
 }
+
+test "a shortened title finds its work, and inherits no page" {
+  short = each("Thompson, Making", "E. Thompson, *English Working Class*", "*The Making*", "Making")
+  expect last(["{making}, 45.", customs, "{short}, 9."]) == "{making}, 9"
+  expect last(["{making}, 45.", customs, "{short}."]) == making
+}
+
+test "a name alone finds the author's work" {
+  expect last([making, world, "Thompson, 9."]) == "{making}, 9"
+  expect last([making, world, "See Thompson."]) == making
+}
+
+test "a shortened title that fits two works lists both" {
+  second = making.replace("1963", "1968")
+  expect last([making, second, "Thompson, Making, 9."]) == "{making}, 9 | {second}, 9"
+}
+
+test "both the name and the title have to fit" {
+  short = each("Hill, Making, 9.", "Thompson, Whigs, 9.", "Dorothy Thompson, Making, 9.")
+  expect last([making, world, short]) == "unresolved: no_fit"
+}
+
+test "what could be prose counts only if a work fits it" {
+  expect last([making, world, "It's discussed in Thompson, Making.", "Ibid."]) == making
+  expect last([making, world, "He was born in Paris, France.", "Ibid."]) == world
+}

@@ -1,6 +1,6 @@
 // Separates a note's citations from its commentary. This only reads what's written, and knows
 // nothing of earlier notes.
-part back_references
+part back_references, short_titles
 
 import ./authors { Authors }
 import ./clues { Clue }
@@ -22,10 +22,11 @@ pub data Citation {
   form: Form,
   locator: Locator,    // Only what's written here, with nothing inherited.
   holds_period: Bool,  // Its last period also ends the sentence, as in a bare "Ibid."
+  is_tentative: Bool,  // It could be prose, so it's a citation only if an earlier work fits it.
 }
 
 // A citation that ends before the token `end`.
-type Match { form: Form, locator: Locator, end: Int }
+type Match { form: Form, locator: Locator, end: Int, is_tentative: Bool = false }
 
 // Where in a clause the scan is. A form that could pass for prose only counts near the start.
 type Context = opening | after_signal | prose
@@ -34,7 +35,7 @@ pub fn find(note: Str) -> List<Citation> {
   passage = Passage(note)
   var found = List<Citation>(), at = 0, context: Context = :opening
   while at < passage.size() {
-    if read_citation(passage, at, starts_clause: context != :prose) is some(matched) {
+    if read_citation(passage, at, context) is some(matched) {
       found.push(matched.citation(passage, at))
       at = matched.end
       context = :opening
@@ -72,66 +73,95 @@ fn Match.citation(self, passage: Passage, from: Int) -> Citation {
     form: @form,
     locator: @locator,
     holds_period: has_period and is_sentence_over,
+    is_tentative: @is_tentative,
   }
 }
 
-fn read_citation(passage: Passage, at: Int, starts_clause: Bool) -> Match? {
-  read_reference(passage, at, Clue {}, starts_clause)
-    else read_with_authors(passage, at, starts_clause)
-    else read_without_authors(passage, at, starts_clause)
+fn read_citation(passage: Passage, at: Int, context: Context) -> Match? {
+  read_reference(passage, at, Clue {}, starts_clause: context != :prose)
+    else read_with_authors(passage, at, context)
+    else read_without_authors(passage, at, context)
 }
 
-fn read_with_authors(passage: Passage, at: Int, starts_clause: Bool) -> Match? {
-  (cited, end) = try authors.read(passage, at, starts_clause)
-  if read_reference_after(passage, end, Clue { authors: cited }) is some(matched) { return matched }
-  if passage.kind(end) != :comma { return none }
-
-  title = try titles.read(passage, end + 1)
-  read_reference_after(passage, title.end, Clue { authors: cited, title: title.keywords(passage) })
-    else read_full(passage, cited, title, starts_clause)
-}
-
-fn read_full(passage: Passage, cited: Authors, title: Title, starts_clause: Bool) -> Match? {
-  reading = try works.read(passage, title)
-  has_full_name = not cited.names[0].others.is_empty()
-  is_credible = match reading.dating {
-    :imprint => true
-    :parenthesis => title.style != :sentence or (starts_clause and has_full_name)
-    :bare => title.is_marked() or (starts_clause and (title.style != :sentence or has_full_name))
+fn read_with_authors(passage: Passage, at: Int, context: Context) -> Match? {
+  // "See Chapter Three" points elsewhere in the book.
+  if locators.is_marker(passage, at) and not passage.is_abbreviated(at) {
+    if passage.kind(at + 1) != :comma { return none }
   }
 
-  if not is_credible { return none }
+  (cited, end) = try authors.read(passage, at, starts_clause: context != :prose)
+  by_name = Clue { authors: cited }
+  if read_reference_after(passage, end, by_name) is some(matched) { return matched }
+  if read_after_authors(passage, cited, end, context) is some(matched) { return matched }
 
-  with_pages(passage, :full(Work { authors: cited, publication: reading.publication }), reading)
+  by_either = Clue { ..by_name, name_as_title: titles.keywords(passage, at, end) }
+  read_short(passage, by_either, none, end, context)
 }
 
-fn read_without_authors(passage: Passage, at: Int, starts_clause: Bool) -> Match? {
-  if not starts_clause and not passage.is_italic(at) and passage.kind(at) != :quote { return none }
-  if passage.is_italic(at) and passage.is_italic(at - 1) { return none }
+fn read_after_authors(passage: Passage, cited: Authors, from: Int, context: Context) -> Match? {
+  if passage.kind(from) != :comma or locators.read_volume(passage, from + 1) is not none {
+    return none
+  }
+
+  title = try titles.read(passage, from + 1)
+  clue = Clue { authors: cited, title: title.keywords(passage) }
+  read_reference_after(passage, title.end, clue)
+    else read_full(passage, cited, title, context)
+    else read_short(passage, clue, title, title.end, context)
+}
+
+fn read_without_authors(passage: Passage, at: Int, context: Context) -> Match? {
+  is_marked =
+    passage.kind(at) == :quote or (passage.is_italic(at) and not passage.is_italic(at - 1))
 
   // In "As Bell, Rome (Oxford, 1990) shows", the citation begins at the second word.
   is_lead_in = vocabulary.common_words.has(passage.key(at)) and passage.key(at) is not "the" | "a"
-  if is_lead_in and not passage.is_italic(at) { return none }
+  if not is_marked and (context == :prose or is_lead_in) { return none }
 
   title = try titles.read(passage, at)
+  if title.style == :sentence { return none }
+
   clue = Clue { title: title.keywords(passage) }
   if title.style == :italic and read_reference_after(passage, title.end, clue) is some(matched) {
     return matched
   }
 
-  reading = try works.read(passage, title)
-  is_credible = if title.is_marked() {
-    reading.dating == :imprint or (starts_clause and passage.kind(reading.end) != :word)
-  } else {
-    reading.dating == :imprint and title.style == :capitalized
-  }
+  if read_full(passage, none, title, context) is some(matched) { return matched }
+  if not is_marked and passage.key(at) is not "the" | "a" { return none }
 
-  if not is_credible { return none }
-
-  with_pages(passage, :full(Work { authors: none, publication: reading.publication }), reading)
+  read_short(passage, clue, title, title.end, context)
 }
 
-fn with_pages(passage: Passage, take form: Form, reading: works.Reading) -> Match {
+fn read_full(passage: Passage, cited: Authors?, title: Title, context: Context) -> Match? {
+  reading = try works.read(passage, title)
+  if not is_credible(passage, cited, title, reading, starts_clause: context != :prose) {
+    return none
+  }
+
   (locator, end) = locators.read(passage, reading.end) else (Locator {}, reading.end)
-  Match { form, locator: locator.inheriting(Locator { volume: reading.volume }), end }
+  Match {
+    form: :full(Work { authors: cited, publication: reading.publication }),
+    locator: locator.inheriting(Locator { volume: reading.volume }),
+    end,
+  }
+}
+
+// The less that a date looks like an imprint, the more the rest has to look like a citation.
+fn is_credible(
+  passage: Passage,
+  cited: Authors?,
+  title: Title,
+  reading: works.Reading,
+  starts_clause: Bool,
+) -> Bool {
+  if reading.dating == :imprint { return true }
+
+  some(named) =
+    cited else return title.is_marked() and starts_clause and passage.kind(reading.end) != :word
+
+  match title.style {
+    :quoted | :italic => true
+    :capitalized => starts_clause or reading.dating == :parenthesis
+    :sentence => starts_clause and not named.names[0].others.is_empty()
+  }
 }

@@ -3,7 +3,8 @@ fn marked(note: Str) -> Text {
   var text = "", position = 0
   for citation in find(note) {
     wording = note[citation.start..citation.end]
-    text.add("{note[position..citation.start]}<{form_name(citation.form)}: {wording}>")
+    doubt = if citation.is_tentative { "?" } else { "" }
+    text.add("{note[position..citation.start]}<{form_name(citation.form)}{doubt}: {wording}>")
     position = citation.end
   }
 
@@ -67,4 +68,29 @@ test "op. cit. and loc. cit. take in the name before them" {
   expect marked("As Bell (*op. cit.*, 4) says.") == "As <short: Bell (*op. cit.*, 4)> says."
   expect marked("Bell, Rome, loc. cit.; Ames art. cit.")
     == "<loc_cit: Bell, Rome, loc. cit.>; <short: Ames art. cit.>"
+}
+
+test "shortened citations" {
+  citation = each(
+    "Thompson, Making, 45",
+    "Thompson, *Making*",
+    "Scott, “Gender,” 1660",
+    "Bloch, La société féodale, 45",
+    "Thompson, p. 45",
+    "Gibbon, II, 45",
+    "*Making*, 45",
+    "The Making, 45",
+  )
+  expect marked("{citation}; see {citation}, for more.")
+    == "<short: {citation}>; see <short: {citation}>, for more."
+}
+
+test "what could be prose is tentative" {
+  expect marked("He was born in Paris, France.") == "He was born in <short?: Paris, France>."
+  expect marked("Yes.") == "<short?: Yes>."
+}
+
+test "a number or a name in prose isn't a citation" {
+  note = each("In Springfield, Illinois, 45 people died.", "March, 1848.", "See Chapter Three.")
+  expect marked(note) == note
 }

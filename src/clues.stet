@@ -4,11 +4,20 @@ import ./titles
 import ./works { Work }
 
 // A clue with nothing in it fits every work.
-pub data Clue { authors: Authors? = none, title: List<Text> = [] }
+pub data Clue {
+  authors: Authors? = none,
+  title: List<Text> = [],
+  name_as_title: List<Text> = [],  // "Leviathan, 45" could name an author or begin a title.
+}
 
 pub fn Clue.is_empty(self) -> Bool { @authors is none and @title.is_empty() }
 
 pub fn Clue.fits(self, work: Work) -> Bool {
+  if not @name_as_title.is_empty() {
+    opening = work.publication.title.first_items(@name_as_title.size)
+    if titles.is_shortening(@name_as_title, opening) { return true }
+  }
+
   if @authors is some(cited) {
     known = work.authors else return false
     if not cited.agrees_with(known) { return false }

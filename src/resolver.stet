@@ -38,6 +38,8 @@ pub fn Resolver.new() -> Resolver {
 
 pub fn Resolver.start_note(edit self) { @is_new_note = true }
 
+pub fn Resolver.has_fit(self, clue: Clue) -> Bool { @works.any(work => clue.fits(work)) }
+
 // Takes the book's next citation, whose own volume and pages are `written`.
 pub fn Resolver.resolve(edit self, form: Form, written: Locator) -> Outcome {
   if form is :full(work) and not @works.any(known => known.is_same_as(work)) { @works.push(work) }
