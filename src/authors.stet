@@ -56,7 +56,6 @@ pub fn read(passage: Passage, from: Int, starts_clause: Bool) -> (Authors, Int)?
   has_more = passage.key(et) is "et" | "and" and passage.key(et + 1) is "al" | "others"
   if has_more { end = et + 2 }
 
-  end = skip_role(passage, end)
   (Authors { wording: passage.wording(from, end), names, has_more }, end)
 }
 
@@ -93,7 +92,7 @@ fn continues_as_citation(passage: Passage, names: [Name], end: Int) -> Bool {
 }
 
 // Skips ", ed." or "(eds.)".
-fn skip_role(passage: Passage, at: Int) -> Int {
+pub fn skip_role(passage: Passage, at: Int) -> Int {
   if not vocabulary.editor_roles.has(passage.key(at + 1)) { return at }
   if passage.closer(at) == at + 2 { return at + 3 }
   if passage.kind(at) == :comma and passage.kind(at + 2) == :comma { at + 2 } else { at }

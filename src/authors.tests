@@ -16,8 +16,8 @@ test "the authors end where the title begins" {
     "Gregory of Tours",
     "Martin Luther King, Jr.",
     "Karl Marx and Friedrich Engels",
-    "Ann Ames, Bo Bell, and Cy Cole, eds.",
-    "Peter Evans et al. (eds)",
+    "Ann Ames, Bo Bell, and Cy Cole",
+    "Peter Evans et al.",
   )
   expect authors_in("{wording}, The Title (London, 1963)").wording == wording
 }

@@ -4,18 +4,18 @@ part of citations
 // Reads what follows a shorthand's authors or title, as in ", op. cit., 45" or " (ibid., 45)".
 fn read_reference_after(passage: Passage, from: Int, clue: Clue) -> Match? {
   if passage.kind(from) != :parenthesis {
-    return read_reference(passage, passage.skip_comma(from), clue, starts_clause: false)
+    return read_reference(passage, passage.skip_comma(from), clue)
   }
 
-  inside = try read_reference(passage, from + 1, clue, starts_clause: false)
+  inside = try read_reference(passage, from + 1, clue)
   if passage.closer(from) != inside.end { return none }
 
   (locator, end) = locators.read(passage, inside.end + 1) else (Locator {}, inside.end + 1)
   Match { form: inside.form, locator: locator.inheriting(inside.locator), end }
 }
 
-fn read_reference(passage: Passage, at: Int, clue: Clue, starts_clause: Bool) -> Match? {
-  if is_ibid(passage, at, starts_clause) { return with_any_place(passage, :ibid(clue), at + 1) }
+fn read_reference(passage: Passage, at: Int, clue: Clue) -> Match? {
+  if is_ibid(passage, at) { return with_any_place(passage, :ibid(clue), at + 1) }
   if passage.key(at + 1) != "cit" { return none }
 
   match passage.key(at) {
@@ -30,14 +30,8 @@ fn with_any_place(passage: Passage, take form: Form, from: Int) -> Match {
   Match { form, locator, end }
 }
 
-// Id. is the lawyers' ibid., but it's also a word that can end a sentence.
-fn is_ibid(passage: Passage, at: Int, starts_clause: Bool) -> Bool {
-  match passage.key(at) {
-    "ibid" | "ibidem" => true
-    "ib" | "id" =>
-      passage.is_abbreviated(at) and (starts_clause or locators.read(passage, at + 1) is not none)
-    else => false
-  }
+fn is_ibid(passage: Passage, at: Int) -> Bool {
+  passage.key(at) is "ibid" | "ibidem" or (passage.key(at) == "ib" and passage.is_abbreviated(at))
 }
 
 // An ibid. with no locator inherits a page, so it's important not to overlook one that has an

@@ -100,3 +100,36 @@ test "what could be prose counts only if a work fits it" {
   expect last([making, world, "It's discussed in Thompson, Making.", "Ibid."]) == making
   expect last([making, world, "He was born in Paris, France.", "Ibid."]) == world
 }
+
+test "idem introduces another work by the same author" {
+  mark = each("Idem,", "*eadem*,", "Id.,", "———,", "---.")
+  idem = "{mark} Customs in Common (London, 1991), 4."
+  expect last([world, "{making}, 45.", idem]) == "{customs}, 4"
+  expect last([making, idem, world, "Thompson, Customs, 9."]) == "{customs}, 9"
+}
+
+test "idem with a shortened title looks among that author's works" {
+  expect last([making, "{customs}, 4; idem, Making, 9."]) == "{making}, 9"
+  expect last([making, world, "Idem, Making, 9."]) == "unresolved: no_fit"
+  expect last([making, customs, "Idem, op. cit., 9."]) == "{making}, 9 | {customs}, 9"
+}
+
+test "idem with no title is the same work" {
+  expect last([making, "{customs}, 4.", "Idem."]) == "{customs}, 4"
+  expect last([making, "{customs}, 4.", "Idem, 9."]) == "{customs}, 9"
+}
+
+test "idem needs one certain author" {
+  idem = "Idem, Whigs (London, 1975)."
+  expect last([making, customs, "Thompson, 4.", idem]) == "E. P. Thompson, Whigs (London, 1975)"
+  expect last(["{making}; {world}.", "Ibid.", idem]) == "unresolved: no_author"
+  expect last(["*Domesday Book* (London, 1783).", idem]) == "unresolved: no_author"
+  expect last([making, "Hill, op. cit.", idem]) == "unresolved: after_unresolved"
+}
+
+test "idem repeats the name, but not that it's an editor's" {
+  edited = "Bo Bell, ed., Essays (Oxford, 1990)"
+  expect last([edited, "Ibid."]) == edited
+  expect last([edited, "Idem, Rome (York, 1991)"]) == "Bo Bell, Rome (York, 1991)"
+  expect last([edited, "Idem (trans.), Troy (York, 1992)"]) == "Bo Bell (trans.), Troy (York, 1992)"
+}

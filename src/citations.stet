@@ -1,6 +1,6 @@
 // Separates a note's citations from its commentary. This only reads what's written, and knows
 // nothing of earlier notes.
-part back_references, short_titles
+part back_references, same_author, short_titles
 
 import ./authors { Authors }
 import ./clues { Clue }
@@ -8,13 +8,15 @@ import ./locators { Locator }
 import ./titles { Title }
 import ./tokens { Passage }
 import ./vocabulary
-import ./works { Work }
+import ./works { Publication, Work }
 
 pub type Form =
   | full(Work)
   | ibid(Clue)
   | short(Clue)  // An author's name or a shortened title, with or without op. cit.
   | loc_cit(Clue)
+  | idem_full(Publication)  // Another work by the author who was just cited.
+  | idem_short(List<Text>)  // A shortened title of that author's, as keywords.
 
 pub data Citation {
   start: Int,  // These are byte offsets in the note.
@@ -78,7 +80,8 @@ fn Match.citation(self, passage: Passage, from: Int) -> Citation {
 }
 
 fn read_citation(passage: Passage, at: Int, context: Context) -> Match? {
-  read_reference(passage, at, Clue {}, starts_clause: context != :prose)
+  read_idem(passage, at, context)
+    else read_reference(passage, at, Clue {})
     else read_with_authors(passage, at, context)
     else read_without_authors(passage, at, context)
 }
@@ -89,25 +92,33 @@ fn read_with_authors(passage: Passage, at: Int, context: Context) -> Match? {
     if passage.kind(at + 1) != :comma { return none }
   }
 
-  (cited, end) = try authors.read(passage, at, starts_clause: context != :prose)
+  (cited, names_end) = try authors.read(passage, at, starts_clause: context != :prose)
+  end = authors.skip_role(passage, names_end)
   by_name = Clue { authors: cited }
   if read_reference_after(passage, end, by_name) is some(matched) { return matched }
-  if read_after_authors(passage, cited, end, context) is some(matched) { return matched }
+  if read_after_authors(passage, cited, names_end, context) is some(matched) { return matched }
 
   by_either = Clue { ..by_name, name_as_title: titles.keywords(passage, at, end) }
   read_short(passage, by_either, none, end, context)
 }
 
 fn read_after_authors(passage: Passage, cited: Authors, from: Int, context: Context) -> Match? {
-  if passage.kind(from) != :comma or locators.read_volume(passage, from + 1) is not none {
-    return none
-  }
+  role_end = authors.skip_role(passage, from)
+  if passage.kind(role_end) != :comma or names_place(passage, role_end + 1) { return none }
 
-  title = try titles.read(passage, from + 1)
+  title = try titles.read(passage, role_end + 1)
   clue = Clue { authors: cited, title: title.keywords(passage) }
   read_reference_after(passage, title.end, clue)
-    else read_full(passage, cited, title, context)
+    else read_full(passage, cited, role_wording(passage, from, role_end), title, context)
     else read_short(passage, clue, title, title.end, context)
+}
+
+// "II, 45" and "Vol. 2" are capitalized, but they aren't titles.
+fn names_place(passage: Passage, at: Int) -> Bool { locators.read_volume(passage, at) is not none }
+
+fn role_wording(passage: Passage, from: Int, to: Int) -> Text {
+  gap = if from < to and passage.kind(from) == :parenthesis { " " } else { "" }
+  gap + passage.wording(from, to)
 }
 
 fn read_without_authors(passage: Passage, at: Int, context: Context) -> Match? {
@@ -126,24 +137,31 @@ fn read_without_authors(passage: Passage, at: Int, context: Context) -> Match? {
     return matched
   }
 
-  if read_full(passage, none, title, context) is some(matched) { return matched }
+  if read_full(passage, none, "", title, context) is some(matched) { return matched }
   if not is_marked and passage.key(at) is not "the" | "a" { return none }
 
   read_short(passage, clue, title, title.end, context)
 }
 
-fn read_full(passage: Passage, cited: Authors?, title: Title, context: Context) -> Match? {
+fn read_full(
+  passage: Passage,
+  cited: Authors?,
+  role: Str,
+  title: Title,
+  context: Context,
+) -> Match? {
   reading = try works.read(passage, title)
   if not is_credible(passage, cited, title, reading, starts_clause: context != :prose) {
     return none
   }
 
+  work = Work { authors: cited, publication: Publication { ..reading.publication, role } }
+  with_pages(passage, :full(work), reading)
+}
+
+fn with_pages(passage: Passage, take form: Form, reading: works.Reading) -> Match {
   (locator, end) = locators.read(passage, reading.end) else (Locator {}, reading.end)
-  Match {
-    form: :full(Work { authors: cited, publication: reading.publication }),
-    locator: locator.inheriting(Locator { volume: reading.volume }),
-    end,
-  }
+  Match { form, locator: locator.inheriting(Locator { volume: reading.volume }), end }
 }
 
 // The less that a date looks like an imprint, the more the rest has to look like a citation.

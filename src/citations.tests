@@ -17,6 +17,7 @@ fn form_name(form: Form) -> Str {
     :ibid(_) => "ibid"
     :short(_) => "short"
     :loc_cit(_) => "loc_cit"
+    :idem_full(_) | :idem_short(_) => "idem"
   }
 }
 

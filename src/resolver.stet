@@ -1,4 +1,5 @@
 // Remembers what a book has cited so far, and works out what each citation refers to.
+import ./authors { Authors }
 import ./citations { Form }
 import ./clues { Clue }
 import ./locators { Locator }
@@ -14,6 +15,7 @@ pub table Reason   | message: Str {
   after_unresolved | "it follows an unresolved citation"
   no_fit           | "no earlier work fits"
   no_clue          | "it names no author or title"
+  no_author        | "the citation before it has no certain author"
   other_work       | "it doesn't fit the citation before it"
 }
 
@@ -42,11 +44,25 @@ pub fn Resolver.has_fit(self, clue: Clue) -> Bool { @works.any(work => clue.fits
 
 // Takes the book's next citation, whose own volume and pages are `written`.
 pub fn Resolver.resolve(edit self, form: Form, written: Locator) -> Outcome {
-  if form is :full(work) and not @works.any(known => known.is_same_as(work)) { @works.push(work) }
+  if @introduced_by(form) is some(work) and not @works.any(known => known.is_same_as(work)) {
+    @works.push(work)
+  }
 
   outcome = @outcome_of(form, written)
   @remember(outcome)
   outcome
+}
+
+fn Resolver.introduced_by(self, form: Form) -> Work? {
+  match form {
+    :full(work) => work
+    // If the author isn't known, the citation's outcome says why.
+    :idem_full(publication) => Work {
+      authors: @last_authors() catch _ { return none },
+      publication,
+    }
+    :ibid(_) | :short(_) | :loc_cit(_) | :idem_short(_) => none
+  }
 }
 
 fn Resolver.remember(edit self, outcome: Outcome) {
@@ -70,6 +86,11 @@ fn Resolver.outcome_of(self, form: Form, written: Locator) -> Outcome {
 fn Resolver.candidates(self, form: Form) -> List<Place> {
   match form {
     :full(work) => @works_where(known => known.is_same_as(work))
+    :idem_full(publication) => {
+      work = Work { authors: @last_authors(), publication }
+      @works_where(known => known.is_same_as(work))
+    }
+    :idem_short(title) => @fitting(Clue { authors: @last_authors(), title })
     :ibid(clue) => @just_cited(clue)
     :short(clue) => @fitting(clue)
     :loc_cit(clue) => @fitting(clue).map(place => Place {
@@ -106,6 +127,19 @@ fn Resolver.just_cited(self, clue: Clue) -> List<Place> {
   if named.is_empty() { fail Reason.other_work }
 
   named.flat_map(outcome => outcome.places())
+}
+
+// An ambiguous citation still has an author, if its candidates all have the same one.
+fn Resolver.last_authors(self) -> Authors {
+  last = @recent.last() else fail Reason.nothing_before
+  if last is :unresolved(_) { fail Reason.after_unresolved }
+
+  each_work = last.places().map(place => @works[place.work].authors else fail Reason.no_author)
+  if not each_work.all(one => each_work.all(other => one.agrees_with(other))) {
+    fail Reason.no_author
+  }
+
+  each_work[0]
 }
 
 // A work that's among the candidates twice counts once, at its later place.

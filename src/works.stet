@@ -9,6 +9,8 @@ pub data Work { authors: Authors?, publication: Publication }
 
 // All that a full citation says between its authors and its pages.
 pub data Publication {
+  // Such as ", ed." or " (eds)". It stays with the work, since idem doesn't repeat it.
+  role: Text = "",
   wording: Text,
   title: List<Text>,       // These three are keywords.
   main_title: List<Text>,  // The title without its subtitle.
@@ -17,7 +19,7 @@ pub data Publication {
 
 pub fn Work.wording(self) -> Text {
   authors = @authors else return @publication.wording
-  "{authors.wording}, {@publication.wording}"
+  "{authors.wording}{@publication.role}, {@publication.wording}"
 }
 
 // Books often cite a work in full again in each chapter, perhaps with fewer details. Another

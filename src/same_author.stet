@@ -1,0 +1,56 @@
+// Reads a citation that begins with a same-author mark: idem, eadem, id. or a long dash.
+part of citations
+
+fn read_idem(passage: Passage, at: Int, context: Context) -> Match? {
+  mark_end = try skip_idem(passage, at, context)
+  reference = read_reference_after(passage, mark_end, Clue {})
+  if reference is some(matched) {
+    form: Form = if matched.form is :short(_) { :idem_short([]) } else { :ibid(Clue {}) }
+    return Match { ..matched, form }
+  }
+
+  if read_idem_title(passage, mark_end) is some(matched) { return matched }
+  if passage.kind(at) == :dash { return none }
+
+  // With no title, it's the same work as well.
+  with_any_place(passage, :ibid(Clue {}), mark_end)
+}
+
+fn skip_idem(passage: Passage, at: Int, context: Context) -> Int? {
+  key = passage.key(at)
+  if key is "idem" | "eadem" | "iidem" | "eidem" | "eaedem" { return at + 1 }
+  if key is "id" | "ead" | "iid" and passage.is_abbreviated(at) {
+    // "The id." can end a sentence.
+    is_mark = context != :prose
+      or passage.kind(at + 1) == :comma
+      or locators.read(passage, at + 1) is not none
+    return if is_mark { at + 1 } else { none }
+  }
+
+  if context == :prose or passage.kind(at - 1) == :dash { return none }
+
+  var end = at
+  while passage.kind(end) == :dash { end += 1 }
+  if end - at >= 2 or key is "⸺" | "⸻" { end } else { none }
+}
+
+fn read_idem_title(passage: Passage, mark_end: Int) -> Match? {
+  role_end = authors.skip_role(passage, mark_end)
+  is_separated = passage.kind(role_end) == :comma
+    or (passage.kind(role_end - 1) == :dash and passage.key(role_end) == ".")
+  if not is_separated or names_place(passage, role_end + 1) { return none }
+
+  title = try titles.read(passage, role_end + 1)
+  form: Form = :idem_short(title.keywords(passage))
+  if read_reference_after(passage, title.end, Clue {}) is some(matched) {
+    return Match { ..matched, form }
+  }
+
+  reading = works.read(passage, title) else {
+    (locator, end) = locators.read(passage, title.end) else (Locator {}, title.end)
+    return Match { form, locator, end }
+  }
+
+  role = role_wording(passage, mark_end, role_end)
+  with_pages(passage, :idem_full(Publication { ..reading.publication, role }), reading)
+}
