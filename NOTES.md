@@ -9,8 +9,9 @@ gap, since a wrong count is harder to notice than a missing one.
 - **Does an ibid. reach back over a note that's only commentary?** It does. It doesn't reach over
   something that looks like a reference and can't be read, such as an archive's shelf mark.
 - **Whom does idem mean after a note that cites several authors?** The last one, as is the custom.
-- **Where is it appropriate to inherit a page?** After ibid., loc. cit. and an idem with no title,
-  which mean "the same place". Op. cit., a short title and a pointer to a note mean only the work.
+- **Where is it appropriate to inherit a page?** After ibid., loc. cit., an idem with no title and a
+  bare "see note 3", which mean "the same place". Op. cit., a short title and "Smith, supra note 3"
+  mean only the work.
 
 ## Rules that must always hold
 1. A shorthand is only ever credited to a work that the book has already cited.

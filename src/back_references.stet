@@ -1,28 +1,48 @@
 // Reads the words that refer back to an earlier citation: ibid., op. cit. and loc. cit.
 part of citations
 
-// Reads what follows a shorthand's authors or title, as in ", op. cit., 45" or " (ibid., 45)".
+// Reads what follows a shorthand's authors or title, as in ", op. cit., 45" or " (n 3) 45".
 fn read_reference_after(passage: Passage, from: Int, clue: Clue) -> Match? {
-  if passage.kind(from) != :parenthesis {
-    return read_reference(passage, passage.skip_comma(from), clue)
+  if passage.kind(from) == :parenthesis {
+    inside = read_reference(passage, from + 1, clue)
+      else return read_parenthesized_pointer(passage, from, clue)
+
+    return with_parentheses(passage, from, inside)
   }
 
-  inside = try read_reference(passage, from + 1, clue)
-  if passage.closer(from) != inside.end { return none }
+  at = passage.skip_comma(from)
+  read_reference(passage, at, clue) else read_pointer(passage, at, clue, is_expected: false)
+}
 
-  (locator, end) = locators.read(passage, inside.end + 1) else (Locator {}, inside.end + 1)
-  Match { form: inside.form, locator: locator.inheriting(inside.locator), end }
+fn read_parenthesized_pointer(passage: Passage, opener: Int, clue: Clue) -> Match? {
+  with_parentheses(passage, opener, try read_pointer(passage, opener + 1, clue, is_expected: true))
+}
+
+// Widens a match that fills a parenthesis to take in that, and any pages after it.
+fn with_parentheses(passage: Passage, opener: Int, inside: Match) -> Match? {
+  if passage.closer(opener) != inside.end { return none }
+
+  outside = with_usual_place(passage, inside.form, inside.end + 1)
+  Match { ..outside, locator: outside.locator.inheriting(inside.locator) }
 }
 
 fn read_reference(passage: Passage, at: Int, clue: Clue) -> Match? {
   if is_ibid(passage, at) { return with_any_place(passage, :ibid(clue), at + 1) }
-  if passage.key(at + 1) != "cit" { return none }
+  if passage.key(at) is not "op" | "art" | "loc" or passage.key(at + 1) != "cit" { return none }
 
-  match passage.key(at) {
-    "op" | "art" => with_any_place(passage, :short(clue), at + 2)
-    "loc" => with_any_place(passage, :loc_cit(clue), at + 2)
-    else => none
+  is_loc_cit = passage.key(at) == "loc"
+  after = at + 2
+  numbered = if passage.kind(after) == :parenthesis {
+    read_parenthesized_pointer(passage, after, clue)
+  } else {
+    read_pointer(passage, passage.skip_comma(after), clue, passage.kind(after) != :comma)
   }
+
+  if numbered is some(matched) and matched.form is :pointer(pointer) {
+    return Match { ..matched, form: :pointer(Pointer { ..pointer, means_same_place: is_loc_cit }) }
+  }
+
+  with_any_place(passage, if is_loc_cit { :loc_cit(clue) } else { :short(clue) }, after)
 }
 
 fn with_any_place(passage: Passage, take form: Form, from: Int) -> Match {

@@ -13,9 +13,11 @@ pub fn Entry.end(self) -> Int { @note.start + @citation.end }
 pub data Book { text: Str, entries: List<Entry>, works: List<Work> }
 
 pub fn read(text: Str) -> Book {
-  var resolver = Resolver(), entries = List<Entry>()
+  var resolver = Resolver(), entries = List<Entry>(), chapter = 1
   for note in notes.split(text) {
-    resolver.start_note()
+    if note.chapter != chapter { resolver.start_chapter() }
+    chapter = note.chapter
+
     for citation in citations.find(text[note.start..note.end]) {
       if citation.is_tentative and citation.form is :short(clue) and not resolver.has_fit(clue) {
         continue
@@ -24,6 +26,8 @@ pub fn read(text: Str) -> Book {
       outcome = resolver.resolve(citation.form, citation.locator)
       entries.push(Entry { note, citation, outcome })
     }
+
+    resolver.finish_note(note.label)
   }
 
   Book { text, entries, works: resolver.works }

@@ -1,4 +1,4 @@
-import ./examples { customs, last, making, numbered, world }
+import ./examples { customs, last, last_of, making, numbered, world }
 
 test "ibid. inherits the page, unless it has its own" {
   expect last(["{making}, 45.", "Ibid."]) == "{making}, 45"
@@ -132,4 +132,36 @@ test "idem repeats the name, but not that it's an editor's" {
   expect last([edited, "Ibid."]) == edited
   expect last([edited, "Idem, Rome (York, 1991)"]) == "Bo Bell, Rome (York, 1991)"
   expect last([edited, "Idem (trans.), Troy (York, 1992)"]) == "Bo Bell (trans.), Troy (York, 1992)"
+}
+
+test "a pointer chooses among an author's works" {
+  expect last(["{making}, 45.", customs, "Thompson, supra note 1, at 9."]) == "{making}, 9"
+  expect last(["{making}, 45.", customs, "Thompson (n 1)."]) == making
+  expect last(["{making}; {world}.", "Hill (n 1) 9."]) == "{world}, 9"
+}
+
+test "a bare pointer, or one with loc. cit., inherits that note's page" {
+  pointer = each("See note 1 above.", "Thompson, loc. cit. (n. 1).")
+  expect last(["{making}, 45.", "Ibid., 50.", world, pointer]) == "{making}, 45"
+  expect last(["{making}, 45.", "Ibid., 50.", world, "See note 2."]) == "{making}, 50"
+  expect last(["{making}, 45.", world, "Supra note 1, at 9."]) == "{making}, 9"
+}
+
+test "a pointer lists each work in the note that fits" {
+  expect last(["{making}; {world}; {customs}.", "Thompson (n 1)."]) == "{making} | {customs}"
+}
+
+test "a pointer that leads nowhere is unresolved" {
+  expect last([making, each("See note 2.", "See note 3.")]) == "unresolved: no_such_note"
+  expect last([making, "Thompson, infra note 1."]) == "unresolved: later_note"
+  expect last([making, world, "Thompson, supra note 2."]) == "unresolved: not_in_note"
+  expect last([making, "It is disputed.", "See note 2."]) == "unresolved: not_in_note"
+  expect last(["Bell, op. cit.; {making}.", "See note 1."]) == "unresolved: note_unresolved"
+}
+
+test "a pointer stays in its chapter, though works are remembered" {
+  start = "1. {making}.\n2. {customs}.\n\n1. {world}.\n2. "
+  expect last_of("{start}See note 1.") == world
+  expect last_of("{start}See note 2.") == "unresolved: no_such_note"
+  expect last_of("{start}Thompson, Making.") == making
 }

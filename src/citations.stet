@@ -1,6 +1,6 @@
 // Separates a note's citations from its commentary. This only reads what's written, and knows
 // nothing of earlier notes.
-part back_references, same_author, short_titles
+part back_references, pointers, same_author, short_titles
 
 import ./authors { Authors }
 import ./clues { Clue }
@@ -17,6 +17,8 @@ pub type Form =
   | loc_cit(Clue)
   | idem_full(Publication)  // Another work by the author who was just cited.
   | idem_short(List<Text>)  // A shortened title of that author's, as keywords.
+  | pointer(Pointer)
+  | forward  // A pointer to a later note.
 
 pub data Citation {
   start: Int,  // These are byte offsets in the note.
@@ -82,6 +84,7 @@ fn Match.citation(self, passage: Passage, from: Int) -> Citation {
 fn read_citation(passage: Passage, at: Int, context: Context) -> Match? {
   read_idem(passage, at, context)
     else read_reference(passage, at, Clue {})
+    else read_pointer(passage, at, Clue {}, is_expected: context == :after_signal)
     else read_with_authors(passage, at, context)
     else read_without_authors(passage, at, context)
 }
@@ -160,8 +163,13 @@ fn read_full(
 }
 
 fn with_pages(passage: Passage, take form: Form, reading: works.Reading) -> Match {
-  (locator, end) = locators.read(passage, reading.end) else (Locator {}, reading.end)
-  Match { form, locator: locator.inheriting(Locator { volume: reading.volume }), end }
+  matched = with_usual_place(passage, form, reading.end)
+  Match { ..matched, locator: matched.locator.inheriting(Locator { volume: reading.volume }) }
+}
+
+fn with_usual_place(passage: Passage, take form: Form, from: Int) -> Match {
+  (locator, end) = locators.read(passage, from) else (Locator {}, from)
+  Match { form, locator, end }
 }
 
 // The less that a date looks like an imprint, the more the rest has to look like a citation.

@@ -18,6 +18,8 @@ fn form_name(form: Form) -> Str {
     :short(_) => "short"
     :loc_cit(_) => "loc_cit"
     :idem_full(_) | :idem_short(_) => "idem"
+    :pointer(_) => "pointer"
+    :forward => "forward"
   }
 }
 
@@ -94,4 +96,27 @@ test "what could be prose is tentative" {
 test "a number or a name in prose isn't a citation" {
   note = each("In Springfield, Illinois, 45 people died.", "March, 1848.", "See Chapter Three.")
   expect marked(note) == note
+}
+
+test "each style of pointer" {
+  pointer = each(
+    "Bell, supra note 3, at 45",
+    "Bell, *supra* n. 3, p. 45",
+    "Bell (n 3) 45",
+    "Bell, Rome (cited in n. 3), 45",
+    "Bell, *Rome* (above, n. 3), 45",
+    "Bell, note 3 above, 45",
+    "Bell, op. cit. (n. 3), 45",
+    "Bell, op. cit. note 3, p. 45",
+    "Bell, Rome, 45 (see note 3)",
+    "note 3, at 45",
+    "above, n. 3, p. 45",
+  )
+  expect marked("See {pointer}.") == "See <pointer: {pointer}>."
+  expect locator_of("See {pointer}.") == ", 45"
+}
+
+test "a note in the cited work isn't a pointer" {
+  expect marked("Bell, Rome, 45, n. 3; ibid., n. 4.")
+    == "<short: Bell, Rome, 45, n. 3>; <ibid: ibid., n. 4>."
 }

@@ -1,6 +1,6 @@
 // Remembers what a book has cited so far, and works out what each citation refers to.
 import ./authors { Authors }
-import ./citations { Form }
+import ./citations { Form, Pointer }
 import ./clues { Clue }
 import ./locators { Locator }
 import ./works { Work }
@@ -16,6 +16,10 @@ pub table Reason   | message: Str {
   no_fit           | "no earlier work fits"
   no_clue          | "it names no author or title"
   no_author        | "the citation before it has no certain author"
+  no_such_note     | "no earlier note in this chapter has that number"
+  later_note       | "it points to a later note"
+  note_unresolved  | "that note has an unresolved citation"
+  not_in_note      | "no work in that note fits"
   other_work       | "it doesn't fit the citation before it"
 }
 
@@ -27,18 +31,27 @@ pub fn Outcome.places(self) -> List<Place> {
   }
 }
 
+// A note's citations are history[start..end].
+type Span { start: Size, end: Size }
+
 pub type Resolver {
-  pub readonly works: List<Work>,  // In the order that they were first cited in full.
-  last_cited: Map<Int, Locator>,   // Where each work was last cited, if that's certain.
-  recent: List<Outcome>,           // The citations of the latest note that has any.
-  is_new_note: Bool,               // The current note hasn't cited anything yet.
+  pub readonly works: List<Work> = [],  // In the order that they were first cited in full.
+  history: List<Outcome> = [],  // One for each citation so far.
+  last_cited: Map<Int, Locator> = Map(),  // Where each work was last cited, if that's certain.
+  notes: Map<Text, Span> = Map(),  // This chapter's finished notes, by label.
+  note_start: Size = 0,  // Where in the history the current note begins.
+  previous_start: Size = 0,  // The same for the last finished note that cites anything.
 }
 
-pub fn Resolver.new() -> Resolver {
-  Resolver { works: [], last_cited: Map(), recent: [], is_new_note: true }
-}
+pub fn Resolver.new() -> Resolver { Resolver {} }
 
-pub fn Resolver.start_note(edit self) { @is_new_note = true }
+pub fn Resolver.start_chapter(edit self) { @notes.clear() }
+
+pub fn Resolver.finish_note(edit self, label: Str) {
+  @notes[label] = Span { start: @note_start, end: @history.size }
+  if @note_start < @history.size { @previous_start = @note_start }
+  @note_start = @history.size
+}
 
 pub fn Resolver.has_fit(self, clue: Clue) -> Bool { @works.any(work => clue.fits(work)) }
 
@@ -61,7 +74,7 @@ fn Resolver.introduced_by(self, form: Form) -> Work? {
       authors: @last_authors() catch _ { return none },
       publication,
     }
-    :ibid(_) | :short(_) | :loc_cit(_) | :idem_short(_) => none
+    :ibid(_) | :short(_) | :loc_cit(_) | :idem_short(_) | :pointer(_) | :forward => none
   }
 }
 
@@ -72,9 +85,7 @@ fn Resolver.remember(edit self, outcome: Outcome) {
     :unresolved(_) => {}
   }
 
-  if @is_new_note { @recent.clear() }
-  @is_new_note = false
-  @recent.push(outcome)
+  @history.push(outcome)
 }
 
 fn Resolver.outcome_of(self, form: Form, written: Locator) -> Outcome {
@@ -91,6 +102,8 @@ fn Resolver.candidates(self, form: Form) -> List<Place> {
       @works_where(known => known.is_same_as(work))
     }
     :idem_short(title) => @fitting(Clue { authors: @last_authors(), title })
+    :pointer(pointer) => @cited_in_note(pointer)
+    :forward => fail Reason.later_note
     :ibid(clue) => @just_cited(clue)
     :short(clue) => @fitting(clue)
     :loc_cit(clue) => @fitting(clue).map(place => Place {
@@ -116,9 +129,14 @@ fn Resolver.works_where(self, fits: fn(Work) -> Bool) -> List<Place> {
 
 // An ibid. that opens a note could mean any work in the note before.
 fn Resolver.just_cited(self, clue: Clue) -> List<Place> {
-  if @recent.is_empty() { fail Reason.nothing_before }
+  if @history.is_empty() { fail Reason.nothing_before }
 
-  antecedents = if @is_new_note { @recent[..] } else { @recent.last_items(1) }
+  antecedents = if @note_start == @history.size {
+    @history[@previous_start..]
+  } else {
+    @history.last_items(1)
+  }
+
   if antecedents.any(outcome => outcome is :unresolved(_)) { fail Reason.after_unresolved }
 
   // A name chooses among the citations, but doesn't settle one that was ambiguous.
@@ -129,9 +147,28 @@ fn Resolver.just_cited(self, clue: Clue) -> List<Place> {
   named.flat_map(outcome => outcome.places())
 }
 
+fn Resolver.cited_in_note(self, pointer: Pointer) -> List<Place> {
+  span = @notes.get(pointer.label) else fail Reason.no_such_note
+  outcomes = @history[span.start..span.end]
+  places = outcomes
+    .flat_map(outcome => outcome.places())
+    .filter(place => pointer.clue.fits(@works[place.work]))
+
+  // With no clue, the pointer could mean the unresolved citation as well as any other.
+  has_unresolved = outcomes.any(outcome => outcome is :unresolved(_))
+  if has_unresolved and (pointer.clue.is_empty() or places.is_empty()) {
+    fail Reason.note_unresolved
+  }
+
+  if places.is_empty() { fail Reason.not_in_note }
+  if pointer.means_same_place { return places }
+
+  places.map(place => Place { work: place.work, locator: Locator {} })
+}
+
 // An ambiguous citation still has an author, if its candidates all have the same one.
 fn Resolver.last_authors(self) -> Authors {
-  last = @recent.last() else fail Reason.nothing_before
+  last = @history.last() else fail Reason.nothing_before
   if last is :unresolved(_) { fail Reason.after_unresolved }
 
   each_work = last.places().map(place => @works[place.work].authors else fail Reason.no_author)

@@ -3,9 +3,13 @@ part of citations
 
 fn read_idem(passage: Passage, at: Int, context: Context) -> Match? {
   mark_end = try skip_idem(passage, at, context)
-  reference = read_reference_after(passage, mark_end, Clue {})
-  if reference is some(matched) {
-    form: Form = if matched.form is :short(_) { :idem_short([]) } else { :ibid(Clue {}) }
+  if read_reference_after(passage, mark_end, Clue {}) is some(matched) {
+    form: Form = match matched.form {
+      :ibid(_) | :loc_cit(_) => :ibid(Clue {})
+      :forward => :forward
+      else => :idem_short([])
+    }
+
     return Match { ..matched, form }
   }
 
@@ -43,14 +47,10 @@ fn read_idem_title(passage: Passage, mark_end: Int) -> Match? {
   title = try titles.read(passage, role_end + 1)
   form: Form = :idem_short(title.keywords(passage))
   if read_reference_after(passage, title.end, Clue {}) is some(matched) {
-    return Match { ..matched, form }
+    return if matched.form is :forward { matched } else { Match { ..matched, form } }
   }
 
-  reading = works.read(passage, title) else {
-    (locator, end) = locators.read(passage, title.end) else (Locator {}, title.end)
-    return Match { form, locator, end }
-  }
-
+  reading = works.read(passage, title) else return with_usual_place(passage, form, title.end)
   role = role_wording(passage, mark_end, role_end)
   with_pages(passage, :idem_full(Publication { ..reading.publication, role }), reading)
 }

@@ -11,6 +11,10 @@ fn read_short(passage: Passage, clue: Clue, title: Title?, end: Int, context: Co
   if style == :sentence and not starts_clause { return none }
 
   if read_short_pages(passage, end, is_marked) is some((locator, pages_end)) {
+    if read_parenthesized_pointer(passage, pages_end, clue) is some(pointer) {
+      return Match { ..pointer, locator: pointer.locator.inheriting(locator) }
+    }
+
     is_sure = starts_clause or has_both or is_marked or has_marker(passage, end)
     return Match { form: :short(clue), locator, end: pages_end, is_tentative: not is_sure }
   }

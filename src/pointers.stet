@@ -1,0 +1,76 @@
+// Reads a pointer to another note, such as "supra note 3", "n. 3 above" or "(n 3)".
+part of citations
+
+pub data Pointer {
+  label: Text,
+  clue: Clue,
+  means_same_place: Bool,  // It stands for that note's pages as well as its work.
+}
+
+// A "note 3" on its own may be a note in the cited work, so it takes a word such as "above" to make
+// it a pointer, unless one `is_expected` here.
+fn read_pointer(passage: Passage, from: Int, clue: Clue, is_expected: Bool) -> Match? {
+  var at = from
+  if not clue.is_empty() {
+    while passage.key(at) is "see" | "as" | "cited" | "in" { at += 1 }
+  }
+
+  has_lead_in = at > from and passage.key(from) is "as" | "cited"
+  var direction = direction_at(passage, at)
+  if direction is not none {
+    after = passage.skip_comma(at + 1)
+    note_at = if passage.key(after) is "in" | "at" { after + 1 } else { after }
+    if not names_note(passage, note_at) { return read_unnumbered_pointer(passage, from, at, clue) }
+    at = note_at
+  }
+
+  if not names_note(passage, at) { return none }
+
+  label = passage.key(at + 1)
+  var end = at + 2
+  if direction is none and direction_at(passage, passage.skip_comma(end)) is some(trailing) {
+    direction = trailing
+    end = passage.skip_comma(end) + 1
+  }
+
+  if direction is none and not has_lead_in and not is_expected { return none }
+  if is_in_another_chapter(passage, from, end) { return none }
+
+  pointer = Pointer { label, clue, means_same_place: clue.is_empty() }
+  form: Form = if direction == :later { :forward } else { :pointer(pointer) }
+  with_usual_place(passage, form, end)
+}
+
+// "Smith, supra" and "Smith, cited above" say no more than op. cit. does.
+fn read_unnumbered_pointer(passage: Passage, from: Int, direction: Int, clue: Clue) -> Match? {
+  is_pointer = passage.key(direction) is "supra" | "infra" or passage.key(from) == "cited"
+  if clue.is_empty() or not is_pointer { return none }
+
+  form: Form = if direction_at(passage, direction) == :later { :forward } else { :short(clue) }
+  with_usual_place(passage, form, direction + 1)
+}
+
+type Direction = earlier | later
+
+fn direction_at(passage: Passage, at: Int) -> Direction? {
+  match passage.key(at) {
+    "above" | "supra" => :earlier
+    "below" | "infra" => :later
+    else => none
+  }
+}
+
+fn names_note(passage: Passage, at: Int) -> Bool {
+  passage.key(at) is "n" | "note" | "footnote" | "fn" and passage.key(at + 1).to_int() is not none
+}
+
+// "Chapter 1, note 3" and "note 3 to chapter 1" don't mean this chapter's note 3, and nor does
+// "note 3 to the introduction".
+fn is_in_another_chapter(passage: Passage, from: Int, end: Int) -> Bool {
+  before = if passage.kind(from - 1) == :comma { from - 3 } else { from - 2 }
+  names_chapter(passage, before)
+    or (passage.key(end) is "in" | "of" | "to"
+      and (names_chapter(passage, end + 1) or passage.key(end + 1) == "the"))
+}
+
+fn names_chapter(passage: Passage, at: Int) -> Bool { passage.key(at) is "chapter" | "chap" | "ch" }
