@@ -165,3 +165,7 @@ test "a pointer stays in its chapter, though works are remembered" {
   expect last_of("{start}See note 2.") == "unresolved: no_such_note"
   expect last_of("{start}Thompson, Making.") == making
 }
+
+test "ibid. doesn't reach over a reference that can't be read" {
+  expect last([making, "TNA HO 42/95.", "Ibid., fol. 4."]) == "unresolved: after_unresolved"
+}

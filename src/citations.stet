@@ -7,6 +7,7 @@ import ./clues { Clue }
 import ./locators { Locator }
 import ./titles { Title }
 import ./tokens { Passage }
+import ./unreadable
 import ./vocabulary
 import ./works { Publication, Work }
 
@@ -18,7 +19,8 @@ pub type Form =
   | idem_full(Publication)  // Another work by the author who was just cited.
   | idem_short(List<Text>)  // A shortened title of that author's, as keywords.
   | pointer(Pointer)
-  | forward  // A pointer to a later note.
+  | forward     // A pointer to a later note.
+  | unreadable  // It looks like a reference, but has none of these forms.
 
 pub data Citation {
   start: Int,  // These are byte offsets in the note.
@@ -38,20 +40,37 @@ type Context = opening | after_signal | prose
 pub fn find(note: Str) -> List<Citation> {
   passage = Passage(note)
   var found = List<Citation>(), at = 0, context: Context = :opening
+  var unread_from = 0  // Where this clause begins, or its last certain citation ends.
   while at < passage.size() {
     if read_citation(passage, at, context) is some(matched) {
       found.push(matched.citation(passage, at))
       at = matched.end
       context = :opening
+      if not matched.is_tentative { unread_from = at }
     } else {
+      context = context.after(passage, at)
+
       // What a quotation cites isn't cited by this book.
-      next = if passage.kind(at) == :quote { passage.skip_group(at) } else { at + 1 }
-      context = if ends_with_stop(passage, next) { :opening } else { context.after(passage, at) }
-      at = next
+      at = if passage.kind(at) == :quote { passage.skip_group(at) } else { at + 1 }
+    }
+
+    if at == passage.size() or ends_with_stop(passage, at) {
+      add_unreadable(edit found, passage, unread_from, at)
+      unread_from = at
+      context = :opening
     }
   }
 
   found
+}
+
+fn add_unreadable(edit found: List<Citation>, passage: Passage, from: Int, to: Int) {
+  follows_citation = found.any(citation => not citation.is_tentative)
+  (start, end) = unreadable.find(passage, from, to, follows_citation) else return
+
+  // It takes the place of any tentative citations in its clause.
+  while found.last() is some(last) and last.start >= passage.start(from) { _ = found.pop() }
+  found.push(Match { form: :unreadable, locator: Locator {}, end }.citation(passage, start))
 }
 
 fn Context.after(self, passage: Passage, at: Int) -> Context {

@@ -20,6 +20,7 @@ fn form_name(form: Form) -> Str {
     :idem_full(_) | :idem_short(_) => "idem"
     :pointer(_) => "pointer"
     :forward => "forward"
+    :unreadable => "unreadable"
   }
 }
 
@@ -58,9 +59,9 @@ test "an unusual place after ibid. is kept word for word" {
 
 test "commentary isn't a citation" {
   note = each(
-    "Afterwards, Thompson published his book (1963).",
+    "Afterwards, Thompson (1924–1993) published his book.",
     "In England, Parliament met in May 1640.",
-    "*Capital* (1867) sold poorly.",
+    "See chapter 3, and see p. 45 above.",
     "Freud called it the id.",
     "Her note says only \"ibid., 4\" here.",
   )
@@ -94,7 +95,11 @@ test "what could be prose is tentative" {
 }
 
 test "a number or a name in prose isn't a citation" {
-  note = each("In Springfield, Illinois, 45 people died.", "March, 1848.", "See Chapter Three.")
+  note = each(
+    "In Springfield, Illinois, 45 people died.",
+    "It began in March, 1848.",
+    "See Chapter Three.",
+  )
   expect marked(note) == note
 }
 
@@ -119,4 +124,28 @@ test "each style of pointer" {
 test "a note in the cited work isn't a pointer" {
   expect marked("Bell, Rome, 45, n. 3; ibid., n. 4.")
     == "<short: Bell, Rome, 45, n. 3>; <ibid: ibid., n. 4>."
+}
+
+test "a reference in another form is marked, and isn't taken for a work" {
+  reference = each(
+    "TNA HO 42/95",
+    "Smith to Jones, 3 May 1820, Bodleian, box 4",
+    "Interview with Bo Bell",
+    "Roe v. Wade, 410 U.S. 113 (1973)",
+    "Few agree (Bell 1990, 45)",
+    "https://a.example/b",
+    "Chapter 1, note 3 above",
+    "Notes 3–5 above",
+    "March, 1848",
+    "Afterwards, Thompson published his book (1963)",
+    "*Capital* (1867) sold poorly",
+  )
+  expect marked("{reference}. So it goes.") == "<unreadable: {reference}>. So it goes."
+}
+
+test "an unreadable reference beside a citation" {
+  expect marked("Ibid., 4, and HO 42/95; see also Bell's book.")
+    == "<ibid: Ibid., 4>, and <unreadable: HO 42/95>; see also <unreadable: Bell's book>."
+  expect marked("Letter of 3 May 1820, quoted in ibid., 4 (table 3). https://a.example/b.")
+    == "Letter of 3 May 1820, quoted in <ibid: ibid., 4> (table 3). https://a.example/b."
 }

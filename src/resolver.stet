@@ -20,6 +20,7 @@ pub table Reason   | message: Str {
   later_note       | "it points to a later note"
   note_unresolved  | "that note has an unresolved citation"
   not_in_note      | "no work in that note fits"
+  unreadable       | "it isn't in a form that can be read"
   other_work       | "it doesn't fit the citation before it"
 }
 
@@ -74,7 +75,8 @@ fn Resolver.introduced_by(self, form: Form) -> Work? {
       authors: @last_authors() catch _ { return none },
       publication,
     }
-    :ibid(_) | :short(_) | :loc_cit(_) | :idem_short(_) | :pointer(_) | :forward => none
+    :ibid(_) | :short(_) | :loc_cit(_) | :idem_short(_) | :pointer(_) | :forward | :unreadable =>
+      none
   }
 }
 
@@ -104,6 +106,7 @@ fn Resolver.candidates(self, form: Form) -> List<Place> {
     :idem_short(title) => @fitting(Clue { authors: @last_authors(), title })
     :pointer(pointer) => @cited_in_note(pointer)
     :forward => fail Reason.later_note
+    :unreadable => fail Reason.unreadable
     :ibid(clue) => @just_cited(clue)
     :short(clue) => @fitting(clue)
     :loc_cit(clue) => @fitting(clue).map(place => Place {

@@ -91,3 +91,9 @@ pub const months = word_set("""
 pub const detail_words = word_set(
   "in edited translated revised new second third ed eds edn trans vol unpublished paper forthcoming"
 )
+
+// A clause that begins with one of these names an unpublished source.
+pub const source_openers = word_set("letter interview personal email e-mail conversation telegram")
+
+// With a number after it, one of these is part of an archive's shelf mark.
+pub const shelf_words = word_set("box folder file reel carton ms mss")
