@@ -7,6 +7,7 @@ import ./report
 // Rewrites a book's notes so that each citation stands alone.
 data Options {
   file: cli.FileOrDash?,  // the notes, in UTF-8 (default: standard input)
+  json: Bool,             // print a line of JSON for each citation, in place of the notes
 }
 
 Options is cli.Cli { file as "FILE" }
@@ -19,7 +20,8 @@ fn main() -> u8 {
 
   text = input.utf8() else return io.report(2, "ibid: the notes aren't in UTF-8")
   resolved = book.read(text)
-  io.with_stdout(add => add(report.rewritten(resolved))) catch e {
+  output = if options.json { report.json_lines(resolved) } else { report.rewritten(resolved) }
+  io.with_stdout(add => add(output)) catch e {
     return io.report(3, "ibid: the output is incomplete: {e}")
   }
 

@@ -26,6 +26,29 @@ test "what can't be resolved is marked, and counted on standard error" with scen
   })
 }
 
+test "--json prints a line for each citation" with scenarios {
+  troy = "Bo Bell, Troy (York, 1980)"
+  input = "1. Ibid.\n2. {rome}, 2:4. So it goes.\n\n1. {troy}; Bell, 5.\n"
+  lines: List<Str> = [
+    `{"chapter":1,"note":"1","original":"Ibid.","status":"unresolved",`,
+    `"reason":"nothing is cited before it"}`,
+    "\n",
+    `{"chapter":1,"note":"2","original":"Bo Bell, Rome (Oxford, 1990), 2:4","status":"resolved",`,
+    `"work":1,"citation":"Bo Bell, Rome (Oxford, 1990), vol. 2, 4","volume":"2","pages":"4"}`,
+    "\n",
+    `{"chapter":2,"note":"1","original":"Bo Bell, Troy (York, 1980)","status":"resolved",`,
+    `"work":2,"citation":"Bo Bell, Troy (York, 1980)"}`,
+    "\n",
+    `{"chapter":2,"note":"1","original":"Bell, 5","status":"ambiguous","candidates":[`,
+    `{"work":1,"citation":"Bo Bell, Rome (Oxford, 1990), 5","pages":"5"},`,
+    `{"work":2,"citation":"Bo Bell, Troy (York, 1980), 5","pages":"5"}]}`,
+    "\n",
+  ]
+  with_tool(() => {
+    expect run_command("--json", input: input).stdout == lines.join("")
+  })
+}
+
 test "no notes, no output" with scenarios {
   with_tool(() => { expect run_command("", input: "") == CommandResult {} })
 }
