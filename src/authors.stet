@@ -48,7 +48,7 @@ fn is_initial_of(initial: Str, name: Str) -> Bool { initial == name.first_chars(
 // Returns the authors with the position after them. A name can have "of" in it only at the start of
 // a clause, since elsewhere that's more likely to be prose, as in "the Memoirs of Smith".
 pub fn read(passage: Passage, from: Int, starts_clause: Bool) -> (Authors, Int)? {
-  (first, first_end) = try read_name(passage, from, allows_of: starts_clause)
+  (first, first_end) = try read_name(passage, from, starts_clause)
   (names, names_end) = read_coauthors(passage, first, first_end) else ([first], first_end)
 
   var end = names_end
@@ -56,7 +56,8 @@ pub fn read(passage: Passage, from: Int, starts_clause: Bool) -> (Authors, Int)?
   has_more = passage.key(et) is "et" | "and" and passage.key(et + 1) is "al" | "others"
   if has_more { end = et + 2 }
 
-  (Authors { wording: passage.wording(from, end), names, has_more }, end)
+  wording = passage.wording(from, end).trim_suffix("'s").trim_suffix("’s")
+  (Authors { wording, names, has_more }, end)
 }
 
 // Reads the rest of "A and B" or "A, B, and C".
@@ -67,7 +68,8 @@ fn read_coauthors(passage: Passage, first: Name, from: Int) -> (List<Name>, Int)
     is_last = passage.key(at) is "and" | "&"
     if not is_last and at == end { return none }
 
-    (name, name_end) = try read_name(passage, if is_last { at + 1 } else { at }, allows_of: false)
+    (name, name_end) =
+      try read_name(passage, if is_last { at + 1 } else { at }, starts_clause: false)
     names.push(name)
     end = name_end
     if is_last { break }
@@ -98,7 +100,7 @@ pub fn skip_role(passage: Passage, at: Int) -> Int {
   if passage.kind(at) == :comma and passage.kind(at + 2) == :comma { at + 2 } else { at }
 }
 
-fn read_name(passage: Passage, from: Int, allows_of: Bool) -> (Name, Int)? {
+fn read_name(passage: Passage, from: Int, starts_clause: Bool) -> (Name, Int)? {
   var end = from
   while is_name_word(passage, end) or vocabulary.name_particles.has(passage.key(end)) { end += 1 }
   if end == from or not is_name_word(passage, end - 1) or is_initial(passage, end - 1) {
@@ -109,28 +111,39 @@ fn read_name(passage: Passage, from: Int, allows_of: Bool) -> (Name, Int)? {
     return (Name { surname: passage.key(end - 2), others: parts(passage, from, end - 2) }, end)
   }
 
-  var name = Name { surname: passage.key(end - 1), others: parts(passage, from, end - 1) }
-  if allows_of and passage.key(end) == "of" and is_name_word(passage, end + 1) {
+  surname = passage.key(end - 1).trim_suffix("'s")
+  var name = Name { surname, others: parts(passage, from, end - 1) }
+  if starts_clause and passage.key(end) == "of" and is_name_word(passage, end + 1) {
     name.others.append(parts(passage, end, end + 2))
     end += 2
   } else if passage.kind(end) == :comma and is_generation(passage, end + 1) {
     end += 2
-  } else if name.others.is_empty() and skip_inverted_initials(passage, end) is some(initials_end) {
-    name.others = parts(passage, end + 1, initials_end)
-    end = initials_end
+  } else if name.others.is_empty()
+      and skip_given_names(passage, end, starts_clause) is some(given_end) {
+    name.others = parts(passage, end + 1, given_end)
+    end = given_end
   }
 
   (name, end)
 }
 
-// Skips the ", E. P." of "Thompson, E. P., The Making".
-fn skip_inverted_initials(passage: Passage, from: Int) -> Int? {
-  if passage.kind(from) != :comma { return none }
+// Skips the ", E. P." of "Thompson, E. P., The Making". A name that's spelled out, as in "Bloch,
+// Marc, *La société*", can only be told from a title if a marked title follows.
+fn skip_given_names(passage: Passage, from: Int, starts_clause: Bool) -> Int? {
+  if passage.kind(from) != :comma or not is_name_word(passage, from + 1) { return none }
 
   var end = from + 1
-  while is_initial(passage, end) { end += 1 }
-  is_whole = passage.kind(end) is :comma | :parenthesis or passage.key(end) is "and" | "&"
-  if end > from + 1 and is_whole { end } else { none }
+  while is_name_word(passage, end) { end += 1 }
+  is_whole = if is_initial(passage, end - 1) {
+    passage.kind(end) is :comma | :parenthesis or passage.key(end) is "and" | "&"
+  } else {
+    starts_clause
+      and passage.kind(end) == :comma
+      and (passage.is_italic(end + 1) or passage.kind(end + 1) == :quote)
+      and not vocabulary.back_references.has(passage.key(end + 1))
+  }
+
+  if is_whole { end } else { none }
 }
 
 // Jean-Paul counts as two names, so that it agrees with J.-P.

@@ -22,6 +22,12 @@ test "the authors end where the title begins" {
   expect authors_in("{wording}, The Title (London, 1963)").wording == wording
 }
 
+test "given names can follow the surname" {
+  expect authors_in("Bloch, Marc, *La société*").wording == "Bloch, Marc"
+  expect authors_in("Thompson, Edward P., The Making").wording == "Thompson, Edward P."
+  expect authors_in("Bloch, Société, *op. cit.*").wording == "Bloch"
+}
+
 test "a title with `and` in it isn't a list of authors" {
   expect surnames("Tolstoy, War and Peace, 45") == "tolstoy"
   expect surnames("Tolstoy, War and Peace, Moscow, 1869") == "tolstoy"

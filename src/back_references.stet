@@ -57,11 +57,22 @@ fn is_ibid(passage: Passage, at: Int) -> Bool {
 // An ibid. with no locator inherits a page, so it's important not to overlook one that has an
 // unusual form, such as "Ibid., Smith to Jones, 3 May 1820". That's taken word for word.
 fn read_any_place(passage: Passage, from: Int) -> (Locator, Int)? {
+  starts_sentence = passage.is_capitalized(from)
+    and not passage.is_abbreviated(from)
+    and locators.is_marker(passage, from)
+  if starts_sentence { return none }  // As in "Ibid. Table 4 has the figures."
+
   usual = locators.read(passage, from)
   if usual is some((_, end)) and not locators.runs_into_prose(passage, end) { return usual }
-  if passage.kind(from) != :comma { return usual }
 
-  start = from + 1
+  start = passage.skip_comma(from)
+  if passage.kind(start) == :parenthesis {
+    (_, end) = locators.read(passage, passage.skip_group(start)) else return usual
+    return (Locator { pages: passage.wording(start, end) }, end)
+  }
+
+  if start == from { return usual }
+
   var end = start, has_number = false
   while not ends_free_place(passage, end, start) {
     if passage.is_number(end) { has_number = true }

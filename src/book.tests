@@ -169,3 +169,12 @@ test "a pointer stays in its chapter, though works are remembered" {
 test "ibid. doesn't reach over a reference that can't be read" {
   expect last([making, "TNA HO 42/95.", "Ibid., fol. 4."]) == "unresolved: after_unresolved"
 }
+
+test "an author can be in the possessive" {
+  notes: List<Str> = [
+    "See Marx’s *Capital* (London, 1887).",
+    world,
+    "Marx's *Capital*, 9, differs.",
+  ]
+  expect last(notes) == "Marx, *Capital* (London, 1887), 9"
+}

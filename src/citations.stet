@@ -109,26 +109,60 @@ fn read_citation(passage: Passage, at: Int, context: Context) -> Match? {
 }
 
 fn read_with_authors(passage: Passage, at: Int, context: Context) -> Match? {
-  // "See Chapter Three" points elsewhere in the book.
-  if locators.is_marker(passage, at) and not passage.is_abbreviated(at) {
-    if passage.kind(at + 1) != :comma { return none }
-  }
-
   (cited, names_end) = try authors.read(passage, at, starts_clause: context != :prose)
+  if is_opening_phrase(passage, at, names_end) { return none }
+
   end = authors.skip_role(passage, names_end)
   by_name = Clue { authors: cited }
   if read_reference_after(passage, end, by_name) is some(matched) { return matched }
   if read_after_authors(passage, cited, names_end, context) is some(matched) { return matched }
 
+  // "See Chapter Three" points elsewhere in the book.
+  if locators.is_marker(passage, at) and passage.key(at).size > 1 { return none }
+
+  if passage.key(end - 1).ends_with("'s") { return none }
+
   by_either = Clue { ..by_name, name_as_title: titles.keywords(passage, at, end) }
   read_short(passage, by_either, none, end, context)
 }
 
+// Says whether the name at..end is only how a sentence opens, with a citation still to come. That's
+// so of "In England, Royle, Chartism" and of "Famously, Hill disagreed with Royle, Chartism".
+fn is_opening_phrase(passage: Passage, at: Int, end: Int) -> Bool {
+  if passage.kind(end) != :comma { return false }
+  if passage.is_capitalized(at - 1) and passage.key(at - 1) is "in" | "on" | "for" | "at" {
+    if starts_author_and_title(passage, end + 1) { return true }
+  }
+
+  if end - at > 1 { return false }
+
+  title = titles.read(passage, end + 1) else return false
+  if title.style != :sentence { return false }
+
+  for next in title.start + 1..title.end {
+    follows_english = passage.key(next - 1) is "with" | "by" | "in" | "from" | "see" | "and" | "to"
+    if follows_english and starts_author_and_title(passage, next) { return true }
+  }
+
+  false
+}
+
+fn starts_author_and_title(passage: Passage, at: Int) -> Bool {
+  (_, end) = authors.read(passage, at, starts_clause: false) else return false
+  passage.kind(end) == :comma
+    and (titles.read(passage, end + 1) is not none
+      or passage.key(end + 1) is "op" | "loc" | "supra")
+}
+
 fn read_after_authors(passage: Passage, cited: Authors, from: Int, context: Context) -> Match? {
   role_end = authors.skip_role(passage, from)
-  if passage.kind(role_end) != :comma or names_place(passage, role_end + 1) { return none }
+  title_at = passage.skip_comma(role_end)
+  is_possessive = passage.key(from - 1).ends_with("'s")
+  if (title_at == role_end and not is_possessive) or names_place(passage, title_at) { return none }
 
-  title = try titles.read(passage, role_end + 1)
+  title = try titles.read(passage, title_at)
+  if is_possessive and not title.is_marked() { return none }
+
   clue = Clue { authors: cited, title: title.keywords(passage) }
   read_reference_after(passage, title.end, clue)
     else read_full(passage, cited, role_wording(passage, from, role_end), title, context)

@@ -149,3 +149,18 @@ test "an unreadable reference beside a citation" {
   expect marked("Letter of 3 May 1820, quoted in ibid., 4 (table 3). https://a.example/b.")
     == "Letter of 3 May 1820, quoted in <ibid: ibid., 4> (table 3). https://a.example/b."
 }
+
+test "no page after an ibid. is overlooked" {
+  expect locator_of(each("*Ibid*., p. 70.", "Ibid. (p. 70).", "Ibid.: 70", "Ibid. 70")) == ", 70"
+  expect locator_of("Ibid. (1963), 4.") == ", (1963), 4"
+  expect locator_of("Ibid. S. 4.") == ", S. 4"
+  expect locator_of(each("Ibid. Page 45 has the table.", "Ibid. (emphasis added).")) == ""
+  expect locator_of("Bell, *Rome* (pp. 4–5).") == ", 4–5"
+}
+
+test "the words that open a sentence aren't an author" {
+  opening = each("In England, ", "Famously, Hill disagreed with ")
+  citation = each("Edward Royle, Chartism (London, 1980)", "Royle, *Chartism* (London, 1980)")
+  expect marked("{opening}{citation}.") == "{opening}<full: {citation}>."
+  expect marked("{opening}Royle, Chartism, 4.") == "{opening}<short: Royle, Chartism, 4>."
+}

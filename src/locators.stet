@@ -24,8 +24,17 @@ pub fn Locator.suffix(self) -> Text {
   text
 }
 
-// Reads a locator and the comma or colon before it. Returns it with the position after it.
+// Reads a locator and the comma, colon or parentheses that set it off. Returns it with the position
+// after it.
 pub fn read(passage: Passage, from: Int) -> (Locator, Int)? {
+  if passage.kind(from) != :parenthesis { return read_open(passage, from) }
+  if not vocabulary.page_markers.has(passage.key(from + 1)) { return none }
+
+  (locator, end) = try read_open(passage, from + 1)
+  if passage.closer(from) == end { (locator, end + 1) } else { none }
+}
+
+fn read_open(passage: Passage, from: Int) -> (Locator, Int)? {
   at = skip_lead_in(passage, from)
   (volume, volume_end) = read_volume(passage, at) else {
     (pages, end) = try read_pages(passage, at)
@@ -89,6 +98,8 @@ pub fn runs_into_prose(passage: Passage, end: Int) -> Bool {
 
 pub fn is_marker(passage: Passage, at: Int) -> Bool {
   key = passage.key(at)
+  if key == "s" { return passage.is_number(at + 1) }  // A section, or a page in German.
+
   vocabulary.page_markers.has(key) or vocabulary.division_markers.has(key)
 }
 

@@ -43,7 +43,7 @@ fn read_short_pages(passage: Passage, from: Int, follows_marked_title: Bool) -> 
 }
 
 fn has_marker(passage: Passage, from: Int) -> Bool {
-  at = passage.skip_comma(from)
+  at = if passage.kind(from) == :parenthesis { from + 1 } else { passage.skip_comma(from) }
   passage.is_abbreviated(at) and locators.is_marker(passage, at)
 }
 

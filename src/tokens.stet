@@ -116,8 +116,16 @@ fn Lexer.char_before(self) -> Char {
 const italics_marks = ascii_set("*_")
 
 fn Lexer.read_italics_mark(edit self) {
-  end = @text.skip(@at, italics_marks)
+  var end = @text.skip(@at, italics_marks)
   if @italics is some(open) and not @char_before().is_space() {
+    // In "*Ibid*.", the abbreviation's period is outside the italics.
+    is_cut_off =
+      vocabulary.abbreviations.has(@tokens[@tokens.size - 1].key) and @char_before() != '.'
+    if is_cut_off and @char_at(end) == '.' {
+      @tokens[@tokens.size - 1].is_abbreviated = true
+      end += 1
+    }
+
     for edit token in @tokens[open.first_token..] { token.is_italic = true }
     @tokens[open.first_token].start = open.offset
     @tokens[@tokens.size - 1].end = end

@@ -103,6 +103,7 @@ fn subtitle_at(passage: Passage, from: Int, to: Int) -> Int {
 
 // Steps over editors, journals, editions and the like, and gives up at anything else.
 fn find_date(passage: Passage, title: Title) -> (Int, Dating)? {
+  if find_date_after_period(passage, title) is some(year) { return (year, :bare) }
   if has_pages_next(passage, title) or not starts_details(passage, title) { return none }
 
   var at = title.end, has_prose = false, lists_editors = false
@@ -131,6 +132,19 @@ fn find_date(passage: Passage, title: Title) -> (Int, Dating)? {
 
     at = passage.skip_group(at)
   }
+}
+
+// Finds the year in "Title. Oxford: Clarendon Press, 1992", as a bibliography has it.
+fn find_date_after_period(passage: Passage, title: Title) -> Int? {
+  if passage.key(title.end) != "." { return none }
+
+  var at = title.end + 1, has_publisher = false
+  while passage.is_capitalized(at) or passage.key(at) is ":" | "of" | "&" {
+    if passage.kind(at) == :colon { has_publisher = true }
+    at += 1
+  }
+
+  if has_publisher and is_bare_date(passage, at + 1) { at + 1 } else { none }
 }
 
 // "Making, 45" is a shortened citation, whatever date comes later in the sentence.

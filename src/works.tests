@@ -12,6 +12,7 @@ test "a publication ends with its date" {
     "The Making (London: Gollancz, 1963)",
     "*The Making*, 2nd ed. (London, 1963; repr. 1980)",
     "The Making, London, 1963",
+    "The Making. Chicago: University of Chicago Press, 1963",
     "Essays, ed. Ann Ames, Bo Bell, and Cy Cole, 3 vols. (Oxford, 1901–4)",
     "Essays (London, n.d.)",
     "\"Gender,\" American Historical Review 91, no. 5 (December 1986)",
