@@ -178,3 +178,11 @@ test "an author can be in the possessive" {
   ]
   expect last(notes) == "Marx, *Capital* (London, 1887), 9"
 }
+
+test "a work can be given a nickname, even when it's cited again" {
+  declaration = each(" (hereafter *MEWC*)", "; hereafter cited as MEWC", " [hereinafter MEWC]")
+  short = each("MEWC, 9.", "*MEWC*, 9.", "Thompson, MEWC, 9.")
+  expect last(["{making}, 4{declaration}.", world, short]) == "{making}, 9"
+  expect last([making, "{making}{declaration}.", world, short]) == "{making}, 9"
+  expect last([making, short]) == "unresolved: no_fit"
+}

@@ -211,13 +211,38 @@ fn read_full(
     return none
   }
 
-  work = Work { authors: cited, publication: Publication { ..reading.publication, role } }
-  with_pages(passage, :full(work), reading)
+  with_pages(passage, reading, role, publication => :full(Work { authors: cited, publication }))
 }
 
-fn with_pages(passage: Passage, take form: Form, reading: works.Reading) -> Match {
-  matched = with_usual_place(passage, form, reading.end)
-  Match { ..matched, locator: matched.locator.inheriting(Locator { volume: reading.volume }) }
+// Finishes a full citation, whose form depends on who wrote the publication.
+fn with_pages(
+  passage: Passage,
+  reading: works.Reading,
+  role: Str,
+  form: fn(Publication) -> Form,
+) -> Match {
+  (locator, pages_end) = locators.read(passage, reading.end) else (Locator {}, reading.end)
+  (nickname, end) = read_nickname(passage, pages_end) else (List<Text>(), pages_end)
+  Match {
+    form: form(Publication { ..reading.publication, role, nickname }),
+    locator: locator.inheriting(Locator { volume: reading.volume }),
+    end,
+  }
+}
+
+// Reads "(hereafter MECW)" or "; hereafter cited as MECW".
+fn read_nickname(passage: Passage, from: Int) -> (List<Text>, Int)? {
+  if passage.key(from + 1) is not "hereafter" | "hereinafter" | "henceforth" { return none }
+
+  var start = from + 2
+  while passage.key(start) is "cited" | "abbreviated" | "referred" | "to" | "as" | "," | ":" {
+    start += 1
+  }
+
+  title = try titles.read(passage, start)
+  if passage.kind(from) != :parenthesis { return (title.keywords(passage), title.end) }
+
+  (title.keywords(passage), (try passage.closer(from)) + 1)
 }
 
 fn with_usual_place(passage: Passage, take form: Form, from: Int) -> Match {

@@ -16,6 +16,7 @@ pub fn Clue.fits(self, work: Work) -> Bool {
   if not @name_as_title.is_empty() {
     opening = work.publication.title.first_items(@name_as_title.size)
     if titles.is_shortening(@name_as_title, opening) { return true }
+    if @name_as_title == work.publication.nickname { return true }
   }
 
   if @authors is some(cited) {
@@ -23,5 +24,5 @@ pub fn Clue.fits(self, work: Work) -> Bool {
     if not cited.agrees_with(known) { return false }
   }
 
-  titles.is_shortening(@title, work.publication.title)
+  titles.is_shortening(@title, work.publication.title) or @title == work.publication.nickname
 }

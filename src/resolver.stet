@@ -58,13 +58,19 @@ pub fn Resolver.has_fit(self, clue: Clue) -> Bool { @works.any(work => clue.fits
 
 // Takes the book's next citation, whose own volume and pages are `written`.
 pub fn Resolver.resolve(edit self, form: Form, written: Locator) -> Outcome {
-  if @introduced_by(form) is some(work) and not @works.any(known => known.is_same_as(work)) {
-    @works.push(work)
-  }
+  if @introduced_by(form) is some(work) { introduce(edit @works, work) }
 
   outcome = @outcome_of(form, written)
   @remember(outcome)
   outcome
+}
+
+// A work that's known already keeps its first wording, but may gain a nickname.
+fn introduce(edit known: List<Work>, work: Work) {
+  id = known.find_where(each => each.is_same_as(work)) else return known.push(work)
+  if not work.publication.nickname.is_empty() {
+    known[id].publication.nickname = work.publication.nickname
+  }
 }
 
 fn Resolver.introduced_by(self, form: Form) -> Work? {

@@ -15,6 +15,7 @@ pub data Publication {
   title: List<Text>,       // These three are keywords.
   main_title: List<Text>,  // The title without its subtitle.
   everything: List<Text>,
+  nickname: List<Text> = [],  // The keywords of a "hereafter cited as".
 }
 
 pub fn Work.wording(self) -> Text {
