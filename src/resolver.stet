@@ -32,6 +32,25 @@ pub fn Outcome.places(self) -> List<Place> {
   }
 }
 
+spec fn lists(places: [Place], work: Int) -> Bool {
+  any place in places { place.work == work }
+}
+
+spec fn Resolver.knows_all(self, places: [Place]) -> Bool {
+  every place in places { 0 <= place.work < @works.size }
+}
+
+spec fn Resolver.lists_what_fits(self, places: [Place], clue: Clue) -> Bool {
+  every id, work in @works { clue.fits(work) == lists(places, id) }
+}
+
+spec fn Resolver.lists_last_cited(self, places: [Place], clue: Clue) -> Bool {
+  last = @history.last() else return false
+  every place in last.places() {
+    if clue.fits(@works[place.work]) { lists(places, place.work) }
+  }
+}
+
 // A note's citations are history[start..end].
 type Span { start: Size, end: Size }
 
@@ -43,6 +62,11 @@ pub type Resolver {
   note_start: Size = 0,  // Where in the history the current note begins.
   previous_start: Size = 0,  // The same for the last finished note that cites anything.
 }
+  claim every outcome in @history {
+    every place in outcome.places() { 0 <= place.work < @works.size }
+  }
+  claim @previous_start <= @note_start <= @history.size
+  claim @history.is_empty() or @previous_start < @history.size
 
 pub fn Resolver.new() -> Resolver { Resolver {} }
 
@@ -58,15 +82,45 @@ pub fn Resolver.has_fit(self, clue: Clue) -> Bool { @works.any(work => clue.fits
 
 // Takes the book's next citation, whose own volume and pages are `written`.
 pub fn Resolver.resolve(edit self, form: Form, written: Locator) -> Outcome {
+  claim @history == old @history + [result]
+
+  // A shorthand adds no work, and is only credited to one that's been cited already.
+  claim if form is not :full(_) | :idem_full(_) { @works == old @works }
+  claim every place in result.places() { 0 <= place.work < @works.size }
+
+  // A page that's written is never replaced.
+  claim if written.pages is not none {
+    every place in result.places() { place.locator.pages == written.pages }
+  }
+
+  // A name or a short title gets all the works that fit it, and no others.
+  claim if form is :short(clue) | :loc_cit(clue) and not clue.is_empty() {
+    every id, work in @works { clue.fits(work) == lists(result.places(), id) }
+  }
+
+  // An ibid. after an unresolved citation stays unresolved.
+  claim if form is :ibid(_) and (old @history).last() is some(:unresolved(_)) {
+    result is :unresolved(_)
+  }
+
+  // An ibid. never wanders off: each work that the last citation may mean is a candidate, unless a
+  // name before the ibid. rules it out.
+  claim if form is :ibid(clue) and result is not :unresolved(_) {
+    (old self).lists_last_cited(result.places(), clue)
+  }
+
   if @introduced_by(form) is some(work) { introduce(edit @works, work) }
 
   outcome = @outcome_of(form, written)
-  @remember(outcome)
+  update_last_cited(edit @last_cited, outcome)
+  @history.push(outcome)
   outcome
 }
 
 // A work that's known already keeps its first wording, but may gain a nickname.
 fn introduce(edit known: List<Work>, work: Work) {
+  claim known.size >= (old known).size
+
   id = known.find_where(each => each.is_same_as(work)) else return known.push(work)
   if not work.publication.nickname.is_empty() {
     known[id].publication.nickname = work.publication.nickname
@@ -86,23 +140,52 @@ fn Resolver.introduced_by(self, form: Form) -> Work? {
   }
 }
 
-fn Resolver.remember(edit self, outcome: Outcome) {
+fn update_last_cited(edit last_cited: Map<Int, Locator>, outcome: Outcome) {
   match outcome {
-    :resolved(place) => @last_cited[place.work] = place.locator
-    :ambiguous(places) => for place in places { _ = @last_cited.swap_remove(place.work) }
+    :resolved(place) => last_cited[place.work] = place.locator
+    :ambiguous(places) => for place in places { _ = last_cited.swap_remove(place.work) }
     :unresolved(_) => {}
   }
-
-  @history.push(outcome)
 }
 
 fn Resolver.outcome_of(self, form: Form, written: Locator) -> Outcome {
+  claim @knows_all(result.places())
+  claim if written.pages is not none {
+    every place in result.places() { place.locator.pages == written.pages }
+  }
+
+  claim if form is :short(clue) | :loc_cit(clue) and not clue.is_empty() {
+    @lists_what_fits(result.places(), clue)
+  }
+
+  claim if form is :ibid(_) and @history.last() is some(:unresolved(_)) { result is :unresolved(_) }
+  claim if form is :ibid(clue) and result is not :unresolved(_) {
+    @lists_last_cited(result.places(), clue)
+  }
+
   candidates = @candidates(form) catch reason { return :unresolved(reason) }
-  decide(candidates.map(place => Place { ..place, locator: written.inheriting(place.locator) }))
+  decide(with_locator(candidates, written))
+}
+
+fn with_locator(places: [Place], written: Locator) -> List<Place> {
+  claim every id: Int { lists(result, id) == lists(places, id) }
+  claim if written.pages is not none {
+    every place in result { place.locator.pages == written.pages }
+  }
+
+  places.map(place => Place { work: place.work, locator: written.inheriting(place.locator) })
 }
 
 // Returns each work that fits, with the locator that a citation of this form would inherit.
 fn Resolver.candidates(self, form: Form) -> List<Place> {
+  claim if succeeds { @knows_all(result) }
+  claim if form is :short(clue) | :loc_cit(clue) and not clue.is_empty() {
+    succeeds and @lists_what_fits(result, clue)
+  }
+
+  claim if form is :ibid(_) and @history.last() is some(:unresolved(_)) { fails }
+  claim if form is :ibid(clue) and succeeds { @lists_last_cited(result, clue) }
+
   match form {
     :full(work) => @works_where(known => known.is_same_as(work))
     :idem_full(publication) => {
@@ -123,6 +206,9 @@ fn Resolver.candidates(self, form: Form) -> List<Place> {
 }
 
 fn Resolver.fitting(self, clue: Clue) -> List<Place> {
+  claim fails == clue.is_empty()
+  claim if succeeds { @knows_all(result) and @lists_what_fits(result, clue) }
+
   if clue.is_empty() { fail Reason.no_clue }
   @works_where(work => clue.fits(work))
 }
@@ -138,6 +224,9 @@ fn Resolver.works_where(self, fits: fn(Work) -> Bool) -> List<Place> {
 
 // An ibid. that opens a note could mean any work in the note before.
 fn Resolver.just_cited(self, clue: Clue) -> List<Place> {
+  claim if @history.last() is some(:unresolved(_)) { fails }
+  claim if succeeds { @knows_all(result) and @lists_last_cited(result, clue) }
+
   if @history.is_empty() { fail Reason.nothing_before }
 
   antecedents = if @note_start == @history.size {
@@ -157,6 +246,8 @@ fn Resolver.just_cited(self, clue: Clue) -> List<Place> {
 }
 
 fn Resolver.cited_in_note(self, pointer: Pointer) -> List<Place> {
+  claim if succeeds { @knows_all(result) }
+
   span = @notes.get(pointer.label) else fail Reason.no_such_note
   outcomes = @history[span.start..span.end]
   places = outcomes
@@ -190,10 +281,19 @@ fn Resolver.last_authors(self) -> Authors {
 
 // A work that's among the candidates twice counts once, at its later place.
 fn decide(candidates: [Place]) -> Outcome {
+  claim every place in result.places() { candidates.has(place) }
+  claim every place in candidates { lists(result.places(), place.work) }
+
   var latest = Map<Int, Place>()
-  for place in candidates { latest[place.work] = place }
+  for at, place in candidates {
+    invariant every id, kept in latest { kept.work == id and candidates.has(kept) }
+    invariant every seen in candidates[..at] { latest.has(seen.work) }
+
+    latest[place.work] = place
+  }
 
   places = latest.values()
+  prove every place in candidates { places.has(latest[place.work]) }
   match places {
     [] => :unresolved(:no_fit)
     [only] => :resolved(only)
