@@ -87,7 +87,8 @@ fn read_label(line: Str) -> Label? {
   after = line.trim_start_chars(digits)
   number = line.first_bytes(line.size - after.size)
   rest = after.strip_prefix(".") else after.trim_prefix(")")
-  if number.to_int() is none or rest.size == rest.trim_start().size { return none }
+  is_set_off = if rest.is_empty() { not after.is_empty() } else { rest[0].is_space() }
+  if number.to_int() is none or not is_set_off { return none }
 
   is_bare = after.starts_with(" ")
   Label { name: number, style: if is_bare { :bare } else { :punctuated }, rest: rest.trim_start() }

@@ -12,6 +12,11 @@ test "a note can have several lines and paragraphs" {
   expect shown("1. A\n   b.\n\n   C.\n\n2. D.\n") == ["1/1 A\n   b.\n\n   C.", "1/2 D."]
 }
 
+test "a label can be alone on its line" {
+  expect shown("1. ") == ["1/1 "]
+  expect shown("1.\nA.\n2.\nB.") == ["1/1 \nA.", "1/2 \nB."]
+}
+
 test "a wrapped line that begins with a number isn't a note" {
   expect shown("1. Ibid.,\n2. See also.") == ["1/1 Ibid.,\n2. See also."]
   expect shown("1. Ibid., p.\n45. See also.") == ["1/1 Ibid., p.\n45. See also."]
