@@ -117,13 +117,7 @@ fn read_with_authors(passage: Passage, at: Int, context: Context) -> Match? {
   if read_reference_after(passage, end, by_name) is some(matched) { return matched }
   if read_after_authors(passage, cited, names_end, context) is some(matched) { return matched }
 
-  // "See Chapter Three" points elsewhere in the book.
-  if locators.is_marker(passage, at) and passage.key(at).size > 1 { return none }
-
-  if passage.key(end - 1).ends_with("'s") { return none }
-
-  by_either = Clue { ..by_name, name_as_title: titles.keywords(passage, at, end) }
-  read_short(passage, by_either, none, end, context)
+  read_name_alone(passage, cited, at, end, context)
 }
 
 // Says whether the name at..end is only how a sentence opens, with a citation still to come. That's

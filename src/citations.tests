@@ -63,6 +63,8 @@ test "commentary isn't a citation" {
     "In England, Parliament met in May 1640.",
     "See chapter 3, and see p. 45 above.",
     "Freud called it the id.",
+    "Hill, who knew better, said nothing.",
+    "One critic (Hill) said nothing.",
     "Her note says only \"ibid., 4\" here.",
   )
   expect marked(note) == note
@@ -108,6 +110,8 @@ test "each style of pointer" {
     "Bell, supra note 3, at 45",
     "Bell, *supra* n. 3, p. 45",
     "Bell (n 3) 45",
+    "Bell, note 3, 45",
+    "Bell, Rome, see note 3, p. 45",
     "Bell, Rome (cited in n. 3), 45",
     "Bell, *Rome* (above, n. 3), 45",
     "Bell, note 3 above, 45",
@@ -136,6 +140,7 @@ test "a reference in another form is marked, and isn't taken for a work" {
     "https://a.example/b",
     "Chapter 1, note 3 above",
     "Notes 3–5 above",
+    "Page 45, n. 3 above",
     "March, 1848",
     "Afterwards, Thompson published his book (1963)",
     "*Capital* (1867) sold poorly",

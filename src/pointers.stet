@@ -15,7 +15,7 @@ fn read_pointer(passage: Passage, from: Int, clue: Clue, is_expected: Bool) -> M
     while passage.key(at) is "see" | "as" | "cited" | "in" { at += 1 }
   }
 
-  has_lead_in = at > from and passage.key(from) is "as" | "cited"
+  has_lead_in = at > from and (passage.key(from) is "as" | "cited" or not clue.title.is_empty())
   var direction = direction_at(passage, at)
   if direction is not none {
     after = passage.skip_comma(at + 1)
@@ -33,7 +33,8 @@ fn read_pointer(passage: Passage, from: Int, clue: Clue, is_expected: Bool) -> M
     end = passage.skip_comma(end) + 1
   }
 
-  if direction is none and not has_lead_in and not is_expected { return none }
+  precedes_pages = at == from and not clue.is_empty() and locators.read(passage, end) is not none
+  if direction is none and not (has_lead_in or precedes_pages or is_expected) { return none }
   if is_in_another_chapter(passage, from, end) { return none }
 
   pointer = Pointer { label, clue, means_same_place: clue.is_empty() }
@@ -64,11 +65,12 @@ fn names_note(passage: Passage, at: Int) -> Bool {
   passage.key(at) is "n" | "note" | "footnote" | "fn" and passage.key(at + 1).to_int() is not none
 }
 
-// "Chapter 1, note 3" and "note 3 to chapter 1" don't mean this chapter's note 3, and nor does
-// "note 3 to the introduction".
+// "Chapter 1, note 3", "p. 45, note 3" and "note 3 to the introduction" needn't mean this
+// chapter's.
 fn is_in_another_chapter(passage: Passage, from: Int, end: Int) -> Bool {
   before = if passage.kind(from - 1) == :comma { from - 3 } else { from - 2 }
   names_chapter(passage, before)
+    or vocabulary.page_markers.has(passage.key(before))
     or (passage.key(end) is "in" | "of" | "to"
       and (names_chapter(passage, end + 1) or passage.key(end + 1) == "the"))
 }

@@ -2,6 +2,26 @@
 // look just like prose: compare "Thompson, Making" with "Paris, France".
 part of citations
 
+// Reads a citation that has only the name at..end, and perhaps pages.
+fn read_name_alone(
+  passage: Passage,
+  cited: Authors,
+  at: Int,
+  end: Int,
+  context: Context,
+) -> Match? {
+  // "See Chapter Three" points elsewhere in the book.
+  if locators.is_marker(passage, at) and passage.key(at).size > 1 { return none }
+  if passage.key(end - 1).ends_with("'s") { return none }
+
+  clue = Clue { authors: cited, name_as_title: titles.keywords(passage, at, end) }
+  matched = try read_short(passage, clue, none, end, context)
+
+  // "Hill, who disagreed" and "one critic (Hill)" are about the person.
+  is_in_sentence = passage.kind(end) == :comma or passage.kind(at - 1) is :parenthesis | :colon
+  if matched.end == end and matched.is_tentative and is_in_sentence { none } else { matched }
+}
+
 // `title` is none if there's only a name, and `end` is where the name or the title ends.
 fn read_short(passage: Passage, clue: Clue, title: Title?, end: Int, context: Context) -> Match? {
   style = title?.style
