@@ -1,0 +1,42 @@
+#!/bin/sh
+# Runs the built program, $PROGRAM, on README.md's example and on a very long book.
+set -e
+
+cat > notes.txt <<'END'
+1. Marc Bloch, Feudal Society (London, 1961), 45.
+2. Ibid. Few now agree.
+3. Idem, Strange Defeat (Oxford, 1949), 7.
+4. Bloch, Feudal, 60; see also Bloch, supra note 3, at 9.
+5. Bloch, op. cit., 12.
+6. Duby, op. cit., 3.
+7. Ibid., 4.
+END
+
+cat > expected <<'END'
+1. Marc Bloch, Feudal Society (London, 1961), 45.
+2. Marc Bloch, Feudal Society (London, 1961), 45 [was: Ibid.]. Few now agree.
+3. Marc Bloch, Strange Defeat (Oxford, 1949), 7 [was: Idem, Strange Defeat (Oxford, 1949), 7].
+4. Marc Bloch, Feudal Society (London, 1961), 60 [was: Bloch, Feudal, 60]; see also Marc Bloch, Strange Defeat (Oxford, 1949), 9 [was: Bloch, supra note 3, at 9].
+5. Bloch, op. cit., 12 [candidates: Marc Bloch, Feudal Society (London, 1961), 12 | Marc Bloch, Strange Defeat (Oxford, 1949), 12].
+6. Duby, op. cit., 3 [unresolved: no earlier work fits].
+7. Ibid., 4 [unresolved: it follows an unresolved citation].
+END
+
+"$PROGRAM" notes.txt > out 2> err
+diff expected out
+echo 'ibid: 1 ambiguous and 2 unresolved, of 8 citations' | diff - err
+
+# 20,000 notes in 100 chapters cite 5,000 works.
+awk 'BEGIN {
+  for (i = 0; i < 20000; i++) {
+    work = int(i / 4)
+    if (i % 4 == 0) note = "Ann Ames" work ", A History of Town" work " (York, 1990), 4. Few agree."
+    if (i % 4 == 1) note = "Ibid., 5."
+    if (i % 4 == 2) note = "Ames" work ", History, 6."
+    if (i % 4 == 3) note = "Ames" int(work / 2) ", op. cit., 7."
+    print i % 200 + 1 ". " note
+  }
+}' | "$PROGRAM" --json > out 2> err
+test ! -s err
+test "$(grep -c '"status":"resolved"' out)" = 20000
+tail -n 1 out | grep -qF '"chapter":100,"note":"200","original":"Ames2499, op. cit., 7","status":"resolved","work":2500,'
