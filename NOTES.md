@@ -20,3 +20,19 @@ gap, since a wrong count is harder to notice than a missing one.
 4. An ibid. that follows an unresolved citation stays unresolved.
 5. Nothing that the author wrote is lost: commentary is untouched, and each expanded citation has
    its original wording beside it.
+
+## Other rules
+- An ibid. after an ambiguous citation lists the same candidates, even with a name before it.
+- An ibid. or a bare pointer is unresolved if any citation in the note that it refers to is.
+- An ibid. with a page but no volume stays in the same volume. One with a new volume inherits no page.
+- An unusual place after ibid., such as "Smith to Jones, 3 May 1820", is kept word for word as its page.
+- Loc. cit. takes the page of that work's latest citation, and none if that citation was ambiguous.
+- Op. cit. or loc. cit. with no name or title is unresolved.
+- A work that's cited in full again, with more or fewer details, is the same work and keeps its first
+  wording. Another year makes it another work.
+- Names and titles match whatever their case and accents. A short title's words have to be in the
+  full title, in order. "Marx" doesn't fit "Marx and Engels", but "Marx et al." does.
+- Works are remembered for the whole book, but a pointer only reaches earlier notes in its chapter.
+- A phrase that could be prose, such as "in Thompson, Making", counts only if an earlier work fits it.
+- Nothing inside a quotation is a citation.
+- An expanded citation drops "p." and "pp.", and writes a volume as "vol. 2".

@@ -1,3 +1,75 @@
 # Spell Out Every Ibid
 
-Rewrites scholarly footnotes so that each citation stands alone.
+`ibid` rewrites a book's notes so that each citation stands alone. It spells out ibid., idem, short
+titles and pointers to earlier notes, and keeps the original wording beside each one.
+
+    stet build -o tmp/ibid
+    tmp/ibid notes.txt           # or read standard input
+    tmp/ibid --json notes.txt    # a line for each citation, for counting
+
+Given these notes:
+
+    1. Marc Bloch, Feudal Society (London, 1961), 45.
+    2. Ibid. Few now agree.
+    3. Idem, Strange Defeat (Oxford, 1949), 7.
+    4. Bloch, Feudal, 60; see also Bloch, supra note 3, at 9.
+    5. Bloch, op. cit., 12.
+    6. Duby, op. cit., 3.
+    7. Ibid., 4.
+
+it prints:
+
+    1. Marc Bloch, Feudal Society (London, 1961), 45.
+    2. Marc Bloch, Feudal Society (London, 1961), 45 [was: Ibid.]. Few now agree.
+    3. Marc Bloch, Strange Defeat (Oxford, 1949), 7 [was: Idem, Strange Defeat (Oxford, 1949), 7].
+    4. Marc Bloch, Feudal Society (London, 1961), 60 [was: Bloch, Feudal, 60]; see also Marc Bloch, Strange Defeat (Oxford, 1949), 9 [was: Bloch, supra note 3, at 9].
+    5. Bloch, op. cit., 12 [candidates: Marc Bloch, Feudal Society (London, 1961), 12 | Marc Bloch, Strange Defeat (Oxford, 1949), 12].
+    6. Duby, op. cit., 3 [unresolved: no earlier work fits].
+    7. Ibid., 4 [unresolved: it follows an unresolved citation].
+
+If any citations are ambiguous or unresolved, a line on standard error counts them, and the exit
+code is still 0. It's 2 for a wrong option or input that can't be read, and 3 if output was lost.
+
+## What it reads
+The input is UTF-8 text. A note begins with `3.`, `3)`, `3`, `[3]` or `[^3]:`, and may run over
+several lines. If no line has a label, each line is a note. A title can be plain, in quotation marks
+or in `*italics*`.
+
+| Form | Examples | Inherits a page |
+|-|-|-|
+| Full, which needs a date | `Bloch, Feudal Society (London, 1961)`, `Scott, "Gender," AHR 91 (1986): 1053` | no |
+| Same work | `Ibid.`, `Id. at 9`, `Idem, 9`, `Bloch, ibid.` | yes |
+| Same author | `Idem, Title`, `Eadem, Title`, `———, Title` | no |
+| Shortened | `Bloch, Feudal, 9`, `Bloch, 9`, `*Feudal*, 9`, `Bloch, op. cit.`, a name given by `(hereafter FS)` | no |
+| Same place | `Bloch, loc. cit.` | yes |
+| Pointer with a name | `Bloch, supra note 3`, `Bloch (n 3) 9`, `Bloch, Feudal (cited in n. 3)` | no |
+| Pointer alone | `See note 3 above` | yes |
+
+Shelf marks, legal cases, author-date references and pointers into other chapters are marked as
+unresolved. Citations are told from commentary by their shape, so one that reads just like prose
+can be missed, and an ibid. after it is then credited to the work before.
+
+## JSON
+Each line has `chapter`, `note`, `original` and `status`. A `resolved` citation adds `work`,
+`citation`, and `volume` and `pages` if it has them. An `ambiguous` one adds `candidates`, each with
+those four fields, and an `unresolved` one adds `reason`. All citations of a work have the same
+`work` number. `chapter` starts at 1, and goes up each time that the notes' numbering starts again.
+
+    {"chapter":1,"note":"2","original":"Ibid.","status":"resolved","work":1,"citation":"Marc Bloch, Feudal Society (London, 1961), 45","pages":"45"}
+
+## What's proved, and what's tested
+Once a citation has been read, these are proved for any sequence of citations:
+
+- Ibid., a shortened citation or a pointer never adds a work, and is only credited to one that's
+  been cited already.
+- A page that was read from a citation is never replaced by an inherited one.
+- A name, a short title, op. cit. or loc. cit. after a name or title gets every earlier work that
+  fits it, and no others, so it's never resolved to one of two.
+- An ibid. that follows an unresolved citation is unresolved. Any other ibid. that gets an answer
+  includes each work that the citation before it may mean, unless a name rules that work out.
+
+The rest is only tested: finding the notes, citations and pages in the text, whether a name or a
+title fits, idem, which work a pointer picks, which page is inherited, and writing the output with
+nothing lost. The tests have examples of each form, compare generated books with a plain model, and
+run a book of 20,000 notes, which takes about a second. Time grows with the number of citations
+times the number of works, so give it a book at a time.
