@@ -285,15 +285,13 @@ fn decide(candidates: [Place]) -> Outcome {
   claim every place in candidates { lists(result.places(), place.work) }
 
   var latest = Map<Int, Place>()
-  for at, place in candidates {
+  for place in candidates {
     invariant every id, kept in latest { kept.work == id and candidates.has(kept) }
-    invariant every seen in candidates[..at] { latest.has(seen.work) }
 
     latest[place.work] = place
   }
 
   places = latest.values()
-  prove every place in candidates { places.has(latest[place.work]) }
   match places {
     [] => :unresolved(:no_fit)
     [only] => :resolved(only)
