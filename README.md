@@ -63,8 +63,8 @@ Once a citation has been read, these are proved for any sequence of citations:
 - Ibid., a shortened citation or a pointer never adds a work, and is only credited to one that's
   been cited already.
 - A page that was read from a citation is never replaced by an inherited one.
-- A name, a short title, op. cit. or loc. cit. after a name or title gets every earlier work that
-  fits it, and no others, so it's never resolved to one of two.
+- A shortened citation or a loc. cit. that gives a name or a title, and no note number, gets every
+  earlier work that fits and no others. So it's never resolved to one of two.
 - An ibid. that follows an unresolved citation is unresolved. Any other ibid. that gets an answer
   includes each work that the citation before it may mean, unless a name rules that work out.
 
