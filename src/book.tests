@@ -1,4 +1,4 @@
-import ./examples { customs, last, last_of, making, numbered, world }
+import ./examples { counted, customs, last, last_of, making, numbered, world }
 
 test "ibid. inherits the page, unless it has its own" {
   expect last(["{making}, 45.", "Ibid."]) == "{making}, 45"
@@ -185,4 +185,61 @@ test "a work can be given a nickname, even when it's cited again" {
   expect last(["{making}, 4{declaration}.", world, short]) == "{making}, 9"
   expect last([making, "{making}{declaration}.", world, short]) == "{making}, 9"
   expect last([making, short]) == "unresolved: no_fit"
+}
+
+const concept = "H.L.A. Hart, The Concept of Law"
+
+test "a page before the date is inherited and replaced like any other" {
+  posner = "Richard Posner, Economic Analysis of Law"
+  notes: List<Str> = [
+    "{concept} 79 (1961).",
+    "Id. at 80.",
+    "{concept} 100 (1961).",
+    "{posner} 23-25, 40 (5th ed. 1998).",
+    "Id.",
+    "Hart, supra note 3, at 7.",
+  ]
+  expect counted(notes) == [
+    "1: {concept} (1961), 79",
+    "1: {concept} (1961), 80",
+    "1: {concept} (1961), 100",
+    "2: {posner} (5th ed. 1998), 23-25, 40",
+    "2: {posner} (5th ed. 1998), 23-25, 40",
+    "1: {concept} (1961), 7",
+  ]
+}
+
+test "a law article keeps its first page, and any others are the pages" {
+  rules = "Ronald Dworkin, The Model of Rules, 35 U. Chi. L. Rev. 14"
+  cost = "R. H. Coase, The Problem of Social Cost, 3 J.L. & Econ. 1 (1960)"
+  notes: List<Str> = [
+    "{rules}, 22 (1967).",
+    "Id.",
+    "Id. at 25.",
+    "{cost}.",
+    "Id.",
+    "{rules}, 30 (1967).",
+    "Dworkin, op. cit., 31.",
+  ]
+  expect counted(notes) == [
+    "1: {rules} (1967), 22",
+    "1: {rules} (1967), 22",
+    "1: {rules} (1967), 25",
+    "2: {cost}",
+    "2: {cost}",
+    "1: {rules} (1967), 30",
+    "1: {rules} (1967), 31",
+  ]
+}
+
+test "a number that belongs to the work isn't a page" {
+  work = each(
+    "C. Hill, The Century of Revolution 1603-1714 (1961)",
+    "Ray Bradbury, *Fahrenheit 451* (1953)",
+    "Leon Uris, Mila 18 (New York, 1961)",
+    "Joan Scott, \"Gender,\" AHR 91 (1986)",
+  )
+  expect last(["{work}.", "Ibid., 4."]) == "{work}, 4"
+  expect last(["Joseph Heller, Catch 22 (1961), 9.", "Ibid., 4."])
+    == "Joseph Heller, Catch 22 (1961), 4"
 }

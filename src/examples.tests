@@ -22,3 +22,13 @@ pub fn last(notes: [Str]) -> Text { last_of(numbered(notes)) }
 pub const making = "E. P. Thompson, The Making of the English Working Class (London, 1963)"
 pub const customs = "E. P. Thompson, Customs in Common (London, 1991)"
 pub const world = "Christopher Hill, The World Turned Upside Down (London, 1972)"
+
+// Shows each citation with the number of the work that it's counted for.
+pub fn counted(notes: [Str]) -> List<Text> {
+  resolved = book.read(numbered(notes))
+  resolved.entries.map(entry => match entry.outcome {
+    :resolved(place) => "{place.work + 1}: {resolved.full_citation(place)}"
+    :ambiguous(_) => "ambiguous: {resolved.original(entry)}"
+    :unresolved(reason) => "{reason.name}: {resolved.original(entry)}"
+  })
+}
