@@ -1,0 +1,58 @@
+// A work is one work at whatever page it's cited, and is spelled out with that citation's pages
+// alone. This tries that with the pages on either side of the date.
+import ./examples { counted }
+
+table Source | surname: Str | opening: Str                                        | gap: Str {
+  plain      | "Hart"       | "H.L.A. Hart, The Concept of Law"                   | " "
+  marker     | "Kipling"    | "R. Kipling, The Jungle Book"                       | " "
+  question   | "Carr"       | "E. H. Carr, What Is History?"                      | " "
+  sentence   | "Bloch"      | "Marc Bloch, La société féodale"                    | " "
+  hyphen     | "Heller"     | "Joseph Heller, Catch-22"                           | " "
+  years      | "Hill"       | "C. Hill, The Century of Revolution, 1603-1714"     | " "
+  comma      | "Rawls"      | "John Rawls, A Theory of Justice"                   | ", "
+  italic     | "Bradbury"   | "Ray Bradbury, *Fahrenheit 451*"                    | " "
+  essay      | "Hay"        | "Douglas Hay, \"Property,\" in Albion's Fatal Tree" | " "
+  article    | "Dworkin"    | "R. Dworkin, The Model, 35 U. Chi. L. Rev. 14"      | ", "
+  late       | "Reich"      | "C. Reich, *Property*, 73 Yale L.J. 1733"           | ", "
+  quoted     | "Coase"      | "R. Coase, \"Social Cost,\" 3 J.L. & Econ. 1"       | ", "
+  by_year    | "Fiss"       | "O. Fiss, Groups, 1961 Law & Contemp. Probs. 107"   | ", "
+}
+
+table Date   | text: Str {
+  year       | "(1961)"
+  edition    | "(2d ed. 1961)"
+  editor     | "(Bo Bell ed., 1961)"
+  editors    | "(Bo Bell & Cy Cole eds., 1961)"
+  translator | "(Bo Bell trans. 1961)"
+}
+
+table Pages | text: Str {
+  one       | "79"
+  below     | "999"
+  above     | "2101"
+  range     | "23–25"
+  list      | "23-25, 40"
+  like_year | "45, 1500"
+  footnote  | "79 n.3"
+}
+
+type Way = before_date | after_date | op_cit | ibid
+
+test "a work is one work at any page" (date: Date, citations: List<(Way, Pages)>) {
+  source = each(Source.all)
+  work = "{source.opening} {date.text}"
+  var notes = List<Text>(), expected = List<Text>()
+  for (way, pages) in citations.first_items(4) {
+    notes.push(match if notes.is_empty() { Way.before_date } else { way } {
+      :before_date => "{source.opening}{source.gap}{pages.text} {date.text}."
+      :after_date => "{work}, {pages.text}."
+      :op_cit => "{source.surname}, op. cit., {pages.text}."
+      :ibid => "Id. at {pages.text}."
+    })
+
+    notes.push("Id.")
+    expected.grow_by(2, "1: {work}, {pages.text}")
+  }
+
+  expect counted(notes.map(note => note[..])) == expected
+}
