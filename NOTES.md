@@ -7,6 +7,8 @@
 4. An ibid. that follows an unresolved citation stays unresolved.
 5. Nothing that the author wrote is lost: commentary is untouched, and each expanded citation has
    its original wording beside it.
+6. A work is one work at whatever page it's cited, and is spelled out with that citation's pages
+   alone. README.md gives the limit of the rule for pages before the date.
 
 ## Other rules
 - Where it's a choice between a gap and a guess, the program leaves the gap, since a wrong count is
@@ -26,6 +28,9 @@
 - Op. cit. or loc. cit. with no name or title is unresolved.
 - A work that's cited in full again, with more or fewer details, is the same work and keeps its first
   wording. Another year makes it another work.
+- "Thompson, Making, 45 (1832)", with a comma before the page and only a year after it, is a
+  shortened citation if an earlier work fits it, and otherwise a full one.
+- Before a date, "§ 3" and "vii" are pages too. The numbers of "Catch-22" and "Henry VIII" aren't.
 - Names and titles match whatever their case and accents. A short title's words have to be in the
   full title, in order. "Marx" doesn't fit "Marx and Engels", but "Marx et al." does.
 - Works are remembered for the whole book, but a pointer only reaches earlier notes in its chapter.

@@ -38,6 +38,7 @@ or in `*italics*`.
 | Form | Examples | Inherits a page |
 |-|-|-|
 | Full, which needs a date | `Bloch, Feudal Society (London, 1961)`, `Scott, "Gender," AHR 91 (1986): 1053` | no |
+| Full, in law style | `Hart, The Concept of Law 79 (1961)`, `Dworkin, Rules, 35 U. Chi. L. Rev. 14, 22 (1967)` | no |
 | Same work | `Ibid.`, `Id. at 9`, `Idem, 9`, `Bloch, ibid.` | yes |
 | Same author | `Idem, Title`, `Eadem, Title`, `———, Title` | no |
 | Shortened | `Bloch, Feudal, 9`, `Bloch, 9`, `*Feudal*, 9`, `Bloch, op. cit.`, a name given by `(hereafter FS)` | no |
@@ -48,6 +49,20 @@ or in `*italics*`.
 Shelf marks, legal cases, author-date references and pointers into other chapters are marked as
 unresolved. Citations are told from commentary by their shape, so one that reads just like prose
 can be missed, and an ibid. after it is then credited to the work before.
+
+### Pages before the date
+A title can end in a number too, so pages are only looked for before a parenthesis that holds just a
+year, or has "ed.", "eds." or "trans." just before the year, and has no page after it.
+
+- A number, range or list between a plain or italic title and the parenthesis is the pages. It stays
+  in the title if it's inside the italics, or begins with a number from 1000 to 2100.
+- In `35 U. Chi. L. Rev. 14, 22 (1967)`, the first page belongs to the work, whatever its size. Any
+  that follow are the pages.
+
+The rule has a limit each way. `Heller, Catch 22 (1961)` is read as page 22 of *Catch*, and so is
+the volume of a journal that looks like a title, as in `"Gender," in AHR 91 (1986)`. In
+`Tribe, Constitutional Law 1200 (1988)`, the page stays in the title, so that another page counts as
+another work. To avoid both, put the page after the date.
 
 ## JSON
 Each line has `chapter`, `note`, `original` and `status`. A `resolved` citation adds `work`,

@@ -18,11 +18,8 @@ pub fn read(text: Str) -> Book {
     if note.chapter != chapter { resolver.start_chapter() }
     chapter = note.chapter
 
-    for citation in citations.find(text[note.start..note.end]) {
-      if citation.is_tentative and citation.form is :short(clue) and not resolver.has_fit(clue) {
-        continue
-      }
-
+    for found in citations.find(text[note.start..note.end]) {
+      citation = best_reading(found, resolver) else continue
       outcome = resolver.resolve(citation.form, citation.locator)
       entries.push(Entry { note, citation, outcome })
     }
@@ -31,6 +28,21 @@ pub fn read(text: Str) -> Book {
   }
 
   Book { text, entries, works: resolver.works }
+}
+
+// Some wordings can be read in two ways, and the works cited so far decide. Returns none for prose.
+fn best_reading(take citation: Citation, resolver: Resolver) -> Citation? {
+  if citation.is_tentative and citation.form is :short(clue) and not resolver.has_fit(clue) {
+    return none
+  }
+
+  if citation.shortened is some(shortened)
+      and not resolver.recognizes(citation.form)
+      and resolver.recognizes(shortened.form) {
+    return shortened.value
+  }
+
+  citation
 }
 
 pub fn Book.original(self, entry: Entry) -> Str { @text[entry.start()..entry.end()] }

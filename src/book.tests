@@ -243,3 +243,39 @@ test "a number that belongs to the work isn't a page" {
   expect last(["Joseph Heller, Catch 22 (1961), 9.", "Ibid., 4."])
     == "Joseph Heller, Catch 22 (1961), 4"
 }
+
+test "only a number that stands alone after a title is a page" {
+  work = each(
+    "Joseph Heller, Catch-22 (1961)",
+    "J. Scarisbrick, Henry VIII (1968)",
+    "Bo Bell, The 1960s (1990)",
+    "Bo Bell, Rome 1000 (1990)",
+    "Bo Bell, Rome 2100-2200 (1990)",
+    "Bo Bell, Rome vol. 2 (1990)",
+    "Bo Bell, Rome 79 (May 1990)",
+    "C. Hill, *The Century of Revolution* 1603-1714 (1961)",
+    "Joan Scott, Gender, *AHR* 91 (1986)",
+    "Joan Scott, \"Gender,\" in AHR 91, no. 5 (1986)",
+  )
+  expect last(["{work}.", "Ibid., 4."]) == "{work}, 4"
+}
+
+test "the pages before a date may be sections, or follow a number or a volume" {
+  expect last(["J. Wigmore, Evidence § 1983 (1961)."]) == "J. Wigmore, Evidence (1961), § 1983"
+  expect last(["{concept} vii-ix (1961)."]) == "{concept} (1961), vii-ix"
+  expect last(["Ray Bradbury, Fahrenheit 451 79 (1953)."])
+    == "Ray Bradbury, Fahrenheit 451 (1953), 79"
+  expect last(["{concept} 79 (1961), vol. 2."]) == "{concept} (1961), vol. 2, 79"
+  expect last([concept + " (1961).", "Idem, Law and Morals 7 (1963).", "Id."])
+    == "H.L.A. Hart, Law and Morals (1963), 7"
+}
+
+test "a shortened citation with a year after its page isn't a new work" {
+  short = each("Thompson, Making", "Idem, Making", "*The Making*")
+  expect counted([making, "{short}, 45 (1832)."]) == ["1: {making}", "1: {making}, 45"]
+}
+
+test "another edition in law style is another work" {
+  later = each("{concept} 9 (1994).", "{concept}, 9 (2d ed. 1994).")
+  expect read(numbered(["{concept} 79 (1961).", later])).works.size == 2
+}

@@ -26,13 +26,20 @@ pub data Citation {
   start: Int,  // These are byte offsets in the note.
   end: Int,
   form: Form,
-  locator: Locator,    // Only what's written here, with nothing inherited.
+  locator: Locator,  // Only what's written here, with nothing inherited.
   holds_period: Bool,  // Its last period also ends the sentence, as in a bare "Ibid."
   is_tentative: Bool,  // It could be prose, so it's a citation only if an earlier work fits it.
+  shortened: Box<Citation>?,  // This full citation could also be read as a shortened one.
 }
 
 // A citation that ends before the token `end`.
-type Match { form: Form, locator: Locator, end: Int, is_tentative: Bool = false }
+type Match {
+  form: Form,
+  locator: Locator,
+  end: Int,
+  is_tentative: Bool = false,
+  shortened: Box<Match>? = none,
+}
 
 // Where in a clause the scan is. A form that could pass for prose only counts near the start.
 type Context = opening | after_signal | prose
@@ -97,6 +104,7 @@ fn Match.citation(self, passage: Passage, from: Int) -> Citation {
     locator: @locator,
     holds_period: has_period and is_sentence_over,
     is_tentative: @is_tentative,
+    shortened: @shortened.map(matched => Box.of(matched.value.citation(passage, from))),
   }
 }
 
@@ -205,7 +213,12 @@ fn read_full(
     return none
   }
 
-  with_pages(passage, reading, role, publication => :full(Work { authors: cited, publication }))
+  full =
+    with_pages(passage, reading, role, publication => :full(Work { authors: cited, publication }))
+  if not reading.may_be_shortened { return full }
+
+  clue = Clue { authors: cited, title: title.keywords(passage) }
+  Match { ..full, shortened: Box.of(with_usual_place(passage, :short(clue), title.end)) }
 }
 
 // Finishes a full citation, whose form depends on who wrote the publication.
@@ -219,7 +232,10 @@ fn with_pages(
   (nickname, end) = read_nickname(passage, pages_end) else (List<Text>(), pages_end)
   Match {
     form: form(Publication { ..reading.publication, role, nickname }),
-    locator: locator.inheriting(Locator { volume: reading.volume }),
+    locator: Locator {
+      volume: locator.volume else reading.locator.volume,
+      pages: locator.pages else reading.locator.pages,
+    },
     end,
   }
 }

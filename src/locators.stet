@@ -133,7 +133,7 @@ fn is_numeral(passage: Passage, at: Int) -> Bool {
   is_roman(passage, at) and not is_initial and not runs_into_prose(passage, at + 1)
 }
 
-fn is_roman(passage: Passage, at: Int) -> Bool {
+pub fn is_roman(passage: Passage, at: Int) -> Bool {
   passage.key(at).split('-').all(part => vocabulary.roman_numerals.has(part))
 }
 

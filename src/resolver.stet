@@ -80,6 +80,12 @@ pub fn Resolver.finish_note(edit self, label: Str) {
 
 pub fn Resolver.has_fit(self, clue: Clue) -> Bool { @works.any(work => clue.fits(work)) }
 
+// Says whether a citation of this form would mean a work that's been cited already.
+pub fn Resolver.recognizes(self, form: Form) -> Bool {
+  candidates = @candidates(form) catch _ { return false }
+  not candidates.is_empty()
+}
+
 // Takes the book's next citation, whose own volume and pages are `written`.
 pub fn Resolver.resolve(edit self, form: Form, written: Locator) -> Outcome {
   claim @history == old @history + [result]

@@ -52,5 +52,8 @@ fn read_idem_title(passage: Passage, mark_end: Int) -> Match? {
 
   reading = works.read(passage, title) else return with_usual_place(passage, form, title.end)
   role = role_wording(passage, mark_end, role_end)
-  with_pages(passage, reading, role, publication => :idem_full(publication))
+  full = with_pages(passage, reading, role, publication => :idem_full(publication))
+  if not reading.may_be_shortened { return full }
+
+  Match { ..full, shortened: Box.of(with_usual_place(passage, form, title.end)) }
 }

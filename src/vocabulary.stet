@@ -24,6 +24,9 @@ pub const division_markers = word_set("""
   app appendix
   """)
 
+// These can come between the numbers of a list of pages, or after the last one.
+pub const page_joiners = word_set("and & at n nn f ff § ¶")
+
 // These say where in a work to look, with no number.
 pub const unnumbered_places = word_set("passim preface foreword introduction epilogue")
 

@@ -1,6 +1,8 @@
 // A work, as its full citation describes it.
+part law_style
+
 import ./authors { Authors }
-import ./locators
+import ./locators { Locator }
 import ./titles { Title, is_year }
 import ./tokens { Passage }
 import ./vocabulary
@@ -47,33 +49,38 @@ pub type Dating =
 pub data Reading {
   publication: Publication,
   dating: Dating,
-  volume: Text?,  // From "Title, vol. 2 (London, 1963)". It's part of the locator, not the work.
+  locator: Locator,  // What's given before the date, as in "Title, vol. 2 (London, 1963)".
+  may_be_shortened: Bool,
   end: Int,
+}
+
+// Where the parts of a publication are. A locator may stand in details_end..date_at, and is no part
+// of the work.
+type Layout {
+  title_end: Int,
+  details_end: Int,
+  locator: Locator = Locator {},
+  date_at: Int,
+  dating: Dating,
+  // "Diary, 45 (1666)" could be a short title, a page and a remark.
+  may_be_shortened: Bool = false,
 }
 
 // Reads the details that follow a title, as far as the date. With no date, it's not a full
 // citation.
 pub fn read(passage: Passage, title: Title) -> Reading? {
-  (date_at, dating) = try find_date(passage, title)
+  date = find_date(passage, title)
+  layout = law_layout(passage, title, date) else usual_layout(passage, title, try date)
+  Layout { title_end, details_end, locator, date_at, dating, may_be_shortened } = take layout
   date_end = passage.skip_group(date_at)
   end = if title.style == :quoted { skip_law_journal(passage, date_end) } else { date_end }
 
-  // Nothing marks the end of a plain title in "Title, London, 1963".
-  is_place_in_title = dating == :bare and not title.is_marked() and date_at == title.end + 1
-  place_comma = if is_place_in_title { last_comma(passage, title) } else { none }
-  title_end = place_comma else title.end
-
-  var wording = passage.wording(title.start, end), volume: Text? = none
+  var wording = passage.wording(title.start, end)
   var everything = titles.keywords(passage, title.start, end)
-  volume_comma = date_at - 3
-  if title.style != :quoted
-      and passage.kind(volume_comma) == :comma
-      and locators.read_volume(passage, volume_comma + 1) is some((number, volume_end))
-      and volume_end == date_at {
-    volume = number
-    wording = "{passage.wording(title.start, volume_comma)} {passage.wording(date_at, end)}"
+  if details_end < date_at {
+    wording = "{passage.wording(title.start, details_end)} {passage.wording(date_at, end)}"
     everything =
-      titles.keywords(passage, title.start, volume_comma) + titles.keywords(passage, date_at, end)
+      titles.keywords(passage, title.start, details_end) + titles.keywords(passage, date_at, end)
   }
 
   publication = Publication {
@@ -83,7 +90,40 @@ pub fn read(passage: Passage, title: Title) -> Reading? {
     everything,
   }
 
-  Reading { publication, dating, volume, end }
+  Reading { publication, dating, locator, may_be_shortened, end }
+}
+
+fn usual_layout(passage: Passage, title: Title, date: (Int, Dating)) -> Layout {
+  (date_at, dating) = date
+
+  // Nothing marks the end of a plain title in "Title, London, 1963".
+  is_place_in_title = dating == :bare and not title.is_marked() and date_at == title.end + 1
+  place_comma = if is_place_in_title { last_comma(passage, title) } else { none }
+  layout = Layout { title_end: place_comma else title.end, details_end: date_at, date_at, dating }
+
+  volume_comma = date_at - 3
+  if title.style != :quoted
+      and passage.kind(volume_comma) == :comma
+      and locators.read_volume(passage, volume_comma + 1) is some((volume, volume_end))
+      and volume_end == date_at {
+    return Layout { ..layout, details_end: volume_comma, locator: Locator { volume } }
+  }
+
+  layout
+}
+
+// Returns the position after the "in" that leads from an essay's title to the book that it's in.
+// "Studies in History" and "in three volumes" have no such "in".
+fn collection_at(passage: Passage, title: Title, date_at: Int) -> Int? {
+  for at in title.end..date_at {
+    is_set_off = at == title.end or passage.kind(at - 1) == :comma or passage.key(at - 1) == "repr"
+    if passage.key(at) != "in" or not is_set_off { continue }
+
+    next = if passage.kind(at + 1) == :colon { at + 2 } else { at + 1 }
+    if title.style == :quoted or passage.is_capitalized(next) { return next }
+  }
+
+  none
 }
 
 fn last_comma(passage: Passage, title: Title) -> Int? {

@@ -39,7 +39,7 @@ test "a date that belongs to something else doesn't make a full citation" {
 test "a volume isn't part of the work" {
   text = "Decline and Fall, vol. 2 (London, 1781)"
   expect work(text).wording() == "Decline and Fall (London, 1781)"
-  expect reading_of(text)?.volume == "2"
+  expect reading_of(text)?.locator.volume == "2"
 }
 
 test "a work is the same with fewer details, but not with other ones" {
