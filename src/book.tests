@@ -279,3 +279,31 @@ test "another edition in law style is another work" {
   later = each("{concept} 9 (1994).", "{concept}, 9 (2d ed. 1994).")
   expect read(numbered(["{concept} 79 (1961).", later])).works.size == 2
 }
+
+const gender = "Joan Scott, \"Gender,\" AHR 91 (1986)"
+const strike = "\"Strike Ends,\" New York Times, May 3, 1920"
+
+test "an ibid. that names another issue is unresolved, as a whole" {
+  notes: List<Str> = [
+    "{gender}: 1053.",
+    "Ibid., 92 (1987): 14.",
+    "Ibid., 15.",
+    "{strike}, 4.",
+    "Ibid., 5.",
+    "Ibid., May 5, 1920, 7.",
+  ]
+  expect counted(notes) == [
+    "1: {gender}, 1053",
+    "other_work: Ibid., 92 (1987): 14",
+    "after_unresolved: Ibid., 15",
+    "2: {strike}, 4",
+    "2: {strike}, 5",
+    "other_work: Ibid., May 5, 1920, 7",
+  ]
+}
+
+test "a date after a book is still its page" {
+  diary = "Samuel Pepys, Diary (London, 1970)"
+  expect last(["{diary}, 12.", "Ibid., 2 September 1666."]) == "{diary}, 2 September 1666"
+  expect last(["{diary}, 12.", "Ibid., 92 (1666)."]) == "{diary}, 92"
+}
