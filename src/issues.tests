@@ -1,0 +1,87 @@
+// An ibid. that names another issue is never counted for the earlier one. One that names the same
+// issue, or follows a book, still is.
+import ./examples { counted, making }
+
+type Small = Int where 1 <= it <= 2  // With so few values, two issues often agree in some.
+
+data Printed { volume: Small, year: Small, month: Small, day: Small }
+
+fn Printed.month_name(self) -> Str {
+  if @month == 1 { "January" } else { "September" }
+}
+
+fn Printed.short_month(self) -> Str {
+  if @month == 1 { "Jan." } else { "Sep." }
+}
+
+// The earlier citation's periodical is told apart by its volume and year, its month or its day.
+type Periodical = journal | monthly | daily
+
+fn Periodical.is_same_issue(self, a: Printed, b: Printed) -> Bool {
+  match self {
+    :journal => a.volume == b.volume and a.year == b.year
+    :monthly => a.year == b.year and a.month == b.month
+    :daily => a.year == b.year and a.month == b.month and a.day == b.day
+  }
+}
+
+fn Periodical.articles(self, at: Printed) -> List<Text> {
+  (volume, year, month) = (90 + at.volume, 1985 + at.year, at.month_name())
+  match self {
+    :journal => [
+      "Joan Scott, \"Gender,\" AHR {volume} ({year}): 1053",
+      "Joan Scott, 'Gender', in *AHR*, {volume} ({year}), 53",
+      "Joan Scott, Gender, AHR {volume} ({year}): 1053",
+      "Joan Scott, *Gender*, AHR, vol. {volume} ({year}): 1053",
+      "Joan Scott, Gender, {volume} U. Chi. L. Rev. 1400, 1422 ({year})",
+      "Joan Scott, 'Gender' ({year}) {volume} CLJ 100",
+    ]
+    :monthly => [
+      "Bo Bell, \"Rome,\" Harper's, {month} {year}, 4",
+      "Bo Bell, \"Rome,\" in *Harper's* ({month} {year}), 4",
+    ]
+    :daily => [
+      "\"Strike Ends,\" New York Times, {month} {at.day}, {year}, 4",
+      "Bo Bell, 'Rome', in The Times, {at.day} {month} {year}",
+      "*The Times* ({month} {at.day}, {year}), 4",
+    ]
+  }
+}
+
+fn Periodical.places(self, at: Printed) -> List<Text> {
+  (volume, year, month) = (90 + at.volume, 1985 + at.year, at.month_name())
+  match self {
+    :journal => [
+      ", {volume} ({year}): 14",
+      " {volume} ({year}), pp. 14–15",
+      ", vol. {volume} ({year}), 14",
+    ]
+    :monthly => [", {month} {year}, 7", " ({month} {year}), 7"]
+    :daily => [
+      ", {month} {at.day}, {year}, 7",
+      ", {at.day} {month} {year}",
+      ", {at.short_month()} {at.day}, {year}, p. 7",
+      " {month} {at.day}, {year}",
+      " ({at.day} {month} {year}), 7",
+      ", 7 ({month} {at.day}, {year})",
+      ", p. 7, {at.day} {month} {year}",
+    ]
+  }
+}
+
+test "an ibid. counts only for its own issue" (kind: Periodical, earlier: Printed, named: Printed) {
+  mark = each("Ibid.", "Id.")
+  for place in kind.places(named) {
+    ibid = mark + place
+    for article in kind.articles(earlier) {
+      count = counted(["{article}.", "{ibid}."])
+      if kind.is_same_issue(earlier, named) {
+        expect count[1].starts_with("1: ")
+      } else {
+        expect count[1..] == ["other_work: {ibid}"]
+      }
+    }
+
+    expect counted(["{making}, 4.", "{ibid}."])[1].starts_with("1: ")
+  }
+}
