@@ -9,6 +9,7 @@
    its original wording beside it.
 6. A work is one work at whatever page it's cited, and is spelled out with that citation's pages
    alone. README.md gives the limit of the rule for pages before the date.
+7. An ibid. that names another issue is never counted for the earlier one.
 
 ## Other rules
 - Where it's a choice between a gap and a guess, the program leaves the gap, since a wrong count is
@@ -24,6 +25,10 @@
 - An ibid. or a bare pointer is unresolved if any citation in the note that it refers to is.
 - An ibid. with a page but no volume stays in the same volume. One with a new volume inherits no page.
 - An unusual place after ibid., such as "Smith to Jones, 3 May 1820", is kept word for word as its page.
+- After an article, an ibid. also names another issue if it gives another month ("Ibid., June 1987,
+  7"), or the same year with another number and then a page ("Ibid., 91, no. 3 (1986): 14").
+- An ibid. is unresolved if it names another issue of any work that it may mean. Whenever one that
+  names an issue is unresolved, the mark follows the whole of it.
 - Loc. cit. takes the page of that work's latest citation, and none if that citation was ambiguous.
 - Op. cit. or loc. cit. with no name or title is unresolved.
 - A work that's cited in full again, with more or fewer details, is the same work and keeps its first

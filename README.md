@@ -64,6 +64,12 @@ the volume of a journal that looks like a title, as in `"Gender," in AHR 91 (198
 `Tribe, Constitutional Law 1200 (1988)`, the page stays in the title, so that another page counts as
 another work. To avoid both, put the page after the date.
 
+### Other issues
+An ibid. that names another issue is unresolved. That's one that gives a number and another year in
+parentheses after a journal article, as in `Ibid., 92 (1987): 14`, or another day after a work that's
+dated to a day, as in `Ibid., May 5, 1920, 7`. The month has to be a word: `5/5/1920` isn't
+recognized. A date after a book, such as a diary's entry, is its page.
+
 ## JSON
 Each line has `chapter`, `note`, `original` and `status`. A `resolved` citation adds `work`,
 `citation`, and `volume` and `pages` if it has them. An `ambiguous` one adds `candidates`, each with

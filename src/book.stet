@@ -18,9 +18,15 @@ pub fn read(text: Str) -> Book {
     if note.chapter != chapter { resolver.start_chapter() }
     chapter = note.chapter
 
+    var read_to = 0  // An issue that turns out to be part of an ibid. isn't a citation as well.
     for found in citations.find(text[note.start..note.end]) {
-      citation = best_reading(found, resolver) else continue
-      outcome = resolver.resolve(citation.form, citation.locator)
+      if found.start < read_to { continue }
+
+      var citation = best_reading(found, resolver) else continue
+      outcome = resolver.resolve(citation.form, citation.locator, citation.named_issue?.issue)
+      if outcome is :unresolved(_) { citation.take_in_issue() }
+
+      read_to = citation.end
       entries.push(Entry { note, citation, outcome })
     }
 

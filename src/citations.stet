@@ -4,6 +4,8 @@ part back_references, pointers, same_author, short_titles
 
 import ./authors { Authors }
 import ./clues { Clue }
+import ./dates
+import ./issues { Issue }
 import ./locators { Locator }
 import ./titles { Title }
 import ./tokens { Passage }
@@ -30,6 +32,17 @@ pub data Citation {
   holds_period: Bool,  // Its last period also ends the sentence, as in a bare "Ibid."
   is_tentative: Bool,  // It could be prose, so it's a citation only if an earlier work fits it.
   shortened: Box<Citation>?,  // This full citation could also be read as a shortened one.
+  named_issue: NamedIssue?,
+}
+
+// An ibid. may be followed by the date of an issue. If that turns out to be part of the citation,
+// this is how the citation ends.
+pub data NamedIssue { issue: Issue, end: Int, holds_period: Bool }
+
+pub fn Citation.take_in_issue(edit self) {
+  named = @named_issue else return
+  @end = named.end
+  @holds_period = named.holds_period
 }
 
 // A citation that ends before the token `end`.
@@ -39,6 +52,7 @@ type Match {
   end: Int,
   is_tentative: Bool = false,
   shortened: Box<Match>? = none,
+  issue: (Issue, Int)? = none,  // With the position after it, which may be past `end`.
 }
 
 // Where in a clause the scan is. A form that could pass for prose only counts near the start.
@@ -95,17 +109,25 @@ fn ends_with_stop(passage: Passage, end: Int) -> Bool {
 }
 
 fn Match.citation(self, passage: Passage, from: Int) -> Citation {
-  has_period = passage.is_abbreviated(@end - 1) or ends_with_stop(passage, @end)
-  is_sentence_over = passage.kind(@end) is :edge | :quote or passage.is_capitalized(@end)
   Citation {
     start: passage.start(from),
     end: passage.end(@end - 1),
     form: @form,
     locator: @locator,
-    holds_period: has_period and is_sentence_over,
+    holds_period: holds_period(passage, @end),
     is_tentative: @is_tentative,
     shortened: @shortened.map(matched => Box.of(matched.value.citation(passage, from))),
+    named_issue: @issue.map(((issue, issue_end)) => {
+      end = max(@end, issue_end)
+      NamedIssue { issue, end: passage.end(end - 1), holds_period: holds_period(passage, end) }
+    }),
   }
+}
+
+fn holds_period(passage: Passage, end: Int) -> Bool {
+  has_period = passage.is_abbreviated(end - 1) or ends_with_stop(passage, end)
+  is_sentence_over = passage.kind(end) is :edge | :quote or passage.is_capitalized(end)
+  has_period and is_sentence_over
 }
 
 fn read_citation(passage: Passage, at: Int, context: Context) -> Match? {

@@ -137,6 +137,17 @@ pub fn is_roman(passage: Passage, at: Int) -> Bool {
   passage.key(at).split('-').all(part => vocabulary.roman_numerals.has(part))
 }
 
+// Says whether this could number a periodical's volume or issue, which can run past lxxxix.
+pub fn is_issue_number(passage: Passage, at: Int) -> Bool {
+  passage.is_number(at) or is_roman(passage, at) or is_large_roman(passage, at)
+}
+
+pub fn is_large_roman(passage: Passage, at: Int) -> Bool {
+  key = passage.key(at)
+  rest = key.trim_start_chars("c").trim_prefix("xc")
+  rest.size < key.size and (rest.is_empty() or vocabulary.roman_numerals.has(rest))
+}
+
 // The period after a numeral such as x. is taken for an initial's, and isn't part of the number.
 fn numbers_wording(passage: Passage, from: Int, to: Int) -> Text {
   wording = passage.wording(from, to).replace("*", "").replace("_", "")

@@ -26,6 +26,15 @@ test "what can't be resolved is marked, and counted on standard error" with scen
   })
 }
 
+test "the mark for another issue follows the whole of it" with scenarios {
+  story = "1. \"Strike Ends,\" The Times, May 3, 1920, 4.\n"
+  ibid = each("Ibid. Sep. 5, 1920, 7", "Ibid., 92 (1921): 14")
+  with_tool(() => {
+    expect run_command("", input: "{story}2. {ibid}. So.").stdout
+      == "{story}2. {ibid} [unresolved: it doesn't fit the citation before it]. So."
+  })
+}
+
 test "--json prints a line for each citation" with scenarios {
   troy = "Bo Bell, Troy (York, 1980)"
   input = "1. Ibid.\n2. {rome}, 2:4. So it goes.\n\n1. {troy}; Bell, 5.\n"

@@ -2,6 +2,7 @@
 import ./authors { Authors }
 import ./citations { Form, Pointer }
 import ./clues { Clue }
+import ./issues { Issue }
 import ./locators { Locator }
 import ./works { Work }
 
@@ -87,7 +88,7 @@ pub fn Resolver.recognizes(self, form: Form) -> Bool {
 }
 
 // Takes the book's next citation, whose own volume and pages are `written`.
-pub fn Resolver.resolve(edit self, form: Form, written: Locator) -> Outcome {
+pub fn Resolver.resolve(edit self, form: Form, written: Locator, issue: Issue?) -> Outcome {
   claim @history == old @history + [result]
 
   // A shorthand adds no work, and is only credited to one that's been cited already.
@@ -115,9 +116,14 @@ pub fn Resolver.resolve(edit self, form: Form, written: Locator) -> Outcome {
     (old self).lists_last_cited(result.places(), clue)
   }
 
+  // An ibid. that names another issue is never counted for the earlier one.
+  claim if form is :ibid(_) and issue is some(named) {
+    every place in result.places() { not named.differs_from(@works[place.work].publication) }
+  }
+
   if @introduced_by(form) is some(work) { introduce(edit @works, work) }
 
-  outcome = @outcome_of(form, written)
+  outcome = @outcome_of(form, written, issue)
   update_last_cited(edit @last_cited, outcome)
   @history.push(outcome)
   outcome
@@ -154,7 +160,7 @@ fn update_last_cited(edit last_cited: Map<Int, Locator>, outcome: Outcome) {
   }
 }
 
-fn Resolver.outcome_of(self, form: Form, written: Locator) -> Outcome {
+fn Resolver.outcome_of(self, form: Form, written: Locator, issue: Issue?) -> Outcome {
   claim @knows_all(result.places())
   claim if written.pages is not none {
     every place in result.places() { place.locator.pages == written.pages }
@@ -169,7 +175,20 @@ fn Resolver.outcome_of(self, form: Form, written: Locator) -> Outcome {
     @lists_last_cited(result.places(), clue)
   }
 
+  claim if form is :ibid(_) and issue is some(named) {
+    every place in result.places() { not named.differs_from(@works[place.work].publication) }
+  }
+
   candidates = @candidates(form) catch reason { return :unresolved(reason) }
+
+  // "Idem, Title, ibid." is read as an idem. With several candidates, the ibid. may well mean the
+  // periodical of any one that has another issue, so it isn't given to the rest.
+  if form is :ibid(_) | :idem_short(_)
+      and issue is some(named)
+      and candidates.any(place => named.differs_from(@works[place.work].publication)) {
+    return :unresolved(:other_work)
+  }
+
   decide(with_locator(candidates, written))
 }
 

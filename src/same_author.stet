@@ -17,7 +17,7 @@ fn read_idem(passage: Passage, at: Int, context: Context) -> Match? {
   if passage.kind(at) == :dash { return none }
 
   // With no title, it's the same work as well.
-  with_any_place(passage, :ibid(Clue {}), mark_end)
+  with_ibid_place(passage, Clue {}, mark_end)
 }
 
 fn skip_idem(passage: Passage, at: Int, context: Context) -> Int? {
@@ -43,6 +43,7 @@ fn read_idem_title(passage: Passage, mark_end: Int) -> Match? {
   is_separated = passage.kind(role_end) == :comma
     or (passage.kind(role_end - 1) == :dash and passage.key(role_end) == ".")
   if not is_separated or names_place(passage, role_end + 1) { return none }
+  if names_date(passage, role_end + 1) { return none }
 
   title = try titles.read(passage, role_end + 1)
   form: Form = :idem_short(title.keywords(passage))
@@ -56,4 +57,12 @@ fn read_idem_title(passage: Passage, mark_end: Int) -> Match? {
   if not reading.may_be_shortened { return full }
 
   Match { ..full, shortened: Box.of(with_usual_place(passage, form, title.end)) }
+}
+
+// "Id., May 5, 1920, 7" gives a date, but "Idem, May 1968 (Paris, 1998)" gives a title.
+fn names_date(passage: Passage, at: Int) -> Bool {
+  (date, end) = dates.read(passage, at) else return false
+  date.month is not none
+    and not passage.is_italic(at)
+    and (passage.kind(end) is :stop | :closer | :edge or locators.read(passage, end) is not none)
 }

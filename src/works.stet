@@ -2,6 +2,7 @@
 part law_style
 
 import ./authors { Authors }
+import ./dates { Date }
 import ./locators { Locator }
 import ./titles { Title, is_year }
 import ./tokens { Passage }
@@ -18,7 +19,14 @@ pub data Publication {
   main_title: List<Text>,  // The title without its subtitle.
   everything: List<Text>,
   nickname: List<Text> = [],  // The keywords of a "hereafter cited as".
+  date: Date,
+  kind: Kind,
 }
+
+pub type Kind =
+  | book
+  | essay
+  | article(numbers: List<Text>)  // It's in a periodical, whose volume and issue are among these.
 
 pub fn Work.wording(self) -> Text {
   authors = @authors else return @publication.wording
@@ -69,9 +77,9 @@ type Layout {
 // Reads the details that follow a title, as far as the date. With no date, it's not a full
 // citation.
 pub fn read(passage: Passage, title: Title) -> Reading? {
-  date = find_date(passage, title)
-  layout = law_layout(passage, title, date) else usual_layout(passage, title, try date)
-  Layout { title_end, details_end, locator, date_at, dating, may_be_shortened } = take layout
+  found = find_date(passage, title)
+  layout = law_layout(passage, title, found) else usual_layout(passage, title, try found)
+  Layout { title_end, details_end, locator, date_at, dating, may_be_shortened } = layout
   date_end = passage.skip_group(date_at)
   end = if title.style == :quoted { skip_law_journal(passage, date_end) } else { date_end }
 
@@ -83,11 +91,20 @@ pub fn read(passage: Passage, title: Title) -> Reading? {
       titles.keywords(passage, title.start, details_end) + titles.keywords(passage, date_at, end)
   }
 
+  written_date = if dating == :bare {
+    dates.ending_at(passage, date_at)
+  } else {
+    dates.in_parenthesis(passage, date_at)
+  }
+
+  date = written_date else Date {}
   publication = Publication {
     wording,
     title: titles.keywords(passage, title.start, title_end),
     main_title: titles.keywords(passage, title.start, subtitle_at(passage, title.start, title_end)),
     everything,
+    date,
+    kind: kind_of(passage, title, layout, date, end),
   }
 
   Reading { publication, dating, locator, may_be_shortened, end }
@@ -110,6 +127,46 @@ fn usual_layout(passage: Passage, title: Title, date: (Int, Dating)) -> Layout {
   }
 
   layout
+}
+
+fn kind_of(passage: Passage, title: Title, layout: Layout, date: Date, end: Int) -> Kind {
+  is_collected = collection_at(passage, title, layout.date_at) is not none
+  is_quoted = title.style == :quoted
+  names_journal = is_quoted
+    and not is_collected
+    and (layout.date_at > passage.skip_comma(title.end) or end > passage.skip_group(layout.date_at))
+  is_dated_as_issue = layout.dating != :imprint
+    and (date.day is not none or (date.month is not none and is_collected))
+  is_article = names_journal
+    or is_dated_as_issue
+    or skip_first_page(passage, title) is not none
+    or is_numbered_as_issue(passage, title, layout)
+  if not is_article {
+    return if is_collected { :essay } else { :book }
+  }
+
+  var numbers = List<Text>()
+  for at in title.start..end {
+    if locators.is_issue_number(passage, at) { numbers.push(passage.key(at)) }
+  }
+
+  :article(numbers)
+}
+
+// "Gender, AHR 91 (1986)" has a journal's number before its date. "Catch 22 (1961)", "Rome 300–600
+// (1961)" and "Rome, vol. 2 (1961)" don't, unless a colon leads on to the page.
+fn is_numbered_as_issue(passage: Passage, title: Title, layout: Layout) -> Bool {
+  at = layout.date_at - 1
+  if layout.dating != :parenthesis or not locators.is_issue_number(passage, at) { return false }
+  if at < layout.title_end and last_comma(passage, title) is none { return false }
+  if passage.kind(passage.skip_group(layout.date_at)) == :colon { return true }
+  if layout.details_end < layout.date_at or passage.is_italic(at) { return false }
+
+  is_name = passage.is_capitalized(at) and passage.kind(at - 1) != :comma  // As in "Henry VIII".
+  not is_name
+    and not is_year(passage, at)
+    and passage.kind(at - 1) != :dash
+    and not vocabulary.volume_markers.has(passage.key(at - 1))
 }
 
 // Returns the position after the "in" that leads from an essay's title to the book that it's in.
@@ -259,7 +316,7 @@ pub fn dating_of(passage: Passage, opener: Int) -> Dating? {
 }
 
 // Skips the "64 CLJ" of "'Title' (2005) 64 CLJ 100".
-fn skip_law_journal(passage: Passage, from: Int) -> Int {
+pub fn skip_law_journal(passage: Passage, from: Int) -> Int {
   if not passage.is_number(from) { return from }
 
   name_at = if passage.kind(from + 1) == :parenthesis {

@@ -1,0 +1,79 @@
+// Reads a date, as far as it's needed to tell one issue of a periodical from another.
+import ./titles { is_year }
+import ./tokens { Passage }
+import ./vocabulary
+
+// `month` is the first three letters of a month or a season.
+pub data Date { year: Int? = none, month: Text? = none, day: Int? = none }
+
+// A part that either date leaves out can't differ.
+pub fn Date.differs_from(self, other: Date) -> Bool {
+  differ(@year, other.year) or differ(@month, other.month) or differ(@day, other.day)
+}
+
+fn differ<T: Equal>(ours: T?, theirs: T?) -> Bool {
+  ours is not none and theirs is not none and ours != theirs
+}
+
+// Reads "May 5, 1920", "5th of May", "May 1920" or "1920". Returns it with the position after it.
+pub fn read(passage: Passage, at: Int) -> (Date, Int)? {
+  if is_year(passage, at) { return (Date { year: passage.key(at).to_int() }, at + 1) }
+  if read_day(passage, at) is some((day, day_end)) {
+    month_at = if passage.key(day_end) == "of" { day_end + 1 } else { day_end }
+    (month, end) = try read_month(passage, month_at)
+    return with_year(passage, Date { month, day }, end)
+  }
+
+  (month, month_end) = try read_month(passage, at)
+  if read_day(passage, month_end) is some((day, end)) {
+    return with_year(passage, Date { month, day }, end)
+  }
+
+  (date, end) = with_year(passage, Date { month }, month_end)
+  if date.year is none { none } else { (date, end) }
+}
+
+fn with_year(passage: Passage, take date: Date, from: Int) -> (Date, Int) {
+  at = passage.skip_comma(from)
+  if not is_year(passage, at) { return (date, from) }
+  (Date { ..date, year: passage.key(at).to_int() }, at + 1)
+}
+
+fn read_month(passage: Passage, at: Int) -> (Text, Int)? {
+  key = passage.key(at)
+  if not vocabulary.months.has(key) or not passage.is_capitalized(at) { return none }
+
+  has_period = key is "jun" | "jul" | "sep" and passage.key(at + 1) == "."
+  (key.first_chars(3), if has_period { at + 2 } else { at + 1 })
+}
+
+// A double issue, such as "3–4", goes by its first day.
+fn read_day(passage: Passage, at: Int) -> (Int, Int)? {
+  day = try passage.key(at).trim_end_chars(ordinal_endings).to_int()
+  if not (1 <= day <= 31) { return none }
+
+  is_range = passage.kind(at + 1) == :dash and passage.is_number(at + 2)
+  (day, if is_range { at + 3 } else { at + 1 })
+}
+
+const ordinal_endings = ascii_set("stndrh")
+
+// Returns the first date in the parenthesis that opens here.
+pub fn in_parenthesis(passage: Passage, opener: Int) -> Date? {
+  for at in opener + 1..try passage.closer(opener) {
+    if read(passage, at) is some((date, _)) { return date }
+  }
+
+  none
+}
+
+// Returns the date that ends with the year at this position.
+pub fn ending_at(passage: Passage, year: Int) -> Date? {
+  for at in year - longest_before_year..=year {
+    if read(passage, at) is some((date, end)) and end == year + 1 { return date }
+  }
+
+  none
+}
+
+const longest_before_year = 6  // The tokens of "Sep. 3–4,".

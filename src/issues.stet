@@ -1,0 +1,73 @@
+// After an article, an ibid. can mean just the same periodical, as in "Ibid., 92 (1987): 14" or
+// "Ibid., May 5, 1920, 7". This reads the issue that it names, and compares that with the
+// article's.
+import ./dates { Date }
+import ./locators
+import ./tokens { Passage }
+import ./vocabulary
+import ./works { Publication }
+
+pub data Issue {
+  date: Date,
+  is_of_journal: Bool,  // Its date has a number with it, or is a month that stands for the issue.
+  numbers: List<Text> = [],  // Its volume and number, if a later page shows that they aren't pages.
+}
+
+pub fn Issue.differs_from(self, earlier: Publication) -> Bool {
+  has_other_date = @date.differs_from(earlier.date)
+  if @date.day is not none and earlier.date.day is not none { return has_other_date }
+
+  earlier.kind is :article(numbers)
+    and @is_of_journal
+    and (has_other_date or not @numbers.all(number => numbers.has(number)))
+}
+
+// from..place_end is what was read as the ibid.'s pages. Returns the issue that's named in those or
+// just after them, with the position after it and its page.
+pub fn read(passage: Passage, from: Int, place_end: Int) -> (Issue, Int)? {
+  var at = from, numbers = List<Text>(), last = passage.skip_comma(place_end)
+  if locators.is_large_roman(passage, last) { last += 1 }
+  while at <= last {
+    if is_date_alone(passage, at) { return read_in_parenthesis(passage, at, numbers) }
+
+    if dates.read(passage, at) is some((date, end)) and date.month is not none {
+      pages_end = skip_pages(passage, end)
+      is_prose = locators.runs_into_prose(passage, pages_end)
+        or (date.year is none and passage.kind(pages_end) == :word)
+      if end > place_end and is_prose { return none }  // As in "Ibid. May 5 was quiet."
+
+      is_of_journal = date.day is none and at == passage.skip_comma(from)
+      return (Issue { date, is_of_journal }, pages_end)
+    }
+
+    if locators.is_issue_number(passage, at) { numbers.push(passage.key(at)) }
+    at = passage.skip_group(at)
+  }
+
+  none
+}
+
+// "(1987)" and "(May 5, 1920)" can date an issue, but "(repr. 1987)" doesn't.
+fn is_date_alone(passage: Passage, opener: Int) -> Bool {
+  closer = passage.closer(opener) else return false
+  for at in opener + 1..closer {
+    is_date_word = passage.is_number(at) or vocabulary.months.has(passage.key(at))
+    if passage.kind(at) == :word and not is_date_word { return false }
+  }
+
+  passage.kind(opener) == :parenthesis
+}
+
+fn read_in_parenthesis(passage: Passage, opener: Int, numbers: [Text]) -> (Issue, Int)? {
+  date = try dates.in_parenthesis(passage, opener)
+  date_end = passage.skip_group(opener)
+  end = skip_pages(passage, works.skip_law_journal(passage, date_end))
+  has_pages = end > date_end
+  is_of_journal = has_pages or not numbers.is_empty() or date.month is not none
+  (Issue { date, is_of_journal, numbers: if has_pages { copy numbers } else { [] } }, end)
+}
+
+fn skip_pages(passage: Passage, from: Int) -> Int {
+  (_, end) = locators.read(passage, from) else return from
+  end
+}
