@@ -352,3 +352,56 @@ test "a book with a number in it has no other issue" {
 test "another issue isn't given to a book in the same note" {
   expect last(["{making}; {gender}.", "Ibid., 92 (1987): 14."]) == "unresolved: other_work"
 }
+
+const albion = "Albion's Fatal Tree (London, 1975)"
+const property = "Douglas Hay, \"Property,\" in {albion}"
+const riot = "Peter Linebaugh, \"The Tyburn Riot,\" in"
+const perspectives = "Peter Burke, ed., New Perspectives (Cambridge, 1991)"
+
+test "an essay in ibid. is a work of its own, in the same book as the essay before it" {
+  notes: List<Str> = [
+    "{property}, 17.",
+    "{riot} ibid., 65.",
+    "Ibid., 70.",
+    "Hay, \"Property,\" 25.",
+    "Idem, \"Poaching,\" in ibid., 189.",
+    "Linebaugh, \"Tyburn Riot,\" 71.",
+  ]
+  expect counted(notes) == [
+    "1: {property}, 17",
+    "2: {riot} {albion}, 65",
+    "2: {riot} {albion}, 70",
+    "1: {property}, 25",
+    "3: Douglas Hay, \"Poaching,\" in {albion}, 189",
+    "2: {riot} {albion}, 71",
+  ]
+}
+
+test "an essay in a book that's been cited isn't counted for the book" {
+  (women, body) = ("Joan Scott, \"Women's History,\" in", "Roy Porter, \"History of the Body,\" in")
+  notes: List<Str> = [
+    "{perspectives}, 3.",
+    "{women} Burke, New Perspectives, 42.",
+    "{body} ibid.",
+    "Scott, \"Women's History,\" in ibid., 50.",
+    "Burke, op. cit., 5.",
+  ]
+  expect counted(notes) == [
+    "1: {perspectives}, 3",
+    "2: {women} {perspectives}, 42",
+    "3: {body} {perspectives}",
+    "2: {women} {perspectives}, 50",
+    "1: {perspectives}, 5",
+  ]
+}
+
+test "an essay in an unresolved book adds no work" {
+  notes: List<Str> = [
+    "{perspectives}, 3.",
+    "P.R.O., SP 16/451/57.",
+    "{riot} ibid., 206.",
+    "Linebaugh, op. cit., 210.",
+  ]
+  expect counted(notes)[2..]
+    == ["after_unresolved: {riot} ibid., 206", "no_fit: Linebaugh, op. cit., 210"]
+}
