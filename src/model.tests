@@ -10,36 +10,49 @@ table Source | given: Str | surname: Str | title: Str              | keyword: St
   europe     | "Robert"   | "Bartlett"   | "The Making of Europe"  | "Making"     | 1993
 }
 
-fn Source.publication(self) -> Text { "{@title} (London, {@year})" }
-fn Source.full(self) -> Text { "{@given} {@surname}, {@publication()}" }
+// Any of the books may have these essays in it. One is by the author of two of the books.
+table Piece | given: Str | surname: Str | title: Str        | keyword: Str {
+  riot      | "Peter"    | "Linebaugh"  | "The Tyburn Riot" | "Riot"
+  time      | "Edward"   | "Thompson"   | "Time"            | "Time"
+}
+
+// A book, or an essay in it.
+data Item { source: Source, piece: Piece? }
+
+fn Source.full(self) -> Text { "{@given} {@surname}, {@title} (London, {@year})" }
+fn Piece.heading(self) -> Text { "{@given} {@surname}, \"{@title},\" in " }
+
+fn Item.full(self) -> Text { (@piece?.heading() else "") + @source.full() }
+fn Item.surname(self) -> Str { @piece?.surname else @source.surname }
+fn Item.keyword(self) -> Str { @piece?.keyword else @source.keyword }
 
 type Page = Int where 1 <= it <= 3
 type NoteNumber = Int where 1 <= it <= 4
 
 type Kind =
-  | full(Source)
+  | full(Item)
   | ibid
-  | op_cit(Source)
-  | loc_cit(Source)
-  | short_title(Source)
-  | title_alone(Source)
-  | idem(Source)
-  | supra(Source, NoteNumber)
+  | op_cit(Item)
+  | loc_cit(Item)
+  | short_title(Item)
+  | title_alone(Item)
+  | idem(Item)
+  | supra(Item, NoteNumber)
   | see_note(NoteNumber)
   | shelf_mark
 
-type Step = cite(Kind, Page?) | commentary | new_note
+type Step = cite(Kind, Page?) | cite_essay(Piece, Kind, Page?) | commentary | new_note
 
 fn written(kind: Kind, page: Page?) -> Text {
   wording: Text = match kind {
-    :full(source) => source.full()
+    :full(item) => item.full()
     :ibid => "Ibid."
-    :op_cit(source) => "{source.surname}, op. cit."
-    :loc_cit(source) => "{source.surname}, loc. cit."
-    :short_title(source) => "{source.surname}, {source.keyword}"
-    :title_alone(source) => "*{source.keyword}*"
-    :idem(source) => "Idem, {source.keyword}"
-    :supra(source, number) => "{source.surname}, supra note {number}"
+    :op_cit(item) => "{item.surname()}, op. cit."
+    :loc_cit(item) => "{item.surname()}, loc. cit."
+    :short_title(item) => "{item.surname()}, {item.keyword()}"
+    :title_alone(item) => "*{item.keyword()}*"
+    :idem(item) => "Idem, {item.keyword()}"
+    :supra(item, number) => "{item.surname()}, supra note {number}"
     :see_note(number) => "note {number} above"
     :shelf_mark => "HO 42/95"
   }
@@ -51,24 +64,31 @@ fn with_page(wording: Str, page: Page?) -> Text {
   if page is some(number) { "{wording}, {number}" } else { wording }
 }
 
-// What a citation may mean. It's empty if the citation is unresolved.
-type Meanings = List<(Source, Page?)>
+// `essay` is one that was cited "in" the item, if it wasn't certain which item was meant.
+data Meaning { item: Item, page: Page? = none, essay: Piece? = none }
 
-type Model { cited: List<Source> = [], notes: List<List<Meanings>> = [[]] }
+// What a citation may mean. It's empty if the citation is unresolved.
+type Meanings = List<Meaning>
+
+type Model { cited: List<Item> = [], notes: List<List<Meanings>> = [[]] }
 
 fn Model.all(self) -> List<Meanings> { @notes.flat_map(note => copy note) }
 
-fn Model.works(self, fits: fn(Source) -> Bool) -> Meanings {
-  @cited.filter(source => fits(source)).map(source => (source, none))
+fn Model.works(self, fits: fn(Item) -> Bool) -> Meanings {
+  @cited.filter(item => fits(item)).map(item => Meaning { item })
+}
+
+fn Model.works_of(self, surname: Str, keyword: Str) -> Meanings {
+  @works(each => each.surname() == surname and each.keyword() == keyword)
 }
 
 fn merged(citations: [Meanings]) -> Meanings {
   var meanings: Meanings = []
-  for (source, page) in citations.flat_map(each => copy each) {
-    if meanings.find_where(each => each.0 == source) is some(at) {
-      meanings[at] = (source, page)
+  for meaning in citations.flat_map(each => copy each) {
+    if meanings.find_where(each => each.item == meaning.item) is some(at) {
+      meanings[at] = meaning
     } else {
-      meanings.push((source, page))
+      meanings.push(meaning)
     }
   }
 
@@ -83,54 +103,80 @@ fn Model.earlier_note(self, number: Int) -> List<Meanings> {
   if number < @notes.size { @notes[number - 1] } else { [] }
 }
 
-fn Model.last_page(self, source: Source) -> Page? {
-  last = try @all().last_where(meanings => meanings.any(each => each.0 == source))
-  if last.size == 1 { last[0].1 } else { none }
+fn Model.last_page(self, item: Item) -> Page? {
+  last = try @all().last_where(meanings => meanings.any(each => each.item == item))
+  if last.size == 1 { last[0].page } else { none }
 }
 
 fn Model.meanings(self, kind: Kind) -> Meanings {
   match kind {
-    :full(source) => [(source, none)]
+    :full(item) => [Meaning { item }]
     :ibid => if @notes[@notes.size - 1].last() is some(last) {
       last
     } else {
       whole_note(@notes.last_where(note => not note.is_empty()) else return [])
     }
-    :op_cit(source) => @works(each => each.surname == source.surname)
-    :loc_cit(source) =>
-      @works(each => each.surname == source.surname).map(each => (each.0, @last_page(each.0)))
-    :short_title(source) => @works(each => each == source)
-    :title_alone(source) => @works(each => each.keyword == source.keyword)
-    :idem(source) => {
+    :op_cit(item) => @works(each => each.surname() == item.surname())
+    :loc_cit(item) => @works(each => each.surname() == item.surname())
+      .map(each => Meaning { ..each, page: @last_page(each.item) })
+    :short_title(item) => @works_of(item.surname(), item.keyword())
+    :title_alone(item) => @works(each => each.keyword() == item.keyword())
+    :idem(item) => {
       last = @all().last() else return []
-      surnames = Set.of(last.map(each => "{each.0.surname}"))
-      @works(each => surnames.keys() == ["{each.surname}"] and each.keyword == source.keyword)
+      surnames = last.map(each => "{each.item.surname()}")
+        + last.filter_map(each => each.essay).map(essay => "{essay.surname}")
+      [surname] = Set.of(surnames).keys() else return []
+      @works_of(surname, item.keyword())
     }
-    :supra(source, number) => merged(@earlier_note(number))
-      .filter(each => each.0.surname == source.surname)
-      .map(each => (each.0, none))
+    :supra(item, number) => merged(@earlier_note(number))
+      .filter(each => each.item.surname() == item.surname())
+      .map(each => Meaning { item: each.item })
     :see_note(number) => whole_note(@earlier_note(number))
     :shelf_mark => []
   }
 }
 
-// Returns the full citations that this one may stand for.
+// These return the full citations that this one may stand for.
 fn Model.cite(edit self, kind: Kind, page: Page?) -> List<Text> {
-  if kind is :full(source) { @cited.push_unique(source) }
-  meanings: Meanings = @meanings(kind).map(each => (each.0, page else each.1))
-  @notes[@notes.size - 1].push(meanings)
-  meanings.map(each => with_page(each.0.full(), each.1))
+  if kind is :full(item) { @cited.push_unique(item) }
+  @record(@meanings(kind), page)
 }
 
-test "every citation means what the model says" (first: List<Source>, steps: List<Step>) {
-  opening: List<Step> =
-    first.first_items(3).flat_map(source => [:cite(:full(source), 1), :new_note])
+fn Model.cite_essay(edit self, piece: Piece, kind: Kind, page: Page?) -> List<Text> {
+  books = if kind is :idem(item) {
+    @works_of(piece.surname, item.keyword())
+  } else {
+    @meanings(kind)
+  }
+
+  if books is [only] {
+    return @cite(:full(Item { source: only.item.source, piece }), page)
+  }
+
+  @record(books.map(each => Meaning { ..each, essay: piece }), page)
+}
+
+fn Model.record(edit self, inherited: Meanings, page: Page?) -> List<Text> {
+  meanings: Meanings = inherited.map(each => Meaning { ..each, page: page else each.page })
+  @notes[@notes.size - 1].push(meanings)
+  meanings.map(each => with_page(each.item.full(), each.page))
+}
+
+test "every citation means what the model says" (first: List<Item>, steps: List<Step>) {
+  opening: List<Step> = first.first_items(3).flat_map(item => [:cite(:full(item), 1), :new_note])
   var model = Model {}, text = "1. ", expected = List<(Text, List<Text>)>()
   for step in opening + steps {
     match step {
       :cite(kind, page) => {
         text.add("see {written(kind, page)}; ")
         expected.push((written(kind, page), model.cite(kind, page)))
+      }
+      :cite_essay(piece, kind, page) => {
+        // An essay is in a book, and not in another essay's full citation.
+        within: Kind = if kind is :full(item) { :full(Item { ..item, piece: none }) } else { kind }
+        wording = piece.heading() + written(within, page)
+        text.add("see {wording}; ")
+        expected.push((wording, model.cite_essay(piece, within, page)))
       }
       :commentary => text.add("In 1832, few in London agreed. ")
       :new_note => {
@@ -148,6 +194,9 @@ test "every citation means what the model says" (first: List<Source>, steps: Lis
     )
   )
   expect actual == expected
+
+  // Each is counted once, however it was cited.
+  expect resolved.works.map(work => work.wording()) == model.cited.map(item => item.full())
 }
 
 table Scrap   | text: Str {
