@@ -10,6 +10,8 @@
 6. A work is one work at whatever page it's cited, and is spelled out with that citation's pages
    alone. README.md gives the limit of the rule for pages before the date.
 7. An ibid. that names another issue is never counted for the earlier one.
+8. A citation of one essay is never counted for another, and the book that it's spelled out with has
+   been named earlier.
 
 ## Other rules
 - Where it's a choice between a gap and a guess, the program leaves the gap, since a wrong count is
@@ -36,6 +38,12 @@
 - "Thompson, Making, 45 (1832)", with a comma before the page and only a year after it, is a
   shortened citation if an earlier work fits it, and otherwise a full one.
 - Before a date, "§ 3" and "vii" are pages too. The numbers of "Catch-22" and "Henry VIII" aren't.
+- If two earlier essays in the same book fit an essay's author and title, both are listed.
+- An essay is never the same work as its book, even if they have the same author and title.
+- In `Hay, "Property," in idem, Essays`, idem means Hay. After an essay whose book is ambiguous, idem
+  is unresolved, unless the essay and all the candidates have the same author.
+- `Scott, "Gender," in note 3 above` means the work in that note, if it fits. Otherwise it's an essay
+  in that note's book.
 - Names and titles match whatever their case and accents. A short title's words have to be in the
   full title, in order. "Marx" doesn't fit "Marx and Engels", but "Marx et al." does.
 - Works are remembered for the whole book, but a pointer only reaches earlier notes in its chapter.

@@ -45,10 +45,18 @@ or in `*italics*`.
 | Same place | `Bloch, loc. cit.` | yes |
 | Pointer with a name | `Bloch, supra note 3`, `Bloch (n 3) 9`, `Bloch, Feudal (cited in n. 3)` | no |
 | Pointer alone | `See note 3 above` | yes |
+| Essay in a shorthand | `Hay, "Property," in ibid.`, `Idem, "Poaching," in Burke, op. cit.` | no |
 
 Shelf marks, legal cases, author-date references and pointers into other chapters are marked as
 unresolved. Citations are told from commentary by their shape, so one that reads just like prose
 can be missed, and an ibid. after it is then credited to the work before.
+
+### Essays
+An author or idem, a title in quotation marks, "in" and any shorthand make one citation, of that
+essay. It's spelled out with the book that the shorthand means, or with the book of the essay that
+it means. It's a new work, unless an earlier essay in that book fits its author and title, and it
+keeps a volume as the shorthand would. If the shorthand is ambiguous or unresolved, the citation is
+marked as the shorthand would be. If it means an article, the citation is unresolved.
 
 ### Pages before the date
 A title can end in a number too, so pages are only looked for before a parenthesis that holds just a

@@ -23,7 +23,13 @@ pub fn read(text: Str) -> Book {
       if found.start < read_to { continue }
 
       var citation = best_reading(found, resolver) else continue
-      outcome = resolver.resolve(citation.form, citation.locator, citation.named_issue?.issue)
+      issue = citation.named_issue?.issue
+      outcome = if citation.essay is some(essay) {
+        resolver.resolve_essay(essay, citation.form, citation.locator, issue)
+      } else {
+        resolver.resolve(citation.form, citation.locator, issue)
+      }
+
       if outcome is :unresolved(_) { citation.take_in_issue() }
 
       read_to = citation.end
@@ -42,10 +48,10 @@ fn best_reading(take citation: Citation, resolver: Resolver) -> Citation? {
     return none
   }
 
-  if citation.shortened is some(shortened)
+  if citation.alternative is some(alternative)
       and not resolver.recognizes(citation.form)
-      and resolver.recognizes(shortened.form) {
-    return shortened.value
+      and resolver.recognizes(alternative.form) {
+    return alternative.value
   }
 
   citation

@@ -1,6 +1,6 @@
 // Separates a note's citations from its commentary. This only reads what's written, and knows
 // nothing of earlier notes.
-part back_references, pointers, same_author, short_titles
+part back_references, essays, pointers, same_author, short_titles
 
 import ./authors { Authors }
 import ./clues { Clue }
@@ -31,8 +31,9 @@ pub data Citation {
   locator: Locator,  // Only what's written here, with nothing inherited.
   holds_period: Bool,  // Its last period also ends the sentence, as in a bare "Ibid."
   is_tentative: Bool,  // It could be prose, so it's a citation only if an earlier work fits it.
-  shortened: Box<Citation>?,  // This full citation could also be read as a shortened one.
+  alternative: Box<Citation>?,  // Another reading, in case an earlier work fits only that one.
   named_issue: NamedIssue?,
+  essay: Essay?,  // What's cited is this essay, and `form` is the shorthand for its book.
 }
 
 // An ibid. may be followed by the date of an issue. If that turns out to be part of the citation,
@@ -51,12 +52,13 @@ type Match {
   locator: Locator,
   end: Int,
   is_tentative: Bool = false,
-  shortened: Box<Match>? = none,
+  alternative: Box<Match>? = none,
   issue: (Issue, Int)? = none,  // With the position after it, which may be past `end`.
+  essay: Essay? = none,
 }
 
 // Where in a clause the scan is. A form that could pass for prose only counts near the start.
-type Context = opening | after_signal | prose
+type Context = opening | after_signal | after_essay | prose
 
 pub fn find(note: Str) -> List<Citation> {
   passage = Passage(note)
@@ -116,11 +118,12 @@ fn Match.citation(self, passage: Passage, from: Int) -> Citation {
     locator: @locator,
     holds_period: holds_period(passage, @end),
     is_tentative: @is_tentative,
-    shortened: @shortened.map(matched => Box.of(matched.value.citation(passage, from))),
+    alternative: @alternative.map(matched => Box.of(matched.value.citation(passage, from))),
     named_issue: @issue.map(((issue, issue_end)) => {
       end = max(@end, issue_end)
       NamedIssue { issue, end: passage.end(end - 1), holds_period: holds_period(passage, end) }
     }),
+    essay: @essay,
   }
 }
 
@@ -188,8 +191,15 @@ fn read_after_authors(passage: Passage, cited: Authors, from: Int, context: Cont
   if is_possessive and not title.is_marked() { return none }
 
   clue = Clue { authors: cited, title: title.keywords(passage) }
-  read_reference_after(passage, title.end, clue)
-    else read_full(passage, cited, role_wording(passage, from, role_end), title, context)
+  role = role_wording(passage, from, role_end)
+  essay = read_essay(passage, cited, role, title, context)
+
+  // `Scott, "Gender," in note 3 above` means that note's own work, if it fits.
+  if read_reference_after(passage, title.end, clue) is some(matched) {
+    return Match { ..matched, alternative: essay.map(reading => Box.of(reading)) }
+  }
+
+  essay_or_full(passage, essay, read_full(passage, cited, role, title, context))
     else read_short(passage, clue, title, title.end, context)
 }
 
@@ -218,7 +228,9 @@ fn read_without_authors(passage: Passage, at: Int, context: Context) -> Match? {
   }
 
   if read_full(passage, none, "", title, context) is some(matched) { return matched }
-  if not is_marked and passage.key(at) is not "the" | "a" { return none }
+  if not is_marked and passage.key(at) is not "the" | "a" and context != :after_essay {
+    return none
+  }
 
   read_short(passage, clue, title, title.end, context)
 }
@@ -240,7 +252,7 @@ fn read_full(
   if not reading.may_be_shortened { return full }
 
   clue = Clue { authors: cited, title: title.keywords(passage) }
-  Match { ..full, shortened: Box.of(with_usual_place(passage, :short(clue), title.end)) }
+  Match { ..full, alternative: Box.of(with_usual_place(passage, :short(clue), title.end)) }
 }
 
 // Finishes a full citation, whose form depends on who wrote the publication.

@@ -143,6 +143,14 @@ fn Model.cite(edit self, kind: Kind, page: Page?) -> List<Text> {
 }
 
 fn Model.cite_essay(edit self, piece: Piece, kind: Kind, page: Page?) -> List<Text> {
+  // An essay "in note 3" may simply be cited there.
+  if kind is :see_note(number) {
+    cited = merged(@earlier_note(number)).filter(each => each.item.piece == piece)
+    if not cited.is_empty() {
+      return @record(cited.map(each => Meaning { item: each.item }), page)
+    }
+  }
+
   books = if kind is :idem(item) {
     @works_of(piece.surname, item.keyword())
   } else {

@@ -1,13 +1,18 @@
 // Remembers what a book has cited so far, and works out what each citation refers to.
 import ./authors { Authors }
-import ./citations { Form, Pointer }
+import ./citations { Essay, Form, Pointer }
 import ./clues { Clue }
 import ./issues { Issue }
 import ./locators { Locator }
+import ./titles
 import ./works { Work }
 
 // `work` is a position in Resolver.works.
-pub data Place { work: Int, locator: Locator }
+pub data Place {
+  work: Int,
+  locator: Locator,
+  is_by_another: Bool = false,  // It's only a candidate for the book of someone else's essay.
+}
 
 pub type Outcome = resolved(Place) | ambiguous(List<Place>) | unresolved(Reason)
 
@@ -23,6 +28,7 @@ pub table Reason   | message: Str {
   not_in_note      | "no work in that note fits"
   unreadable       | "it isn't in a form that can be read"
   other_work       | "it doesn't fit the citation before it"
+  not_a_book       | "it puts an essay in an article, and not in a book"
 }
 
 pub fn Outcome.places(self) -> List<Place> {
@@ -129,6 +135,76 @@ pub fn Resolver.resolve(edit self, form: Form, written: Locator, issue: Issue?) 
   outcome
 }
 
+// Takes the book's next citation, if that's of an essay whose book is given by a shorthand.
+pub fn Resolver.resolve_essay(
+  edit self,
+  essay: Essay,
+  shorthand: Form,
+  written: Locator,
+  issue: Issue?,
+) -> Outcome {
+  claim @history == old @history + [result]
+  claim every place in result.places() { 0 <= place.work < @works.size }
+
+  // It's never counted for a book, an article or another essay. Either an earlier essay fits it, or
+  // it's a new work, which is spelled out with a book that's been named already.
+  claim if result is :resolved(place) {
+    counted = @works[place.work]
+    if place.work < (old @works).size {
+      counted.publication.kind is :essay(_)
+        and (essay.authors is none or counted.is_by(essay.authors))
+        and (titles.is_shortening(essay.title, counted.publication.title)
+          or essay.main_title == counted.publication.main_title)
+    } else {
+      counted.publication.title == essay.title
+        and (essay.authors is none or counted.authors == essay.authors)
+        and counted.publication.kind is :essay(collection)
+        and any earlier in old @works { earlier.collection() == collection }
+    }
+  }
+
+  // It adds no work but the one that it's counted for.
+  claim @works == old @works
+    or (result is :resolved(place) and @works == old @works + [@works[place.work]])
+
+  // It inherits no page, and one that's written is never replaced.
+  claim if result is :resolved(_) or written.pages is not none {
+    every place in result.places() { place.locator.pages == written.pages }
+  }
+
+  claim if shorthand is :ibid(_) and (old @history).last() is some(:unresolved(_)) {
+    result is :unresolved(_)
+  }
+
+  writers = @authors_of(essay)
+  outcome: Outcome = match @outcome_of(shorthand, written, issue) {
+    :resolved(place) => {
+      locator = Locator { volume: place.locator.volume, pages: written.pages }
+      place_essay(edit @works, essay, writers, Place { work: place.work, locator })
+    }
+    :ambiguous(places) => :ambiguous(places.map(place => Place {
+      ..place,
+      is_by_another: not @works[place.work].is_by(writers),
+    }))
+    :unresolved(reason) => :unresolved(reason)
+  }
+
+  update_last_cited(edit @last_cited, outcome)
+  @history.push(outcome)
+  outcome
+}
+
+// Finds the essay among the known works, or else adds it. `within` is what its shorthand means.
+fn place_essay(edit known: List<Work>, essay: Essay, writers: Authors?, within: Place) -> Outcome {
+  named = writers else return :unresolved(:no_author)
+  work = essay.as_work(named, known[within.work]) else return :unresolved(:not_a_book)
+  earlier = works_where(known, each => each.is_same_essay_as(work))
+  if not earlier.is_empty() { return decide(with_locator(earlier, within.locator)) }
+
+  known.push(work)
+  :resolved(Place { work: known.size - 1, locator: within.locator })
+}
+
 // A work that's known already keeps its first wording, but may gain a nickname.
 fn introduce(edit known: List<Work>, work: Work) {
   claim known.size >= (old known).size
@@ -198,7 +274,7 @@ fn with_locator(places: [Place], written: Locator) -> List<Place> {
     every place in result { place.locator.pages == written.pages }
   }
 
-  places.map(place => Place { work: place.work, locator: written.inheriting(place.locator) })
+  places.map(place => Place { ..place, locator: written.inheriting(place.locator) })
 }
 
 // Returns each work that fits, with the locator that a citation of this form would inherit.
@@ -212,10 +288,10 @@ fn Resolver.candidates(self, form: Form) -> List<Place> {
   claim if form is :ibid(clue) and succeeds { @lists_last_cited(result, clue) }
 
   match form {
-    :full(work) => @works_where(known => known.is_same_as(work))
+    :full(work) => works_where(@works, known => known.is_same_as(work))
     :idem_full(publication) => {
       work = Work { authors: @last_authors(), publication }
-      @works_where(known => known.is_same_as(work))
+      works_where(@works, known => known.is_same_as(work))
     }
     :idem_short(title) => @fitting(Clue { authors: @last_authors(), title })
     :pointer(pointer) => @cited_in_note(pointer)
@@ -235,12 +311,12 @@ fn Resolver.fitting(self, clue: Clue) -> List<Place> {
   claim if succeeds { @knows_all(result) and @lists_what_fits(result, clue) }
 
   if clue.is_empty() { fail Reason.no_clue }
-  @works_where(work => clue.fits(work))
+  works_where(@works, work => clue.fits(work))
 }
 
-fn Resolver.works_where(self, fits: fn(Work) -> Bool) -> List<Place> {
+fn works_where(known: [Work], fits: fn(Work) -> Bool) -> List<Place> {
   var places = List<Place>()
-  for id, work in @works {
+  for id, work in known {
     if fits(work) { places.push(Place { work: id, locator: Locator {} }) }
   }
 
@@ -291,10 +367,16 @@ fn Resolver.cited_in_note(self, pointer: Pointer) -> List<Place> {
   places.map(place => Place { work: place.work, locator: Locator {} })
 }
 
+fn Resolver.authors_of(self, essay: Essay) -> Authors? {
+  if essay.authors is not none { return essay.authors }
+  @last_authors() catch _ { none }
+}
+
 // An ambiguous citation still has an author, if its candidates all have the same one.
 fn Resolver.last_authors(self) -> Authors {
   last = @history.last() else fail Reason.nothing_before
   if last is :unresolved(_) { fail Reason.after_unresolved }
+  if last.places().any(place => place.is_by_another) { fail Reason.no_author }
 
   each_work = last.places().map(place => @works[place.work].authors else fail Reason.no_author)
   if not each_work.all(one => each_work.all(other => one.agrees_with(other))) {

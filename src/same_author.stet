@@ -13,7 +13,7 @@ fn read_idem(passage: Passage, at: Int, context: Context) -> Match? {
     return Match { ..matched, form }
   }
 
-  if read_idem_title(passage, mark_end) is some(matched) { return matched }
+  if read_idem_title(passage, mark_end, context) is some(matched) { return matched }
   if passage.kind(at) == :dash { return none }
 
   // With no title, it's the same work as well.
@@ -38,7 +38,7 @@ fn skip_idem(passage: Passage, at: Int, context: Context) -> Int? {
   if end - at >= 2 or key is "⸺" | "⸻" { end } else { none }
 }
 
-fn read_idem_title(passage: Passage, mark_end: Int) -> Match? {
+fn read_idem_title(passage: Passage, mark_end: Int, context: Context) -> Match? {
   role_end = authors.skip_role(passage, mark_end)
   is_separated = passage.kind(role_end) == :comma
     or (passage.kind(role_end - 1) == :dash and passage.key(role_end) == ".")
@@ -51,12 +51,19 @@ fn read_idem_title(passage: Passage, mark_end: Int) -> Match? {
     return if matched.form is :forward { matched } else { Match { ..matched, form } }
   }
 
-  reading = works.read(passage, title) else return with_usual_place(passage, form, title.end)
   role = role_wording(passage, mark_end, role_end)
+  essay = read_essay(passage, none, role, title, context)
+  essay_or_full(passage, essay, read_idem_full(passage, role, title))
+    else with_usual_place(passage, form, title.end)
+}
+
+fn read_idem_full(passage: Passage, role: Str, title: Title) -> Match? {
+  reading = try works.read(passage, title)
   full = with_pages(passage, reading, role, publication => :idem_full(publication))
   if not reading.may_be_shortened { return full }
 
-  Match { ..full, shortened: Box.of(with_usual_place(passage, form, title.end)) }
+  shortened = with_usual_place(passage, :idem_short(title.keywords(passage)), title.end)
+  Match { ..full, alternative: Box.of(shortened) }
 }
 
 // "Id., May 5, 1920, 7" gives a date, but "Idem, May 1968 (Paris, 1998)" gives a title.

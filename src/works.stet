@@ -25,8 +25,63 @@ pub data Publication {
 
 pub type Kind =
   | book
-  | essay
+  | essay(Collection)
   | article(numbers: List<Text>)  // It's in a periodical, whose volume and issue are among these.
+
+// A book, as it's written after an essay's "in".
+pub data Collection {
+  wording: Text,
+  keywords: List<Text>,
+  main_title: List<Text>? = none,  // It's only known if the book was cited by itself.
+}
+
+// Its editors may come before its title or after it, so the order of the words doesn't matter.
+fn Collection.is_same_as(self, other: Collection) -> Bool {
+  titles_differ =
+    @main_title is not none and other.main_title is not none and @main_title != other.main_title
+  not titles_differ and (@has_all_of(other) or other.has_all_of(self))
+}
+
+fn Collection.has_all_of(self, other: Collection) -> Bool {
+  other.keywords.all(word => {
+    is_initial = word.char_count() == 1 and not word[0].is_digit() and word != "i"
+    is_role = word == "edited" or vocabulary.editor_roles.has(word.trim_suffix("."))
+    is_role or @keywords.any(ours => ours == word or (is_initial and ours.starts_with(word)))
+  })
+}
+
+// Returns the book that an essay is in, if it's cited as being in this work.
+pub fn Work.collection(self) -> Collection? {
+  match @publication.kind {
+    :book => {
+      wording = @wording()
+      passage = Passage(wording)
+      keywords = titles.keywords(passage, 0, passage.size())
+      Collection { wording, keywords, main_title: @publication.main_title }
+    }
+    :essay(collection) => collection
+    :article(_) => none
+  }
+}
+
+// Says whether both are essays in one book, and the other's author and title fit this one.
+pub fn Work.is_same_essay_as(self, other: Work) -> Bool {
+  (:essay(ours), :essay(theirs)) = (@publication.kind, other.publication.kind) else return false
+  @is_by(other.authors)
+    and (titles.is_shortening(other.publication.title, @publication.title) or @is_same_as(other))
+    and ours.is_same_as(theirs)
+}
+
+pub fn Work.is_by(self, named: Authors?) -> Bool {
+  @authors is some(ours) and named is some(theirs) and ours.agrees_with(theirs)
+}
+
+// A collection is often named after one of its essays.
+fn Work.is_title_essay_of(self, book: Work) -> Bool {
+  @publication.kind is :essay(collection)
+    and book.publication.kind is :book
+    and titles.is_shortening(book.publication.everything, collection.keywords)
+}
 
 pub fn Work.wording(self) -> Text {
   authors = @authors else return @publication.wording
@@ -37,6 +92,7 @@ pub fn Work.wording(self) -> Text {
 // edition has another year, and so counts as another work.
 pub fn Work.is_same_as(self, other: Work) -> Bool {
   if @publication.main_title != other.publication.main_title { return false }
+  if @is_title_essay_of(other) or other.is_title_essay_of(self) { return false }
 
   authors_agree = match (@authors, other.authors) {
     (some(ours), some(theirs)) => ours.agrees_with(theirs)
@@ -74,22 +130,25 @@ type Layout {
   may_be_shortened: Bool = false,
 }
 
+// These two leave out the locator.
+fn Layout.wording(self, passage: Passage, from: Int, to: Int) -> Text {
+  if @details_end == @date_at { return passage.wording(from, to) }
+  "{passage.wording(from, @details_end)} {passage.wording(@date_at, to)}"
+}
+
+fn Layout.keywords(self, passage: Passage, from: Int, to: Int) -> List<Text> {
+  if @details_end == @date_at { return titles.keywords(passage, from, to) }
+  titles.keywords(passage, from, @details_end) + titles.keywords(passage, @date_at, to)
+}
+
 // Reads the details that follow a title, as far as the date. With no date, it's not a full
 // citation.
 pub fn read(passage: Passage, title: Title) -> Reading? {
   found = find_date(passage, title)
   layout = law_layout(passage, title, found) else usual_layout(passage, title, try found)
-  Layout { title_end, details_end, locator, date_at, dating, may_be_shortened } = layout
+  Layout { title_end, locator, date_at, dating, may_be_shortened, .. } = layout
   date_end = passage.skip_group(date_at)
   end = if title.style == :quoted { skip_law_journal(passage, date_end) } else { date_end }
-
-  var wording = passage.wording(title.start, end)
-  var everything = titles.keywords(passage, title.start, end)
-  if details_end < date_at {
-    wording = "{passage.wording(title.start, details_end)} {passage.wording(date_at, end)}"
-    everything =
-      titles.keywords(passage, title.start, details_end) + titles.keywords(passage, date_at, end)
-  }
 
   written_date = if dating == :bare {
     dates.ending_at(passage, date_at)
@@ -99,10 +158,10 @@ pub fn read(passage: Passage, title: Title) -> Reading? {
 
   date = written_date else Date {}
   publication = Publication {
-    wording,
+    wording: layout.wording(passage, title.start, end),
     title: titles.keywords(passage, title.start, title_end),
     main_title: titles.keywords(passage, title.start, subtitle_at(passage, title.start, title_end)),
-    everything,
+    everything: layout.keywords(passage, title.start, end),
     date,
     kind: kind_of(passage, title, layout, date, end),
   }
@@ -130,7 +189,8 @@ fn usual_layout(passage: Passage, title: Title, date: (Int, Dating)) -> Layout {
 }
 
 fn kind_of(passage: Passage, title: Title, layout: Layout, date: Date, end: Int) -> Kind {
-  is_collected = collection_at(passage, title, layout.date_at) is not none
+  book_at = collection_at(passage, title, layout.details_end)
+  is_collected = book_at is not none
   is_quoted = title.style == :quoted
   names_journal = is_quoted
     and not is_collected
@@ -142,7 +202,9 @@ fn kind_of(passage: Passage, title: Title, layout: Layout, date: Date, end: Int)
     or skip_first_page(passage, title) is not none
     or is_numbered_as_issue(passage, title, layout)
   if not is_article {
-    return if is_collected { :essay } else { :book }
+    from = book_at else return :book
+    wording = layout.wording(passage, from, end)
+    return :essay(Collection { wording, keywords: layout.keywords(passage, from, end) })
   }
 
   var numbers = List<Text>()
@@ -191,7 +253,7 @@ fn last_comma(passage: Passage, title: Title) -> Int? {
   none
 }
 
-fn subtitle_at(passage: Passage, from: Int, to: Int) -> Int {
+pub fn subtitle_at(passage: Passage, from: Int, to: Int) -> Int {
   for at in from..to {
     if passage.kind(at) == :colon { return at }
   }
