@@ -490,3 +490,16 @@ test "a full citation of an essay may begin like a shorthand" {
   book = each("Essays, vol. 2 (1990)", "Guns, Germs, and Steel (York, 1997)", "Am. Hist. (1986)")
   expect counted(["{riot} {book}, 9."]) == ["1: {riot} {book}, 9"]
 }
+
+test "an essay that's written in another form isn't counted for the one before it" {
+  piece = each("\"The Tyburn Riot,\"", "Peter Linebaugh, The Tyburn Riot,", "Linebaugh, *Riot*")
+  citation = "{piece} in {each("ibid., 65", "id. at 65", "Hay, op. cit., 65")}"
+  expect counted([property, "See {citation}.", "Ibid."])[1..]
+    == ["unreadable: {citation}", "after_unresolved: Ibid."]
+}
+
+test "other words before \"in ibid.\" leave it as it is" {
+  expect last([making, "\"Letter to Hill,\" in ibid., 65."]) == "{making}, 65"
+  lead = each("\"Property,\"", "He calls it \"The Bloody Code\"", "Blackstone, quoted")
+  expect last([property, "{lead} in ibid., 65."]) == "{property}, 65"
+}
