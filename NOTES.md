@@ -39,6 +39,8 @@
   shortened citation if an earlier work fits it, and otherwise a full one.
 - Before a date, "§ 3" and "vii" are pages too. The numbers of "Catch-22" and "Henry VIII" aren't.
 - If two earlier essays in the same book fit an essay's author and title, both are listed.
+- An essay with no author, or whose title isn't in quotation marks, is unresolved if it's "in" a
+  shorthand that means another essay. If that means a book, it counts for the book.
 - An essay is never the same work as its book, even if they have the same author and title.
 - In `Hay, "Property," in idem, Essays`, idem means Hay. After an essay whose book is ambiguous, idem
   is unresolved, unless the essay and all the candidates have the same author.

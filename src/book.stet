@@ -20,9 +20,9 @@ pub fn read(text: Str) -> Book {
 
     var read_to = 0  // An issue that turns out to be part of an ibid. isn't a citation as well.
     for found in citations.find(text[note.start..note.end]) {
-      if found.start < read_to { continue }
-
       var citation = best_reading(found, resolver) else continue
+      if citation.start < read_to { continue }
+
       issue = citation.named_issue?.issue
       outcome = if citation.essay is some(essay) {
         resolver.resolve_essay(essay, citation.form, citation.locator, issue)
@@ -46,6 +46,10 @@ pub fn read(text: Str) -> Book {
 fn best_reading(take citation: Citation, resolver: Resolver) -> Citation? {
   if citation.is_tentative and citation.form is :short(clue) and not resolver.has_fit(clue) {
     return none
+  }
+
+  if citation.piece is some(piece) and resolver.means_other_essay(citation.form, piece.clue) {
+    return Citation { ..citation, start: piece.start, form: :unreadable, essay: none }
   }
 
   if citation.alternative is some(alternative)

@@ -34,6 +34,7 @@ pub data Citation {
   alternative: Box<Citation>?,  // Another reading, in case an earlier work fits only that one.
   named_issue: NamedIssue?,
   essay: Essay?,  // What's cited is this essay, and `form` is the shorthand for its book.
+  piece: Piece?,
 }
 
 // An ibid. may be followed by the date of an issue. If that turns out to be part of the citation,
@@ -64,9 +65,12 @@ pub fn find(note: Str) -> List<Citation> {
   passage = Passage(note)
   var found = List<Citation>(), at = 0, context: Context = :opening
   var unread_from = 0  // Where this clause begins, or its last certain citation ends.
+  var prose_from = 0   // The first of the words that have been passed over as prose.
   while at < passage.size() {
+    if context != :prose { prose_from = at }
     if read_citation(passage, at, context) is some(matched) {
-      found.push(matched.citation(passage, at))
+      piece = read_piece(passage, prose_from, at, matched)
+      found.push(Citation { ..matched.citation(passage, at), piece })
       at = matched.end
       context = :opening
       if not matched.is_tentative { unread_from = at }
@@ -124,6 +128,7 @@ fn Match.citation(self, passage: Passage, from: Int) -> Citation {
       NamedIssue { issue, end: passage.end(end - 1), holds_period: holds_period(passage, end) }
     }),
     essay: @essay,
+    piece: none,
   }
 }
 

@@ -224,6 +224,10 @@ table Scrap   | text: Str {
   above       | "above"
   see         | "see"
   hereafter   | "hereafter"
+  within      | "in"
+  essay       | "Al Ames, \"Troy,\" in"
+  law_date    | "(1990)"
+  day         | "May 5"
   conjunction | "and"
   prose       | "é"
   comma       | ","

@@ -93,6 +93,15 @@ pub fn Resolver.recognizes(self, form: Form) -> Bool {
   not candidates.is_empty()
 }
 
+// Says whether a citation of this form could only mean essays that the clue doesn't fit.
+pub fn Resolver.means_other_essay(self, form: Form, clue: Clue) -> Bool {
+  candidates = @candidates(form) catch _ { return false }
+  not candidates.is_empty() and candidates.all(place => {
+    work = @works[place.work]
+    work.publication.kind is :essay(_) and not clue.fits(work)
+  })
+}
+
 // Takes the book's next citation, whose own volume and pages are `written`.
 pub fn Resolver.resolve(edit self, form: Form, written: Locator, issue: Issue?) -> Outcome {
   claim @history == old @history + [result]
