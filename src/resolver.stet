@@ -58,6 +58,20 @@ spec fn Resolver.lists_last_cited(self, places: [Place], clue: Clue) -> Bool {
   }
 }
 
+spec fn fits_essay(work: Work, essay: Essay) -> Bool {
+  work.publication.kind is :essay(_)
+    and (essay.authors is none or work.is_by(essay.authors))
+    and (titles.is_shortening(essay.title, work.publication.title)
+      or essay.main_title == work.publication.main_title)
+}
+
+spec fn is_new_essay(work: Work, essay: Essay, earlier: [Work]) -> Bool {
+  work.publication.title == essay.title
+    and (essay.authors is none or work.authors == essay.authors)
+    and work.publication.kind is :essay(collection)
+    and any named in earlier { named.collection() == collection }
+}
+
 // A note's citations are history[start..end].
 type Span { start: Size, end: Size }
 
@@ -158,17 +172,10 @@ pub fn Resolver.resolve_essay(
   // It's never counted for a book, an article or another essay. Either an earlier essay fits it, or
   // it's a new work, which is spelled out with a book that's been named already.
   claim if result is :resolved(place) {
-    counted = @works[place.work]
     if place.work < (old @works).size {
-      counted.publication.kind is :essay(_)
-        and (essay.authors is none or counted.is_by(essay.authors))
-        and (titles.is_shortening(essay.title, counted.publication.title)
-          or essay.main_title == counted.publication.main_title)
+      fits_essay(@works[place.work], essay)
     } else {
-      counted.publication.title == essay.title
-        and (essay.authors is none or counted.authors == essay.authors)
-        and counted.publication.kind is :essay(collection)
-        and any earlier in old @works { earlier.collection() == collection }
+      is_new_essay(@works[place.work], essay, old @works)
     }
   }
 
@@ -205,13 +212,43 @@ pub fn Resolver.resolve_essay(
 
 // Finds the essay among the known works, or else adds it. `within` is what its shorthand means.
 fn place_essay(edit known: List<Work>, essay: Essay, writers: Authors?, within: Place) -> Outcome {
+  require 0 <= within.work < known.size
+  claim every place in result.places() {
+    0 <= place.work < known.size and place.locator.pages == within.locator.pages
+  }
+
+  claim known == old known
+    or (result is :resolved(place) and known == old known + [known[place.work]])
+  claim if result is :resolved(place) and (essay.authors is none or writers == essay.authors) {
+    if place.work < (old known).size {
+      fits_essay(known[place.work], essay)
+    } else {
+      is_new_essay(known[place.work], essay, old known)
+    }
+  }
+
   named = writers else return :unresolved(:no_author)
   work = essay.as_work(named, known[within.work]) else return :unresolved(:not_a_book)
-  earlier = works_where(known, each => each.is_same_essay_as(work))
-  if not earlier.is_empty() { return decide(with_locator(earlier, within.locator)) }
+  earlier = same_essays(known, work, within.locator)
+  if not earlier.is_empty() { return decide(earlier) }
 
   known.push(work)
   :resolved(Place { work: known.size - 1, locator: within.locator })
+}
+
+fn same_essays(known: [Work], work: Work, locator: Locator) -> List<Place> {
+  claim every place in result {
+    0 <= place.work < known.size
+      and place.locator == locator
+      and known[place.work].is_same_essay_as(work)
+  }
+
+  var places = List<Place>()
+  for id, each in known {
+    if each.is_same_essay_as(work) { places.push(Place { work: id, locator }) }
+  }
+
+  places
 }
 
 // A work that's known already keeps its first wording, but may gain a nickname.
@@ -297,10 +334,10 @@ fn Resolver.candidates(self, form: Form) -> List<Place> {
   claim if form is :ibid(clue) and succeeds { @lists_last_cited(result, clue) }
 
   match form {
-    :full(work) => works_where(@works, known => known.is_same_as(work))
+    :full(work) => @works_where(known => known.is_same_as(work))
     :idem_full(publication) => {
       work = Work { authors: @last_authors(), publication }
-      works_where(@works, known => known.is_same_as(work))
+      @works_where(known => known.is_same_as(work))
     }
     :idem_short(title) => @fitting(Clue { authors: @last_authors(), title })
     :pointer(pointer) => @cited_in_note(pointer)
@@ -320,12 +357,12 @@ fn Resolver.fitting(self, clue: Clue) -> List<Place> {
   claim if succeeds { @knows_all(result) and @lists_what_fits(result, clue) }
 
   if clue.is_empty() { fail Reason.no_clue }
-  works_where(@works, work => clue.fits(work))
+  @works_where(work => clue.fits(work))
 }
 
-fn works_where(known: [Work], fits: fn(Work) -> Bool) -> List<Place> {
+fn Resolver.works_where(self, fits: fn(Work) -> Bool) -> List<Place> {
   var places = List<Place>()
-  for id, work in known {
+  for id, work in @works {
     if fits(work) { places.push(Place { work: id, locator: Locator {} }) }
   }
 

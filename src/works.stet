@@ -66,8 +66,9 @@ pub fn Work.collection(self) -> Collection? {
 
 // Says whether both are essays in one book, and the other's author and title fit this one.
 pub fn Work.is_same_essay_as(self, other: Work) -> Bool {
-  (:essay(ours), :essay(theirs)) = (@publication.kind, other.publication.kind) else return false
-  @is_by(other.authors)
+  @publication.kind is :essay(ours)
+    and other.publication.kind is :essay(theirs)
+    and @is_by(other.authors)
     and (titles.is_shortening(other.publication.title, @publication.title) or @is_same_as(other))
     and ours.is_same_as(theirs)
 }
