@@ -1,5 +1,5 @@
 #!/bin/sh
-# Runs the built program, $PROGRAM, on README.md's example and on a very long book.
+# Runs the built program, $PROGRAM, on README.md's example and on two very long books.
 set -e
 
 cat > notes.txt <<'END'
@@ -40,3 +40,18 @@ awk 'BEGIN {
 test ! -s err
 test "$(grep -c '"status":"resolved"' out)" = 20000
 tail -n 1 out | grep -qF '"chapter":100,"note":"200","original":"Ames2499, op. cit., 7","status":"resolved","work":2500,'
+
+# 20,000 notes cite 5,000 books in law style, with an essay in each, and 5,000 articles, each
+# followed by another issue.
+awk 'BEGIN {
+  for (i = 0; i < 20000; i++) {
+    work = int(i / 4)
+    if (i % 4 == 0) note = "Ann Ames" work ", A History of Town" work " 4 (1990)."
+    if (i % 4 == 1) note = "Bo Bell" work ", \"Rome,\" in id. at 5."
+    if (i % 4 == 2) note = "Cy Cole" work ", Troy" work ", 35 U. Chi. L. Rev. 14, 22 (1967)."
+    if (i % 4 == 3) note = "Ibid., 36 (1968): 7."
+    print i % 200 + 1 ". " note
+  }
+}' | "$PROGRAM" --json > out 2> err
+echo 'ibid: 0 ambiguous and 5000 unresolved, of 20,000 citations' | diff - err
+grep -qF '"work":14999,"citation":"Bo Bell4999, \"Rome,\" in Ann Ames4999, A History of Town4999 (1990), 5"' out
