@@ -1,5 +1,15 @@
 # Notes
 
+## Open questions
+- **Can a shorthand mean a book that's only been named inside an essay's citation?** It can't, since
+  that book hasn't been cited. After `Hay, "Property," in Albion's Fatal Tree (London, 1975)`, an
+  essay "in ibid." is resolved, but one "in Albion's Fatal Tree, 65" isn't.
+- **What's the page of an ibid. that names the same issue again?** It's counted for the right
+  article, but "Ibid., 91 (1986): 1060" is read as page 91, and "Ibid., May 3, 1920, 7" keeps the
+  date in its page.
+- **Should the idem in `Hay, "Property," in idem, Essays (London, 1975)` be spelled out?** That's a
+  full citation, so it isn't, and an essay "in ibid." after it repeats "idem, Essays" word for word.
+
 ## Rules that must always hold
 1. A shorthand is only ever credited to a work that the book has already cited.
 2. A page that the author wrote is never replaced by an inherited one.
@@ -26,7 +36,8 @@
 - An ibid. after an ambiguous citation lists the same candidates, even with a name before it.
 - An ibid. or a bare pointer is unresolved if any citation in the note that it refers to is.
 - An ibid. with a page but no volume stays in the same volume. One with a new volume inherits no page.
-- An unusual place after ibid., such as "Smith to Jones, 3 May 1820", is kept word for word as its page.
+- An unusual place after ibid., such as "Smith to Jones, 3 May 1820", is kept word for word as its
+  page, unless it names another issue.
 - After an article, an ibid. also names another issue if it gives another month ("Ibid., June 1987,
   7"), or the same year with another number and then a page ("Ibid., 91, no. 3 (1986): 14").
 - An ibid. is unresolved if it names another issue of any work that it may mean. Whenever one that

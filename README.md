@@ -67,15 +67,15 @@ year, or has "ed.", "eds." or "trans." just before the year, and has no page aft
 - In `35 U. Chi. L. Rev. 14, 22 (1967)`, the first page belongs to the work, whatever its size. Any
   that follow are the pages.
 
-The rule has a limit each way. `Heller, Catch 22 (1961)` is read as page 22 of *Catch*, and so is
-the volume of a journal that looks like a title, as in `"Gender," in AHR 91 (1986)`. In
-`Tribe, Constitutional Law 1200 (1988)`, the page stays in the title, so that another page counts as
-another work. To avoid both, put the page after the date.
+The rule has a limit each way. `Heller, Catch 22 (1961)` is read as page 22 of *Catch*, and likewise
+`"Gender," in AHR 91 (1986)` as page 91 of a book. In `Tribe, Constitutional Law 1200 (1988)`, the
+page stays in the title, so that another page counts as another work. To avoid both, give a page
+after the date.
 
 ### Other issues
 An ibid. that names another issue is unresolved. That's one that gives a number and another year in
-parentheses after a journal article, as in `Ibid., 92 (1987): 14`, or another day after a work that's
-dated to a day, as in `Ibid., May 5, 1920, 7`. The month has to be a word: `5/5/1920` isn't
+parentheses after a journal article, as in `Ibid., 92 (1987): 14`, or another day after a work
+that's dated to a day, as in `Ibid., May 5, 1920, 7`. The month has to be a word: `5/5/1920` isn't
 recognized. A date after a book, such as a diary's entry, is its page.
 
 ## JSON
@@ -89,16 +89,24 @@ those four fields, and an `unresolved` one adds `reason`. All citations of a wor
 ## What's proved, and what's tested
 Once a citation has been read, these are proved for any sequence of citations:
 
-- Ibid., a shortened citation or a pointer never adds a work, and is only credited to one that's
-  been cited already.
+- Ibid., a shortened citation or a pointer by itself never adds a work, and is only credited to one
+  that's been cited already.
 - A page that was read from a citation is never replaced by an inherited one.
-- A shortened citation or a loc. cit. that gives a name or a title, and no note number, gets every
-  earlier work that fits and no others. So it's never resolved to one of two.
-- An ibid. that follows an unresolved citation is unresolved. Any other ibid. that gets an answer
-  includes each work that the citation before it may mean, unless a name rules that work out.
+- A shortened citation or a loc. cit. by itself that gives a name or a title, and no note number,
+  gets every earlier work that fits and no others. So it's never resolved to one of two.
+- An ibid. that follows an unresolved citation is unresolved, and so is an essay in it. Any other
+  ibid. by itself that gets an answer includes each work that the citation before it may mean,
+  unless a name rules that work out.
+- An ibid. by itself never gets a work whose issue was found to differ from the one that it names.
+- If an essay in a shorthand is resolved, it inherits no page. It's counted for an earlier essay
+  that its title and any author that it names fit, or else for a new work, whose book is an earlier
+  work or an earlier essay's book. It adds no other work, and none if it isn't resolved.
 
-The rest is only tested: finding the notes, citations and pages in the text, whether a name or a
-title fits, idem, which work a pointer picks, which page is inherited, and writing the output with
-nothing lost. The tests have examples of each form, compare generated books with a plain model, and
-run a book of 20,000 notes, which takes about a second. Time grows with the number of citations
-times the number of works, so give it a book at a time.
+The rest is only tested: finding the notes, citations, dates and pages in the text, including pages
+before the date; telling books, essays and articles apart; whether a name or a title fits, and
+whether two issues or two books are the same; which book an essay is in, and that it isn't added
+twice; idem, which work a pointer picks, which page is inherited, and writing the output with
+nothing lost. The tests have examples of each form, compare generated books with a plain model, draw
+works at different pages and pairs of issues, and run books of 20,000 notes, which take from one
+second to a few. Time grows with the number of citations times the number of works, so give it a
+book at a time.
