@@ -1,14 +1,9 @@
 # Notes
 
 ## Open questions
-- **Can a shorthand mean a book that's only been named inside an essay's citation?** It can't, since
-  that book hasn't been cited. After `Hay, "Property," in Albion's Fatal Tree (London, 1975)`, an
-  essay "in ibid." is resolved, but one "in Albion's Fatal Tree, 65" isn't.
 - **What's the page of an ibid. that names the same issue again?** It's counted for the right
   article, but "Ibid., 91 (1986): 1060" is read as page 91, and "Ibid., May 3, 1920, 7" keeps the
   date in its page.
-- **Should the idem in `Hay, "Property," in idem, Essays (London, 1975)` be spelled out?** That's a
-  full citation, so it isn't, and an essay "in ibid." after it repeats "idem, Essays" word for word.
 
 ## Rules that must always hold
 1. A shorthand is only ever credited to a work that the book has already cited.
@@ -52,6 +47,11 @@
 - If two earlier essays in the same book fit an essay's author and title, both are listed.
 - An essay with no author, or whose title isn't in quotation marks, is unresolved if it's "in" a
   shorthand that means another essay. If that means a book, it counts for the book.
+- A shorthand can't mean a book that's only been named inside an essay's citation. After
+  `Hay, "Property," in Albion's Fatal Tree (London, 1975)`, an essay "in ibid." is resolved, but one
+  "in Albion's Fatal Tree, 65" isn't.
+- The idem in `Hay, "Property," in idem, Essays (London, 1975)` isn't spelled out, since that's a
+  full citation. An essay "in ibid." after it repeats "idem, Essays" word for word.
 - An essay is never the same work as its book, even if they have the same author and title.
 - In `Hay, "Property," in idem, Essays`, idem means Hay. After an essay whose book is ambiguous, idem
   is unresolved, unless the essay and all the candidates have the same author.
