@@ -1,4 +1,4 @@
-import ./examples { counted, customs, last, last_of, making, numbered, world }
+import ./examples { counted, customs, last, last_of, making, numbered, printed, world }
 
 test "ibid. inherits the page, unless it has its own" {
   expect last(["{making}, 45.", "Ibid."]) == "{making}, 45"
@@ -502,4 +502,53 @@ test "other words before \"in ibid.\" leave it as it is" {
   expect last([making, "\"Letter to Hill,\" in ibid., 65."]) == "{making}, 65"
   lead = each("\"Property,\"", "He calls it \"The Bloody Code\"", "Blackstone, quoted")
   expect last([property, "{lead} in ibid., 65."]) == "{property}, 65"
+}
+
+const feudal = "Marc Bloch, Feudal Society (London, 1961)"
+const orders = "Georges Duby, The Three Orders (Chicago, 1980)"
+const justices = "Adam Liptak, \"Justices Weigh Limits,\" New York Times, March 3, 2010"
+
+test "a shortened citation counts when words follow it" {
+  notes: List<Str> = [
+    "{feudal}, 45.",
+    "{orders}, 5.",
+    "Bloch, Feudal Society, discusses this at length.",
+    "Ibid., 9.",
+    "Duby, *Three Orders*, appendix B.",
+    "Ibid.",
+    "See Bloch, Feudal, conclusion.",
+    "Duby, Three Orders, chap. 3.",
+  ]
+  expect printed(notes) == [
+    "{feudal}, 45.",
+    "{orders}, 5.",
+    "{feudal} [was: Bloch, Feudal Society], discusses this at length.",
+    "{feudal}, 9 [was: Ibid., 9].",
+    "{orders} [was: Duby, *Three Orders*], appendix B.",
+    "{orders} [was: Ibid.].",
+    "See {feudal} [was: Bloch, Feudal], conclusion.",
+    "{orders}, chap. 3 [was: Duby, Three Orders, chap. 3].",
+  ]
+}
+
+test "a shortened citation before words may fit several works, or none" {
+  lords = "Marc Bloch, Feudal Lords (Paris, 1950)"
+  notes: List<Str> = [
+    "{feudal}, 45.",
+    "{lords}, 2.",
+    "{justices}, 1.",
+    "Bloch, Feudal, makes this point.",
+    "Ibid., 9.",
+    "Liptak, \"Justices,\" and Bloch, Feudal Lords, 4.",
+    "Hill, Puritanism, discusses this at length.",
+  ]
+  expect printed(notes) == [
+    "{feudal}, 45.",
+    "{lords}, 2.",
+    "{justices}, 1.",
+    "Bloch, Feudal [candidates: {feudal} | {lords}], makes this point.",
+    "Ibid., 9 [candidates: {feudal}, 9 | {lords}, 9].",
+    "{justices} [was: Liptak, \"Justices,\"] and {lords}, 4 [was: Bloch, Feudal Lords, 4].",
+    "Hill, Puritanism, discusses this at length.",
+  ]
 }

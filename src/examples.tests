@@ -1,5 +1,6 @@
 // Helpers for the tests of whole books.
 import ./book
+import ./report
 
 // Numbers the notes from 1.
 pub fn numbered(notes: [Str]) -> Text {
@@ -31,4 +32,10 @@ pub fn counted(notes: [Str]) -> List<Text> {
     :ambiguous(_) => "ambiguous: {resolved.original(entry)}"
     :unresolved(reason) => "{reason.name}: {resolved.original(entry)}"
   })
+}
+
+// Returns each note as the program prints it, without its number.
+pub fn printed(notes: [Str]) -> List<Text> {
+  text = report.rewritten(book.read(numbered(notes)))
+  text.lines().map(line => "{line.cut(' ').1 else panic("each note has a number")}")
 }
