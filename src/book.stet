@@ -19,27 +19,35 @@ pub fn read(text: Str) -> Book {
     chapter = note.chapter
 
     var read_to = 0  // An issue that turns out to be part of an ibid. isn't a citation as well.
-    for found in citations.find(text[note.start..note.end]) {
-      var citation = best_reading(found, resolver) else continue
-      if citation.start < read_to { continue }
+    var scanner = citations.Scanner(text[note.start..note.end])
+    while not scanner.is_done() {
+      for found in scanner.read_on() {
+        var citation = best_reading(found, resolver) else continue
+        if citation.start < read_to { continue }
 
-      issue = citation.named_issue?.issue
-      outcome = if citation.essay is some(essay) {
-        resolver.resolve_essay(essay, citation.form, citation.locator, issue)
-      } else {
-        resolver.resolve(citation.form, citation.locator, issue)
+        outcome = resolve(edit citation, edit resolver)
+        read_to = citation.end
+        entries.push(Entry { note, citation, outcome })
       }
-
-      if outcome is :unresolved(_) { citation.take_in_issue() }
-
-      read_to = citation.end
-      entries.push(Entry { note, citation, outcome })
     }
 
     resolver.finish_note(note.label)
   }
 
   Book { text, entries, works: resolver.works }
+}
+
+// The outcome decides whether the citation takes in an issue that's named after it.
+fn resolve(edit citation: Citation, edit resolver: Resolver) -> Outcome {
+  issue = citation.named_issue?.issue
+  outcome = if citation.essay is some(essay) {
+    resolver.resolve_essay(essay, citation.form, citation.locator, issue)
+  } else {
+    resolver.resolve(citation.form, citation.locator, issue)
+  }
+
+  if outcome is :unresolved(_) { citation.take_in_issue() }
+  outcome
 }
 
 // Some wordings can be read in two ways, and the works cited so far decide. Returns none for prose.

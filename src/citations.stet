@@ -61,43 +61,54 @@ type Match {
 // Where in a clause the scan is. A form that could pass for prose only counts near the start.
 type Context = opening | after_signal | after_essay | prose
 
-pub fn find(note: Str) -> List<Citation> {
-  passage = Passage(note)
-  var found = List<Citation>(), at = 0, context: Context = :opening
-  var unread_from = 0  // Where this clause begins, or its last certain citation ends.
-  var prose_from = 0   // The first of the words that have been passed over as prose.
-  while at < passage.size() {
-    if context != :prose { prose_from = at }
-    if read_citation(passage, at, context) is some(matched) {
-      piece = read_piece(passage, prose_from, at, matched)
-      found.push(Citation { ..matched.citation(passage, at), piece })
-      at = matched.end
-      context = :opening
-      if not matched.is_tentative { unread_from = at }
-    } else {
-      context = context.after(passage, at)
-
-      // What a quotation cites isn't cited by this book.
-      at = if passage.kind(at) == :quote { passage.skip_group(at) } else { at + 1 }
-    }
-
-    if at == passage.size() or ends_with_stop(passage, at) {
-      add_unreadable(edit found, passage, unread_from, at)
-      unread_from = at
-      context = :opening
-    }
-  }
-
-  found
+pub type Scanner {
+  passage: Passage,
+  at: Int = 0,
+  context: Context = :opening,
+  unread_from: Int = 0,            // Where this clause begins, or its last certain citation ends.
+  prose_from: Int = 0,             // The first of the words that have been passed over as prose.
+  follows_citation: Bool = false,  // A certain citation has been found in this note.
 }
 
-fn add_unreadable(edit found: List<Citation>, passage: Passage, from: Int, to: Int) {
-  follows_citation = found.any(citation => not citation.is_tentative)
-  (start, end) = unreadable.find(passage, from, to, follows_citation) else return
+pub fn Scanner.new(note: Str) -> Scanner { Scanner { passage: Passage(note) } }
 
-  // It takes the place of any tentative citations in its clause.
-  while found.last() is some(last) and last.start >= passage.start(from) { _ = found.pop() }
-  found.push(Match { form: :unreadable, locator: Locator {}, end }.citation(passage, start))
+pub fn Scanner.is_done(self) -> Bool { @at == @passage.size() }
+
+// Returns the citations as far as the next certain one, or else to the end of the clause.
+pub fn Scanner.read_on(edit self) -> List<Citation> {
+  var found = List<Citation>()
+  loop {
+    if @context != :prose { @prose_from = @at }
+    if read_citation(@passage, @at, @context) is some(matched) {
+      piece = read_piece(@passage, @prose_from, @at, matched)
+      found.push(Citation { ..matched.citation(@passage, @at), piece })
+      @at = matched.end
+      @context = :opening
+      if not matched.is_tentative {
+        @unread_from = @at
+        @follows_citation = true
+        return found
+      }
+    } else {
+      @context = @context.after(@passage, @at)
+
+      // What a quotation cites isn't cited by this book.
+      @at = if @passage.kind(@at) == :quote { @passage.skip_group(@at) } else { @at + 1 }
+    }
+
+    if @is_done() or ends_with_stop(@passage, @at) { return @end_clause(found) }
+  }
+}
+
+// An unreadable reference takes the place of any tentative citations in its clause.
+fn Scanner.end_clause(edit self, take tentative: List<Citation>) -> List<Citation> {
+  reference = unreadable.find(@passage, @unread_from, @at, @follows_citation)
+  @unread_from = @at
+  @context = :opening
+  (start, end) = reference else return tentative
+
+  @follows_citation = true
+  [Match { form: :unreadable, locator: Locator {}, end }.citation(@passage, start)]
 }
 
 fn Context.after(self, passage: Passage, at: Int) -> Context {

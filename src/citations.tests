@@ -1,3 +1,9 @@
+fn find(note: Str) -> List<Citation> {
+  var scanner = Scanner(note), found = List<Citation>()
+  while not scanner.is_done() { found.append(scanner.read_on()) }
+  found
+}
+
 // Shows the note with each citation marked, as <form: wording>.
 fn marked(note: Str) -> Text {
   var text = "", position = 0
