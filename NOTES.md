@@ -61,5 +61,10 @@
   full title, in order. "Marx" doesn't fit "Marx and Engels", but "Marx et al." does.
 - Works are remembered for the whole book, but a pointer only reaches earlier notes in its chapter.
 - A phrase that could be prose, such as "in Thompson, Making", counts only if an earlier work fits it.
+- A name, a comma and a title, followed by a comma and a word in lower case, are a shortened citation
+  whenever an earlier work fits both, even one in the same sentence. The whole name has to fit, so
+  "Maurice Bloch" and "Duby and Bloch" aren't Marc Bloch.
+- So "Bloch, Feudal, and Duby, Orders" is two citations if a work fits the first, unless those three
+  names have been cited as coauthors. "Hay, Property, in ibid." is still one.
 - Nothing inside a quotation is a citation.
 - An expanded citation drops "p." and "pp.", and writes a volume as "vol. 2".

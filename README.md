@@ -51,6 +51,12 @@ Shelf marks, legal cases, author-date references and pointers into other chapter
 unresolved. Citations are told from commentary by their shape, so one that reads just like prose
 can be missed, and an ibid. after it is then credited to the work before.
 
+### A shortened citation before other words
+A name, a comma and a title, followed by a comma and any word in lower case, are a shortened citation
+if an earlier work fits them, as in `Bloch, Feudal Society, discusses this` or `Bloch, Feudal,
+conclusion`. Words that aren't a page stay after it, untouched, and it then has no page. A capitalized
+word just before the name is taken for part of it, so `Even Bloch, Feudal, agrees` is missed.
+
 ### Essays
 An author or idem, a title in quotation marks, "in" and any shorthand make one citation, of that
 essay. It's spelled out with the book that the shorthand means, or with the book of the essay that

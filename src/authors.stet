@@ -60,6 +60,12 @@ pub fn read(passage: Passage, from: Int, starts_clause: Bool) -> (Authors, Int)?
   (Authors { wording, names, has_more }, end)
 }
 
+// Reads just the first author of a list.
+pub fn read_first(passage: Passage, from: Int) -> (Authors, Int)? {
+  (name, end) = try read_name(passage, from, starts_clause: true)
+  (Authors { wording: passage.wording(from, end), names: [name] }, end)
+}
+
 // Reads the rest of "A and B" or "A, B, and C".
 fn read_coauthors(passage: Passage, first: Name, from: Int) -> (List<Name>, Int)? {
   var names: List<Name> = [first], end = from

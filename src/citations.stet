@@ -1,6 +1,6 @@
-// Separates a note's citations from its commentary. This only reads what's written, and knows
-// nothing of earlier notes.
-part back_references, essays, pointers, same_author, short_titles
+// Separates a note's citations from its commentary. All that this knows of earlier citations is
+// whether a name and a title fit any of them.
+part back_references, before_words, essays, pointers, same_author, short_titles
 
 import ./authors { Authors }
 import ./clues { Clue }
@@ -56,6 +56,7 @@ type Match {
   alternative: Box<Match>? = none,
   issue: (Issue, Int)? = none,  // With the position after it, which may be past `end`.
   essay: Essay? = none,
+  remark_at: Int? = none,  // Where the words begin that say more about this work.
 }
 
 // Where in a clause the scan is. A form that could pass for prose only counts near the start.
@@ -75,17 +76,17 @@ pub fn Scanner.new(note: Str) -> Scanner { Scanner { passage: Passage(note) } }
 pub fn Scanner.is_done(self) -> Bool { @at == @passage.size() }
 
 // Returns the citations as far as the next certain one, or else to the end of the clause.
-pub fn Scanner.read_on(edit self) -> List<Citation> {
+pub fn Scanner.read_on(edit self, has_fit: fn(Clue) -> Bool) -> List<Citation> {
   var found = List<Citation>()
   loop {
     if @context != :prose { @prose_from = @at }
-    if read_citation(@passage, @at, @context) is some(matched) {
+    if read_with_known_works(@passage, @prose_from, @at, @context, has_fit) is some(matched) {
       piece = read_piece(@passage, @prose_from, @at, matched)
       found.push(Citation { ..matched.citation(@passage, @at), piece })
       @at = matched.end
       @context = :opening
       if not matched.is_tentative {
-        @unread_from = @at
+        @unread_from = matched.remark_at else @at
         @follows_citation = true
         return found
       }

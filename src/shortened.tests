@@ -50,6 +50,10 @@ test "words after a shortened citation stay as they are" {
 test "another citation may follow it" {
   (source, lead) = (each(Source.all), each(Lead.all))
   next = each("Hill, World, 4", "Hill, *World*, 4", "Hill, op. cit., 4", "{world}, 4")
+
+  // "Weber, Bloch, Feudal, and Hill, World (London, 1972)" is a full citation of a long title.
+  if lead is :adverb | :other and next.starts_with(world) { return }
+
   note = "{lead.text}{source.short} and {next}."
   expect counted([source.full, world, note]).last_items(2) == ["1: {source.full}", "2: {world}, 4"]
 }
@@ -61,8 +65,46 @@ test "the work that fits may be earlier in the same sentence" {
 
 test "it's counted for no work that only part of its name fits" {
   (source, lead) = (each(Source.all), each("", "The point is made by "))
-  note = "{lead}{each("Weber and ", "Sombart, Weber, and ")}{source.short} discusses this."
-  expect counted([source.full, note]).count(line => line.starts_with("1: ")) == 1
-  expect counted([Source.plain.full, "{lead}Maurice {Source.plain.short} discusses this."]).size
-    == 1
+  expect counted([source.full, "{lead}Weber and {source.short} discusses this."]).size == 1
+
+  other = each("Maurice", "Sombart, Weber, and")
+  expect counted([feudal, "{lead}{other} Bloch, Feudal, discusses this."]).size == 1
+}
+
+const feudal = "Marc Bloch, Feudal Society (London, 1961)"
+
+test "a name before a comma and \"and\" needn't be a coauthor's" {
+  expect counted([feudal, "It began in France, and Bloch, Feudal, shows why."])[1..]
+    == ["1: {feudal}"]
+}
+
+test "a page is still read, even after a title that looks like prose" {
+  source = Source.sentence
+  expect counted([source.full, "It's shown by {source.short} p. 45."])[1..]
+    == ["1: {source.full}, 45"]
+}
+
+test "other forms of citation are read as they were" {
+  hay = "Douglas Hay, \"Property,\" in Albion (London, 1975)"
+  expect counted([hay, "Hay, Property, in ibid., 9."])[1..] == ["1: {hay}, 9"]
+  expect counted([hay, "Hay, \"Property,\" in Albion, 9."])[1..]
+    == ["no_fit: Hay, \"Property,\" in Albion, 9"]
+
+  edition = "Marc Bloch, Feudal Society, trans. Bo Bell (York, 1989)"
+  expect counted([feudal, edition])[1..] == ["2: {edition}"]
+
+  (letters, three) = ("Karl Marx, Letters to Engels (York, 1970)", "Marx, Engels, and Lenin")
+  works = "{three}, *Works* (York, 1980)"
+  expect counted([works, letters, "{three}, op. cit."])[2..] == ["1: {works}"]
+}
+
+test "wording that no work fits is read as it was" {
+  expect counted([feudal, "Hill, Puritanism, discusses this."])[1..] == []
+  expect counted([feudal, "See Hill, Puritanism, conclusion."])[1..]
+    == ["unreadable: Hill, Puritanism, conclusion"]
+}
+
+test "a reference that can't be read is still marked after it" {
+  expect counted([feudal, "It's in Bloch, Feudal, and HO 42/95."])[1..]
+    == ["1: {feudal}", "unreadable: HO 42/95"]
 }
