@@ -552,3 +552,51 @@ test "a shortened citation before words may fit several works, or none" {
     "Hill, Puritanism, discusses this at length.",
   ]
 }
+
+test "an ibid. or idem doesn't skip a source that wasn't recognized" {
+  notes: List<Str> = [
+    "{orders}, 5.",
+    "John Smith, interview with the author, May 3, 1990.",
+    "Ibid.",
+    "Ibid., 7.",
+    "Duby, Three Orders, 8.",
+    "Oxford English Dictionary, s.v. \"fief.\"",
+    "Idem, The Knight (Paris, 1981), 3.",
+    "Duby, op. cit., 4.",
+  ]
+  expect printed(notes) == [
+    "{orders}, 5.",
+    "John Smith, interview with the author, May 3, 1990.",
+    "Ibid. {none_found}.",
+    "Ibid., 7 [unresolved: it follows an unresolved citation].",
+    "{orders}, 8 [was: Duby, Three Orders, 8].",
+    "Oxford English Dictionary, s.v. \"fief.\"",
+    "Idem, The Knight (Paris, 1981), 3 {none_found}.",
+    "{orders}, 4 [was: Duby, op. cit., 4].",
+  ]
+}
+
+const none_found = "[unresolved: no citation was found in the note before it]"
+
+test "an ibid. still reaches back with a name, or over commentary in its own note" {
+  notes: List<Str> = [
+    "I owe this to a colleague.",
+    "Ibid., 2.",
+    "{orders}, 5.",
+    "Few now agree.",
+    "Duby, ibid., 9.",
+    "This is doubtful. See ibid., 10.",
+    "Few now agree.",
+    "Douglas Hay, \"Property,\" in ibid., 17.",
+  ]
+  expect printed(notes) == [
+    "I owe this to a colleague.",
+    "Ibid., 2 [unresolved: nothing is cited before it].",
+    "{orders}, 5.",
+    "Few now agree.",
+    "{orders}, 9 [was: Duby, ibid., 9].",
+    "This is doubtful. See {orders}, 10 [was: ibid., 10].",
+    "Few now agree.",
+    "Douglas Hay, \"Property,\" in ibid., 17 {none_found}.",
+  ]
+}
