@@ -32,6 +32,7 @@ type NoteNumber = Int where 1 <= it <= 4
 type Kind =
   | full(Item)
   | ibid
+  | named_ibid(Item)
   | op_cit(Item)
   | loc_cit(Item)
   | short_title(Item)
@@ -47,6 +48,7 @@ fn written(kind: Kind, page: Page?) -> Text {
   wording: Text = match kind {
     :full(item) => item.full()
     :ibid => "Ibid."
+    :named_ibid(item) => "{item.surname()}, ibid."
     :op_cit(item) => "{item.surname()}, op. cit."
     :loc_cit(item) => "{item.surname()}, loc. cit."
     :short_title(item) => "{item.surname()}, {item.keyword()}"
@@ -103,6 +105,12 @@ fn Model.earlier_note(self, number: Int) -> List<Meanings> {
   if number < @notes.size { @notes[number - 1] } else { [] }
 }
 
+// The last citation in this note, or else all of those in the note before.
+fn Model.just_before(self) -> List<Meanings> {
+  if @notes[@notes.size - 1].last() is some(last) { return [last] }
+  @notes.get(@notes.size - 2) else []
+}
+
 fn Model.last_page(self, item: Item) -> Page? {
   last = try @all().last_where(meanings => meanings.any(each => each.item == item))
   if last.size == 1 { last[0].page } else { none }
@@ -111,10 +119,16 @@ fn Model.last_page(self, item: Item) -> Page? {
 fn Model.meanings(self, kind: Kind) -> Meanings {
   match kind {
     :full(item) => [Meaning { item }]
-    :ibid => if @notes[@notes.size - 1].last() is some(last) {
-      last
-    } else {
-      whole_note(@notes.last_where(note => not note.is_empty()) else return [])
+    :ibid => whole_note(@just_before())
+    :named_ibid(item) => {
+      citations = if @just_before().is_empty() {
+        @notes.last_where(note => not note.is_empty()) else return []
+      } else {
+        @just_before()
+      }
+
+      if whole_note(citations).is_empty() { return [] }
+      merged(citations.filter(each => each.any(one => one.item.surname() == item.surname())))
     }
     :op_cit(item) => @works(each => each.surname() == item.surname())
     :loc_cit(item) => @works(each => each.surname() == item.surname())
@@ -122,7 +136,7 @@ fn Model.meanings(self, kind: Kind) -> Meanings {
     :short_title(item) => @works_of(item.surname(), item.keyword())
     :title_alone(item) => @works(each => each.keyword() == item.keyword())
     :idem(item) => {
-      last = @all().last() else return []
+      last = @just_before().last() else return []
       surnames = last.map(each => "{each.item.surname()}")
         + last.filter_map(each => each.essay).map(essay => "{essay.surname}")
       [surname] = Set.of(surnames).keys() else return []

@@ -58,6 +58,19 @@ spec fn Resolver.lists_last_cited(self, places: [Place], clue: Clue) -> Bool {
   }
 }
 
+spec fn has_no_name(form: Form) -> Bool {
+  form is :idem_full(_) | :idem_short(_) or (form is :ibid(clue) and clue.authors is none)
+}
+
+// The citations so far in this note, and those in the note just before it.
+spec fn Resolver.recent(self) -> [Outcome] { @history[@previous_start..] }
+
+spec fn Resolver.cited_recently(self, places: [Place]) -> Bool {
+  every place in places {
+    any outcome in @recent() { lists(outcome.places(), place.work) }
+  }
+}
+
 spec fn fits_essay(work: Work, essay: Essay) -> Bool {
   work.publication.kind is :essay(_)
     and (essay.authors is none or work.is_by(essay.authors))
@@ -81,21 +94,25 @@ pub type Resolver {
   last_cited: Map<Int, Locator> = Map(),  // Where each work was last cited, if that's certain.
   notes: Map<Text, Span> = Map(),  // This chapter's finished notes, by label.
   note_start: Size = 0,  // Where in the history the current note begins.
-  previous_start: Size = 0,  // The same for the last finished note that cites anything.
+  previous_start: Size = 0,  // The same for the note before it.
+  citing_start: Size = 0,  // The same for the last finished note that cites anything.
 }
   claim every outcome in @history {
     every place in outcome.places() { 0 <= place.work < @works.size }
   }
-  claim @previous_start <= @note_start <= @history.size
-  claim @history.is_empty() or @previous_start < @history.size
+  claim @citing_start <= @previous_start <= @note_start <= @history.size
+  claim @history.is_empty() or @citing_start < @history.size
 
 pub fn Resolver.new() -> Resolver { Resolver {} }
 
 pub fn Resolver.start_chapter(edit self) { @notes.clear() }
 
 pub fn Resolver.finish_note(edit self, label: Str) {
+  claim @previous_start == old @note_start and @note_start == @history.size
+
   @notes[label] = Span { start: @note_start, end: @history.size }
-  if @note_start < @history.size { @previous_start = @note_start }
+  if @note_start < @history.size { @citing_start = @note_start }
+  @previous_start = @note_start
   @note_start = @history.size
 }
 
@@ -145,6 +162,15 @@ pub fn Resolver.resolve(edit self, form: Form, written: Locator, issue: Issue?) 
     (old self).lists_last_cited(result.places(), clue)
   }
 
+  // An ibid. or an idem with no name never reaches past the note before it.
+  claim if form is :ibid(clue) and clue.authors is none {
+    (old self).cited_recently(result.places())
+  }
+
+  claim if has_no_name(form) and (old self).recent().is_empty() {
+    result is :unresolved(_) and @works == old @works
+  }
+
   // An ibid. that names another issue is never counted for the earlier one.
   claim if form is :ibid(_) and issue is some(named) {
     every place in result.places() { not named.differs_from(@works[place.work].publication) }
@@ -189,6 +215,10 @@ pub fn Resolver.resolve_essay(
   }
 
   claim if shorthand is :ibid(_) and (old @history).last() is some(:unresolved(_)) {
+    result is :unresolved(_)
+  }
+
+  claim if (essay.authors is none or has_no_name(shorthand)) and (old self).recent().is_empty() {
     result is :unresolved(_)
   }
 
@@ -377,7 +407,7 @@ fn Resolver.just_cited(self, clue: Clue) -> List<Place> {
   if @history.is_empty() { fail Reason.nothing_before }
 
   antecedents = if @note_start == @history.size {
-    @history[@previous_start..]
+    @history[@citing_start..]
   } else {
     @history.last_items(1)
   }
