@@ -17,14 +17,18 @@
 7. An ibid. that names another issue is never counted for the earlier one.
 8. A citation of one essay is never counted for another, and the book that it's spelled out with has
    been named earlier.
+9. An ibid. or idem with no name is never resolved from a note earlier than the one just before it.
 
 ## Other rules
 - Where it's a choice between a gap and a guess, the program leaves the gap, since a wrong count is
   harder to notice than a missing one.
 - An ibid. after a note that cites several works lists them all. Inside one note, it means the
   citation just before it.
-- An ibid. reaches back over a note that's only commentary. It doesn't reach over something that
-  looks like a reference and can't be read, such as an archive's shelf mark.
+- After a note in which no citation was found, an ibid. or a same-author mark that's the next note's
+  first citation is unresolved, even if commentary comes before it. A title is no name, so that goes
+  for "*Feudal*, ibid." too. "Idem, infra note 9" keeps its own reason.
+- No ibid. reaches over something that looks like a reference and can't be read, such as an
+  archive's shelf mark.
 - After a note that cites several authors, idem means the last one.
 - A page is inherited after ibid., loc. cit., an idem with no title and a bare "see note 3", which
   mean "the same place". Op. cit., a short title and "Smith, supra note 3" mean only the work.

@@ -49,7 +49,17 @@ or in `*italics*`.
 
 Shelf marks, legal cases, author-date references and pointers into other chapters are marked as
 unresolved. Citations are told from commentary by their shape, so one that reads just like prose
-can be missed, and an ibid. after it is then credited to the work before.
+can be missed.
+
+### After a note with no citation
+Such a note may be commentary, or a source that wasn't recognized, such as an interview. So if the
+next note's first citation is an ibid. or a same-author mark, it's unresolved and adds no work. So is
+an essay that's by such an idem or in such an ibid. An ibid. with a name, as in `Duby, ibid.`, still
+reaches back, and any ibid. reaches over commentary inside its own note.
+
+The rule has a limit each way. An ibid. after a note that really is commentary is marked too. And if
+a source is missed in a note that also has a citation, as in `Duby, Orders, 5. Smith told me so.`, an
+ibid. after it is counted for that citation, with no mark.
 
 ### A shortened citation before other words
 A name, a comma and a title, followed by a comma and any word in lower case, are a shortened citation
@@ -103,6 +113,9 @@ Once a citation has been read, these are proved for any sequence of citations:
 - An ibid. that follows an unresolved citation is unresolved, and so is an essay in it. Any other
   ibid. by itself that gets an answer includes each work that the citation before it may mean,
   unless a name rules that work out.
+- An ibid. by itself with no name only gets works that are cited in its own note or the one just
+  before. If nothing was found in either, it's unresolved and adds no work, and the same goes for an
+  idem, and for an essay that's by an idem or in such an ibid.
 - An ibid. by itself never gets a work whose issue was found to differ from the one that it names.
 - If an essay in a shorthand is resolved, it inherits no page. It's counted for an earlier essay
   that its title and any author that it names fit, or else for a new work, whose book is an earlier

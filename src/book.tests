@@ -12,8 +12,29 @@ test "ibid. stays in the same volume, unless it names another" {
   expect last(["{making}, 2:45.", "Ibid., vol. 3."]) == "{making}, vol. 3"
 }
 
-test "ibid. reaches over commentary" {
-  expect last(["{making}, 45.", "This is still disputed.", "Ibid."]) == "{making}, 45"
+test "only an ibid. with a name reaches over a note with no citation" {
+  before: List<Str> = [
+    "{making}, 45.",
+    each("This is still disputed.", "", "Born in Paris, France."),
+  ]
+  expect last(before + ["Thompson, ibid."]) == "{making}, 45"
+  expect last(before + ["{riot} Thompson, ibid."]) == "{riot} {making}"
+
+  nameless = each(
+    "Ibid.",
+    "Id. at 9.",
+    "It's doubtful. See ibid.",
+    "*The Making*, ibid.",
+    "Eadem, Making, 9.",
+    "Idem, op. cit.",
+    "———, Whigs (London, 1975).",
+    "Idem, \"Time,\" in Thompson, op. cit.",
+    "Idem, \"Time,\" in Hill, op. cit.",
+    "{riot} idem, 9.",
+  )
+  expect last(before + [nameless]) == "unresolved: after_uncited"
+  expect read(numbered(before + [nameless])).works.size == 1
+  expect last([before[1], nameless]) == "unresolved: nothing_before"
 }
 
 test "inside a note, ibid. means the citation just before it" {
@@ -98,7 +119,7 @@ test "both the name and the title have to fit" {
 
 test "what could be prose counts only if a work fits it" {
   expect last([making, world, "It's discussed in Thompson, Making.", "Ibid."]) == making
-  expect last([making, world, "He was born in Paris, France.", "Ibid."]) == world
+  expect last([making, world, "He was born in Paris, France. Ibid."]) == world
 }
 
 test "idem introduces another work by the same author" {

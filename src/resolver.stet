@@ -19,6 +19,7 @@ pub type Outcome = resolved(Place) | ambiguous(List<Place>) | unresolved(Reason)
 pub table Reason   | message: Str {
   nothing_before   | "nothing is cited before it"
   after_unresolved | "it follows an unresolved citation"
+  after_uncited    | "no citation was found in the note before it"
   no_fit           | "no earlier work fits"
   no_clue          | "it names no author or title"
   no_author        | "the citation before it has no certain author"
@@ -102,6 +103,7 @@ pub type Resolver {
   }
   claim @citing_start <= @previous_start <= @note_start <= @history.size
   claim @history.is_empty() or @citing_start < @history.size
+  claim if @previous_start < @note_start { @citing_start == @previous_start }
 
 pub fn Resolver.new() -> Resolver { Resolver {} }
 
@@ -223,7 +225,13 @@ pub fn Resolver.resolve_essay(
   }
 
   writers = @authors_of(essay)
-  outcome: Outcome = match @outcome_of(shorthand, written, issue) {
+  book: Outcome = if essay.authors is none and @gap() is some(reason) {
+    :unresolved(reason)
+  } else {
+    @outcome_of(shorthand, written, issue)
+  }
+
+  outcome: Outcome = match book {
     :resolved(place) => {
       locator = Locator { volume: place.locator.volume, pages: written.pages }
       place_essay(edit @works, essay, writers, Place { work: place.work, locator })
@@ -327,6 +335,7 @@ fn Resolver.outcome_of(self, form: Form, written: Locator, issue: Issue?) -> Out
     @lists_last_cited(result.places(), clue)
   }
 
+  claim if form is :ibid(clue) and clue.authors is none { @cited_recently(result.places()) }
   claim if form is :ibid(_) and issue is some(named) {
     every place in result.places() { not named.differs_from(@works[place.work].publication) }
   }
@@ -362,6 +371,7 @@ fn Resolver.candidates(self, form: Form) -> List<Place> {
 
   claim if form is :ibid(_) and @history.last() is some(:unresolved(_)) { fails }
   claim if form is :ibid(clue) and succeeds { @lists_last_cited(result, clue) }
+  claim if form is :ibid(clue) and clue.authors is none and succeeds { @cited_recently(result) }
 
   match form {
     :full(work) => @works_where(known => known.is_same_as(work))
@@ -399,12 +409,21 @@ fn Resolver.works_where(self, fits: fn(Work) -> Bool) -> List<Place> {
   places
 }
 
+// Says why an ibid. or an idem with no name has nothing to mean here. A note with no citation may
+// well name a source that wasn't recognized, so neither reaches over one.
+fn Resolver.gap(self) -> Reason? {
+  if @previous_start < @history.size { return none }
+  if @history.is_empty() { :nothing_before } else { :after_uncited }
+}
+
 // An ibid. that opens a note could mean any work in the note before.
 fn Resolver.just_cited(self, clue: Clue) -> List<Place> {
   claim if @history.last() is some(:unresolved(_)) { fails }
   claim if succeeds { @knows_all(result) and @lists_last_cited(result, clue) }
+  claim if succeeds and clue.authors is none { @cited_recently(result) }
 
   if @history.is_empty() { fail Reason.nothing_before }
+  if clue.authors is none and @gap() is some(reason) { fail reason }
 
   antecedents = if @note_start == @history.size {
     @history[@citing_start..]
@@ -450,7 +469,9 @@ fn Resolver.authors_of(self, essay: Essay) -> Authors? {
 
 // An ambiguous citation still has an author, if its candidates all have the same one.
 fn Resolver.last_authors(self) -> Authors {
-  last = @history.last() else fail Reason.nothing_before
+  if @gap() is some(reason) { fail reason }
+
+  last = @history[@history.size - 1]
   if last is :unresolved(_) { fail Reason.after_unresolved }
   if last.places().any(place => place.is_by_another) { fail Reason.no_author }
 
