@@ -58,6 +58,35 @@ test "--json prints a line for each citation" with scenarios {
   })
 }
 
+test "--json has a lettered page, a citation with no page and the reason for a gap" with scenarios {
+  justices = `Adam Liptak, "Justices Weigh Limits," New York Times, March 3, 2010, A1`
+  feudal = "Marc Bloch, Feudal Society (London, 1961)"
+  input = "1. {justices}.\n2. {feudal}, 45.\n3. Bloch, Feudal Society, conclusion.\n"
+    + "4. Few now agree.\n5. Ibid., 9.\n"
+  escaped = justices.replace(`"`, `\"`)
+  lines: List<Str> = [
+    `{"chapter":1,"note":"1","original":"`,
+    escaped,
+    `","status":"resolved","work":1,"citation":"`,
+    escaped,
+    `","pages":"A1"}`,
+    "\n",
+    `{"chapter":1,"note":"2","original":"Marc Bloch, Feudal Society (London, 1961), 45",`,
+    `"status":"resolved","work":2,"citation":"Marc Bloch, Feudal Society (London, 1961), 45",`,
+    `"pages":"45"}`,
+    "\n",
+    `{"chapter":1,"note":"3","original":"Bloch, Feudal Society","status":"resolved","work":2,`,
+    `"citation":"Marc Bloch, Feudal Society (London, 1961)"}`,
+    "\n",
+    `{"chapter":1,"note":"5","original":"Ibid., 9","status":"unresolved",`,
+    `"reason":"no citation was found in the note before it"}`,
+    "\n",
+  ]
+  with_tool(() => {
+    expect run_command("--json", input: input).stdout == lines.join("")
+  })
+}
+
 test "no notes, no output" with scenarios {
   with_tool(() => { expect run_command("", input: "") == CommandResult {} })
 }
