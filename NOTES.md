@@ -48,6 +48,11 @@
 - "Thompson, Making, 45 (1832)", with a comma before the page and only a year after it, is a
   shortened citation if an earlier work fits it, and otherwise a full one.
 - Before a date, "§ 3" and "vii" are pages too. The numbers of "Catch-22" and "Henry VIII" aren't.
+- A lettered page can be in a range or a list, and have a suffix in lower case ("A14ff."). It needs
+  no comma in "Ibid. A14.". After another word, as in "table A1", it isn't a page.
+- "Liptak, Justices, A15 (2010)", with a lettered page and then only a year or an issue's date, is a
+  shortened citation if an earlier work fits it, and otherwise a full one.
+- A reference that can't be read is spotted by a lettered page, as it is by a number.
 - If two earlier essays in the same book fit an essay's author and title, both are listed.
 - An essay with no author, or whose title isn't in quotation marks, is unresolved if it's "in" a
   shorthand that means another essay. If that means a book, it counts for the book.

@@ -74,6 +74,12 @@ it means. It's a new work, unless an earlier essay in that book fits its author 
 keeps a volume as the shorthand would. If the shorthand is ambiguous or unresolved, the citation is
 marked as the shorthand would be. If it means an article, the citation is unresolved.
 
+### Lettered pages
+One capital letter with digits straight after it, such as `A14`, is a page wherever a number would be
+one after a comma, a colon, "at" or "p.". Before a full citation's date it stays in the work, as in
+`Bell, Roads, A1 (1961)`. In `Dornberger, V2, 45` it's the title if an earlier work fits that, but in
+`Idem, V2, 45` it's a page, unless it's in italics.
+
 ### Pages before the date
 A title can end in a number too, so pages are only looked for before a parenthesis that holds just a
 year, or has "ed.", "eds." or "trans." just before the year, and has no page after it.

@@ -1,4 +1,5 @@
 // Reads the authors at the start of a citation, and decides whether two lists of them agree.
+import ./locators
 import ./tokens { Passage }
 import ./vocabulary
 
@@ -165,7 +166,7 @@ fn parts(passage: Passage, from: Int, to: Int) -> List<Text> {
 }
 
 fn is_name_word(passage: Passage, at: Int) -> Bool {
-  if passage.is_italic(at) { return false }
+  if passage.is_italic(at) or locators.is_lettered_page(passage, at) { return false }
   if is_initial(passage, at) { return true }
   if passage.key(at) == "-" {
     return is_initial(passage, at - 1) and is_initial(passage, at + 1)

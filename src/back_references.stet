@@ -80,7 +80,7 @@ fn read_any_place(passage: Passage, from: Int) -> (Locator, Int)? {
 
   var end = start, has_number = false
   while not ends_free_place(passage, end, start) {
-    if passage.is_number(end) { has_number = true }
+    if locators.is_page_number(passage, end) { has_number = true }
     end = passage.skip_group(end)
   }
 

@@ -2,33 +2,6 @@
 // often has that shape, so unless an earlier work fits, the scan goes on just as if it didn't.
 part of citations
 
-// Reads the citation that begins here, in this form or any other. The tokens prose_from..at have
-// been passed over.
-fn read_with_known_works(
-  passage: Passage,
-  prose_from: Int,
-  at: Int,
-  context: Context,
-  has_fit: fn(Clue) -> Bool,
-) -> Match? {
-  if read_before_words(passage, prose_from, at, context, has_fit) is some(matched) {
-    return matched
-  }
-
-  matched = try read_citation(passage, at, context)
-
-  // In "Unlike Weber, Bloch, Feudal, is clear", Weber isn't an author.
-  if matched.essay is none and matched.form is :short(clue) {
-    for inner in at + 1..matched.end {
-      if read_before_words(passage, prose_from, inner, :prose, has_fit) is not none {
-        return if has_fit(clue) { matched } else { none }
-      }
-    }
-  }
-
-  matched
-}
-
 fn read_before_words(
   passage: Passage,
   prose_from: Int,

@@ -1,6 +1,6 @@
 // Separates a note's citations from its commentary. All that this knows of earlier citations is
 // whether a name and a title fit any of them.
-part back_references, before_words, essays, pointers, same_author, short_titles
+part back_references, before_words, essays, lettered_pages, pointers, same_author, short_titles
 
 import ./authors { Authors }
 import ./clues { Clue }
@@ -150,6 +150,33 @@ fn holds_period(passage: Passage, end: Int) -> Bool {
   has_period and is_sentence_over
 }
 
+// Reads the citation that begins here, trying first the forms that depend on an earlier work. The
+// tokens prose_from..at have been passed over.
+fn read_with_known_works(
+  passage: Passage,
+  prose_from: Int,
+  at: Int,
+  context: Context,
+  has_fit: fn(Clue) -> Bool,
+) -> Match? {
+  known = read_lettered_title(passage, at, context, has_fit)
+    else read_before_words(passage, prose_from, at, context, has_fit)
+  if known is not none { return known }
+
+  matched = try read_citation(passage, at, context)
+
+  // In "Unlike Weber, Bloch, Feudal, is clear", Weber isn't an author.
+  if matched.essay is none and matched.form is :short(clue) {
+    for inner in at + 1..matched.end {
+      if read_before_words(passage, prose_from, inner, :prose, has_fit) is not none {
+        return if has_fit(clue) { matched } else { none }
+      }
+    }
+  }
+
+  matched
+}
+
 fn read_citation(passage: Passage, at: Int, context: Context) -> Match? {
   read_idem(passage, at, context)
     else read_reference(passage, at, Clue {})
@@ -204,11 +231,12 @@ fn read_after_authors(passage: Passage, cited: Authors, from: Int, context: Cont
   is_possessive = passage.key(from - 1).ends_with("'s")
   if (title_at == role_end and not is_possessive) or names_place(passage, title_at) { return none }
 
-  title = try titles.read(passage, title_at)
-  if is_possessive and not title.is_marked() { return none }
+  whole = try titles.read(passage, title_at)
+  if is_possessive and not whole.is_marked() { return none }
 
-  clue = Clue { authors: cited, title: title.keywords(passage) }
   role = role_wording(passage, from, role_end)
+  title = without_pages(passage, whole) else return read_full(passage, cited, role, whole, context)
+  clue = Clue { authors: cited, title: title.keywords(passage) }
   essay = read_essay(passage, cited, role, title, context)
 
   // `Scott, "Gender," in note 3 above` means that note's own work, if it fits.
@@ -216,7 +244,7 @@ fn read_after_authors(passage: Passage, cited: Authors, from: Int, context: Cont
     return Match { ..matched, alternative: essay.map(reading => Box.of(reading)) }
   }
 
-  essay_or_full(passage, essay, read_full(passage, cited, role, title, context))
+  essay_or_full(passage, essay, read_full(passage, cited, role, whole, context))
     else read_short(passage, clue, title, title.end, context)
 }
 
@@ -236,7 +264,8 @@ fn read_without_authors(passage: Passage, at: Int, context: Context) -> Match? {
   is_lead_in = vocabulary.common_words.has(passage.key(at)) and passage.key(at) is not "the" | "a"
   if not is_marked and (context == :prose or is_lead_in) { return none }
 
-  title = try titles.read(passage, at)
+  whole = try titles.read(passage, at)
+  title = without_pages(passage, whole) else whole
   if title.style == :sentence { return none }
 
   clue = Clue { title: title.keywords(passage) }
@@ -244,7 +273,10 @@ fn read_without_authors(passage: Passage, at: Int, context: Context) -> Match? {
     return matched
   }
 
-  if read_full(passage, none, "", title, context) is some(matched) { return matched }
+  if whole.style != :sentence and read_full(passage, none, "", whole, context) is some(matched) {
+    return matched
+  }
+
   if not is_marked and passage.key(at) is not "the" | "a" and context != :after_essay {
     return none
   }
@@ -256,11 +288,11 @@ fn read_full(
   passage: Passage,
   cited: Authors?,
   role: Str,
-  title: Title,
+  whole: Title,
   context: Context,
 ) -> Match? {
-  reading = try works.read(passage, title)
-  if not is_credible(passage, cited, title, reading, starts_clause: context != :prose) {
+  reading = try read_publication(passage, whole)
+  if not is_credible(passage, cited, whole, reading, starts_clause: context != :prose) {
     return none
   }
 
@@ -268,6 +300,7 @@ fn read_full(
     with_pages(passage, reading, role, publication => :full(Work { authors: cited, publication }))
   if not reading.may_be_shortened { return full }
 
+  title = without_pages(passage, whole) else return full
   clue = Clue { authors: cited, title: title.keywords(passage) }
   Match { ..full, alternative: Box.of(with_usual_place(passage, :short(clue), title.end)) }
 }

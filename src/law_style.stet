@@ -35,6 +35,10 @@ fn law_article_layout(passage: Passage, title: Title, first_page_end: Int) -> La
   dating = try law_dating(passage, date_at)
   if date_at > first_page_end and has_pages_after(passage, date_at) { return none }
 
+  for at in first_page_end..date_at {
+    if locators.is_lettered_page(passage, at) { return none }
+  }
+
   Layout { title_end: title.end, details_end: first_page_end, locator, date_at, dating }
 }
 

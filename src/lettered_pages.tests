@@ -1,5 +1,5 @@
 // Wherever a number is a page after a comma, a colon, "at" or "p.", so is a capital with digits.
-import ./examples { counted, printed }
+import ./examples { counted, last }
 
 const justices = "Adam Liptak, \"Justices Weigh Limits,\" New York Times, March 3, 2010"
 const feudal = "Marc Bloch, Feudal Society (London, 1961)"
@@ -55,4 +55,50 @@ test "a lettered page is read just as a number is" {
 
 fn with_letter(note: Str, letter: Str) -> List<Text> {
   counted(["{justices}, 1.", "{feudal}, 2.", note.replace("~", letter), "Ibid."])
+}
+
+test "a lettered page may follow a comma in quotation marks, or stand alone after an ibid." {
+  short = each("Liptak, \"Justices,\" A15", "Ibid. A15", "*Id. at A15*", "Liptak, loc. cit. A15")
+  expect last(["{justices}, 1.", "{short}."]) == "{justices}, A15"
+}
+
+test "other words with digits aren't pages" {
+  rest = each(" at AB12.", " at H2O.", " at a14.", " A4 paper was used.", ", table A1.")
+  expect last(["{justices}, 1.", "Id.{rest}"]) == "{justices}, 1"
+  expect counted(["It was printed on A4, like the rest."]) == []
+}
+
+test "before a date, a letter and digits stay in the work" {
+  work = each(
+    "Bo Bell, V2 (York, 1954)",
+    "Bo Bell, Vitamin B12 (1990)",
+    "Bo Bell, Roads, A1 (1961)",
+    "Bo Bell, *Roads*, A1 (1961)",
+    "Bo Bell, Death at K2: A History (York, 1990)",
+    "Bo Bell, Everest, K2, and Annapurna (York, 1990)",
+    "Bo Bell, \"Rome,\" G2, March 3, 2010",
+    "Bo Bell, Rules, 35 U. Chi. L. Rev. 14, A22 (1967)",
+    "Bo Bell, \"Rome,\" in Essays, A17 (1975)",
+  )
+  expect counted(["{work}.", "Ibid., 4.", "{work}."]) == ["1: {work}", "1: {work}, 4", "1: {work}"]
+}
+
+test "a title with a letter and digits can still be shortened" {
+  title = each("V2", "B52 Bombers", "Death at K2", "Everest, K2", "U2 and the Cold War")
+  work = "Bo Bell, {title} (York, 1990)"
+  short = "Bell, {title}{each(", 4", ", op. cit., 4")}."
+  expect last([work, "Bo Bell, Rome (York, 1991)", short]) == "{work}, 4"
+}
+
+test "a date after a shortened citation's lettered page doesn't make a new work" {
+  short = each("Liptak, Justices, A15", "Liptak, \"Justices,\" A15", "Idem, Justices, A15")
+  date = each(" (2010)", " (March 3, 2010)")
+  expect counted([justices, "{short}{date}."])[1..] == ["1: {justices}, A15"]
+  expect counted([justices, "Id., A15 (March 3, 2010)."])[1..] == ["1: {justices}, A15"]
+}
+
+test "a full citation after a lettered page is another work" {
+  short = each("Liptak, Justices, A15", "Liptak, \"Justices,\" A15", "Liptak, A15", "Id., A15")
+  expect counted([justices, "{short}{each(",", "")} and {feudal}."])[1..]
+    == ["1: {justices}, A15", "2: {feudal}"]
 }

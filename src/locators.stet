@@ -1,4 +1,5 @@
 // A locator says where in a work to look, as in "vol. 2, pp. 45–47".
+import unicode
 import ./tokens { Passage }
 import ./vocabulary
 
@@ -49,7 +50,44 @@ fn read_open(passage: Passage, from: Int) -> (Locator, Int)? {
 
 fn skip_lead_in(passage: Passage, from: Int) -> Int {
   at = if passage.kind(from) is :comma | :colon { from + 1 } else { from }
-  if passage.key(at) is "at" | "esp" | "especially" | "here" { at + 1 } else { at }
+  if is_lead_word(passage, at) { at + 1 } else { at }
+}
+
+fn is_lead_word(passage: Passage, at: Int) -> Bool {
+  passage.key(at) is "at" | "esp" | "especially" | "here"
+}
+
+pub fn is_page_number(passage: Passage, at: Int) -> Bool {
+  passage.is_number(at) or is_lettered_page(passage, at)
+}
+
+// A word such as A14 is only a page if something leads up to it as one.
+pub fn is_lettered_page(passage: Passage, at: Int) -> Bool {
+  starts_italics = passage.is_italic(at) and not passage.is_italic(at - 1)
+  if not is_letter_and_digits(passage, at) or starts_italics { return false }
+
+  before = at - 1
+  listed = if passage.kind(before - 1) == :comma { before - 2 } else { before - 1 }
+  continues_list = (passage.kind(before) == :dash or passage.key(before) is "and" | "&")
+    and (passage.is_number(listed) or is_letter_and_digits(passage, listed))
+
+  // "Ibid. A14" would otherwise inherit a page, but "Ibid. A4 paper was used" should.
+  follows_ibid = passage.key(before) is "ibid" | "ibidem" | "ib" | "id" | "idem" | "cit"
+    and passage.kind(at + 1) != :word
+
+  passage.kind(before) is :comma | :colon
+    or (passage.kind(before) == :closer and passage.kind(before - 1) == :comma)
+    or is_lead_word(passage, before)
+    or vocabulary.page_markers.has(passage.key(before))
+    or continues_list
+    or follows_ibid
+}
+
+// Like a number, it may have a suffix, as in A14ff. H2O has a second capital, and isn't one.
+fn is_letter_and_digits(passage: Passage, at: Int) -> Bool {
+  passage.is_capitalized(at)
+    and passage.key(at).chars.get(1) is some('0'..='9')
+    and passage.wording(at, at + 1).char_list().count(c => unicode.is_upper(c)) == 1
 }
 
 // Reads the volume of "vol. 2", "2:45", "II, 45" or "ii. 45".
@@ -62,9 +100,9 @@ pub fn read_volume(passage: Passage, at: Int) -> (Text, Int)? {
   is_volume = if is_roman(passage, at) {
     after_comma = passage.skip_comma(at + 1)
     passage.key(at) != "l"
-      and ((passage.is_capitalized(at) and passage.is_number(after_comma))
+      and ((passage.is_capitalized(at) and is_page_number(passage, after_comma))
         or (passage.is_abbreviated(at) and passage.is_number(at + 1))
-        or (passage.key(at + 1) is "." | ":" and passage.is_number(at + 2))
+        or (passage.key(at + 1) is "." | ":" and is_page_number(passage, at + 2))
         or vocabulary.page_markers.has(passage.key(after_comma)))
   } else {
     passage.is_number(at) and passage.kind(at + 1) == :colon and is_numeral(passage, at + 2)
@@ -104,7 +142,8 @@ pub fn is_marker(passage: Passage, at: Int) -> Bool {
 }
 
 fn skip_place(passage: Passage, from: Int) -> Int? {
-  if passage.is_italic(from) and passage.is_capitalized(from) { return none }  // It's a title.
+  is_title = passage.is_italic(from) and passage.is_capitalized(from)
+  if is_title and not is_lettered_page(passage, from) { return none }
   if vocabulary.unnumbered_places.has(passage.key(from)) {
     return if passage.kind(from + 1) == :word { none } else { from + 1 }
   }
@@ -127,7 +166,7 @@ fn skip_range(passage: Passage, at: Int) -> Int? {
 
 // A roman numeral before a word is more likely a word or an initial, as in "I think".
 fn is_numeral(passage: Passage, at: Int) -> Bool {
-  if passage.is_number(at) { return true }
+  if is_page_number(passage, at) { return true }
 
   is_initial = passage.is_capitalized(at) and passage.is_capitalized(at + 1)
   is_roman(passage, at) and not is_initial and not runs_into_prose(passage, at + 1)

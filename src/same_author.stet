@@ -45,23 +45,25 @@ fn read_idem_title(passage: Passage, mark_end: Int, context: Context) -> Match? 
   if not is_separated or names_place(passage, role_end + 1) { return none }
   if names_date(passage, role_end + 1) { return none }
 
-  title = try titles.read(passage, role_end + 1)
+  whole = try titles.read(passage, role_end + 1)
+  role = role_wording(passage, mark_end, role_end)
+  title = without_pages(passage, whole) else return read_idem_full(passage, role, whole)
   form: Form = :idem_short(title.keywords(passage))
   if read_reference_after(passage, title.end, Clue {}) is some(matched) {
     return if matched.form is :forward { matched } else { Match { ..matched, form } }
   }
 
-  role = role_wording(passage, mark_end, role_end)
   essay = read_essay(passage, none, role, title, context)
-  essay_or_full(passage, essay, read_idem_full(passage, role, title))
+  essay_or_full(passage, essay, read_idem_full(passage, role, whole))
     else with_usual_place(passage, form, title.end)
 }
 
-fn read_idem_full(passage: Passage, role: Str, title: Title) -> Match? {
-  reading = try works.read(passage, title)
+fn read_idem_full(passage: Passage, role: Str, whole: Title) -> Match? {
+  reading = try read_publication(passage, whole)
   full = with_pages(passage, reading, role, publication => :idem_full(publication))
   if not reading.may_be_shortened { return full }
 
+  title = without_pages(passage, whole) else return full
   shortened = with_usual_place(passage, :idem_short(title.keywords(passage)), title.end)
   Match { ..full, alternative: Box.of(shortened) }
 }

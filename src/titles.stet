@@ -71,7 +71,19 @@ fn continues_after_comma(passage: Passage, at: Int, has_comma: Bool) -> Bool {
   if passage.key(at) is "and" | "or" { return has_comma and passage.is_capitalized(at + 1) }
   if is_year(passage, at) { return passage.kind(at + 1) == :dash }
 
-  passage.is_capitalized(at) and not ends_title(passage, at) and locators.read(passage, at) is none
+  // Whether a lettered page ends a title depends on what follows, so that's left to the caller.
+  passage.is_capitalized(at)
+    and not ends_title(passage, at)
+    and (locators.read(passage, at) is none or locators.is_lettered_page(passage, at))
+}
+
+// Returns the first part of a plain title.
+pub fn Title.ending_at(self, passage: Passage, end: Int) -> Title {
+  for at in @start + 1..end {
+    if is_prose_word(passage, at) { return Title { start: @start, end, style: :sentence } }
+  }
+
+  Title { start: @start, end, style: :capitalized }
 }
 
 pub fn is_year(passage: Passage, at: Int) -> Bool {

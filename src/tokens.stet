@@ -218,5 +218,6 @@ fn Lexer.is_abbreviation(self, key: Str, first: Char) -> Bool {
   following = @text[@at + 1..].trim_start_chars(italics_marks)
   if key == "art" and following.trim_start().starts_with("cit") { return true }
 
-  following.starts_with(",") and not first.is_digit()
+  is_numbered = first.is_digit() or key.chars.get(1) is some('0'..='9')  // As in 14 or A14.
+  following.starts_with(",") and not is_numbered
 }

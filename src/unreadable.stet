@@ -75,10 +75,11 @@ fn is_telltale(passage: Passage, at: Int) -> Bool {
     and not vocabulary.common_words.has(passage.key(at))
     and titles.is_year(passage, at + 1)
     and passage.kind(at + 2) is :comma | :colon
-    and passage.is_number(at + 3)
+    and locators.is_page_number(passage, at + 3)
   is_lifetime = passage.kind(at + 2) == :dash
 
-  ((is_marker or vocabulary.shelf_words.has(passage.key(at))) and passage.is_number(at + 1))
+  ((is_marker or vocabulary.shelf_words.has(passage.key(at)))
+      and locators.is_page_number(passage, at + 1))
     or names_notes(passage, at)
     or is_author_and_date
     or (works.dating_of(passage, at) is not none and not is_lifetime)
@@ -92,9 +93,9 @@ fn is_address(passage: Passage, at: Int) -> Bool {
 fn is_terse_with_number(passage: Passage, start: Int, end: Int) -> Bool {
   positions = unquoted(passage, start, end)
   ends_with_page = passage.kind(end - 2) == :comma
-    and passage.is_number(end - 1)
+    and locators.is_page_number(passage, end - 1)
     and not titles.is_year(passage, end - 1)
   ends_with_page
-    or (positions.any(at => passage.is_number(at))
+    or (positions.any(at => locators.is_page_number(passage, at))
       and not positions.any(at => titles.is_prose_word(passage, at)))
 }

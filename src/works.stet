@@ -313,6 +313,7 @@ fn has_pages_next(passage: Passage, title: Title) -> Bool {
   (locator, end) = locators.read(passage, title.end) else return false
   locator.pages is not none
     and not is_year(passage, passage.skip_comma(title.end))
+    and not locators.is_lettered_page(passage, passage.skip_comma(title.end))
     and not locators.runs_into_prose(passage, end)
     and dating_of(passage, end) != :imprint
 }
