@@ -74,6 +74,6 @@
   whenever an earlier work fits both, even one in the same sentence. The whole name has to fit, so
   "Maurice Bloch" and "Duby and Bloch" aren't Marc Bloch.
 - So "Bloch, Feudal, and Duby, Orders" is two citations if a work fits the first, unless those three
-  names have been cited as coauthors. "Hay, Property, in ibid." is still one.
+  names have been cited as coauthors. "Hay, Property, in ibid." is still one, if an essay fits it.
 - Nothing inside a quotation is a citation.
 - An expanded citation drops "p." and "pp.", and writes a volume as "vol. 2".

@@ -8,11 +8,13 @@ pub data Clue {
   authors: Authors? = none,
   title: List<Text> = [],
   name_as_title: List<Text> = [],  // "Leviathan, 45" could name an author or begin a title.
+  is_of_essay: Bool = false,
 }
 
 pub fn Clue.is_empty(self) -> Bool { @authors is none and @title.is_empty() }
 
 pub fn Clue.fits(self, work: Work) -> Bool {
+  if @is_of_essay and work.publication.kind is not :essay(_) { return false }
   if not @name_as_title.is_empty() {
     opening = work.publication.title.first_items(@name_as_title.size)
     if titles.is_shortening(@name_as_title, opening) { return true }

@@ -98,6 +98,11 @@ test "other forms of citation are read as they were" {
   expect counted([works, letters, "{three}, op. cit."])[2..] == ["1: {works}"]
 }
 
+test "a book before \"in\" and a shorthand isn't an essay, and counts as well" {
+  expect counted([feudal, world, "Bloch, Feudal, in Hill, World, 4."])[2..]
+    == ["1: {feudal}", "2: {world}, 4"]
+}
+
 test "wording that no work fits is read as it was" {
   expect counted([feudal, "Hill, Puritanism, discusses this."])[1..] == []
   expect counted([feudal, "See Hill, Puritanism, conclusion."])[1..]
