@@ -645,3 +645,25 @@ test "a page with a letter is inherited, replaced and spelled out like any other
     "{court}, B4 [was: Greenhouse, supra note 4, at B4].",
   ]
 }
+
+test "an ibid. that names the same issue again has the page that follows" {
+  diary = "Samuel Pepys, Diary (London, 1970)"
+  notes: List<Str> = [
+    "{gender}: 1053.",
+    "Ibid., 91 (1986): 1060.",
+    "Ibid.",
+    "{strike}, 4.",
+    "Ibid., May 3, 1920, 7.",
+    "{diary}, 12.",
+    "Ibid., 2 September 1666.",
+  ]
+  expect printed(notes) == [
+    "{gender}: 1053.",
+    "{gender}, 1060 [was: Ibid., 91 (1986): 1060].",
+    "{gender}, 1060 [was: Ibid.].",
+    "{strike}, 4.",
+    "{strike}, 7 [was: Ibid., May 3, 1920, 7].",
+    "{diary}, 12.",
+    "{diary}, 2 September 1666 [was: Ibid., 2 September 1666].",
+  ]
+}
