@@ -1,6 +1,6 @@
 // An ibid. that names another issue is never counted for the earlier one. One that names the same
 // issue, or follows a book, still is.
-import ./examples { counted, making }
+import ./examples { counted, last, making, printed }
 
 type Small = Int where 1 <= it <= 2  // With so few values, two issues often agree in some.
 
@@ -83,5 +83,39 @@ test "an ibid. counts only for its own issue" (kind: Periodical, earlier: Printe
     }
 
     expect counted(["{making}, 4.", "{ibid}."])[1].starts_with("1: ")
+  }
+}
+
+// Each of these is written between an ibid. and its page.
+fn Periodical.issue_names(self, at: Printed) -> List<Text> {
+  (volume, year, month) = (90 + at.volume, 1985 + at.year, at.month_name())
+  match self {
+    :journal => [
+      ", {volume} ({year}): ",
+      " {volume} ({year}), pp. ",
+      ", vol. {volume} ({year}), ",
+      " ({year}), ",
+    ]
+    :monthly => [", {month} {year}, ", " ({month} {year}), "]
+    :daily => [
+      ", {month} {at.day}, {year}, ",
+      ", {at.day} {month} {year}, at ",
+      ", {at.short_month()} {at.day}, {year}, p. ",
+      " {month} {at.day}, {year}, ",
+      " ({at.day} {month} {year}), ",
+      ", {month} {at.day}, ",
+    ]
+  }
+}
+
+test "after the same issue, the page that follows is the page" (kind: Periodical, issue: Printed) {
+  (mark, page) = (each("Ibid.", "Id."), each("14", "1060–62", "A7"))
+  for article in kind.articles(issue) {
+    expected = last(["{article}.", "{mark}, {page}."])
+    for name in kind.issue_names(issue) {
+      ibid = "{mark}{name}{page}"
+      expect printed(["{article}.", "{ibid}.", "Ibid."])[1..]
+        == ["{expected} [was: {ibid}].", "{expected} [was: Ibid.]."]
+    }
   }
 }
