@@ -1,9 +1,7 @@
 # Notes
 
 ## Open questions
-- **What's the page of an ibid. that names the same issue again?** It's counted for the right
-  article, but "Ibid., 91 (1986): 1060" is read as page 91, and "Ibid., May 3, 1920, 7" keeps the
-  date in its page.
+None.
 
 ## Rules that must always hold
 1. A shorthand is only ever credited to a work that the book has already cited.
@@ -36,11 +34,13 @@
 - An ibid. or a bare pointer is unresolved if any citation in the note that it refers to is.
 - An ibid. with a page but no volume stays in the same volume. One with a new volume inherits no page.
 - An unusual place after ibid., such as "Smith to Jones, 3 May 1820", is kept word for word as its
-  page, unless it names another issue.
+  page, unless it names another issue, or the same one and then a page.
 - After an article, an ibid. also names another issue if it gives another month ("Ibid., June 1987,
   7"), or the same year with another number and then a page ("Ibid., 91, no. 3 (1986): 14").
 - An ibid. is unresolved if it names another issue of any work that it may mean. Whenever one that
   names an issue is unresolved, the mark follows the whole of it.
+- An ibid. that names the same issue with no page after it, such as "Ibid., 1060 (1986)", keeps what
+  comes first as its page. If it may mean an article or a book, each has the page that it would alone.
 - Loc. cit. takes the page of that work's latest citation, and none if that citation was ambiguous.
 - Op. cit. or loc. cit. with no name or title is unresolved.
 - A work that's cited in full again, with more or fewer details, is the same work and keeps its first

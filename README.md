@@ -94,11 +94,15 @@ The rule has a limit each way. `Heller, Catch 22 (1961)` is read as page 22 of *
 page stays in the title, so that another page counts as another work. To avoid both, give a page
 after the date.
 
-### Other issues
+### Issues of a periodical
 An ibid. that names another issue is unresolved. That's one that gives a number and another year in
 parentheses after a journal article, as in `Ibid., 92 (1987): 14`, or another day after a work
 that's dated to a day, as in `Ibid., May 5, 1920, 7`. The month has to be a word: `5/5/1920` isn't
-recognized. A date after a book, such as a diary's entry, is its page.
+recognized.
+
+If an ibid. names the same issue again and a page follows, as in `Ibid., 91 (1986): 1060` or `Ibid.,
+May 3, 1920, 7`, that page alone is its page. A date after a book, such as a diary's entry, is its
+page.
 
 ## JSON
 Each line has `chapter`, `note`, `original` and `status`. A `resolved` citation adds `work`,
@@ -113,7 +117,8 @@ Once a citation has been read, these are proved for any sequence of citations:
 
 - Ibid., a shortened citation or a pointer by itself never adds a work, and is only credited to one
   that's been cited already.
-- A page that was read from a citation is never replaced by an inherited one.
+- A page that was read from a citation is never replaced by an inherited one. If an ibid. was found
+  to name an article's own issue, with a page after it, then that's the page.
 - A shortened citation or a loc. cit. by itself that gives a name or a title, and no note number,
   gets every earlier work that fits and no others. So it's never resolved to one of two.
 - An ibid. that follows an unresolved citation is unresolved, and so is an essay in it. Any other

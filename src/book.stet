@@ -46,7 +46,10 @@ fn resolve(edit citation: Citation, edit resolver: Resolver) -> Outcome {
     resolver.resolve(citation.form, citation.locator, issue)
   }
 
-  if outcome is :unresolved(_) { citation.take_in_issue() }
+  gives_page = issue is some(named)
+    and outcome.places().any(place => named.gives_page_of(resolver.works[place.work].publication))
+  if outcome is :unresolved(_) or gives_page { citation.take_in_issue() }
+
   outcome
 }
 

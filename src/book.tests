@@ -667,3 +667,11 @@ test "an ibid. that names the same issue again has the page that follows" {
     "{diary}, 2 September 1666 [was: Ibid., 2 September 1666].",
   ]
 }
+
+test "the page after an issue is only the page of an article in that issue" {
+  expect last(["{making}; {strike}, 4.", "Ibid., May 3, 1920, 7."])
+    == "{making}, May 3, 1920, 7 | {strike}, 7"
+  expect last(["{gender}: 1053.", "Ibid., 3 May 1820, 7."]) == "{gender}, 3 May 1820, 7"
+  expect last(["{strike}, 4.", "Ibid., 7 (May 3, 1920)."]) == "{strike}, 7"
+  expect last(["{gender}: 1053.", "Idem, \"Gender,\" ibid., 91 (1986): 1060."]) == "{gender}, 1060"
+}

@@ -2,7 +2,7 @@
 // "Ibid., May 5, 1920, 7". This reads the issue that it names, and compares that with the
 // article's.
 import ./dates { Date }
-import ./locators
+import ./locators { Locator }
 import ./tokens { Passage }
 import ./vocabulary
 import ./works { Publication }
@@ -11,6 +11,7 @@ pub data Issue {
   date: Date,
   is_of_journal: Bool,  // Its date has a number with it, or is a month that stands for the issue.
   numbers: List<Text> = [],  // Its volume and number, if a later page shows that they aren't pages.
+  locator: Locator = Locator {},  // What's written after its date.
 }
 
 pub fn Issue.differs_from(self, earlier: Publication) -> Bool {
@@ -22,6 +23,15 @@ pub fn Issue.differs_from(self, earlier: Publication) -> Bool {
     and (has_other_date or not @numbers.all(number => numbers.has(number)))
 }
 
+// Says whether this is the earlier article's own issue, and has a page after it.
+pub fn Issue.gives_page_of(self, earlier: Publication) -> Bool {
+  is_comparable = @is_of_journal or (@date.day is not none and earlier.date.day is not none)
+  @locator.pages is not none
+    and earlier.kind is :article(_)
+    and is_comparable
+    and not @differs_from(earlier)
+}
+
 // from..place_end is what was read as the ibid.'s pages. Returns the issue that's named in those or
 // just after them, with the position after it and its page.
 pub fn read(passage: Passage, from: Int, place_end: Int) -> (Issue, Int)? {
@@ -31,13 +41,13 @@ pub fn read(passage: Passage, from: Int, place_end: Int) -> (Issue, Int)? {
     if is_date_alone(passage, at) { return read_in_parenthesis(passage, at, numbers) }
 
     if dates.read(passage, at) is some((date, end)) and date.month is not none {
-      pages_end = skip_pages(passage, end)
+      (locator, pages_end) = read_pages(passage, end)
       is_prose = locators.runs_into_prose(passage, pages_end)
         or (date.year is none and passage.kind(pages_end) == :word)
       if end > place_end and is_prose { return none }  // As in "Ibid. May 5 was quiet."
 
       is_of_journal = date.day is none and at == passage.skip_comma(from)
-      return (Issue { date, is_of_journal }, pages_end)
+      return (Issue { date, is_of_journal, locator }, pages_end)
     }
 
     if locators.is_issue_number(passage, at) { numbers.push(passage.key(at)) }
@@ -61,13 +71,12 @@ fn is_date_alone(passage: Passage, opener: Int) -> Bool {
 fn read_in_parenthesis(passage: Passage, opener: Int, numbers: [Text]) -> (Issue, Int)? {
   date = try dates.in_parenthesis(passage, opener)
   date_end = passage.skip_group(opener)
-  end = skip_pages(passage, works.skip_law_journal(passage, date_end))
+  (locator, end) = read_pages(passage, works.skip_law_journal(passage, date_end))
   has_pages = end > date_end
   is_of_journal = has_pages or not numbers.is_empty() or date.month is not none
-  (Issue { date, is_of_journal, numbers: if has_pages { copy numbers } else { [] } }, end)
+  (Issue { date, is_of_journal, numbers: if has_pages { copy numbers } else { [] }, locator }, end)
 }
 
-fn skip_pages(passage: Passage, from: Int) -> Int {
-  (_, end) = locators.read(passage, from) else return from
-  end
+fn read_pages(passage: Passage, from: Int) -> (Locator, Int) {
+  locators.read(passage, from) else (Locator {}, from)
 }

@@ -59,6 +59,22 @@ spec fn Resolver.lists_last_cited(self, places: [Place], clue: Clue) -> Bool {
   }
 }
 
+// If an ibid. names an article's issue again, the page that's written is the one after that.
+spec fn Resolver.keeps_written_pages(
+  self,
+  places: [Place],
+  written: Locator,
+  issue: Issue?,
+) -> Bool {
+  every place in places {
+    if issue is some(named) and named.gives_page_of(@works[place.work].publication) {
+      place.locator.pages is not none and place.locator.pages == named.locator.pages
+    } else {
+      written.pages is none or place.locator.pages == written.pages
+    }
+  }
+}
+
 spec fn has_no_name(form: Form) -> Bool {
   form is :idem_full(_) | :idem_short(_) or (form is :ibid(clue) and clue.authors is none)
 }
@@ -144,9 +160,7 @@ pub fn Resolver.resolve(edit self, form: Form, written: Locator, issue: Issue?) 
   claim every place in result.places() { 0 <= place.work < @works.size }
 
   // A page that's written is never replaced.
-  claim if written.pages is not none {
-    every place in result.places() { place.locator.pages == written.pages }
-  }
+  claim @keeps_written_pages(result.places(), written, issue)
 
   // A name or a short title gets all the works that fit it, and no others.
   claim if form is :short(clue) | :loc_cit(clue) and not clue.is_empty() {
@@ -212,9 +226,8 @@ pub fn Resolver.resolve_essay(
     or (result is :resolved(place) and @works == old @works + [@works[place.work]])
 
   // It inherits no page, and one that's written is never replaced.
-  claim if result is :resolved(_) or written.pages is not none {
-    every place in result.places() { place.locator.pages == written.pages }
-  }
+  claim if result is :resolved(place) { place.locator.pages == written.pages }
+  claim if result is :ambiguous(places) { @keeps_written_pages(places, written, issue) }
 
   claim if shorthand is :ibid(_) and (old @history).last() is some(:unresolved(_)) {
     result is :unresolved(_)
@@ -322,9 +335,7 @@ fn update_last_cited(edit last_cited: Map<Int, Locator>, outcome: Outcome) {
 
 fn Resolver.outcome_of(self, form: Form, written: Locator, issue: Issue?) -> Outcome {
   claim @knows_all(result.places())
-  claim if written.pages is not none {
-    every place in result.places() { place.locator.pages == written.pages }
-  }
+  claim @keeps_written_pages(result.places(), written, issue)
 
   claim if form is :short(clue) | :loc_cit(clue) and not clue.is_empty() {
     @lists_what_fits(result.places(), clue)
@@ -350,16 +361,23 @@ fn Resolver.outcome_of(self, form: Form, written: Locator, issue: Issue?) -> Out
     return :unresolved(:other_work)
   }
 
-  decide(with_locator(candidates, written))
+  decide(@with_locator(candidates, written, issue))
 }
 
-fn with_locator(places: [Place], written: Locator) -> List<Place> {
+fn Resolver.with_locator(self, places: [Place], written: Locator, issue: Issue?) -> List<Place> {
+  proved require @knows_all(places)
   claim every id: Int { lists(result, id) == lists(places, id) }
-  claim if written.pages is not none {
-    every place in result { place.locator.pages == written.pages }
-  }
+  claim @keeps_written_pages(result, written, issue)
 
-  places.map(place => Place { ..place, locator: written.inheriting(place.locator) })
+  places.map(place => {
+    own = if issue is some(named) and named.gives_page_of(@works[place.work].publication) {
+      named.locator
+    } else {
+      written
+    }
+
+    Place { ..place, locator: own.inheriting(place.locator) }
+  })
 }
 
 // Returns each work that fits, with the locator that a citation of this form would inherit.
