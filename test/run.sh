@@ -1,5 +1,5 @@
 #!/bin/sh
-# Runs the built program, $PROGRAM, on README.md's example and on two very long books.
+# Runs the built program, $PROGRAM, on README.md's example and on three very long books.
 set -e
 
 cat > notes.txt <<'END'
@@ -55,3 +55,20 @@ awk 'BEGIN {
 }' | "$PROGRAM" --json > out 2> err
 echo 'ibid: 0 ambiguous and 5000 unresolved, of 20,000 citations' | diff - err
 grep -qF '"work":14999,"citation":"Bo Bell4999, \"Rome,\" in Ann Ames4999, A History of Town4999 (1990), 5"' out
+
+# 20,000 notes cite 4,000 newspaper articles at lettered pages, by the same issue and before other
+# words. Each is followed by a source that isn't recognized, and an ibid.
+awk 'BEGIN {
+  for (i = 0; i < 20000; i++) {
+    work = int(i / 5)
+    if (i % 5 == 0) note = "Ann Ames" work ", \"Town" work ",\" The Times, May 3, 1920, A1."
+    if (i % 5 == 1) note = "Ibid., May 3, 1920, at A7."
+    if (i % 5 == 2) note = "Ames" work ", Town" work ", says so of Paris, France, as well."
+    if (i % 5 == 3) note = "Bo Bell, interview with the author, May 3, 1990."
+    if (i % 5 == 4) note = "Ibid."
+    print i % 200 + 1 ". " note
+  }
+}' | "$PROGRAM" --json > out 2> err
+echo 'ibid: 0 ambiguous and 4000 unresolved, of 16,000 citations' | diff - err
+test "$(grep -c '"pages":"A7"' out)" = 4000
+grep -qF '"original":"Ames3999, Town3999","status":"resolved","work":4000,' out
