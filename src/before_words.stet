@@ -44,15 +44,15 @@ fn read_title_before_words(
   title = try titles.read(passage, comma + 1)
   if not precedes_lower_case(passage, title) { return none }
 
-  clue = Clue { authors: cited, title: title.keywords(passage) }
-  if not has_fit(clue) { return none }
-
   // The words may be the rest of another form, such as "op. cit." or "ed. Bell (York, 1990)".
   if read_after_authors(passage, cited, names_end, context) is some(longer)
       and longer.end > title.end
       and not longer.is_prose(has_fit) {
-    return longer
+    return none
   }
+
+  clue = Clue { authors: cited, title: title.keywords(passage) }
+  if not has_fit(clue) { return none }
 
   // If it names an essay, "Hay, Property, in ibid." is one citation, which is read from its
   // shorthand.
@@ -99,8 +99,12 @@ fn is_inside_name(passage: Passage, prose_from: Int, at: Int) -> Bool {
   if passage.kind(at - 1) == :comma { return false }
 
   follows_comma_and = passage.key(at - 1) == "and" and passage.kind(at - 2) == :comma
-  for start in prose_from..at {
-    (cited, end) = authors.read(passage, start, starts_clause: false) else continue
+  for start in reverse prose_from..at {
+    (cited, end) = authors.read(passage, start, starts_clause: false) else {
+      if titles.is_prose_word(passage, start) { break }
+      continue
+    }
+
     if end > at and (cited.names.size > 2 or not follows_comma_and) { return true }
   }
 
