@@ -42,7 +42,12 @@ type Kind =
   | see_note(NoteNumber)
   | shelf_mark
 
-type Step = cite(Kind, Page?) | cite_essay(Piece, Kind, Page?) | commentary | new_note
+type Step =
+  | cite(Kind, Page?)
+  | cite_essay(Piece, Kind, Page?)
+  | cite_before_words(Item)
+  | commentary
+  | new_note
 
 fn written(kind: Kind, page: Page?) -> Text {
   wording: Text = match kind {
@@ -63,7 +68,11 @@ fn written(kind: Kind, page: Page?) -> Text {
 }
 
 fn with_page(wording: Str, page: Page?) -> Text {
-  if page is some(number) { "{wording}, {number}" } else { wording }
+  match page {
+    none => wording
+    some(3) => "{wording}, A3"
+    some(number) => "{wording}, {number}"
+  }
 }
 
 // `essay` is one that was cited "in" the item, if it wasn't certain which item was meant.
@@ -200,6 +209,13 @@ test "every citation means what the model says" (first: List<Item>, steps: List<
         text.add("see {wording}; ")
         expected.push((wording, model.cite_essay(piece, within, page)))
       }
+      :cite_before_words(item) => {
+        wording = written(:short_title(item), none)
+        text.add("{wording}, discusses this; ")
+        if not model.meanings(:short_title(item)).is_empty() {
+          expected.push((wording, model.cite(:short_title(item), none)))
+        }
+      }
       :commentary => text.add("In 1832, few in London agreed. ")
       :new_note => {
         model.notes.push([])
@@ -229,6 +245,7 @@ table Scrap   | text: Str {
   full        | "Bo Bell, Rome (York, 1990)"
   year        | "1990"
   page        | "4"
+  lettered    | "A4"
   marker      | "p."
   volume      | "vol. 2"
   ibid        | "ibid."
