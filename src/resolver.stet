@@ -123,7 +123,11 @@ pub type Resolver {
 
 pub fn Resolver.new() -> Resolver { Resolver {} }
 
-pub fn Resolver.start_chapter(edit self) { @notes.clear() }
+pub fn Resolver.start_chapter(edit self) {
+  claim identical(self, Resolver { ..old self, notes: @notes })
+
+  @notes.clear()
+}
 
 pub fn Resolver.finish_note(edit self, label: Str) {
   claim @previous_start == old @note_start and @note_start == @history.size
@@ -154,6 +158,7 @@ pub fn Resolver.means_other_essay(self, form: Form, clue: Clue) -> Bool {
 // Takes the book's next citation, whose own volume and pages are `written`.
 pub fn Resolver.resolve(edit self, form: Form, written: Locator, issue: Issue?) -> Outcome {
   claim @history == old @history + [result]
+  claim @previous_start == old @previous_start and @note_start == old @note_start
 
   // A shorthand adds no work, and is only credited to one that's been cited already.
   claim if form is not :full(_) | :idem_full(_) { @works == old @works }
@@ -209,6 +214,7 @@ pub fn Resolver.resolve_essay(
   issue: Issue?,
 ) -> Outcome {
   claim @history == old @history + [result]
+  claim @previous_start == old @previous_start and @note_start == old @note_start
   claim every place in result.places() { 0 <= place.work < @works.size }
 
   // It's never counted for a book, an article or another essay. Either an earlier essay fits it, or
