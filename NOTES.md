@@ -1,7 +1,10 @@
 # Notes
 
 ## Open questions
-None.
+- **Should "Ibid., appendix B" or "Ibid., conclusion" inherit a page?** Those words aren't read as a
+  page, so it does, and they stay after it. A shortened citation before them has no page.
+- **Is a lettered page with nothing to lead up to it a page, as in "Greenhouse (n 4) B4"?** It isn't,
+  though a number is. "Ibid. A14." is the one exception, since it would otherwise inherit a page.
 
 ## Rules that must always hold
 1. A shorthand is only ever credited to a work that the book has already cited.
@@ -24,7 +27,8 @@ None.
   citation just before it.
 - After a note in which no citation was found, an ibid. or a same-author mark that's the next note's
   first citation is unresolved, even if commentary comes before it. A title is no name, so that goes
-  for "*Feudal*, ibid." too. "Idem, infra note 9" keeps its own reason.
+  for "*Feudal*, ibid." too. "Duby, id." is an idem, and doesn't reach back. "Idem, infra note 9"
+  keeps its own reason.
 - No ibid. reaches over something that looks like a reference and can't be read, such as an
   archive's shelf mark.
 - After a note that cites several authors, idem means the last one.
@@ -32,7 +36,8 @@ None.
   mean "the same place". Op. cit., a short title and "Smith, supra note 3" mean only the work.
 - An ibid. after an ambiguous citation lists the same candidates, even with a name before it.
 - An ibid. or a bare pointer is unresolved if any citation in the note that it refers to is.
-- An ibid. with a page but no volume stays in the same volume. One with a new volume inherits no page.
+- An ibid. with a page but no volume stays in the same volume. One with a new volume inherits no
+  page.
 - An unusual place after ibid., such as "Smith to Jones, 3 May 1820", is kept word for word as its
   page, unless it names another issue, or the same one and then a page.
 - After an article, an ibid. also names another issue if it gives another month ("Ibid., June 1987,
@@ -40,16 +45,17 @@ None.
 - An ibid. is unresolved if it names another issue of any work that it may mean. Whenever one that
   names an issue is unresolved, the mark follows the whole of it.
 - An ibid. that names the same issue with no page after it, such as "Ibid., 1060 (1986)", keeps what
-  comes first as its page. If it may mean an article or a book, each has the page that it would alone.
+  comes first as its page. If it may mean an article or a book, each has the page that it would
+  alone.
 - Loc. cit. takes the page of that work's latest citation, and none if that citation was ambiguous.
 - Op. cit. or loc. cit. with no name or title is unresolved.
-- A work that's cited in full again, with more or fewer details, is the same work and keeps its first
-  wording. Another year makes it another work.
+- A work that's cited in full again, with more or fewer details, is the same work and keeps its
+  first wording. Another year makes it another work.
 - "Thompson, Making, 45 (1832)", with a comma before the page and only a year after it, is a
   shortened citation if an earlier work fits it, and otherwise a full one.
 - Before a date, "§ 3" and "vii" are pages too. The numbers of "Catch-22" and "Henry VIII" aren't.
-- A lettered page can be in a range or a list, and have a suffix in lower case ("A14ff."). It needs
-  no comma in "Ibid. A14.". After another word, as in "table A1", it isn't a page.
+- A lettered page can be in a range or a list, and have a suffix in lower case ("A14ff."). After a
+  word that doesn't lead up to pages, as in "table A1", it isn't one.
 - "Liptak, Justices, A15 (2010)", with a lettered page and then only a year or an issue's date, is a
   shortened citation if an earlier work fits it, and otherwise a full one.
 - A reference that can't be read is spotted by a lettered page, as it is by a number.
@@ -62,17 +68,18 @@ None.
 - The idem in `Hay, "Property," in idem, Essays (London, 1975)` isn't spelled out, since that's a
   full citation. An essay "in ibid." after it repeats "idem, Essays" word for word.
 - An essay is never the same work as its book, even if they have the same author and title.
-- In `Hay, "Property," in idem, Essays`, idem means Hay. After an essay whose book is ambiguous, idem
-  is unresolved, unless the essay and all the candidates have the same author.
-- `Scott, "Gender," in note 3 above` means the work in that note, if it fits. Otherwise it's an essay
-  in that note's book.
+- In `Hay, "Property," in idem, Essays`, idem means Hay. After an essay whose book is ambiguous,
+  idem is unresolved, unless the essay and all the candidates have the same author.
+- `Scott, "Gender," in note 3 above` means the work in that note, if it fits. Otherwise it's an
+  essay in that note's book.
 - Names and titles match whatever their case and accents. A short title's words have to be in the
   full title, in order. "Marx" doesn't fit "Marx and Engels", but "Marx et al." does.
 - Works are remembered for the whole book, but a pointer only reaches earlier notes in its chapter.
-- A phrase that could be prose, such as "in Thompson, Making", counts only if an earlier work fits it.
-- A name, a comma and a title, followed by a comma and a word in lower case, are a shortened citation
-  whenever an earlier work fits both, even one in the same sentence. The whole name has to fit, so
-  "Maurice Bloch" and "Duby and Bloch" aren't Marc Bloch.
+- A phrase that could be prose, such as "in Thompson, Making", counts only if an earlier work fits
+  it.
+- A name, a comma and a title, followed by a comma and a word in lower case, are a shortened
+  citation whenever an earlier work fits both, even one in the same sentence. The whole name has to
+  fit, so "Maurice Bloch" and "Duby and Bloch" aren't Marc Bloch.
 - So "Bloch, Feudal, and Duby, Orders" is two citations if a work fits the first, unless those three
   names have been cited as coauthors. "Hay, Property, in ibid." is still one, if an essay fits it.
 - Nothing inside a quotation is a citation.

@@ -53,19 +53,20 @@ can be missed.
 
 ### After a note with no citation
 Such a note may be commentary, or a source that wasn't recognized, such as an interview. So if the
-next note's first citation is an ibid. or a same-author mark, it's unresolved and adds no work. So is
-an essay that's by such an idem or in such an ibid. An ibid. with a name, as in `Duby, ibid.`, still
-reaches back, and any ibid. reaches over commentary inside its own note.
+next note's first citation is an ibid. or a same-author mark, it's unresolved and adds no work. So
+is an essay that's by such an idem or in such an ibid. An ibid. with a name, as in `Duby, ibid.`,
+still reaches back, and any ibid. reaches over commentary inside its own note.
 
 The rule has a limit each way. An ibid. after a note that really is commentary is marked too. And if
-a source is missed in a note that also has a citation, as in `Duby, Orders, 5. Smith told me so.`, an
-ibid. after it is counted for that citation, with no mark.
+a source is missed in a note that also has a citation, as in `Duby, Orders, 5. Smith told me so.`,
+an ibid. after it is counted for that citation, with no mark.
 
 ### A shortened citation before other words
-A name, a comma and a title, followed by a comma and any word in lower case, are a shortened citation
-if an earlier work fits them, as in `Bloch, Feudal Society, discusses this` or `Bloch, Feudal,
-conclusion`. Words that aren't a page stay after it, untouched, and it then has no page. A capitalized
-word just before the name is taken for part of it, so `Even Bloch, Feudal, agrees` is missed.
+A name, a comma and a title, followed by a comma and any word in lower case, are a shortened
+citation if an earlier work fits them, as in `Bloch, Feudal Society, discusses this` or `Bloch,
+Feudal, conclusion`. Words that aren't a page stay after it, untouched, and it then has no page. A
+capitalized word just before the name is taken for part of it, so `Even Bloch, Feudal, agrees` is
+missed.
 
 ### Essays
 An author or idem, a title in quotation marks, "in" and any shorthand make one citation, of that
@@ -75,10 +76,10 @@ keeps a volume as the shorthand would. If the shorthand is ambiguous or unresolv
 marked as the shorthand would be. If it means an article, the citation is unresolved.
 
 ### Lettered pages
-One capital letter with digits straight after it, such as `A14`, is a page wherever a number would be
-one after a comma, a colon, "at" or "p.". Before a full citation's date it stays in the work, as in
-`Bell, Roads, A1 (1961)`. In `Dornberger, V2, 45` it's the title if an earlier work fits that, but in
-`Idem, V2, 45` it's a page, unless it's in italics.
+One capital letter with digits straight after it, such as `A14`, is a page wherever a number would
+be one after a comma, a colon, "at" or "p.". Before a full citation's date it stays in the work, as
+in `Bell, Roads, A1 (1961)`. In `Dornberger, V2, 45` it's the title if an earlier work fits that,
+but in `Idem, V2, 45` it's a page, unless it's in italics.
 
 ### Pages before the date
 A title can end in a number too, so pages are only looked for before a parenthesis that holds just a
@@ -133,10 +134,11 @@ Once a citation has been read, these are proved for any sequence of citations:
   work or an earlier essay's book. It adds no other work, and none if it isn't resolved.
 
 The rest is only tested: finding the notes, citations, dates and pages in the text, including pages
-before the date; telling books, essays and articles apart; whether a name or a title fits, and
-whether two issues or two books are the same; which book an essay is in, and that it isn't added
-twice; idem, which work a pointer picks, which page is inherited, and writing the output with
-nothing lost. The tests have examples of each form, compare generated books with a plain model, draw
-works at different pages and pairs of issues, and run books of 20,000 notes, which take from one
-second to a few. Time grows with the number of citations times the number of works, so give it a
-book at a time.
+before the date, lettered pages and shortened citations before other words; telling books, essays
+and articles apart; whether a name or a title fits, and whether two issues or two books are the
+same; which book an essay is in, and that it isn't added twice; which author an idem means, which
+work a pointer picks, which page is inherited, and writing the output with nothing lost. The tests
+have examples of each form, compare generated books with a plain model, draw works at different
+pages and pairs of issues, compare lettered pages with numbers, and run books of 20,000 notes, which
+take from one second to a few. Time grows with the number of citations times the number of works, so
+give it a book at a time.
