@@ -2,6 +2,7 @@
 // each citation means, while the program has to read that from the text.
 import ./book
 import ./report
+import ./resolver { Reason }
 
 // Two of these share an author, and two share a word of their titles.
 table Source | given: Str | surname: Str | title: Str              | keyword: Str | year: Int {
@@ -193,37 +194,78 @@ fn Model.record(edit self, inherited: Meanings, page: Page?) -> List<Text> {
   meanings.map(each => with_page(each.item.full(), each.page))
 }
 
-test "every citation means what the model says" (first: List<Item>, steps: List<Step>) {
-  opening: List<Step> = first.first_items(3).flat_map(item => [:cite(:full(item), 1), :new_note])
-  var model = Model {}, text = "1. ", expected = List<(Text, List<Text>)>()
-  for step in opening + steps {
-    match step {
-      :cite(kind, page) => {
-        text.add("see {written(kind, page)}; ")
-        expected.push((written(kind, page), model.cite(kind, page)))
-      }
-      :cite_essay(piece, kind, page) => {
-        // An essay is in a book, and not in another essay's full citation.
-        within: Kind = if kind is :full(item) { :full(Item { ..item, piece: none }) } else { kind }
-        wording = piece.heading() + written(within, page)
-        text.add("see {wording}; ")
-        expected.push((wording, model.cite_essay(piece, within, page)))
-      }
-      :cite_before_words(item) => {
-        wording = written(:short_title(item), none)
-        text.add("{wording}, discusses this; ")
-        if not model.meanings(:short_title(item)).is_empty() {
-          expected.push((wording, model.cite(:short_title(item), none)))
-        }
-      }
-      :commentary => text.add("In 1832, few in London agreed. ")
-      :new_note => {
-        model.notes.push([])
-        text.add("\n{model.notes.size}. So it goes. ")
-      }
+// A citation as it's written, with the full citations that it may stand for.
+data Cited { wording: Text, meanings: List<Text>, is_full: Bool = false }
+
+type Stretch = commentary(Text) | citation(Cited)
+
+// Returns what the step adds to the book.
+fn Model.write(edit self, step: Step) -> List<Stretch> {
+  match step {
+    :cite(kind, page) => after_see(Cited {
+      wording: written(kind, page),
+      meanings: @cite(kind, page),
+      is_full: kind is :full(_),
+    })
+    :cite_essay(piece, kind, page) => {
+      // An essay is in a book, and not in another essay's full citation.
+      within: Kind = if kind is :full(item) { :full(Item { ..item, piece: none }) } else { kind }
+      after_see(Cited {
+        wording: piece.heading() + written(within, page),
+        meanings: @cite_essay(piece, within, page),
+        is_full: kind is :full(_),
+      })
+    }
+    :cite_before_words(item) => {
+      (wording, words) = (written(:short_title(item), none), ", discusses this; ")
+      if @meanings(:short_title(item)).is_empty() { return [:commentary(wording + words)] }
+
+      [:citation(Cited { wording, meanings: @cite(:short_title(item), none) }), :commentary(words)]
+    }
+    :commentary => [:commentary("In 1832, few in London agreed. ")]
+    :new_note => {
+      @notes.push([])
+      [:commentary("\n{@notes.size}. So it goes. ")]
     }
   }
+}
 
+fn after_see(cited: Cited) -> List<Stretch> {
+  [:commentary("see "), :citation(cited), :commentary("; ")]
+}
+
+fn Stretch.input(self) -> Str {
+  match self {
+    :commentary(words) => words
+    :citation(cited) => cited.wording
+  }
+}
+
+// The model doesn't say why a citation is unresolved.
+fn Stretch.output(self) -> Text {
+  :citation(cited) = self else return @input()
+  match cited.meanings {
+    [] => "{cited.wording} [unresolved]"
+    [only] => if cited.is_full { cited.wording } else { "{only} [was: {cited.wording}]" }
+    else => "{cited.wording} [candidates: {cited.meanings.join(" | ")}]"
+  }
+}
+
+fn without_reasons(output: Str) -> Text {
+  var text: Text = output
+  for reason in Reason.all {
+    text = text.replace("[unresolved: {reason.message}]", "[unresolved]")
+  }
+
+  text
+}
+
+test "every citation means what the model says" (first: List<Item>, steps: List<Step>) {
+  opening: List<Step> = first.first_items(3).flat_map(item => [:cite(:full(item), 1), :new_note])
+  var model = Model {}, stretches: List<Stretch> = [:commentary("1. ")]
+  for step in opening + steps { stretches.append(model.write(step)) }
+
+  text = stretches.map(stretch => stretch.input()).join("")
   resolved = book.read(text)
   actual: List<(Text, List<Text>)> = resolved.entries.map(
     entry => (
@@ -231,10 +273,16 @@ test "every citation means what the model says" (first: List<Item>, steps: List<
       entry.outcome.places().map(place => resolved.full_citation(place)),
     )
   )
-  expect actual == expected
+  expect actual == stretches.filter_map(stretch => {
+    :citation(cited) = stretch else return none
+    (cited.wording, cited.meanings)
+  })
 
   // Each is counted once, however it was cited.
   expect resolved.works.map(work => work.wording()) == model.cited.map(item => item.full())
+
+  expect without_reasons(report.rewritten(resolved))
+    == stretches.map(stretch => stretch.output()).join("")
 }
 
 table Scrap   | text: Str {
@@ -272,22 +320,45 @@ table Scrap   | text: Str {
   new_note    | "\n\n2."
 }
 
-// Says whether deleting some of the text's bytes leaves the original.
-fn keeps_all_of(text: Str, original: Str) -> Bool {
-  var kept = 0
-  for byte in text.bytes {
-    if original.get(kept) == byte { kept += 1 }
+// Rewrites the text, and then takes out each mark and expansion again. It finds them by their
+// wording, so that it doesn't rely on the positions that the program used.
+fn rewritten_and_undone(text: Str) -> Text {
+  resolved = book.read(text)
+  output = report.rewritten(resolved)
+  var undone = "", rest = output[..]
+  for entry in resolved.entries {
+    original = resolved.original(entry)
+    places = entry.outcome.places().map(place => resolved.full_citation(place)).join(" | ")
+    marked = match entry.outcome {
+      :resolved(_) if entry.citation.form is :full(_) => continue
+      :resolved(_) => "{places} [was: {original}]"
+      :ambiguous(_) => "{original} [candidates: {places}]"
+      :unresolved(reason) => "{original} [unresolved: {reason.message}]"
+    }
+
+    // A period is only repeated after a citation that took the end of its sentence with it.
+    period = if entry.citation.holds_period { "." } else { "" }
+    if entry.citation.holds_period { expect ends_sentence(original) }
+
+    (before, some(after)) = rest.cut_text(marked + period) else panic("no {marked} in {output}")
+    undone.add(before + original)
+    rest = after
   }
 
-  kept == original.size
+  undone + rest
 }
 
-test "however jumbled the notes are, nothing in them is lost" (scraps: List<(Scrap, Bool)>) {
+fn ends_sentence(wording: Str) -> Bool {
+  words = wording.trim_end_chars(closing_marks)
+  [".", ";", "?", "!"].any(stop => words.ends_with(stop))
+}
+
+const closing_marks = ascii_set(" *_\"')]")
+
+test "however jumbled the notes are, nothing is lost or put in" (scraps: List<(Scrap, Bool)>) {
   text = "1. "
     + scraps.map(((scrap, is_spaced)) => scrap.text + if is_spaced { " " } else { "" }).join("")
-  expect keeps_all_of(report.rewritten(book.read(text)), text)
+  expect rewritten_and_undone(text) == text
 }
 
-test "any text at all can be read" (text: Text) {
-  expect keeps_all_of(report.rewritten(book.read(text)), text)
-}
+test "any text at all can be read" (text: Text) { expect rewritten_and_undone(text) == text }
