@@ -75,5 +75,15 @@ fn best_reading(take citation: Citation, resolver: Resolver) -> Citation? {
 pub fn Book.original(self, entry: Entry) -> Str { @text[entry.start()..entry.end()] }
 
 pub fn Book.full_citation(self, place: Place) -> Text {
+  // A work is spelled out with this place's volume and pages, and nothing else.
+  spec volume = if place.locator.volume is some(number) {
+    ", vol. ".bytes + number.bytes
+  } else {
+    []
+  }
+
+  spec pages = if place.locator.pages is some(numbers) { ", ".bytes + numbers.bytes } else { [] }
+  claim result.bytes == @works[place.work].wording().bytes + volume + pages
+
   @works[place.work].wording() + place.locator.suffix()
 }

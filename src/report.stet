@@ -3,10 +3,47 @@ import json { Json }
 import ./book { Book, Entry }
 import ./resolver { Place }
 
+spec fn start_of(entry: Entry) -> Int { entry.note.start + entry.citation.start }
+spec fn end_of(entry: Entry) -> Int { entry.note.start + entry.citation.end }
+
+// Where the first `count` citations end.
+spec fn read_to(book: Book, count: Int) -> Int {
+  entry = book.entries.get(count - 1) else return 0
+  end_of(entry)
+}
+
+// The book's text up to there, with `wordings` in place of those citations.
+spec fn with_wordings(book: Book, wordings: [[u8]], count: Int) -> [u8] {
+  if not (0 < count <= min(book.entries.size, wordings.size)) { return [] }
+
+  entry = book.entries[count - 1]
+  commentary = between(book, read_to(book, count - 1), start_of(entry))
+  with_wordings(book, wordings, count - 1) + commentary + wordings[count - 1]
+}
+
+spec fn between(book: Book, start: Int, end: Int) -> [u8] {
+  if 0 <= start <= end <= book.text.size { book.text.bytes[start..end] } else { [] }
+}
+
+spec fn whole_text(book: Book, wordings: [[u8]]) -> [u8] {
+  with_wordings(book, wordings, book.entries.size)
+    + between(book, read_to(book, book.entries.size), book.text.size)
+}
+
 // Returns the book's text with each shorthand spelled out, and all the rest as it was.
 pub fn rewritten(book: Book) -> Text {
+  // The input and the output have the same commentary, and differ only in their citations.
+  spec originals = book.entries.map(entry => between(book, start_of(entry), end_of(entry)))
+  spec rewordings = book.entries.map(entry => rewritten_citation(book, entry).bytes)
+  claim book.text.bytes == whole_text(book, originals)
+  claim result.bytes == whole_text(book, rewordings)
+
   var text = "", position = 0
-  for entry in book.entries {
+  for index, entry in book.entries {
+    invariant position == read_to(book, index)
+    invariant between(book, 0, position) == with_wordings(book, originals, index)
+    invariant text.bytes == with_wordings(book, rewordings, index)
+
     text.add(book.text[position..entry.start()])
     text.add(rewritten_citation(book, entry))
     position = entry.end()
@@ -15,7 +52,26 @@ pub fn rewritten(book: Book) -> Text {
   text + book.text[position..]
 }
 
+spec fn is_marked(text: Str, before: [u8], label: Str, inside: [u8]) -> Bool {
+  marked = before + " [".bytes + label.bytes + ": ".bytes + inside + "]".bytes
+  text.bytes == marked or text.bytes == marked + ".".bytes
+}
+
 fn rewritten_citation(book: Book, entry: Entry) -> Text {
+  // Each keeps its own wording, and gains nothing but its expansion, its mark and a period.
+  spec wording = between(book, start_of(entry), end_of(entry))
+  claim match entry.outcome {
+    :resolved(_) if entry.citation.form is :full(_) => result.bytes == wording
+    :resolved(place) => is_marked(result, book.full_citation(place).bytes, "was", wording)
+    :ambiguous(places) => is_marked(
+      result,
+      wording,
+      "candidates",
+      places.map(place => book.full_citation(place)).join(" | ").bytes,
+    )
+    :unresolved(reason) => is_marked(result, wording, "unresolved", reason.message.bytes)
+  }
+
   original = book.original(entry)
   period = if entry.citation.holds_period { "." } else { "" }
   match entry.outcome {
@@ -52,7 +108,30 @@ pub fn json_lines(book: Book) -> Text {
   book.entries.map(entry => json.encode(record(book, entry)) + "\n").join("")
 }
 
+spec fn Cited.describes(self, place: Place) -> Bool {
+  @work == place.work + 1 and @volume == place.locator.volume and @pages == place.locator.pages
+}
+
 fn record(book: Book, entry: Entry) -> Record {
+  claim result.original == book.original(entry)
+
+  // Only a resolved citation has a work to count, and an ambiguous one shows every candidate.
+  claim match entry.outcome {
+    :resolved(place) => result.status == :resolved
+      and result.work == place.work + 1
+      and result.citation == book.full_citation(place)
+      and result.volume == place.locator.volume
+      and result.pages == place.locator.pages
+    :ambiguous(places) => result.status == :ambiguous
+      and result.work is none
+      and result.candidates is some(shown)
+      and shown.size == places.size
+      and every at, place in places {
+        shown[at].describes(place) and shown[at].citation == book.full_citation(place)
+      }
+    :unresolved(_) => result.status == :unresolved and result.work is none
+  }
+
   base = Record {
     chapter: entry.note.chapter,
     note: entry.note.label,
