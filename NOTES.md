@@ -34,6 +34,8 @@
 - After a note that cites several authors, idem means the last one.
 - A page is inherited after ibid., loc. cit., an idem with no title and a bare "see note 3", which
   mean "the same place". Op. cit., a short title and "Smith, supra note 3" mean only the work.
+- A shorthand inherits no page if one follows it that can't be read, as in "Ibid., xcii", "Ibid. (9)"
+  or "Ibid., my italics, p. 9". It then has none, and those words stay after it.
 - An ibid. after an ambiguous citation lists the same candidates, even with a name before it.
 - An ibid. or a bare pointer is unresolved if any citation in the note that it refers to is.
 - An ibid. with a page but no volume stays in the same volume. One with a new volume inherits no

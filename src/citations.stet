@@ -1,6 +1,7 @@
 // Separates a note's citations from its commentary. All that this knows of earlier citations is
 // whether a name and a title fit any of them.
 part back_references, before_words, essays, lettered_pages, pointers, same_author, short_titles
+part unread_pages
 
 import ./authors { Authors }
 import ./clues { Clue }
@@ -131,7 +132,7 @@ fn Match.citation(self, passage: Passage, from: Int) -> Citation {
     start: passage.start(from),
     end: passage.end(@end - 1),
     form: @form,
-    locator: @locator,
+    locator: Locator { ..@locator, has_unread_page: @leaves_page_unread(passage) },
     holds_period: holds_period(passage, @end),
     is_tentative: @is_tentative,
     alternative: @alternative.map(matched => Box.of(matched.value.citation(passage, from))),

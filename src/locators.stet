@@ -4,17 +4,22 @@ import ./tokens { Passage }
 import ./vocabulary
 
 // `pages` is as it was written, less any "p." or "pp.". It may name a folio or a chapter instead.
-pub data Locator { volume: Text? = none, pages: Text? = none }
+pub data Locator {
+  volume: Text? = none,
+  pages: Text? = none,
+  has_unread_page: Bool = false,  // A page is written, but not in a form that can be read.
+}
 
 // Fills in what this locator leaves out from the one that it refers back to.
 pub fn Locator.inheriting(self, earlier: Locator) -> Locator {
-  claim if @pages is not none { result.pages == @pages }
+  claim if @pages is not none or @has_unread_page { result.pages == @pages }
   claim if @volume is not none { result == self }  // One volume's page is never put in another.
   claim if @volume is none { result.volume == earlier.volume }
-  claim if @volume is none and @pages is none { result == earlier }
+  claim if @volume is none and @pages is none and not @has_unread_page { result == earlier }
 
   if @volume is not none { return self }
-  Locator { volume: earlier.volume, pages: @pages else earlier.pages }
+  if @pages is none and not @has_unread_page { return earlier }
+  Locator { ..self, volume: earlier.volume }
 }
 
 // Returns what to write after a work to cite this place in it.
@@ -84,7 +89,7 @@ pub fn is_lettered_page(passage: Passage, at: Int) -> Bool {
 }
 
 // Like a number, it may have a suffix, as in A14ff. H2O has a second capital, and isn't one.
-fn is_letter_and_digits(passage: Passage, at: Int) -> Bool {
+pub fn is_letter_and_digits(passage: Passage, at: Int) -> Bool {
   passage.is_capitalized(at)
     and passage.key(at).chars.get(1) is some('0'..='9')
     and passage.wording(at, at + 1).char_list().count(c => unicode.is_upper(c)) == 1

@@ -70,7 +70,8 @@ spec fn Resolver.keeps_written_pages(
     if issue is some(named) and named.gives_page_of(@works[place.work].publication) {
       place.locator.pages is not none and place.locator.pages == named.locator.pages
     } else {
-      written.pages is none or place.locator.pages == written.pages
+      (written.pages is none and not written.has_unread_page)
+        or place.locator.pages == written.pages
     }
   }
 }

@@ -100,3 +100,15 @@ pub const source_openers = word_set("letter interview personal email e-mail conv
 
 // With a number after it, one of these is part of an archive's shelf mark.
 pub const shelf_words = word_set("box folder file reel carton ms mss")
+
+// These number a work's leaves or pages too. Not all of them are read as a locator's.
+pub const leaf_markers = word_set("pg pag sig sigs fol fols folio")
+
+// These can come between a shorthand and its page.
+pub const page_leads = word_set("at esp especially here e g see above supra")
+
+// A page after one of these is no longer that of the shorthand before it.
+pub const citation_leads = word_set("""
+  and but or also cf compare contra quoted quoting cited citing
+  ibid ibidem ib id idem ead eadem op loc
+  """)

@@ -1,0 +1,103 @@
+// A page that the author wrote is never replaced by an inherited one. These tests begin from the
+// text, since the claims can't see a page that's overlooked.
+import ./examples { counted, printed }
+
+const feudal = "Marc Bloch, Feudal Society (London, 1961)"
+
+// Each of these inherits a page if it has none.
+const shorthands: List<Text> = [
+  "Ibid.",
+  "Id.",
+  "Idem",
+  "*Ibid.*",
+  "Bloch, ibid.",
+  "Bloch (ibid.)",
+  "Bloch, loc. cit.",
+  "Bloch, loc. cit. (n. 1)",
+  "See note 1 above",
+  "Supra note 1",
+]
+
+const remarks: List<Text> = ["", ", emphasis added", " (my translation)", ", \"the fief\""]
+
+// A ~ stands for the page.
+const places: List<Text> = [
+  ", ~",
+  " ~",
+  ": ~",
+  " at ~",
+  ", esp. at ~",
+  ", e.g., ~",
+  " — ~",
+  " (~)",
+  " [~]",
+  " (at ~)",
+  ", p. ~",
+  ", p. [~]",
+  " on p. ~",
+  " on page ~",
+  ", see pp. ~",
+  ", pg. ~",
+  ", sig. ~",
+  " (fol. ~)",
+  " supra at ~",
+]
+
+const pages: List<Text> = ["9", "9–12", "9n", "xii", "xcii", "cxii", "A9"]
+
+test "however a page is written after a shorthand, the earlier one isn't shown" {
+  (shorthand, place) = (each(shorthands), each(places))
+  var wrong = List<Text>()
+  for page in pages {
+    for remark in remarks {
+      // After a remark, a page has to be set off or marked.
+      if not remark.is_empty() and not place.starts_with(",") and not place.contains("on p") {
+        continue
+      }
+
+      note = "{shorthand}{remark}{place.replace("~", page)}."
+      cited = counted(["{feudal}, 45.", note, "Ibid."])[1..]
+      if cited.any(line => line.contains("45")) or not cited[0].starts_with("1: ") {
+        wrong.push(note)
+      }
+    }
+  }
+
+  expect wrong == []
+}
+
+test "a page that can't be read stays where it is, and the volume is kept" {
+  place = each(", xcii", ", p9", " (9)", ", my italics, p. 9", ", sig. B2")
+  expect printed(["{feudal}, 2:45.", "Ibid.{place}.", "Ibid."])[1..]
+    == ["{feudal}, vol. 2 [was: Ibid.]{place}.", "{feudal}, vol. 2 [was: Ibid.]."]
+}
+
+test "a book's page isn't inherited when another follows a date" {
+  expect counted(["{feudal}, 45.", "Ibid. May 5, 1920, 7."])[1] == "1: {feudal}"
+}
+
+test "a number in the commentary, or another citation's page, leaves the page inherited" {
+  rest = each(
+    ", where 40 are listed.",
+    ", where the total is 1,500.",
+    ", on the years 1830-40.",
+    ", which gives the total (40).",
+    ", on the title page. 40 were sold.",
+    " (1963).",
+    " (c. 1830).",
+    " (i.e., the fief).",
+    " (see p. 12 above).",
+    " (\"turn to p. 9\").",
+    ", and p. 9.",
+    ", quoting Duby, Orders, p. 9.",
+    ", on which Duby, p. 9, differs.",
+    ", unlike ibid., p. 9.",
+    "; p. 9 differs.",
+  )
+  expect counted(["{feudal}, 45.", "{each(shorthands)}{rest}"])[1] == "1: {feudal}, 45"
+}
+
+test "a page isn't looked for in the next sentence, or outside a parenthesis" {
+  note = each("Ibid. C. Hill agrees.", "Ibid. K2 was climbed.", "He says so (ibid.), as on p. 9.")
+  expect counted(["{feudal}, 45.", note])[1] == "1: {feudal}, 45"
+}
