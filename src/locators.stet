@@ -174,7 +174,19 @@ fn is_numeral(passage: Passage, at: Int) -> Bool {
   if is_page_number(passage, at) { return true }
 
   is_initial = passage.is_capitalized(at) and passage.is_capitalized(at + 1)
-  is_roman(passage, at) and not is_initial and not runs_into_prose(passage, at + 1)
+  is_roman(passage, at)
+    and not is_initial
+    and not is_pronoun(passage, at)
+    and not runs_into_prose(passage, at + 1)
+}
+
+// These words can follow a page, as in "45 also has a map", so "I have" doesn't run into prose.
+fn is_pronoun(passage: Passage, at: Int) -> Bool {
+  passage.key(at) == "i"
+    and passage.is_capitalized(at)
+    and passage.key(at + 1) is "have" | "was" | "also" | "see" | "compare" | "cited" | "quoted"
+    and not is_marker(passage, at - 1)
+    and not vocabulary.volume_markers.has(passage.key(at - 1))
 }
 
 pub fn is_roman(passage: Passage, at: Int) -> Bool {

@@ -101,3 +101,21 @@ test "a page isn't looked for in the next sentence, or outside a parenthesis" {
   note = each("Ibid. C. Hill agrees.", "Ibid. K2 was climbed.", "He says so (ibid.), as on p. 9.")
   expect counted(["{feudal}, 45.", note])[1] == "1: {feudal}, 45"
 }
+
+test "the \"I\" of the commentary isn't a page" {
+  remark = "I {each("have doubts", "was wrong", "also doubt it", "see no reason", "doubt it")}."
+  notes: List<Str> = [
+    "{feudal}, 45.",
+    "Ibid. {remark}",
+    "Ibid., 4, and {remark}",
+    "Ibid., {remark}",
+  ]
+  expect printed(notes)[1..] == [
+    "{feudal}, 45 [was: Ibid.]. {remark}",
+    "{feudal}, 4 [was: Ibid., 4], and {remark}",
+    "{feudal}, 4 [was: Ibid.], {remark}",
+  ]
+
+  place = each("vol. I", "chap. I")
+  expect counted([feudal, "Ibid., {place} also has a map."])[1] == "1: {feudal}, {place}"
+}
