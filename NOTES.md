@@ -77,6 +77,8 @@
 - Names and titles match whatever their case and accents. A short title's words have to be in the
   full title, in order. "Marx" doesn't fit "Marx and Engels", but "Marx et al." does.
 - Works are remembered for the whole book, but a pointer only reaches earlier notes in its chapter.
+- "Idem, supra note 3" is read as it would be with the author's name, so the work has to be in that
+  note.
 - A phrase that could be prose, such as "in Thompson, Making", counts only if an earlier work fits
   it.
 - A name, a comma and a title, followed by a comma and a word in lower case, are a shortened

@@ -172,6 +172,18 @@ test "a pointer lists each work in the note that fits" {
   expect last(["{making}; {world}; {customs}.", "Thompson (n 1)."]) == "{making} | {customs}"
 }
 
+test "a pointer after idem only gets that author's works in its note" {
+  pointer = each("Idem, supra note 1, at 9.", "Idem (n 1) 9.", "Idem, op. cit. (n. 1), 9.")
+  expect last(["{making}, 45; {world}.", customs, pointer]) == "{making}, 9"
+  expect last([making, world, pointer]) == "unresolved: not_in_note"
+  expect last([making, "It is disputed.", pointer]) == "unresolved: after_uncited"
+
+  expect last(["{making}, 45; {customs}.", "Idem, Making, supra note 1."]) == making
+  expect last([making, customs, "Idem, Making, supra note 2."]) == "unresolved: not_in_note"
+  expect last([making, customs, world, "Thompson, \"Time,\" in idem, supra note 2, at 9."])
+    == "Thompson, \"Time,\" in {customs}, 9"
+}
+
 test "a pointer that leads nowhere is unresolved" {
   expect last([making, each("See note 2.", "See note 3.")]) == "unresolved: no_such_note"
   expect last([making, "Thompson, infra note 1."]) == "unresolved: later_note"

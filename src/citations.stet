@@ -21,6 +21,7 @@ pub type Form =
   | loc_cit(Clue)
   | idem_full(Publication)  // Another work by the author who was just cited.
   | idem_short(List<Text>)  // A shortened title of that author's, as keywords.
+  | idem_pointer(Pointer)   // A work of that author's in an earlier note.
   | pointer(Pointer)
   | forward     // A pointer to a later note.
   | unreadable  // It looks like a reference, but has none of these forms.

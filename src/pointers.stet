@@ -7,6 +7,10 @@ pub data Pointer {
   means_same_place: Bool,  // It stands for that note's pages as well as its work.
 }
 
+pub fn Pointer.by(self, writers: Authors?) -> Pointer {
+  Pointer { ..self, clue: Clue { ..@clue, authors: writers } }
+}
+
 // A "note 3" on its own may be a note in the cited work, so it takes a word such as "above" to make
 // it a pointer, unless one `is_expected` here.
 fn read_pointer(passage: Passage, from: Int, clue: Clue, is_expected: Bool) -> Match? {

@@ -77,7 +77,8 @@ spec fn Resolver.keeps_written_pages(
 }
 
 spec fn has_no_name(form: Form) -> Bool {
-  form is :idem_full(_) | :idem_short(_) or (form is :ibid(clue) and clue.authors is none)
+  form is :idem_full(_) | :idem_short(_) | :idem_pointer(_)
+    or (form is :ibid(clue) and clue.authors is none)
 }
 
 // The citations so far in this note, and those in the note just before it.
@@ -327,8 +328,14 @@ fn Resolver.introduced_by(self, form: Form) -> Work? {
       authors: @last_authors() catch _ { return none },
       publication,
     }
-    :ibid(_) | :short(_) | :loc_cit(_) | :idem_short(_) | :pointer(_) | :forward | :unreadable =>
-      none
+    :ibid(_)
+      | :short(_)
+      | :loc_cit(_)
+      | :idem_short(_)
+      | :idem_pointer(_)
+      | :pointer(_)
+      | :forward
+      | :unreadable => none
   }
 }
 
@@ -405,6 +412,7 @@ fn Resolver.candidates(self, form: Form) -> List<Place> {
       @works_where(known => known.is_same_as(work))
     }
     :idem_short(title) => @fitting(Clue { authors: @last_authors(), title })
+    :idem_pointer(pointer) => @cited_in_note(pointer.by(@last_authors()))
     :pointer(pointer) => @cited_in_note(pointer)
     :forward => fail Reason.later_note
     :unreadable => fail Reason.unreadable

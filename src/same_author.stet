@@ -6,8 +6,7 @@ fn read_idem(passage: Passage, at: Int, context: Context) -> Match? {
   if read_reference_after(passage, mark_end, Clue {}) is some(matched) {
     form: Form = match matched.form {
       :ibid(_) | :loc_cit(_) => :ibid(Clue {})
-      :forward => :forward
-      else => :idem_short([])
+      else => by_same_author(matched.form, [])
     }
 
     return Match { ..matched, form }
@@ -48,14 +47,24 @@ fn read_idem_title(passage: Passage, mark_end: Int, context: Context) -> Match? 
   whole = try titles.read(passage, role_end + 1)
   role = role_wording(passage, mark_end, role_end)
   title = without_pages(passage, whole) else return read_idem_full(passage, role, whole)
-  form: Form = :idem_short(title.keywords(passage))
+  keywords = title.keywords(passage)
   if read_reference_after(passage, title.end, Clue {}) is some(matched) {
-    return if matched.form is :forward { matched } else { Match { ..matched, form } }
+    return Match { ..matched, form: by_same_author(matched.form, keywords) }
   }
 
   essay = read_essay(passage, none, role, title, context)
   essay_or_full(passage, essay, read_idem_full(passage, role, whole))
-    else with_usual_place(passage, form, title.end)
+    else with_usual_place(passage, :idem_short(keywords), title.end)
+}
+
+// Returns the form of an idem and a title, which may be empty, that come before a reference.
+fn by_same_author(reference: Form, take title: List<Text>) -> Form {
+  match reference {
+    :forward => :forward
+    :pointer(pointer) =>
+      :idem_pointer(Pointer { label: pointer.label, clue: Clue { title }, means_same_place: false })
+    else => :idem_short(title)
+  }
 }
 
 fn read_idem_full(passage: Passage, role: Str, whole: Title) -> Match? {
