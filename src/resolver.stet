@@ -5,7 +5,7 @@ import ./clues { Clue }
 import ./issues { Issue }
 import ./locators { Locator }
 import ./titles
-import ./works { Work }
+import ./works { Publication, Work }
 
 // `work` is a position in Resolver.works.
 pub data Place {
@@ -104,6 +104,15 @@ spec fn is_new_essay(work: Work, essay: Essay, earlier: [Work]) -> Bool {
     and any named in earlier { named.collection() == collection }
 }
 
+// Only a work's nickname can change, and that's no part of how it's spelled out.
+spec fn keeps_works(before: [Work], after: [Work]) -> Bool {
+  before.size <= after.size and every id, work in before {
+    after[id].authors == work.authors
+      and Publication { ..after[id].publication, nickname: work.publication.nickname }
+        == work.publication
+  }
+}
+
 // A note's citations are history[start..end].
 type Span { start: Size, end: Size }
 
@@ -122,6 +131,11 @@ pub type Resolver {
   claim @citing_start <= @previous_start <= @note_start <= @history.size
   claim @history.is_empty() or @citing_start < @history.size
   claim if @previous_start < @note_start { @citing_start == @previous_start }
+
+  // The output is written from the final list of works, so nothing may disturb the earlier ones.
+  claim every method {
+    keeps_works(old @works, @works) and (old @history).is_prefix_of(@history)
+  }
 
 pub fn Resolver.new() -> Resolver { Resolver {} }
 
@@ -312,7 +326,7 @@ fn same_essays(known: [Work], work: Work, locator: Locator) -> List<Place> {
 
 // A work that's known already keeps its first wording, but may gain a nickname.
 fn introduce(edit known: List<Work>, work: Work) {
-  claim known.size >= (old known).size
+  claim keeps_works(old known, known)
 
   id = known.find_where(each => each.is_same_as(work)) else return known.push(work)
   if not work.publication.nickname.is_empty() {
