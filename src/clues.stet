@@ -14,6 +14,8 @@ pub data Clue {
 pub fn Clue.is_empty(self) -> Bool { @authors is none and @title.is_empty() }
 
 pub fn Clue.fits(self, work: Work) -> Bool {
+  claim if self == Clue {} { result }
+
   if @is_of_essay and work.publication.kind is not :essay(_) { return false }
   if not @name_as_title.is_empty() {
     opening = work.publication.title.first_items(@name_as_title.size)

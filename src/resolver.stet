@@ -57,6 +57,8 @@ pub type Resolver {
   claim every outcome in @history {
     every place in outcome.places() { 0 <= place.work < @works.size }
   }
+  claim every outcome in @history { has_real_choice(outcome) }
+  claim every _, span in @notes { span.start <= span.end <= @note_start }
   claim @citing_start <= @previous_start <= @note_start <= @history.size
   claim @history.is_empty() or @citing_start < @history.size
   claim if @previous_start < @note_start { @citing_start == @previous_start }
@@ -69,13 +71,22 @@ pub type Resolver {
 pub fn Resolver.new() -> Resolver { Resolver {} }
 
 pub fn Resolver.start_chapter(edit self) {
-  claim identical(self, Resolver { ..old self, notes: @notes })
+  claim identical(self, Resolver { ..old self, notes: @notes }) and @notes.is_empty()
 
   @notes.clear()
 }
 
 pub fn Resolver.finish_note(edit self, label: Str) {
   claim @previous_start == old @note_start and @note_start == @history.size
+  claim @works == old @works and @history == old @history
+  claim @citing_start
+    == if old @note_start < @history.size { old @note_start } else { old @citing_start }
+
+  // A pointer with this label will find this note's citations, and other notes stay as they were.
+  claim every other: Text {
+    @note(other)
+      == if other == label { @history[old @note_start..] } else { (old self).note(other) }
+  }
 
   @notes[label] = Span { start: @note_start, end: @history.size }
   if @note_start < @history.size { @citing_start = @note_start }
@@ -104,6 +115,15 @@ pub fn Resolver.means_other_essay(self, form: Form, clue: Clue) -> Bool {
 pub fn Resolver.resolve(edit self, form: Form, written: Locator, issue: Issue?) -> Outcome {
   claim @history == old @history + [result]
   claim @previous_start == old @previous_start and @note_start == old @note_start
+  claim @citing_start == old @citing_start and identical(@notes, old @notes)
+
+  // A shorthand gets every work that it may mean and no others, and is resolved if there's just
+  // one.
+  claim if form is not :full(_) | :idem_full(_) {
+    (old self).lists_meanings(result.places(), form, issue)
+  }
+
+  claim has_real_choice(result)
 
   // A shorthand adds no work, and is only credited to one that's been cited already.
   claim if form is not :full(_) | :idem_full(_) { @works == old @works }
@@ -117,9 +137,34 @@ pub fn Resolver.resolve(edit self, form: Form, written: Locator, issue: Issue?) 
     every id, work in @works { clue.fits(work) == lists(result.places(), id) }
   }
 
+  // A plain ibid. is resolved whenever all that it refers to is one resolved citation.
+  claim if form == :ibid(Clue {})
+      and issue is none
+      and (old self).antecedents(Clue {}) is [:resolved(earlier)] {
+    result is :resolved(place) and place.work == earlier.work
+  }
+
   // An ibid. after an unresolved citation stays unresolved.
   claim if form is :ibid(_) and (old @history).last() is some(:unresolved(_)) {
     result is :unresolved(_)
+  }
+
+  // So does one that follows it less closely in the note before, or a bare pointer to that note.
+  claim if form is :ibid(_)
+      and old @note_start == (old @history).size
+      and has_unresolved((old self).recent()) {
+    result is :unresolved(_)
+  }
+
+  claim if form is :pointer(pointer)
+      and pointer.clue.is_empty()
+      and has_unresolved((old self).note(pointer.label)) {
+    result is :unresolved(_)
+  }
+
+  // A pointer only gets works that are cited in the note that it names.
+  claim if form is :pointer(pointer) | :idem_pointer(pointer) {
+    every place in result.places() { cites((old self).note(pointer.label), place.work) }
   }
 
   // An ibid. never wanders off: each work that the last citation may mean is a candidate, unless a
@@ -160,6 +205,8 @@ pub fn Resolver.resolve_essay(
 ) -> Outcome {
   claim @history == old @history + [result]
   claim @previous_start == old @previous_start and @note_start == old @note_start
+  claim @citing_start == old @citing_start and identical(@notes, old @notes)
+  claim has_real_choice(result)
   claim every place in result.places() { 0 <= place.work < @works.size }
 
   // It's never counted for a book, an article or another essay. Either an earlier essay fits it, or
@@ -215,6 +262,7 @@ pub fn Resolver.resolve_essay(
 // Finds the essay among the known works, or else adds it. `within` is what its shorthand means.
 fn place_essay(edit known: List<Work>, essay: Essay, writers: Authors?, within: Place) -> Outcome {
   require 0 <= within.work < known.size
+  claim has_real_choice(result)
   claim every place in result.places() {
     0 <= place.work < known.size and place.locator.pages == within.locator.pages
   }
@@ -291,7 +339,8 @@ fn update_last_cited(edit last_cited: Map<Int, Locator>, outcome: Outcome) {
 }
 
 fn Resolver.outcome_of(self, form: Form, written: Locator, issue: Issue?) -> Outcome {
-  claim @knows_all(result.places())
+  claim @knows_all(result.places()) and has_real_choice(result)
+  claim @lists_meanings(result.places(), form, issue)
   claim @keeps_written_pages(result.places(), written, issue)
 
   claim if form is :short(clue) | :loc_cit(clue) and not clue.is_empty() {
@@ -340,6 +389,7 @@ fn Resolver.with_locator(self, places: [Place], written: Locator, issue: Issue?)
 // Returns each work that fits, with the locator that a citation of this form would inherit.
 fn Resolver.candidates(self, form: Form) -> List<Place> {
   claim if succeeds { @knows_all(result) }
+  claim every id in 0..@works.size { @may_mean(form, id) == (succeeds and lists(result, id)) }
   claim if form is :short(clue) | :loc_cit(clue) and not clue.is_empty() {
     succeeds and @lists_what_fits(result, clue)
   }
@@ -397,6 +447,7 @@ fn Resolver.just_cited(self, clue: Clue) -> List<Place> {
   claim if @history.last() is some(:unresolved(_)) { fails }
   claim if succeeds { @knows_all(result) and @lists_last_cited(result, clue) }
   claim if succeeds and clue.authors is none { @cited_recently(result) }
+  claim every id in 0..@works.size { @ibid_may_mean(clue, id) == (succeeds and lists(result, id)) }
 
   if @history.is_empty() { fail Reason.nothing_before }
   if clue.authors is none and @gap() is some(reason) { fail reason }
@@ -414,17 +465,28 @@ fn Resolver.just_cited(self, clue: Clue) -> List<Place> {
     antecedents.filter(outcome => outcome.places().any(place => clue.fits(@works[place.work])))
   if named.is_empty() { fail Reason.other_work }
 
-  named.flat_map(outcome => outcome.places())
+  all_places(named)
+}
+
+fn all_places(outcomes: [Outcome]) -> List<Place> {
+  claim every id: Int { lists(result, id) == cites(outcomes, id) }
+
+  outcomes.flat_map(outcome => outcome.places())
 }
 
 fn Resolver.cited_in_note(self, pointer: Pointer) -> List<Place> {
   claim if succeeds { @knows_all(result) }
+  claim every id in 0..@works.size {
+    @pointer_may_mean(pointer.label, pointer.clue, id) == (succeeds and lists(result, id))
+  }
 
   span = @notes.get(pointer.label) else fail Reason.no_such_note
   outcomes = @history[span.start..span.end]
-  places = outcomes
-    .flat_map(outcome => outcome.places())
-    .filter(place => pointer.clue.fits(@works[place.work]))
+  cited = all_places(outcomes)
+  places = cited.filter(place => pointer.clue.fits(@works[place.work]))
+  prove every id, work in @works {
+    lists(places, id) == (lists(cited, id) and pointer.clue.fits(work))
+  }
 
   // With no clue, the pointer could mean the unresolved citation as well as any other.
   has_unresolved = outcomes.any(outcome => outcome is :unresolved(_))
@@ -434,6 +496,12 @@ fn Resolver.cited_in_note(self, pointer: Pointer) -> List<Place> {
 
   if places.is_empty() { fail Reason.not_in_note }
   if pointer.means_same_place { return places }
+
+  without_locators(places)
+}
+
+fn without_locators(places: [Place]) -> List<Place> {
+  claim every id: Int { lists(result, id) == lists(places, id) }
 
   places.map(place => Place { work: place.work, locator: Locator {} })
 }
@@ -445,6 +513,8 @@ fn Resolver.authors_of(self, essay: Essay) -> Authors? {
 
 // An ambiguous citation still has an author, if its candidates all have the same one.
 fn Resolver.last_authors(self) -> Authors {
+  claim if succeeds { @last_author() == result } else { @last_author() is none }
+
   if @gap() is some(reason) { fail reason }
 
   last = @history[@history.size - 1]
@@ -463,6 +533,7 @@ fn Resolver.last_authors(self) -> Authors {
 fn decide(candidates: [Place]) -> Outcome {
   claim every place in result.places() { candidates.has(place) }
   claim every place in candidates { lists(result.places(), place.work) }
+  claim has_real_choice(result)
 
   var latest = Map<Int, Place>()
   for place in candidates {

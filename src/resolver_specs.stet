@@ -73,3 +73,89 @@ spec fn keeps_works(before: [Work], after: [Work]) -> Bool {
         == work.publication
   }
 }
+
+spec fn cites(outcomes: [Outcome], work: Int) -> Bool {
+  any outcome in outcomes { lists(outcome.places(), work) }
+}
+
+spec fn has_unresolved(outcomes: [Outcome]) -> Bool {
+  any outcome in outcomes { outcome is :unresolved(_) }
+}
+
+spec fn has_real_choice(outcome: Outcome) -> Bool {
+  :ambiguous(places) = outcome else return true
+  places.size >= 2 and every i in 0..places.size {
+    every j in 0..i { places[j].work != places[i].work }
+  }
+}
+
+// An ibid. refers to the last citation in its own note, or else to all of those in the note before.
+// Only with a name does it reach over notes that cite nothing.
+spec fn Resolver.antecedents(self, clue: Clue) -> [Outcome] {
+  if @note_start < @history.size { return @history[@history.size - 1..] }
+  if clue.authors is none { @recent() } else { @history[@citing_start..] }
+}
+
+// The citations in a finished note of this chapter.
+spec fn Resolver.note(self, label: Text) -> [Outcome] {
+  span = @notes.get(label) else return []
+  @history[span.start..span.end]
+}
+
+// Whom an idem means: the one author of all that the last recent citation may mean.
+spec fn Resolver.last_author(self) -> Authors? {
+  last = try @recent().last()
+  first = try last.places().first()
+  is_certain = every one in last.places() {
+    not one.is_by_another
+      and every other in last.places() { @works[one.work].is_by(@works[other.work].authors) }
+  }
+
+  if is_certain { @works[first.work].authors } else { none }
+}
+
+spec fn Resolver.fits_one_of(self, outcome: Outcome, clue: Clue) -> Bool {
+  any place in outcome.places() { clue.fits(@works[place.work]) }
+}
+
+spec fn Resolver.ibid_may_mean(self, clue: Clue, id: Int) -> Bool {
+  not has_unresolved(@antecedents(clue)) and any outcome in @antecedents(clue) {
+    @fits_one_of(outcome, clue) and lists(outcome.places(), id)
+  }
+}
+
+spec fn Resolver.pointer_may_mean(self, label: Text, clue: Clue, id: Int) -> Bool {
+  work = @works.get(id) else return false
+  cites(@note(label), id)
+    and clue.fits(work)
+    and not (clue.is_empty() and has_unresolved(@note(label)))
+}
+
+// Says whether the next citation, if it has this form, may mean the work with this id.
+spec fn Resolver.may_mean(self, form: Form, id: Int) -> Bool {
+  work = @works.get(id) else return false
+  match form {
+    :full(cited) => work.is_same_as(cited)
+    :short(clue) | :loc_cit(clue) => not clue.is_empty() and clue.fits(work)
+    :ibid(clue) => @ibid_may_mean(clue, id)
+    :pointer(pointer) => @pointer_may_mean(pointer.label, pointer.clue, id)
+    :idem_full(publication) =>
+      @last_author() is some(authors) and work.is_same_as(Work { authors, publication })
+    :idem_short(title) => @last_author() is some(authors) and Clue { authors, title }.fits(work)
+    :idem_pointer(pointer) => @last_author() is some(authors)
+      and @pointer_may_mean(pointer.label, Clue { ..pointer.clue, authors }, id)
+    :forward | :unreadable => false
+  }
+}
+
+spec fn Resolver.names_other_issue(self, form: Form, issue: Issue?) -> Bool {
+  form is :ibid(_) | :idem_short(_)
+    and issue is some(named)
+    and any id, work in @works { @may_mean(form, id) and named.differs_from(work.publication) }
+}
+
+// Says whether these are all the works that such a citation may mean, and no others.
+spec fn Resolver.lists_meanings(self, places: [Place], form: Form, issue: Issue?) -> Bool {
+  if @names_other_issue(form, issue) { return places.is_empty() }
+  every id in 0..@works.size { lists(places, id) == @may_mean(form, id) }
+}
