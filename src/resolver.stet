@@ -58,6 +58,7 @@ pub type Resolver {
     every place in outcome.places() { 0 <= place.work < @works.size }
   }
   claim every outcome in @history { has_real_choice(outcome) }
+  claim every id: Int { @last_cited.get(id) == last_certain_locator(@history, id) }
   claim every _, span in @notes { span.start <= span.end <= @note_start }
   claim @citing_start <= @previous_start <= @note_start <= @history.size
   claim @history.is_empty() or @citing_start < @history.size
@@ -132,6 +133,12 @@ pub fn Resolver.resolve(edit self, form: Form, written: Locator, issue: Issue?) 
   // A page that's written is never replaced.
   claim @keeps_written_pages(result.places(), written, issue)
 
+  // Only a shorthand for the same place inherits a page, and that's the one last given there for
+  // the same work.
+  claim if form is not :full(_) | :idem_full(_) {
+    (old self).has_right_pages(result.places(), form, written, issue)
+  }
+
   // A name or a short title gets all the works that fit it, and no others.
   claim if form is :short(clue) | :loc_cit(clue) and not clue.is_empty() {
     every id, work in @works { clue.fits(work) == lists(result.places(), id) }
@@ -190,6 +197,14 @@ pub fn Resolver.resolve(edit self, form: Form, written: Locator, issue: Issue?) 
   if @introduced_by(form) is some(work) { introduce(edit @works, work) }
 
   outcome = @outcome_of(form, written, issue)
+  prove if form == :ibid(Clue {})
+      and issue is none
+      and @antecedents(Clue {}) is [:resolved(earlier)] {
+    outcome is :resolved(place) and place.work == earlier.work
+  } by {
+    plain_ibid_is_resolved(self, outcome)
+  }
+
   update_last_cited(edit @last_cited, outcome)
   @history.push(outcome)
   outcome
@@ -331,9 +346,26 @@ fn Resolver.introduced_by(self, form: Form) -> Work? {
 }
 
 fn update_last_cited(edit last_cited: Map<Int, Locator>, outcome: Outcome) {
+  claim every id: Int {
+    last_cited.get(id)
+      == if not lists(outcome.places(), id) {
+        (old last_cited).get(id)
+      } else if outcome is :resolved(place) {
+        place.locator
+      } else {
+        none
+      }
+  }
+
   match outcome {
     :resolved(place) => last_cited[place.work] = place.locator
-    :ambiguous(places) => for place in places { _ = last_cited.swap_remove(place.work) }
+    :ambiguous(places) => for at, place in places {
+      invariant every id: Int {
+        last_cited.get(id) == if lists(places[..at], id) { none } else { (old last_cited).get(id) }
+      }
+
+      _ = last_cited.swap_remove(place.work)
+    }
     :unresolved(_) => {}
   }
 }
@@ -341,6 +373,7 @@ fn update_last_cited(edit last_cited: Map<Int, Locator>, outcome: Outcome) {
 fn Resolver.outcome_of(self, form: Form, written: Locator, issue: Issue?) -> Outcome {
   claim @knows_all(result.places()) and has_real_choice(result)
   claim @lists_meanings(result.places(), form, issue)
+  claim @has_right_pages(result.places(), form, written, issue)
   claim @keeps_written_pages(result.places(), written, issue)
 
   claim if form is :short(clue) | :loc_cit(clue) and not clue.is_empty() {
@@ -374,6 +407,10 @@ fn Resolver.with_locator(self, places: [Place], written: Locator, issue: Issue?)
   proved require @knows_all(places)
   claim every id: Int { lists(result, id) == lists(places, id) }
   claim @keeps_written_pages(result, written, issue)
+  claim every place in result {
+    last_locator(result, place.work)
+      == @written_for(place.work, written, issue).inheriting(last_locator(places, place.work))
+  }
 
   places.map(place => {
     own = if issue is some(named) and named.gives_page_of(@works[place.work].publication) {
@@ -390,6 +427,12 @@ fn Resolver.with_locator(self, places: [Place], written: Locator, issue: Issue?)
 fn Resolver.candidates(self, form: Form) -> List<Place> {
   claim if succeeds { @knows_all(result) }
   claim every id in 0..@works.size { @may_mean(form, id) == (succeeds and lists(result, id)) }
+  claim if succeeds {
+    every place in result {
+      last_locator(result, place.work) == @inherited(form, place.work)
+    }
+  }
+
   claim if form is :short(clue) | :loc_cit(clue) and not clue.is_empty() {
     succeeds and @lists_what_fits(result, clue)
   }
@@ -420,6 +463,10 @@ fn Resolver.candidates(self, form: Form) -> List<Place> {
 
 fn Resolver.fitting(self, clue: Clue) -> List<Place> {
   claim fails == clue.is_empty()
+  claim if succeeds {
+    every place in result { place.locator == Locator {} }
+  }
+
   claim if succeeds { @knows_all(result) and @lists_what_fits(result, clue) }
 
   if clue.is_empty() { fail Reason.no_clue }
@@ -447,6 +494,10 @@ fn Resolver.just_cited(self, clue: Clue) -> List<Place> {
   claim if @history.last() is some(:unresolved(_)) { fails }
   claim if succeeds { @knows_all(result) and @lists_last_cited(result, clue) }
   claim if succeeds and clue.authors is none { @cited_recently(result) }
+  claim if succeeds {
+    result == places_in(@antecedents(clue).filter(outcome => @fits_one_of(outcome, clue)))
+  }
+
   claim every id in 0..@works.size { @ibid_may_mean(clue, id) == (succeeds and lists(result, id)) }
 
   if @history.is_empty() { fail Reason.nothing_before }
@@ -469,6 +520,7 @@ fn Resolver.just_cited(self, clue: Clue) -> List<Place> {
 }
 
 fn all_places(outcomes: [Outcome]) -> List<Place> {
+  claim result == places_in(outcomes)
   claim every id: Int { lists(result, id) == cites(outcomes, id) }
 
   outcomes.flat_map(outcome => outcome.places())
@@ -480,12 +532,33 @@ fn Resolver.cited_in_note(self, pointer: Pointer) -> List<Place> {
     @pointer_may_mean(pointer.label, pointer.clue, id) == (succeeds and lists(result, id))
   }
 
+  claim if succeeds {
+    every place in result {
+      last_locator(result, place.work)
+        == if pointer.means_same_place {
+          last_locator(places_in(@note(pointer.label)), place.work)
+        } else {
+          Locator {}
+        }
+    }
+  }
+
   span = @notes.get(pointer.label) else fail Reason.no_such_note
   outcomes = @history[span.start..span.end]
   cited = all_places(outcomes)
   places = cited.filter(place => pointer.clue.fits(@works[place.work]))
   prove every id, work in @works {
     lists(places, id) == (lists(cited, id) and pointer.clue.fits(work))
+  }
+
+  prove every kept in places {
+    last_locator(places, kept.work) == last_locator(cited, kept.work)
+  } by {
+    last_locator_survives_filter(
+      cited,
+      kept.work,
+      place => @works.get(place.work) is some(work) and pointer.clue.fits(work),
+    )
   }
 
   // With no clue, the pointer could mean the unresolved citation as well as any other.
@@ -502,6 +575,7 @@ fn Resolver.cited_in_note(self, pointer: Pointer) -> List<Place> {
 
 fn without_locators(places: [Place]) -> List<Place> {
   claim every id: Int { lists(result, id) == lists(places, id) }
+  claim every place in result { place.locator == Locator {} }
 
   places.map(place => Place { work: place.work, locator: Locator {} })
 }
@@ -534,9 +608,11 @@ fn decide(candidates: [Place]) -> Outcome {
   claim every place in result.places() { candidates.has(place) }
   claim every place in candidates { lists(result.places(), place.work) }
   claim has_real_choice(result)
+  claim every place in result.places() { place.locator == last_locator(candidates, place.work) }
 
   var latest = Map<Int, Place>()
-  for place in candidates {
+  for at, place in candidates {
+    invariant every id, kept in latest { kept.locator == last_locator(candidates[..at], id) }
     invariant every id, kept in latest { kept.work == id and candidates.has(kept) }
 
     latest[place.work] = place

@@ -115,7 +115,7 @@ spec fn Resolver.last_author(self) -> Authors? {
 }
 
 spec fn Resolver.fits_one_of(self, outcome: Outcome, clue: Clue) -> Bool {
-  any place in outcome.places() { clue.fits(@works[place.work]) }
+  any place in outcome.places() { @works.get(place.work) is some(work) and clue.fits(work) }
 }
 
 spec fn Resolver.ibid_may_mean(self, clue: Clue, id: Int) -> Bool {
@@ -158,4 +158,91 @@ spec fn Resolver.names_other_issue(self, form: Form, issue: Issue?) -> Bool {
 spec fn Resolver.lists_meanings(self, places: [Place], form: Form, issue: Issue?) -> Bool {
   if @names_other_issue(form, issue) { return places.is_empty() }
   every id in 0..@works.size { lists(places, id) == @may_mean(form, id) }
+}
+
+// Where the last of these places that's in this work is.
+spec fn last_locator(places: [Place], id: Int) -> Locator {
+  claim if lists(places, id) {
+    any place in places { place.work == id and place.locator == result }
+  }
+
+  last = places.last() else return Locator {}
+  if last.work == id { last.locator } else { last_locator(places[..places.size - 1], id) }
+}
+
+proof fn last_locator_survives_filter(places: [Place], id: Int, keep: fn(Place) -> Bool) {
+  require every place in places {
+    if place.work == id { keep(place) }
+  }
+
+  claim last_locator(places.filter(keep), id) == last_locator(places, id)
+
+  if not places.is_empty() {
+    last_locator_survives_filter(places[..places.size - 1], id, keep)
+  }
+}
+
+// Where the work was last cited, or none if that citation was ambiguous.
+spec fn last_certain_locator(history: [Outcome], id: Int) -> Locator? {
+  last = try history.last()
+  if not lists(last.places(), id) { return last_certain_locator(history[..history.size - 1], id) }
+  if last is :resolved(place) { place.locator } else { none }
+}
+
+spec fn places_in(outcomes: [Outcome]) -> [Place] { outcomes.flat_map(outcome => outcome.places()) }
+
+// What the next citation inherits, if it has this form and means this work.
+spec fn Resolver.inherited(self, form: Form, id: Int) -> Locator {
+  match form {
+    :ibid(clue) =>
+      last_locator(places_in(@antecedents(clue).filter(outcome => @fits_one_of(outcome, clue))), id)
+    :pointer(pointer) | :idem_pointer(pointer) if pointer.means_same_place =>
+      last_locator(places_in(@note(pointer.label)), id)
+    :loc_cit(_) => last_certain_locator(@history, id) else Locator {}
+    else => Locator {}
+  }
+}
+
+// If an ibid. names an article's issue again, what's written for that article comes after it.
+spec fn Resolver.written_for(self, id: Int, written: Locator, issue: Issue?) -> Locator {
+  work = @works.get(id) else return written
+  if issue is some(named) and named.gives_page_of(work.publication) {
+    named.locator
+  } else {
+    written
+  }
+}
+
+spec fn Resolver.has_right_pages(
+  self,
+  places: [Place],
+  form: Form,
+  written: Locator,
+  issue: Issue?,
+) -> Bool {
+  opaque
+  every place in places {
+    place.locator
+      == @written_for(place.work, written, issue).inheriting(@inherited(form, place.work))
+  }
+}
+
+proof fn plain_ibid_is_resolved(resolver: Resolver, outcome: Outcome) {
+  require resolver.knows_all(outcome.places()), has_real_choice(outcome)
+  require resolver.lists_meanings(outcome.places(), :ibid(Clue {}), none)
+  claim if resolver.antecedents(Clue {}) is [:resolved(earlier)] {
+    outcome is :resolved(place) and place.work == earlier.work
+  }
+
+  if resolver.antecedents(Clue {}) is [:resolved(earlier)] {
+    prove resolver.fits_one_of(resolver.antecedents(Clue {})[0], Clue {})
+    prove every id in 0..resolver.works.size {
+      resolver.ibid_may_mean(Clue {}, id) == (id == earlier.work)
+    }
+
+    prove lists(outcome.places(), earlier.work)
+    prove every place in outcome.places() { place.work == earlier.work } by {
+      prove lists(outcome.places(), place.work)
+    }
+  }
 }
