@@ -12,6 +12,12 @@ pub data Essay {
 
 // Returns the work that the essay is, given what its shorthand means, or none if that's an article.
 pub fn Essay.as_work(self, writers: Authors, meant: Work) -> Work? {
+  claim if meant.collection() is some(collection) {
+    result is some(work) and work.authors == writers and work.publication.kind == :essay(collection)
+  } else {
+    result is none
+  }
+
   collection = try meant.collection()
   publication = Publication {
     role: @role,

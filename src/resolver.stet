@@ -234,6 +234,24 @@ pub fn Resolver.resolve_essay(
     }
   }
 
+  // Its book comes from the one work that its shorthand means, and an idem from the last citation.
+  claim every id, meant in old @works {
+    if (old self).means_only(shorthand, issue, id) {
+      if (old self).writers_of(essay) is some(named) and essay.as_work(named, meant) is some(work) {
+        counts_essay(old @works, @works, work, result)
+      } else {
+        result is :unresolved(_)
+      }
+    }
+  }
+
+  // If the shorthand means no work or several, it's marked as the shorthand would be.
+  claim if not any id in 0..(old @works).size { (old self).means_only(shorthand, issue, id) } {
+    result is not :resolved(_)
+      and ((essay.authors is none and (old self).recent().is_empty())
+        or (old self).lists_meanings(result.places(), shorthand, issue))
+  }
+
   // It adds no work but the one that it's counted for.
   claim @works == old @works
     or (result is :resolved(place) and @works == old @works + [@works[place.work]])
@@ -255,6 +273,15 @@ pub fn Resolver.resolve_essay(
     :unresolved(reason)
   } else {
     @outcome_of(shorthand, written, issue)
+  }
+
+  prove writers == @writers_of(essay)
+  prove if not (essay.authors is none and @recent().is_empty()) {
+    every id in 0..@works.size {
+      @means_only(shorthand, issue, id) == (book is :resolved(place) and place.work == id)
+    }
+  } by {
+    resolved_means_only(self, shorthand, issue, book)
   }
 
   outcome: Outcome = match book {
@@ -292,6 +319,12 @@ fn place_essay(edit known: List<Work>, essay: Essay, writers: Authors?, within: 
     }
   }
 
+  claim if writers is some(named) and essay.as_work(named, (old known)[within.work]) is some(work) {
+    counts_essay(old known, known, work, result)
+  } else {
+    result is :unresolved(_)
+  }
+
   named = writers else return :unresolved(:no_author)
   work = essay.as_work(named, known[within.work]) else return :unresolved(:not_a_book)
   earlier = same_essays(known, work, within.locator)
@@ -307,6 +340,8 @@ fn same_essays(known: [Work], work: Work, locator: Locator) -> List<Place> {
       and place.locator == locator
       and known[place.work].is_same_essay_as(work)
   }
+
+  claim every id, each in known { lists(result, id) == each.is_same_essay_as(work) }
 
   var places = List<Place>()
   for id, each in known {

@@ -246,3 +246,35 @@ proof fn plain_ibid_is_resolved(resolver: Resolver, outcome: Outcome) {
     }
   }
 }
+
+// Says whether such a citation means this work, and can mean no other.
+spec fn Resolver.means_only(self, form: Form, issue: Issue?, id: Int) -> Bool {
+  not @names_other_issue(form, issue)
+    and every other in 0..@works.size { @may_mean(form, other) == (other == id) }
+}
+
+spec fn Resolver.writers_of(self, essay: Essay) -> Authors? {
+  if essay.authors is none { @last_author() } else { essay.authors }
+}
+
+// An essay gets every earlier one in its book that fits it, or else it's a new work.
+spec fn counts_essay(before: [Work], after: [Work], essay: Work, outcome: Outcome) -> Bool {
+  if any known in before { known.is_same_essay_as(essay) } {
+    after == before
+      and every id, known in before { lists(outcome.places(), id) == known.is_same_essay_as(essay) }
+  } else {
+    after == before + [essay] and outcome is :resolved(place) and place.work == before.size
+  }
+}
+
+proof fn resolved_means_only(resolver: Resolver, form: Form, issue: Issue?, outcome: Outcome) {
+  require resolver.knows_all(outcome.places()), has_real_choice(outcome)
+  require resolver.lists_meanings(outcome.places(), form, issue)
+  claim every id in 0..resolver.works.size {
+    resolver.means_only(form, issue, id) == (outcome is :resolved(place) and place.work == id)
+  }
+
+  if outcome is :ambiguous(places) {
+    prove lists(places, places[0].work) and lists(places, places[1].work)
+  }
+}

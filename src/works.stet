@@ -52,6 +52,12 @@ fn Collection.has_all_of(self, other: Collection) -> Bool {
 
 // Returns the book that an essay is in, if it's cited as being in this work.
 pub fn Work.collection(self) -> Collection? {
+  claim match @publication.kind {
+    :book => result is some(collection) and collection.wording == @wording()
+    :essay(collection) => result == collection
+    :article(_) => result is none
+  }
+
   match @publication.kind {
     :book => {
       wording = @wording()
