@@ -14,6 +14,15 @@ pub data Authors {
 
 // Says whether these could be the same people. Smith alone isn't Smith and Jones.
 pub fn Authors.agrees_with(self, other: Authors) -> Bool {
+  claim if self == other { result }
+
+  // People with different surnames are never taken for each other.
+  claim if result {
+    every at in 0..min(@names.size, other.names.size) {
+      @names[at].surname == other.names[at].surname
+    }
+  }
+
   counts_agree = (@has_more or @names.size >= other.names.size)
     and (other.has_more or other.names.size >= @names.size)
     and (@has_more or @names.size > 1) == (other.has_more or other.names.size > 1)
@@ -35,8 +44,12 @@ fn Name.agrees_with(self, other: Name) -> Bool {
 
 // Says whether each of the short form's names is in the long one, in order, at least as an initial.
 fn is_shorter_form(short: [Text], long: [Text]) -> Bool {
+  claim if short == long { result }
+
   var matched = 0
-  for name in long {
+  for at, name in long {
+    invariant if short == long { matched == at }
+
     wanted = short.get(matched) else break
     if wanted == name or is_initial_of(wanted, name) or is_initial_of(name, wanted) { matched += 1 }
   }

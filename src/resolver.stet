@@ -126,6 +126,22 @@ pub fn Resolver.resolve(edit self, form: Form, written: Locator, issue: Issue?) 
 
   claim has_real_choice(result)
 
+  // A full citation is counted for its own work, and an idem's is by the last citation's author.
+  claim if form is :full(work) { counts_full(old @works, @works, work, result) }
+  claim if form is :idem_full(publication) {
+    if (old self).last_author() is some(authors) {
+      counts_full(old @works, @works, Work { authors, publication }, result)
+    } else {
+      result is :unresolved(_) and @works == old @works
+    }
+  }
+
+  claim if form is :full(_) | :idem_full(_) and issue is none {
+    every place in result.places() {
+      place.locator.volume == written.volume and place.locator.pages == written.pages
+    }
+  }
+
   // A shorthand adds no work, and is only credited to one that's been cited already.
   claim if form is not :full(_) | :idem_full(_) { @works == old @works }
   claim every place in result.places() { 0 <= place.work < @works.size }
@@ -194,9 +210,19 @@ pub fn Resolver.resolve(edit self, form: Form, written: Locator, issue: Issue?) 
     every place in result.places() { not named.differs_from(@works[place.work].publication) }
   }
 
+  spec before = self
   if @introduced_by(form) is some(work) { introduce(edit @works, work) }
+  prove @last_author() == before.last_author() by { same_last_author(before, self) }
 
   outcome = @outcome_of(form, written, issue)
+  prove if before.introduced_by(form) is some(work) {
+    counts_full(before.works, @works, work, outcome)
+  } by {
+    if before.introduced_by(form) is some(work) {
+      introduced_is_counted(before.works, @works, work, outcome)
+    }
+  }
+
   prove if form == :ibid(Clue {})
       and issue is none
       and @antecedents(Clue {}) is [:resolved(earlier)] {
@@ -354,6 +380,12 @@ fn same_essays(known: [Work], work: Work, locator: Locator) -> List<Place> {
 // A work that's known already keeps its first wording, but may gain a nickname.
 fn introduce(edit known: List<Work>, work: Work) {
   claim keeps_works(old known, known)
+  claim every id, each in old known { known[id].is_same_as(work) == each.is_same_as(work) }
+  claim if any each in old known { each.is_same_as(work) } {
+    known.size == (old known).size
+  } else {
+    known == old known + [work]
+  }
 
   id = known.find_where(each => each.is_same_as(work)) else return known.push(work)
   if not work.publication.nickname.is_empty() {

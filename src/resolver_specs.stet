@@ -278,3 +278,36 @@ proof fn resolved_means_only(resolver: Resolver, form: Form, issue: Issue?, outc
     prove lists(places, places[0].work) and lists(places, places[1].work)
   }
 }
+
+// A full citation gets every earlier work that's the same, or else it's a new one.
+spec fn counts_full(before: [Work], after: [Work], cited: Work, outcome: Outcome) -> Bool {
+  if any known in before { known.is_same_as(cited) } {
+    after.size == before.size
+      and every id, known in before { lists(outcome.places(), id) == known.is_same_as(cited) }
+  } else {
+    after == before + [cited] and outcome is :resolved(place) and place.work == before.size
+  }
+}
+
+proof fn same_last_author(before: Resolver, after: Resolver) {
+  require keeps_works(before.works, after.works), before.recent() == after.recent()
+  claim before.last_author() == after.last_author()
+}
+
+proof fn introduced_is_counted(before: [Work], after: [Work], cited: Work, outcome: Outcome) {
+  require before.size <= after.size, has_real_choice(outcome)
+  require every place in outcome.places() { 0 <= place.work < after.size }
+  require every id, known in after { lists(outcome.places(), id) == known.is_same_as(cited) }
+  require every id, known in before { after[id].is_same_as(cited) == known.is_same_as(cited) }
+  require if any known in before { known.is_same_as(cited) } {
+    after.size == before.size
+  } else {
+    after == before + [cited]
+  }
+
+  claim counts_full(before, after, cited, outcome)
+
+  if outcome is :ambiguous(places) {
+    prove lists(places, places[0].work) and lists(places, places[1].work)
+  }
+}

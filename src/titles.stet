@@ -119,8 +119,12 @@ pub fn Title.keywords(self, passage: Passage) -> List<Text> { keywords(passage, 
 
 // Says whether all of the short title's keywords are among the full one's, in order.
 pub fn is_shortening(short: [Text], full: [Text]) -> Bool {
+  claim if short == full or short.is_empty() { result }
+
   var matched = 0
-  for word in full {
+  for at, word in full {
+    invariant if short == full { matched == at }
+
     wanted = short.get(matched) else break
     if wanted == word or (wanted.strip_suffix(".") is some(stem) and word.starts_with(stem)) {
       matched += 1

@@ -98,6 +98,8 @@ pub fn Work.wording(self) -> Text {
 // Books often cite a work in full again in each chapter, perhaps with fewer details. Another
 // edition has another year, and so counts as another work.
 pub fn Work.is_same_as(self, other: Work) -> Bool {
+  claim if self == other { result }
+
   if @publication.main_title != other.publication.main_title { return false }
   if @is_title_essay_of(other) or other.is_title_essay_of(self) { return false }
 
