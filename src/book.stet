@@ -12,20 +12,75 @@ pub fn Entry.end(self) -> Int { @note.start + @citation.end }
 
 pub data Book { text: Str, entries: List<Entry>, works: List<Work> }
 
+spec fn Entry.is_shorthand(self) -> Bool {
+  @citation.essay is none and @citation.form is not :full(_) | :idem_full(_)
+}
+
+spec fn introduces(entries: [Entry], work: Int) -> Bool {
+  any entry in entries {
+    not entry.is_shorthand() and entry.outcome is :resolved(place) and place.work == work
+  }
+}
+
+// Each work was introduced by a citation, and a shorthand only gets works introduced before it.
+spec fn cites_known_works(entries: [Entry], work_count: Int) -> Bool {
+  opaque
+  (every work in 0..work_count { introduces(entries, work) }) and every at, entry in entries {
+    every place in entry.outcome.places() {
+      0 <= place.work < work_count
+        and (not entry.is_shorthand() or introduces(entries[..at], place.work))
+    }
+  }
+}
+
+proof fn one_more_entry(entries: [Entry], before: Int, next: Entry, after: Int) {
+  require cites_known_works(entries, before)
+  require every place in next.outcome.places() { 0 <= place.work < after }
+  require after == before
+    or (after == before + 1
+      and not next.is_shorthand()
+      and next.outcome is :resolved(place)
+      and place.work == before)
+  claim cites_known_works(entries + [next], after)
+
+  longer = entries + [next]
+  prove every at in 0..=entries.size { longer[..at] == entries[..at] }
+  prove longer[..entries.size] == entries
+  prove every at, entry in longer {
+    every place in entry.outcome.places() {
+      not entry.is_shorthand() or introduces(longer[..at], place.work)
+    }
+  } by {
+    cases at < entries.size
+  }
+}
+
 pub fn read(text: Str) -> Book {
+  claim result.text == text
+
+  claim cites_known_works(result.entries, result.works.size)
+
   var resolver = Resolver(), entries = List<Entry>(), chapter = 1
   for note in notes.split(text) {
+    invariant cites_known_works(entries, resolver.works.size)
+
     if note.chapter != chapter { resolver.start_chapter() }
     chapter = note.chapter
 
     var read_to = 0  // An issue that turns out to be part of an ibid. isn't a citation as well.
     var scanner = citations.Scanner(text[note.start..note.end])
     while not scanner.is_done() {
+      invariant cites_known_works(entries, resolver.works.size)
+
       for found in scanner.read_on(clue => resolver.has_fit(clue)) {
+        invariant cites_known_works(entries, resolver.works.size)
+
         var citation = best_reading(found, resolver) else continue
         if citation.start < read_to { continue }
 
+        spec known = resolver.works.size
         outcome = resolve(edit citation, edit resolver)
+        proof one_more_entry(entries, known, Entry { note, citation, outcome }, resolver.works.size)
         read_to = citation.end
         entries.push(Entry { note, citation, outcome })
       }
@@ -39,6 +94,13 @@ pub fn read(text: Str) -> Book {
 
 // The outcome decides whether the citation takes in an issue that's named after it.
 fn resolve(edit citation: Citation, edit resolver: Resolver) -> Outcome {
+  claim every place in result.places() { 0 <= place.work < resolver.works.size }
+  claim resolver.works.size == (old resolver.works).size
+    or (resolver.works.size == (old resolver.works).size + 1
+      and result is :resolved(place)
+      and place.work == (old resolver.works).size
+      and (citation.essay is not none or citation.form is :full(_) | :idem_full(_)))
+
   issue = citation.named_issue?.issue
   outcome = if citation.essay is some(essay) {
     resolver.resolve_essay(essay, citation.form, citation.locator, issue)

@@ -278,9 +278,18 @@ pub fn Resolver.resolve_essay(
         or (old self).lists_meanings(result.places(), shorthand, issue))
   }
 
+  // An idem after it won't take the author of a book that the essay may be in for the essay's.
+  claim if not any id in 0..(old @works).size { (old self).means_only(shorthand, issue, id) } {
+    every place in result.places() {
+      place.is_by_another == not @works[place.work].is_by((old self).writers_of(essay))
+    }
+  }
+
   // It adds no work but the one that it's counted for.
   claim @works == old @works
-    or (result is :resolved(place) and @works == old @works + [@works[place.work]])
+    or (result is :resolved(place)
+      and place.work == (old @works).size
+      and @works == old @works + [@works[place.work]])
 
   // It inherits no page, and one that's written is never replaced.
   claim if result is :resolved(place) { place.locator.pages == written.pages }
