@@ -40,6 +40,8 @@ type Kind =
   | title_alone(Item)
   | idem(Item)
   | supra(Item, NoteNumber)
+  | idem_supra(NoteNumber)
+  | loc_cit_in(Item, NoteNumber)
   | see_note(NoteNumber)
   | shelf_mark
 
@@ -49,6 +51,7 @@ type Step =
   | cite_before_words(Item)
   | commentary
   | new_note
+  | new_chapter
 
 fn written(kind: Kind, page: Page?) -> Text {
   wording: Text = match kind {
@@ -61,6 +64,8 @@ fn written(kind: Kind, page: Page?) -> Text {
     :title_alone(item) => "*{item.keyword()}*"
     :idem(item) => "Idem, {item.keyword()}"
     :supra(item, number) => "{item.surname()}, supra note {number}"
+    :idem_supra(number) => "Idem, supra note {number}"
+    :loc_cit_in(item, number) => "{item.surname()}, loc. cit. (n. {number})"
     :see_note(number) => "note {number} above"
     :shelf_mark => "HO 42/95"
   }
@@ -82,7 +87,11 @@ data Meaning { item: Item, page: Page? = none, essay: Piece? = none }
 // What a citation may mean. It's empty if the citation is unresolved.
 type Meanings = List<Meaning>
 
-type Model { cited: List<Item> = [], notes: List<List<Meanings>> = [[]] }
+type Model {
+  cited: List<Item> = [],
+  notes: List<List<Meanings>> = [[]],
+  earlier_notes: Int = 0,  // How many of those are in earlier chapters.
+}
 
 fn Model.all(self) -> List<Meanings> { @notes.flat_map(note => copy note) }
 
@@ -112,13 +121,29 @@ fn whole_note(citations: [Meanings]) -> Meanings {
 }
 
 fn Model.earlier_note(self, number: Int) -> List<Meanings> {
-  if number < @notes.size { @notes[number - 1] } else { [] }
+  at = @earlier_notes + number - 1
+  if at < @notes.size - 1 { @notes[at] } else { [] }
+}
+
+fn Model.in_note(self, number: Int, surname: Str) -> Meanings {
+  merged(@earlier_note(number)).filter(each => each.item.surname() == surname)
+}
+
+fn without_pages(meanings: Meanings) -> Meanings {
+  meanings.map(each => Meaning { item: each.item })
 }
 
 // The last citation in this note, or else all of those in the note before.
 fn Model.just_before(self) -> List<Meanings> {
   if @notes[@notes.size - 1].last() is some(last) { return [last] }
   @notes.get(@notes.size - 2) else []
+}
+
+fn Model.last_surname(self) -> Text? {
+  last = try @just_before().last()
+  surnames = last.map(each => "{each.item.surname()}")
+    + last.filter_map(each => each.essay).map(essay => "{essay.surname}")
+  if Set.of(surnames).keys() is [surname] { surname } else { none }
 }
 
 fn Model.last_page(self, item: Item) -> Page? {
@@ -145,16 +170,10 @@ fn Model.meanings(self, kind: Kind) -> Meanings {
       .map(each => Meaning { ..each, page: @last_page(each.item) })
     :short_title(item) => @works_of(item.surname(), item.keyword())
     :title_alone(item) => @works(each => each.keyword() == item.keyword())
-    :idem(item) => {
-      last = @just_before().last() else return []
-      surnames = last.map(each => "{each.item.surname()}")
-        + last.filter_map(each => each.essay).map(essay => "{essay.surname}")
-      [surname] = Set.of(surnames).keys() else return []
-      @works_of(surname, item.keyword())
-    }
-    :supra(item, number) => merged(@earlier_note(number))
-      .filter(each => each.item.surname() == item.surname())
-      .map(each => Meaning { item: each.item })
+    :idem(item) => @works_of(@last_surname() else return [], item.keyword())
+    :supra(item, number) => without_pages(@in_note(number, item.surname()))
+    :idem_supra(number) => without_pages(@in_note(number, @last_surname() else return []))
+    :loc_cit_in(item, number) => @in_note(number, item.surname())
     :see_note(number) => whole_note(@earlier_note(number))
     :shelf_mark => []
   }
@@ -175,10 +194,10 @@ fn Model.cite_essay(edit self, piece: Piece, kind: Kind, page: Page?) -> List<Te
     }
   }
 
-  books = if kind is :idem(item) {
-    @works_of(piece.surname, item.keyword())
-  } else {
-    @meanings(kind)
+  books = match kind {
+    :idem(item) => @works_of(piece.surname, item.keyword())
+    :idem_supra(number) => without_pages(@in_note(number, piece.surname))
+    else => @meanings(kind)
   }
 
   if books is [only] {
@@ -225,7 +244,11 @@ fn Model.write(edit self, step: Step) -> List<Stretch> {
     :commentary => [:commentary("In 1832, few in London agreed. ")]
     :new_note => {
       @notes.push([])
-      [:commentary("\n{@notes.size}. So it goes. ")]
+      [:commentary("\n{@notes.size - @earlier_notes}. So it goes. ")]
+    }
+    :new_chapter => {
+      @earlier_notes = @notes.size
+      [:commentary("\n")] + @write(:new_note)
     }
   }
 }
