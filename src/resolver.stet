@@ -1,5 +1,5 @@
 // Remembers what a book has cited so far, and works out what each citation refers to.
-part resolver_specs
+part resolver_lemmas, resolver_specs
 
 import ./authors { Authors }
 import ./citations { Essay, Form, Pointer }

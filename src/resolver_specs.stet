@@ -170,18 +170,6 @@ spec fn last_locator(places: [Place], id: Int) -> Locator {
   if last.work == id { last.locator } else { last_locator(places[..places.size - 1], id) }
 }
 
-proof fn last_locator_survives_filter(places: [Place], id: Int, keep: fn(Place) -> Bool) {
-  require every place in places {
-    if place.work == id { keep(place) }
-  }
-
-  claim last_locator(places.filter(keep), id) == last_locator(places, id)
-
-  if not places.is_empty() {
-    last_locator_survives_filter(places[..places.size - 1], id, keep)
-  }
-}
-
 // Where the work was last cited, or none if that citation was ambiguous.
 spec fn last_certain_locator(history: [Outcome], id: Int) -> Locator? {
   last = try history.last()
@@ -227,26 +215,6 @@ spec fn Resolver.has_right_pages(
   }
 }
 
-proof fn plain_ibid_is_resolved(resolver: Resolver, outcome: Outcome) {
-  require resolver.knows_all(outcome.places()), has_real_choice(outcome)
-  require resolver.lists_meanings(outcome.places(), :ibid(Clue {}), none)
-  claim if resolver.antecedents(Clue {}) is [:resolved(earlier)] {
-    outcome is :resolved(place) and place.work == earlier.work
-  }
-
-  if resolver.antecedents(Clue {}) is [:resolved(earlier)] {
-    prove resolver.fits_one_of(resolver.antecedents(Clue {})[0], Clue {})
-    prove every id in 0..resolver.works.size {
-      resolver.ibid_may_mean(Clue {}, id) == (id == earlier.work)
-    }
-
-    prove lists(outcome.places(), earlier.work)
-    prove every place in outcome.places() { place.work == earlier.work } by {
-      prove lists(outcome.places(), place.work)
-    }
-  }
-}
-
 // Says whether such a citation means this work, and can mean no other.
 spec fn Resolver.means_only(self, form: Form, issue: Issue?, id: Int) -> Bool {
   not @names_other_issue(form, issue)
@@ -267,18 +235,6 @@ spec fn counts_essay(before: [Work], after: [Work], essay: Work, outcome: Outcom
   }
 }
 
-proof fn resolved_means_only(resolver: Resolver, form: Form, issue: Issue?, outcome: Outcome) {
-  require resolver.knows_all(outcome.places()), has_real_choice(outcome)
-  require resolver.lists_meanings(outcome.places(), form, issue)
-  claim every id in 0..resolver.works.size {
-    resolver.means_only(form, issue, id) == (outcome is :resolved(place) and place.work == id)
-  }
-
-  if outcome is :ambiguous(places) {
-    prove lists(places, places[0].work) and lists(places, places[1].work)
-  }
-}
-
 // A full citation gets every earlier work that's the same, or else it's a new one.
 spec fn counts_full(before: [Work], after: [Work], cited: Work, outcome: Outcome) -> Bool {
   if any known in before { known.is_same_as(cited) } {
@@ -286,28 +242,5 @@ spec fn counts_full(before: [Work], after: [Work], cited: Work, outcome: Outcome
       and every id, known in before { lists(outcome.places(), id) == known.is_same_as(cited) }
   } else {
     after == before + [cited] and outcome is :resolved(place) and place.work == before.size
-  }
-}
-
-proof fn same_last_author(before: Resolver, after: Resolver) {
-  require keeps_works(before.works, after.works), before.recent() == after.recent()
-  claim before.last_author() == after.last_author()
-}
-
-proof fn introduced_is_counted(before: [Work], after: [Work], cited: Work, outcome: Outcome) {
-  require before.size <= after.size, has_real_choice(outcome)
-  require every place in outcome.places() { 0 <= place.work < after.size }
-  require every id, known in after { lists(outcome.places(), id) == known.is_same_as(cited) }
-  require every id, known in before { after[id].is_same_as(cited) == known.is_same_as(cited) }
-  require if any known in before { known.is_same_as(cited) } {
-    after.size == before.size
-  } else {
-    after == before + [cited]
-  }
-
-  claim counts_full(before, after, cited, outcome)
-
-  if outcome is :ambiguous(places) {
-    prove lists(places, places[0].work) and lists(places, places[1].work)
   }
 }
