@@ -47,9 +47,7 @@ fn is_shorter_form(short: [Text], long: [Text]) -> Bool {
   claim if short == long { result }
 
   var matched = 0
-  for at, name in long {
-    invariant if short == long { matched == at }
-
+  for name in long {
     wanted = short.get(matched) else break
     if wanted == name or is_initial_of(wanted, name) or is_initial_of(name, wanted) { matched += 1 }
   }

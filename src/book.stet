@@ -44,15 +44,7 @@ proof fn one_more_entry(entries: [Entry], before: Int, next: Entry, after: Int) 
   claim cites_known_works(entries + [next], after)
 
   longer = entries + [next]
-  prove every at in 0..=entries.size { longer[..at] == entries[..at] }
   prove longer[..entries.size] == entries
-  prove every at, entry in longer {
-    every place in entry.outcome.places() {
-      not entry.is_shorthand() or introduces(longer[..at], place.work)
-    }
-  } by {
-    cases at < entries.size
-  }
 }
 
 pub fn read(text: Str) -> Book {
@@ -62,19 +54,13 @@ pub fn read(text: Str) -> Book {
 
   var resolver = Resolver(), entries = List<Entry>(), chapter = 1
   for note in notes.split(text) {
-    invariant cites_known_works(entries, resolver.works.size)
-
     if note.chapter != chapter { resolver.start_chapter() }
     chapter = note.chapter
 
     var read_to = 0  // An issue that turns out to be part of an ibid. isn't a citation as well.
     var scanner = citations.Scanner(text[note.start..note.end])
     while not scanner.is_done() {
-      invariant cites_known_works(entries, resolver.works.size)
-
       for found in scanner.read_on(clue => resolver.has_fit(clue)) {
-        invariant cites_known_works(entries, resolver.works.size)
-
         var citation = best_reading(found, resolver) else continue
         if citation.start < read_to { continue }
 

@@ -42,6 +42,8 @@ pub fn rewritten(book: Book) -> Text {
   for index, entry in book.entries {
     invariant position == read_to(book, index)
     invariant between(book, 0, position) == with_wordings(book, originals, index)
+
+    // The output has got just as far, with the same commentary.
     invariant text.bytes == with_wordings(book, rewordings, index)
 
     text.add(book.text[position..entry.start()])

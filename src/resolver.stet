@@ -310,7 +310,6 @@ pub fn Resolver.resolve_essay(
     @outcome_of(shorthand, written, issue)
   }
 
-  prove writers == @writers_of(essay)
   prove if not (essay.authors is none and @recent().is_empty()) {
     every id in 0..@works.size {
       @means_only(shorthand, issue, id) == (book is :resolved(place) and place.work == id)

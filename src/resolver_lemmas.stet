@@ -21,12 +21,10 @@ proof fn plain_ibid_is_resolved(resolver: Resolver, outcome: Outcome) {
   }
 
   if resolver.antecedents(Clue {}) is [:resolved(earlier)] {
-    prove resolver.fits_one_of(resolver.antecedents(Clue {})[0], Clue {})
     prove every id in 0..resolver.works.size {
       resolver.ibid_may_mean(Clue {}, id) == (id == earlier.work)
     }
 
-    prove lists(outcome.places(), earlier.work)
     prove every place in outcome.places() { place.work == earlier.work } by {
       prove lists(outcome.places(), place.work)
     }

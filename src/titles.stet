@@ -122,9 +122,7 @@ pub fn is_shortening(short: [Text], full: [Text]) -> Bool {
   claim if short == full or short.is_empty() { result }
 
   var matched = 0
-  for at, word in full {
-    invariant if short == full { matched == at }
-
+  for word in full {
     wanted = short.get(matched) else break
     if wanted == word or (wanted.strip_suffix(".") is some(stem) and word.starts_with(stem)) {
       matched += 1
