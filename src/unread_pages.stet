@@ -41,8 +41,9 @@ fn is_marked_page(passage: Passage, at: Int) -> Bool {
   if key.starts_with("p") and key.trim_start_chars("p").get(0) is some('0'..='9') { return true }
   if not vocabulary.page_markers.has(key) and not vocabulary.leaf_markers.has(key) { return false }
 
-  number = if passage.key(at + 1) == "." and not key.starts_with("page") { at + 2 } else { at + 1 }
-  passage.is_abbreviated(at) or could_number_page(passage, number)
+  has_period = passage.key(at + 1) == "." and not key.starts_with("page")
+  has_mark = has_period or passage.kind(at + 1) is :parenthesis | :symbol
+  could_number_page(passage, if has_mark { at + 2 } else { at + 1 })
 }
 
 fn is_bare_page(passage: Passage, at: Int) -> Bool {

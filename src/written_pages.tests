@@ -83,6 +83,7 @@ test "a number in the commentary, or another citation's page, leaves the page in
     ", on the years 1830-40.",
     ", which gives the total (40).",
     ", on the title page. 40 were sold.",
+    ", on the meeting at 3 p.m. that day.",
     " (1963).",
     " (c. 1830).",
     " (i.e., the fief).",
