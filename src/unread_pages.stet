@@ -1,13 +1,24 @@
-// Spots a page after a shorthand that isn't in a form that we can read, as in "Ibid., xcii" or
+// Spots a page beside a shorthand that isn't in a form that we can read, as in "Ibid., xcii" or
 // "Ibid., my italics, p. 9". If it passed for commentary, the earlier page would be shown instead.
 part of citations
 
-fn Match.leaves_page_unread(self, passage: Passage) -> Bool {
+fn Match.leaves_page_unread(self, passage: Passage, from: Int) -> Bool {
   may_inherit =
     @form is :ibid(_) | :loc_cit(_) or (@form is :pointer(pointer) and pointer.means_same_place)
   if not may_inherit or @locator != Locator {} { return false }
 
-  (@issue is some((issue, _)) and issue.locator.pages is not none) or has_page(passage, @end)
+  (@issue is some((issue, _)) and issue.locator.pages is not none)
+    or has_page(passage, @end)
+    or follows_page(passage, from)
+}
+
+// As in "pp. 9–12 of ibid."
+fn follows_page(passage: Passage, from: Int) -> Bool {
+  if passage.key(from - 1) != "of" { return false }
+
+  var at = from - 2
+  while could_number_page(passage, at) or passage.kind(at) is :dash | :comma { at -= 1 }
+  at < from - 2 and vocabulary.page_markers.has(passage.key(at))
 }
 
 // Looks through the rest of the clause, as far as anything that could begin another citation.

@@ -72,6 +72,13 @@ test "a page that can't be read stays where it is, and the volume is kept" {
     == ["{feudal}, vol. 2 [was: Ibid.]{place}.", "{feudal}, vol. 2 [was: Ibid.]."]
 }
 
+test "a page before a shorthand isn't replaced either" {
+  page = each("See p. 9", "See pp. 9–12, 14", "Page xii")
+  shorthand = each("ibid.", "Bloch, loc. cit.")
+  expect counted(["{feudal}, 45.", "{page} of {shorthand}"])[1] == "1: {feudal}"
+  expect counted(["{feudal}, 45.", "He quotes 9 of {shorthand}"])[1] == "1: {feudal}, 45"
+}
+
 test "a book's page isn't inherited when another follows a date" {
   expect counted(["{feudal}, 45.", "Ibid. May 5, 1920, 7."])[1] == "1: {feudal}"
 }
