@@ -5,6 +5,12 @@
   page, so it does, and they stay after it. A shortened citation before them has no page.
 - **Is a lettered page with nothing to lead up to it a page, as in "Greenhouse (n 4) B4"?** It isn't,
   though a number is. "Ibid. A14." is the one exception, since it would otherwise inherit a page.
+- **Do "Ibid.; p. 9" and "Ibid., and p. 9" replace the page, or add one?** They're taken to add one,
+  so the earlier page is inherited, and "p. 9" is marked as a reference that can't be read.
+- **Should "Ibid. 40 were killed" have page 40?** It does, since it can't be told from "Ibid. 40 is
+  the source". The number is kept in the original wording, but leaves the commentary.
+- **Should "Scott, loc. cit., 92 (1987): 14" be unresolved, as an ibid. for another issue is?**
+  Rule 7 only names ibid., so it's counted for Scott's earlier article, at page 92.
 
 ## Rules that must always hold
 1. A shorthand is only ever credited to a work that the book has already cited.
@@ -34,8 +40,9 @@
 - After a note that cites several authors, idem means the last one.
 - A page is inherited after ibid., loc. cit., an idem with no title and a bare "see note 3", which
   mean "the same place". Op. cit., a short title and "Smith, supra note 3" mean only the work.
-- A shorthand inherits no page if one follows it that can't be read, as in "Ibid., xcii", "Ibid. (9)"
-  or "Ibid., my italics, p. 9". It then has none, and those words stay after it.
+- A shorthand before a page that can't be read stays in the same volume, and those words stay after
+  it. "Ibid. (see p. 12 above)" has no such page.
+- The "I" of "Ibid. I have doubts" is commentary, and not a page.
 - An ibid. after an ambiguous citation lists the same candidates, even with a name before it.
 - An ibid. or a bare pointer is unresolved if any citation in the note that it refers to is.
 - An ibid. with a page but no volume stays in the same volume. One with a new volume inherits no
@@ -52,7 +59,7 @@
 - Loc. cit. takes the page of that work's latest citation, and none if that citation was ambiguous.
 - Op. cit. or loc. cit. with no name or title is unresolved.
 - A work that's cited in full again, with more or fewer details, is the same work and keeps its
-  first wording. Another year makes it another work.
+  first wording. Another year makes it another work. A second "hereafter" replaces its first.
 - "Thompson, Making, 45 (1832)", with a comma before the page and only a year after it, is a
   shortened citation if an earlier work fits it, and otherwise a full one.
 - Before a date, "§ 3" and "vii" are pages too. The numbers of "Catch-22" and "Henry VIII" aren't.

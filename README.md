@@ -81,6 +81,13 @@ be one after a comma, a colon, "at" or "p.". Before a full citation's date it st
 in `Bell, Roads, A1 (1961)`. In `Dornberger, V2, 45` it's the title if an earlier work fits that,
 but in `Idem, V2, 45` it's a page, unless it's in italics.
 
+### Pages that can't be read
+If a shorthand has what's plainly a page, but that can't be read, the citation has no page and
+inherits none. That's so of `Ibid., xcii`, `Ibid. (9)`, `Ibid., my italics, p. 9` and `p. 9 of
+ibid.` A page after it is only looked for in the rest of the clause, as far as a capitalized word or
+one such as "and" or "quoting". So the earlier page is still shown in `Ibid.; p. 9` and `Ibid., and
+p. 9`, and also if the page is in words, as in `Ibid., nine`.
+
 ### Pages before the date
 A title can end in a number too, so pages are only looked for before a parenthesis that holds just a
 year, or has "ed.", "eds." or "trans." just before the year, and has no page after it.
@@ -114,31 +121,65 @@ those four fields, and an `unresolved` one adds `reason`. All citations of a wor
     {"chapter":1,"note":"2","original":"Ibid.","status":"resolved","work":1,"citation":"Marc Bloch, Feudal Society (London, 1961), 45","pages":"45"}
 
 ## What's proved, and what's tested
-Once a citation has been read, these are proved for any sequence of citations:
+The proofs begin once a citation has been read from the text, and hold for any sequence of
+citations. They take as given whether a name or a title fits a work, whether two works, books or
+issues are the same, and where each note and chapter ends.
 
-- Ibid., a shortened citation or a pointer by itself never adds a work, and is only credited to one
-  that's been cited already.
-- A page that was read from a citation is never replaced by an inherited one. If an ibid. was found
-  to name an article's own issue, with a page after it, then that's the page.
-- A shortened citation or a loc. cit. by itself that gives a name or a title, and no note number,
-  gets every earlier work that fits and no others. So it's never resolved to one of two.
-- An ibid. that follows an unresolved citation is unresolved, and so is an essay in it. Any other
-  ibid. by itself that gets an answer includes each work that the citation before it may mean,
-  unless a name rules that work out.
-- An ibid. by itself with no name only gets works that are cited in its own note or the one just
-  before. If nothing was found in either, it's unresolved and adds no work, and the same goes for an
-  idem, and for an essay that's by an idem or in such an ibid.
-- An ibid. by itself never gets a work whose issue was found to differ from the one that it names.
-- If an essay in a shorthand is resolved, it inherits no page. It's counted for an earlier essay
-  that its title and any author that it names fit, or else for a new work, whose book is an earlier
-  work or an earlier essay's book. It adds no other work, and none if it isn't resolved.
+### Proved
+**Which work a citation gets**
+- A shorthand by itself adds no work, and only gets works that an earlier citation in the book
+  introduced. Nothing later moves a work, or changes anything in it but its "hereafter" name.
+- A full citation gets each earlier work that's the same, or else is one new work.
+- A shorthand gets every work that it may mean and no others. It's resolved if there's just one, and
+  lists them all if there are more.
+  - A shortened citation or a loc. cit. may mean any earlier work that its name or title fits.
+  - A pointer may mean those that fit in the note that it names. A bare pointer is unresolved if any
+    citation in that note is.
+  - An ibid. may mean the works of the last citation in its own note, or else of all those in the
+    note before, and a name or a title chooses among those citations. It's unresolved if any of them
+    is, or if it names another issue of a work that it may mean. Only with a name does it reach over
+    a note with no citation.
+  - An idem with no title or reference is an ibid. Any other stands for the author of the last
+    citation in its own note or the one before. It's unresolved and adds no work if there's no such
+    citation, or no one certain author.
+- If an essay's shorthand means one work, the essay is in that book, or in that essay's book. It
+  gets every earlier essay there that fits it, or else is one new work. But it's unresolved if it
+  has no certain author, or if that work is an article. If the shorthand means several works or
+  none, the essay isn't resolved and adds no work.
 
-The rest is only tested: finding the notes, citations, dates and pages in the text, including pages
-before the date, lettered pages and shortened citations before other words; telling books, essays
-and articles apart; whether a name or a title fits, and whether two issues or two books are the
-same; which book an essay is in, and that it isn't added twice; which author an idem means, which
-work a pointer picks, which page is inherited, and writing the output with nothing lost. The tests
-have examples of each form, compare generated books with a plain model, draw works at different
-pages and pairs of issues, compare lettered pages with numbers, and run books of 20,000 notes, which
-take from one second to a few. Time grows with the number of citations times the number of works, so
-give it a book at a time.
+**Which page it gets**
+- A page that was read is never replaced by an inherited one, and none is inherited where one was
+  spotted that can't be read. If an ibid. was found to name an article's own issue, with a page
+  after it, then that's the page.
+- Otherwise an ibid., or a pointer that means the same place, inherits the last page given for that
+  work in the citations that it refers to. Loc. cit. inherits that of the work's latest citation,
+  and none if that was ambiguous. No other shorthand inherits a page, and nor does one with its own
+  volume. Nor does an essay in a shorthand, if that essay is resolved.
+
+**What's written out**
+- The rewritten notes are the input with nothing changed but its citations. Each of those keeps its
+  wording, and gains only its expansion, its mark and perhaps a period.
+- A work is spelled out with the volume and pages that the citation got, and no others. The record
+  for a line of JSON has the citation's work and pages, or else all of its candidates.
+
+### Checked as it runs
+That the citations are in order, and don't overlap, is checked as the notes are rewritten. The
+program isn't proved to be free of panics.
+
+### Only tested
+- Finding the notes, chapters, citations, dates and pages in the text. That includes pages before
+  the date, lettered pages, pages that can't be read, shortened citations before other words, which
+  form a wording has, and when a period is added. So the rule that a work is one work at any page is
+  only tested.
+- Passing each citation on with the page and issue that were read for it, and its note's number.
+- Telling books, essays and articles apart, whether a name or a title fits, and whether two works,
+  books or issues are the same.
+- Which reason an unresolved citation is given, the volume of an essay in a shorthand, the pages of
+  its candidates when none is written, encoding the JSON, and reading and printing.
+
+The tests have examples of each form, and compare the whole output for generated books with a plain
+model's. They undo the marks in jumbled notes and expect the input back, write a page in many ways
+after each shorthand that could inherit one, draw works at different pages and pairs of issues, and
+compare lettered pages with numbers. They also run books of 20,000 notes, which take from one second
+to a few. Time grows with the number of citations times the number of works, so give it a book at a
+time.

@@ -49,7 +49,6 @@ proof fn one_more_entry(entries: [Entry], before: Int, next: Entry, after: Int) 
 
 pub fn read(text: Str) -> Book {
   claim result.text == text
-
   claim cites_known_works(result.entries, result.works.size)
 
   var resolver = Resolver(), entries = List<Entry>(), chapter = 1
