@@ -687,3 +687,20 @@ test "the page after an issue is only the page of an article in that issue" {
   expect last(["{strike}, 4.", "Ibid., 7 (May 3, 1920)."]) == "{strike}, 7"
   expect last(["{gender}: 1053.", "Idem, \"Gender,\" ibid., 91 (1986): 1060."]) == "{gender}, 1060"
 }
+
+test "a list inside a note doesn't take the place of the first notes" {
+  text = "1. {feudal}, 45.\n2. {orders}, 5.\n3. There are two reasons.\n"
+    + "1. The first is in {making}, 3.\n2. The second is plain.\n4. See note 1 above."
+  expect last_of(text) == "{feudal}, 45"
+}
+
+test "a wrapped date or law report isn't a note" {
+  wrapped = each("He died on\n3 May 1820.", "So held in Donoghue\n[1932] AC 562.")
+  expect last_of("1. {feudal}, 45.\n2. {wrapped}\n3. See note 1.") == "{feudal}, 45"
+}
+
+test "a note's number isn't a page of the note before it" {
+  expect last_of("1. {feudal}, 45.\n2. Ibid., 46ff\n1. {orders}, 5.\n2. See note 1.")
+    == "{orders}, 5"
+  expect counted(["{feudal}, 45,", "Ibid.", "Ibid."]) == List.filled(3, "1: {feudal}, 45")
+}
