@@ -50,3 +50,51 @@ test "notes are in order and don't overlap" (lines: List<Text>) {
     position = note.end
   }
 }
+
+// Writes two chapters with `wording` as one of the first five notes, and expects each note back.
+fn expect_whole_notes(wording: Str, position: Int, label: Str) {
+  var book = "", expected = List<Text>()
+  for chapter in 1..=2 {
+    for number in 1..=5 {
+      note = if chapter == 1 and number == position { wording } else { "So it is." }
+      book.add("{label.replace("~", "{number}")}{note}\n")
+      expected.push("{chapter}/{number} {note}")
+    }
+  }
+
+  expect shown(book) == expected
+}
+
+const labels: List<Text> = ["~. ", "~) ", "~\t", "~ ", "[~] ", "[^~]: "]
+
+test "whatever number a wrapped line begins with, each note comes back whole" {
+  number = each(1..=7)
+  wording = each(
+    "He died on\n{number} May 1820.",
+    "See p.\n{number}. So it is.",
+    "See Rome,\n{number}. So it is.",
+    "See AHR\n{number} (1986): 4.",
+    "See Rome (1986)\n45. So it is.",
+    "So held in Donoghue\n[1932] AC 562.",
+    "He left.\n40 men stayed.",
+    "He left.\n\n40 men stayed.",
+  )
+  expect_whole_notes(wording, each(1..=4), each(labels))
+}
+
+test "whatever list a note has in it, each note comes back whole" {
+  (position, label) = (each(1..=4), each(labels))
+  (size, marker) = (each(2..=6), each("~. ", "~) ", "   ~. ", "\t~. "))
+
+  // Such a list looks just like a new chapter, whose numbering the next note continues.
+  if size == position and marker == label { return }
+
+  var wording: Text = each("There are reasons.", "These are the reasons:\n")
+  for item in 1..=size { wording.add("\n{marker.replace("~", "{item}")}It is so.") }
+  expect_whole_notes(wording, position, label)
+}
+
+test "however a note ends, the next one is found" {
+  wording = each("Ibid., passim", "Ibid., 46ff", "Ibid., 4,", "As follows:", "See a.example/b-")
+  expect_whole_notes(wording, each(1, 2, 3, 5), each(labels))
+}
