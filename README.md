@@ -35,6 +35,10 @@ The input is UTF-8 text. A note begins with `3.`, `3)`, `3`, `[3]` or `[^3]:`, a
 several lines. If no line has a label, each line is a note. A title can be plain, in quotation marks
 or in `*italics*`.
 
+A wrapped line or a list's item that begins with a number stays in its note, if the numbering of the
+notes around it shows that. A list is still taken for a new chapter if it's in a chapter's last
+note, has more than 12 items, or looks just like the notes and ends at its own note's number.
+
 | Form | Examples | Inherits a page |
 |-|-|-|
 | Full, which needs a date | `Bloch, Feudal Society (London, 1961)`, `Scott, "Gender," AHR 91 (1986): 1053` | no |

@@ -8,7 +8,7 @@ pub data Note {
   end: Int,
 }
 
-type Line { text: Str, start: Int }
+type Line { text: Str, start: Int, is_indented: Bool }
 
 fn Line.end(self) -> Int { @start + @text.size }
 
@@ -32,7 +32,9 @@ fn trimmed_lines(book: Str) -> List<Line> {
   body = book.trim_prefix("\u{feff}")
   var lines = List<Line>(), start = book.size - body.size
   for line in body.split('\n') {
-    lines.push(Line { text: line.trim(), start: start + line.size - line.trim_start().size })
+    indent = line.size - line.trim_start().size
+    is_indented = indent > 1 or line.starts_with("\t")
+    lines.push(Line { text: line.trim(), start: start + indent, is_indented })
     start += line.size + 1
   }
 
@@ -40,22 +42,31 @@ fn trimmed_lines(book: Str) -> List<Line> {
 }
 
 fn labeled_notes(lines: [Line]) -> List<Note> {
-  var notes = List<Note>(), chapter = 1, last_number: Int? = none
-  var is_in_note = false
+  labels = read_labels(lines)
+  var notes = List<Note>(), chapter = 1, is_in_note = false
+  var last: Label? = none  // That of the last note that has a number.
+  var next = 0             // The first label that's still to be considered.
   for index, line in lines {
     if line.text.is_empty() { continue }
     above = if is_in_note { lines[index - 1].text } else { "" }
 
-    if read_label(line.text) is some(label) and label.starts_note(above, last_number) {
-      if label.name.to_int() is some(number) {
-        if last_number is some(last) and number <= last { chapter += 1 }
-        last_number = number
-      }
+    if labels.get(next) is some(label) and label.line == index {
+      items = if is_in_note and last is some(open) { list_size(labels[next..], open) } else { 0 }
+      next += max(items, 1)
+      if items == 0 and label.starts_note(above, last, labels.get(next)) {
+        if label.number is some(number) {
+          if last?.number is some(before) and number <= before { chapter += 1 }
+          last = label
+        }
 
-      start = line.end() - label.rest.size
-      notes.push(Note { label: label.name, chapter, start, end: line.end() })
-      is_in_note = true
-    } else if is_heading(line.text, above) {
+        start = line.end() - label.rest.size
+        notes.push(Note { label: label.name, chapter, start, end: line.end() })
+        is_in_note = true
+        continue
+      }
+    }
+
+    if is_heading(line.text, above) {
       is_in_note = false
     } else if is_in_note {
       notes[notes.size - 1].end = line.end()
@@ -66,22 +77,43 @@ fn labeled_notes(lines: [Line]) -> List<Note> {
 }
 
 type LabelStyle =
-  | bracketed   // [3], [^3]: or [^name]:
-  | punctuated  // 3. or 3) or 3 and a tab
-  | bare        // 3 and a space
+  | markdown     // [^3]: or [^name]:
+  | bracketed    // [3]
+  | period       // 3.
+  | parenthesis  // 3)
+  | tab          // 3 and a tab
+  | bare         // 3 and a space
 
-type Label { name: Str, style: LabelStyle, rest: Str }
+// What a line begins with, if that looks like a note's label.
+type Label { name: Str, number: Int?, style: LabelStyle, rest: Str, line: Int, is_indented: Bool }
+
+fn read_labels(lines: [Line]) -> List<Label> {
+  var labels = List<Label>()
+  for index, line in lines {
+    (name, style, rest) = read_label(line.text) else continue
+    labels.push(Label {
+      name,
+      number: name.to_int(),
+      style,
+      rest: rest.trim_start(),
+      line: index,
+      is_indented: line.is_indented,
+    })
+  }
+
+  labels
+}
 
 const digits = ascii_set("0123456789")
 
-fn read_label(line: Str) -> Label? {
+// Returns the label's name and style, and the rest of the line.
+fn read_label(line: Str) -> (Str, LabelStyle, Str)? {
   if line.strip_prefix("[^") is some(inside) and inside.cut_text("]:") is (name, some(rest)) {
-    return Label { name, style: :bracketed, rest: rest.trim_start() }
+    return (name, :markdown, rest)
   }
 
   if line.strip_prefix("[") is some(inside) and inside.cut(']') is (name, some(rest)) {
-    if name.parse_digits(10) is none { return none }
-    return Label { name, style: :bracketed, rest: rest.trim_start() }
+    return if name.parse_digits(10) is none { none } else { (name, :bracketed, rest) }
   }
 
   after = line.trim_start_chars(digits)
@@ -90,22 +122,86 @@ fn read_label(line: Str) -> Label? {
   is_set_off = if rest.is_empty() { not after.is_empty() } else { rest[0].is_space() }
   if number.to_int() is none or not is_set_off { return none }
 
-  is_bare = after.starts_with(" ")
-  Label { name: number, style: if is_bare { :bare } else { :punctuated }, rest: rest.trim_start() }
+  style: LabelStyle = match after[0] {
+    '.' => :period
+    ')' => :parenthesis
+    '\t' => :tab
+    else => :bare
+  }
+
+  (number, style, rest)
 }
 
-// A wrapped line can begin with a page or a year that looks just like a label. `above` is the line
-// before, if that's part of a note.
-fn Label.starts_note(self, above: Str, last_number: Int?) -> Bool {
-  if @style == :bracketed { return not awaits_number(above) }
+fn Label.follows(self, earlier: Label) -> Bool {
+  @number is some(number) and number > 0 and earlier.number == number - 1
+}
 
-  number = @name.to_int() else panic("only a bracketed label can be a name")
-  is_next = last_number is some(last) and number - 1 == last
-  if is_next { return not awaits_number(above) }
+fn Label.looks_like(self, other: Label) -> Bool {
+  @style == other.style and @is_indented == other.is_indented
+}
+
+// A longer list is more likely a chapter whose own numbering has a slip in it.
+const longest_list = 12
+
+// A list inside a note begins at 1, as a chapter does, but the note's numbering goes on after it.
+// Returns how many of these labels are such a list in the `open` note.
+fn list_size(labels: [Label], open: Label) -> Int {
+  first = labels[0]
+  if first.number != 1 or first.style == :markdown { return 0 }
+
+  var size = 1
+  while labels.get(size) is some(item)
+      and item.follows(labels[size - 1])
+      and item.looks_like(first) {
+    size += 1
+  }
+
+  after = labels.get(size) else return 0
+
+  // If numbers are aligned on the right, a chapter's 9 is indented further than its 10.
+  continues_chapter = after.follows(labels[size - 1]) and first.looks_like(open)
+  if after.follows(open) and not continues_chapter and size <= longest_list { size } else { 0 }
+}
+
+// A wrapped line can begin with a page or a date that looks just like a label. The numbers of the
+// `last` note and of the `next` label say the most about which it is. `above` is the line before,
+// if that's part of a note.
+fn Label.starts_note(self, above: Str, last: Label?, next: Label?) -> Bool {
+  if @style == :markdown { return true }
+
+  number = @number else panic("only a Markdown label can be a name")
+  is_odd = last is some(before) and before.style != @style
+  is_repeat = last?.number == number
+  is_continued = next is some(after) and after.follows(self) and after.style == @style
+  if is_continued and not is_repeat and not (is_odd and looks_like_year(number)) { return true }
+
+  if last is some(before) and @follows(before) {
+    is_cut_off = not above.is_empty() and not ends_sentence(above)
+    doubts = [is_odd, is_cut_off, next?.number == number].count(doubt => doubt)
+    return not awaits_number(above) and doubts < 2
+  }
+
+  // Numbers may be skipped, so it takes a second sign to say that the numbering passes this by.
+  if last is some(before) and next is some(after) and after.follows(before) {
+    lacks_period = not above.is_empty() and not above.ends_with(".")
+    is_doubtful = if @style == :bare {
+      lacks_period or number != 1
+    } else {
+      lacks_period and not is_repeat
+    }
+
+    if is_odd or is_doubtful { return false }
+  }
+
+  @stands_out(number, above) and (above.is_empty() or not is_odd)
+}
+
+// Says whether this could only be a label, going by the line above alone.
+fn Label.stands_out(self, number: Int, above: Str) -> Bool {
   if @style == :bare and number != 1 { return above.is_empty() and not looks_like_year(number) }
   if above.is_empty() { return true }
 
-  ends_mid_sentence = above[above.size - 1] is 'a'..='z'
+  ends_mid_sentence = @style != :bracketed and above[above.size - 1] is 'a'..='z'
   not (ends_mid_sentence or awaits_number(above) or looks_like_year(number))
 }
 
