@@ -704,3 +704,13 @@ test "a note's number isn't a page of the note before it" {
     == "{orders}, 5"
   expect counted(["{feudal}, 45,", "Ibid.", "Ibid."]) == List.filled(3, "1: {feudal}, 45")
 }
+
+test "notes with no labels are all read, even if one begins with a number" {
+  notes: List<Str> = ["{feudal}, 45.", "Ibid., 7.", "42 U.S.C. § 1983.", "Bloch, op. cit., 9."]
+  expect last_of(notes.join("\n")) == "{feudal}, 9"
+}
+
+test "a wrapped line that begins like a heading doesn't end its note" {
+  wrapped = each("It's disputed.\nPart of this is in\n", "See file\n#12 and ")
+  expect last_of("1. {feudal}, 45. {wrapped}{orders}, 5.\n2. Ibid.") == "{feudal}, 45 | {orders}, 5"
+}
