@@ -98,3 +98,29 @@ test "however a note ends, the next one is found" {
   wording = each("Ibid., passim", "Ibid., 46ff", "Ibid., 4,", "As follows:", "See a.example/b-")
   expect_whole_notes(wording, each(1, 2, 3, 5), each(labels))
 }
+
+test "wherever a note is wrapped, all of it is read" (breaks: [Bool; 24]) {
+  opening = each("Part of it is in", "Introduction to", "Chapter Two of", "Notes on", "#12 of")
+  var wording = "So."
+  for at, word in "{opening} the Study of Rome on 30 May 1820. {opening} Troy.".words().list() {
+    wording.add("{if breaks[at] { "\n" } else { " " }}{word}")
+  }
+
+  expect_whole_notes(wording, each(1, 5), each("~. ", "[^~]: "))
+}
+
+table Unlabeled | text: Str {
+  citation      | "Bo Bell, Rome (York, 1990), 4."
+  ibid          | "Ibid."
+  statute       | "42 U.S.C. § 1983."
+  article       | "35 U. Chi. L. Rev. 14."
+  volume        | "1 Blackstone, Commentaries 45."
+  report        | "[1932] AC 562."
+}
+
+test "without labels, each line is a note, whatever it begins with" (drawn: List<Unlabeled>) {
+  first = each(Unlabeled.citation, Unlabeled.statute)
+  lines = ([first, Unlabeled.ibid] + drawn).map(line => line.text)
+  expect shown(lines.join(each("\n", "\n\n")))
+    == List.filled_by(lines.size, at => "1/{at + 1} {lines[at]}")
+}
