@@ -32,8 +32,9 @@ code is still 0. It's 2 for a wrong option or input that can't be read, and 3 if
 
 ## What it reads
 The input is UTF-8 text. A note begins with `3.`, `3)`, `3`, `[3]` or `[^3]:`, and may run over
-several lines. If no line has a label, each line is a note. A title can be plain, in quotation marks
-or in `*italics*`.
+several lines. If no line has a label, each line is a note. A stray number, as in `42 U.S.C. § 1983`,
+isn't one. Text before the first note, or between a heading and the next note, is only copied. A
+title can be plain, in quotation marks or in `*italics*`.
 
 A wrapped line or a list's item that begins with a number stays in its note, if the numbering of the
 notes around it shows that. A list is still taken for a new chapter if it's in a chapter's last

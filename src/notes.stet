@@ -15,12 +15,12 @@ fn Line.end(self) -> Int { @start + @text.size }
 // Returns the notes in order. If no line has a label, each line is a note.
 pub fn split(book: Str) -> List<Note> {
   lines = trimmed_lines(book)
-  notes = labeled_notes(lines)
-  if not notes.is_empty() { return notes }
+  labels = read_labels(lines)
+  if are_labeled(lines, labels) { return labeled_notes(lines, labels) }
 
   var unlabeled = List<Note>()
   for line in lines {
-    if line.text.is_empty() or line.text.starts_with("#") { continue }
+    if line.text.is_empty() or is_markdown_heading(line.text) { continue }
     label = "{unlabeled.size + 1}"
     unlabeled.push(Note { label, chapter: 1, start: line.start, end: line.end() })
   }
@@ -41,8 +41,24 @@ fn trimmed_lines(book: Str) -> List<Line> {
   lines
 }
 
-fn labeled_notes(lines: [Line]) -> List<Note> {
-  labels = read_labels(lines)
+// A note with no label can begin with a number too, as "42 U.S.C. § 1983" and "[1932] AC 562" do.
+// If that passed for a label, all the lines before it would go unread.
+fn are_labeled(lines: [Line], labels: [Label]) -> Bool {
+  for at, label in labels {
+    may_be_stray = label.style == :bare or (label.style == :bracketed and label.is_like_year())
+    if not may_be_stray or (at > 0 and label.follows(labels[at - 1])) { return true }
+  }
+
+  first = labels.first() else return false
+  if first.number == 1 { return count_text(lines[..first.line]) == 0 }
+  count_text(lines) == labels.size and not first.is_like_year()
+}
+
+fn count_text(lines: [Line]) -> Int {
+  lines.count(line => not line.text.is_empty() and not looks_like_heading(line.text))
+}
+
+fn labeled_notes(lines: [Line], labels: [Label]) -> List<Note> {
   var notes = List<Note>(), chapter = 1, is_in_note = false
   var last: Label? = none  // That of the last note that has a number.
   var next = 0             // The first label that's still to be considered.
@@ -66,11 +82,14 @@ fn labeled_notes(lines: [Line]) -> List<Note> {
       }
     }
 
-    if is_heading(line.text, above) {
-      is_in_note = false
-    } else if is_in_note {
-      notes[notes.size - 1].end = line.end()
+    if not is_in_note { continue }
+
+    if looks_like_heading(line.text) {
+      end = labels[next..].first_where(label => label.may_come_after(last))?.line else lines.size
+      if is_heading(lines[index..end], above) { is_in_note = false }
     }
+
+    if is_in_note { notes[notes.size - 1].end = line.end() }
   }
 
   notes
@@ -136,6 +155,13 @@ fn Label.follows(self, earlier: Label) -> Bool {
   @number is some(number) and number > 0 and earlier.number == number - 1
 }
 
+fn Label.may_come_after(self, last: Label?) -> Bool {
+  before = last else return true
+  @style == :markdown or @follows(before) or (@style == before.style and not @is_like_year())
+}
+
+fn Label.is_like_year(self) -> Bool { @style != :markdown and @number is some(1000..=2100) }
+
 fn Label.looks_like(self, other: Label) -> Bool {
   @style == other.style and @is_indented == other.is_indented
 }
@@ -173,7 +199,7 @@ fn Label.starts_note(self, above: Str, last: Label?, next: Label?) -> Bool {
   is_odd = last is some(before) and before.style != @style
   is_repeat = last?.number == number
   is_continued = next is some(after) and after.follows(self) and after.style == @style
-  if is_continued and not is_repeat and not (is_odd and looks_like_year(number)) { return true }
+  if is_continued and not is_repeat and not (is_odd and @is_like_year()) { return true }
 
   if last is some(before) and @follows(before) {
     is_cut_off = not above.is_empty() and not ends_sentence(above)
@@ -193,19 +219,17 @@ fn Label.starts_note(self, above: Str, last: Label?, next: Label?) -> Bool {
     if is_odd or is_doubtful { return false }
   }
 
-  @stands_out(number, above) and (above.is_empty() or not is_odd)
+  @stands_out(above) and (above.is_empty() or not is_odd)
 }
 
 // Says whether this could only be a label, going by the line above alone.
-fn Label.stands_out(self, number: Int, above: Str) -> Bool {
-  if @style == :bare and number != 1 { return above.is_empty() and not looks_like_year(number) }
+fn Label.stands_out(self, above: Str) -> Bool {
+  if @style == :bare and @number != 1 { return above.is_empty() and not @is_like_year() }
   if above.is_empty() { return true }
 
   ends_mid_sentence = @style != :bracketed and above[above.size - 1] is 'a'..='z'
-  not (ends_mid_sentence or awaits_number(above) or looks_like_year(number))
+  not (ends_mid_sentence or awaits_number(above) or @is_like_year())
 }
-
-fn looks_like_year(number: Int) -> Bool { 1000 <= number <= 2100 }
 
 const number_markers: List<Text> = ["p.", "pp.", "vol.", "no.", "n.", "fol.", "chap.", "note", "at"]
 
@@ -224,8 +248,13 @@ const heading_words: List<Text> = [
   "notes", "part", "preface", "prologue",
 ]
 
-fn is_heading(line: Str, above: Str) -> Bool {
-  if line.starts_with("#") { return true }
+// "#12" is a number.
+fn is_markdown_heading(line: Str) -> Bool {
+  line.starts_with("#") and line.get(1) is not some('0'..='9')
+}
+
+fn looks_like_heading(line: Str) -> Bool {
+  if is_markdown_heading(line) { return true }
 
   first_word = line.words().first() else return false
   heading_words.has(first_word.trim_suffix(":").lower_ascii())
@@ -233,5 +262,14 @@ fn is_heading(line: Str, above: Str) -> Bool {
     and line.words().count() <= 8
     and not ends_sentence(line)
     and not awaits_number(line)
-    and (above.is_empty() or ends_sentence(above))
+}
+
+// Takes the lines from one that looks like a heading as far as the next note. If they go straight
+// on from the note above and end as running text does, they're more of that note.
+fn is_heading(lines: [Line], above: Str) -> Bool {
+  if above.is_empty() or is_markdown_heading(lines[0].text) { return true }
+
+  size = lines.find_where(line => line.text.is_empty()) else lines.size
+  last = lines[size - 1].text
+  ends_sentence(above) and not ends_sentence(last) and not awaits_number(last)
 }

@@ -124,3 +124,11 @@ test "without labels, each line is a note, whatever it begins with" (drawn: List
   expect shown(lines.join(each("\n", "\n\n")))
     == List.filled_by(lines.size, at => "1/{at + 1} {lines[at]}")
 }
+
+test "labels needn't begin at 1" {
+  label = each(labels)
+  book = "{label.replace("~", "1001")}A\nb.\n{label.replace("~", "1002")}C."
+  expect shown(book) == ["1/1001 A\nb.", "1/1002 C."]
+  expect shown("7 A.\n\n12 B.") == ["1/7 A.", "1/12 B."]
+  expect shown("Notes\n1 A\nb.") == ["1/1 A\nb."]
+}
