@@ -714,3 +714,10 @@ test "a wrapped line that begins like a heading doesn't end its note" {
   wrapped = each("It's disputed.\nPart of this is in\n", "See file\n#12 and ")
   expect last_of("1. {feudal}, 45. {wrapped}{orders}, 5.\n2. Ibid.") == "{feudal}, 45 | {orders}, 5"
 }
+
+test "a label can have a no-break space after it, or zeros before it" {
+  label = each("~.\u{a0}", "0~. ")
+  notes: List<Str> = ["{feudal}, 45.", "{orders}, 5.", "See note 1."]
+  text = List.filled_by(3, at => label.replace("~", "{at + 1}") + notes[at]).join("\n")
+  expect last_of(text) == "{feudal}, 45"
+}
