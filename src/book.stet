@@ -71,7 +71,7 @@ pub fn read(text: Str) -> Book {
       }
     }
 
-    resolver.finish_note(note.label)
+    resolver.finish_note(notes.plain_label(note.label))
   }
 
   Book { text, entries, works: resolver.works }

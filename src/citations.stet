@@ -8,6 +8,7 @@ import ./clues { Clue }
 import ./dates
 import ./issues { Issue }
 import ./locators { Locator }
+import ./notes
 import ./titles { Title }
 import ./tokens { Passage }
 import ./unreadable

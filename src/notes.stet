@@ -1,11 +1,18 @@
 // Finds the notes in a book's text. A note is kept as a position in that text, so that whatever
 // isn't rewritten can be copied exactly.
+import unicode
 
 pub data Note {
   label: Text,   // The note's number, or a Markdown footnote's name.
   chapter: Int,  // Starts at 1, and goes up each time that the numbering starts again.
   start: Int,    // The wording, without the label, is book[start..end].
   end: Int,
+}
+
+// Returns a label in the form by which pointers find it, so that "note 1" finds note 01.
+pub fn plain_label(label: Str) -> Text {
+  number = label.to_int() else return label
+  "{number}"
 }
 
 type Line { text: Str, start: Int, is_indented: Bool }
@@ -32,9 +39,9 @@ fn trimmed_lines(book: Str) -> List<Line> {
   body = book.trim_prefix("\u{feff}")
   var lines = List<Line>(), start = book.size - body.size
   for line in body.split('\n') {
-    indent = line.size - line.trim_start().size
-    is_indented = indent > 1 or line.starts_with("\t")
-    lines.push(Line { text: line.trim(), start: start + indent, is_indented })
+    (indent, rest) = unicode.split_prefix_where(line, c => c.is_space())
+    is_indented = indent.char_count() > 1 or indent == "\t"
+    lines.push(Line { text: unicode.trim(rest), start: start + indent.size, is_indented })
     start += line.size + 1
   }
 
@@ -114,7 +121,7 @@ fn read_labels(lines: [Line]) -> List<Label> {
       name,
       number: name.to_int(),
       style,
-      rest: rest.trim_start(),
+      rest: unicode.trim(rest),
       line: index,
       is_indented: line.is_indented,
     })
@@ -138,7 +145,7 @@ fn read_label(line: Str) -> (Str, LabelStyle, Str)? {
   after = line.trim_start_chars(digits)
   number = line.first_bytes(line.size - after.size)
   rest = after.strip_prefix(".") else after.trim_prefix(")")
-  is_set_off = if rest.is_empty() { not after.is_empty() } else { rest[0].is_space() }
+  is_set_off = if rest.chars.first() is some(next) { next.is_space() } else { not after.is_empty() }
   if number.to_int() is none or not is_set_off { return none }
 
   style: LabelStyle = match after[0] {

@@ -65,7 +65,7 @@ fn expect_whole_notes(wording: Str, position: Int, label: Str) {
   expect shown(book) == expected
 }
 
-const labels: List<Text> = ["~. ", "~) ", "~\t", "~ ", "[~] ", "[^~]: "]
+const labels: List<Text> = ["~. ", "~.\u{a0}", "~) ", "~\t", "~ ", "[~] ", "[^~]: "]
 
 test "whatever number a wrapped line begins with, each note comes back whole" {
   number = each(1..=7)
@@ -87,7 +87,7 @@ test "whatever list a note has in it, each note comes back whole" {
   (size, marker) = (each(2..=6), each("~. ", "~) ", "   ~. ", "\t~. "))
 
   // Such a list looks just like a new chapter, whose numbering the next note continues.
-  if size == position and marker == label { return }
+  if size == position and marker == label.replace("\u{a0}", " ") { return }
 
   var wording: Text = each("There are reasons.", "These are the reasons:\n")
   for item in 1..=size { wording.add("\n{marker.replace("~", "{item}")}It is so.") }

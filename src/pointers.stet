@@ -30,7 +30,7 @@ fn read_pointer(passage: Passage, from: Int, clue: Clue, is_expected: Bool) -> M
 
   if not names_note(passage, at) { return none }
 
-  label = passage.key(at + 1)
+  label = notes.plain_label(passage.key(at + 1))
   var end = at + 2
   if direction is none and direction_at(passage, passage.skip_comma(end)) is some(trailing) {
     direction = trailing
