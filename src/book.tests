@@ -721,3 +721,19 @@ test "a label can have a no-break space after it, or zeros before it" {
   text = List.filled_by(3, at => label.replace("~", "{at + 1}") + notes[at]).join("\n")
   expect last_of(text) == "{feudal}, 45"
 }
+
+test "the same headline in another newspaper is another work" {
+  (london, new_york) = ("The Times, May 3, 1920", "New York Times, May 3, 1920")
+  expect last(["\"Editorial,\" {london}, 4.", "\"Editorial,\" {new_york}, 9.", "Ibid."])
+    == "\"Editorial,\" {new_york}, 9"
+}
+
+test "a book isn't the article of the same name" {
+  article = "Ann Ames, \"Rome,\" AHR 9 (1990)"
+  expect last(["Ann Ames, *Rome* (1990), 4.", "{article}: 9.", "Ibid."]) == "{article}, 9"
+}
+
+test "a father isn't taken for his son" {
+  son = "Arthur Schlesinger Jr., The Age of Jackson (Boston, 1945)"
+  expect last([son, "Schlesinger Sr., op. cit., 5."]) == "unresolved: no_fit"
+}
