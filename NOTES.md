@@ -60,6 +60,9 @@
 - Op. cit. or loc. cit. with no name or title is unresolved.
 - A work that's cited in full again, with more or fewer details, is the same work and keeps its
   first wording. Another year makes it another work. A second "hereafter" replaces its first.
+- A word more in a newspaper's name makes it another newspaper, though a journal's name may be cut
+  short. A title in italics, or a plain one with an imprint, is a book, and is never the same work as
+  an essay or an article.
 - "Thompson, Making, 45 (1832)", with a comma before the page and only a year after it, is a
   shortened citation if an earlier work fits it, and otherwise a full one.
 - Before a date, "§ 3" and "vii" are pages too. The numbers of "Catch-22" and "Henry VIII" aren't.
@@ -82,7 +85,8 @@
 - `Scott, "Gender," in note 3 above` means the work in that note, if it fits. Otherwise it's an
   essay in that note's book.
 - Names and titles match whatever their case and accents. A short title's words have to be in the
-  full title, in order. "Marx" doesn't fit "Marx and Engels", but "Marx et al." does.
+  full title, in order. "Marx" doesn't fit "Marx and Engels", but "Marx et al." does. "Bell
+  Sr." doesn't fit "Bell Jr.", but "Bell" fits both.
 - Works are remembered for the whole book, but a pointer only reaches earlier notes in its chapter.
 - "Idem, supra note 3" is read as it would be with the author's name, so the work has to be in that
   note.

@@ -4,7 +4,11 @@ import ./tokens { Passage }
 import ./vocabulary
 
 // `others` holds the given names and initials, and the end of a name such as Gregory of Tours.
-pub data Name { surname: Text, others: List<Text> = [] }
+pub data Name {
+  surname: Text,
+  others: List<Text> = [],
+  generation: Text? = none,  // "jr" or "sr"
+}
 
 pub data Authors {
   wording: Text,
@@ -39,6 +43,7 @@ pub fn Authors.agrees_with(self, other: Authors) -> Bool {
 
 fn Name.agrees_with(self, other: Name) -> Bool {
   @surname == other.surname
+    and (@generation is none or other.generation is none or @generation == other.generation)
     and (is_shorter_form(@others, other.others) or is_shorter_form(other.others, @others))
 }
 
@@ -126,7 +131,8 @@ fn read_name(passage: Passage, from: Int, starts_clause: Bool) -> (Name, Int)? {
   }
 
   if end - from > 1 and is_generation(passage, end - 1) {
-    return (Name { surname: passage.key(end - 2), others: parts(passage, from, end - 2) }, end)
+    others = parts(passage, from, end - 2)
+    return (Name { surname: passage.key(end - 2), others, generation: passage.key(end - 1) }, end)
   }
 
   surname = passage.key(end - 1).trim_suffix("'s")
@@ -134,12 +140,16 @@ fn read_name(passage: Passage, from: Int, starts_clause: Bool) -> (Name, Int)? {
   if starts_clause and passage.key(end) == "of" and is_name_word(passage, end + 1) {
     name.others.append(parts(passage, end, end + 2))
     end += 2
-  } else if passage.kind(end) == :comma and is_generation(passage, end + 1) {
-    end += 2
   } else if name.others.is_empty()
+      and not is_generation(passage, end + 1)
       and skip_given_names(passage, end, starts_clause) is some(given_end) {
     name.others = parts(passage, end + 1, given_end)
     end = given_end
+  }
+
+  if passage.kind(end) == :comma and is_generation(passage, end + 1) {
+    name.generation = passage.key(end + 1)
+    end += 2
   }
 
   (name, end)

@@ -21,6 +21,15 @@ pub data Publication {
   nickname: List<Text> = [],  // The keywords of a "hereafter cited as".
   date: Date,
   kind: Kind,
+  is_set_as_book: Bool = false,  // Its title is in italics, or is plain and has an imprint.
+  periodical: List<Text> = [],   // The keywords of its name, if only a date follows that.
+}
+
+// One's words can all be among the other's, as with "The Times" and "New York Times", and yet not
+// be fewer details of the same thing.
+fn Publication.rules_out(self, other: Publication) -> Bool {
+  (@kind is :book and @is_set_as_book and other.kind is not :book)
+    or (not @periodical.is_empty() and @periodical.size < other.periodical.size)
 }
 
 pub type Kind =
@@ -102,6 +111,9 @@ pub fn Work.is_same_as(self, other: Work) -> Bool {
 
   if @publication.main_title != other.publication.main_title { return false }
   if @is_title_essay_of(other) or other.is_title_essay_of(self) { return false }
+  if @publication.rules_out(other.publication) or other.publication.rules_out(@publication) {
+    return false
+  }
 
   authors_agree = match (@authors, other.authors) {
     (some(ours), some(theirs)) => ours.agrees_with(theirs)
@@ -166,13 +178,16 @@ pub fn read(passage: Passage, title: Title) -> Reading? {
   }
 
   date = written_date else Date {}
+  kind = kind_of(passage, title, layout, date, end)
   publication = Publication {
     wording: layout.wording(passage, title.start, end),
     title: titles.keywords(passage, title.start, title_end),
     main_title: titles.keywords(passage, title.start, subtitle_at(passage, title.start, title_end)),
     everything: layout.keywords(passage, title.start, end),
     date,
-    kind: kind_of(passage, title, layout, date, end),
+    kind,
+    is_set_as_book: title.style == :italic or (title.style != :quoted and dating == :imprint),
+    periodical: if kind is :article(_) { periodical_name(passage, title, date_at) } else { [] },
   }
 
   Reading { publication, dating, locator, may_be_shortened, end }
@@ -222,6 +237,23 @@ fn kind_of(passage: Passage, title: Title, layout: Layout, date: Date, end: Int)
   }
 
   :article(numbers)
+}
+
+// Only its name tells one newspaper from another on a given day. A journal has its volume too, so
+// its name may be cut short, and none is returned.
+fn periodical_name(passage: Passage, title: Title, date_at: Int) -> List<Text> {
+  start = passage.skip_comma(title.end)
+  var end = start
+  while end < date_at and passage.kind(end) != :comma and dates.read(passage, end) is none {
+    if passage.is_number(end) { return [] }
+    end += 1
+  }
+
+  next = passage.skip_comma(end)
+  has_volume = dates.read(passage, next) is none
+    and (locators.is_issue_number(passage, next)
+      or vocabulary.volume_markers.has(passage.key(next)))
+  if has_volume { [] } else { titles.keywords(passage, start, end) }
 }
 
 // "Gender, AHR 91 (1986)" has a journal's number before its date. "Catch 22 (1961)", "Rome 300–600
