@@ -737,3 +737,26 @@ test "a father isn't taken for his son" {
   son = "Arthur Schlesinger Jr., The Age of Jackson (Boston, 1945)"
   expect last([son, "Schlesinger Sr., op. cit., 5."]) == "unresolved: no_fit"
 }
+
+test "commentary after a page isn't part of the page" {
+  notes: List<Str> = [
+    "{feudal}, 45.",
+    "Bloch, op. cit., 46 discusses this at length.",
+    "Ibid. I, too, doubt it.",
+  ]
+  expect printed(notes)[1..] == [
+    "{feudal}, 46 [was: Bloch, op. cit., 46] discusses this at length.",
+    "{feudal}, 46 [was: Ibid.]. I, too, doubt it.",
+  ]
+}
+
+test "a page isn't cut short, or lost after a nickname" {
+  expect last(["{feudal}, 46--48.", "Ibid."]) == "{feudal}, 46--48"
+  expect last(["{feudal} (hereafter FS), 46.", "Ibid."]) == "{feudal}, 46"
+}
+
+test "a volume before the translator isn't part of the work" {
+  capital = "Karl Marx, Capital, vol. 1, trans. Ben Fowkes (London, 1976), 4."
+  expect last([capital, "Ibid., vol. 2, 7."])
+    == "Karl Marx, Capital, trans. Ben Fowkes (London, 1976), vol. 2, 7"
+}
