@@ -1,6 +1,6 @@
 // A work is one work at whatever page it's cited, and is spelled out with that citation's pages
 // alone. This tries that with the pages on either side of the date.
-import ./examples { counted }
+import ./examples { counted, printed }
 
 table Source | surname: Str | opening: Str                                        | gap: Str {
   plain      | "Hart"       | "H.L.A. Hart, The Concept of Law"                   | " "
@@ -55,4 +55,48 @@ test "a work is one work at any page" (date: Date, citations: List<(Way, Pages)>
   }
 
   expect counted(notes.map(note => note[..])) == expected
+}
+
+const feudal = "Marc Bloch, Feudal Society (London, 1961)"
+
+test "a citation's pages are all that was written of them, and none of the commentary" {
+  citation = each(
+    "Ibid.",
+    "Idem",
+    "Bloch, op. cit.",
+    "Bloch, loc. cit.",
+    "Bloch (n 1)",
+    feudal,
+    "{feudal} (hereafter FS)",
+  )
+  (marker, pages) = (each("", "p. ", "at "), each("46", "46n", "xii", "46–48", "46--48", "46−48"))
+  remark = each(
+    "",
+    " discusses this",
+    " in the second edition",
+    " lists 300 villages",
+    ", and I, too, agree",
+  )
+  notes: List<Str> = ["{feudal}, 45.", "{citation}, {marker}{pages}{remark}.", "Ibid."]
+  expect counted(notes)[1..] == List.filled(2, "1: {feudal}, {pages}")
+  expect printed(notes)[1].ends_with("{remark}.")
+}
+
+test "a place that has words in it is still kept whole" {
+  place = each("3 May 1820", "3 mai 1820", "3rd of May", "2nd series, 45", "46 to 48", "3 verse 4")
+  expect counted([feudal, "Ibid., {place}."])[1] == "1: {feudal}, {place}"
+}
+
+test "a work is one work in any volume" {
+  title = each("Karl Marx, Capital", "Karl Marx, *Capital*")
+  details = each("", ", trans. Bo Bell", ", edited by Bo Bell", ", 2nd ed.")
+  date = each(" (London, 1976)", " (1976)")
+  notes: List<Str> = [
+    "{title}, vol. 1{details}{date}, 4.",
+    "Ibid., 5.",
+    "Ibid., 3:6.",
+    "{title}, vol. 2{details}{date}, 7.",
+  ]
+  expect counted(notes)
+    == ["1, 4", "1, 5", "3, 6", "2, 7"].map(place => "1: {title}{details}{date}, vol. {place}")
 }
