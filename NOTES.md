@@ -42,7 +42,10 @@
   mean "the same place". Op. cit., a short title and "Smith, supra note 3" mean only the work.
 - A shorthand before a page that can't be read stays in the same volume, and those words stay after
   it. "Ibid. (see p. 12 above)" has no such page.
-- The "I" of "Ibid. I have doubts" is commentary, and not a page.
+- The "I" of "Ibid. I have doubts" or "Ibid. I, too, doubt it" is commentary, and not a page. So are
+  the words after the page in "Ibid., 46 discusses this".
+- A volume is no part of a book if it comes just before the date, or between the title and an editor
+  or an edition. One that has a title of its own is.
 - An ibid. after an ambiguous citation lists the same candidates, even with a name before it.
 - An ibid. or a bare pointer is unresolved if any citation in the note that it refers to is.
 - An ibid. with a page but no volume stays in the same volume. One with a new volume inherits no

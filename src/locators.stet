@@ -169,22 +169,27 @@ fn skip_range(passage: Passage, at: Int) -> Int? {
   if is_range { at + 3 } else { at + 1 }
 }
 
-// A roman numeral before a word is more likely a word or an initial, as in "I think".
+// Unless it's like "xii", a roman numeral before a word is more likely a word or an initial, as in
+// "I think".
 fn is_numeral(passage: Passage, at: Int) -> Bool {
   if is_page_number(passage, at) { return true }
 
+  if not is_roman(passage, at) { return false }
+  if not passage.is_capitalized(at) and passage.key(at).size > 1 { return true }
+
   is_initial = passage.is_capitalized(at) and passage.is_capitalized(at + 1)
-  is_roman(passage, at)
-    and not is_initial
-    and not is_pronoun(passage, at)
-    and not runs_into_prose(passage, at + 1)
+  not is_initial and not is_pronoun(passage, at) and not runs_into_prose(passage, at + 1)
 }
 
 // These words can follow a page, as in "45 also has a map", so "I have" doesn't run into prose.
-fn is_pronoun(passage: Passage, at: Int) -> Bool {
+pub fn is_pronoun(passage: Passage, at: Int) -> Bool {
+  has_aside = passage.kind(at + 1) == :comma
+    and passage.kind(at - 1) != :comma
+    and passage.key(at + 2) is "too" | "however" | "though" | "myself" | "for"
+  has_verb = passage.key(at + 1) is "have" | "was" | "also" | "see" | "compare" | "cited" | "quoted"
   passage.key(at) == "i"
     and passage.is_capitalized(at)
-    and passage.key(at + 1) is "have" | "was" | "also" | "see" | "compare" | "cited" | "quoted"
+    and (has_verb or has_aside)
     and not is_marker(passage, at - 1)
     and not vocabulary.volume_markers.has(passage.key(at - 1))
 }

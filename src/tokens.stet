@@ -79,7 +79,7 @@ fn Lexer.read(edit self, next: Char) {
     ',' => @add(:comma, next)
     ':' => @add(:colon, next)
     '.' | ';' | '?' | '!' => @add(:stop, next)
-    '-' | '‐' | '‑' | '‒' | '–' | '—' | '⸺' | '⸻' => @add(:dash, next)
+    '-' | '‐' | '‑' | '‒' | '–' | '—' | '−' | '⸺' | '⸻' => @read_dash(next)
     '(' | '[' => {
       @parentheses.push(@tokens.size)
       @add(:parenthesis, next)
@@ -104,6 +104,17 @@ fn Lexer.add(edit self, kind: Kind, mark: Char) {
   end = @at + mark.utf8_size()
   @tokens.push(Token { kind, start: @at, end, key: "{mark}" })
   @at = end
+}
+
+// Markdown writes the dash of "46–48" as two hyphens.
+fn Lexer.read_dash(edit self, mark: Char) {
+  is_double = is_word_char(@char_before())
+    and @text[@at..].starts_with("--")
+    and is_word_char(@char_at(@at + 2))
+  if not is_double { return @add(:dash, mark) }
+
+  @tokens.push(Token { kind: :dash, start: @at, end: @at + 2, key: "–" })
+  @at += 2
 }
 
 fn Lexer.char_at(self, offset: Int) -> Char { @text[offset..].chars.first() else ' ' }

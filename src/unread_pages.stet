@@ -63,6 +63,7 @@ fn is_bare_page(passage: Passage, at: Int) -> Bool {
     (passage.is_capitalized(at) or passage.is_abbreviated(at)) and passage.kind(at + 1) == :word
   could_number_page(passage, at)
     and not begins_phrase
+    and not locators.is_pronoun(passage, at)
     and not titles.is_year(passage, at)
     and not locators.runs_into_prose(passage, at + 1)
 }

@@ -139,27 +139,32 @@ pub data Reading {
   end: Int,
 }
 
-// Where the parts of a publication are. A locator may stand in details_end..date_at, and is no part
-// of the work.
+// Where the parts of a publication are. A locator may stand in details_end..rest_at(), and is no
+// part of the work.
 type Layout {
   title_end: Int,
   details_end: Int,
   locator: Locator = Locator {},
+  editor_at: Int? = none,  // Where an editor or an edition comes between the locator and the date.
   date_at: Int,
   dating: Dating,
   // "Diary, 45 (1666)" could be a short title, a page and a remark.
   may_be_shortened: Bool = false,
 }
 
+fn Layout.rest_at(self) -> Int { @editor_at else @date_at }
+
 // These two leave out the locator.
 fn Layout.wording(self, passage: Passage, from: Int, to: Int) -> Text {
   if @details_end == @date_at { return passage.wording(from, to) }
-  "{passage.wording(from, @details_end)} {passage.wording(@date_at, to)}"
+
+  gap = if @editor_at is none { " " } else { ", " }
+  passage.wording(from, @details_end) + gap + passage.wording(@rest_at(), to)
 }
 
 fn Layout.keywords(self, passage: Passage, from: Int, to: Int) -> List<Text> {
   if @details_end == @date_at { return titles.keywords(passage, from, to) }
-  titles.keywords(passage, from, @details_end) + titles.keywords(passage, @date_at, to)
+  titles.keywords(passage, from, @details_end) + titles.keywords(passage, @rest_at(), to)
 }
 
 // Reads the details that follow a title, as far as the date. With no date, it's not a full
@@ -201,15 +206,35 @@ fn usual_layout(passage: Passage, title: Title, date: (Int, Dating)) -> Layout {
   place_comma = if is_place_in_title { last_comma(passage, title) } else { none }
   layout = Layout { title_end: place_comma else title.end, details_end: date_at, date_at, dating }
 
+  if title.style == :quoted { return layout }
+
+  if passage.kind(title.end) == :comma
+      and locators.read_volume(passage, title.end + 1) is some((volume, volume_end))
+      and passage.kind(volume_end) == :comma
+      and volume_end + 1 < date_at
+      and names_editor_or_edition(passage, volume_end + 1) {
+    return Layout {
+      ..layout,
+      details_end: title.end,
+      locator: Locator { volume },
+      editor_at: volume_end + 1,
+    }
+  }
+
   volume_comma = date_at - 3
-  if title.style != :quoted
-      and passage.kind(volume_comma) == :comma
+  if passage.kind(volume_comma) == :comma
       and locators.read_volume(passage, volume_comma + 1) is some((volume, volume_end))
       and volume_end == date_at {
     return Layout { ..layout, details_end: volume_comma, locator: Locator { volume } }
   }
 
   layout
+}
+
+fn names_editor_or_edition(passage: Passage, at: Int) -> Bool {
+  vocabulary.editor_roles.has(passage.key(at))
+    or passage.key(at) is "edited" | "translated"
+    or passage.key(at + 1) is "ed" | "edn"
 }
 
 fn kind_of(passage: Passage, title: Title, layout: Layout, date: Date, end: Int) -> Kind {
