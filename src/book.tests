@@ -760,3 +760,14 @@ test "a volume before the translator isn't part of the work" {
   expect last([capital, "Ibid., vol. 2, 7."])
     == "Karl Marx, Capital, trans. Ben Fowkes (London, 1976), vol. 2, 7"
 }
+
+test "a note in another book or chapter isn't this chapter's" {
+  pointer = each("See note 1 in Duby, Three Orders.", "See note 1 (chapter 3).")
+  expect last(["{feudal}, 45.", "{orders}, 5.", pointer]) == "unresolved: unreadable"
+  expect counted(["{feudal}, 45.", "{orders}, 5.", pointer]).size == 3
+}
+
+test "a pointer to two notes isn't counted for the first alone" {
+  expect last(["{feudal}, 45.", "{orders}, 5.", "See supra note 1-2.", "Ibid."])
+    == "unresolved: after_unresolved"
+}
