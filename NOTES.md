@@ -91,6 +91,8 @@
   full title, in order. "Marx" doesn't fit "Marx and Engels", but "Marx et al." does. "Bell
   Sr." doesn't fit "Bell Jr.", but "Bell" fits both.
 - Works are remembered for the whole book, but a pointer only reaches earlier notes in its chapter.
+- "See note 3, chapter 2" and "See note 3 on p. 45" say where the note is, and are unresolved. With a
+  name, "supra" or "above", the chapter or page is taken to be in the work.
 - "Idem, supra note 3" is read as it would be with the author's name, so the work has to be in that
   note.
 - A phrase that could be prose, such as "in Thompson, Making", counts only if an earlier work fits

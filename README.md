@@ -52,8 +52,8 @@ note, has more than 12 items, or looks just like the notes and ends at its own n
 | Pointer alone | `See note 3 above` | yes |
 | Essay in a shorthand | `Hay, "Property," in ibid.`, `Idem, "Poaching," in Burke, op. cit.` | no |
 
-Shelf marks, legal cases, author-date references and pointers into other chapters are marked as
-unresolved. Citations are told from commentary by their shape, so one that reads just like prose
+Shelf marks, legal cases, author-date references and pointers to several notes, or into another
+chapter or book, are marked as unresolved. Citations are told from commentary by their shape, so one that reads just like prose
 can be missed.
 
 ### After a note with no citation

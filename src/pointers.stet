@@ -32,6 +32,8 @@ fn read_pointer(passage: Passage, from: Int, clue: Clue, is_expected: Bool) -> M
 
   label = notes.plain_label(passage.key(at + 1))
   var end = at + 2
+  if lists_more_notes(passage, end) { return none }
+
   if direction is none and direction_at(passage, passage.skip_comma(end)) is some(trailing) {
     direction = trailing
     end = passage.skip_comma(end) + 1
@@ -39,7 +41,9 @@ fn read_pointer(passage: Passage, from: Int, clue: Clue, is_expected: Bool) -> M
 
   precedes_pages = at == from and not clue.is_empty() and locators.read(passage, end) is not none
   if direction is none and not (has_lead_in or precedes_pages or is_expected) { return none }
-  if is_in_another_chapter(passage, from, end) { return none }
+  if is_elsewhere(passage, from, end) { return none }
+  if clue.is_empty() and follows_section(passage, from) { return none }
+  if clue.is_empty() and direction is none and precedes_its_place(passage, end) { return none }
 
   pointer = Pointer { label, clue, means_same_place: clue.is_empty() }
   form: Form = if direction == :later { :forward } else { :pointer(pointer) }
@@ -69,14 +73,36 @@ fn names_note(passage: Passage, at: Int) -> Bool {
   passage.key(at) is "n" | "note" | "footnote" | "fn" and passage.key(at + 1).to_int() is not none
 }
 
-// "Chapter 1, note 3", "p. 45, note 3" and "note 3 to the introduction" needn't mean this
-// chapter's.
-fn is_in_another_chapter(passage: Passage, from: Int, end: Int) -> Bool {
+// As in "note 3–5" or "note 3 and 4 above", where `at` is just after the 3.
+fn lists_more_notes(passage: Passage, at: Int) -> Bool {
+  is_joined = passage.key(at) is "and" | "&"
+    or (passage.kind(at) == :dash and passage.start(at) == passage.end(at - 1))
+  is_joined
+    and passage.is_number(at + 1)
+    and (direction_at(passage, at + 2) is not none or not locators.runs_into_prose(passage, at + 2))
+}
+
+// "Chapter 1, note 3", "p. 45, note 3", "note 3 to the introduction" and "note 3 in Duby" needn't
+// mean this chapter's.
+fn is_elsewhere(passage: Passage, from: Int, end: Int) -> Bool {
   before = if passage.kind(from - 1) == :comma { from - 3 } else { from - 2 }
+  names_other = names_chapter(passage, end + 1)
+    or passage.is_capitalized(end + 1)
+    or passage.key(end + 1) is "the" | "his" | "her" | "their"
   names_chapter(passage, before)
     or vocabulary.page_markers.has(passage.key(before))
-    or (passage.key(end) is "in" | "of" | "to"
-      and (names_chapter(passage, end + 1) or passage.key(end + 1) == "the"))
+    or (passage.key(end) is "in" | "of" | "to" and names_other)
+}
+
+// As in "Introduction, note 3".
+fn follows_section(passage: Passage, from: Int) -> Bool {
+  passage.kind(from - 1) == :comma and vocabulary.unnumbered_places.has(passage.key(from - 2))
+}
+
+// With no name and no "above", "note 3, chapter 2" and "note 3 on p. 45" say where the note is.
+fn precedes_its_place(passage: Passage, end: Int) -> Bool {
+  (passage.kind(end) is :comma | :parenthesis and names_chapter(passage, end + 1))
+    or (passage.key(end) == "on" and vocabulary.page_markers.has(passage.key(end + 1)))
 }
 
 fn names_chapter(passage: Passage, at: Int) -> Bool { passage.key(at) is "chapter" | "chap" | "ch" }

@@ -53,7 +53,8 @@ fn points_inside_book(passage: Passage, start: Int, end: Int) -> Bool {
 }
 
 fn names_notes(passage: Passage, at: Int) -> Bool {
-  passage.key(at) is "n" | "nn" | "note" | "notes" and passage.is_number(at + 1)
+  passage.key(at) is "n" | "nn" | "note" | "notes" | "fn" | "footnote" | "footnotes"
+    and passage.is_number(at + 1)
 }
 
 // Lists the positions in from..to, apart from those inside a quotation.
