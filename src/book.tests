@@ -771,3 +771,9 @@ test "a pointer to two notes isn't counted for the first alone" {
   expect last(["{feudal}, 45.", "{orders}, 5.", "See supra note 1-2.", "Ibid."])
     == "unresolved: after_unresolved"
 }
+
+test "loc. cit. and ibid. inherit their page after idem and a title too" {
+  shorthand = each("Idem, Making, loc. cit.", "Idem, Making, ibid.", "Idem, loc. cit. (n. 1).")
+  expect last(["{making}, 45.", shorthand]) == "{making}, 45"
+  expect last([making, customs, "Idem, Making, ibid., 9."]) == "unresolved: other_work"
+}
