@@ -93,8 +93,8 @@
 - Works are remembered for the whole book, but a pointer only reaches earlier notes in its chapter.
 - "See note 3, chapter 2" and "See note 3 on p. 45" say where the note is, and are unresolved. With a
   name, "supra" or "above", the chapter or page is taken to be in the work.
-- "Idem, supra note 3" is read as it would be with the author's name, so the work has to be in that
-  note.
+- "Idem, supra note 3", "Idem, Title, ibid." and "Idem, Title, loc. cit." are read as they would be
+  with the author's name. "Idem, loc. cit." alone is an ibid.
 - A phrase that could be prose, such as "in Thompson, Making", counts only if an earlier work fits
   it.
 - A name, a comma and a title, followed by a comma and a word in lower case, are a shortened

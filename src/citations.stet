@@ -20,9 +20,11 @@ pub type Form =
   | ibid(Clue)
   | short(Clue)  // An author's name or a shortened title, with or without op. cit.
   | loc_cit(Clue)
-  | idem_full(Publication)  // Another work by the author who was just cited.
-  | idem_short(List<Text>)  // A shortened title of that author's, as keywords.
-  | idem_pointer(Pointer)   // A work of that author's in an earlier note.
+  | idem_full(Publication)    // Another work by the author who was just cited.
+  | idem_short(List<Text>)    // A shortened title of that author's, as keywords.
+  | idem_ibid(List<Text>)     // The same before ibid.
+  | idem_loc_cit(List<Text>)  // The same before loc. cit.
+  | idem_pointer(Pointer)     // A work of that author's in an earlier note.
   | pointer(Pointer)
   | forward     // A pointer to a later note.
   | unreadable  // It looks like a reference, but has none of these forms.

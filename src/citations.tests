@@ -23,7 +23,7 @@ fn form_name(form: Form) -> Str {
     :ibid(_) => "ibid"
     :short(_) => "short"
     :loc_cit(_) => "loc_cit"
-    :idem_full(_) | :idem_short(_) | :idem_pointer(_) => "idem"
+    :idem_full(_) | :idem_short(_) | :idem_ibid(_) | :idem_loc_cit(_) | :idem_pointer(_) => "idem"
     :pointer(_) => "pointer"
     :forward => "forward"
     :unreadable => "unreadable"

@@ -48,6 +48,9 @@ fn read_essay(
     :full(_) | :idem_full(_) => return none
     // In `Hay, "Property," in idem, Essays`, the last author is the essay's own.
     :idem_short(keywords) if cited is not none => :short(Clue { authors: cited, title: keywords })
+    :idem_ibid(keywords) if cited is not none => :ibid(Clue { authors: cited, title: keywords })
+    :idem_loc_cit(keywords) if cited is not none =>
+      :loc_cit(Clue { authors: cited, title: keywords })
     :idem_pointer(pointer) if cited is not none => :pointer(pointer.by(cited))
     else => shorthand.form
   }

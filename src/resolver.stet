@@ -206,7 +206,7 @@ pub fn Resolver.resolve(edit self, form: Form, written: Locator, issue: Issue?) 
   }
 
   // An ibid. that names another issue is never counted for the earlier one.
-  claim if form is :ibid(_) and issue is some(named) {
+  claim if form is :ibid(_) | :idem_ibid(_) and issue is some(named) {
     every place in result.places() { not named.differs_from(@works[place.work].publication) }
   }
 
@@ -413,6 +413,8 @@ fn Resolver.introduced_by(self, form: Form) -> Work? {
       | :short(_)
       | :loc_cit(_)
       | :idem_short(_)
+      | :idem_ibid(_)
+      | :idem_loc_cit(_)
       | :idem_pointer(_)
       | :pointer(_)
       | :forward
@@ -461,15 +463,15 @@ fn Resolver.outcome_of(self, form: Form, written: Locator, issue: Issue?) -> Out
   }
 
   claim if form is :ibid(clue) and clue.authors is none { @cited_recently(result.places()) }
-  claim if form is :ibid(_) and issue is some(named) {
+  claim if form is :ibid(_) | :idem_ibid(_) and issue is some(named) {
     every place in result.places() { not named.differs_from(@works[place.work].publication) }
   }
 
   candidates = @candidates(form) catch reason { return :unresolved(reason) }
 
-  // "Idem, Title, ibid." is read as an idem. With several candidates, the ibid. may well mean the
-  // periodical of any one that has another issue, so it isn't given to the rest.
-  if form is :ibid(_) | :idem_short(_)
+  // With several candidates, the ibid. may well mean the periodical of any one that has another
+  // issue, so it isn't given to the rest.
+  if form is :ibid(_) | :idem_ibid(_)
       and issue is some(named)
       and candidates.any(place => named.differs_from(@works[place.work].publication)) {
     return :unresolved(:other_work)
@@ -523,17 +525,29 @@ fn Resolver.candidates(self, form: Form) -> List<Place> {
       @works_where(known => known.is_same_as(work))
     }
     :idem_short(title) => @fitting(Clue { authors: @last_authors(), title })
+    :idem_ibid(title) => @just_cited(Clue { authors: @last_authors(), title })
+    :idem_loc_cit(title) => @where_last_cited(Clue { authors: @last_authors(), title })
     :idem_pointer(pointer) => @cited_in_note(pointer.by(@last_authors()))
     :pointer(pointer) => @cited_in_note(pointer)
     :forward => fail Reason.later_note
     :unreadable => fail Reason.unreadable
     :ibid(clue) => @just_cited(clue)
     :short(clue) => @fitting(clue)
-    :loc_cit(clue) => @fitting(clue).map(place => Place {
-      work: place.work,
-      locator: @last_cited.get(place.work) else Locator {},
-    })
+    :loc_cit(clue) => @where_last_cited(clue)
   }
+}
+
+fn Resolver.where_last_cited(self, clue: Clue) -> List<Place> {
+  claim fails == clue.is_empty()
+  claim if succeeds { @knows_all(result) and @lists_what_fits(result, clue) }
+  claim if succeeds {
+    every place in result {
+      place.locator == (last_certain_locator(@history, place.work) else Locator {})
+    }
+  }
+
+  @fitting(clue)
+    .map(place => Place { work: place.work, locator: @last_cited.get(place.work) else Locator {} })
 }
 
 fn Resolver.fitting(self, clue: Clue) -> List<Place> {

@@ -38,7 +38,7 @@ spec fn Resolver.keeps_written_pages(
 }
 
 spec fn has_no_name(form: Form) -> Bool {
-  form is :idem_full(_) | :idem_short(_) | :idem_pointer(_)
+  form is :idem_full(_) | :idem_short(_) | :idem_ibid(_) | :idem_loc_cit(_) | :idem_pointer(_)
     or (form is :ibid(clue) and clue.authors is none)
 }
 
@@ -141,7 +141,10 @@ spec fn Resolver.may_mean(self, form: Form, id: Int) -> Bool {
     :pointer(pointer) => @pointer_may_mean(pointer.label, pointer.clue, id)
     :idem_full(publication) =>
       @last_author() is some(authors) and work.is_same_as(Work { authors, publication })
-    :idem_short(title) => @last_author() is some(authors) and Clue { authors, title }.fits(work)
+    :idem_short(title) | :idem_loc_cit(title) =>
+      @last_author() is some(authors) and Clue { authors, title }.fits(work)
+    :idem_ibid(title) =>
+      @last_author() is some(authors) and @ibid_may_mean(Clue { authors, title }, id)
     :idem_pointer(pointer) => @last_author() is some(authors)
       and @pointer_may_mean(pointer.label, Clue { ..pointer.clue, authors }, id)
     :forward | :unreadable => false
@@ -149,7 +152,7 @@ spec fn Resolver.may_mean(self, form: Form, id: Int) -> Bool {
 }
 
 spec fn Resolver.names_other_issue(self, form: Form, issue: Issue?) -> Bool {
-  form is :ibid(_) | :idem_short(_)
+  form is :ibid(_) | :idem_ibid(_)
     and issue is some(named)
     and any id, work in @works { @may_mean(form, id) and named.differs_from(work.publication) }
 }
@@ -179,14 +182,18 @@ spec fn last_certain_locator(history: [Outcome], id: Int) -> Locator? {
 
 spec fn places_in(outcomes: [Outcome]) -> [Place] { outcomes.flat_map(outcome => outcome.places()) }
 
+spec fn Resolver.inherited_by_ibid(self, clue: Clue, id: Int) -> Locator {
+  last_locator(places_in(@antecedents(clue).filter(outcome => @fits_one_of(outcome, clue))), id)
+}
+
 // What the next citation inherits, if it has this form and means this work.
 spec fn Resolver.inherited(self, form: Form, id: Int) -> Locator {
   match form {
-    :ibid(clue) =>
-      last_locator(places_in(@antecedents(clue).filter(outcome => @fits_one_of(outcome, clue))), id)
+    :ibid(clue) => @inherited_by_ibid(clue, id)
+    :idem_ibid(title) => @inherited_by_ibid(Clue { authors: @last_author(), title }, id)
     :pointer(pointer) | :idem_pointer(pointer) if pointer.means_same_place =>
       last_locator(places_in(@note(pointer.label)), id)
-    :loc_cit(_) => last_certain_locator(@history, id) else Locator {}
+    :loc_cit(_) | :idem_loc_cit(_) => last_certain_locator(@history, id) else Locator {}
     else => Locator {}
   }
 }

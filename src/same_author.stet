@@ -6,7 +6,7 @@ fn read_idem(passage: Passage, at: Int, context: Context) -> Match? {
   if read_reference_after(passage, mark_end, Clue {}) is some(matched) {
     form: Form = match matched.form {
       :ibid(_) | :loc_cit(_) => :ibid(Clue {})
-      else => by_same_author(matched.form, [])
+      else => by_same_author(matched.form, [], says_loc_cit(passage, mark_end))
     }
 
     return Match { ..matched, form }
@@ -49,7 +49,8 @@ fn read_idem_title(passage: Passage, mark_end: Int, context: Context) -> Match? 
   title = without_pages(passage, whole) else return read_idem_full(passage, role, whole)
   keywords = title.keywords(passage)
   if read_reference_after(passage, title.end, Clue {}) is some(matched) {
-    return Match { ..matched, form: by_same_author(matched.form, keywords) }
+    form = by_same_author(matched.form, keywords, says_loc_cit(passage, title.end))
+    return Match { ..matched, form }
   }
 
   essay = read_essay(passage, none, role, title, context)
@@ -58,13 +59,20 @@ fn read_idem_title(passage: Passage, mark_end: Int, context: Context) -> Match? 
 }
 
 // Returns the form of an idem and a title, which may be empty, that come before a reference.
-fn by_same_author(reference: Form, take title: List<Text>) -> Form {
+fn by_same_author(reference: Form, take title: List<Text>, means_same_place: Bool) -> Form {
   match reference {
     :forward => :forward
     :pointer(pointer) =>
-      :idem_pointer(Pointer { label: pointer.label, clue: Clue { title }, means_same_place: false })
+      :idem_pointer(Pointer { label: pointer.label, clue: Clue { title }, means_same_place })
+    :ibid(_) => :idem_ibid(title)
+    :loc_cit(_) => :idem_loc_cit(title)
     else => :idem_short(title)
   }
+}
+
+// A comma or a parenthesis may come first.
+fn says_loc_cit(passage: Passage, from: Int) -> Bool {
+  passage.key(from) == "loc" or passage.key(from + 1) == "loc"
 }
 
 fn read_idem_full(passage: Passage, role: Str, whole: Title) -> Match? {

@@ -14,6 +14,9 @@ const shorthands: List<Text> = [
   "Bloch (ibid.)",
   "Bloch, loc. cit.",
   "Bloch, loc. cit. (n. 1)",
+  "Idem, Feudal, ibid.",
+  "Idem, Feudal, loc. cit.",
+  "Idem, loc. cit. (n. 1)",
   "See note 1 above",
   "Supra note 1",
 ]
