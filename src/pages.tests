@@ -1,6 +1,7 @@
 // A work is one work at whatever page it's cited, and is spelled out with that citation's pages
 // alone. This tries that with the pages on either side of the date.
-import ./examples { counted, printed }
+import ./book
+import ./examples { counted, numbered, printed }
 
 table Source | surname: Str | opening: Str                                        | gap: Str {
   plain      | "Hart"       | "H.L.A. Hart, The Concept of Law"                   | " "
@@ -99,4 +100,12 @@ test "a work is one work in any volume" {
   ]
   expect counted(notes)
     == ["1, 4", "1, 5", "3, 6", "2, 7"].map(place => "1: {title}{details}{date}, vol. {place}")
+}
+
+test "a number that begins the next paragraph isn't a page" {
+  citation = each("Ibid.", "Id.", "Bloch, loc. cit.", "See note 1 above", "{feudal}, 45")
+  paragraph = each("40 men stayed.", "112 NOTES TO CHAPTER ONE", "112")
+  text = numbered(["{feudal}, 45.", "{citation}\n\n{paragraph}\n", "So it is."])
+  resolved = book.read(text)
+  expect resolved.entries[1].outcome.places().map(place => place.locator.suffix()) == [", 45"]
 }
