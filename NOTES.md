@@ -44,6 +44,7 @@
   it. "Ibid. (see p. 12 above)" has no such page.
 - The "I" of "Ibid. I have doubts" or "Ibid. I, too, doubt it" is commentary, and not a page. So are
   the words after the page in "Ibid., 46 discusses this".
+- A number that begins a paragraph isn't a page, unless a comma or "p." leads up to it.
 - A volume is no part of a book if it comes just before the date, or between the title and an editor
   or an edition. One that has a title of its own is.
 - An ibid. after an ambiguous citation lists the same candidates, even with a name before it.

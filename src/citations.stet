@@ -151,7 +151,9 @@ fn Match.citation(self, passage: Passage, from: Int) -> Citation {
 
 fn holds_period(passage: Passage, end: Int) -> Bool {
   has_period = passage.is_abbreviated(end - 1) or ends_with_stop(passage, end)
-  is_sentence_over = passage.kind(end) is :edge | :quote or passage.is_capitalized(end)
+  is_sentence_over = passage.kind(end) is :edge | :quote
+    or passage.is_capitalized(end)
+    or passage.follows_blank_line(end)
   has_period and is_sentence_over
 }
 

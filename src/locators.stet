@@ -33,6 +33,7 @@ pub fn Locator.suffix(self) -> Text {
 // Reads a locator and the comma, colon or parentheses that set it off. Returns it with the position
 // after it.
 pub fn read(passage: Passage, from: Int) -> (Locator, Int)? {
+  if passage.follows_blank_line(from) { return none }
   if passage.kind(from) != :parenthesis { return read_open(passage, from) }
   if not vocabulary.page_markers.has(passage.key(from + 1)) { return none }
 
@@ -120,6 +121,8 @@ pub fn read_volume(passage: Passage, at: Int) -> (Text, Int)? {
 fn read_pages(passage: Passage, from: Int) -> (Text, Int)? {
   var end = try skip_place(passage, from)
   loop {
+    if passage.follows_blank_line(end) { break }
+
     var at = skip_lead_in(passage, end)
     if passage.key(at) is "and" | "&" { at += 1 }
     next_end = skip_place(passage, at) else break

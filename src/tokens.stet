@@ -48,6 +48,10 @@ pub fn Passage.wording(self, from: Int, to: Int) -> Text {
   unicode.words(@text[@start(from)..@end(to - 1)]).join(" ")
 }
 
+pub fn Passage.follows_blank_line(self, at: Int) -> Bool {
+  0 < at < @size() and @text[@end(at - 1)..@start(at)].count("\n") > 1
+}
+
 pub fn Passage.skip_comma(self, at: Int) -> Int {
   if @kind(at) == :comma { at + 1 } else { at }
 }

@@ -8,7 +8,7 @@ fn Match.leaves_page_unread(self, passage: Passage, from: Int) -> Bool {
   if not may_inherit or @locator != Locator {} { return false }
 
   (@issue is some((issue, _)) and issue.locator.pages is not none)
-    or has_page(passage, @end)
+    or (has_page(passage, @end) and not passage.follows_blank_line(@end))
     or follows_page(passage, from)
 }
 
