@@ -1,10 +1,29 @@
 # Notes
 
 ## Open questions
+- **Is "Bloch, Feudal Society, 1500" a page or an edition?** A number from 1450 to 2100 is taken for
+  a date, so it's a new work, with no mark, even if an earlier one fits.
+- **Is "ii" a volume in "Ibid., ii, 8"?** It's taken for a page, unlike "II, 8" and "ii. 8". So
+  after volume i, that's spelled out as "vol. i, ii, 8".
+- **Should a vague full citation stand for later ones that differ from each other?** It does. After
+  "J. Smith, Rome (York, 1990)", John Smith's and Jane Smith's are both counted for it, and so are
+  "Rome: The Republic" and "Rome: The Empire". "Letters to" and "Letters from" are one title too.
+- **Whose is the second work in "Bloch, Feudal (York, 1961), and Defeat (York, 1949)"?** It has no
+  author, so a later "Bloch, op. cit." is resolved to the first, and doesn't list both.
+- **Should "Ibid., 5/5/1920, 7" be unresolved after an article of May 3?** Rule 7 says so, but the
+  order of day and month isn't known. It's counted for the earlier issue, at page 5.
+- **Is an essay's volume part of it?** It is, so after `"Rome," in Works, vol. 3 (York, 1990)`,
+  "Ibid., vol. 4, 7" is counted for that essay, and is spelled out with both volumes.
+- **Does the second mark in "‘vassals’ and" end the quotation?** It's taken for a possessive. If a
+  later one in the note could close it, as in "Marx’.", any citation between them is missed.
+- **Should "idem" count in the middle of prose?** It does, even in "semper idem was his motto".
+- **Should HTML, or this program's own output, be read?** Neither is. "<em>Ibid</em>., 46" shows the
+  earlier page, and a second run counts each expansion and its "[was: …]" as two citations.
 - **Should "Ibid., appendix B" or "Ibid., conclusion" inherit a page?** Those words aren't read as a
   page, so it does, and they stay after it. A shortened citation before them has no page.
-- **Is a lettered page with nothing to lead up to it a page, as in "Greenhouse (n 4) B4"?** It isn't,
-  though a number is. "Ibid. A14." is the one exception, since it would otherwise inherit a page.
+- **Is a lettered page with nothing to lead up to it a page, as in "Greenhouse (n 4) B4"?** It
+  isn't, though a number is. "Ibid. A14." is the one exception, since it would otherwise inherit a
+  page.
 - **Do "Ibid.; p. 9" and "Ibid., and p. 9" replace the page, or add one?** They're taken to add one,
   so the earlier page is inherited, and "p. 9" is marked as a reference that can't be read.
 - **Should "Ibid. 40 were killed" have page 40?** It does, since it can't be told from "Ibid. 40 is
@@ -65,8 +84,8 @@
 - A work that's cited in full again, with more or fewer details, is the same work and keeps its
   first wording. Another year makes it another work. A second "hereafter" replaces its first.
 - A word more in a newspaper's name makes it another newspaper, though a journal's name may be cut
-  short. A title in italics, or a plain one with an imprint, is a book, and is never the same work as
-  an essay or an article.
+  short. A title in italics, or a plain one with an imprint, is a book, and is never the same work
+  as an essay or an article.
 - "Thompson, Making, 45 (1832)", with a comma before the page and only a year after it, is a
   shortened citation if an earlier work fits it, and otherwise a full one.
 - Before a date, "§ 3" and "vii" are pages too. The numbers of "Catch-22" and "Henry VIII" aren't.
@@ -92,8 +111,9 @@
   full title, in order. "Marx" doesn't fit "Marx and Engels", but "Marx et al." does. "Bell
   Sr." doesn't fit "Bell Jr.", but "Bell" fits both.
 - Works are remembered for the whole book, but a pointer only reaches earlier notes in its chapter.
-- "See note 3, chapter 2" and "See note 3 on p. 45" say where the note is, and are unresolved. With a
-  name, "supra" or "above", the chapter or page is taken to be in the work.
+  "Note 1" finds a note that's labeled "01".
+- "See note 3, chapter 2" and "See note 3 on p. 45" say where the note is, and are unresolved. With
+  a name, "supra" or "above", the chapter or page is taken to be in the work.
 - "Idem, supra note 3", "Idem, Title, ibid." and "Idem, Title, loc. cit." are read as they would be
   with the author's name. "Idem, loc. cit." alone is an ibid.
 - A phrase that could be prose, such as "in Thompson, Making", counts only if an earlier work fits

@@ -32,13 +32,16 @@ code is still 0. It's 2 for a wrong option or input that can't be read, and 3 if
 
 ## What it reads
 The input is UTF-8 text. A note begins with `3.`, `3)`, `3`, `[3]` or `[^3]:`, and may run over
-several lines. If no line has a label, each line is a note. A stray number, as in `42 U.S.C. § 1983`,
-isn't one. Text before the first note, or between a heading and the next note, is only copied. A
-title can be plain, in quotation marks or in `*italics*`.
+several lines. If no line has a label, each line is a note. A stray number isn't a label, as in
+`42 U.S.C. § 1983`. Text before the first note, or between a heading and the next note, is only
+copied. A title can be plain, in quotation marks or in `*italics*`.
 
 A wrapped line or a list's item that begins with a number stays in its note, if the numbering of the
-notes around it shows that. A list is still taken for a new chapter if it's in a chapter's last
-note, has more than 12 items, or looks just like the notes and ends at its own note's number.
+notes around it shows that. A list's "1." may then be marked as a reference that can't be read. The
+rule has a limit each way. A list is taken for a new chapter if it's in a chapter's last note, has
+more than 12 items, or looks just like the notes and ends at its own note's number. And with no
+heading before it, a chapter numbered 1, 2, 4 that follows a note 3 begins with what's taken for a
+list.
 
 | Form | Examples | Inherits a page |
 |-|-|-|
@@ -53,8 +56,8 @@ note, has more than 12 items, or looks just like the notes and ends at its own n
 | Essay in a shorthand | `Hay, "Property," in ibid.`, `Idem, "Poaching," in Burke, op. cit.` | no |
 
 Shelf marks, legal cases, author-date references and pointers to several notes, or into another
-chapter or book, are marked as unresolved. Citations are told from commentary by their shape, so one that reads just like prose
-can be missed.
+chapter or book, are marked as unresolved. Citations are told from commentary by their shape, so one
+that reads just like prose can be missed.
 
 ### After a note with no citation
 Such a note may be commentary, or a source that wasn't recognized, such as an interview. So if the
@@ -144,9 +147,9 @@ issues are the same, and where each note and chapter ends.
     note before, and a name or a title chooses among those citations. It's unresolved if any of them
     is, or if it names another issue of a work that it may mean. Only with a name does it reach over
     a note with no citation.
-  - An idem with no title or reference is an ibid. Any other stands for the author of the last
-    citation in its own note or the one before. It's unresolved and adds no work if there's no such
-    citation, or no one certain author.
+  - An idem that isn't read as an ibid. stands for the author of the last citation in its own note
+    or the one before. It's unresolved and adds no work if there's no such citation, or no one
+    certain author.
 - If an essay's shorthand means one work, the essay is in that book, or in that essay's book. It
   gets every earlier essay there that fits it, or else is one new work. But it's unresolved if it
   has no certain author, or if that work is an article. If the shorthand means several works or
@@ -164,8 +167,8 @@ issues are the same, and where each note and chapter ends.
 **What's written out**
 - The rewritten notes are the input with nothing changed but its citations. Each of those keeps its
   wording, and gains only its expansion, its mark and perhaps a period.
-- A work is spelled out with the volume and pages that the citation got, and no others. The record
-  for a line of JSON has the citation's work and pages, or else all of its candidates.
+- A work is spelled out with its first wording, and then the volume and pages that the citation got.
+  The record for a line of JSON has the citation's work and pages, or else all of its candidates.
 
 ### Checked as it runs
 That the citations are in order, and don't overlap, is checked as the notes are rewritten. The
@@ -174,8 +177,9 @@ program isn't proved to be free of panics.
 ### Only tested
 - Finding the notes, chapters, citations, dates and pages in the text. That includes pages before
   the date, lettered pages, pages that can't be read, shortened citations before other words, which
-  form a wording has, and when a period is added. So the rule that a work is one work at any page is
-  only tested.
+  form a wording has, where it ends, and when a period is added. So it's only tested that a work is
+  one work at any page, that its first wording has no page in it, and that no commentary is taken
+  into a citation.
 - Passing each citation on with the page and issue that were read for it, and its note's number.
 - Telling books, essays and articles apart, whether a name or a title fits, and whether two works,
   books or issues are the same.
@@ -185,6 +189,7 @@ program isn't proved to be free of panics.
 The tests have examples of each form, and compare the whole output for generated books with a plain
 model's. They undo the marks in jumbled notes and expect the input back, write a page in many ways
 after each shorthand that could inherit one, draw works at different pages and pairs of issues, and
-compare lettered pages with numbers. They also run books of 20,000 notes, which take from one second
-to a few. Time grows with the number of citations times the number of works, so give it a book at a
-time.
+compare lettered pages with numbers. They wrap notes and put lists in them, pair works that look
+alike, and compare idem with the author's name. They also run books of 20,000 notes, which take from
+one second to a few. Time grows with the number of citations times the number of works, so give it a
+book at a time.
