@@ -777,3 +777,41 @@ test "loc. cit. and ibid. inherit their page after idem and a title too" {
   expect last(["{making}, 45.", shorthand]) == "{making}, 45"
   expect last([making, customs, "Idem, Making, ibid., 9."]) == "unresolved: other_work"
 }
+
+const touch = "The Royal Touch (London, 1973)"
+const defeat = "Strange Defeat (Oxford, 1949)"
+
+test "an author's name fits the works that are listed after the first" {
+  notes: List<Str> = [
+    "{feudal}, 45, {touch}, 6, and {defeat}, 8.",
+    "Bloch, op. cit., 3.",
+    "Bloch, Strange Defeat, 7.",
+    "{orders}, 5; Domesday Book (London, 1783), 2.",
+    "Duby, op. cit., 6.",
+  ]
+  expect printed(notes) == [
+    "{feudal}, 45, {touch}, 6, and {defeat}, 8.",
+    "Bloch, op. cit., 3 [candidates: {feudal}, 3 | {touch}, 3 | {defeat}, 3].",
+    "{defeat}, 7 [was: Bloch, Strange Defeat, 7].",
+    "{orders}, 5; Domesday Book (London, 1783), 2.",
+    "{orders}, 6 [was: Duby, op. cit., 6].",
+  ]
+}
+
+test "a listed work can be cited in full with the name, but a day's news isn't the author's" {
+  experience = "\"Experience,\" Critical Inquiry 17 (1991)"
+  notes: List<Str> = [
+    "{gender}: 1053, and {experience}: 773.",
+    "Joan Scott, {experience}: 780.",
+    "{feudal}, 45, and \"Strike Ends,\" New York Times, May 3, 1920, 4.",
+    "Bloch, op. cit., 3.",
+  ]
+  expect counted(notes) == [
+    "1: {gender}, 1053",
+    "2: {experience}, 773",
+    "2: {experience}, 780",
+    "3: {feudal}, 45",
+    "4: {strike}, 4",
+    "3: {feudal}, 3",
+  ]
+}
