@@ -1,0 +1,90 @@
+// A work that's listed after an author's citation is found by that name, just as if the name had
+// been written before it again.
+import ./book
+import ./examples { counted, last, numbered, world }
+
+const feudal = "Marc Bloch, Feudal Society (London, 1961)"
+const defeat = "Strange Defeat (Oxford, 1949)"
+
+const nameless_works: List<Text> = [
+  "Strange Defeat (Oxford, 1949)",
+  "*Strange Defeat* (1949)",
+  "\"Strange Defeat,\" Annales 9 (1949)",
+  "\"Strange Defeat,\" in Essays (Oxford, 1949)",
+]
+
+// Lists the works that each citation may mean, by their numbers.
+fn meanings(notes: [Str]) -> List<List<Int>> {
+  book.read(numbered(notes)).entries.map(entry => entry.outcome.places().map(place => place.work))
+}
+
+test "a listed work is found as it would be with its author's name" {
+  first = each(
+    "{feudal}, 45",
+    "Ibid.",
+    "Bloch, Feudal, 9",
+    "Bloch, op. cit., 9",
+    "See note 2 above",
+    "Bloch, Rome, 9",
+    "Idem, Rome (York, 1990)",
+    "Bloch, \"Rome,\" in ibid., 9",
+    "Bloch, \"Rome,\" in Hill, op. cit., 9",
+    "Bloch, \"Rome,\" in Duby, op. cit., 9",
+    "{feudal}, The Royal Touch (London, 1973), 6",
+  )
+  (joiner, work) = (each(", and ", " and ", ",\nand "), each(nameless_works))
+  opening: List<Str> = ["{world}; idem, Puritanism (York, 1958).", "{feudal}."]
+  for later in [
+    "Bloch, op. cit., 3",
+    "Bloch, loc. cit.",
+    "Bloch, 3",
+    "M. Bloch, Defeat, 3",
+    "Bloch, Defeat, conclusion",
+    "Bloch, supra note 3",
+    "Bloch, Defeat, ibid.",
+    "Bloch, Feudal, 2; idem, Defeat, 3",
+    "Marc Bloch, {work}, 3",
+    "Hill, op. cit., 3",
+    "Maurice Bloch, Defeat, 3",
+  ] {
+    // An idem after it goes by the name that it was cited with.
+    after = "{later}; ibid.; idem, Feudal, 8."
+    expect meanings(opening + ["{first}{joiner}{work}, 8.", after])
+      == meanings(opening + ["{first}; Marc Bloch, {work}, 8.", after])
+  }
+}
+
+test "the name fits no work that's set off in another way, or dated to a day" {
+  rest = each(
+    "; {defeat}",
+    "; and {defeat}",
+    ". {defeat}",
+    ", and see {defeat}",
+    ", quoting {defeat}",
+    ", and \"Strike Ends,\" The Times, May 3, 1920",
+    ", \"Strike Ends,\" The Times, May 3, 1920, 4, and {defeat}",
+    ", {world}, and {defeat}",
+    ".\n2. {defeat}",
+  )
+  expect last(["{feudal}, 45{rest}. Bloch, op. cit."]) == feudal
+}
+
+test "a listed work may be by any author that the citation before it may have" {
+  name = each("Bloch", "Hill")
+  after_either: List<Str> = ["{feudal}; {world}.", "Ibid., 4, and {defeat}."]
+  in_two_lists: List<Str> = ["{feudal}, and {defeat}.", "{world}, and {defeat}."]
+  cited_before: List<Str> = ["{defeat}.", "{feudal}, and {defeat}; {world}, and {defeat}."]
+  expect last(each(after_either, in_two_lists, cited_before) + ["{name}, Defeat."]) == defeat
+}
+
+test "a listed essay is found in its book by the name" {
+  essay = "\"Rome,\" in Essays (Oxford, 1949)"
+  expect counted(["{feudal}, and {essay}. Bloch, \"Rome,\" in ibid., 9; idem, Feudal."])[2..]
+    == ["2: {essay}, 9", "1: {feudal}"]
+}
+
+test "an idem has no certain author after a listed work that was cited with no name" {
+  between = each("", "Ibid., 4; ", "*Defeat*, 4; ")
+  expect last(["{feudal}, and {defeat}.", "{between}idem, Rome (York, 1990)."])
+    == "unresolved: no_author"
+}
