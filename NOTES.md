@@ -1,6 +1,9 @@
 # Notes
 
 ## Open questions
+- **Should a listed work be one that was cited earlier with its author's name?** The name only fits
+  it in a later citation. So after "Bloch, Defeat (York, 1949)", the second work in "Bloch, Feudal
+  (York, 1961), and Defeat (York, 1949)" is a new one, and "Bloch, Defeat" then lists both.
 - **Is "Bloch, Feudal Society, 1500" a page or an edition?** A number from 1450 to 2100 is taken for
   a date, so it's a new work, with no mark, even if an earlier one fits.
 - **Is "ii" a volume in "Ibid., ii, 8"?** It's taken for a page, unlike "II, 8" and "ii. 8". So
@@ -8,8 +11,6 @@
 - **Should a vague full citation stand for later ones that differ from each other?** It does. After
   "J. Smith, Rome (York, 1990)", John Smith's and Jane Smith's are both counted for it, and so are
   "Rome: The Republic" and "Rome: The Empire". "Letters to" and "Letters from" are one title too.
-- **Whose is the second work in "Bloch, Feudal (York, 1961), and Defeat (York, 1949)"?** It has no
-  author, so a later "Bloch, op. cit." is resolved to the first, and doesn't list both.
 - **Should "Ibid., 5/5/1920, 7" be unresolved after an article of May 3?** Rule 7 says so, but the
   order of day and month isn't known. It's counted for the earlier issue, at page 5.
 - **Is an essay's volume part of it?** It is, so after `"Rome," in Works, vol. 3 (York, 1990)`,
@@ -57,6 +58,10 @@
 - No ibid. reaches over something that looks like a reference and can't be read, such as an
   archive's shelf mark.
 - After a note that cites several authors, idem means the last one.
+- A listed work may be by any author that the citation before it may have, and by the name that's
+  written there if that's unresolved. If it's in several lists, each one's name fits it.
+- An idem after a listed work is unresolved, unless that was cited by the name, as in "Bloch, Defeat,
+  7" or an ibid. after that.
 - A page is inherited after ibid., loc. cit., an idem with no title and a bare "see note 3", which
   mean "the same place". Op. cit., a short title and "Smith, supra note 3" mean only the work.
 - A shorthand before a page that can't be read stays in the same volume, and those words stay after

@@ -59,6 +59,16 @@ Shelf marks, legal cases, author-date references and pointers to several notes, 
 chapter or book, are marked as unresolved. Citations are told from commentary by their shape, so one
 that reads just like prose can be missed.
 
+### An author's works in a list
+A full citation with no author may be by the author of the citation before it, if only a comma,
+"and" or both come between them, and so on down a list. So after `Bloch, Feudal Society (London,
+1961), and Strange Defeat (Oxford, 1949)`, the name Bloch fits both, in a shorthand or a later full
+citation. The second is still spelled out with no name. This doesn't apply after a semicolon, or to
+a work that's dated to a day.
+
+The rule has a limit each way. The name also fits a listed work that really has no author, such as
+`Domesday Book (London, 1783)`. And it doesn't fit one after other words, such as `and also`.
+
 ### After a note with no citation
 Such a note may be commentary, or a source that wasn't recognized, such as an interview. So if the
 next note's first citation is an ibid. or a same-author mark, it's unresolved and adds no work. So
@@ -136,7 +146,8 @@ issues are the same, and where each note and chapter ends.
 ### Proved
 **Which work a citation gets**
 - A shorthand by itself adds no work, and only gets works that an earlier citation in the book
-  introduced. Nothing later moves a work, or changes anything in it but its "hereafter" name.
+  introduced. Nothing later moves a work, or changes anything in it but its "hereafter" name and the
+  authors that it may have from a list.
 - A full citation gets each earlier work that's the same, or else is one new work.
 - A shorthand gets every work that it may mean and no others. It's resolved if there's just one, and
   lists them all if there are more.

@@ -1,4 +1,6 @@
 // Reads a book's notes in order, and resolves every citation in them.
+import unicode
+import ./authors { Authors }
 import ./citations { Citation }
 import ./notes { Note }
 import ./resolver { Outcome, Place, Resolver }
@@ -63,6 +65,10 @@ pub fn read(text: Str) -> Book {
         var citation = best_reading(found, resolver) else continue
         if citation.start < read_to { continue }
 
+        if entries.last() is some(last) and last.note == note {
+          offer_authors(edit citation, last, text, resolver)
+        }
+
         spec known = resolver.works.size
         outcome = resolve(edit citation, edit resolver)
         proof one_more_entry(entries, known, Entry { note, citation, outcome }, resolver.works.size)
@@ -75,6 +81,38 @@ pub fn read(text: Str) -> Book {
   }
 
   Book { text, entries, works: resolver.works }
+}
+
+// A work with no author may be by the author of the citation that it's listed after. A day's news
+// often has no author at all.
+fn offer_authors(edit citation: Citation, before: Entry, text: Str, resolver: Resolver) {
+  :full(work) = citation.form else return
+  if work.authors is not none or work.publication.date.day is not none { return }
+
+  between = text[before.end()..before.note.start + citation.start]
+  if unicode.words(between).join("") is not "," | "and" | ",and" { return }
+
+  citation.form = :full(Work { ..work, possible_authors: before.possible_authors(resolver) })
+}
+
+// Returns each author that this citation may have.
+fn Entry.possible_authors(self, resolver: Resolver) -> List<Authors> {
+  var possible = List<Authors>()
+  if @outcome is :unresolved(_) or (@outcome is :ambiguous(_) and @citation.essay is not none) {
+    written = if @citation.essay is some(essay) { essay.authors } else { @citation.form.authors() }
+    if written is some(authors) { possible.push(authors) }
+    return possible
+  }
+
+  for place in @outcome.places() {
+    if resolver.author_at(place) is some(authors) {
+      possible.push_unique(authors)
+    } else {
+      for authors in resolver.works[place.work].possible_authors { possible.push_unique(authors) }
+    }
+  }
+
+  possible
 }
 
 // The outcome decides whether the citation takes in an issue that's named after it.

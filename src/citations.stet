@@ -29,6 +29,20 @@ pub type Form =
   | forward     // A pointer to a later note.
   | unreadable  // It looks like a reference, but has none of these forms.
 
+// Returns the name that's written in a citation of this form.
+pub fn Form.authors(self) -> Authors? {
+  match self {
+    :full(work) => work.authors
+    :ibid(clue) | :short(clue) | :loc_cit(clue) => clue.authors
+    :pointer(pointer) => pointer.clue.authors
+    else => none
+  }
+}
+
+pub fn Form.is_idem(self) -> Bool {
+  self is :idem_full(_) | :idem_short(_) | :idem_ibid(_) | :idem_loc_cit(_) | :idem_pointer(_)
+}
+
 pub data Citation {
   start: Int,  // These are byte offsets in the note.
   end: Int,

@@ -23,10 +23,7 @@ pub fn Clue.fits(self, work: Work) -> Bool {
     if @name_as_title == work.publication.nickname { return true }
   }
 
-  if @authors is some(cited) {
-    known = work.authors else return false
-    if not cited.agrees_with(known) { return false }
-  }
+  if @authors is not none and not work.may_be_by(@authors) { return false }
 
   titles.is_shortening(@title, work.publication.title) or @title == work.publication.nickname
 }

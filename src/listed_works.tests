@@ -25,11 +25,11 @@ test "a listed work is found as it would be with its author's name" {
     "Bloch, Feudal, 9",
     "Bloch, op. cit., 9",
     "See note 2 above",
-    "Bloch, Rome, 9",
+    "Marc Bloch, Rome, 9",
     "Idem, Rome (York, 1990)",
-    "Bloch, \"Rome,\" in ibid., 9",
-    "Bloch, \"Rome,\" in Hill, op. cit., 9",
-    "Bloch, \"Rome,\" in Duby, op. cit., 9",
+    "Marc Bloch, \"Rome,\" in ibid., 9",
+    "Marc Bloch, \"Rome,\" in Hill, op. cit., 9",
+    "Marc Bloch, \"Rome,\" in Duby, op. cit., 9",
     "{feudal}, The Royal Touch (London, 1973), 6",
   )
   (joiner, work) = (each(", and ", " and ", ",\nand "), each(nameless_works))

@@ -13,7 +13,8 @@ import ./works { Publication, Work }
 pub data Place {
   work: Int,
   locator: Locator,
-  is_by_another: Bool = false,  // It's only a candidate for the book of someone else's essay.
+  is_by_another: Bool = false,   // It's only a candidate for the book of someone else's essay.
+  cited_as_by: Authors? = none,  // The one of the work's possible authors that it was cited under.
 }
 
 pub type Outcome = resolved(Place) | ambiguous(List<Place>) | unresolved(Reason)
@@ -379,13 +380,16 @@ fn same_essays(known: [Work], work: Work, locator: Locator) -> List<Place> {
 
   var places = List<Place>()
   for id, each in known {
-    if each.is_same_essay_as(work) { places.push(Place { work: id, locator }) }
+    if each.is_same_essay_as(work) {
+      places.push(Place { work: id, locator, cited_as_by: each.possible_author(work.authors) })
+    }
   }
 
   places
 }
 
-// A work that's known already keeps its first wording, but may gain a nickname.
+// A work that's known already keeps its first wording, but may gain a nickname or a possible
+// author.
 fn introduce(edit known: List<Work>, work: Work) {
   claim keeps_works(old known, known)
   claim every id, each in old known { known[id].is_same_as(work) == each.is_same_as(work) }
@@ -398,6 +402,14 @@ fn introduce(edit known: List<Work>, work: Work) {
   id = known.find_where(each => each.is_same_as(work)) else return known.push(work)
   if not work.publication.nickname.is_empty() {
     known[id].publication.nickname = work.publication.nickname
+  }
+
+  if work.authors is not none or work.possible_authors.is_empty() { return }
+
+  for edit each in known {
+    if each.is_same_as(work) {
+      for authors in work.possible_authors { each.possible_authors.push_unique(authors) }
+    }
   }
 }
 
@@ -477,10 +489,23 @@ fn Resolver.outcome_of(self, form: Form, written: Locator, issue: Issue?) -> Out
     return :unresolved(:other_work)
   }
 
-  decide(@with_locator(candidates, written, issue))
+  name = if form.is_idem() {
+    @last_authors() catch _ { none }
+  } else {
+    form.authors()
+  }
+
+  decide(@as_cited(candidates, name, written, issue))
 }
 
-fn Resolver.with_locator(self, places: [Place], written: Locator, issue: Issue?) -> List<Place> {
+// Gives each place the citation's own name and locator.
+fn Resolver.as_cited(
+  self,
+  places: [Place],
+  name: Authors?,
+  written: Locator,
+  issue: Issue?,
+) -> List<Place> {
   proved require @knows_all(places)
   claim every id: Int { lists(result, id) == lists(places, id) }
   claim @keeps_written_pages(result, written, issue)
@@ -496,7 +521,8 @@ fn Resolver.with_locator(self, places: [Place], written: Locator, issue: Issue?)
       written
     }
 
-    Place { ..place, locator: own.inheriting(place.locator) }
+    cited_as_by = @works[place.work].possible_author(name) else place.cited_as_by
+    Place { ..place, locator: own.inheriting(place.locator), cited_as_by }
   })
 }
 
@@ -684,12 +710,16 @@ fn Resolver.last_authors(self) -> Authors {
   if last is :unresolved(_) { fail Reason.after_unresolved }
   if last.places().any(place => place.is_by_another) { fail Reason.no_author }
 
-  each_work = last.places().map(place => @works[place.work].authors else fail Reason.no_author)
+  each_work = last.places().map(place => @author_at(place) else fail Reason.no_author)
   if not each_work.all(one => each_work.all(other => one.agrees_with(other))) {
     fail Reason.no_author
   }
 
   each_work[0]
+}
+
+pub fn Resolver.author_at(self, place: Place) -> Authors? {
+  @works[place.work].authors else place.cited_as_by
 }
 
 // A work that's among the candidates twice counts once, at its later place.

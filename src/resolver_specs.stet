@@ -53,7 +53,7 @@ spec fn Resolver.cited_recently(self, places: [Place]) -> Bool {
 
 spec fn fits_essay(work: Work, essay: Essay) -> Bool {
   work.publication.kind is :essay(_)
-    and (essay.authors is none or work.is_by(essay.authors))
+    and (essay.authors is none or work.may_be_by(essay.authors))
     and (titles.is_shortening(essay.title, work.publication.title)
       or essay.main_title == work.publication.main_title)
 }
@@ -65,7 +65,8 @@ spec fn is_new_essay(work: Work, essay: Essay, earlier: [Work]) -> Bool {
     and any named in earlier { named.collection() == collection }
 }
 
-// Only a work's nickname can change, and that's no part of how it's spelled out.
+// Only a work's nickname and possible authors can change, and they're no part of how it's spelled
+// out.
 spec fn keeps_works(before: [Work], after: [Work]) -> Bool {
   before.size <= after.size and every id, work in before {
     after[id].authors == work.authors
@@ -107,11 +108,19 @@ spec fn Resolver.last_author(self) -> Authors? {
   last = try @recent().last()
   first = try last.places().first()
   is_certain = every one in last.places() {
-    not one.is_by_another
-      and every other in last.places() { @works[one.work].is_by(@works[other.work].authors) }
+    not one.is_by_another and every other in last.places() {
+      @cited_author(one) is some(ours)
+        and @cited_author(other) is some(theirs)
+        and ours.agrees_with(theirs)
+    }
   }
 
-  if is_certain { @works[first.work].authors } else { none }
+  if is_certain { @cited_author(first) } else { none }
+}
+
+// A work that's only listed after an author has that author just where it's cited by the name.
+spec fn Resolver.cited_author(self, place: Place) -> Authors? {
+  if @works[place.work].authors is none { place.cited_as_by } else { @works[place.work].authors }
 }
 
 spec fn Resolver.fits_one_of(self, outcome: Outcome, clue: Clue) -> Bool {

@@ -8,7 +8,12 @@ import ./titles { Title, is_year }
 import ./tokens { Passage }
 import ./vocabulary
 
-pub data Work { authors: Authors?, publication: Publication }
+pub data Work {
+  authors: Authors?,
+  publication: Publication,
+  // If it has no authors, those of the citations that it's been listed after.
+  possible_authors: List<Authors> = [],
+}
 
 // All that a full citation says between its authors and its pages.
 pub data Publication {
@@ -83,13 +88,23 @@ pub fn Work.collection(self) -> Collection? {
 pub fn Work.is_same_essay_as(self, other: Work) -> Bool {
   @publication.kind is :essay(ours)
     and other.publication.kind is :essay(theirs)
-    and @is_by(other.authors)
+    and @may_be_by(other.authors)
     and (titles.is_shortening(other.publication.title, @publication.title) or @is_same_as(other))
     and ours.is_same_as(theirs)
 }
 
 pub fn Work.is_by(self, named: Authors?) -> Bool {
   @authors is some(ours) and named is some(theirs) and ours.agrees_with(theirs)
+}
+
+pub fn Work.may_be_by(self, named: Authors?) -> Bool {
+  @is_by(named) or @possible_author(named) is not none
+}
+
+// Returns the possible author that this name fits.
+pub fn Work.possible_author(self, named: Authors?) -> Authors? {
+  theirs = try named
+  try @possible_authors.first_where(ours => ours.agrees_with(theirs))
 }
 
 // A collection is often named after one of its essays.
@@ -105,7 +120,7 @@ pub fn Work.wording(self) -> Text {
 }
 
 // Books often cite a work in full again in each chapter, perhaps with fewer details. Another
-// edition has another year, and so counts as another work.
+// edition has another year, and so counts as another work. `other` is the later citation's.
 pub fn Work.is_same_as(self, other: Work) -> Bool {
   claim if self == other { result }
 
@@ -115,12 +130,7 @@ pub fn Work.is_same_as(self, other: Work) -> Bool {
     return false
   }
 
-  authors_agree = match (@authors, other.authors) {
-    (some(ours), some(theirs)) => ours.agrees_with(theirs)
-    (none, none) => true
-    else => false
-  }
-
+  authors_agree = if other.authors is none { @authors is none } else { @may_be_by(other.authors) }
   (ours, theirs) = (@publication.everything[..], other.publication.everything[..])
   authors_agree and (titles.is_shortening(ours, theirs) or titles.is_shortening(theirs, ours))
 }
