@@ -815,3 +815,30 @@ test "a listed work can be cited in full with the name, but a day's news isn't t
     "3: {feudal}, 3",
   ]
 }
+
+test "a number like a year is a page after a work that's dated in parentheses" {
+  (cases, report) =
+    ("Ronald Dworkin, Hard Cases, 88 Harv. L. Rev. 1457", "Board of Trade, Annual Report")
+  notes: List<Str> = [
+    "{cases}, 1460 (1975).",
+    "Dworkin, Hard Cases, 1470.",
+    "Id. at 1471.",
+    "{feudal}, 45.",
+    "Bloch, Feudal Society, 1961.",
+    "Bloch, Feudal Society, 1500.",
+    "{report}, 1901, 4.",
+    "{report}, 1902.",
+    "Ibid., 6.",
+  ]
+  expect printed(notes) == [
+    "{cases}, 1460 (1975).",
+    "{cases} (1975), 1470 [was: Dworkin, Hard Cases, 1470].",
+    "{cases} (1975), 1471 [was: Id. at 1471].",
+    "{feudal}, 45.",
+    "Bloch, Feudal Society, 1961.",
+    "{feudal}, 1500 [was: Bloch, Feudal Society, 1500].",
+    "{report}, 1901, 4.",
+    "{report}, 1902.",
+    "{report}, 1902, 6 [was: Ibid., 6].",
+  ]
+}
