@@ -4,8 +4,6 @@
 - **Should a listed work be one that was cited earlier with its author's name?** The name only fits
   it in a later citation. So after "Bloch, Defeat (York, 1949)", the second work in "Bloch, Feudal
   (York, 1961), and Defeat (York, 1949)" is a new one, and "Bloch, Defeat" then lists both.
-- **Is "Bloch, Feudal Society, 1500" a page or an edition?** A number from 1450 to 2100 is taken for
-  a date, so it's a new work, with no mark, even if an earlier one fits.
 - **Is "ii" a volume in "Ibid., ii, 8"?** It's taken for a page, unlike "II, 8" and "ii. 8". So
   after volume i, that's spelled out as "vol. i, ii, 8".
 - **Should a vague full citation stand for later ones that differ from each other?** It does. After
@@ -93,6 +91,8 @@
   as an essay or an article.
 - "Thompson, Making, 45 (1832)", with a comma before the page and only a year after it, is a
   shortened citation if an earlier work fits it, and otherwise a full one.
+- A number after a name and a title is a date if it's a year of any work that they fit, even a
+  reprint's. If it's a page, each work that they fit is a candidate, however that's dated.
 - Before a date, "§ 3" and "vii" are pages too. The numbers of "Catch-22" and "Henry VIII" aren't.
 - A lettered page can be in a range or a list, and have a suffix in lower case ("A14ff."). After a
   word that doesn't lead up to pages, as in "table A1", it isn't one.

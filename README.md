@@ -106,6 +106,16 @@ ibid.` A page after it is only looked for in the rest of the clause, as far as a
 one such as "and" or "quoting". So the earlier page is still shown in `Ibid.; p. 9` and `Ibid., and
 p. 9`, and also if the page is in words, as in `Ibid., nine`.
 
+### Pages that look like years
+If only one number follows a name and a title that fit an earlier work whose date is in parentheses,
+it's a page, as in `Dworkin, Hard Cases, 1470`, unless it's that work's own year. That goes for idem
+and a title too.
+
+The rule has a limit each way. Another edition that's given only as `Bloch, Feudal Society, 1989` is
+read as a page. And a number from 1450 to 2100 still dates a new work, with no mark, if another
+number follows, if there's no name, or if the earlier work's date isn't in parentheses. To avoid
+that, write "p." or "at".
+
 ### Pages before the date
 A title can end in a number too, so pages are only looked for before a parenthesis that holds just a
 year, or has "ed.", "eds." or "trans." just before the year, and has no page after it.

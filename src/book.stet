@@ -61,7 +61,7 @@ pub fn read(text: Str) -> Book {
     var read_to = 0  // An issue that turns out to be part of an ibid. isn't a citation as well.
     var scanner = citations.Scanner(text[note.start..note.end])
     while not scanner.is_done() {
-      for found in scanner.read_on(clue => resolver.has_fit(clue)) {
+      for found in scanner.read_on(resolver) {
         var citation = best_reading(found, resolver) else continue
         if citation.start < read_to { continue }
 

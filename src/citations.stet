@@ -1,7 +1,7 @@
-// Separates a note's citations from its commentary. All that this knows of earlier citations is
-// whether a name and a title fit any of them.
-part back_references, before_words, essays, lettered_pages, pointers, same_author, short_titles
-part unread_pages
+// Separates a note's citations from its commentary. Some wordings can only be told apart by the
+// earlier works that a name and a title fit.
+part back_references, before_words, essays, high_pages, lettered_pages, pointers, same_author
+part short_titles, unread_pages
 
 import ./authors { Authors }
 import ./clues { Clue }
@@ -9,6 +9,7 @@ import ./dates
 import ./issues { Issue }
 import ./locators { Locator }
 import ./notes
+import ./resolver { Resolver }
 import ./titles { Title }
 import ./tokens { Passage }
 import ./unreadable
@@ -95,11 +96,18 @@ pub fn Scanner.new(note: Str) -> Scanner { Scanner { passage: Passage(note) } }
 pub fn Scanner.is_done(self) -> Bool { @at == @passage.size() }
 
 // Returns the citations as far as the next certain one, or else to the end of the clause.
-pub fn Scanner.read_on(edit self, has_fit: fn(Clue) -> Bool) -> List<Citation> {
+pub fn Scanner.read_on(edit self, earlier: Resolver) -> List<Citation> {
   var found = List<Citation>()
   loop {
     if @context != :prose { @prose_from = @at }
-    if read_with_known_works(@passage, @prose_from, @at, @context, has_fit) is some(matched) {
+    if find_high_page(@passage, @at, @context, earlier) is some(page)
+        and not is_inside_name(@passage, @prose_from, @at) {
+      @passage.mark_as_page(page)
+    }
+
+    reading =
+      read_with_known_works(@passage, @prose_from, @at, @context, clue => earlier.has_fit(clue))
+    if reading is some(matched) {
       piece = read_piece(@passage, @prose_from, @at, matched)
       found.push(Citation { ..matched.citation(@passage, @at), piece })
       @at = matched.end

@@ -1,6 +1,6 @@
 fn find(note: Str) -> List<Citation> {
   var scanner = Scanner(note), found = List<Citation>()
-  while not scanner.is_done() { found.append(scanner.read_on(_ => false)) }
+  while not scanner.is_done() { found.append(scanner.read_on(Resolver())) }
   found
 }
 

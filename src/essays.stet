@@ -26,6 +26,8 @@ pub fn Essay.as_work(self, writers: Authors, meant: Work) -> Work? {
     main_title: @main_title,
     everything: @title + collection.keywords,
     date: meant.publication.date,
+    years: meant.publication.years,
+    is_dated_in_parentheses: meant.publication.is_dated_in_parentheses,
     kind: :essay(collection),
   }
 

@@ -3,7 +3,7 @@ import ./examples { counted, last, printed, world }
 
 const feudal = "Marc Bloch, Feudal Society (London, 1961)"
 
-const works: List<Text> = [
+const earlier_notes: List<Text> = [
   "Marc Bloch, Feudal Society (London, 1961)",
   "Marc Bloch, *Feudal Society* (1961)",
   "Marc Bloch, Feudal Society, 88 Harv. L. Rev. 1457 (1961)",
@@ -23,13 +23,12 @@ const shorthands: List<Text> = [
   "Idem, Feudal",
   "———, Feudal",
   "It's shown by Bloch, Feudal",
-  "Unlike Weber, Bloch, Feudal",
   "Al Ames, \"Troy,\" in Bloch, Feudal",
   "Bloch, \"Troy,\" in idem, Feudal",
 ]
 
 test "a high page is read just as a low one is" {
-  (work, shorthand) = (each(works), each(shorthands))
+  (work, shorthand) = (each(earlier_notes), each(shorthands))
   for ending in [".", " ff.", " (1961).", ", which is brief.", ", and Hill, World, 4.", "; ibid."] {
     at_page = printed(["{world}.", "{work}.", "{shorthand}, 777{ending}", "Ibid."])
     for page in ["1450", "1457", "2100"] {
@@ -39,9 +38,13 @@ test "a high page is read just as a low one is" {
   }
 }
 
-test "it's a page before commentary too" {
-  expect counted([feudal, "Bloch, Feudal Society, 1500 discusses this."])[1..]
-    == ["1: {feudal}, 1500"]
+test "it's a page in commentary too, and after a comma in italics" {
+  note = each(
+    "Bloch, Feudal Society, 1500 discusses this.",
+    "Unlike Weber, Bloch, Feudal, 1500.",
+    "Bloch, *Feudal Society,* 1500.",
+  )
+  expect counted([feudal, note])[1..] == ["1: {feudal}, 1500"]
 }
 
 test "it's still a date if more numbers follow, or no work that's dated in parentheses fits" {

@@ -126,7 +126,9 @@ fn can_begin_pages(passage: Passage, at: Int) -> Bool {
 // Returns the pages in start..end, and where the wording before them ends. What could be a year, as
 // in "The Century of Revolution 1603-1714", is left in the title.
 fn read_law_pages(passage: Passage, start: Int, end: Int) -> (Locator, Int)? {
-  if passage.key(start).to_int() is some(1000..=2100) { return none }
+  if passage.key(start).to_int() is some(1000..=2100) and not passage.is_high_page(start) {
+    return none
+  }
 
   (locator, pages_end) = try locators.read(passage, start)
   is_set_off =

@@ -104,6 +104,13 @@ pub fn Resolver.recognizes(self, form: Form) -> Bool {
   not candidates.is_empty()
 }
 
+// Says whether a number that looks like a year is a page after this name and title.
+pub fn Resolver.takes_for_page(self, form: Form, number: Int) -> Bool {
+  candidates = @candidates(form) catch _ { return false }
+  candidates.any(place => @works[place.work].publication.is_dated_in_parentheses)
+    and not candidates.any(place => @works[place.work].publication.years.has(number))
+}
+
 // Says whether a citation of this form could only mean essays that the clue doesn't fit.
 pub fn Resolver.means_other_essay(self, form: Form, clue: Clue) -> Bool {
   candidates = @candidates(form) catch _ { return false }

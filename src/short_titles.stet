@@ -48,7 +48,9 @@ fn read_short(passage: Passage, clue: Clue, title: Title?, end: Int, context: Co
 // After plain words, a number needs a comma or a marker, and mustn't be a year or count something.
 fn read_short_pages(passage: Passage, from: Int, follows_marked_title: Bool) -> (Locator, Int)? {
   (locator, end) = try locators.read(passage, from)
-  if has_marker(passage, from) { return (locator, end) }
+  if has_marker(passage, from) or passage.is_high_page(passage.skip_comma(from)) {
+    return (locator, end)
+  }
 
   is_year = titles.is_year(passage, passage.skip_comma(from))
   is_page = if follows_marked_title {

@@ -87,7 +87,9 @@ pub fn Title.ending_at(self, passage: Passage, end: Int) -> Title {
 }
 
 pub fn is_year(passage: Passage, at: Int) -> Bool {
-  passage.key(at).to_int() is some(number) and 1450 <= number <= 2100
+  passage.key(at).to_int() is some(number)
+    and 1450 <= number <= 2100
+    and not passage.is_high_page(at)
 }
 
 // Says whether this is a lower-case word that a capitalized title or a reference wouldn't have.

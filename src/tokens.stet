@@ -23,7 +23,8 @@ data Token {
   is_capitalized: Bool = false,
   is_abbreviated: Bool = false,
   is_italic: Bool = false,
-  closer: Int? = none,  // For a parenthesis or a quote, the token that closes it.
+  is_high_page: Bool = false,  // It looks like a year, but has been found to be a page.
+  closer: Int? = none,         // For a parenthesis or a quote, the token that closes it.
 }
 
 // A note and its tokens. Its methods take any position, so a parser can look ahead freely.
@@ -35,8 +36,11 @@ pub fn Passage.key(self, at: Int) -> Str { (@tokens.get(at) else return "").key 
 pub fn Passage.is_capitalized(self, at: Int) -> Bool { @tokens.get(at)?.is_capitalized == true }
 pub fn Passage.is_abbreviated(self, at: Int) -> Bool { @tokens.get(at)?.is_abbreviated == true }
 pub fn Passage.is_italic(self, at: Int) -> Bool { @tokens.get(at)?.is_italic == true }
+pub fn Passage.is_high_page(self, at: Int) -> Bool { @tokens.get(at)?.is_high_page == true }
 pub fn Passage.closer(self, at: Int) -> Int? { (try @tokens.get(at)).closer }
 pub fn Passage.is_number(self, at: Int) -> Bool { @key(at).get(0) is some('0'..='9') }
+
+pub fn Passage.mark_as_page(edit self, at: Int) { @tokens[at].is_high_page = true }
 
 // The byte offsets of a token in the note.
 pub fn Passage.start(self, at: Int) -> Int { @tokens[at].start }

@@ -25,6 +25,8 @@ pub data Publication {
   everything: List<Text>,
   nickname: List<Text> = [],  // The keywords of a "hereafter cited as".
   date: Date,
+  years: List<Int>,  // All those in its date, such as a reprint's.
+  is_dated_in_parentheses: Bool,
   kind: Kind,
   is_set_as_book: Bool = false,  // Its title is in italics, or is plain and has an imprint.
   periodical: List<Text> = [],   // The keywords of its name, if only a date follows that.
@@ -200,12 +202,23 @@ pub fn read(passage: Passage, title: Title) -> Reading? {
     main_title: titles.keywords(passage, title.start, subtitle_at(passage, title.start, title_end)),
     everything: layout.keywords(passage, title.start, end),
     date,
+    years: years_in(passage, date_at, date_end),
+    is_dated_in_parentheses: dating != :bare,
     kind,
     is_set_as_book: title.style == :italic or (title.style != :quoted and dating == :imprint),
     periodical: if kind is :article(_) { periodical_name(passage, title, date_at) } else { [] },
   }
 
   Reading { publication, dating, locator, may_be_shortened, end }
+}
+
+fn years_in(passage: Passage, from: Int, to: Int) -> List<Int> {
+  var years = List<Int>()
+  for at in from..to {
+    if is_year(passage, at) and passage.key(at).to_int() is some(year) { years.push(year) }
+  }
+
+  years
 }
 
 fn usual_layout(passage: Passage, title: Title, date: (Int, Dating)) -> Layout {
