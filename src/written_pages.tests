@@ -130,3 +130,26 @@ test "the \"I\" of the commentary isn't a page" {
   place = each("vol. I", "chap. I")
   expect counted([feudal, "Ibid., {place} also has a map."])[1] == "1: {feudal}, {place}"
 }
+
+type Letter = u8 where 'a' <= it <= 'z'
+
+test "no page is inherited before an unknown word in lower case" (letters: List<Letter>) {
+  // No word that opens commentary has a z in it. One letter would be an abbreviation.
+  made_up = letters.first_items(8).map(letter => "{Char(letter)}").join("") + "zz"
+  shorthand = each(shorthands)
+  for word in [made_up[..], "appendix B", "e1234", "notes", "nine", "épilogue", "see appendix B"] {
+    notes: List<Str> = ["{feudal}, 2:45.", "{shorthand}, {word}.", "Ibid."]
+    expect counted(notes)[1..] == List.filled(2, "1: {feudal}, vol. 2")
+    expect printed(notes)[1].ends_with("], {word}.")
+  }
+}
+
+test "the page is inherited before each word that README.md says opens commentary" {
+  openers = "also although and are argues as because but cf. cited citing compare emphasis for has "
+    + "have is italics my on or quoted quoting since though unlike was were when where whereas "
+    + "which while who whose with"
+  shorthand = each(shorthands)
+  for opener in openers.words().list() + ["see also"] {
+    expect counted(["{feudal}, 45.", "{shorthand}, {opener} the rest."])[1] == "1: {feudal}, 45"
+  }
+}
