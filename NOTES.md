@@ -18,8 +18,6 @@
 - **Should "idem" count in the middle of prose?** It does, even in "semper idem was his motto".
 - **Should HTML, or this program's own output, be read?** Neither is. "<em>Ibid</em>., 46" shows the
   earlier page, and a second run counts each expansion and its "[was: …]" as two citations.
-- **Should "Ibid., appendix B" or "Ibid., conclusion" inherit a page?** Those words aren't read as a
-  page, so it does, and they stay after it. A shortened citation before them has no page.
 - **Is a lettered page with nothing to lead up to it a page, as in "Greenhouse (n 4) B4"?** It
   isn't, though a number is. "Ibid. A14." is the one exception, since it would otherwise inherit a
   page.

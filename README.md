@@ -104,7 +104,19 @@ If a shorthand has what's plainly a page, but that can't be read, the citation h
 inherits none. That's so of `Ibid., xcii`, `Ibid. (9)`, `Ibid., my italics, p. 9` and `p. 9 of
 ibid.` A page after it is only looked for in the rest of the clause, as far as a capitalized word or
 one such as "and" or "quoting". So the earlier page is still shown in `Ibid.; p. 9` and `Ibid., and
-p. 9`, and also if the page is in words, as in `Ibid., nine`.
+p. 9`.
+
+Nor does a shorthand inherit a page before a comma and a word in lower case that isn't read as a
+page, as in `Ibid., appendix B` or `Ibid., e1234`, unless that word opens commentary. These do:
+
+> also, although, and, are, argues, as, because, but, cf., cited, citing, compare, emphasis, for,
+> has, have, is, italics, my, on, or, quoted, quoting, since, though, unlike, was, were, when,
+> where, whereas, which, while, who, whose, with
+
+After "see", the next word decides. The rule has a limit each way. Commentary that opens with
+another word, as in `Ibid., discussing this`, leaves the citation with no page. And the earlier page
+is still shown if the place comes later, as in `Ibid., my italics, appendix B`, or has no comma
+before it, as in `Ibid. (appendix)`.
 
 ### Pages that look like years
 If only one number follows a name and a title that fit an earlier work whose date is in parentheses,

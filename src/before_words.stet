@@ -77,10 +77,7 @@ fn read_title_before_words(
 fn precedes_lower_case(passage: Passage, title: Title) -> Bool {
   word_at = passage.skip_comma(title.end)
   last = if title.style == :quoted { title.end - 2 } else { title.end - 1 }
-  (word_at > title.end or passage.kind(last) == :comma)
-    and passage.kind(word_at) == :word
-    and not passage.is_capitalized(word_at)
-    and not passage.is_number(word_at)
+  (word_at > title.end or passage.kind(last) == :comma) and passage.is_lower_case(word_at)
 }
 
 // Unlike "and", "especially" and "e.g." lead on to more about the same work.

@@ -63,8 +63,9 @@ test "a lettered page may follow a comma in quotation marks, or stand alone afte
 }
 
 test "other words with digits aren't pages" {
-  rest = each(" at AB12.", " at H2O.", " at a14.", " A4 paper was used.", ", table A1.")
+  rest = each(" at AB12.", " at H2O.", " at a14.", " A4 paper was used.")
   expect last(["{justices}, 1.", "Id.{rest}"]) == "{justices}, 1"
+  expect last(["{justices}, 1.", "Id., table A1."]) == justices
   expect counted(["It was printed on A4, like the rest."]) == []
 }
 

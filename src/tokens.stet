@@ -40,6 +40,10 @@ pub fn Passage.is_high_page(self, at: Int) -> Bool { @tokens.get(at)?.is_high_pa
 pub fn Passage.closer(self, at: Int) -> Int? { (try @tokens.get(at)).closer }
 pub fn Passage.is_number(self, at: Int) -> Bool { @key(at).get(0) is some('0'..='9') }
 
+pub fn Passage.is_lower_case(self, at: Int) -> Bool {
+  @kind(at) == :word and not @is_capitalized(at) and not @is_number(at)
+}
+
 pub fn Passage.mark_as_page(edit self, at: Int) { @tokens[at].is_high_page = true }
 
 // The byte offsets of a token in the note.

@@ -10,6 +10,15 @@ fn Match.leaves_page_unread(self, passage: Passage, from: Int) -> Bool {
   (@issue is some((issue, _)) and issue.locator.pages is not none)
     or (has_page(passage, @end) and not passage.follows_blank_line(@end))
     or follows_page(passage, from)
+    or precedes_other_place(passage, @end)
+}
+
+// Too many words can name a place to list them, so it's those that open commentary that are listed.
+fn precedes_other_place(passage: Passage, end: Int) -> Bool {
+  word = if passage.key(end + 1) == "see" { end + 2 } else { end + 1 }
+  passage.kind(end) == :comma
+    and passage.is_lower_case(word)
+    and not vocabulary.commentary_openers.has(passage.key(word))
 }
 
 // As in "pp. 9–12 of ibid."

@@ -36,6 +36,13 @@ pub const connectives = word_set("""
   quoted quoting cited citing emphasis italics my is are was were has have argues notes also
   """)
 
+// After a shorthand and a comma, these open commentary and name no place. README.md lists them.
+pub const commentary_openers = word_set("""
+  also although and are argues as because but cf cited citing compare emphasis for has have is
+  italics my on or quoted quoting since though unlike was were when where whereas which while who
+  whose with
+  """)
+
 // Higher ones are rare in a citation, and c. means circa.
 pub const roman_numerals = small_roman_numerals()
 

@@ -137,7 +137,7 @@ test "no page is inherited before an unknown word in lower case" (letters: List<
   // No word that opens commentary has a z in it. One letter would be an abbreviation.
   made_up = letters.first_items(8).map(letter => "{Char(letter)}").join("") + "zz"
   shorthand = each(shorthands)
-  for word in [made_up[..], "appendix B", "e1234", "notes", "nine", "épilogue", "see appendix B"] {
+  for word in [made_up[..], "appendix B", "e1234", "notes", "nine", "édition", "see appendix B"] {
     notes: List<Str> = ["{feudal}, 2:45.", "{shorthand}, {word}.", "Ibid."]
     expect counted(notes)[1..] == List.filled(2, "1: {feudal}, vol. 2")
     expect printed(notes)[1].ends_with("], {word}.")
