@@ -867,3 +867,26 @@ test "no page is inherited where another place is named in words" {
     "{orders} [was: Ibid.], e1234.",
   ]
 }
+
+test "a roman numeral before a page is a volume if it's low, or follows one" {
+  notes: List<Str> = [
+    "{feudal}, i, 45.",
+    "Ibid., 46.",
+    "Ibid., ii, 8.",
+    "Ibid., xii, 3.",
+    "Ibid., 9.",
+    "{orders}, 5.",
+    "Ibid., xii, 8.",
+    "Ibid., pp. ii, 8.",
+  ]
+  expect printed(notes) == [
+    "{feudal}, i, 45.",
+    "{feudal}, vol. i, 46 [was: Ibid., 46].",
+    "{feudal}, vol. ii, 8 [was: Ibid., ii, 8].",
+    "{feudal}, vol. xii, 3 [was: Ibid., xii, 3].",
+    "{feudal}, vol. xii, 9 [was: Ibid., 9].",
+    "{orders}, 5.",
+    "{orders}, xii, 8 [was: Ibid., xii, 8].",
+    "{orders}, ii, 8 [was: Ibid., pp. ii, 8].",
+  ]
+}
