@@ -4,8 +4,6 @@
 - **Should a listed work be one that was cited earlier with its author's name?** The name only fits
   it in a later citation. So after "Bloch, Defeat (York, 1949)", the second work in "Bloch, Feudal
   (York, 1961), and Defeat (York, 1949)" is a new one, and "Bloch, Defeat" then lists both.
-- **Is "ii" a volume in "Ibid., ii, 8"?** It's taken for a page, unlike "II, 8" and "ii. 8". So
-  after volume i, that's spelled out as "vol. i, ii, 8".
 - **Should a vague full citation stand for later ones that differ from each other?** It does. After
   "J. Smith, Rome (York, 1990)", John Smith's and Jane Smith's are both counted for it, and so are
   "Rome: The Republic" and "Rome: The Empire". "Letters to" and "Letters from" are one title too.
@@ -67,6 +65,8 @@
 - A number that begins a paragraph isn't a page, unless a comma or "p." leads up to it.
 - A volume is no part of a book if it comes just before the date, or between the title and an editor
   or an edition. One that has a title of its own is.
+- A citation that names its volume in another way, as in "vol. 2, ii, 8", has "ii" as a page. Whether
+  "Ibid., xii, 3" names a volume is decided for each of its candidates.
 - An ibid. after an ambiguous citation lists the same candidates, even with a name before it.
 - An ibid. or a bare pointer is unresolved if any citation in the note that it refers to is.
 - An ibid. with a page but no volume stays in the same volume. One with a new volume inherits no

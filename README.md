@@ -99,6 +99,15 @@ be one after a comma, a colon, "at" or "p.". Before a full citation's date it st
 in `Bell, Roads, A1 (1961)`. In `Dornberger, V2, 45` it's the title if an earlier work fits that,
 but in `Idem, V2, 45` it's a page, unless it's in italics.
 
+### Volumes in roman numerals
+A lower-case roman numeral before a comma and a page in figures is a volume if it's i to iv, as in
+`Ibid., ii, 8`, or if the citation would otherwise stay in a volume with a lower-case roman number.
+After "p." or "pp." it's a page.
+
+The rule has a limit each way. Pages ii and 8 are read as a volume and a page, unless they have
+"pp.". And a higher volume is read as a page where no such volume is inherited, as in a full
+citation or `Gibbon, op. cit., xii, 3`, or if prose follows its page with no comma.
+
 ### Pages that can't be read
 If a shorthand has what's plainly a page, but that can't be read, the citation has no page and
 inherits none. That's so of `Ibid., xcii`, `Ibid. (9)`, `Ibid., my italics, p. 9` and `p. 9 of
@@ -191,7 +200,8 @@ issues are the same, and where each note and chapter ends.
 **Which page it gets**
 - A page that was read is never replaced by an inherited one, and none is inherited where one was
   spotted that can't be read. If an ibid. was found to name an article's own issue, with a page
-  after it, then that's the page.
+  after it, then that's the page. Pages such as "xii, 3" become a volume and its pages just where a
+  lower-case roman volume would be inherited.
 - Otherwise an ibid., or a pointer that means the same place, inherits the last page given for that
   work in the citations that it refers to. Loc. cit. inherits that of the work's latest citation,
   and none if that was ambiguous. No other shorthand inherits a page, and nor does one with its own

@@ -68,7 +68,7 @@ fn read_any_place(passage: Passage, from: Int) -> (Locator, Int)? {
   if starts_sentence { return none }  // As in "Ibid. Table 4 has the figures."
 
   usual = locators.read(passage, from)
-  if usual is some((_, end)) and is_whole_place(passage, end) { return usual }
+  if usual is some((_, end)) and locators.is_whole_place(passage, end) { return usual }
 
   start = passage.skip_comma(from)
   if passage.kind(start) == :parenthesis {
@@ -90,19 +90,8 @@ fn read_any_place(passage: Passage, from: Int) -> (Locator, Int)? {
     or (passage.is_capitalized(start) and passage.key(start) != "i")
   if end == start or not is_place { return usual }
 
-  (Locator { pages: passage.wording(start, end) }, end)
-}
-
-// "46 discusses this" is a page and a remark, but "3 mai 1820" and "2nd series" are places.
-fn is_whole_place(passage: Passage, end: Int) -> Bool {
-  if not locators.runs_into_prose(passage, end) { return true }
-
-  var word = end
-  while vocabulary.minor_words.has(passage.key(word)) { word += 1 }
-  next = passage.skip_comma(word + 1)
-  leads_to_number = passage.is_number(next) and not locators.runs_into_prose(passage, next + 1)
-  is_ordinal = passage.key(end - 1).last_bytes(2) is "st" | "nd" | "rd" | "th"
-  titles.is_prose_word(passage, word) and not leads_to_number and not is_ordinal
+  as_volume = locators.as_volume(passage, start, end)
+  (Locator { pages: passage.wording(start, end), as_volume }, end)
 }
 
 fn ends_free_place(passage: Passage, at: Int, start: Int) -> Bool {

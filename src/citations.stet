@@ -341,11 +341,13 @@ fn with_pages(
   role: Str,
   form: fn(Publication) -> Form,
 ) -> Match {
-  (before, pages_end) = locators.read(passage, reading.end) else (Locator {}, reading.end)
+  has_volume = reading.locator.volume is not none
+  (before, pages_end) =
+    locators.read(passage, reading.end, has_volume) else (Locator {}, reading.end)
   (nickname, nickname_end) = read_nickname(passage, pages_end) else (List<Text>(), pages_end)
 
   // The pages may come before a nickname or after it.
-  after = if before == Locator {} { locators.read(passage, nickname_end) } else { none }
+  after = if before == Locator {} { locators.read(passage, nickname_end, has_volume) } else { none }
   (locator, end) = after else (before, nickname_end)
   Match {
     form: form(Publication { ..reading.publication, role, nickname }),

@@ -1,5 +1,6 @@
 // A locator says where in a work to look, as in "vol. 2, pp. 45–47".
 import unicode
+import ./titles
 import ./tokens { Passage }
 import ./vocabulary
 
@@ -7,18 +8,41 @@ import ./vocabulary
 pub data Locator {
   volume: Text? = none,
   pages: Text? = none,
-  has_unread_page: Bool = false,  // A page is written, but not in a form that can be read.
+  has_unread_page: Bool = false,    // A page is written, but not in a form that can be read.
+  as_volume: (Text, Text)? = none,  // Pages such as "xii, 3", read as a volume and its pages.
+}
+
+pub fn Locator.has_roman_volume(self) -> Bool {
+  @volume is some(volume) and volume.trim_chars(roman_letters).is_empty()
+}
+
+const roman_letters = ascii_set("ivxlc-")
+
+// Says whether this has just the pages that were written, though their first may be its volume.
+pub spec fn Locator.has_pages_of(self, written: Locator) -> Bool {
+  @pages == written.pages
+    or (written.as_volume is some((volume, pages)) and @volume == volume and @pages == pages)
 }
 
 // Fills in what this locator leaves out from the one that it refers back to.
 pub fn Locator.inheriting(self, earlier: Locator) -> Locator {
-  claim if @pages is not none or @has_unread_page { result.pages == @pages }
+  claim if @pages is not none or @has_unread_page { result.has_pages_of(self) }
   claim if @volume is not none { result == self }  // One volume's page is never put in another.
-  claim if @volume is none { result.volume == earlier.volume }
   claim if @volume is none and @pages is none and not @has_unread_page { result == earlier }
+  claim if @volume is none {
+    if @pages is not none and @as_volume is some((volume, pages)) and earlier.has_roman_volume() {
+      result == Locator { volume, pages }
+    } else {
+      result.volume == earlier.volume and (@pages is none or result.pages == @pages)
+    }
+  }
 
   if @volume is not none { return self }
   if @pages is none and not @has_unread_page { return earlier }
+  if @pages is not none and @as_volume is some((volume, pages)) and earlier.has_roman_volume() {
+    return Locator { volume, pages }
+  }
+
   Locator { ..self, volume: earlier.volume }
 }
 
@@ -31,27 +55,47 @@ pub fn Locator.suffix(self) -> Text {
 }
 
 // Reads a locator and the comma, colon or parentheses that set it off. Returns it with the position
-// after it.
-pub fn read(passage: Passage, from: Int) -> (Locator, Int)? {
+// after it. If the citation `has_volume` already, "ii, 8" is two pages.
+pub fn read(passage: Passage, from: Int, has_volume: Bool = false) -> (Locator, Int)? {
   if passage.follows_blank_line(from) { return none }
-  if passage.kind(from) != :parenthesis { return read_open(passage, from) }
+  if passage.kind(from) != :parenthesis { return read_open(passage, from, has_volume) }
   if not vocabulary.page_markers.has(passage.key(from + 1)) { return none }
 
-  (locator, end) = try read_open(passage, from + 1)
+  (locator, end) = try read_open(passage, from + 1, has_volume)
   if passage.closer(from) == end { (locator, end + 1) } else { none }
 }
 
-fn read_open(passage: Passage, from: Int) -> (Locator, Int)? {
+fn read_open(passage: Passage, from: Int, has_volume: Bool) -> (Locator, Int)? {
   at = skip_lead_in(passage, from)
   (volume, volume_end) = read_volume(passage, at) else {
+    if not has_volume and read_in_low_volume(passage, at) is some(found) { return found }
+
     (pages, end) = try read_pages(passage, at)
-    return (Locator { pages }, end)
+    return (Locator { pages, as_volume: as_volume(passage, at, end) }, end)
   }
 
   has_period = passage.key(volume_end) == "." and passage.is_number(volume_end + 1)
   pages_at = if has_period { volume_end + 1 } else { skip_lead_in(passage, volume_end) }
   (pages, end) = read_pages(passage, pages_at) else return (Locator { volume }, volume_end)
   (Locator { volume, pages }, end)
+}
+
+// Reads "ii, 8". A higher numeral is more likely a page of the preface.
+fn read_in_low_volume(passage: Passage, at: Int) -> (Locator, Int)? {
+  if passage.key(at) is not "i" | "ii" | "iii" | "iv" { return none }
+
+  (_, end) = try read_pages(passage, at + 2)
+  (volume, pages) = try as_volume(passage, at, end)
+  if is_whole_place(passage, end) { (Locator { volume, pages }, end) } else { none }
+}
+
+// Splits the place at..end, if it's a lower-case roman numeral, a comma and a page in figures.
+pub fn as_volume(passage: Passage, at: Int, end: Int) -> (Text, Text)? {
+  is_numeral = vocabulary.roman_numerals.has(passage.key(at)) or is_large_roman(passage, at)
+  has_page = passage.kind(at + 1) == :comma and passage.is_number(at + 2) and at + 2 < end
+  if not is_numeral or passage.is_capitalized(at) or not has_page { return none }
+
+  (passage.key(at), numbers_wording(passage, at + 2, end))
 }
 
 fn skip_lead_in(passage: Passage, from: Int) -> Int {
@@ -140,6 +184,18 @@ pub fn runs_into_prose(passage: Passage, end: Int) -> Bool {
     and not passage.is_abbreviated(end - 1)
     and not vocabulary.connectives.has(passage.key(end))
     and not is_marker(passage, end)
+}
+
+// "46 discusses this" is a page and a remark, but "3 mai 1820" and "2nd series" are places.
+pub fn is_whole_place(passage: Passage, end: Int) -> Bool {
+  if not runs_into_prose(passage, end) { return true }
+
+  var word = end
+  while vocabulary.minor_words.has(passage.key(word)) { word += 1 }
+  next = passage.skip_comma(word + 1)
+  leads_to_number = passage.is_number(next) and not runs_into_prose(passage, next + 1)
+  is_ordinal = passage.key(end - 1).last_bytes(2) is "st" | "nd" | "rd" | "th"
+  titles.is_prose_word(passage, word) and not leads_to_number and not is_ordinal
 }
 
 pub fn is_marker(passage: Passage, at: Int) -> Bool {

@@ -300,7 +300,7 @@ pub fn Resolver.resolve_essay(
       and @works == old @works + [@works[place.work]])
 
   // It inherits no page, and one that's written is never replaced.
-  claim if result is :resolved(place) { place.locator.pages == written.pages }
+  claim if result is :resolved(place) { place.locator.has_pages_of(written) }
   claim if result is :ambiguous(places) { @keeps_written_pages(places, written, issue) }
 
   claim if shorthand is :ibid(_) and (old @history).last() is some(:unresolved(_)) {
@@ -328,7 +328,7 @@ pub fn Resolver.resolve_essay(
 
   outcome: Outcome = match book {
     :resolved(place) => {
-      locator = Locator { volume: place.locator.volume, pages: written.pages }
+      locator = written.inheriting(Locator { volume: place.locator.volume })
       place_essay(edit @works, essay, writers, Place { work: place.work, locator })
     }
     :ambiguous(places) => :ambiguous(places.map(place => Place {
@@ -348,7 +348,7 @@ fn place_essay(edit known: List<Work>, essay: Essay, writers: Authors?, within: 
   require 0 <= within.work < known.size
   claim has_real_choice(result)
   claim every place in result.places() {
-    0 <= place.work < known.size and place.locator.pages == within.locator.pages
+    0 <= place.work < known.size and place.locator == within.locator
   }
 
   claim known == old known

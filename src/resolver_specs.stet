@@ -29,10 +29,9 @@ spec fn Resolver.keeps_written_pages(
 ) -> Bool {
   every place in places {
     if issue is some(named) and named.gives_page_of(@works[place.work].publication) {
-      place.locator.pages is not none and place.locator.pages == named.locator.pages
+      place.locator.pages is not none and place.locator.has_pages_of(named.locator)
     } else {
-      (written.pages is none and not written.has_unread_page)
-        or place.locator.pages == written.pages
+      (written.pages is none and not written.has_unread_page) or place.locator.has_pages_of(written)
     }
   }
 }

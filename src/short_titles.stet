@@ -48,7 +48,9 @@ fn read_short(passage: Passage, clue: Clue, title: Title?, end: Int, context: Co
 // After plain words, a number needs a comma or a marker, and mustn't be a year or count something.
 fn read_short_pages(passage: Passage, from: Int, follows_marked_title: Bool) -> (Locator, Int)? {
   (locator, end) = try locators.read(passage, from)
-  if has_marker(passage, from) or passage.is_high_page(passage.skip_comma(from)) {
+  if has_marker(passage, from)
+      or passage.is_high_page(passage.skip_comma(from))
+      or (passage.kind(from) == :comma and locator.has_roman_volume()) {
     return (locator, end)
   }
 
