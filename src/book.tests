@@ -890,3 +890,15 @@ test "a roman numeral before a page is a volume if it's low, or follows one" {
     "{orders}, ii, 8 [was: Ibid., pp. ii, 8].",
   ]
 }
+
+test "a date in figures names another issue of a newspaper, and a page of a diary" {
+  diary = "Samuel Pepys, Diary (London, 1970)"
+  expect printed(["{strike}, 4.", "Ibid., 5/5/1920, 7.", "{diary}, 5.", "Ibid., 3/5/1666."]) == [
+    "{strike}, 4.",
+    "Ibid., 5/5/1920, 7 {no_match}.",
+    "{diary}, 5.",
+    "{diary}, 3/5/1666 [was: Ibid., 3/5/1666].",
+  ]
+}
+
+const no_match = "[unresolved: it doesn't fit the citation before it]"
