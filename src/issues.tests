@@ -119,3 +119,52 @@ test "after the same issue, the page that follows is the page" (kind: Periodical
     }
   }
 }
+
+type Month = Int where 1 <= it <= 12
+type Day = Int where 1 <= it <= 31
+
+fn in_figures(month: Month, day: Day) -> List<Text> {
+  (mm, dd) = (month.zero_pad(2), day.zero_pad(2))
+  [
+    "{day}/{month}/1920",
+    "{month}/{day}/1920",
+    "{dd}/{mm}/20",
+    "{day}.{month}.1920",
+    "{day}. {month}. 1920",
+    "{day}-{month}-1920",
+    "1920-{mm}-{dd}",
+    "1920/{mm}/{dd}",
+    "1920.{mm}.{dd}",
+  ]
+}
+
+test "a date in figures is never counted for a work that's dated to a day" (
+  month: Month,
+  day: Day,
+) {
+  same = Printed { volume: 1, year: 1, month: 1, day: 1 }
+  article = each(Periodical.daily.articles(same) + ["\"Strike Ends,\" The Times (1/1/1986), 4"])
+  for date in in_figures(month, day) + ["1/1/1986"] {
+    for ibid in ["Ibid., {date}, 7", "Id., {date}", "Ibid. ({date}), 7", "Ibid., p. 7, {date}"] {
+      expect counted(["{article}.", "{ibid}."])[1..] == ["other_work: {ibid}"]
+    }
+  }
+}
+
+test "after any other work, a date in figures is its page, whole" (month: Month, day: Day) {
+  work = each(making, "E. P. Thompson, \"Time,\" Past and Present 38 (1967)")
+  for date in in_figures(month, day) {
+    for shorthand in ["Ibid.", "Thompson, op. cit.", "Thompson, supra note 1"] {
+      for pages in [date, "{date}, 7"] {
+        expect printed(["{work}, 4.", "{shorthand}, {pages}."])[1]
+          == "{work}, {pages} [was: {shorthand}, {pages}]."
+      }
+    }
+  }
+}
+
+test "other figures are no date" {
+  (pages, rest) = each(("4-5", ". 1920 was quiet."), ("5.5", "."), ("45.13.1920", "."))
+  article = "\"Strike Ends,\" The Times, May 3, 1920"
+  expect last(["{article}, 4.", "Ibid., {pages}{rest}"]) == "{article}, {pages}"
+}
