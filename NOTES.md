@@ -7,8 +7,6 @@
 - **Should a vague full citation stand for later ones that differ from each other?** It does. After
   "J. Smith, Rome (York, 1990)", John Smith's and Jane Smith's are both counted for it, and so are
   "Rome: The Republic" and "Rome: The Empire". "Letters to" and "Letters from" are one title too.
-- **Should "Ibid., 5/5/1920, 7" be unresolved after an article of May 3?** Rule 7 says so, but the
-  order of day and month isn't known. It's counted for the earlier issue, at page 5.
 - **Is an essay's volume part of it?** It is, so after `"Rome," in Works, vol. 3 (York, 1990)`,
   "Ibid., vol. 4, 7" is counted for that essay, and is spelled out with both volumes.
 - **Does the second mark in "‘vassals’ and" end the quotation?** It's taken for a possessive. If a

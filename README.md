@@ -154,8 +154,11 @@ after the date.
 ### Issues of a periodical
 An ibid. that names another issue is unresolved. That's one that gives a number and another year in
 parentheses after a journal article, as in `Ibid., 92 (1987): 14`, or another day after a work
-that's dated to a day, as in `Ibid., May 5, 1920, 7`. The month has to be a word: `5/5/1920` isn't
-recognized.
+that's dated to a day, as in `Ibid., May 5, 1920, 7`.
+
+A date in figures, such as `5/5/1920`, `5.5.20` or `1920-05-05`, is another issue after any work
+that's dated to a day, even if it may be the same day. After any other work, it's the page, whole.
+It needs a day, a month and a year, so `Ibid., 5/5` is page 5.
 
 If an ibid. names the same issue again and a page follows, as in `Ibid., 91 (1986): 1060` or `Ibid.,
 May 3, 1920, 7`, that page alone is its page. A date after a book, such as a diary's entry, is its

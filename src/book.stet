@@ -87,7 +87,7 @@ pub fn read(text: Str) -> Book {
 // often has no author at all.
 fn offer_authors(edit citation: Citation, before: Entry, text: Str, resolver: Resolver) {
   :full(work) = citation.form else return
-  if work.authors is not none or work.publication.date.day is not none { return }
+  if work.authors is not none or work.publication.date.is_day() { return }
 
   between = text[before.end()..before.note.start + citation.start]
   if unicode.words(between).join("") is not "," | "and" | ",and" { return }

@@ -4,7 +4,14 @@ import ./tokens { Passage }
 import ./vocabulary
 
 // `month` is the first three letters of a month or a season.
-pub data Date { year: Int? = none, month: Text? = none, day: Int? = none }
+pub data Date {
+  year: Int? = none,
+  month: Text? = none,
+  day: Int? = none,
+  is_in_figures: Bool = false,  // It's a day, but nothing shows which figure is its month.
+}
+
+pub fn Date.is_day(self) -> Bool { @day is not none or @is_in_figures }
 
 // A part that either date leaves out can't differ.
 pub fn Date.differs_from(self, other: Date) -> Bool {
@@ -15,8 +22,10 @@ fn differ<T: Equal>(ours: T?, theirs: T?) -> Bool {
   ours is not none and theirs is not none and ours != theirs
 }
 
-// Reads "May 5, 1920", "5th of May", "May 1920" or "1920". Returns it with the position after it.
+// Reads "May 5, 1920", "5th of May", "5/5/1920", "May 1920" or "1920". Returns it with the position
+// after it.
 pub fn read(passage: Passage, at: Int) -> (Date, Int)? {
+  if read_figures(passage, at) is some(found) { return found }
   if is_year(passage, at) { return (Date { year: passage.key(at).to_int() }, at + 1) }
   if read_day(passage, at) is some((day, day_end)) {
     month_at = if passage.key(day_end) == "of" { day_end + 1 } else { day_end }
@@ -31,6 +40,28 @@ pub fn read(passage: Passage, at: Int) -> (Date, Int)? {
 
   (date, end) = with_year(passage, Date { month }, month_end)
   if date.year is none { none } else { (date, end) }
+}
+
+// Reads "5/5/1920", "5.5.20" or "1920-05-05".
+pub fn read_figures(passage: Passage, at: Int) -> (Date, Int)? {
+  if not passage.is_number(at) { return none }
+
+  var figures = passage.key(at).split('.').list(), end = at + 1
+  separator = if figures.size > 1 { "." } else { passage.key(end) }
+  if separator is not "." | "/" and passage.kind(end) != :dash { return none }
+
+  while figures.size < 3 and passage.key(end) == separator and passage.is_number(end + 1) {
+    figures.append(passage.key(end + 1).split('.').list())
+    end += 2
+  }
+
+  [first, middle, last] = figures else return none
+  (year, other) = if first.size == 4 { (first, last) } else { (last, first) }
+  (one, two, number) = (try other.to_int(), try middle.to_int(), try year.to_int())
+  is_date = 1 <= min(one, two) <= 12 and max(one, two) <= 31 and year.size is 2 | 4
+  if not is_date { return none }
+
+  (Date { year: if year.size == 4 { number } else { none }, is_in_figures: true }, end)
 }
 
 fn with_year(passage: Passage, take date: Date, from: Int) -> (Date, Int) {

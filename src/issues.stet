@@ -16,7 +16,9 @@ pub data Issue {
 
 pub fn Issue.differs_from(self, earlier: Publication) -> Bool {
   has_other_date = @date.differs_from(earlier.date)
-  if @date.day is not none and earlier.date.day is not none { return has_other_date }
+  if @date.is_day() and earlier.date.is_day() {
+    return has_other_date or @date.is_in_figures or earlier.date.is_in_figures
+  }
 
   earlier.kind is :article(numbers)
     and @is_of_journal
@@ -25,7 +27,7 @@ pub fn Issue.differs_from(self, earlier: Publication) -> Bool {
 
 // Says whether this is the earlier article's own issue, and has a page after it.
 pub fn Issue.gives_page_of(self, earlier: Publication) -> Bool {
-  is_comparable = @is_of_journal or (@date.day is not none and earlier.date.day is not none)
+  is_comparable = @is_of_journal or (@date.is_day() and earlier.date.is_day())
   @locator.pages is not none
     and earlier.kind is :article(_)
     and is_comparable
@@ -40,13 +42,13 @@ pub fn read(passage: Passage, from: Int, place_end: Int) -> (Issue, Int)? {
   while at <= last {
     if is_date_alone(passage, at) { return read_in_parenthesis(passage, at, numbers) }
 
-    if dates.read(passage, at) is some((date, end)) and date.month is not none {
+    if dates.read(passage, at) is some((date, end)) and (date.month is not none or date.is_day()) {
       (locator, pages_end) = read_pages(passage, end)
       is_prose = locators.runs_into_prose(passage, pages_end)
         or (date.year is none and passage.kind(pages_end) == :word)
       if end > place_end and is_prose { return none }  // As in "Ibid. May 5 was quiet."
 
-      is_of_journal = date.day is none and at == passage.skip_comma(from)
+      is_of_journal = not date.is_day() and at == passage.skip_comma(from)
       return (Issue { date, is_of_journal, locator }, pages_end)
     }
 

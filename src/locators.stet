@@ -1,5 +1,6 @@
 // A locator says where in a work to look, as in "vol. 2, pp. 45–47".
 import unicode
+import ./dates
 import ./titles
 import ./tokens { Passage }
 import ./vocabulary
@@ -155,7 +156,10 @@ pub fn read_volume(passage: Passage, at: Int) -> (Text, Int)? {
         or (passage.key(at + 1) is "." | ":" and is_page_number(passage, at + 2))
         or vocabulary.page_markers.has(passage.key(after_comma)))
   } else {
-    passage.is_number(at) and passage.kind(at + 1) == :colon and is_numeral(passage, at + 2)
+    passage.is_number(at)
+      and passage.kind(at + 1) == :colon
+      and is_numeral(passage, at + 2)
+      and dates.read_figures(passage, at) is none
   }
 
   if is_volume { (numbers_wording(passage, at, at + 1), at + 1) } else { none }
@@ -222,10 +226,14 @@ fn skip_place(passage: Passage, from: Int) -> Int? {
 }
 
 fn skip_range(passage: Passage, at: Int) -> Int? {
-  if not is_numeral(passage, at) { return none }
+  end = try skip_numeral(passage, at)
+  if passage.kind(end) is :dash | :colon { skip_numeral(passage, end + 1) else end } else { end }
+}
 
-  is_range = passage.kind(at + 1) is :dash | :colon and is_numeral(passage, at + 2)
-  if is_range { at + 3 } else { at + 1 }
+// A date in figures is one place, such as a diary's entry.
+fn skip_numeral(passage: Passage, at: Int) -> Int? {
+  if dates.read_figures(passage, at) is some((_, end)) { return end }
+  if is_numeral(passage, at) { at + 1 } else { none }
 }
 
 // Unless it's like "xii", a roman numeral before a word is more likely a word or an initial, as in
