@@ -902,3 +902,9 @@ test "a date in figures names another issue of a newspaper, and a page of a diar
 }
 
 const no_match = "[unresolved: it doesn't fit the citation before it]"
+
+test "loc. cit. follows ibid.'s rules for issues" {
+  (same, other) = ("Scott, loc. cit., 91 (1986): 1060", "Scott, loc. cit., 92 (1987): 14")
+  expect printed(["{gender}: 1053.", "{same}.", "{other}."])[1..]
+    == ["{gender}, 1060 [was: {same}].", "{other} {no_match}."]
+}
