@@ -168,3 +168,51 @@ test "other figures are no date" {
   article = "\"Strike Ends,\" The Times, May 3, 1920"
   expect last(["{article}, 4.", "Ibid., {pages}{rest}"]) == "{article}, {pages}"
 }
+
+// A ~ stands for the surname, and a ^ for the title.
+const shorthands: List<Text> = [
+  "~, loc. cit.",
+  "~, op. cit.",
+  "~, art. cit.",
+  "~, \"^,\" op. cit.",
+  "~ (op. cit.)",
+  "~ (ibid.)",
+  "~, op. cit. (n. 1)",
+  "~, supra note 1",
+  "~ (n 1)",
+  "Supra note 1",
+  "Idem, op. cit.",
+  "Idem, ^, loc. cit.",
+  "Idem, supra note 1",
+]
+
+test "any shorthand counts only for its own issue" (
+  kind: Periodical,
+  earlier: Printed,
+  named: Printed,
+) {
+  form = each(shorthands)
+  article =
+    kind.articles(earlier).first_where(each => not each.starts_with("\"")) else panic("none")
+  (surname, title) = if kind == :journal { ("Scott", "Gender") } else { ("Bell", "Rome") }
+  shorthand = form.replace("~", surname).replace("^", title)
+  for name in kind.issue_names(named) {
+    // With no year, a day can't be told from the same day of another year.
+    if not name.contains("198") { continue }
+
+    citation = "{shorthand}{name}14"
+    expect printed(["{article}.", "{citation}."])[1]
+      == if kind.is_same_issue(earlier, named) {
+        "{last(["{article}.", "Ibid., 14."])} [was: {citation}]."
+      } else {
+        "{citation} [unresolved: it doesn't fit the citation before it]."
+      }
+  }
+}
+
+test "so does a name or a shortened title" {
+  gender = "Joan Scott, \"Gender,\" AHR 91 (1986)"
+  short = each("Scott, \"Gender,\"", "Scott, Gender,", "Scott,", "Idem, Gender,")
+  expect counted([gender, "{short} 91 (1986): 14.", "{short} 92 (1987): 14."])[1..]
+    == ["1: {gender}, 14", "other_work: {short} 92 (1987): 14"]
+}
