@@ -21,8 +21,6 @@
   so the earlier page is inherited, and "p. 9" is marked as a reference that can't be read.
 - **Should "Ibid. 40 were killed" have page 40?** It does, since it can't be told from "Ibid. 40 is
   the source". The number is kept in the original wording, but leaves the commentary.
-- **Should "Scott, loc. cit., 92 (1987): 14" be unresolved, as an ibid. for another issue is?**
-  Rule 7 only names ibid., so it's counted for Scott's earlier article, at page 92.
 
 ## Rules that must always hold
 1. A shorthand is only ever credited to a work that the book has already cited.
@@ -33,7 +31,7 @@
    its original wording beside it.
 6. A work is one work at whatever page it's cited, and is spelled out with that citation's pages
    alone. README.md gives the limit of the rule for pages before the date.
-7. An ibid. that names another issue is never counted for the earlier one.
+7. A shorthand that names another issue is never counted for the earlier one.
 8. A citation of one essay is never counted for another, and the book that it's spelled out with has
    been named earlier.
 9. An ibid. or idem with no name is never resolved from a note earlier than the one just before it.
@@ -71,11 +69,12 @@
   page.
 - An unusual place after ibid., such as "Smith to Jones, 3 May 1820", is kept word for word as its
   page, unless it names another issue, or the same one and then a page.
-- After an article, an ibid. also names another issue if it gives another month ("Ibid., June 1987,
+- After an article, a shorthand also names another issue if it gives another month ("Ibid., June 1987,
   7"), or the same year with another number and then a page ("Ibid., 91, no. 3 (1986): 14").
-- An ibid. is unresolved if it names another issue of any work that it may mean. Whenever one that
-  names an issue is unresolved, the mark follows the whole of it.
-- An ibid. that names the same issue with no page after it, such as "Ibid., 1060 (1986)", keeps what
+- A shorthand is unresolved if it names another issue of any work that it may mean, so "Scott, op.
+  cit., 17 (1991): 780" doesn't choose between her articles. Whenever one that names an issue is
+  unresolved, the mark follows the whole of it.
+- A shorthand that names the same issue with no page after it, such as "Ibid., 1060 (1986)", keeps what
   comes first as its page. If it may mean an article or a book, each has the page that it would
   alone.
 - Loc. cit. takes the page of that work's latest citation, and none if that citation was ambiguous.

@@ -152,7 +152,7 @@ page stays in the title, so that another page counts as another work. To avoid b
 after the date.
 
 ### Issues of a periodical
-An ibid. that names another issue is unresolved. That's one that gives a number and another year in
+A shorthand that names another issue is unresolved. That's one that gives a number and another year in
 parentheses after a journal article, as in `Ibid., 92 (1987): 14`, or another day after a work
 that's dated to a day, as in `Ibid., May 5, 1920, 7`.
 
@@ -160,9 +160,9 @@ A date in figures, such as `5/5/1920`, `5.5.20` or `1920-05-05`, is another issu
 that's dated to a day, even if it may be the same day. After any other work, it's the page, whole.
 It needs a day, a month and a year, so `Ibid., 5/5` is page 5.
 
-If an ibid. names the same issue again and a page follows, as in `Ibid., 91 (1986): 1060` or `Ibid.,
-May 3, 1920, 7`, that page alone is its page. A date after a book, such as a diary's entry, is its
-page.
+If a shorthand names the same issue again and a page follows, as in `Scott, loc. cit., 91 (1986):
+1060` or `Ibid., May 3, 1920, 7`, that page alone is its page. After an ibid., op. cit. or loc. cit.
+that means a book, a date such as a diary's entry is its page.
 
 ## JSON
 Each line has `chapter`, `note`, `original` and `status`. A `resolved` citation adds `work`,
@@ -184,14 +184,14 @@ issues are the same, and where each note and chapter ends.
   authors that it may have from a list.
 - A full citation gets each earlier work that's the same, or else is one new work.
 - A shorthand gets every work that it may mean and no others. It's resolved if there's just one, and
-  lists them all if there are more.
+  lists them all if there are more. But it's unresolved if it was found to name another issue of a
+  work that it may mean.
   - A shortened citation or a loc. cit. may mean any earlier work that its name or title fits.
   - A pointer may mean those that fit in the note that it names. A bare pointer is unresolved if any
     citation in that note is.
   - An ibid. may mean the works of the last citation in its own note, or else of all those in the
     note before, and a name or a title chooses among those citations. It's unresolved if any of them
-    is, or if it names another issue of a work that it may mean. Only with a name does it reach over
-    a note with no citation.
+    is. Only with a name does it reach over a note with no citation.
   - An idem that isn't read as an ibid. stands for the author of the last citation in its own note
     or the one before. It's unresolved and adds no work if there's no such citation, or no one
     certain author.
@@ -202,7 +202,7 @@ issues are the same, and where each note and chapter ends.
 
 **Which page it gets**
 - A page that was read is never replaced by an inherited one, and none is inherited where one was
-  spotted that can't be read. If an ibid. was found to name an article's own issue, with a page
+  spotted that can't be read. If a shorthand was found to name an article's own issue, with a page
   after it, then that's the page. Pages such as "xii, 3" become a volume and its pages just where a
   lower-case roman volume would be inherited.
 - Otherwise an ibid., or a pointer that means the same place, inherits the last page given for that

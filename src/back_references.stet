@@ -23,11 +23,15 @@ fn with_parentheses(passage: Passage, opener: Int, inside: Match) -> Match? {
   if passage.closer(opener) != inside.end { return none }
 
   outside = with_usual_place(passage, inside.form, inside.end + 1)
-  Match { ..outside, locator: outside.locator.inheriting(inside.locator), issue: inside.issue }
+  Match {
+    ..outside,
+    locator: outside.locator.inheriting(inside.locator),
+    issue: inside.issue else outside.issue,
+  }
 }
 
 fn read_reference(passage: Passage, at: Int, clue: Clue) -> Match? {
-  if is_ibid(passage, at) { return with_ibid_place(passage, clue, at + 1) }
+  if is_ibid(passage, at) { return with_any_place(passage, :ibid(clue), at + 1) }
   if passage.key(at) is not "op" | "art" | "loc" or passage.key(at + 1) != "cit" { return none }
 
   is_loc_cit = passage.key(at) == "loc"
@@ -47,12 +51,7 @@ fn read_reference(passage: Passage, at: Int, clue: Clue) -> Match? {
 
 fn with_any_place(passage: Passage, take form: Form, from: Int) -> Match {
   (locator, end) = read_any_place(passage, from) else (Locator {}, from)
-  Match { form, locator, end }
-}
-
-fn with_ibid_place(passage: Passage, clue: Clue, from: Int) -> Match {
-  matched = with_any_place(passage, :ibid(clue), from)
-  Match { ..matched, issue: issues.read(passage, from, matched.end) }
+  with_place(passage, form, locator, from, end)
 }
 
 fn is_ibid(passage: Passage, at: Int) -> Bool {

@@ -64,13 +64,11 @@ fn read_title_before_words(
   }
 
   (locator, end) = read_short_pages(passage, title.end, title.is_marked()) else return Match {
-    form: :short(clue),
-    locator: Locator {},
-    end: title.end,
+    ..with_place(passage, :short(clue), Locator {}, title.end, title.end),
     remark_at: skip_emphasis(passage, title.end),
   }
 
-  Match { form: :short(clue), locator, end }
+  with_place(passage, :short(clue), locator, title.end, end)
 }
 
 // The comma may be inside the title's quotation marks or italics.

@@ -58,7 +58,7 @@ pub fn read(text: Str) -> Book {
     if note.chapter != chapter { resolver.start_chapter() }
     chapter = note.chapter
 
-    var read_to = 0  // An issue that turns out to be part of an ibid. isn't a citation as well.
+    var read_to = 0  // An issue that turns out to be part of a shorthand isn't a citation as well.
     var scanner = citations.Scanner(text[note.start..note.end])
     while not scanner.is_done() {
       for found in scanner.read_on(resolver) {

@@ -57,8 +57,8 @@ pub data Citation {
   piece: Piece?,
 }
 
-// An ibid. may be followed by the date of an issue. If that turns out to be part of the citation,
-// this is how the citation ends.
+// A shorthand may be followed by the date of an issue. If that turns out to be part of the
+// citation, this is how the citation ends.
 pub data NamedIssue { issue: Issue, end: Int, holds_period: Bool }
 
 pub fn Citation.take_in_issue(edit self) {
@@ -376,7 +376,18 @@ fn read_nickname(passage: Passage, from: Int) -> (List<Text>, Int)? {
 
 fn with_usual_place(passage: Passage, take form: Form, from: Int) -> Match {
   (locator, end) = locators.read(passage, from) else (Locator {}, from)
-  Match { form, locator, end }
+  with_place(passage, form, locator, from, end)
+}
+
+// Finishes a shorthand whose locator is from..end. What looks like its pages may name an issue.
+fn with_place(
+  passage: Passage,
+  take form: Form,
+  take locator: Locator,
+  from: Int,
+  end: Int,
+) -> Match {
+  Match { form, locator, end, issue: issues.read(passage, from, end) }
 }
 
 // The less that a date looks like an imprint, the more the rest has to look like a citation.

@@ -1,5 +1,5 @@
-// After an article, an ibid. can mean just the same periodical, as in "Ibid., 92 (1987): 14" or
-// "Ibid., May 5, 1920, 7". This reads the issue that it names, and compares that with the
+// After an article, a shorthand can mean just the same periodical, as in "Ibid., 92 (1987): 14" or
+// "Bell, loc. cit., May 5, 1920, 7". This reads the issue that it names, and compares that with the
 // article's.
 import ./dates { Date }
 import ./locators { Locator }
@@ -34,8 +34,8 @@ pub fn Issue.gives_page_of(self, earlier: Publication) -> Bool {
     and not @differs_from(earlier)
 }
 
-// from..place_end is what was read as the ibid.'s pages. Returns the issue that's named in those or
-// just after them, with the position after it and its page.
+// from..place_end is what was read as the shorthand's pages. Returns the issue that's named in
+// those or just after them, with the position after it and its page.
 pub fn read(passage: Passage, from: Int, place_end: Int) -> (Issue, Int)? {
   var at = from, numbers = List<Text>(), last = passage.skip_comma(place_end)
   if locators.is_large_roman(passage, last) { last += 1 }

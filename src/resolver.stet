@@ -164,7 +164,9 @@ pub fn Resolver.resolve(edit self, form: Form, written: Locator, issue: Issue?) 
   }
 
   // A name or a short title gets all the works that fit it, and no others.
-  claim if form is :short(clue) | :loc_cit(clue) and not clue.is_empty() {
+  claim if form is :short(clue) | :loc_cit(clue)
+      and not clue.is_empty()
+      and not (old self).names_other_issue(form, issue) {
     every id, work in @works { clue.fits(work) == lists(result.places(), id) }
   }
 
@@ -213,8 +215,8 @@ pub fn Resolver.resolve(edit self, form: Form, written: Locator, issue: Issue?) 
     result is :unresolved(_) and @works == old @works
   }
 
-  // An ibid. that names another issue is never counted for the earlier one.
-  claim if form is :ibid(_) | :idem_ibid(_) and issue is some(named) {
+  // A shorthand that names another issue is never counted for the earlier one.
+  claim if form is not :full(_) | :idem_full(_) and issue is some(named) {
     every place in result.places() { not named.differs_from(@works[place.work].publication) }
   }
 
@@ -472,7 +474,9 @@ fn Resolver.outcome_of(self, form: Form, written: Locator, issue: Issue?) -> Out
   claim @has_right_pages(result.places(), form, written, issue)
   claim @keeps_written_pages(result.places(), written, issue)
 
-  claim if form is :short(clue) | :loc_cit(clue) and not clue.is_empty() {
+  claim if form is :short(clue) | :loc_cit(clue)
+      and not clue.is_empty()
+      and not @names_other_issue(form, issue) {
     @lists_what_fits(result.places(), clue)
   }
 
@@ -482,15 +486,15 @@ fn Resolver.outcome_of(self, form: Form, written: Locator, issue: Issue?) -> Out
   }
 
   claim if form is :ibid(clue) and clue.authors is none { @cited_recently(result.places()) }
-  claim if form is :ibid(_) | :idem_ibid(_) and issue is some(named) {
+  claim if form is not :full(_) | :idem_full(_) and issue is some(named) {
     every place in result.places() { not named.differs_from(@works[place.work].publication) }
   }
 
   candidates = @candidates(form) catch reason { return :unresolved(reason) }
 
-  // With several candidates, the ibid. may well mean the periodical of any one that has another
+  // With several candidates, the shorthand may well mean the periodical of any one that has another
   // issue, so it isn't given to the rest.
-  if form is :ibid(_) | :idem_ibid(_)
+  if form is not :full(_) | :idem_full(_)
       and issue is some(named)
       and candidates.any(place => named.differs_from(@works[place.work].publication)) {
     return :unresolved(:other_work)

@@ -20,7 +20,7 @@ spec fn Resolver.lists_last_cited(self, places: [Place], clue: Clue) -> Bool {
   }
 }
 
-// If an ibid. names an article's issue again, the page that's written is the one after that.
+// If a shorthand names an article's issue again, the page that's written is the one after that.
 spec fn Resolver.keeps_written_pages(
   self,
   places: [Place],
@@ -160,7 +160,7 @@ spec fn Resolver.may_mean(self, form: Form, id: Int) -> Bool {
 }
 
 spec fn Resolver.names_other_issue(self, form: Form, issue: Issue?) -> Bool {
-  form is :ibid(_) | :idem_ibid(_)
+  form is not :full(_) | :idem_full(_)
     and issue is some(named)
     and any id, work in @works { @may_mean(form, id) and named.differs_from(work.publication) }
 }
@@ -206,7 +206,7 @@ spec fn Resolver.inherited(self, form: Form, id: Int) -> Locator {
   }
 }
 
-// If an ibid. names an article's issue again, what's written for that article comes after it.
+// If a shorthand names an article's issue again, what's written for that article comes after it.
 spec fn Resolver.written_for(self, id: Int, written: Locator, issue: Issue?) -> Locator {
   work = @works.get(id) else return written
   if issue is some(named) and named.gives_page_of(work.publication) {

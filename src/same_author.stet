@@ -16,7 +16,7 @@ fn read_idem(passage: Passage, at: Int, context: Context) -> Match? {
   if passage.kind(at) == :dash { return none }
 
   // With no title, it's the same work as well.
-  with_ibid_place(passage, Clue {}, mark_end)
+  with_any_place(passage, :ibid(Clue {}), mark_end)
 }
 
 fn skip_idem(passage: Passage, at: Int, context: Context) -> Int? {

@@ -36,7 +36,8 @@ fn read_short(passage: Passage, clue: Clue, title: Title?, end: Int, context: Co
     }
 
     is_sure = starts_clause or has_both or is_marked or has_marker(passage, end)
-    return Match { form: :short(clue), locator, end: pages_end, is_tentative: not is_sure }
+    matched = with_place(passage, :short(clue), locator, end, pages_end)
+    return Match { ..matched, is_tentative: not is_sure }
   }
 
   if not ends_clause(passage, end) or not (starts_clause or has_both) { return none }
