@@ -908,3 +908,8 @@ test "loc. cit. follows ibid.'s rules for issues" {
   expect printed(["{gender}: 1053.", "{same}.", "{other}."])[1..]
     == ["{gender}, 1060 [was: {same}].", "{other} {no_match}."]
 }
+
+test "another volume isn't counted for the essay before it" {
+  rome = "Ann Smith, \"Rome,\" in Works, vol. 3 (York, 1990)"
+  expect printed(["{rome}, 5.", "Ibid., vol. 4, 7."])[1] == "Ibid., vol. 4, 7 {no_match}."
+}
