@@ -60,3 +60,63 @@ test "a numeral isn't a volume after another, or before what's no page in figure
   expect last(["Marc Bloch, Feudal Society, vol. 2 (London, 1961), ii, 8."])
     == "{feudal}, vol. 2, ii, 8"
 }
+
+const rome = "Ann Smith, \"Rome,\" in"
+
+// Each of these puts the essay in its book's third volume.
+const essays: List<Text> = [
+  "{rome} Works, vol. 3 (York, 1990), 5",
+  "{rome} *Works*, vol. III, ed. Bo Bell (York, 1990), 5",
+  "{rome} vol. 3 of Works (York, 1990), 5",
+  "{rome} Works, iii (York, 1990), 5",
+  "{rome} Works (York, 1990), vol. 3, 5",
+  "{rome} Works, 6 vols. (York, 1990), iii, 5",
+  "Ann Smith, Rome, in Works, vol. 3 (York, 1990), 5",
+  "{rome} Works (York, 1990). Ibid., 3:5",
+  "{rome} Works (York, 1990), 3:5; Smith, op. cit., 6",
+  "Bo Bell, Works (York, 1990), 3:2; {rome} ibid., 5",
+  "Bo Bell, \"Troy,\" in Works, vol. 3 (York, 1990); {rome} ibid., 5",
+]
+
+test "an essay is only counted in its own volume" {
+  essay = each(essays)
+  shorthand = each(
+    "Smith, ibid.,",
+    "Smith, loc. cit.,",
+    "Smith, op. cit.,",
+    "Smith, \"Rome,\"",
+    "Smith (n 1),",
+  )
+  for place in ["vol. 3, 7", "3:7", "III, 7", "iii, 7", "vol. 3", "7"] {
+    expect counted(["{essay}.", "{shorthand} {place}."]).last() is some(line)
+      and line.contains("Rome")
+      and line[0].is_digit()
+  }
+
+  for place in ["vol. 4, 7", "4:7", "IV, 7", "iv, 7", "vol. 30"] {
+    expect counted(["{essay}.", "{shorthand} {place}.", "Ibid."]).last_items(2)
+      == ["other_work: {shorthand} {place}", "after_unresolved: Ibid."]
+  }
+}
+
+test "a higher numeral is another volume of an essay that's in a roman one" {
+  essay = each("Works, vol. iii (York, 1990), 5", "Works (York, 1990), iii, 5")
+  expect last(["{rome} {essay}.", "Ibid., xii, 7."]) == "unresolved: other_work"
+}
+
+test "another essay can be in another volume, unless its book is only the one volume" {
+  troy = "Bo Bell, \"Troy,\" in"
+  expect last(["{rome} Works (York, 1990), 3:5.", "{troy} ibid., 4:7."])
+    == "{troy} Works (York, 1990), vol. 4, 7"
+  expect last(["{rome} Works, vol. 3 (York, 1990), 5.", "{troy} ibid., 4:7."])
+    == "unresolved: other_work"
+}
+
+test "a journal's article is only counted in its own volume, but a newspaper has sections" {
+  gender = "Joan Scott, \"Gender,\" AHR {each("91", "xci")} (1986)"
+  expect last([gender, each("Ibid., vol. 92, 14.", "Ibid., 92:14.")]) == "unresolved: other_work"
+  expect last([gender, "Ibid., vol. 91, 14."]) == "{gender}, vol. 91, 14"
+
+  strike = "\"Strike Ends,\" The Times, May 3, 1920"
+  expect last([strike, "Ibid., 2:14."]) == "{strike}, vol. 2, 14"
+}
