@@ -196,13 +196,12 @@ test "any shorthand counts only for its own issue" (
     kind.articles(earlier).first_where(each => not each.starts_with("\"")) else panic("none")
   (surname, title) = if kind == :journal { ("Scott", "Gender") } else { ("Bell", "Rome") }
   shorthand = form.replace("~", surname).replace("^", title)
-  for name in kind.issue_names(named) {
-    // With no year, a day can't be told from the same day of another year.
-    if not name.contains("198") { continue }
-
+  for at, name in kind.issue_names(named) {
+    // A part that the name leaves out, such as the volume in "(1986), 14", can't differ.
+    is_same = name == kind.issue_names(earlier)[at]
     citation = "{shorthand}{name}14"
     expect printed(["{article}.", "{citation}."])[1]
-      == if kind.is_same_issue(earlier, named) {
+      == if is_same {
         "{last(["{article}.", "Ibid., 14."])} [was: {citation}]."
       } else {
         "{citation} [unresolved: it doesn't fit the citation before it]."
