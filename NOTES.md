@@ -7,8 +7,6 @@
 - **Should a vague full citation stand for later ones that differ from each other?** It does. After
   "J. Smith, Rome (York, 1990)", John Smith's and Jane Smith's are both counted for it, and so are
   "Rome: The Republic" and "Rome: The Empire". "Letters to" and "Letters from" are one title too.
-- **Is an essay's volume part of it?** It is, so after `"Rome," in Works, vol. 3 (York, 1990)`,
-  "Ibid., vol. 4, 7" is counted for that essay, and is spelled out with both volumes.
 - **Does the second mark in "‘vassals’ and" end the quotation?** It's taken for a possessive. If a
   later one in the note could close it, as in "Marx’.", any citation between them is missed.
 - **Should "idem" count in the middle of prose?** It does, even in "semper idem was his motto".
@@ -77,6 +75,7 @@
 - A shorthand that names the same issue with no page after it, such as "Ibid., 1060 (1986)", keeps what
   comes first as its page. If it may mean an article or a book, each has the page that it would
   alone.
+- If a shorthand names the volume that's in its essay's wording, it's spelled out with that twice.
 - Loc. cit. takes the page of that work's latest citation, and none if that citation was ambiguous.
 - Op. cit. or loc. cit. with no name or title is unresolved.
 - A work that's cited in full again, with more or fewer details, is the same work and keeps its

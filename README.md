@@ -164,6 +164,15 @@ If a shorthand names the same issue again and a page follows, as in `Scott, loc.
 1060` or `Ibid., May 3, 1920, 7`, that page alone is its page. After an ibid., op. cit. or loc. cit.
 that means a book, a date such as a diary's entry is its page.
 
+### Another volume of an essay or an article
+A shorthand that names another volume than its essay's is unresolved, as `Ibid., vol. 4, 7` is after
+an essay in volume 3. An essay's volume is the one in its book's details, or the last that it was
+cited in, and 3 is the same as iii. Another essay "in ibid." may be in any volume, unless the book's
+details name one. A journal article's volume is compared too, if the shorthand has it in figures.
+
+The rule has a limit each way. A part that's written like a volume, as in `Ibid., II, 7`, is taken
+for one. And a bare number in the book's details, as in `Works, 3 (York, 1990)`, isn't.
+
 ## JSON
 Each line has `chapter`, `note`, `original` and `status`. A `resolved` citation adds `work`,
 `citation`, and `volume` and `pages` if it has them. An `ambiguous` one adds `candidates`, each with
@@ -184,8 +193,8 @@ issues are the same, and where each note and chapter ends.
   authors that it may have from a list.
 - A full citation gets each earlier work that's the same, or else is one new work.
 - A shorthand gets every work that it may mean and no others. It's resolved if there's just one, and
-  lists them all if there are more. But it's unresolved if it was found to name another issue of a
-  work that it may mean.
+  lists them all if there are more. But it's unresolved if it was found to name another issue or
+  volume of an essay or an article that it may mean.
   - A shortened citation or a loc. cit. may mean any earlier work that its name or title fits.
   - A pointer may mean those that fit in the note that it names. A bare pointer is unresolved if any
     citation in that note is.

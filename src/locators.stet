@@ -47,6 +47,38 @@ pub fn Locator.inheriting(self, earlier: Locator) -> Locator {
   Locator { ..self, volume: earlier.volume }
 }
 
+// Says whether this names a volume other than the one that it would stay in.
+pub fn Locator.leaves(self, volume: Str) -> Bool {
+  @inheriting(Locator { volume }).volume is some(named) and not is_same_number(named, volume)
+}
+
+pub fn is_same_number(one: Str, other: Str) -> Bool {
+  one == other or (value_of(one) is some(value) and value_of(other) == value)
+}
+
+// Reads a number in figures or in roman numerals.
+fn value_of(number: Str) -> Int? {
+  if number.to_int() is some(value) { return value }
+
+  var total = 0, previous = 0
+  for letter in number.lower_ascii().chars {
+    value = try roman_value(letter)
+    total += if previous < value { value - 2 * previous } else { value }
+    previous = value
+  }
+
+  total
+}
+
+table roman_value(letter: Char) -> Int? {
+  'i'  => 1
+  'v'  => 5
+  'x'  => 10
+  'l'  => 50
+  'c'  => 100
+  else => none
+}
+
 // Returns what to write after a work to cite this place in it.
 pub fn Locator.suffix(self) -> Text {
   var text = ""

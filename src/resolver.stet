@@ -43,6 +43,14 @@ pub fn Outcome.places(self) -> List<Place> {
   }
 }
 
+// A citation's form, with the place and the issue that are written after it.
+data Cited {
+  form: Form,
+  written: Locator,
+  issue: Issue?,
+  is_for_book: Bool = false,  // It's the shorthand for an essay's book.
+}
+
 // A note's citations are history[start..end].
 type Span { start: Size, end: Size }
 
@@ -50,6 +58,7 @@ pub type Resolver {
   pub readonly works: List<Work> = [],  // In the order that they were first cited in full.
   history: List<Outcome> = [],  // One for each citation so far.
   last_cited: Map<Int, Locator> = Map(),  // Where each work was last cited, if that's certain.
+  volumes: Map<Int, Text> = Map(),  // The last volume that each work was certainly cited in.
   notes: Map<Text, Span> = Map(),  // This chapter's finished notes, by label.
   note_start: Size = 0,  // Where in the history the current note begins.
   previous_start: Size = 0,  // The same for the note before it.
@@ -129,7 +138,7 @@ pub fn Resolver.resolve(edit self, form: Form, written: Locator, issue: Issue?) 
   // A shorthand gets every work that it may mean and no others, and is resolved if there's just
   // one.
   claim if form is not :full(_) | :idem_full(_) {
-    (old self).lists_meanings(result.places(), form, issue)
+    (old self).lists_meanings(result.places(), Cited { form, written, issue })
   }
 
   claim has_real_choice(result)
@@ -166,13 +175,15 @@ pub fn Resolver.resolve(edit self, form: Form, written: Locator, issue: Issue?) 
   // A name or a short title gets all the works that fit it, and no others.
   claim if form is :short(clue) | :loc_cit(clue)
       and not clue.is_empty()
-      and not (old self).names_other_issue(form, issue) {
+      and not (old self).names_other_part(Cited { form, written, issue }) {
     every id, work in @works { clue.fits(work) == lists(result.places(), id) }
   }
 
   // A plain ibid. is resolved whenever all that it refers to is one resolved citation.
   claim if form == :ibid(Clue {})
       and issue is none
+      and written.volume is none
+      and written.as_volume is none
       and (old self).antecedents(Clue {}) is [:resolved(earlier)] {
     result is :resolved(place) and place.work == earlier.work
   }
@@ -220,11 +231,22 @@ pub fn Resolver.resolve(edit self, form: Form, written: Locator, issue: Issue?) 
     every place in result.places() { not named.differs_from(@works[place.work].publication) }
   }
 
+  // Nor is one that names another volume than an essay's or an article's.
+  claim if form is not :full(_) | :idem_full(_) {
+    every place in result.places() {
+      not issues.is_other_volume(
+        written,
+        @works[place.work].publication,
+        (old @volumes).get(place.work),
+      )
+    }
+  }
+
   spec before = self
   if @introduced_by(form) is some(work) { introduce(edit @works, work) }
   prove @last_author() == before.last_author() by { same_last_author(before, self) }
 
-  outcome = @outcome_of(form, written, issue)
+  outcome = @outcome_of(Cited { form, written, issue })
   prove if before.introduced_by(form) is some(work) {
     counts_full(before.works, @works, work, outcome)
   } by {
@@ -235,13 +257,16 @@ pub fn Resolver.resolve(edit self, form: Form, written: Locator, issue: Issue?) 
 
   prove if form == :ibid(Clue {})
       and issue is none
+      and written.volume is none
+      and written.as_volume is none
       and @antecedents(Clue {}) is [:resolved(earlier)] {
     outcome is :resolved(place) and place.work == earlier.work
   } by {
-    plain_ibid_is_resolved(self, outcome)
+    plain_ibid_is_resolved(self, written, outcome)
   }
 
   update_last_cited(edit @last_cited, outcome)
+  update_volumes(edit @volumes, outcome)
   @history.push(outcome)
   outcome
 }
@@ -270,9 +295,11 @@ pub fn Resolver.resolve_essay(
     }
   }
 
+  spec for_book = Cited { form: shorthand, written, issue, is_for_book: true }
+
   // Its book comes from the one work that its shorthand means, and an idem from the last citation.
   claim every id, meant in old @works {
-    if (old self).means_only(shorthand, issue, id) {
+    if (old self).means_only(for_book, id) {
       if (old self).writers_of(essay) is some(named) and essay.as_work(named, meant) is some(work) {
         counts_essay(old @works, @works, work, result)
       } else {
@@ -282,14 +309,14 @@ pub fn Resolver.resolve_essay(
   }
 
   // If the shorthand means no work or several, it's marked as the shorthand would be.
-  claim if not any id in 0..(old @works).size { (old self).means_only(shorthand, issue, id) } {
+  claim if not any id in 0..(old @works).size { (old self).means_only(for_book, id) } {
     result is not :resolved(_)
       and ((essay.authors is none and (old self).recent().is_empty())
-        or (old self).lists_meanings(result.places(), shorthand, issue))
+        or (old self).lists_meanings(result.places(), for_book))
   }
 
   // An idem after it won't take the author of a book that the essay may be in for the essay's.
-  claim if not any id in 0..(old @works).size { (old self).means_only(shorthand, issue, id) } {
+  claim if not any id in 0..(old @works).size { (old self).means_only(for_book, id) } {
     every place in result.places() {
       place.is_by_another == not @works[place.work].is_by((old self).writers_of(essay))
     }
@@ -317,15 +344,15 @@ pub fn Resolver.resolve_essay(
   book: Outcome = if essay.authors is none and @gap() is some(reason) {
     :unresolved(reason)
   } else {
-    @outcome_of(shorthand, written, issue)
+    @outcome_of(Cited { form: shorthand, written, issue, is_for_book: true })
   }
 
   prove if not (essay.authors is none and @recent().is_empty()) {
     every id in 0..@works.size {
-      @means_only(shorthand, issue, id) == (book is :resolved(place) and place.work == id)
+      @means_only(for_book, id) == (book is :resolved(place) and place.work == id)
     }
   } by {
-    resolved_means_only(self, shorthand, issue, book)
+    resolved_means_only(self, for_book, book)
   }
 
   outcome: Outcome = match book {
@@ -341,6 +368,7 @@ pub fn Resolver.resolve_essay(
   }
 
   update_last_cited(edit @last_cited, outcome)
+  update_volumes(edit @volumes, outcome)
   @history.push(outcome)
   outcome
 }
@@ -468,35 +496,54 @@ fn update_last_cited(edit last_cited: Map<Int, Locator>, outcome: Outcome) {
   }
 }
 
-fn Resolver.outcome_of(self, form: Form, written: Locator, issue: Issue?) -> Outcome {
-  claim @knows_all(result.places()) and has_real_choice(result)
-  claim @lists_meanings(result.places(), form, issue)
-  claim @has_right_pages(result.places(), form, written, issue)
-  claim @keeps_written_pages(result.places(), written, issue)
+fn update_volumes(edit volumes: Map<Int, Text>, outcome: Outcome) {
+  if outcome is :resolved(place) and place.locator.volume is some(volume) {
+    volumes[place.work] = volume
+  }
+}
 
-  claim if form is :short(clue) | :loc_cit(clue)
+// Says whether the citation names an issue or a volume that this work isn't in.
+fn Resolver.is_elsewhere(self, id: Int, cited: Cited) -> Bool {
+  publication = @works[id].publication
+
+  // Another essay in the same book may well be in another volume.
+  cited_in = if cited.is_for_book { none } else { @volumes.get(id) }
+  (cited.issue is some(named) and named.differs_from(publication))
+    or issues.is_other_volume(cited.written, publication, cited_in)
+}
+
+fn Resolver.outcome_of(self, cited: Cited) -> Outcome {
+  claim @knows_all(result.places()) and has_real_choice(result)
+  claim @lists_meanings(result.places(), cited)
+  claim @has_right_pages(result.places(), cited.form, cited.written, cited.issue)
+  claim @keeps_written_pages(result.places(), cited.written, cited.issue)
+
+  claim if cited.form is :short(clue) | :loc_cit(clue)
       and not clue.is_empty()
-      and not @names_other_issue(form, issue) {
+      and not @names_other_part(cited) {
     @lists_what_fits(result.places(), clue)
   }
 
-  claim if form is :ibid(_) and @history.last() is some(:unresolved(_)) { result is :unresolved(_) }
-  claim if form is :ibid(clue) and result is not :unresolved(_) {
+  claim if cited.form is :ibid(_) and @history.last() is some(:unresolved(_)) {
+    result is :unresolved(_)
+  }
+
+  claim if cited.form is :ibid(clue) and result is not :unresolved(_) {
     @lists_last_cited(result.places(), clue)
   }
 
-  claim if form is :ibid(clue) and clue.authors is none { @cited_recently(result.places()) }
-  claim if form is not :full(_) | :idem_full(_) and issue is some(named) {
+  claim if cited.form is :ibid(clue) and clue.authors is none { @cited_recently(result.places()) }
+  claim if cited.form is not :full(_) | :idem_full(_) and cited.issue is some(named) {
     every place in result.places() { not named.differs_from(@works[place.work].publication) }
   }
 
+  Cited { form, written, issue, .. } = cited
   candidates = @candidates(form) catch reason { return :unresolved(reason) }
 
   // With several candidates, the shorthand may well mean the periodical of any one that has another
-  // issue, so it isn't given to the rest.
+  // issue or volume, so it isn't given to the rest.
   if form is not :full(_) | :idem_full(_)
-      and issue is some(named)
-      and candidates.any(place => named.differs_from(@works[place.work].publication)) {
+      and candidates.any(place => @is_elsewhere(place.work, cited)) {
     return :unresolved(:other_work)
   }
 

@@ -13,9 +13,15 @@ proof fn last_locator_survives_filter(places: [Place], id: Int, keep: fn(Place) 
   }
 }
 
-proof fn plain_ibid_is_resolved(resolver: Resolver, outcome: Outcome) {
+proof fn plain_ibid_is_resolved(resolver: Resolver, written: Locator, outcome: Outcome) {
+  require written.volume is none, written.as_volume is none
   require resolver.knows_all(outcome.places()), has_real_choice(outcome)
-  require resolver.lists_meanings(outcome.places(), :ibid(Clue {}), none)
+  require resolver.lists_meanings(outcome.places(), Cited {
+    form: :ibid(Clue {}),
+    written,
+    issue: none,
+  })
+
   claim if resolver.antecedents(Clue {}) is [:resolved(earlier)] {
     outcome is :resolved(place) and place.work == earlier.work
   }
@@ -31,11 +37,11 @@ proof fn plain_ibid_is_resolved(resolver: Resolver, outcome: Outcome) {
   }
 }
 
-proof fn resolved_means_only(resolver: Resolver, form: Form, issue: Issue?, outcome: Outcome) {
+proof fn resolved_means_only(resolver: Resolver, cited: Cited, outcome: Outcome) {
   require resolver.knows_all(outcome.places()), has_real_choice(outcome)
-  require resolver.lists_meanings(outcome.places(), form, issue)
+  require resolver.lists_meanings(outcome.places(), cited)
   claim every id in 0..resolver.works.size {
-    resolver.means_only(form, issue, id) == (outcome is :resolved(place) and place.work == id)
+    resolver.means_only(cited, id) == (outcome is :resolved(place) and place.work == id)
   }
 
   if outcome is :ambiguous(places) {

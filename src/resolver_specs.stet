@@ -159,16 +159,16 @@ spec fn Resolver.may_mean(self, form: Form, id: Int) -> Bool {
   }
 }
 
-spec fn Resolver.names_other_issue(self, form: Form, issue: Issue?) -> Bool {
-  form is not :full(_) | :idem_full(_)
-    and issue is some(named)
-    and any id, work in @works { @may_mean(form, id) and named.differs_from(work.publication) }
+// Says whether it names another issue or volume of a work that it may mean.
+spec fn Resolver.names_other_part(self, cited: Cited) -> Bool {
+  cited.form is not :full(_) | :idem_full(_)
+    and any id in 0..@works.size { @may_mean(cited.form, id) and @is_elsewhere(id, cited) }
 }
 
 // Says whether these are all the works that such a citation may mean, and no others.
-spec fn Resolver.lists_meanings(self, places: [Place], form: Form, issue: Issue?) -> Bool {
-  if @names_other_issue(form, issue) { return places.is_empty() }
-  every id in 0..@works.size { lists(places, id) == @may_mean(form, id) }
+spec fn Resolver.lists_meanings(self, places: [Place], cited: Cited) -> Bool {
+  if @names_other_part(cited) { return places.is_empty() }
+  every id in 0..@works.size { lists(places, id) == @may_mean(cited.form, id) }
 }
 
 // Where the last of these places that's in this work is.
@@ -231,9 +231,9 @@ spec fn Resolver.has_right_pages(
 }
 
 // Says whether such a citation means this work, and can mean no other.
-spec fn Resolver.means_only(self, form: Form, issue: Issue?, id: Int) -> Bool {
-  not @names_other_issue(form, issue)
-    and every other in 0..@works.size { @may_mean(form, other) == (other == id) }
+spec fn Resolver.means_only(self, cited: Cited, id: Int) -> Bool {
+  not @names_other_part(cited)
+    and every other in 0..@works.size { @may_mean(cited.form, other) == (other == id) }
 }
 
 spec fn Resolver.writers_of(self, essay: Essay) -> Authors? {

@@ -49,6 +49,7 @@ pub data Collection {
   wording: Text,
   keywords: List<Text>,
   main_title: List<Text>? = none,  // It's only known if the book was cited by itself.
+  volume: Text? = none,            // If the wording is that of just one volume.
 }
 
 // Its editors may come before its title or after it, so the order of the words doesn't matter.
@@ -276,7 +277,12 @@ fn kind_of(passage: Passage, title: Title, layout: Layout, date: Date, end: Int)
   if not is_article {
     from = book_at else return :book
     wording = layout.wording(passage, from, end)
-    return :essay(Collection { wording, keywords: layout.keywords(passage, from, end) })
+    keywords = layout.keywords(passage, from, end)
+    return :essay(Collection {
+      wording,
+      keywords,
+      volume: volume_in(passage, from, layout.details_end),
+    })
   }
 
   var numbers = List<Text>()
@@ -285,6 +291,18 @@ fn kind_of(passage: Passage, title: Title, layout: Layout, date: Date, end: Int)
   }
 
   :article(numbers)
+}
+
+// Finds the volume of "Works, vol. 3", "vol. 3 of Works" or "Works, iii", but not of "Works, 6
+// vols.".
+fn volume_in(passage: Passage, from: Int, to: Int) -> Text? {
+  for at in from..to {
+    is_marker = passage.key(at) != "vols" and vocabulary.volume_markers.has(passage.key(at))
+    if is_marker and locators.read_volume(passage, at) is some((volume, _)) { return volume }
+  }
+
+  is_numeral = passage.kind(to - 2) == :comma and locators.is_roman(passage, to - 1)
+  if is_numeral { passage.wording(to - 1, to) } else { none }
 }
 
 // Only its name tells one newspaper from another on a given day. A journal has its volume too, so
