@@ -913,3 +913,9 @@ test "another volume isn't counted for the essay before it" {
   rome = "Ann Smith, \"Rome,\" in Works, vol. 3 (York, 1990)"
   expect printed(["{rome}, 5.", "Ibid., vol. 4, 7."])[1] == "Ibid., vol. 4, 7 {no_match}."
 }
+
+test "an idem in Latin prose isn't a citation" {
+  charter = "The charter runs: et idem rex dedit terram."
+  expect printed(["{feudal}, 45.", "Bloch, Feudal, 10. {charter}", "See idem."])[1..]
+    == ["{feudal}, 10 [was: Bloch, Feudal, 10]. {charter}", "See {feudal}, 10 [was: idem]."]
+}
