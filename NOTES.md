@@ -9,7 +9,6 @@
   "Rome: The Republic" and "Rome: The Empire". "Letters to" and "Letters from" are one title too.
 - **Does the second mark in "‘vassals’ and" end the quotation?** It's taken for a possessive. If a
   later one in the note could close it, as in "Marx’.", any citation between them is missed.
-- **Should "idem" count in the middle of prose?** It does, even in "semper idem was his motto".
 - **Should HTML, or this program's own output, be read?** Neither is. "<em>Ibid</em>., 46" shows the
   earlier page, and a second run counts each expansion and its "[was: …]" as two citations.
 - **Is a lettered page with nothing to lead up to it a page, as in "Greenhouse (n 4) B4"?** It
@@ -48,6 +47,7 @@
 - After a note that cites several authors, idem means the last one.
 - A listed work may be by any author that the citation before it may have, and by the name that's
   written there if that's unresolved. If it's in several lists, each one's name fits it.
+- "Eidem", "iidem" and "eaedem" are commentary in prose, just as idem is.
 - An idem after a listed work is unresolved, unless that was cited by the name, as in "Bloch, Defeat,
   7" or an ibid. after that.
 - A page is inherited after ibid., loc. cit., an idem with no title and a bare "see note 3", which

@@ -79,6 +79,15 @@ The rule has a limit each way. An ibid. after a note that really is commentary i
 a source is missed in a note that also has a citation, as in `Duby, Orders, 5. Smith told me so.`,
 an ibid. after it is counted for that citation, with no mark.
 
+### Idem in prose
+An idem or eadem with no page, title or pointer is commentary when it comes straight after a word of
+prose, as in `et idem rex`. It's still a citation after punctuation, after a word that announces
+one, such as "see", "cf." or "quoting", and after one that can lead up to one, such as "in", "by",
+"from", "of", "to", "and" or "also".
+
+The rule has a limit each way. The one in `Few follow idem` is missed. And Latin is still counted in
+`in eadem villa`, at the start of a clause, and before a number, as in `et idem 40 solidos`.
+
 ### A shortened citation before other words
 A name, a comma and a title, followed by a comma and any word in lower case, are a shortened
 citation if an earlier work fits them, as in `Bloch, Feudal Society, discusses this` or `Bloch,

@@ -32,7 +32,7 @@ const marks: List<Text> = ["idem", "eadem", "*idem*", "Idem", "eidem"]
 
 test "straight after a word of prose, an idem by itself is commentary" {
   (before, mark) =
-    (each("Et", "Semper", "He wrote: et", "Anno 1200", "It says (dedit"), each(marks))
+    (each("Et", "Semper", "He wrote: et", "Factum est anno 1200", "It says (dedit"), each(marks))
   after = each(".", " rex dedit terram.", ", ut supra.", " was his motto.", "; et cetera.")
   notes: List<Str> = ["{making}, 45.", "{before} {mark}{after}"]
   expect printed(notes)[1] == notes[1]

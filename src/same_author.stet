@@ -16,7 +16,35 @@ fn read_idem(passage: Passage, at: Int, context: Context) -> Match? {
   if passage.kind(at) == :dash { return none }
 
   // With no title, it's the same work as well.
-  with_any_place(passage, :ibid(Clue {}), mark_end)
+  matched = with_any_place(passage, :ibid(Clue {}), mark_end)
+  if follows_prose(passage, at, context) and not matched.has_place(passage) {
+    none
+  } else {
+    matched
+  }
+}
+
+// As in "et idem rex". An abbreviation may have ended the sentence, and "id." has its own rule.
+fn follows_prose(passage: Passage, at: Int, context: Context) -> Bool {
+  starts_sentence = passage.is_abbreviated(at - 1) and passage.is_capitalized(at)
+  context == :prose
+    and passage.key(at).ends_with("dem")
+    and passage.kind(at - 1) == :word
+    and not leads_to_citation(passage.key(at - 1))
+    and not starts_sentence
+    and not passage.follows_blank_line(at)
+}
+
+fn leads_to_citation(word: Str) -> Bool {
+  vocabulary.fillers.has(word)
+    or vocabulary.fillers_after_signal.has(word)
+    or word is "of" | "to" | "or" | "vide"
+}
+
+// A page that can't be read counts, unless it only comes after more prose.
+fn Match.has_place(self, passage: Passage) -> Bool {
+  is_next = passage.kind(@end) != :word or could_number_page(passage, @end)
+  @locator != Locator {} or @issue is not none or (is_next and has_page(passage, @end))
 }
 
 fn skip_idem(passage: Passage, at: Int, context: Context) -> Int? {
