@@ -919,3 +919,8 @@ test "an idem in Latin prose isn't a citation" {
   expect printed(["{feudal}, 45.", "Bloch, Feudal, 10. {charter}", "See idem."])[1..]
     == ["{feudal}, 10 [was: Bloch, Feudal, 10]. {charter}", "See {feudal}, 10 [was: idem]."]
 }
+
+test "a citation after an ibid. and a comma isn't its page" {
+  expect printed(["{feudal}, 45.", "{orders}, 5.", "Ibid., Bloch, Feudal, 9."])[2]
+    == "{orders}, 5 [was: Ibid.], {feudal}, 9 [was: Bloch, Feudal, 9]."
+}
