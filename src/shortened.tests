@@ -113,3 +113,44 @@ test "a reference that can't be read is still marked after it" {
   expect counted([feudal, "It's in Bloch, Feudal, and HO 42/95."])[1..]
     == ["1: {feudal}", "unreadable: HO 42/95"]
 }
+
+const orders = "Georges Duby, The Three Orders (Chicago, 1980)"
+
+test "after a shorthand and a comma, another work is cited as it would be after a semicolon" {
+  source = each(Source.all)
+  first = each(
+    "Ibid.",
+    "Duby, ibid.",
+    "Duby, loc. cit.",
+    "Duby, op. cit.",
+    "Idem, Orders, ibid.",
+    "Al Ames, \"Troy,\" in ibid.",
+    "Ibid., Appendix B",
+    "Ibid., Smith to Jones",
+    "Weber, op. cit.",
+  )
+  for second in [
+    "{source.short} 9",
+    "{source.short} p. 9",
+    "{source.short} 1500",
+    "{source.short} op. cit., 9",
+    "{source.short} conclusion",
+    "{source.short} and Duby, Orders, 9",
+    "{source.full}, 9",
+  ] {
+    before: List<Str> = ["{source.full}, 45.", "{orders}, 5."]
+    expect printed(before + ["{first}, {second}.", "Ibid."])
+      == printed(before + ["{first}; {second}.", "Ibid."]).map(note => note.replace(";", ","))
+  }
+}
+
+test "a name and a title that fit no other work are still the ibid.'s place" {
+  place = each("Hill, World, 9", "Maurice Bloch, Feudal, 9", "Duby, Three Orders, 9", "Bloch, 9")
+  expect counted([feudal, orders, "Ibid., {place}."])[2..] == ["2: {orders}, {place}"]
+}
+
+test "a name and a title there that fit two works list both" {
+  edition = "Georges Duby, The Three Orders (London, 1990)"
+  expect printed([edition, orders, "Ibid., Duby, Orders, 9."])[2]
+    == "{orders} [was: Ibid.], Duby, Orders, 9 [candidates: {edition}, 9 | {orders}, 9]."
+}
