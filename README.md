@@ -95,6 +95,12 @@ Feudal, conclusion`. Words that aren't a page stay after it, untouched, and it t
 capitalized word just before the name is taken for part of it, so `Even Bloch, Feudal, agrees` is
 missed.
 
+### A citation after an ibid. and a comma
+Words after an ibid., op. cit. or loc. cit. and a comma are usually its place. But a name and a
+title there that fit another earlier work are a second citation, as they would be after a semicolon:
+`Ibid., Bloch, Feudal, 9`. They're still taken for the place, word for word, if they fit no earlier
+work or only the ibid.'s own, and so is a name with no title.
+
 ### Essays
 An author or idem, a title in quotation marks, "in" and any shorthand make one citation, of that
 essay. It's spelled out with the book that the shorthand means, or with the book of the essay that

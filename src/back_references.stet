@@ -27,6 +27,7 @@ fn with_parentheses(passage: Passage, opener: Int, inside: Match) -> Match? {
     ..outside,
     locator: outside.locator.inheriting(inside.locator),
     issue: inside.issue else outside.issue,
+    any_place_at: inside.any_place_at,
   }
 }
 
@@ -51,7 +52,36 @@ fn read_reference(passage: Passage, at: Int, clue: Clue) -> Match? {
 
 fn with_any_place(passage: Passage, take form: Form, from: Int) -> Match {
   (locator, end) = read_any_place(passage, from) else (Locator {}, from)
-  with_place(passage, form, locator, from, end)
+  Match { ..with_place(passage, form, locator, from, end), any_place_at: from }
+}
+
+// Any words can be taken for a place, as in "Ibid., Bloch, Feudal, 9". Returns the comma before a
+// name and a title among them that fit another work.
+fn Match.find_second_citation(self, passage: Passage, earlier: Resolver) -> Int? {
+  var at = try @any_place_at
+  while at < @end {
+    if passage.kind(at) == :comma
+        and names_and_titles(passage, at + 1).any(clue => earlier.fits_another(@form, clue)) {
+      return at
+    }
+
+    at = passage.skip_group(at)
+  }
+
+  none
+}
+
+// "Bloch, Feudal, and Duby, Orders" may begin with one author or with three.
+fn names_and_titles(passage: Passage, at: Int) -> List<Clue> {
+  readings = [authors.read(passage, at, starts_clause: true), authors.read_first(passage, at)]
+  readings.filter_map(reading => {
+    (cited, names_end) = try reading
+    comma = authors.skip_role(passage, names_end)
+    if passage.kind(comma) != :comma { return none }
+
+    title = try without_pages(passage, try titles.read(passage, comma + 1))
+    Clue { authors: cited, title: title.keywords(passage) }
+  })
 }
 
 fn is_ibid(passage: Passage, at: Int) -> Bool {

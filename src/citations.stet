@@ -76,7 +76,8 @@ type Match {
   alternative: Box<Match>? = none,
   issue: (Issue, Int)? = none,  // With the position after it, which may be past `end`.
   essay: Essay? = none,
-  remark_at: Int? = none,  // Where the words begin that say more about this work.
+  remark_at: Int? = none,     // Where the words begin that say more about this work.
+  any_place_at: Int? = none,  // Where its place begins, if any words can be one.
 }
 
 // Where in a clause the scan is. A form that could pass for prose only counts near the start.
@@ -108,6 +109,11 @@ pub fn Scanner.read_on(edit self, earlier: Resolver) -> List<Citation> {
     reading =
       read_with_known_works(@passage, @prose_from, @at, @context, clue => earlier.has_fit(clue))
     if reading is some(matched) {
+      if matched.find_second_citation(@passage, earlier) is some(comma) {
+        @passage.mark_as_stop(comma)
+        continue
+      }
+
       piece = read_piece(@passage, @prose_from, @at, matched)
       found.push(Citation { ..matched.citation(@passage, @at), piece })
       @at = matched.end
@@ -196,7 +202,7 @@ fn read_with_known_works(
 
   // In "Unlike Weber, Bloch, Feudal, is clear", Weber isn't an author.
   if matched.essay is none and matched.form is :short(clue) {
-    for inner in at + 1..matched.end {
+    for inner in at + 1..(matched.any_place_at else matched.end) {
       if read_before_words(passage, prose_from, inner, :prose, has_fit) is not none {
         return if has_fit(clue) { matched } else { none }
       }

@@ -113,6 +113,13 @@ pub fn Resolver.recognizes(self, form: Form) -> Bool {
   not candidates.is_empty()
 }
 
+// Says whether the clue fits a work, other than the only one that a citation of this form can mean.
+pub fn Resolver.fits_another(self, form: Form, clue: Clue) -> Bool {
+  meant = decide(@candidates(form) catch _ { [] })
+  @works_where(work => clue.fits(work))
+    .any(fitting => not (meant is :resolved(place) and place.work == fitting.work))
+}
+
 // Says whether a number that looks like a year is a page after this name and title.
 pub fn Resolver.takes_for_page(self, form: Form, number: Int) -> Bool {
   candidates = @candidates(form) catch _ { return false }

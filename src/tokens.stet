@@ -46,6 +46,9 @@ pub fn Passage.is_lower_case(self, at: Int) -> Bool {
 
 pub fn Passage.mark_as_page(edit self, at: Int) { @tokens[at].is_high_page = true }
 
+// The comma is then read as a semicolon would be.
+pub fn Passage.mark_as_stop(edit self, comma: Int) { @tokens[comma].kind = :stop }
+
 // The byte offsets of a token in the note.
 pub fn Passage.start(self, at: Int) -> Int { @tokens[at].start }
 pub fn Passage.end(self, at: Int) -> Int { @tokens[at].end }
