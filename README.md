@@ -183,7 +183,8 @@ that means a book, a date such as a diary's entry is its page.
 A shorthand that names another volume than its essay's is unresolved, as `Ibid., vol. 4, 7` is after
 an essay in volume 3. An essay's volume is the one in its book's details, or the last that it was
 cited in, and 3 is the same as iii. Another essay "in ibid." may be in any volume, unless the book's
-details name one. A journal article's volume is compared too, if the shorthand has it in figures.
+details name one. The same goes for `Ibid., vol. 92, 14` after an article in a journal's volume 91,
+unless the shorthand may mean a book too. A roman numeral is only compared if the journal has them.
 
 The rule has a limit each way. A part that's written like a volume, as in `Ibid., II, 7`, is taken
 for one. And a bare number in the book's details, as in `Works, 3 (York, 1990)`, isn't.
@@ -208,8 +209,9 @@ issues are the same, and where each note and chapter ends.
   authors that it may have from a list.
 - A full citation gets each earlier work that's the same, or else is one new work.
 - A shorthand gets every work that it may mean and no others. It's resolved if there's just one, and
-  lists them all if there are more. But it's unresolved if it was found to name another issue or
-  volume of an essay or an article that it may mean.
+  lists them all if there are more. But it's unresolved if it was found to name another issue of an
+  article that it may mean, another volume of such an essay, or another volume of a journal for all
+  the works that it may mean.
   - A shortened citation or a loc. cit. may mean any earlier work that its name or title fits.
   - A pointer may mean those that fit in the note that it names. A bare pointer is unresolved if any
     citation in that note is.

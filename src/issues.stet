@@ -34,20 +34,22 @@ pub fn Issue.gives_page_of(self, earlier: Publication) -> Bool {
     and not @differs_from(earlier)
 }
 
-// Says whether what's written names a volume that this essay or article isn't in. `cited_in` is the
-// last that it was cited in. A newspaper's sections are written like volumes, as in "2:14".
-pub fn is_other_volume(written: Locator, earlier: Publication, cited_in: Text?) -> Bool {
-  match earlier.kind {
-    :book => false
-    :essay(collection) => {
-      known = [collection.volume, cited_in].filter_map(volume => volume)
-      not known.is_empty() and known.all(volume => written.leaves(volume))
-    }
-    :article(numbers) => not earlier.date.is_day()
-      and written.volume is some(volume)
-      and volume.to_int() is not none
-      and not numbers.any(number => locators.is_same_number(number, volume))
-  }
+// Says whether what's written names a volume that this essay isn't in. `cited_in` is the last that
+// it was cited in.
+pub fn leaves_essay(written: Locator, earlier: Publication, cited_in: Text?) -> Bool {
+  :essay(collection) = earlier.kind else return false
+  known = [collection.volume, cited_in].filter_map(volume => volume)
+  not known.is_empty() and known.all(volume => written.leaves(volume))
+}
+
+// The same for a journal's article. A newspaper's sections are written like volumes, as in "2:14",
+// and a roman numeral is more likely a part of the article, unless the journal is numbered in them.
+pub fn leaves_article(written: Locator, earlier: Publication) -> Bool {
+  :article(numbers) = earlier.kind else return false
+  volume = written.volume else return false
+  not earlier.date.is_day()
+    and (volume.to_int() is not none or numbers.any(number => not number[0].is_digit()))
+    and not numbers.any(number => locators.is_same_number(number, volume))
 }
 
 // from..place_end is what was read as the shorthand's pages. Returns the issue that's named in

@@ -241,12 +241,16 @@ pub fn Resolver.resolve(edit self, form: Form, written: Locator, issue: Issue?) 
   // Nor is one that names another volume than an essay's or an article's.
   claim if form is not :full(_) | :idem_full(_) {
     every place in result.places() {
-      not issues.is_other_volume(
+      not issues.leaves_essay(
         written,
         @works[place.work].publication,
         (old @volumes).get(place.work),
       )
     }
+  }
+
+  claim if form is not :full(_) | :idem_full(_) and result is :resolved(place) {
+    not issues.leaves_article(written, @works[place.work].publication)
   }
 
   spec before = self
@@ -509,14 +513,15 @@ fn update_volumes(edit volumes: Map<Int, Text>, outcome: Outcome) {
   }
 }
 
-// Says whether the citation names an issue or a volume that this work isn't in.
+// Says whether the citation names an issue that this article isn't in, or a volume that this essay
+// isn't in.
 fn Resolver.is_elsewhere(self, id: Int, cited: Cited) -> Bool {
   publication = @works[id].publication
 
   // Another essay in the same book may well be in another volume.
   cited_in = if cited.is_for_book { none } else { @volumes.get(id) }
   (cited.issue is some(named) and named.differs_from(publication))
-    or issues.is_other_volume(cited.written, publication, cited_in)
+    or issues.leaves_essay(cited.written, publication, cited_in)
 }
 
 fn Resolver.outcome_of(self, cited: Cited) -> Outcome {
@@ -551,6 +556,14 @@ fn Resolver.outcome_of(self, cited: Cited) -> Outcome {
   // issue or volume, so it isn't given to the rest.
   if form is not :full(_) | :idem_full(_)
       and candidates.any(place => @is_elsewhere(place.work, cited)) {
+    return :unresolved(:other_work)
+  }
+
+  // A volume with no date is more likely a book's, so it only rules out articles if they're all
+  // that fits.
+  if form is not :full(_) | :idem_full(_)
+      and not candidates.is_empty()
+      and candidates.all(place => issues.leaves_article(written, @works[place.work].publication)) {
     return :unresolved(:other_work)
   }
 

@@ -159,10 +159,15 @@ spec fn Resolver.may_mean(self, form: Form, id: Int) -> Bool {
   }
 }
 
-// Says whether it names another issue or volume of a work that it may mean.
+// Says whether it names another issue or volume of a work that it may mean. A journal's volume only
+// counts if it's another for all of them.
 spec fn Resolver.names_other_part(self, cited: Cited) -> Bool {
-  cited.form is not :full(_) | :idem_full(_)
-    and any id in 0..@works.size { @may_mean(cited.form, id) and @is_elsewhere(id, cited) }
+  if cited.form is :full(_) | :idem_full(_) { return false }
+
+  (any id in 0..@works.size { @may_mean(cited.form, id) and @is_elsewhere(id, cited) })
+    or ((any id in 0..@works.size { @may_mean(cited.form, id) }) and every id, work in @works {
+      if @may_mean(cited.form, id) { issues.leaves_article(cited.written, work.publication) }
+    })
 }
 
 // Says whether these are all the works that such a citation may mean, and no others.

@@ -120,3 +120,15 @@ test "a journal's article is only counted in its own volume, but a newspaper has
   strike = "\"Strike Ends,\" The Times, May 3, 1920"
   expect last([strike, "Ibid., 2:14."]) == "{strike}, vol. 2, 14"
 }
+
+test "a journal that's numbered in roman numerals has other volumes in them" {
+  time = "Bo Bell, \"Time,\" Past and Present, iv (1953)"
+  expect last([time, "Ibid., iii, 7."]) == "unresolved: other_work"
+  expect last([time, "Ibid., iv, 7."]) == "{time}, vol. iv, 7"
+}
+
+test "a volume that may be a book's isn't taken for another of the author's journal" {
+  article = "Marc Bloch, \"Time,\" AHR 91 (1986)"
+  expect last([feudal, article, "Bloch, op. cit., 2:45."])
+    == "{feudal}, vol. 2, 45 | {article}, vol. 2, 45"
+}
