@@ -50,6 +50,9 @@ test "after a word that leads up to a citation, or after punctuation, it's a cit
     "This is taken from",
     "That's true of",
     "According to",
+    "He relies on",
+    "Accord",
+    "Vide",
     "Few agree;",
     "Few agree.",
     "Few agree\n\n",

@@ -38,7 +38,7 @@ fn follows_prose(passage: Passage, at: Int, context: Context) -> Bool {
 fn leads_to_citation(word: Str) -> Bool {
   vocabulary.fillers.has(word)
     or vocabulary.fillers_after_signal.has(word)
-    or word is "of" | "to" | "or" | "vide"
+    or word is "of" | "on" | "to" | "or" | "vide" | "accord"
 }
 
 // A page that can't be read counts, unless it only comes after more prose.
