@@ -4,20 +4,6 @@
 - **Should a listed work be one that was cited earlier with its author's name?** The name only fits
   it in a later citation. So after "Bloch, Defeat (York, 1949)", the second work in "Bloch, Feudal
   (York, 1961), and Defeat (York, 1949)" is a new one, and "Bloch, Defeat" then lists both.
-- **Should a vague full citation stand for later ones that differ from each other?** It does. After
-  "J. Smith, Rome (York, 1990)", John Smith's and Jane Smith's are both counted for it, and so are
-  "Rome: The Republic" and "Rome: The Empire". "Letters to" and "Letters from" are one title too.
-- **Does the second mark in "‘vassals’ and" end the quotation?** It's taken for a possessive. If a
-  later one in the note could close it, as in "Marx’.", any citation between them is missed.
-- **Should HTML, or this program's own output, be read?** Neither is. "<em>Ibid</em>., 46" shows the
-  earlier page, and a second run counts each expansion and its "[was: …]" as two citations.
-- **Is a lettered page with nothing to lead up to it a page, as in "Greenhouse (n 4) B4"?** It
-  isn't, though a number is. "Ibid. A14." is the one exception, since it would otherwise inherit a
-  page.
-- **Do "Ibid.; p. 9" and "Ibid., and p. 9" replace the page, or add one?** They're taken to add one,
-  so the earlier page is inherited, and "p. 9" is marked as a reference that can't be read.
-- **Should "Ibid. 40 were killed" have page 40?** It does, since it can't be told from "Ibid. 40 is
-  the source". The number is kept in the original wording, but leaves the commentary.
 
 ## Rules that must always hold
 1. A shorthand is only ever credited to a work that the book has already cited.
@@ -56,6 +42,10 @@
   it. "Ibid. (see p. 12 above)" has no such page.
 - The "I" of "Ibid. I have doubts" or "Ibid. I, too, doubt it" is commentary, and not a page. So are
   the words after the page in "Ibid., 46 discusses this".
+- "Ibid.; p. 9" and "Ibid., and p. 9" add a page, and don't replace one. So the earlier page is
+  inherited, and "p. 9" is marked as a reference that can't be read.
+- "Ibid. 40 were killed" has page 40, since it can't be told from "Ibid. 40 is the source". The
+  number is kept in the original wording, but leaves the commentary.
 - A number that begins a paragraph isn't a page, unless a comma or "p." leads up to it.
 - A volume is no part of a book if it comes just before the date, or between the title and an editor
   or an edition. One that has a title of its own is.
@@ -83,8 +73,12 @@
 - A word more in a newspaper's name makes it another newspaper, though a journal's name may be cut
   short. A title in italics, or a plain one with an imprint, is a book, and is never the same work
   as an essay or an article.
+- A vague full citation stands for later ones that differ from each other. After "J. Smith, Rome
+  (York, 1990)", John Smith's and Jane Smith's are both counted for it, and so are "Rome: The
+  Republic" and "Rome: The Empire". "Letters to" and "Letters from" are one title too.
 - "Thompson, Making, 45 (1832)", with a comma before the page and only a year after it, is a
-  shortened citation if an earlier work fits it, and otherwise a full one.
+  shortened citation if an earlier work fits it, and otherwise a full one. If that work is a
+  journal's article of another year, it names another issue.
 - A number after a name and a title is a date if it's a year of any work that they fit, even a
   reprint's. If it's a page, each work that they fit is a candidate, however that's dated.
 - Before a date, "§ 3" and "vii" are pages too. The numbers of "Catch-22" and "Henry VIII" aren't.
@@ -92,6 +86,8 @@
   word that doesn't lead up to pages, as in "table A1", it isn't one.
 - "Liptak, Justices, A15 (2010)", with a lettered page and then only a year or an issue's date, is a
   shortened citation if an earlier work fits it, and otherwise a full one.
+- A lettered page with nothing to lead up to it isn't a page, as in "Greenhouse (n 4) B4", though a
+  number is. "Ibid. A14." is the one exception, since it would otherwise inherit a page.
 - A reference that can't be read is spotted by a lettered page, as it is by a number.
 - If two earlier essays in the same book fit an essay's author and title, both are listed.
 - An essay with no author, or whose title isn't in quotation marks, is unresolved if it's "in" a
@@ -122,5 +118,8 @@
   fit, so "Maurice Bloch" and "Duby and Bloch" aren't Marc Bloch.
 - So "Bloch, Feudal, and Duby, Orders" is two citations if a work fits the first, unless those three
   names have been cited as coauthors. "Hay, Property, in ibid." is still one, if an essay fits it.
-- Nothing inside a quotation is a citation.
+- Nothing inside a quotation is a citation. The second mark in "‘vassals’ and" is taken for a
+  possessive, and doesn't end the quotation.
+- Neither HTML nor the program's own output is read. "<em>Ibid</em>., 46" shows the earlier page, and
+  a second run counts each expansion and its "[was: …]" as two citations.
 - An expanded citation drops "p." and "pp.", and writes a volume as "vol. 2".

@@ -36,6 +36,9 @@ several lines. If no line has a label, each line is a note. A stray number isn't
 `42 U.S.C. § 1983`. Text before the first note, or between a heading and the next note, is only
 copied. A title can be plain, in quotation marks or in `*italics*`.
 
+HTML isn't read, so take its tags out first: `<em>Ibid</em>., 46` shows the earlier page. Nor is the
+program's own output, where a second run counts each expansion and its `[was: …]` as two citations.
+
 A wrapped line or a list's item that begins with a number stays in its note, if the numbering of the
 notes around it shows that. A list's "1." may then be marked as a reference that can't be read. The
 rule has a limit each way. A list is taken for a new chapter if it's in a chapter's last note, has
@@ -57,7 +60,15 @@ list.
 
 Shelf marks, legal cases, author-date references and pointers to several notes, or into another
 chapter or book, are marked as unresolved. Citations are told from commentary by their shape, so one
-that reads just like prose can be missed.
+that reads just like prose can be missed. Nothing in a quotation is a citation, and a single
+quotation mark after an s is taken for a possessive if a word follows it. So in `‘vassals’ and`, the
+quotation runs on to any later mark that could close it, and a citation between them is missed.
+
+### A work that's cited in full again
+With more or fewer details, it's the same work, and keeps its first wording. So a vague citation
+stands for later ones that differ from each other, with no mark: after `J. Smith, Rome (York, 1990)`,
+John Smith's and Jane Smith's are both counted for it. Titles that differ only in small words, such
+as `Letters to` and `Letters from`, are one title.
 
 ### An author's works in a list
 A full citation with no author may be by the author of the citation before it, if only a comma,
@@ -112,7 +123,8 @@ marked as the shorthand would be. If it means an article, the citation is unreso
 One capital letter with digits straight after it, such as `A14`, is a page wherever a number would
 be one after a comma, a colon, "at" or "p.". Before a full citation's date it stays in the work, as
 in `Bell, Roads, A1 (1961)`. In `Dornberger, V2, 45` it's the title if an earlier work fits that,
-but in `Idem, V2, 45` it's a page, unless it's in italics.
+but in `Idem, V2, 45` it's a page, unless it's in italics. With nothing to lead up to it, as in
+`Greenhouse (n 4) B4`, it isn't a page, except straight after an ibid.
 
 ### Volumes in roman numerals
 A lower-case roman numeral before a comma and a page in figures is a volume if it's i to iv, as in
@@ -128,7 +140,7 @@ If a shorthand has what's plainly a page, but that can't be read, the citation h
 inherits none. That's so of `Ibid., xcii`, `Ibid. (9)`, `Ibid., my italics, p. 9` and `p. 9 of
 ibid.` A page after it is only looked for in the rest of the clause, as far as a capitalized word or
 one such as "and" or "quoting". So the earlier page is still shown in `Ibid.; p. 9` and `Ibid., and
-p. 9`.
+p. 9`. The other way, a number straight after an ibid. is its page, even in `Ibid. 40 were killed`.
 
 Nor does a shorthand inherit a page before a comma and a word in lower case that isn't read as a
 page, as in `Ibid., appendix B` or `Ibid., e1234`, unless that word opens commentary. These do:
@@ -199,8 +211,8 @@ those four fields, and an `unresolved` one adds `reason`. All citations of a wor
 
 ## What's proved, and what's tested
 The proofs begin once a citation has been read from the text, and hold for any sequence of
-citations. They take as given whether a name or a title fits a work, whether two works, books or
-issues are the same, and where each note and chapter ends.
+citations. They take as given whether a name or a title fits a work, whether two works, books,
+issues or volumes are the same, and where each note and chapter ends.
 
 ### Proved
 **Which work a citation gets**
@@ -248,13 +260,15 @@ program isn't proved to be free of panics.
 
 ### Only tested
 - Finding the notes, chapters, citations, dates and pages in the text. That includes pages before
-  the date, lettered pages, pages that can't be read, shortened citations before other words, which
-  form a wording has, where it ends, and when a period is added. So it's only tested that a work is
-  one work at any page, that its first wording has no page in it, and that no commentary is taken
-  into a citation.
+  the date, lettered pages, pages that look like years or can't be read, volumes, dates in figures,
+  shortened citations before other words or after an ibid., an idem in prose, which form a wording
+  has, where it ends, and when a period is added. So it's only tested that a work is one work at any
+  page, that its first wording has no page in it, and that no commentary is taken into a citation.
+- Which authors a listed work may have, and which one it was cited under, for an idem after it.
+- Remembering the volume that an essay was cited in.
 - Passing each citation on with the page and issue that were read for it, and its note's number.
 - Telling books, essays and articles apart, whether a name or a title fits, and whether two works,
-  books or issues are the same.
+  books, issues or volumes are the same.
 - Which reason an unresolved citation is given, the volume of an essay in a shorthand, the pages of
   its candidates when none is written, encoding the JSON, and reading and printing.
 
@@ -262,6 +276,7 @@ The tests have examples of each form, and compare the whole output for generated
 model's. They undo the marks in jumbled notes and expect the input back, write a page in many ways
 after each shorthand that could inherit one, draw works at different pages and pairs of issues, and
 compare lettered pages with numbers. They wrap notes and put lists in them, pair works that look
-alike, and compare idem with the author's name. They also run books of 20,000 notes, which take from
+alike, and compare idem with the author's name, a listed work with a named one, a high page with a
+low one, and a comma with a semicolon. They also run books of 20,000 notes, which take from
 one second to a few. Time grows with the number of citations times the number of works, so give it a
 book at a time.

@@ -1,5 +1,5 @@
 #!/bin/sh
-# Runs the built program, $PROGRAM, on README.md's example and on three very long books.
+# Runs the built program, $PROGRAM, on README.md's example and on four very long books.
 set -e
 
 cat > notes.txt <<'END'
@@ -72,3 +72,20 @@ awk 'BEGIN {
 echo 'ibid: 0 ambiguous and 4000 unresolved, of 16,000 citations' | diff - err
 test "$(grep -c '"pages":"A7"' out)" = 4000
 grep -qF '"original":"Ames3999, Town3999","status":"resolved","work":4000,' out
+
+# 20,000 notes cite 4,000 books, each with another listed after it, at high pages, in roman volumes
+# and after an ibid. and a comma.
+awk 'BEGIN {
+  for (i = 0; i < 20000; i++) {
+    work = int(i / 5)
+    if (i % 5 == 0) note = "Ann Ames" work ", Town" work " (York, 1990), and City" work " (York, 1991)."
+    if (i % 5 == 1) note = "Ames" work ", City" work ", 1500."
+    if (i % 5 == 2) note = "Ibid., ii, 8, et idem rex."
+    if (i % 5 == 3) note = "Ibid., Ames" work ", Town" work ", 9."
+    if (i % 5 == 4) note = "Ames" work ", op. cit., 7."
+    print i % 200 + 1 ". " note
+  }
+}' | "$PROGRAM" --json > out 2> err
+echo 'ibid: 4000 ambiguous and 0 unresolved, of 28,000 citations' | diff - err
+test "$(grep -c '"volume":"ii","pages":"8"' out)" = 8000
+grep -qF '"original":"Ames3999, City3999, 1500","status":"resolved","work":8000,' out
