@@ -101,7 +101,9 @@ pub fn Work.is_by(self, named: Authors?) -> Bool {
 }
 
 pub fn Work.may_be_by(self, named: Authors?) -> Bool {
-  @is_by(named) or @possible_author(named) is not none
+  theirs = named else return false
+  if @authors is some(ours) { return ours.agrees_with(theirs) }
+  @possible_authors.any(ours => ours.agrees_with(theirs))
 }
 
 // Returns the possible author that this name fits.
