@@ -34,8 +34,8 @@
 - A listed work may be by any author that the citation before it may have, and by the name that's
   written there if that's unresolved. If it's in several lists, each one's name fits it.
 - "Eidem", "iidem" and "eaedem" are commentary in prose, just as idem is.
-- An idem after a listed work is unresolved, unless that was cited by the name, as in "Bloch, Defeat,
-  7" or an ibid. after that.
+- An idem after a listed work is unresolved, unless that was cited by the name, as in "Bloch,
+  Defeat, 7" or an ibid. after that.
 - A page is inherited after ibid., loc. cit., an idem with no title and a bare "see note 3", which
   mean "the same place". Op. cit., a short title and "Smith, supra note 3" mean only the work.
 - A shorthand before a page that can't be read stays in the same volume, and those words stay after
@@ -49,21 +49,21 @@
 - A number that begins a paragraph isn't a page, unless a comma or "p." leads up to it.
 - A volume is no part of a book if it comes just before the date, or between the title and an editor
   or an edition. One that has a title of its own is.
-- A citation that names its volume in another way, as in "vol. 2, ii, 8", has "ii" as a page. Whether
-  "Ibid., xii, 3" names a volume is decided for each of its candidates.
+- A citation that names its volume in another way, as in "vol. 2, ii, 8", has "ii" as a page.
+  Whether "Ibid., xii, 3" names a volume is decided for each of its candidates.
 - An ibid. after an ambiguous citation lists the same candidates, even with a name before it.
 - An ibid. or a bare pointer is unresolved if any citation in the note that it refers to is.
 - An ibid. with a page but no volume stays in the same volume. One with a new volume inherits no
   page.
 - An unusual place after ibid., such as "Smith to Jones, 3 May 1820", is kept word for word as its
   page, unless it names another issue, or the same one and then a page.
-- After an article, a shorthand also names another issue if it gives another month ("Ibid., June 1987,
-  7"), or the same year with another number and then a page ("Ibid., 91, no. 3 (1986): 14").
+- After an article, a shorthand also names another issue if it gives another month ("Ibid., June
+  1987, 7"), or the same year with another number and then a page ("Ibid., 91, no. 3 (1986): 14").
 - A shorthand is unresolved if it names another issue of any work that it may mean, so "Scott, op.
   cit., 17 (1991): 780" doesn't choose between her articles. Whenever one that names an issue is
   unresolved, the mark follows the whole of it.
-- A shorthand that names the same issue with no page after it, such as "Ibid., 1060 (1986)", keeps what
-  comes first as its page. If it may mean an article or a book, each has the page that it would
+- A shorthand that names the same issue with no page after it, such as "Ibid., 1060 (1986)", keeps
+  what comes first as its page. If it may mean an article or a book, each has the page that it would
   alone.
 - If a shorthand names the volume that's in its essay's wording, it's spelled out with that twice.
 - Loc. cit. takes the page of that work's latest citation, and none if that citation was ambiguous.
@@ -120,6 +120,6 @@
   names have been cited as coauthors. "Hay, Property, in ibid." is still one, if an essay fits it.
 - Nothing inside a quotation is a citation. The second mark in "‘vassals’ and" is taken for a
   possessive, and doesn't end the quotation.
-- Neither HTML nor the program's own output is read. "<em>Ibid</em>., 46" shows the earlier page, and
-  a second run counts each expansion and its "[was: …]" as two citations.
+- Neither HTML nor the program's own output is read. "<em>Ibid</em>., 46" shows the earlier page,
+  and a second run counts each expansion and its "[was: …]" as two citations.
 - An expanded citation drops "p." and "pp.", and writes a volume as "vol. 2".

@@ -66,9 +66,9 @@ quotation runs on to any later mark that could close it, and a citation between 
 
 ### A work that's cited in full again
 With more or fewer details, it's the same work, and keeps its first wording. So a vague citation
-stands for later ones that differ from each other, with no mark: after `J. Smith, Rome (York, 1990)`,
-John Smith's and Jane Smith's are both counted for it. Titles that differ only in small words, such
-as `Letters to` and `Letters from`, are one title.
+stands for later ones that differ from each other, with no mark: after `J. Smith, Rome (York,
+1990)`, John Smith's and Jane Smith's are both counted for it. Titles that differ only in small
+words, such as `Letters to` and `Letters from`, are one title.
 
 ### An author's works in a list
 A full citation with no author may be by the author of the citation before it, if only a comma,
@@ -179,8 +179,8 @@ page stays in the title, so that another page counts as another work. To avoid b
 after the date.
 
 ### Issues of a periodical
-A shorthand that names another issue is unresolved. That's one that gives a number and another year in
-parentheses after a journal article, as in `Ibid., 92 (1987): 14`, or another day after a work
+A shorthand that names another issue is unresolved. That's one that gives a number and another year
+in parentheses after a journal article, as in `Ibid., 92 (1987): 14`, or another day after a work
 that's dated to a day, as in `Ibid., May 5, 1920, 7`.
 
 A date in figures, such as `5/5/1920`, `5.5.20` or `1920-05-05`, is another issue after any work
@@ -195,8 +195,10 @@ that means a book, a date such as a diary's entry is its page.
 A shorthand that names another volume than its essay's is unresolved, as `Ibid., vol. 4, 7` is after
 an essay in volume 3. An essay's volume is the one in its book's details, or the last that it was
 cited in, and 3 is the same as iii. Another essay "in ibid." may be in any volume, unless the book's
-details name one. The same goes for `Ibid., vol. 92, 14` after an article in a journal's volume 91,
-unless the shorthand may mean a book too. A roman numeral is only compared if the journal has them.
+details name one.
+
+`Ibid., vol. 92, 14` is unresolved after an article in a journal's volume 91, unless it may also
+mean a work that could be in volume 92. A roman numeral is only compared if the journal has them.
 
 The rule has a limit each way. A part that's written like a volume, as in `Ibid., II, 7`, is taken
 for one. And a bare number in the book's details, as in `Works, 3 (York, 1990)`, isn't.
@@ -222,8 +224,8 @@ issues or volumes are the same, and where each note and chapter ends.
 - A full citation gets each earlier work that's the same, or else is one new work.
 - A shorthand gets every work that it may mean and no others. It's resolved if there's just one, and
   lists them all if there are more. But it's unresolved if it was found to name another issue of an
-  article that it may mean, another volume of such an essay, or another volume of a journal for all
-  the works that it may mean.
+  article that it may mean, or another volume of such an essay. So it is if it may mean only
+  articles, and names a volume that none of them is in.
   - A shortened citation or a loc. cit. may mean any earlier work that its name or title fits.
   - A pointer may mean those that fit in the note that it names. A bare pointer is unresolved if any
     citation in that note is.
@@ -241,8 +243,8 @@ issues or volumes are the same, and where each note and chapter ends.
 **Which page it gets**
 - A page that was read is never replaced by an inherited one, and none is inherited where one was
   spotted that can't be read. If a shorthand was found to name an article's own issue, with a page
-  after it, then that's the page. Pages such as "xii, 3" become a volume and its pages just where a
-  lower-case roman volume would be inherited.
+  after it, then that's the page. Pages that were read both ways, such as "xii, 3", become a volume
+  and its pages just where a lower-case roman volume would be inherited.
 - Otherwise an ibid., or a pointer that means the same place, inherits the last page given for that
   work in the citations that it refers to. Loc. cit. inherits that of the work's latest citation,
   and none if that was ambiguous. No other shorthand inherits a page, and nor does one with its own
