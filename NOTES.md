@@ -1,14 +1,16 @@
 # Notes
 
 ## Open questions
-- **Should a listed work be one that was cited earlier with its author's name?** The name only fits
-  it in a later citation. So after "Bloch, Defeat (York, 1949)", the second work in "Bloch, Feudal
-  (York, 1961), and Defeat (York, 1949)" is a new one, and "Bloch, Defeat" then lists both.
+- **Is an abbreviation in another shorthand's place a second citation?** It's left alone, as it has
+  to be in "TNA, SP 16/451/57" if SP is a name too. So "Ibid., CJ, ii, 45" is only an ibid.
+- **Should an abbreviation win over a short title or an author with the same words?** By rule 3 it
+  doesn't. If "Leviathan" names one edition and the notes cite another, "Leviathan, 45" lists both.
 
 ## Rules that must always hold
-1. A shorthand is only ever credited to a work that the book has already cited.
+1. A shorthand is only ever credited to a work in the bibliography, or one cited earlier in the
+   notes.
 2. A page that the author wrote is never replaced by an inherited one.
-3. If two works fit, I'm shown both, and neither is picked for me.
+3. If two works fit, I'm shown both, wherever each was given, and neither is picked for me.
 4. An ibid. that follows an unresolved citation stays unresolved.
 5. Nothing that the author wrote is lost: commentary is untouched, and each expanded citation has
    its original wording beside it.
@@ -18,6 +20,8 @@
 8. A citation of one essay is never counted for another, and the book that it's spelled out with has
    been named earlier.
 9. An ibid. or idem with no name is never resolved from a note earlier than the one just before it.
+10. The bibliography is never counted: every citation that's reported stands in a note, and no page
+    is ever inherited from an entry.
 
 ## Other rules
 - Where it's a choice between a gap and a guess, the program leaves the gap, since a wrong count is
@@ -34,8 +38,10 @@
 - A listed work may be by any author that the citation before it may have, and by the name that's
   written there if that's unresolved. If it's in several lists, each one's name fits it.
 - "Eidem", "iidem" and "eaedem" are commentary in prose, just as idem is.
-- An idem after a listed work is unresolved, unless that was cited by the name, as in "Bloch,
-  Defeat, 7" or an ibid. after that.
+- A listed work is an earlier work, or an entry, if it would be the same with the name of an author
+  that it may have. If it's also the same as an earlier one with no author, both are listed.
+- An idem after a listed work is unresolved, unless that's an earlier work with an author, or was
+  cited by the name, as in "Bloch, Defeat, 7" or an ibid. after that.
 - A page is inherited after ibid., loc. cit., an idem with no title and a bare "see note 3", which
   mean "the same place". Op. cit., a short title and "Smith, supra note 3" mean only the work.
 - A shorthand before a page that can't be read stays in the same volume, and those words stay after
@@ -123,3 +129,15 @@
 - Neither HTML nor the program's own output is read. "<em>Ibid</em>., 46" shows the earlier page,
   and a second run counts each expansion and its "[was: …]" as two citations.
 - An expanded citation drops "p." and "pp.", and writes a volume as "vol. 2".
+
+### With a bibliography
+- "Art. cit.", "Bloch, supra" and "Bloch, cited above" fit an entry only when op. cit. would, and so
+  does an op. cit. with a title or after idem. Citing an essay "in" a book doesn't count for the book.
+- After the file's works, an ibid. or a pointer lists the others in the order that its note has them.
+- A dash stands for the authors of the last entry, even one that follows an abbreviation's " = ". It
+  reaches over every other line, and doesn't repeat "ed.". A line that begins with idem is bad.
+- An abbreviation for an entry that's the same as two earlier ones names both.
+- An abbreviation's wording that isn't an entry has no author, so an idem after it is unresolved. It
+  keeps a final period, and is never the same work as a full citation.
+- A name can come before ibid., op. cit., loc. cit. or a pointer, as a "hereafter" name can.
+- A "hereafter" doesn't replace a name from the file.
