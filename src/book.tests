@@ -924,3 +924,17 @@ test "a citation after an ibid. and a comma isn't its page" {
   expect printed(["{feudal}, 45.", "{orders}, 5.", "Ibid., Bloch, Feudal, 9."])[2]
     == "{orders}, 5 [was: Ibid.], {feudal}, 9 [was: Bloch, Feudal, 9]."
 }
+
+test "a listed work was cited earlier with its author's name" {
+  notes: List<Str> = [
+    "Marc Bloch, {defeat}, 7.",
+    "{feudal}, 45, and {defeat}, 8.",
+    "Bloch, Strange Defeat, 9.",
+    "Bloch, op. cit., 3.",
+  ]
+  expect printed(notes)[1..] == [
+    "{feudal}, 45, and {defeat}, 8.",
+    "Marc Bloch, {defeat}, 9 [was: Bloch, Strange Defeat, 9].",
+    "Bloch, op. cit., 3 [candidates: Marc Bloch, {defeat}, 3 | {feudal}, 3].",
+  ]
+}

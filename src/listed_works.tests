@@ -88,3 +88,23 @@ test "an idem has no certain author after a listed work that was cited with no n
   expect last(["{feudal}, and {defeat}.", "{between}idem, Rome (York, 1990)."])
     == "unresolved: no_author"
 }
+
+test "a listed work is an earlier one, just as it would be with its author's name" {
+  (first, work) = (each("{feudal}, 45", "Bloch, Feudal, 9", "Bloch, Rome, 9"), each(nameless_works))
+  earlier = "{feudal}; {each("Marc", "M.")} Bloch, {work}, 7."
+  after = "Ibid.; idem, Feudal, 8; Bloch, Defeat, 9; Bloch, op. cit., 3."
+  expect meanings([earlier, "{first}, and {work}, 8.", after])
+    == meanings([earlier, "{first}; Marc Bloch, {work}, 8.", after])
+}
+
+test "a listed work isn't another author's, or another edition" {
+  earlier = each("Maurice Bloch, {defeat}", "Marc Bloch, Strange Defeat (Oxford, 1968)")
+  expect counted(["{earlier}.", "{feudal}, and {defeat}."])[2] == "3: {defeat}"
+}
+
+test "a listed work that's the same as two earlier ones lists both" {
+  expect last(["{defeat}; Marc Bloch, {defeat}.", "{feudal}, and {defeat}."])
+    == "{defeat} | Marc Bloch, {defeat}"
+  expect last(["Hill, {defeat}; Bloch, {defeat}.", "{feudal}; {world}.", "Ibid., and {defeat}."])
+    == "Hill, {defeat} | Bloch, {defeat}"
+}

@@ -455,7 +455,7 @@ fn introduce(edit known: List<Work>, work: Work) {
   if work.authors is not none or work.possible_authors.is_empty() { return }
 
   for edit each in known {
-    if each.is_same_as(work) {
+    if each.authors is none and each.is_same_as(work) {
       for authors in work.possible_authors { each.possible_authors.push_unique(authors) }
     }
   }

@@ -135,7 +135,12 @@ pub fn Work.is_same_as(self, other: Work) -> Bool {
     return false
   }
 
-  authors_agree = if other.authors is none { @authors is none } else { @may_be_by(other.authors) }
+  authors_agree = if other.authors is none {
+    @authors is none or other.may_be_by(@authors)
+  } else {
+    @may_be_by(other.authors)
+  }
+
   (ours, theirs) = (@publication.everything[..], other.publication.everything[..])
   authors_agree and (titles.is_shortening(ours, theirs) or titles.is_shortening(theirs, ours))
 }
