@@ -1,6 +1,7 @@
 // Reads a book's notes in order, and resolves every citation in them.
 import unicode
 import ./authors { Authors }
+import ./bibliography { Bibliography }
 import ./citations { Citation }
 import ./notes { Note }
 import ./resolver { Outcome, Place, Resolver }
@@ -24,36 +25,41 @@ spec fn introduces(entries: [Entry], work: Int) -> Bool {
   }
 }
 
-// Each work was introduced by a citation, and a shorthand only gets works introduced before it.
-spec fn cites_known_works(entries: [Entry], work_count: Int) -> Bool {
+// The first `given` works are the bibliography's. Each of the rest was introduced by a citation,
+// and a shorthand only gets it after that.
+spec fn cites_known_works(entries: [Entry], given: Int, work_count: Int) -> Bool {
   opaque
-  (every work in 0..work_count { introduces(entries, work) }) and every at, entry in entries {
+  (every work in given..work_count { introduces(entries, work) }) and every at, entry in entries {
     every place in entry.outcome.places() {
       0 <= place.work < work_count
-        and (not entry.is_shorthand() or introduces(entries[..at], place.work))
+        and (not entry.is_shorthand()
+          or place.work < given
+          or introduces(entries[..at], place.work))
     }
   }
 }
 
-proof fn one_more_entry(entries: [Entry], before: Int, next: Entry, after: Int) {
-  require cites_known_works(entries, before)
+proof fn one_more_entry(entries: [Entry], given: Int, before: Int, next: Entry, after: Int) {
+  require cites_known_works(entries, given, before)
   require every place in next.outcome.places() { 0 <= place.work < after }
   require after == before
     or (after == before + 1
       and not next.is_shorthand()
       and next.outcome is :resolved(place)
       and place.work == before)
-  claim cites_known_works(entries + [next], after)
+  claim cites_known_works(entries + [next], given, after)
 
   longer = entries + [next]
   prove longer[..entries.size] == entries
 }
 
-pub fn read(text: Str) -> Book {
+pub fn read(text: Str, bibliography: Bibliography = Bibliography()) -> Book {
+  from text
+  spec given = bibliography.works.size
   claim result.text == text
-  claim cites_known_works(result.entries, result.works.size)
+  claim cites_known_works(result.entries, given, result.works.size)
 
-  var resolver = Resolver(), entries = List<Entry>(), chapter = 1
+  var resolver = Resolver(bibliography.works), entries = List<Entry>(), chapter = 1
   for note in notes.split(text) {
     if note.chapter != chapter { resolver.start_chapter() }
     chapter = note.chapter
@@ -71,7 +77,13 @@ pub fn read(text: Str) -> Book {
 
         spec known = resolver.works.size
         outcome = resolve(edit citation, edit resolver)
-        proof one_more_entry(entries, known, Entry { note, citation, outcome }, resolver.works.size)
+        proof one_more_entry(
+          entries,
+          given,
+          known,
+          Entry { note, citation, outcome },
+          resolver.works.size,
+        )
         read_to = citation.end
         entries.push(Entry { note, citation, outcome })
       }

@@ -1,4 +1,5 @@
 // Helpers for the tests of whole books.
+import ./bibliography
 import ./book
 import ./report
 
@@ -7,6 +8,13 @@ pub fn numbered(notes: [Str]) -> Text {
   var text = ""
   for index, note in notes { text.add("{index + 1}. {note}\n") }
   text
+}
+
+// `given` is the bibliography's lines.
+pub fn read_with(given: [Str], text: Str) -> book.Book {
+  from text
+
+  book.read(text, bibliography.read(given.join("\n")))
 }
 
 // Shows what the book's last citation comes to: its candidates, or why it has none.
@@ -25,8 +33,8 @@ pub const customs = "E. P. Thompson, Customs in Common (London, 1991)"
 pub const world = "Christopher Hill, The World Turned Upside Down (London, 1972)"
 
 // Shows each citation with the number of the work that it's counted for.
-pub fn counted(notes: [Str]) -> List<Text> {
-  resolved = book.read(numbered(notes))
+pub fn counted(notes: [Str], given: [Str] = []) -> List<Text> {
+  resolved = read_with(given, numbered(notes))
   resolved.entries.map(entry => match entry.outcome {
     :resolved(place) => "{place.work + 1}: {resolved.full_citation(place)}"
     :ambiguous(_) => "ambiguous: {resolved.original(entry)}"
@@ -35,7 +43,7 @@ pub fn counted(notes: [Str]) -> List<Text> {
 }
 
 // Returns each note as the program prints it, without its number.
-pub fn printed(notes: [Str]) -> List<Text> {
-  text = report.rewritten(book.read(numbered(notes)))
+pub fn printed(notes: [Str], given: [Str] = []) -> List<Text> {
+  text = report.rewritten(read_with(given, numbered(notes)))
   text.lines().map(line => "{line.cut(' ').1 else panic("each note has a number")}")
 }

@@ -102,3 +102,39 @@ test "input that can't be read" with scenarios {
       == CommandResult { exit_code: 2, stderr: "ibid: the notes aren't in UTF-8\n" }
   })
 }
+
+test "--bibliography gives the works that the notes only name" with scenarios {
+  with_tool(() => {
+    write_file("works", "# Books\n{rome}, 9.\n")
+    expect run_command("--bibliography works", input: "1. Bell, Rome.\n")
+      == CommandResult { stdout: "1. {rome} [was: Bell, Rome].\n" }
+  })
+}
+
+test "an empty bibliography changes nothing" with scenarios {
+  (option, input) = (each("", "--json"), "1. Ibid.\n2. {rome}, 4.\n3. Bell, op. cit.; CJ, 5.\n")
+  with_tool(() => {
+    write_file("works", each("", "\n# None\n"))
+    expect run_command("--bibliography works {option}", input: input)
+      == run_command(option, input: input)
+  })
+}
+
+test "a bibliography that can't be read, or has bad lines, stops the run" with scenarios {
+  (command, input) = ("--bibliography works", "1. {rome}.\n")
+  problem =
+    "of the bibliography is neither an entry with a date nor an abbreviation with both sides"
+  with_tool(() => {
+    expect run_command(command, input: input)
+      == CommandResult { exit_code: 2, stderr: "ibid: \"works\": no such file or folder\n" }
+
+    latin1: List<u8> = [0xe9]
+    write_file("works", latin1)
+    expect run_command(command, input: input)
+      == CommandResult { exit_code: 2, stderr: "ibid: \"works\": it isn't UTF-8 text\n" }
+
+    write_file("works", "# Books\n{rome}.\n\nDuby, Georges. The Three Orders.\nRome\n")
+    expect run_command(command, input: input)
+      == CommandResult { exit_code: 2, stderr: "ibid: line 4 {problem}\nibid: line 5 {problem}\n" }
+  })
+}

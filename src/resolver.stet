@@ -55,7 +55,8 @@ data Cited {
 type Span { start: Size, end: Size }
 
 pub type Resolver {
-  pub readonly works: List<Work> = [],  // In the order that they were first cited in full.
+  // The bibliography's come first, and then the rest in the order that they were cited in full.
+  pub readonly works: List<Work> = [],
   history: List<Outcome> = [],  // One for each citation so far.
   last_cited: Map<Int, Locator> = Map(),  // Where each work was last cited, if that's certain.
   volumes: Map<Int, Text> = Map(),  // The last volume that each work was certainly cited in.
@@ -79,7 +80,12 @@ pub type Resolver {
     keeps_works(old @works, @works) and (old @history).is_prefix_of(@history)
   }
 
-pub fn Resolver.new() -> Resolver { Resolver {} }
+pub fn Resolver.new(entries: [Work] = []) -> Resolver {
+  // An entry is no citation, so there's nothing yet to refer back to or to inherit from.
+  claim result.works == entries and result.history.is_empty() and result.notes.is_empty()
+
+  Resolver { works: entries }
+}
 
 pub fn Resolver.start_chapter(edit self) {
   claim identical(self, Resolver { ..old self, notes: @notes }) and @notes.is_empty()
@@ -438,7 +444,7 @@ fn same_essays(known: [Work], work: Work, locator: Locator) -> List<Place> {
 
 // A work that's known already keeps its first wording, but may gain a nickname or a possible
 // author.
-fn introduce(edit known: List<Work>, work: Work) {
+pub fn introduce(edit known: List<Work>, work: Work) {
   claim keeps_works(old known, known)
   claim every id, each in old known { known[id].is_same_as(work) == each.is_same_as(work) }
   claim if any each in old known { each.is_same_as(work) } {

@@ -87,7 +87,7 @@ fn is_telltale(passage: Passage, at: Int) -> Bool {
     or is_address(passage, at)
 }
 
-fn is_address(passage: Passage, at: Int) -> Bool {
+pub fn is_address(passage: Passage, at: Int) -> Bool {
   passage.key(at).contains("://") or passage.key(at).starts_with("www.")
 }
 

@@ -1,0 +1,92 @@
+import ./examples { counted, printed }
+
+const feudal = "Marc Bloch, Feudal Society (London, 1961)"
+const defeat = "Marc Bloch, Strange Defeat (Oxford, 1949)"
+const orders = "Georges Duby, The Three Orders (Chicago, 1980)"
+
+fn wordings(lines: [Str]) -> List<Text> { read(lines.join("\n")).works.map(work => work.wording()) }
+
+fn bad_lines(lines: [Str]) -> List<Int> {
+  _ = read(lines.join("\n")) catch bad { return bad.lines.map(line => line.number) }
+  []
+}
+
+test "an entry that's given as in a note keeps its wording, without its pages" {
+  entry = each(
+    "{feudal}",
+    "Thompson, E. P., *The Making*, London, 1963",
+    "Marc Bloch, Feudal Society. London: Routledge, 1961",
+    "Bloch, Feudal Society, trans. L. A. Manyon (London, 1961)",
+    "Peter Ackroyd, T. S. Eliot (London, 1984)",
+    "Joan Scott, \"Gender,\" Am. Hist. Rev. 91 (1986)",
+    "Hay, \"Property,\" in Essays, edited by Bo Bell (London, 1975)",
+    "\"Strike Ends,\" The Times, May 3, 1920",
+    "Domesday Book (London, 1783)",
+  )
+  ending = each("", ".", ", 45.", ", pp. 45–47", ", 45, https://doi.org/10.1/2.")
+  expect wordings([entry + ending]) == [entry]
+}
+
+test "blank lines and comments are skipped, but they're numbered" {
+  expect wordings(["\u{feff}# Books\r", "\r", " \t", "  {feudal}. \r", "#{orders}"]) == [feudal]
+  expect bad_lines(["# Books", "", "Bloch", feudal, "Duby"]) == [3, 5]
+}
+
+test "a line is bad unless it's just one full citation" {
+  line = each(
+    "Marc Bloch, Feudal Society.",
+    "Bloch, Feudal, 45.",
+    "Ibid.",
+    "Idem, Strange Defeat (Oxford, 1949).",
+    "See {feudal}.",
+    "{feudal}; {orders}.",
+    "{feudal}. A classic.",
+    "Secondary works",
+  )
+  expect bad_lines([feudal, line]) == [2]
+}
+
+test "a shortened citation fits an entry, and inherits no page from it" {
+  (shorthand, page) = each(
+    ("Bloch, Feudal", ""),
+    ("Bloch, 7", ", 7"),
+    ("*Feudal*, 7", ", 7"),
+    ("Bloch, Feudal, 1500", ", 1500"),
+    ("Bloch, Feudal, conclusion", ""),
+    ("FS, 7", ", 7"),
+  )
+  given: List<Str> = [orders, "{feudal}, 2:45 (hereafter FS)."]
+  expect counted(["{shorthand}.", "Ibid."], given) == ["2: {feudal}{page}", "2: {feudal}{page}"]
+}
+
+test "so does one after idem or an essay's in" {
+  expect counted(
+    ["Bloch, Feudal, 4; idem, Defeat, 5; Hay, \"Rome,\" in Duby, Orders, 6."],
+    [feudal, defeat, orders],
+  ) == ["1: {feudal}, 4", "2: {defeat}, 5", "4: Hay, \"Rome,\" in {orders}, 6"]
+}
+
+test "an entry is never the citation before an ibid. or an idem, and is in no note" {
+  first = each("Ibid.", "Bloch, ibid.", "Idem, Feudal, 4")
+  expect counted([first], [feudal]) == ["nothing_before: {first}"]
+
+  pointer = "Bloch, supra note 1"
+  expect counted(["{orders}.", pointer], [feudal])[1] == "not_in_note: {pointer}"
+  expect counted(["Few agree."], [feudal]).is_empty()
+}
+
+test "an entry ranks equally with a work from the notes" {
+  expect printed(["{defeat}.", "Bloch, 7."], [feudal])[1]
+    == "Bloch, 7 [candidates: {feudal}, 7 | {defeat}, 7]."
+}
+
+test "a work that's given again keeps the first entry's wording and number" {
+  again = "M. Bloch, *Feudal Society* (1961)"
+  expect counted(["{defeat}; {again}, 4; {orders}."], [feudal, again, orders])
+    == ["3: {defeat}", "1: {feudal}, 4", "2: {orders}"]
+}
+
+test "a work that's listed after its author's citation is the entry" {
+  expect counted(["Bloch, Feudal, 4, and Strange Defeat (Oxford, 1949), 8."], [feudal, defeat])
+    == ["1: {feudal}, 4", "2: {defeat}, 8"]
+}
