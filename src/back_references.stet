@@ -47,7 +47,7 @@ fn read_reference(passage: Passage, at: Int, clue: Clue) -> Match? {
     return Match { ..matched, form: :pointer(Pointer { ..pointer, means_same_place: is_loc_cit }) }
   }
 
-  with_any_place(passage, if is_loc_cit { :loc_cit(clue) } else { :short(clue) }, after)
+  with_any_place(passage, if is_loc_cit { :loc_cit(clue) } else { :op_cit(clue) }, after)
 }
 
 fn with_any_place(passage: Passage, take form: Form, from: Int) -> Match {

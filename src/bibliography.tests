@@ -90,3 +90,36 @@ test "a work that's listed after its author's citation is the entry" {
   expect counted(["Bloch, Feudal, 4, and Strange Defeat (Oxford, 1949), 8."], [feudal, defeat])
     == ["1: {feudal}, 4", "2: {defeat}, 8"]
 }
+
+test "op. cit. and loc. cit. only fit an entry that's been counted, or listed as a candidate" {
+  shorthand = each(
+    "Bloch, op. cit., 3",
+    "Bloch, art. cit., 3",
+    "Bloch, loc. cit., 3",
+    "Bloch (op. cit.), 3",
+    "Bloch, supra, 3",
+    "*Feudal*, op. cit., 3",
+  )
+  given: List<Str> = [feudal, defeat, orders]
+  expect counted(["Duby, 4.", "{shorthand}."], given)[1] == "no_fit: {shorthand}"
+
+  before = each("Bloch, Feudal, 4.", "{feudal}.")
+  expect counted([before, "Duby, 4.", "{shorthand}."], given)[2] == "1: {feudal}, 3"
+
+  dreams = "Ernst Weber, Feudal Dreams (Berlin, 1930)"
+  expect counted(["*Feudal*, 4.", "Bloch, op. cit., 3."], given + [dreams])
+    == ["ambiguous: *Feudal*, 4", "1: {feudal}, 3"]
+}
+
+test "that goes for one after idem, or after an essay's in" {
+  cit = each("op. cit.", "loc. cit.")
+  given: List<Str> = [feudal, defeat]
+  expect counted(["Bloch, Feudal, 4; idem, op. cit., 5."], given)[1] == "1: {feudal}, 5"
+
+  uncited = each(
+    "idem, Defeat, {cit}",
+    "Hay, \"Rome,\" in Bloch, Defeat, {cit}",
+    "Bloch, \"Rome,\" in idem, Defeat, {cit}",
+  )
+  expect counted(["Bloch, Feudal, 4; {uncited}"], given)[1] == "no_fit: {uncited}"
+}

@@ -19,11 +19,13 @@ import ./works { Publication, Work }
 pub type Form =
   | full(Work)
   | ibid(Clue)
-  | short(Clue)  // An author's name or a shortened title, with or without op. cit.
+  | short(Clue)  // An author's name or a shortened title.
+  | op_cit(Clue)
   | loc_cit(Clue)
   | idem_full(Publication)    // Another work by the author who was just cited.
   | idem_short(List<Text>)    // A shortened title of that author's, as keywords.
   | idem_ibid(List<Text>)     // The same before ibid.
+  | idem_op_cit(List<Text>)   // The same before op. cit.
   | idem_loc_cit(List<Text>)  // The same before loc. cit.
   | idem_pointer(Pointer)     // A work of that author's in an earlier note.
   | pointer(Pointer)
@@ -34,14 +36,19 @@ pub type Form =
 pub fn Form.authors(self) -> Authors? {
   match self {
     :full(work) => work.authors
-    :ibid(clue) | :short(clue) | :loc_cit(clue) => clue.authors
+    :ibid(clue) | :short(clue) | :op_cit(clue) | :loc_cit(clue) => clue.authors
     :pointer(pointer) => pointer.clue.authors
     else => none
   }
 }
 
 pub fn Form.is_idem(self) -> Bool {
-  self is :idem_full(_) | :idem_short(_) | :idem_ibid(_) | :idem_loc_cit(_) | :idem_pointer(_)
+  self is :idem_full(_)
+    | :idem_short(_)
+    | :idem_ibid(_)
+    | :idem_op_cit(_)
+    | :idem_loc_cit(_)
+    | :idem_pointer(_)
 }
 
 pub data Citation {
@@ -201,7 +208,7 @@ fn read_with_known_works(
   matched = try read_citation(passage, at, context)
 
   // In "Unlike Weber, Bloch, Feudal, is clear", Weber isn't an author.
-  if matched.essay is none and matched.form is :short(clue) {
+  if matched.essay is none and matched.form is :short(clue) | :op_cit(clue) {
     for inner in at + 1..(matched.any_place_at else matched.end) {
       if read_before_words(passage, prose_from, inner, :prose, has_fit) is not none {
         return if has_fit(clue) { matched } else { none }

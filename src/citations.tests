@@ -21,9 +21,14 @@ fn form_name(form: Form) -> Str {
   match form {
     :full(_) => "full"
     :ibid(_) => "ibid"
-    :short(_) => "short"
+    :short(_) | :op_cit(_) => "short"
     :loc_cit(_) => "loc_cit"
-    :idem_full(_) | :idem_short(_) | :idem_ibid(_) | :idem_loc_cit(_) | :idem_pointer(_) => "idem"
+    :idem_full(_)
+      | :idem_short(_)
+      | :idem_ibid(_)
+      | :idem_op_cit(_)
+      | :idem_loc_cit(_)
+      | :idem_pointer(_) => "idem"
     :pointer(_) => "pointer"
     :forward => "forward"
     :unreadable => "unreadable"

@@ -51,6 +51,7 @@ fn read_essay(
     // In `Hay, "Property," in idem, Essays`, the last author is the essay's own.
     :idem_short(keywords) if cited is not none => :short(Clue { authors: cited, title: keywords })
     :idem_ibid(keywords) if cited is not none => :ibid(Clue { authors: cited, title: keywords })
+    :idem_op_cit(keywords) if cited is not none => :op_cit(Clue { authors: cited, title: keywords })
     :idem_loc_cit(keywords) if cited is not none =>
       :loc_cit(Clue { authors: cited, title: keywords })
     :idem_pointer(pointer) if cited is not none => :pointer(pointer.by(cited))

@@ -55,7 +55,7 @@ fn read_unnumbered_pointer(passage: Passage, from: Int, direction: Int, clue: Cl
   is_pointer = passage.key(direction) is "supra" | "infra" or passage.key(from) == "cited"
   if clue.is_empty() or not is_pointer { return none }
 
-  form: Form = if direction_at(passage, direction) == :later { :forward } else { :short(clue) }
+  form: Form = if direction_at(passage, direction) == :later { :forward } else { :op_cit(clue) }
   with_usual_place(passage, form, direction + 1)
 }
 

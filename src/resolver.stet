@@ -57,7 +57,9 @@ type Span { start: Size, end: Size }
 pub type Resolver {
   // The bibliography's come first, and then the rest in the order that they were cited in full.
   pub readonly works: List<Work> = [],
+  given: Size = 0,  // How many of them are the bibliography's.
   history: List<Outcome> = [],  // One for each citation so far.
+  cited: Set<Int> = Set(),  // Each work that one of those was counted for, or has as a candidate.
   last_cited: Map<Int, Locator> = Map(),  // Where each work was last cited, if that's certain.
   volumes: Map<Int, Text> = Map(),  // The last volume that each work was certainly cited in.
   notes: Map<Text, Span> = Map(),  // This chapter's finished notes, by label.
@@ -70,6 +72,7 @@ pub type Resolver {
   }
   claim every outcome in @history { has_real_choice(outcome) }
   claim every id: Int { @last_cited.get(id) == last_certain_locator(@history, id) }
+  claim every id: Int { @cited.has(id) == cites(@history, id) }
   claim every _, span in @notes { span.start <= span.end <= @note_start }
   claim @citing_start <= @previous_start <= @note_start <= @history.size
   claim @history.is_empty() or @citing_start < @history.size
@@ -77,14 +80,17 @@ pub type Resolver {
 
   // The output is written from the final list of works, so nothing may disturb the earlier ones.
   claim every method {
-    keeps_works(old @works, @works) and (old @history).is_prefix_of(@history)
+    keeps_works(old @works, @works)
+      and (old @history).is_prefix_of(@history)
+      and @given == old @given
   }
 
 pub fn Resolver.new(entries: [Work] = []) -> Resolver {
   // An entry is no citation, so there's nothing yet to refer back to or to inherit from.
-  claim result.works == entries and result.history.is_empty() and result.notes.is_empty()
+  claim result.works == entries and result.given == entries.size
+  claim result.history.is_empty() and result.notes.is_empty()
 
-  Resolver { works: entries }
+  Resolver { works: entries, given: entries.size }
 }
 
 pub fn Resolver.start_chapter(edit self) {
@@ -186,10 +192,19 @@ pub fn Resolver.resolve(edit self, form: Form, written: Locator, issue: Issue?) 
   }
 
   // A name or a short title gets all the works that fit it, and no others.
-  claim if form is :short(clue) | :loc_cit(clue)
+  claim if form is :short(clue)
       and not clue.is_empty()
       and not (old self).names_other_part(Cited { form, written, issue }) {
     every id, work in @works { clue.fits(work) == lists(result.places(), id) }
+  }
+
+  // So does an op. cit. or a loc. cit., apart from the entries that no citation has listed yet.
+  claim if form is :op_cit(clue) | :loc_cit(clue)
+      and not clue.is_empty()
+      and not (old self).names_other_part(Cited { form, written, issue }) {
+    every id, work in @works {
+      lists(result.places(), id) == (clue.fits(work) and (id >= @given or cites(old @history, id)))
+    }
   }
 
   // A plain ibid. is resolved whenever all that it refers to is one resolved citation.
@@ -284,6 +299,7 @@ pub fn Resolver.resolve(edit self, form: Form, written: Locator, issue: Issue?) 
 
   update_last_cited(edit @last_cited, outcome)
   update_volumes(edit @volumes, outcome)
+  update_cited(edit @cited, outcome)
   @history.push(outcome)
   outcome
 }
@@ -386,6 +402,7 @@ pub fn Resolver.resolve_essay(
 
   update_last_cited(edit @last_cited, outcome)
   update_volumes(edit @volumes, outcome)
+  update_cited(edit @cited, outcome)
   @history.push(outcome)
   outcome
 }
@@ -477,9 +494,11 @@ fn Resolver.introduced_by(self, form: Form) -> Work? {
     }
     :ibid(_)
       | :short(_)
+      | :op_cit(_)
       | :loc_cit(_)
       | :idem_short(_)
       | :idem_ibid(_)
+      | :idem_op_cit(_)
       | :idem_loc_cit(_)
       | :idem_pointer(_)
       | :pointer(_)
@@ -513,6 +532,14 @@ fn update_last_cited(edit last_cited: Map<Int, Locator>, outcome: Outcome) {
   }
 }
 
+fn update_cited(edit cited: Set<Int>, outcome: Outcome) {
+  claim every id: Int {
+    cited.has(id) == ((old cited).has(id) or lists(outcome.places(), id))
+  }
+
+  for place in outcome.places() { cited.add(place.work) }
+}
+
 fn update_volumes(edit volumes: Map<Int, Text>, outcome: Outcome) {
   if outcome is :resolved(place) and place.locator.volume is some(volume) {
     volumes[place.work] = volume
@@ -536,10 +563,14 @@ fn Resolver.outcome_of(self, cited: Cited) -> Outcome {
   claim @has_right_pages(result.places(), cited.form, cited.written, cited.issue)
   claim @keeps_written_pages(result.places(), cited.written, cited.issue)
 
-  claim if cited.form is :short(clue) | :loc_cit(clue)
+  claim if cited.form is :short(clue) and not clue.is_empty() and not @names_other_part(cited) {
+    @lists_what_fits(result.places(), clue)
+  }
+
+  claim if cited.form is :op_cit(clue) | :loc_cit(clue)
       and not clue.is_empty()
       and not @names_other_part(cited) {
-    @lists_what_fits(result.places(), clue)
+    @lists_cited_fits(result.places(), clue)
   }
 
   claim if cited.form is :ibid(_) and @history.last() is some(:unresolved(_)) {
@@ -620,8 +651,12 @@ fn Resolver.candidates(self, form: Form) -> List<Place> {
     }
   }
 
-  claim if form is :short(clue) | :loc_cit(clue) and not clue.is_empty() {
+  claim if form is :short(clue) and not clue.is_empty() {
     succeeds and @lists_what_fits(result, clue)
+  }
+
+  claim if form is :op_cit(clue) | :loc_cit(clue) and not clue.is_empty() {
+    succeeds and @lists_cited_fits(result, clue)
   }
 
   claim if form is :ibid(_) and @history.last() is some(:unresolved(_)) { fails }
@@ -636,6 +671,7 @@ fn Resolver.candidates(self, form: Form) -> List<Place> {
     }
     :idem_short(title) => @fitting(Clue { authors: @last_authors(), title })
     :idem_ibid(title) => @just_cited(Clue { authors: @last_authors(), title })
+    :idem_op_cit(title) => @cited_before(Clue { authors: @last_authors(), title })
     :idem_loc_cit(title) => @where_last_cited(Clue { authors: @last_authors(), title })
     :idem_pointer(pointer) => @cited_in_note(pointer.by(@last_authors()))
     :pointer(pointer) => @cited_in_note(pointer)
@@ -643,21 +679,33 @@ fn Resolver.candidates(self, form: Form) -> List<Place> {
     :unreadable => fail Reason.unreadable
     :ibid(clue) => @just_cited(clue)
     :short(clue) => @fitting(clue)
+    :op_cit(clue) => @cited_before(clue)
     :loc_cit(clue) => @where_last_cited(clue)
   }
 }
 
 fn Resolver.where_last_cited(self, clue: Clue) -> List<Place> {
   claim fails == clue.is_empty()
-  claim if succeeds { @knows_all(result) and @lists_what_fits(result, clue) }
+  claim if succeeds { @knows_all(result) and @lists_cited_fits(result, clue) }
   claim if succeeds {
     every place in result {
       place.locator == (last_certain_locator(@history, place.work) else Locator {})
     }
   }
 
-  @fitting(clue)
+  @cited_before(clue)
     .map(place => Place { work: place.work, locator: @last_cited.get(place.work) else Locator {} })
+}
+
+// "The work cited" can't be one that's only in the bibliography.
+fn Resolver.cited_before(self, clue: Clue) -> List<Place> {
+  claim fails == clue.is_empty()
+  claim if succeeds { @knows_all(result) and @lists_cited_fits(result, clue) }
+  claim if succeeds {
+    every place in result { place.locator == Locator {} }
+  }
+
+  @fitting(clue).filter(place => place.work >= @given or @cited.has(place.work))
 }
 
 fn Resolver.fitting(self, clue: Clue) -> List<Place> {

@@ -13,6 +13,13 @@ spec fn Resolver.lists_what_fits(self, places: [Place], clue: Clue) -> Bool {
   every id, work in @works { clue.fits(work) == lists(places, id) }
 }
 
+// Each work after the bibliography's came from a citation.
+spec fn Resolver.was_cited(self, id: Int) -> Bool { id >= @given or cites(@history, id) }
+
+spec fn Resolver.lists_cited_fits(self, places: [Place], clue: Clue) -> Bool {
+  every id, work in @works { (clue.fits(work) and @was_cited(id)) == lists(places, id) }
+}
+
 spec fn Resolver.lists_last_cited(self, places: [Place], clue: Clue) -> Bool {
   last = @history.last() else return false
   every place in last.places() {
@@ -37,7 +44,12 @@ spec fn Resolver.keeps_written_pages(
 }
 
 spec fn has_no_name(form: Form) -> Bool {
-  form is :idem_full(_) | :idem_short(_) | :idem_ibid(_) | :idem_loc_cit(_) | :idem_pointer(_)
+  form is :idem_full(_)
+      | :idem_short(_)
+      | :idem_ibid(_)
+      | :idem_op_cit(_)
+      | :idem_loc_cit(_)
+      | :idem_pointer(_)
     or (form is :ibid(clue) and clue.authors is none)
 }
 
@@ -144,13 +156,15 @@ spec fn Resolver.may_mean(self, form: Form, id: Int) -> Bool {
   work = @works.get(id) else return false
   match form {
     :full(cited) => work.is_same_as(cited)
-    :short(clue) | :loc_cit(clue) => not clue.is_empty() and clue.fits(work)
+    :short(clue) => not clue.is_empty() and clue.fits(work)
+    :op_cit(clue) | :loc_cit(clue) => not clue.is_empty() and clue.fits(work) and @was_cited(id)
     :ibid(clue) => @ibid_may_mean(clue, id)
     :pointer(pointer) => @pointer_may_mean(pointer.label, pointer.clue, id)
     :idem_full(publication) =>
       @last_author() is some(authors) and work.is_same_as(Work { authors, publication })
-    :idem_short(title) | :idem_loc_cit(title) =>
-      @last_author() is some(authors) and Clue { authors, title }.fits(work)
+    :idem_short(title) => @last_author() is some(authors) and Clue { authors, title }.fits(work)
+    :idem_op_cit(title) | :idem_loc_cit(title) =>
+      @last_author() is some(authors) and Clue { authors, title }.fits(work) and @was_cited(id)
     :idem_ibid(title) =>
       @last_author() is some(authors) and @ibid_may_mean(Clue { authors, title }, id)
     :idem_pointer(pointer) => @last_author() is some(authors)

@@ -94,7 +94,7 @@ fn by_same_author(reference: Form, take title: List<Text>, means_same_place: Boo
       :idem_pointer(Pointer { label: pointer.label, clue: Clue { title }, means_same_place })
     :ibid(_) => :idem_ibid(title)
     :loc_cit(_) => :idem_loc_cit(title)
-    else => :idem_short(title)
+    else => :idem_op_cit(title)
   }
 }
 
