@@ -123,3 +123,13 @@ test "that goes for one after idem, or after an essay's in" {
   )
   expect counted(["Bloch, Feudal, 4; {uncited}"], given)[1] == "no_fit: {uncited}"
 }
+
+test "candidates are listed in the file's order, and then in the notes'" {
+  (rome, troy) = ("Bo Bell, Rome (York, 1990)", "Al Ames, Troy (York, 1980)")
+  notes: List<Str> = ["{rome}; {troy}.", "Ames, 1; Duby, 2; Bell, 3; Bloch, 4; Duby, 5."]
+  shorthand = each("ibid.", "note 2 above")
+  expect printed(notes + ["See {shorthand}, 9."], [feudal, orders])[2]
+    == "See {shorthand}, 9 [candidates: {feudal}, 9 | {orders}, 9 | {troy}, 9 | {rome}, 9]."
+  expect printed(notes + ["See {shorthand} now."], [feudal, orders])[2]
+    == "See {shorthand} [candidates: {feudal}, 4 | {orders}, 5 | {troy}, 1 | {rome}, 3] now."
+}

@@ -127,7 +127,7 @@ pub fn Resolver.recognizes(self, form: Form) -> Bool {
 
 // Says whether the clue fits a work, other than the only one that a citation of this form can mean.
 pub fn Resolver.fits_another(self, form: Form, clue: Clue) -> Bool {
-  meant = decide(@candidates(form) catch _ { [] })
+  meant = decide(@candidates(form) catch _ { [] }, @given)
   @works_where(work => clue.fits(work))
     .any(fitting => not (meant is :resolved(place) and place.work == fitting.work))
 }
@@ -610,7 +610,7 @@ fn Resolver.outcome_of(self, cited: Cited) -> Outcome {
     form.authors()
   }
 
-  decide(@as_cited(candidates, name, written, issue))
+  decide(@as_cited(candidates, name, written, issue), @given)
 }
 
 // Gives each place the citation's own name and locator.
@@ -854,16 +854,26 @@ pub fn Resolver.author_at(self, place: Place) -> Authors? {
   @works[place.work].authors else place.cited_as_by
 }
 
-// A work that's among the candidates twice counts once, at its later place.
-fn decide(candidates: [Place]) -> Outcome {
+// A work that's among the candidates twice counts once, at its later place. The first `given` works
+// are listed first, in order, and the rest stay as they come.
+fn decide(candidates: [Place], given: Int = 0) -> Outcome {
   claim every place in result.places() { candidates.has(place) }
   claim every place in candidates { lists(result.places(), place.work) }
   claim has_real_choice(result)
   claim every place in result.places() { place.locator == last_locator(candidates, place.work) }
 
   var latest = Map<Int, Place>()
+  for place in candidates.filter(each => each.work < given).sorted_by(each => each.work) {
+    invariant every id, kept in latest { kept.work == id and candidates.has(kept) }
+
+    latest[place.work] = place
+  }
+
   for at, place in candidates {
-    invariant every id, kept in latest { kept.locator == last_locator(candidates[..at], id) }
+    invariant every id, kept in latest {
+      if lists(candidates[..at], id) { kept.locator == last_locator(candidates[..at], id) }
+    }
+
     invariant every id, kept in latest { kept.work == id and candidates.has(kept) }
 
     latest[place.work] = place
