@@ -200,7 +200,7 @@ fn is_name_word(passage: Passage, at: Int) -> Bool {
     and (not vocabulary.common_words.has(key) or is_bare_initial(passage, at))
 }
 
-fn is_initial(passage: Passage, at: Int) -> Bool {
+pub fn is_initial(passage: Passage, at: Int) -> Bool {
   passage.is_capitalized(at) and passage.is_abbreviated(at) and passage.key(at).char_count() == 1
 }
 

@@ -81,6 +81,9 @@ pub const common_words = word_set("""
 pub const name_particles =
   word_set("de del della den der des di da dos du la le van von ten ter zu bin ibn al el y")
 
+// A name goes on after one of these, though it has a period.
+pub const name_prefixes = word_set("st mr mrs dr rev univ")
+
 pub const editor_roles = word_set("ed eds editor editors trans tr comp")
 
 // A title leaves these in lower case, and a shortened title may leave them out.
