@@ -1,10 +1,16 @@
 // Reads the list of works at the back of a book, which has an entry on each line.
+part entry_parts, entry_style
+
 import unicode
+import ./bylines { Byline }
 import ./citations
+import ./locators
 import ./resolver { Resolver }
+import ./titles { Title, is_year }
 import ./tokens { Passage }
 import ./unreadable
-import ./works { Work }
+import ./vocabulary
+import ./works { Publication, Work }
 
 pub type Bibliography {
   pub readonly works: List<Work> = [],  // In the file's order, each with its first wording.
@@ -34,8 +40,14 @@ pub fn read(text: Str) -> Bibliography {
 }
 
 fn Bibliography.add(edit self, line: Str) {
-  work = read_as_note(line) else fail Problem.not_an_entry
+  work = read_entry(line) else fail Problem.not_an_entry
   resolver.introduce(edit @works, work)
+}
+
+// Some lines can be read in either style, such as "Peter Ackroyd, T. S. Eliot (London, 1984)".
+fn read_entry(line: Str) -> Work? {
+  styled = read_styled(Passage(line)) else return read_as_note(line)
+  if styled.is_sure { styled.work } else { read_as_note(line) else styled.work }
 }
 
 // Returns none unless the line is one full citation, and nothing else.

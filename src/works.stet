@@ -23,6 +23,8 @@ pub data Publication {
   title: List<Text>,       // These three are keywords.
   main_title: List<Text>,  // The title without its subtitle.
   everything: List<Text>,
+  // An entry's period may show that its main title ends sooner than in a note, as before a series.
+  set_off_title: List<Text>? = none,
   nickname: List<Text> = [],  // The keywords of a "hereafter cited as".
   date: Date,
   years: List<Int>,  // All those in its date, such as a reprint's.
@@ -30,6 +32,12 @@ pub data Publication {
   kind: Kind,
   is_set_as_book: Bool = false,  // Its title is in italics, or is plain and has an imprint.
   periodical: List<Text> = [],   // The keywords of its name, if only a date follows that.
+}
+
+fn Publication.has_title_of(self, other: Publication) -> Bool {
+  @main_title == other.main_title
+    or (@set_off_title is some(title) and title == other.main_title)
+    or (other.set_off_title is some(title) and title == @main_title)
 }
 
 // One's words can all be among the other's, as with "The Times" and "New York Times", and yet not
@@ -129,7 +137,7 @@ pub fn Work.wording(self) -> Text {
 pub fn Work.is_same_as(self, other: Work) -> Bool {
   claim if self == other { result }
 
-  if @publication.main_title != other.publication.main_title { return false }
+  if not @publication.has_title_of(other.publication) { return false }
   if @is_title_essay_of(other) or other.is_title_essay_of(self) { return false }
   if @publication.rules_out(other.publication) or other.publication.rules_out(@publication) {
     return false
@@ -190,7 +198,11 @@ fn Layout.keywords(self, passage: Passage, from: Int, to: Int) -> List<Text> {
 // Reads the details that follow a title, as far as the date. With no date, it's not a full
 // citation.
 pub fn read(passage: Passage, title: Title) -> Reading? {
-  found = find_date(passage, title)
+  read_dated(passage, title, find_date(passage, title))
+}
+
+// The same, where the date has been looked for already.
+pub fn read_dated(passage: Passage, title: Title, found: (Int, Dating)?) -> Reading? {
   layout = law_layout(passage, title, found) else usual_layout(passage, title, try found)
   Layout { title_end, locator, date_at, dating, may_be_shortened, .. } = layout
   date_end = passage.skip_group(date_at)

@@ -1,0 +1,121 @@
+// Spells out an entry in bibliography style as a note would give it, and reads that.
+part of bibliography
+
+data Styled {
+  work: Work,
+  is_sure: Bool,  // No note is punctuated like this.
+}
+
+fn read_styled(passage: Passage) -> Styled? {
+  // In "Hobbes, T. Leviathan. London, 1651", no title would be left after a middle name.
+  if bylines.read(passage, has_middle_name: true) is some(byline)
+      and split(passage, byline.end)?.has_own_title() == true
+      and read_after(passage, byline) is some(styled) {
+    return styled
+  }
+
+  if bylines.read(passage) is some(byline) and read_after(passage, byline) is some(styled) {
+    return styled
+  }
+
+  if bylines.is_inverted(passage) { none } else { read_after(passage, none) }
+}
+
+fn read_after(passage: Passage, byline: Byline?) -> Styled? {
+  parts = try split(passage, byline?.end else 0)
+  (text, title_size) = parts.spelled_out(passage)
+  is_sure = parts.imprint is not none
+    and (bylines.is_inverted(passage) or (byline is none and is_marked(passage, 0)))
+  if byline is some(named) and named.authors is not none {
+    publication = try read_spelled_out(text, title_size)
+    work = Work {
+      authors: named.authors,
+      publication: Publication { ..publication, role: named.role },
+    }
+
+    return Styled { work, is_sure }
+  }
+
+  // A body such as "Royal Commission on the Poor Laws" is part of the title, as it is in a note.
+  before = if byline is some(named) { "{named.wording}{named.role}, " } else { "" }
+  work = read_as_note(before + text) else Work {
+    authors: none,
+    publication: try read_spelled_out(before + text, before.size + title_size),
+  }
+
+  Styled { work, is_sure }
+}
+
+// Returns all that follows the authors, and how many of its bytes are the title.
+fn Parts.spelled_out(self, passage: Passage) -> (Text, Int) {
+  var text = part_wording(passage, @title, is_title: true)
+  title_size = text.size
+  for detail in @details { text.add(", " + part_wording(passage, detail)) }
+  if @imprint is some(imprint) { text.add(" ({part_wording(passage, imprint)})") }
+
+  (text, title_size)
+}
+
+fn part_wording(passage: Passage, part: Part, is_title: Bool = false) -> Text {
+  var text = "", at = part.start
+  while at < part.end {
+    if at > part.start and passage.end(at - 1) < passage.start(at) { text.add(" ") }
+
+    // "Poems Translated by Pope" is a title.
+    may_be_role = if at == part.start {
+      not is_title
+    } else {
+      passage.is_lower_case(at) and (not is_title or passage.kind(at - 1) == :comma)
+    }
+
+    (wording, end) = (if may_be_role { read_role(passage, at) } else { none })
+      else (passage.wording(at, passage.skip_group(at)), passage.skip_group(at))
+    text.add(wording)
+    at = end
+  }
+
+  // The period that ends the part may be inside its italics, or have been taken for an initial's.
+  if passage.key(part.end) == "." and passage.is_italic(part.end) {
+    text.add(passage.wording(part.end, part.end + 1).replace(".", ""))
+  }
+
+  if is_regnal_number(passage, part.end - 1) { text.trim_suffix(".") } else { text }
+}
+
+// Shortens "edited by", "translated by" and "edited and translated by".
+fn read_role(passage: Passage, at: Int) -> (Text, Int)? {
+  role = try short_role(passage.key(at))
+  if passage.is_italic(at) { return none }
+  if passage.key(at + 1) == "by" { return (role, at + 2) }
+  if passage.is_abbreviated(at) { return (role, at + 1) }
+
+  other = try short_role(passage.key(at + 2))
+  if passage.key(at + 1) != "and" or passage.key(at + 3) != "by" { return none }
+  ("{role} and {other}", at + 4)
+}
+
+table short_role(word: Str) -> Str? {
+  "edited" or "ed"        => "ed."
+  "translated" or "trans" => "trans."
+  else                    => none
+}
+
+// The text ends with its date. It's read as it would be in a note, so that it's the same work as
+// one there, but the entry's punctuation has also shown where its title ends.
+fn read_spelled_out(text: Str, title_size: Int) -> Publication? {
+  passage = Passage(text)
+  var title_end = 0
+  while title_end < passage.size() and passage.start(title_end) < title_size { title_end += 1 }
+
+  (date_at, _) = try find_last_date(passage, 0)
+  dating = works.dating_of(passage, date_at) else :bare
+  title = titles.read(passage, 0) else Title { start: 0, end: title_end, style: :capitalized }
+  publication = (try works.read_dated(passage, title, (date_at, dating))).publication
+  if date_at < title_end or title.end == title_end { return publication }
+
+  Publication {
+    ..publication,
+    title: titles.keywords(passage, 0, max(title.end, title_end)),
+    set_off_title: titles.keywords(passage, 0, works.subtitle_at(passage, 0, title_end)),
+  }
+}

@@ -1,0 +1,105 @@
+// An entry in bibliography style is the work that a note would give in its own style.
+import ./bibliography
+import ./examples { counted }
+
+// Returns the entry as it's spelled out.
+fn spelled(entry: Str) -> Text {
+  given = bibliography.read(entry) catch _ { return "bad" }
+  given.works.map(work => work.wording()).join(" | ")
+}
+
+test "a book is spelled out as in a note, and is the same work as that note's" {
+  (byline, name) = each(
+    ("Bloch, Marc.", "Marc Bloch"),
+    ("Thompson, E. P.", "E. P. Thompson"),
+    ("Woodward, C. Vann.", "C. Vann Woodward"),
+    ("Clark, Peter, and Paul Slack, eds.", "Peter Clark and Paul Slack, eds."),
+  )
+  (title, in_note) = each(
+    ("Rome.", "Rome"),
+    ("*Rome*.", "*Rome*"),
+    ("*Mr. Gibbon. A Life.*", "*Mr. Gibbon. A Life*"),
+    ("Rome: A History of St. Peter's.", "Rome: A History of St. Peter's"),
+    ("Charles I.", "Charles I"),
+    ("What Is History?", "What Is History?"),
+    ("In Search of England, 1485–1603.", "In Search of England, 1485–1603"),
+    ("Guns, Germs, and Steel.", "Guns, Germs, and Steel"),
+  )
+  (details, shortened) = each(
+    ("", ""),
+    (" Translated by L. A. Manyon.", ", trans. L. A. Manyon"),
+    (" 2nd ed.", ", 2nd ed."),
+    (" Edited by Bo Bell Jr. 3 vols.", ", ed. Bo Bell Jr., 3 vols."),
+  )
+  imprint = each("London, 1961", "Cambridge, Mass.: J. M. Dent, 1961")
+  work = "{name}, {in_note}{shortened} ({imprint})"
+  expect counted(["{work}, 4."], ["{byline} {title}{details} {imprint}."]) == ["1: {work}, 4"]
+}
+
+test "the imprint goes in parentheses, and any pages are dropped" {
+  imprint = each(
+    "London: Smith & Co., 1961",
+    "St. Albans, 1961",
+    "Washington, D.C.: GPO, 1961",
+    "Frankfurt am Main, 1961",
+    "Paris: Presses universitaires de France, 1961",
+    "Oxford, 1901–4",
+    "London, 1961; repr. 1980",
+    "1961",
+  )
+  (title, ending) =
+    (each("Rome.", "Rome. 2nd ed."), each("", ".", ", 45.", ". Pp. 4–9.", ". https://a.org/b."))
+  expect spelled("Bell, Bo. {title} {imprint}{ending}")
+    == "Bo Bell, {title.replace(". 2nd ed.", ", 2nd ed..").trim_suffix(".")} ({imprint})"
+}
+
+test "other books" {
+  (entry, wording) = each(
+    ("Plato. Republic. London, n.d.", "Plato, Republic (London, n.d.)"),
+    ("Orwell, George. 1984. London, 1949.", "George Orwell, 1984 (London, 1949)"),
+    ("Bell, B. St. Paul. York, 1990.", "B. Bell, St. Paul (York, 1990)"),
+    ("Bell, Bo. Life in the U.S. York, 1990.", "Bo Bell, Life in the U.S. (York, 1990)"),
+    ("Bell, Bo. Whose? Which? York, 1990.", "Bo Bell, Whose? Which? (York, 1990)"),
+    ("Bell, Bo. Rome (York, 1990), 4.", "Bo Bell, Rome (York, 1990)"),
+    ("Bell, Bo. Rome. Vol. 2. York, 1990.", "Bo Bell, Rome (York, 1990)"),
+    ("Bell, Bo. Poems Edited by Pope. York, 1990.", "Bo Bell, Poems Edited by Pope (York, 1990)"),
+    (
+      "Bede. Works. Edited and translated by Bo Bell. York, 1990.",
+      "Bede, Works, ed. and trans. Bo Bell (York, 1990)",
+    ),
+    (
+      "Bell, Bo. Rome. York, 1963. Reprint, Bath, 1980.",
+      "Bo Bell, Rome (York, 1963. Reprint, Bath, 1980)",
+    ),
+    ("Domesday Book. London: Cape, 1783.", "Domesday Book (London: Cape, 1783)"),
+    ("*Domesday Book*. London: Cape, 1783.", "*Domesday Book* (London: Cape, 1783)"),
+    ("Domesday Book. Edited by Bo Bell. York, 1975.", "Domesday Book, ed. Bo Bell (York, 1975)"),
+    ("Commission on the Poor. Report. York, 1909.", "Commission on the Poor, Report (York, 1909)"),
+  )
+  expect spelled(entry) == wording
+}
+
+test "an entry's periods show where a title ends that a note's reader would misjudge" {
+  apologie = "Apologie pour l'histoire, ou métier d'historien"
+  expect counted(["Bloch, Métier, 4."], ["Bloch, Marc. {apologie}. Paris, 1949."])
+    == ["1: Marc Bloch, {apologie} (Paris, 1949), 4"]
+
+  again = each("Bell, Rome (York, 1990)", "Bell, Rome, Penguin Classics (York, 1990)")
+  expect counted([again], ["Bell, Bo. Rome. Penguin Classics. York, 1990."])
+    == ["1: Bo Bell, Rome, Penguin Classics (York, 1990)"]
+}
+
+test "a line with no title or no date, or with more than an entry, is bad" {
+  line = each(
+    "Duby, Georges. The Three Orders.",
+    "Duby, Georges. The Three Orders. Chicago.",
+    "Duby, Georges. The Three Orders, 1500–1700.",
+    "Duby, Georges. Chicago, 1980.",
+    "Duby, Georges. Edited by Bo Bell. Chicago, 1980.",
+    "Duby, Georges. 1980. The Three Orders. Chicago.",
+    "Duby, Georges. The Three Orders. Chicago, 1980. A classic.",
+    "Duby, Georges. The Three Orders. Chicago, 1980. Bell, Bo. Rome. York, 1990.",
+    "This is a list. It was drawn up, 1990.",
+  )
+  expect spelled(line) == "bad"
+}
