@@ -4,6 +4,7 @@ part entry_parts, entry_style
 import unicode
 import ./bylines { Byline }
 import ./citations
+import ./dates { Date }
 import ./locators
 import ./resolver { Resolver }
 import ./titles { Title, is_year }

@@ -24,8 +24,12 @@ fn read_styled(passage: Passage) -> Styled? {
 fn read_after(passage: Passage, byline: Byline?) -> Styled? {
   parts = try split(passage, byline?.end else 0)
   (text, title_size) = parts.spelled_out(passage)
-  is_sure = parts.imprint is not none
-    and (bylines.is_inverted(passage) or (byline is none and is_marked(passage, 0)))
+  is_sure = if bylines.is_inverted(passage) {
+    parts.imprint is not none or passage.kind(parts.title.start) == :quote
+  } else {
+    parts.imprint is not none and is_marked(passage, 0)
+  }
+
   if byline is some(named) and named.authors is not none {
     publication = try read_spelled_out(text, title_size)
     work = Work {
@@ -48,16 +52,49 @@ fn read_after(passage: Passage, byline: Byline?) -> Styled? {
 
 // Returns all that follows the authors, and how many of its bytes are the title.
 fn Parts.spelled_out(self, passage: Passage) -> (Text, Int) {
-  var text = part_wording(passage, @title, is_title: true)
-  title_size = text.size
-  for detail in @details { text.add(", " + part_wording(passage, detail)) }
+  var details = List<Text>()
+  for detail in @details {
+    (part, volume) = without_pages(passage, detail)
+    if part.start < part.end { details.push(part_wording(passage, part)) }
+    if volume is some(number) { details.push("vol. {number}") }
+  }
+
+  has_comma = not details.is_empty() and passage.kind(@details[0].start) != :parenthesis
+  (title, gap) = title_wording(passage, @title, has_comma)
+  var text = title + if details.is_empty() { "" } else { gap + details.join(", ") }
   if @imprint is some(imprint) { text.add(" ({part_wording(passage, imprint)})") }
 
-  (text, title_size)
+  (text, title.size)
+}
+
+// Returns the title, and what sets it off from any details. A period inside its quotation marks
+// becomes a comma there.
+fn title_wording(passage: Passage, title: Part, has_comma: Bool) -> (Text, Text) {
+  comma = if has_comma { "," } else { "" }
+  last = last_quoted(passage, title.end)
+  is_quoted = passage.kind(title.start) == :quote and passage.skip_group(title.start) == title.end
+  if not is_quoted or passage.key(title.end) is "." | "," {
+    return (part_wording(passage, title, is_title: true), "{comma} ")
+  }
+
+  if passage.key(last) is not "." | "," and not passage.is_abbreviated(last) {
+    return (passage.wording(title.start, title.end), " ")
+  }
+
+  words = passage.wording(title.start, if passage.kind(last) == :word { last + 1 } else { last })
+  kept = if is_regnal_number(passage, last) { words.trim_suffix(".") } else { words[..] }
+  (kept + italics_end(passage, last) + comma + passage.wording(last + 1, title.end), " ")
+}
+
+// Returns the marks that close the italics which a period or a comma is inside.
+fn italics_end(passage: Passage, at: Int) -> Text {
+  if passage.key(at) is not "." | "," { return "" }
+  passage.wording(at, at + 1).replace(passage.key(at), "")
 }
 
 fn part_wording(passage: Passage, part: Part, is_title: Bool = false) -> Text {
   var text = "", at = part.start
+  if not is_title and opens_book(passage, at) { (text, at) = ("in", at + 1) }
   while at < part.end {
     if at > part.start and passage.end(at - 1) < passage.start(at) { text.add(" ") }
 
@@ -75,10 +112,7 @@ fn part_wording(passage: Passage, part: Part, is_title: Bool = false) -> Text {
   }
 
   // The period that ends the part may be inside its italics, or have been taken for an initial's.
-  if passage.key(part.end) == "." and passage.is_italic(part.end) {
-    text.add(passage.wording(part.end, part.end + 1).replace(".", ""))
-  }
-
+  text.add(italics_end(passage, part.end))
   if is_regnal_number(passage, part.end - 1) { text.trim_suffix(".") } else { text }
 }
 
@@ -110,7 +144,7 @@ fn read_spelled_out(text: Str, title_size: Int) -> Publication? {
   (date_at, _) = try find_last_date(passage, 0)
   dating = works.dating_of(passage, date_at) else :bare
   title = titles.read(passage, 0) else Title { start: 0, end: title_end, style: :capitalized }
-  publication = (try works.read_dated(passage, title, (date_at, dating))).publication
+  publication = works.read_dated(passage, title, (date_at, dating)).publication
   if date_at < title_end or title.end == title_end { return publication }
 
   Publication {

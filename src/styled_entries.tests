@@ -103,3 +103,85 @@ test "a line with no title or no date, or with more than an entry, is bad" {
   )
   expect spelled(line) == "bad"
 }
+
+test "an article is spelled out as in a note, and is the same work as that note's" {
+  (byline, name) = each(
+    ("Scott, Joan.", "Joan Scott"),
+    ("Scott, J. W.", "J. W. Scott"),
+    ("Scott, Joan, ed.", "Joan Scott, ed."),
+  )
+  (title, in_note) = each(
+    ("\"Gender.\"", "\"Gender,\""),
+    ("“Gender. A Category.”", "“Gender. A Category,”"),
+    ("‘Gender’.", "‘Gender’,"),
+    ("'Gender',", "'Gender',"),
+    ("\"Gender,\"", "\"Gender,\""),
+    ("\"Why Gender?\"", "\"Why Gender?\""),
+    ("\"Gender in the U.S.\"", "\"Gender in the U.S.,\""),
+    ("\"Gender and Charles I.\"", "\"Gender and Charles I,\""),
+  )
+  (issue, pages) = each(
+    ("Past & Present 50 (1971)", ": 76–136."),
+    ("*Annales* 91, no. 5 (December 1986)", ": 1500–22. https://doi.org/10.1/2."),
+    ("Am. Hist. Rev. 91 (1986)", "."),
+    ("Past and Present, xxxviii (1967)", ", pp. 56–97."),
+    ("Annales, vol. 9, 1986", ", pp. 4–9."),
+    ("The Times, May 3, 1920", ", A1."),
+  )
+  work = "{name}, {in_note} {issue}"
+  expect counted(["{work}, 4.", "Scott, Gender."], ["{byline} {title} {issue}{pages}"])
+    == ["1: {work}, 4", "1: {work}"]
+}
+
+test "an essay is spelled out in its book, without its pages" {
+  (book, in_note) = each(
+    ("In Trees, edited by Bo Bell", "in Trees, ed. Bo Bell"),
+    ("In *Trees*. Edited by Bo Bell and Cy Cole", "in *Trees*, ed. Bo Bell and Cy Cole"),
+    ("In Bo Bell, ed., Trees, 1500–1700", "in Bo Bell, ed., Trees, 1500–1700"),
+    ("In Trees, vol. 2", "in Trees, vol. 2"),
+  )
+  (title, quoted) = each(("\"Property.\"", "\"Property,\""), ("Property.", "Property,"))
+  rest = each(
+    ". York, 1975.",
+    ", 17–63. York, 1975.",
+    ", pp. 17–63. York, 1975.",
+    ". Pp. 17–63. York, 1975.",
+    ". York, 1975, 17–63.",
+  )
+
+  // As in a note, the volume just before the date is only an essay's if that's in quotation marks.
+  within = if title == "Property." { in_note.trim_suffix(", vol. 2") } else { in_note }
+  notes: List<Str> = ["Hay, Property.", "Cal Winslow, \"Smugglers,\" in ibid., 119."]
+  expect counted(notes, ["Hay, Douglas. {title} {book}{rest}"]) == [
+    "1: Douglas Hay, {quoted} {within} (York, 1975)",
+    "2: Cal Winslow, \"Smugglers,\" {within} (York, 1975), 119",
+  ]
+}
+
+test "other articles and essays" {
+  (entry, wording) = each(
+    (`"Strike Ends." The Times. May 3, 1920.`, `"Strike Ends," The Times, May 3, 1920`),
+    (`Bell, B. "On 'Class.'" AHR 9 (1986): 4.`, `B. Bell, "On 'Class,'" AHR 9 (1986)`),
+    (`Bell, B. "On *Emma.*" AHR 9 (1986): 4.`, `B. Bell, "On *Emma*," AHR 9 (1986)`),
+    ("Bell, B. Time. Past and Present 38 (1967): 56.", "B. Bell, Time, Past and Present 38 (1967)"),
+    ("Bell, B. Time. Past and Present 38 (1967).", "B. Bell, Time, Past and Present 38 (1967)"),
+    (
+      `Bell, B. "Cases." 8 Harv. L. Rev. 14, 22 (1975).`,
+      `B. Bell, "Cases," 8 Harv. L. Rev. 14 (1975)`,
+    ),
+    ("Bell, Bo. 'Privacy' (2005) 64 CLJ 100.", "Bo Bell, 'Privacy' (2005) 64 CLJ"),
+    (`Bell, Bo. "Rome." PhD diss., Yale, 2008.`, `Bo Bell, "Rome" (PhD diss., Yale, 2008)`),
+    (`Bell, Bo. "Race" and Empire. York, 1990.`, `Bo Bell, "Race" and Empire (York, 1990)`),
+    (
+      `Bell, Bo. "Rome." Translated by Cy Cole. Annales 9 (1986): 4.`,
+      `Bo Bell, "Rome," trans. Cy Cole, Annales 9 (1986)`,
+    ),
+    (
+      `Bell, Bo. "Rome." In Works, edited by Cy Cole, 3:1500–22. York, 1990.`,
+      `Bo Bell, "Rome," in Works, ed. Cy Cole, vol. 3 (York, 1990)`,
+    ),
+    (`Bell, Bo. "Rome." AHR 9 (1986): 4. Cole, Cy. "Troy." AHR 9 (1987): 5.`, "bad"),
+    (`Bell, Bo. "Rome." In Works, 17–63.`, "bad"),
+  )
+  expect spelled(entry) == wording
+}

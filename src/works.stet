@@ -198,12 +198,20 @@ fn Layout.keywords(self, passage: Passage, from: Int, to: Int) -> List<Text> {
 // Reads the details that follow a title, as far as the date. With no date, it's not a full
 // citation.
 pub fn read(passage: Passage, title: Title) -> Reading? {
-  read_dated(passage, title, find_date(passage, title))
+  found = find_date(passage, title)
+  layout = law_layout(passage, title, found) else usual_layout(passage, title, try found)
+  read_laid_out(passage, title, layout)
 }
 
-// The same, where the date has been looked for already.
-pub fn read_dated(passage: Passage, title: Title, found: (Int, Dating)?) -> Reading? {
-  layout = law_layout(passage, title, found) else usual_layout(passage, title, try found)
+// The same for a bibliography's entry, whose date is known. Only a law review's article has pages
+// before that.
+pub fn read_dated(passage: Passage, title: Title, date: (Int, Dating)) -> Reading {
+  is_law_article = skip_first_page(passage, title) is not none
+  law = if is_law_article { law_layout(passage, title, date) } else { none }
+  read_laid_out(passage, title, law else usual_layout(passage, title, date))
+}
+
+fn read_laid_out(passage: Passage, title: Title, layout: Layout) -> Reading {
   Layout { title_end, locator, date_at, dating, may_be_shortened, .. } = layout
   date_end = passage.skip_group(date_at)
   end = if title.style == :quoted { skip_law_journal(passage, date_end) } else { date_end }
