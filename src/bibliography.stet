@@ -15,12 +15,14 @@ import ./works { Publication, Work }
 
 pub type Bibliography {
   pub readonly works: List<Work> = [],  // In the file's order, each with its first wording.
+  last_byline: Byline? = none,          // That of the last entry, for a dash.
 }
 
 pub fn Bibliography.new() -> Bibliography { Bibliography {} }
 
 pub table Problem | message: LogLine {
   not_an_entry    | "is neither an entry with a date nor an abbreviation with both sides"
+  no_authors      | "has a dash with no authors to stand for"
 }
 
 pub data BadLine { number: Int, problem: Problem }
@@ -41,14 +43,31 @@ pub fn read(text: Str) -> Bibliography {
 }
 
 fn Bibliography.add(edit self, line: Str) {
-  work = read_entry(line) else fail Problem.not_an_entry
+  work = @read_entry(line) else fail Problem.not_an_entry
   resolver.introduce(edit @works, work)
 }
 
-// Some lines can be read in either style, such as "Peter Ackroyd, T. S. Eliot (London, 1984)".
-fn read_entry(line: Str) -> Work? {
-  styled = read_styled(Passage(line)) else return read_as_note(line)
-  if styled.is_sure { styled.work } else { read_as_note(line) else styled.work }
+// Returns none if this isn't an entry, and fails if it has a dash that stands for nobody.
+fn Bibliography.read_entry(edit self, line: Str) -> Work? {
+  passage = Passage(line)
+  if bylines.skip_dash(passage) is some(end) {
+    byline = @last_byline else fail Problem.no_authors
+    return (try read_after(passage, try byline.repeated(passage, end))).work
+  }
+
+  // Some lines can be read in either style, such as "Peter Ackroyd, T. S. Eliot (London, 1984)".
+  styled = read_styled(passage)
+  noted = if styled?.is_sure == true { none } else { read_as_note(line) }
+  work = noted else (try styled).work
+  @last_byline = if work.authors is some(authors) {
+    Byline { wording: authors.wording, authors }
+  } else if noted is none {
+    styled?.byline
+  } else {
+    none
+  }
+
+  work
 }
 
 // Returns none unless the line is one full citation, and nothing else.

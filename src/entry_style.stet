@@ -3,6 +3,7 @@ part of bibliography
 
 data Styled {
   work: Work,
+  byline: Byline?,
   is_sure: Bool,  // No note is punctuated like this.
 }
 
@@ -37,7 +38,7 @@ fn read_after(passage: Passage, byline: Byline?) -> Styled? {
       publication: Publication { ..publication, role: named.role },
     }
 
-    return Styled { work, is_sure }
+    return Styled { work, byline, is_sure }
   }
 
   // A body such as "Royal Commission on the Poor Laws" is part of the title, as it is in a note.
@@ -47,7 +48,7 @@ fn read_after(passage: Passage, byline: Byline?) -> Styled? {
     publication: try read_spelled_out(before + text, before.size + title_size),
   }
 
-  Styled { work, is_sure }
+  Styled { work, byline, is_sure }
 }
 
 // Returns all that follows the authors, and how many of its bytes are the title.

@@ -185,3 +185,34 @@ test "other articles and essays" {
   )
   expect spelled(entry) == wording
 }
+
+test "a dash stands for the authors of the entry before" {
+  (first, name) = each(
+    ("Thompson, E. P. Rome. York, 1990.", "E. P. Thompson"),
+    ("E. P. Thompson, Rome (York, 1990)", "E. P. Thompson"),
+    ("Clark, Peter, and Paul Slack, eds. Rome. York, 1990.", "Peter Clark and Paul Slack"),
+    ("Commission on the Poor. Rome. York, 1990.", "Commission on the Poor"),
+  )
+  dash = each("———", "---", "⸻")
+  lines: List<Str> = [
+    first,
+    "\n# More",
+    "{dash}. Troy. York, 1991.",
+    "{dash}, ed. Essays. York, 1992.",
+    "{dash}. \"Time.\" Annales 9 (1993): 4.",
+    "{dash}, Bath (York, 1994).",
+  ]
+  expect spelled(lines.join("\n")).split_text(" | ").list()[1..] == [
+    "{name}, Troy (York, 1991)",
+    "{name}, ed., Essays (York, 1992)",
+    "{name}, \"Time,\" Annales 9 (1993)",
+    "{name}, Bath (York, 1994)",
+  ]
+}
+
+test "a dash with no authors to stand for is bad" {
+  before = each("", "# Books", "Bell, Bo. Rome. York, 1990.\nDomesday Book. London, 1783.")
+  expect bibliography.read("{before}\n———. Troy. York, 1991.") fails bibliography.BadLines {
+    lines: [bibliography.BadLine { problem: :no_authors, .. }],
+  }
+}
