@@ -105,8 +105,10 @@ fn read_any_place(passage: Passage, from: Int) -> (Locator, Int)? {
     return (Locator { pages: passage.wording(start, end) }, end)
   }
 
-  if start == from { return usual }
+  if start == from { usual } else { read_free_place(passage, start) else usual }
+}
 
+fn read_free_place(passage: Passage, start: Int) -> (Locator, Int)? {
   var end = start, has_number = false
   while not ends_free_place(passage, end, start) {
     if locators.is_page_number(passage, end) { has_number = true }
@@ -117,7 +119,7 @@ fn read_any_place(passage: Passage, from: Int) -> (Locator, Int)? {
     or passage.is_abbreviated(start)
     or passage.kind(start) == :quote
     or (passage.is_capitalized(start) and passage.key(start) != "i")
-  if end == start or not is_place { return usual }
+  if end == start or not is_place { return none }
 
   as_volume = locators.as_volume(passage, start, end)
   (Locator { pages: passage.wording(start, end), as_volume }, end)

@@ -57,7 +57,8 @@ fn read_title_before_words(
   // If it names an essay, "Hay, Property, in ibid." is one citation, which is read from its
   // shorthand.
   if skip_in(passage, title.end) is some(book_at)
-      and read_citation(passage, book_at, :prose) is some(shorthand)
+      and (read_abbreviation(passage, book_at, :prose) else read_citation(passage, book_at, :prose))
+        is some(shorthand)
       and not shorthand.is_prose(has_fit)
       and has_fit(Clue { ..clue, is_of_essay: true }) {
     return none

@@ -1,7 +1,9 @@
-// Reads the list of works at the back of a book, which has an entry on each line.
+// Reads the list of works at the back of a book, which has an entry or an abbreviation on each
+// line.
 part entry_parts, entry_style
 
 import unicode
+import ./abbreviations { Names }
 import ./bylines { Byline }
 import ./citations
 import ./dates { Date }
@@ -15,7 +17,8 @@ import ./works { Publication, Work }
 
 pub type Bibliography {
   pub readonly works: List<Work> = [],  // In the file's order, each with its first wording.
-  last_byline: Byline? = none,          // That of the last entry, for a dash.
+  pub readonly names: Names = Names(),
+  last_byline: Byline? = none,  // That of the last entry, for a dash.
 }
 
 pub fn Bibliography.new() -> Bibliography { Bibliography {} }
@@ -35,7 +38,7 @@ pub fn read(text: Str) -> Bibliography {
     wording = unicode.trim(line)
     if wording.is_empty() or wording.starts_with("#") { continue }
 
-    bibliography.add(wording) catch problem { bad.push(BadLine { number: index + 1, problem }) }
+    bibliography.add(line) catch problem { bad.push(BadLine { number: index + 1, problem }) }
   }
 
   if not bad.is_empty() { fail BadLines { lines: bad } }
@@ -43,8 +46,23 @@ pub fn read(text: Str) -> Bibliography {
 }
 
 fn Bibliography.add(edit self, line: Str) {
-  work = @read_entry(line) else fail Problem.not_an_entry
+  if line.cut_text(" = ") is (name, some(rest)) {
+    return @add_abbreviation(name, unicode.trim(rest))
+  }
+
+  work = @read_entry(unicode.trim(line)) else fail Problem.not_an_entry
   resolver.introduce(edit @works, work)
+}
+
+fn Bibliography.add_abbreviation(edit self, name: Str, wording: Str) {
+  if wording.is_empty() { fail Problem.not_an_entry }
+
+  spelling = @names.add(name) else fail Problem.not_an_entry
+  work = @read_entry(wording) else Work.known_only_as(wording)
+  resolver.introduce(edit @works, work)
+  for edit each in @works {
+    if each.is_same_as(work) { each.names.push_unique(spelling) }
+  }
 }
 
 // Returns none if this isn't an entry, and fails if it has a dash that stands for nobody.

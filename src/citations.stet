@@ -1,17 +1,18 @@
 // Separates a note's citations from its commentary. Some wordings can only be told apart by the
 // earlier works that a name and a title fit.
-part back_references, before_words, essays, high_pages, lettered_pages, pointers, same_author
-part short_titles, unread_pages
+part abbreviated, back_references, before_words, essays, high_pages, lettered_pages, pointers
+part same_author, short_titles, unread_pages
 
+import ./abbreviations { Names }
 import ./authors { Authors }
-import ./clues { Clue }
+import ./clues { Abbreviation, Clue }
 import ./dates
 import ./issues { Issue }
 import ./locators { Locator }
 import ./notes
 import ./resolver { Resolver }
 import ./titles { Title }
-import ./tokens { Passage }
+import ./tokens { Name, Passage }
 import ./unreadable
 import ./vocabulary
 import ./works { Publication, Work }
@@ -99,7 +100,13 @@ pub type Scanner {
   follows_citation: Bool = false,  // A certain citation has been found in this note.
 }
 
-pub fn Scanner.new(note: Str) -> Scanner { Scanner { passage: Passage(note) } }
+pub fn Scanner.new(note: Str, names: Names = Names()) -> Scanner {
+  from note
+
+  var passage = Passage(note)
+  names.mark_in(edit passage)
+  Scanner { passage }
+}
 
 pub fn Scanner.is_done(self) -> Bool { @at == @passage.size() }
 
@@ -113,8 +120,13 @@ pub fn Scanner.read_on(edit self, earlier: Resolver) -> List<Citation> {
       @passage.mark_as_page(page)
     }
 
-    reading =
-      read_with_known_works(@passage, @prose_from, @at, @context, clue => earlier.has_fit(clue))
+    reading = read_abbreviation(@passage, @at, @context) else read_with_known_works(
+      @passage,
+      @prose_from,
+      @at,
+      @context,
+      clue => earlier.has_fit(clue),
+    )
     if reading is some(matched) {
       if matched.find_second_citation(@passage, earlier) is some(comma) {
         @passage.mark_as_stop(comma)

@@ -9,14 +9,38 @@ pub data Clue {
   title: List<Text> = [],
   name_as_title: List<Text> = [],  // "Leviathan, 45" could name an author or begin a title.
   is_of_essay: Bool = false,
+  abbreviation: Abbreviation? = none,  // If its words are one of the bibliography's names.
 }
 
-pub fn Clue.is_empty(self) -> Bool { @authors is none and @title.is_empty() }
+pub data Abbreviation { spelling: Text, keywords: List<Text> }
+
+// A "hereafter" may have given the same name to another work.
+fn Abbreviation.names(self, work: Work) -> Bool {
+  nickname = work.publication.nickname
+  work.names.has(@spelling)
+    or (not nickname.is_empty() and without_periods(nickname) == without_periods(@keywords))
+}
+
+fn without_periods(keywords: [Text]) -> List<Str> { keywords.map(word => word.trim_suffix(".")) }
+
+pub fn Clue.is_empty(self) -> Bool {
+  @authors is none and @title.is_empty() and @abbreviation is none
+}
 
 pub fn Clue.fits(self, work: Work) -> Bool {
   claim if self == Clue {} { result }
 
+  // An abbreviation fits every work that it was given to.
+  claim if @abbreviation is some(name) and work.names.has(name.spelling) and not @is_of_essay {
+    result
+  }
+
   if @is_of_essay and work.publication.kind is not :essay(_) { return false }
+  if @abbreviation is some(name) {
+    if name.names(work) { return true }
+    if @authors is none and @title.is_empty() { return false }
+  }
+
   if not @name_as_title.is_empty() {
     opening = work.publication.title.first_items(@name_as_title.size)
     if titles.is_shortening(@name_as_title, opening) { return true }

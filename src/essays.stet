@@ -45,7 +45,8 @@ fn read_essay(
   if title.style != :quoted or context == :after_essay { return none }
 
   book_at = try skip_in(passage, title.end)
-  shorthand = try read_citation(passage, book_at, :after_essay)
+  shorthand = read_abbreviation(passage, book_at, :after_essay)
+    else try read_citation(passage, book_at, :after_essay)
   form: Form = match shorthand.form {
     :full(_) | :idem_full(_) => return none
     // In `Hay, "Property," in idem, Essays`, the last author is the essay's own.

@@ -27,8 +27,11 @@ data Token {
   closer: Int? = none,         // For a parenthesis or a quote, the token that closes it.
 }
 
+// One of the bibliography's abbreviations, which ends before the token `end`.
+pub data Name { spelling: Text, end: Int }
+
 // A note and its tokens. Its methods take any position, so a parser can look ahead freely.
-pub type Passage { text: Str, tokens: List<Token> }
+pub type Passage { text: Str, tokens: List<Token>, names: Map<Int, Name> = Map() }
 
 pub fn Passage.size(self) -> Int { @tokens.size }
 pub fn Passage.kind(self, at: Int) -> Kind { @tokens.get(at)?.kind else :edge }
@@ -45,6 +48,9 @@ pub fn Passage.is_lower_case(self, at: Int) -> Bool {
 }
 
 pub fn Passage.mark_as_page(edit self, at: Int) { @tokens[at].is_high_page = true }
+
+pub fn Passage.name_at(self, at: Int) -> Name? { @names.get(at) }
+pub fn Passage.mark_as_name(edit self, at: Int, take name: Name) { @names[at] = name }
 
 // The comma is then read as a semicolon would be.
 pub fn Passage.mark_as_stop(edit self, comma: Int) { @tokens[comma].kind = :stop }

@@ -1,6 +1,7 @@
 // A work, as its full citation describes it.
 part law_style
 
+import unicode
 import ./authors { Authors }
 import ./dates { Date }
 import ./locators { Locator }
@@ -13,6 +14,26 @@ pub data Work {
   publication: Publication,
   // If it has no authors, those of the citations that it's been listed after.
   possible_authors: List<Authors> = [],
+  names: List<Text> = [],  // The spellings of its abbreviations in the bibliography.
+}
+
+// Returns the book that an abbreviation stands for, if that isn't an entry. With no authors and no
+// title, nothing but its names can fit it.
+pub fn Work.known_only_as(wording: Str) -> Work {
+  passage = Passage(wording)
+  publication = Publication {
+    wording: unicode.words(wording).join(" "),
+    title: [],
+    main_title: titles.keywords(passage, 0, passage.size()),
+    everything: [],
+    date: Date {},
+    years: [],
+    is_dated_in_parentheses: false,
+    kind: :book,
+    is_only_named: true,
+  }
+
+  Work { authors: none, publication }
 }
 
 // All that a full citation says between its authors and its pages.
@@ -32,6 +53,7 @@ pub data Publication {
   kind: Kind,
   is_set_as_book: Bool = false,  // Its title is in italics, or is plain and has an imprint.
   periodical: List<Text> = [],   // The keywords of its name, if only a date follows that.
+  is_only_named: Bool = false,   // It's an abbreviation's wording, which wasn't read as a citation.
 }
 
 fn Publication.has_title_of(self, other: Publication) -> Bool {
@@ -138,6 +160,10 @@ pub fn Work.is_same_as(self, other: Work) -> Bool {
   claim if self == other { result }
 
   if not @publication.has_title_of(other.publication) { return false }
+  if @publication.is_only_named or other.publication.is_only_named {
+    return @publication == other.publication
+  }
+
   if @is_title_essay_of(other) or other.is_title_essay_of(self) { return false }
   if @publication.rules_out(other.publication) or other.publication.rules_out(@publication) {
     return false

@@ -1,0 +1,160 @@
+import ./bibliography
+import ./examples { counted, printed }
+
+const journals = "Journals of the House of Commons"
+const feudal = "Marc Bloch, Feudal Society (London, 1961)"
+const works = "Karl Marx and Friedrich Engels, Collected Works (London, 1975)"
+
+const given: List<Str> = [
+  "CJ = {journals}",
+  "MECW = Marx, Karl, and Friedrich Engels. Collected Works. London, 1975.",
+  "Plato, Rep. = Plato, Republic",
+  "Rot. Parl. = Rotuli Parliamentorum",
+  "PL = Patrologia Latina",
+  "L&P = Letters and Papers",
+  "VCH = Victoria County History",
+  "VCH Essex = Victoria History of Essex",
+]
+
+const meanings: List<(Str, Str)> = [
+  ("CJ", journals),
+  ("*CJ*", journals),
+  ("MECW", works),
+  ("Plato, Rep.", "Plato, Republic"),
+  ("Plato, *Rep.*", "Plato, Republic"),
+  ("Rot. Parl.", "Rotuli Parliamentorum"),
+  ("PL", "Patrologia Latina"),
+  ("L&P", "Letters and Papers"),
+  ("VCH Essex", "Victoria History of Essex"),
+]
+
+test "a name's place is read as after an ibid., wherever it is in a sentence" {
+  ((name, work), lead) = (each(meanings), each("", "See ", "The figures are in "))
+  place = each(
+    ", 45",
+    " 514a",
+    ", ii, 45",
+    ", xii, 3",
+    " 3:175",
+    ", vol. 2, pp. 4–9",
+    ", 1640, 12",
+    ", SP 16/451/57",
+    ", Smith to Jones, 3 May 1820",
+    ", s.v. \"class\"",
+    ", at A14",
+  )
+  (after_ibid, _) = printed(["{feudal}.", "Ibid.{place}."])[1].cut_text(" [was")
+  expect printed(["{lead}{name}{place}. Few agree."], given)
+    == ["{lead}{work}{after_ibid.trim_prefix(feudal)} [was: {name}{place}]. Few agree."]
+}
+
+test "s.v. needs no comma or digit" {
+  place = each("s.v. Pym", "ii, s.v. Pym")
+  expect counted(["CJ {place}."], given) == ["1: {journals}, {place}"]
+}
+
+test "a name that's alone in its clause is a citation" {
+  (name, work) = each(meanings)
+  (before, after) = each(("", ""), ("See also ", " Few agree."), ("Few agree; cf. ", " So."))
+  period = if name.contains(".") { "" } else { "." }
+  [entry] = counted(["{before}{name}{period}{after}"], given) else panic("not one citation")
+  expect entry.ends_with(": {work}")
+  expect printed(["{before}{name}{period}{after}"], given)[0].ends_with("].{after}")
+  expect printed(["Few (see {name}) agree."], given) == ["Few (see {work} [was: {name}]) agree."]
+}
+
+test "a name only matches whole words with the same capitals, and not in a quotation" {
+  note = each("It's in Cj, 45.", "It's in CJs, 45.", "It's in ECJ, 45.", "He said \"see CJ, 45.\"")
+  expect printed([note], given) == printed([note])
+}
+
+test "a name inherits nothing, but an ibid. after it does" {
+  expect counted(["CJ, ii, 45.", "Ibid.", "Ibid., 47.", "CJ, 48.", "See CJ."], given) == [
+    "1: {journals}, vol. ii, 45",
+    "1: {journals}, vol. ii, 45",
+    "1: {journals}, vol. ii, 47",
+    "1: {journals}, 48",
+    "1: {journals}",
+  ]
+}
+
+test "a name can come before a reference, as a hereafter name can" {
+  reference = each("CJ, ibid., 9", "CJ, op. cit., 9", "*CJ*, loc. cit., 9", "CJ (n 1) 9")
+  expect counted(["CJ, 4.", "{reference}."], given)[1] == "1: {journals}, 9"
+  expect counted(["CJ, op. cit., 9."], given) == ["no_fit: CJ, op. cit., 9"]
+}
+
+test "an entry is also fitted in the usual ways, but other wording only by its names" {
+  expect counted(["Marx and Engels, Works, 4."], given) == ["2: {works}, 4"]
+  expect counted(["MECW, 4; idem, Works, 5."], given)[1] == "2: {works}, 5"
+
+  shorthand = each("Plato, Republic, 4", "*Journals*, 4", "Plato, op. cit.")
+  expect counted(["Plato, Rep. 3; CJ, 3.", shorthand], given)[2] == "no_fit: {shorthand}"
+  expect counted(["Plato, Rep. 3; idem, Laws, 4."], given)[1] == "no_author: idem, Laws, 4"
+}
+
+test "the same wording or the same entry twice is one work" {
+  lines: List<Str> = [
+    "Bloch, Marc. Feudal Society. London: Routledge, 1961.",
+    "FS = {feudal}",
+    "PRO = The Archives, Kew",
+    "TNA  =  The Archives,  Kew ",
+    "NA = Archives, Kew",
+    "EQ = E = mc2",
+  ]
+  expect counted(["FS 2:9; PRO, 4; TNA, 5; NA, 6; EQ, 7."], lines) == [
+    "1: Marc Bloch, Feudal Society (London: Routledge, 1961), vol. 2, 9",
+    "2: The Archives, Kew, 4",
+    "2: The Archives, Kew, 5",
+    "3: Archives, Kew, 6",
+    "4: E = mc2, 7",
+  ]
+}
+
+test "a name that's given to two works lists both" {
+  (name, work) = each(meanings)
+  expect printed(["{name}, 45."], given + ["{name} = Paston Letters"])
+    == ["{name}, 45 [candidates: {work}, 45 | Paston Letters, 45]."]
+}
+
+test "so does one that a hereafter gives too, which doesn't replace it" {
+  (name, work) = each(("CJ", journals), ("Plato, Rep.", "Plato, Republic"))
+  expect printed(["{feudal} (hereafter {name}).", "{name}, 45."], given)[1]
+    == "{name}, 45 [candidates: {work}, 45 | {feudal}, 45]."
+  expect counted(["{works} (hereafter CW).", "MECW, 4; CW, 5."], given)[1..]
+    == ["2: {works}, 4", "2: {works}, 5"]
+}
+
+test "a name hides no work that its words fit" {
+  name = each("Bloch", "Feudal", "*Feudal*", "Bloch, Feudal", "The Feudal Society")
+  expect printed(["{feudal}.", "{name}, 45."], ["{name} = Papers"])[1]
+    == "{name}, 45 [candidates: Papers, 45 | {feudal}, 45]."
+}
+
+test "an essay can be in a name" {
+  essay = "Karl Marx, \"Theses,\" in"
+  (name, work) = each(meanings)
+  (place, shown) = each((", 5:3", ", vol. 5, 3"), (", iii", ", iii"), (";", ""))
+  expect counted(["{essay} {name}{place}", "Marx, Theses, 4."], given)
+    == ["9: {essay} {work}{shown}", "9: {essay} {work}, 4"]
+}
+
+test "essays in two names aren't one, however alike the wordings are" {
+  essay = "Bo Bell, \"Trade,\" in"
+  lines: List<Str> = ["A1 = County History", "A2 = County History of Essex"]
+  expect counted(["{essay} A1, 4; {essay} A2, 5."], lines)
+    == ["3: {essay} County History, 4", "4: {essay} County History of Essex, 5"]
+}
+
+test "an abbreviation needs both sides" {
+  line = each("CJ = ", "CJ =", " = {feudal}", "= {journals}", " = ", "CJ={journals}", "** = Rome")
+  expect bibliography.read(line) fails bibliography.BadLines {
+    lines: [bibliography.BadLine { problem: :not_an_entry, .. }],
+  }
+}
+
+test "an abbreviation's entry can have a dash, and be the entry before one" {
+  lines: List<Str> = ["FS = {feudal}", "CJ = {journals}", "SD = ———. Strange Defeat. Oxford, 1949."]
+  expect counted(["SD, 4."], lines) == ["3: Marc Bloch, Strange Defeat (Oxford, 1949), 4"]
+  expect bibliography.read(lines[2]) fails bibliography.BadLines { .. }
+}
