@@ -3,7 +3,11 @@ part of citations
 
 // Returns none if there's no name here, or if it's only commentary.
 fn read_abbreviation(passage: Passage, at: Int, context: Context) -> Match? {
-  name = try passage.name_at(at)
+  matched = try read_after_name(passage, at, try passage.name_at(at), context)
+  Match { ..matched, name_at: at }
+}
+
+fn read_after_name(passage: Passage, at: Int, name: Name, context: Context) -> Match? {
   clue = name_clue(passage, at, name)
   if not holds_period(passage, name.end)
       and read_reference_after(passage, name.end, clue) is some(matched) {
@@ -75,4 +79,62 @@ fn stands_alone(passage: Passage, at: Int, end: Int, context: Context) -> Bool {
   if holds_period(passage, end) { return end - at > 1 or not authors.is_initial(passage, at) }
 
   context != :opening and passage.kind(end) == :comma and ends_clause(passage, end)
+}
+
+// Says whether the abbreviation at `at` only begins a longer citation, as an author's name does in
+// "WHO, Report 2000 (Geneva, 2000)". A shelf mark can look like a title, so it has to be plain.
+fn Match.is_other_citation(
+  self,
+  passage: Passage,
+  at: Int,
+  context: Context,
+  earlier: Resolver,
+) -> Bool {
+  name = passage.name_at(at) else return false
+  within: Context = if @essay is none { context } else { :after_essay }
+  other =
+    read_with_known_works(passage, at, at, within, clue => earlier.has_fit(clue)) else return false
+  if other.end <= name.end { return false }
+  if other.essay is not none { return true }
+
+  :full(work) = other.form else {
+    clue = other.form.clue() else return false
+    return not clue.has_words_of(name_clue(passage, at, name)) and earlier.has_fit(clue)
+  }
+
+  // "PL 54 (Paris, 1846)" is a volume of the work that's named, and not a title.
+  is_volume = work.authors is none and passage.kind(@end) == :parenthesis
+  has_title = passage.kind(passage.skip_comma(name.end)) == :quote
+  has_title
+    or (has_imprint(passage, name.end, other.end)
+      and work.publication.date.month is none
+      and not is_volume)
+    or earlier.recognizes(other.form)
+}
+
+fn has_imprint(passage: Passage, from: Int, to: Int) -> Bool {
+  for at in from..to {
+    if works.dating_of(passage, at) == :imprint { return true }
+  }
+
+  false
+}
+
+// Says whether this only looks like a shortened citation, and runs on over one by an abbreviation.
+// That's so of "The CJ, 45", "CJ and LJ, 45" and "Famously, Pym said so in CJ, 45".
+fn Match.hides_abbreviation(self, passage: Passage, from: Int, has_fit: fn(Clue) -> Bool) -> Bool {
+  :short(clue) = @form else return false
+  if @essay is not none or @name_at is not none { return false }
+
+  var is_prose = @is_tentative or passage.name_at(from) is not none
+  for at in from + 1..@end {
+    follows_article = at == from + 1 and passage.key(from) == "the"
+    if (is_prose or follows_article) and read_abbreviation(passage, at, :prose) is not none {
+      return not has_fit(clue)
+    }
+
+    if titles.is_prose_word(passage, at) { is_prose = true }
+  }
+
+  false
 }

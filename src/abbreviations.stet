@@ -1,5 +1,6 @@
 // The names that a bibliography gives to works, such as "CJ" and "Plato, Rep.", and where they are
 // in a note. A name is compared by its spelling, which leaves out its italics and spacing.
+import ./titles
 import ./tokens { Name, Passage }
 
 pub type Names {
@@ -36,9 +37,37 @@ pub fn Names.mark_in(self, edit passage: Passage) {
       continue
     }
 
-    passage.mark_as_name(at, name)
+    if not is_inside_title(passage, at) and not names_journal(passage, at) {
+      passage.mark_as_name(at, name)
+    }
+
     at = name.end
   }
+}
+
+// As in "*Life of Bede*".
+fn is_inside_title(passage: Passage, at: Int) -> Bool {
+  passage.is_italic(at) and passage.continues_italics(at - 1) and passage.kind(at - 1) == :word
+}
+
+// As in "88 HLR 1457" and `Scott, "Gender," AHR 91, 1060`, which have no date to make them full
+// citations. A quotation that isn't a title has words of prose, and no author just before it.
+fn names_journal(passage: Passage, at: Int) -> Bool {
+  if passage.key(at - 1).to_int() is not none { return not titles.is_year(passage, at - 1) }
+
+  closer = if passage.kind(at - 1) == :comma { at - 2 } else { at - 1 }
+  ends_quotation = passage.kind(closer) == :closer and passage.key(closer) is not ")" | "]"
+  ends_sentence = passage.key(closer - 1) == "." or passage.is_abbreviated(closer - 1)
+  if not ends_quotation or ends_sentence { return false }
+
+  var opener = closer, has_prose = false
+  while passage.closer(opener) != closer {
+    if titles.is_prose_word(passage, opener) { has_prose = true }
+    opener -= 1
+  }
+
+  has_author = passage.kind(opener - 1) == :comma and not titles.is_prose_word(passage, opener - 2)
+  titles.read(passage, opener)?.style == :quoted and (has_author or not has_prose)
 }
 
 fn Names.longest_at(self, passage: Passage, from: Int) -> Name? {

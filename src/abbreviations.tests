@@ -158,3 +158,58 @@ test "an abbreviation's entry can have a dash, and be the entry before one" {
   expect counted(["SD, 4."], lines) == ["3: Marc Bloch, Strange Defeat (Oxford, 1949), 4"]
   expect bibliography.read(lines[2]) fails bibliography.BadLines { .. }
 }
+
+test "a name that's inside another citation is left alone" {
+  names: List<Str> = [
+    "AHR = American Historical Review",
+    "WHO = World Health Organization",
+    "Bede = Bede, Opera",
+    "E = Exchequer",
+  ]
+  before = "Bede, Church History (York, 1955); WHO, Report 1999 (Geneva, 1999)."
+  note = each(
+    "Joan Scott, \"Gender,\" AHR 91 (1986): 1053.",
+    "Joan Scott, \"Gender,\" in *AHR* 91 (1986): 1053.",
+    "Joan Scott, Gender, AHR 91 (1986): 1053.",
+    "Scott, \"Gender,\" AHR 91, 1060.",
+    "Scott, \"On gender\", *AHR*, 1060.",
+    "Scott, Gender, AHR 91, 1060.",
+    "Few read her \"Gender,\" AHR 91 (1986): 1053.",
+    "Scott, Gender, 91 AHR 1053.",
+    "Ibid., AHR 92, 14.",
+    "WHO, Report 2000 (Geneva, 2000), 5.",
+    "WHO, Report 1999 (1999), 5.",
+    "WHO, Report 1999, 5.",
+    "WHO, \"Measles,\" Lancet 5 (1990): 4.",
+    "WHO, \"Measles,\" in Bede, History, 4.",
+    "WHO (Geneva, 2000), 5.",
+    "Bede, History, 45.",
+    "Bede and Bell, Rome, 45.",
+    "Bo Bell, \"Rome,\" in Bede, History, 45.",
+    "Bo Bell, \"Rome,\" in AHR (York, 1990), 45.",
+    "Bell, Studies in Bede, 45.",
+    "*Life of Bede* 45 times over.",
+    "E. P. Thompson, Making, 45.",
+    "E. P. Thompson disagrees.",
+  )
+  expect printed([before, note], names) == printed([before, note])
+}
+
+test "a name is found among words that only look like another citation" {
+  (before, place, after) = each(
+    ("", "1640, 12", ""),
+    ("", "SP 16/4, Smith to Jones, 3 May 1820", ""),
+    ("", "HO 42/95", " (Smith to Jones, 3 May 1820)"),
+    ("", "54", " (Paris, 1846)"),
+    ("The ", "45", ""),
+    ("PL and ", "45", ""),
+    ("Smith to Jones, ", "HO 42/95", ""),
+    ("Famously, Pym said so in ", "45", ""),
+    ("In 1641 ", "45", " records it"),
+    ("\"We shall fight,\" ", "45", ""),
+    ("Pym wrote \"No.\" ", "45", ""),
+  )
+  name = each("CJ", "*CJ*")
+  expect printed(["{before}{name}, {place}{after}."], given + ["SP = State Papers"])
+    == ["{before}{journals}, {place} [was: {name}, {place}]{after}."]
+}

@@ -35,10 +35,13 @@ pub type Form =
 
 // Returns the name that's written in a citation of this form.
 pub fn Form.authors(self) -> Authors? {
+  if self is :full(work) { work.authors } else { @clue()?.authors }
+}
+
+fn Form.clue(self) -> Clue? {
   match self {
-    :full(work) => work.authors
-    :ibid(clue) | :short(clue) | :op_cit(clue) | :loc_cit(clue) => clue.authors
-    :pointer(pointer) => pointer.clue.authors
+    :ibid(clue) | :short(clue) | :op_cit(clue) | :loc_cit(clue) => clue
+    :pointer(pointer) => pointer.clue
     else => none
   }
 }
@@ -86,6 +89,7 @@ type Match {
   essay: Essay? = none,
   remark_at: Int? = none,     // Where the words begin that say more about this work.
   any_place_at: Int? = none,  // Where its place begins, if any words can be one.
+  name_at: Int? = none,       // Where its abbreviation is.
 }
 
 // Where in a clause the scan is. A form that could pass for prose only counts near the start.
@@ -128,6 +132,12 @@ pub fn Scanner.read_on(edit self, earlier: Resolver) -> List<Citation> {
       clue => earlier.has_fit(clue),
     )
     if reading is some(matched) {
+      if matched.name_at is some(name)
+          and matched.is_other_citation(@passage, name, @context, earlier) {
+        @passage.unmark_name(name)
+        continue
+      }
+
       if matched.find_second_citation(@passage, earlier) is some(comma) {
         @passage.mark_as_stop(comma)
         continue
@@ -218,6 +228,7 @@ fn read_with_known_works(
   if known is not none { return known }
 
   matched = try read_citation(passage, at, context)
+  if matched.hides_abbreviation(passage, at, has_fit) { return none }
 
   // In "Unlike Weber, Bloch, Feudal, is clear", Weber isn't an author.
   if matched.essay is none and matched.form is :short(clue) | :op_cit(clue) {

@@ -27,6 +27,10 @@ pub fn Clue.is_empty(self) -> Bool {
   @authors is none and @title.is_empty() and @abbreviation is none
 }
 
+pub fn Clue.has_words_of(self, other: Clue) -> Bool {
+  @authors?.names == other.authors?.names and @title == other.title
+}
+
 pub fn Clue.fits(self, work: Work) -> Bool {
   claim if self == Clue {} { result }
 

@@ -123,10 +123,7 @@ fn split_at_periods(passage: Passage, from: Int, to: Int) -> List<Part> {
 // Says whether another part begins at `next`.
 fn ends_part(passage: Passage, part: Part, next: Int) -> Bool {
   last = next - 1
-  if passage.is_italic(last) and passage.is_italic(next) and not closes_italics(passage, last) {
-    return false
-  }
-
+  if passage.continues_italics(last) { return false }
   if passage.kind(next) is :comma | :colon { return false }  // As in "Cambridge, Mass.: Harvard".
   if passage.kind(part.start) == :quote and passage.skip_group(part.start) == next {
     if ends_quoted_title(passage, next) { return true }
@@ -156,11 +153,6 @@ fn last_quoted(passage: Passage, end: Int) -> Int {
   var at = end - 1
   while passage.kind(at) == :closer and passage.key(at) is not ")" | "]" { at -= 1 }
   at
-}
-
-fn closes_italics(passage: Passage, at: Int) -> Bool {
-  wording = passage.wording(at, at + 1)
-  wording.ends_with("*") or wording.ends_with("_")
 }
 
 // The last part holds the imprint. It may begin after a title's "?" or an abbreviation.

@@ -51,6 +51,7 @@ pub fn Passage.mark_as_page(edit self, at: Int) { @tokens[at].is_high_page = tru
 
 pub fn Passage.name_at(self, at: Int) -> Name? { @names.get(at) }
 pub fn Passage.mark_as_name(edit self, at: Int, take name: Name) { @names[at] = name }
+pub fn Passage.unmark_name(edit self, at: Int) { _ = @names.swap_remove(at) }
 
 // The comma is then read as a semicolon would be.
 pub fn Passage.mark_as_stop(edit self, comma: Int) { @tokens[comma].kind = :stop }
@@ -63,6 +64,11 @@ pub fn Passage.end(self, at: Int) -> Int { @tokens[at].end }
 pub fn Passage.wording(self, from: Int, to: Int) -> Text {
   if from == to { return "" }
   unicode.words(@text[@start(from)..@end(to - 1)]).join(" ")
+}
+
+// Says whether the next token is inside the same italics as this one.
+pub fn Passage.continues_italics(self, at: Int) -> Bool {
+  @is_italic(at) and not italics_marks.has(@text[@end(at) - 1])
 }
 
 pub fn Passage.follows_blank_line(self, at: Int) -> Bool {
