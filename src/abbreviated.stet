@@ -1,6 +1,47 @@
 // Reads a citation by one of the bibliography's abbreviations, as in "CJ, ii, 45".
 part of citations
 
+// Reads the citation that begins here, trying first for an abbreviation.
+fn read_with_names(
+  passage: Passage,
+  prose_from: Int,
+  at: Int,
+  context: Context,
+  has_fit: fn(Clue) -> Bool,
+) -> Match? {
+  if read_abbreviation(passage, at, context) is some(matched) { return matched }
+
+  other = try read_with_known_works(passage, prose_from, at, context, has_fit)
+  name = passage.name_at(at) else return other
+  :short(clue) = other.form else return other
+  if other.essay is not none { return other }
+
+  // A name that's commentary isn't a shortened citation instead, unless its words fit a work.
+  if has_fit(clue) {
+    named = name_clue(passage, at, name)
+    return if clue.has_words_of(named) { Match { ..other, form: :short(named) } } else { other }
+  }
+
+  if is_exact_place(passage, name.end, other.end) or runs_into_author(passage, name.end) {
+    other
+  } else {
+    none
+  }
+}
+
+// As in "Bede Jarrett" and "Bede and Smith", but not "CJ and LJ".
+fn runs_into_author(passage: Passage, end: Int) -> Bool {
+  if holds_period(passage, end) { return false }
+
+  at = if passage.key(passage.skip_comma(end)) is "and" | "&" {
+    passage.skip_comma(end) + 1
+  } else {
+    end
+  }
+
+  passage.is_capitalized(at) and passage.name_at(at) is none
+}
+
 // Returns none if there's no name here, or if it's only commentary.
 fn read_abbreviation(passage: Passage, at: Int, context: Context) -> Match? {
   matched = try read_after_name(passage, at, try passage.name_at(at), context)

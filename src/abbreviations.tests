@@ -213,3 +213,35 @@ test "a name is found among words that only look like another citation" {
   expect printed(["{before}{name}, {place}{after}."], given + ["SP = State Papers"])
     == ["{before}{journals}, {place} [was: {name}, {place}]{after}."]
 }
+
+test "any other name is commentary" {
+  (name, _) = each(meanings)
+  (before, after) = each(
+    ("The ", " printed no reply."),
+    ("", " is silent."),
+    ("", ", which is silent, was printed later."),
+    ("", ", passim."),
+    ("", ", xii."),
+    ("", ", Home Office Papers."),
+    ("See ", " for details."),
+    ("See ", " and VCH."),
+    ("Few have read ", ", alas."),
+  )
+  note = "{before}{name}{after}"
+  expect counted([note], given).is_empty()
+  expect counted(["{feudal}.", note, "Ibid."], given)[1..] == ["after_uncited: Ibid."]
+}
+
+test "the longest name wins, even if it's only commentary" {
+  lines: List<Str> = ["CSP = Calendar", "CSP, 1640 = Calendar for 1640", "1640 = Annals"]
+  expect counted(["CSP, 1640, 12; CSP, 1641, 12; CSP, 1640 is silent."], lines)[..2]
+    == ["2: Calendar for 1640, 12", "1: Calendar, 1641, 12"]
+  expect counted(["It's in no volume of CSP, 1640."], lines).is_empty()
+}
+
+test "a name that's commentary hides no other reference" {
+  note = each("See CJ Bell.", "See CJ and Bell, Rome.", "CJ and HO 42/95.", "CJ SP 16/4.")
+  expect printed([note], given) == printed([note])
+  expect printed(["{feudal} (hereafter CJ).", "CJ, passim."], given)[1]
+    == "CJ, passim [candidates: {journals}, passim | {feudal}, passim]."
+}

@@ -124,13 +124,7 @@ pub fn Scanner.read_on(edit self, earlier: Resolver) -> List<Citation> {
       @passage.mark_as_page(page)
     }
 
-    reading = read_abbreviation(@passage, @at, @context) else read_with_known_works(
-      @passage,
-      @prose_from,
-      @at,
-      @context,
-      clue => earlier.has_fit(clue),
-    )
+    reading = read_with_names(@passage, @prose_from, @at, @context, clue => earlier.has_fit(clue))
     if reading is some(matched) {
       if matched.name_at is some(name)
           and matched.is_other_citation(@passage, name, @context, earlier) {
@@ -156,7 +150,12 @@ pub fn Scanner.read_on(edit self, earlier: Resolver) -> List<Citation> {
       @context = @context.after(@passage, @at)
 
       // What a quotation cites isn't cited by this book.
-      @at = if @passage.kind(@at) == :quote { @passage.skip_group(@at) } else { @at + 1 }
+      next = if @passage.kind(@at) == :quote { @passage.skip_group(@at) } else { @at + 1 }
+      name_end = @passage.name_at(@at)?.end
+      @at = name_end else next
+
+      // The period of a name such as "Plato, Rep." needn't end its clause.
+      if name_end is not none and not @is_done() and not holds_period(@passage, @at) { continue }
     }
 
     if @is_done() or ends_with_stop(@passage, @at) { return @end_clause(found) }

@@ -18,7 +18,10 @@ pub fn find(passage: Passage, from: Int, to: Int, follows_citation: Bool) -> (In
   if start == end or (follows_citation and is_afterthought(passage, from, start)) { return none }
   if points_inside_book(passage, start, end) { return none }
 
-  is_reference = (has_signal and (passage.is_capitalized(start) or passage.kind(start) == :quote))
+  // An abbreviation that wasn't read as a citation is commentary.
+  could_be_work = (passage.is_capitalized(start) or passage.kind(start) == :quote)
+    and passage.name_at(start) is none
+  is_reference = (has_signal and could_be_work)
     or (vocabulary.source_openers.has(passage.key(start)) and passage.is_capitalized(start))
     or unquoted(passage, start, end).any(at => is_telltale(passage, at))
     or is_terse_with_number(passage, start, end)
