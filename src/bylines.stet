@@ -109,6 +109,7 @@ fn read_person(passage: Passage, from: Int, has_middle_name: Bool) -> (Text, Int
     name = name_wording(passage, from, end)
   }
 
+  if passage.key(end) is "jr" | "sr" { return ("{name} {passage.wording(end, end + 1)}", end + 1) }
   if passage.kind(end) != :comma { return (name, end) }
 
   match passage.key(end + 1) {
@@ -135,6 +136,8 @@ fn find_given_names(passage: Passage, from: Int) -> Int? {
 fn skip_given_names(passage: Passage, from: Int, has_middle_name: Bool) -> Int {
   var end = from
   while is_name_word(passage, end) and not is_initial(passage, end) {
+    if passage.key(end) is "jr" | "sr" { return end }
+
     end += 1
     if closes_name(passage, end - 1) { return end }
   }

@@ -18,6 +18,8 @@ test "a name that's given surname first is turned round" {
     ("Le Roy Ladurie, Emmanuel.", "Emmanuel Le Roy Ladurie"),
     ("St. John, Henry.", "Henry St. John"),
     ("Gates, Henry Louis, Jr.", "Henry Louis Gates, Jr."),
+    ("Gates, Henry L. Jr.", "Henry L. Gates Jr."),
+    ("Gates, Henry Jr.", "Henry Gates Jr."),
     ("Bell, Bo, III.", "Bo Bell III"),
     ("Hobsbawm, E. J., and George Rudé.", "E. J. Hobsbawm and George Rudé"),
     ("Rudé, George & E. J. Hobsbawm.", "George Rudé & E. J. Hobsbawm"),

@@ -8,7 +8,17 @@ data Part { start: Int, end: Int }
 // All that follows the authors, as far as the date.
 data Parts { title: Part, details: List<Part>, imprint: Part? }
 
-fn Parts.has_own_title(self) -> Bool { @imprint is not none or not @details.is_empty() }
+// Says whether the first part is set off as a title is, and doesn't look like a detail.
+fn Parts.has_own_title(self, passage: Passage) -> Bool {
+  if @imprint is none and @details.is_empty() { return false }
+  if is_marked(passage, @title.start) { return true }
+
+  for at in @title.start..@title.end {
+    if vocabulary.series_words.has(passage.key(at)) { return false }
+  }
+
+  true
+}
 
 fn split(passage: Passage, from: Int) -> Parts? {
   starts_title = passage.is_capitalized(from) or passage.is_number(from) or is_marked(passage, from)
@@ -130,6 +140,10 @@ fn ends_part(passage: Passage, part: Part, next: Int) -> Bool {
   }
 
   if part.end < next {
+    if passage.is_capitalized(last - 1) and vocabulary.clipped_words.has(passage.key(last - 1)) {
+      return false
+    }
+
     return passage.key(next) is not "reprint" | "reprinted" | "repr"
   }
 

@@ -10,7 +10,7 @@ data Styled {
 fn read_styled(passage: Passage) -> Styled? {
   // In "Hobbes, T. Leviathan. London, 1651", no title would be left after a middle name.
   if bylines.read(passage, has_middle_name: true) is some(byline)
-      and split(passage, byline.end)?.has_own_title() == true
+      and split(passage, byline.end)?.has_own_title(passage) == true
       and read_after(passage, byline) is some(styled) {
     return styled
   }

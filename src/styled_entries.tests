@@ -216,3 +216,16 @@ test "a dash with no authors to stand for is bad" {
     lines: [bibliography.BadLine { problem: :no_authors, .. }],
   }
 }
+
+test "a title of one word after initials isn't taken for a middle name" {
+  (rest, wording) = each(
+    ("York, 1990", " (York, 1990)"),
+    ("Rev. ed. York, 1990", ", Rev. ed. (York, 1990)"),
+    ("Second edition. York, 1990", ", Second edition (York, 1990)"),
+    ("With a preface by Bo Bell. York, 1990", ", With a preface by Bo Bell (York, 1990)"),
+    ("Penguin Classics. York, 1990", ", Penguin Classics (York, 1990)"),
+    ("Berkeley: Univ. of Calif. Press, 1990", " (Berkeley: Univ. of Calif. Press, 1990)"),
+    ("New York: Chas. Scribner, 1990", " (New York: Chas. Scribner, 1990)"),
+  )
+  expect spelled("Tawney, R. H. Equality. {rest}.") == "R. H. Tawney, Equality{wording}"
+}

@@ -84,6 +84,13 @@ pub const name_particles =
 // A name goes on after one of these, though it has a period.
 pub const name_prefixes = word_set("st mr mrs dr rev univ")
 
+// In a bibliography, the period after one of these is inside a name, and not between two parts.
+pub const clipped_words =
+  word_set("calif conn chas geo jas thos wm bros pub publ assn soc inst dept govt capt lt prof mt")
+
+// A part of an entry that has one of these is more likely an edition or a series than a title.
+pub const series_words = word_set("by edition series ser classics monographs library")
+
 pub const editor_roles = word_set("ed eds editor editors trans tr comp")
 
 // A title leaves these in lower case, and a shortened title may leave them out.
