@@ -10,20 +10,19 @@ pub type Names {
 
 pub fn Names.new() -> Names { Names {} }
 
-// Returns the name's spelling, or none if there's nothing in it.
-pub fn Names.add(edit self, name: Str) -> Text? {
+// Returns the name's spelling. Names match as words, so one that's all punctuation is never found.
+pub fn Names.add(edit self, name: Str) -> Text {
   passage = Passage(name)
-  if passage.size() == 0 { return none }
-
-  var spelling = ""
+  var spelling = "", has_word = false
   for at in 0..passage.size() {
+    if passage.kind(at) == :word { has_word = true }
     for piece in pieces(passage, at) {
       spelling.add(piece)
       @beginnings.add(spelling)
     }
   }
 
-  @spellings.add(spelling)
+  if has_word { @spellings.add(spelling) }
   spelling
 }
 

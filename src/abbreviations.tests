@@ -147,7 +147,7 @@ test "essays in two names aren't one, however alike the wordings are" {
 }
 
 test "an abbreviation needs both sides" {
-  line = each("CJ = ", "CJ =", " = {feudal}", "= {journals}", " = ", "CJ={journals}", "** = Rome")
+  line = each("CJ = ", "CJ =", " = {feudal}", "= {journals}", " = ", "CJ={journals}")
   expect bibliography.read(line) fails bibliography.BadLines {
     lines: [bibliography.BadLine { problem: :not_an_entry, .. }],
   }
@@ -244,4 +244,9 @@ test "a name that's commentary hides no other reference" {
   expect printed([note], given) == printed([note])
   expect printed(["{feudal} (hereafter CJ).", "CJ, passim."], given)[1]
     == "CJ, passim [candidates: {journals}, passim | {feudal}, passim]."
+}
+
+test "a name with no word in it is never found" {
+  expect printed(["Few agree (alas.)", "See †.", "See **."], [") = A", "† = B", "** = C"])
+    == ["Few agree (alas.)", "See †.", "See **."]
 }

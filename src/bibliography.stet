@@ -47,7 +47,7 @@ pub fn read(text: Str) -> Bibliography {
 
 fn Bibliography.add(edit self, line: Str) {
   if line.cut_text(" = ") is (name, some(rest)) {
-    return @add_abbreviation(name, unicode.trim(rest))
+    return @add_abbreviation(unicode.trim(name), unicode.trim(rest))
   }
 
   work = @read_entry(unicode.trim(line)) else fail Problem.not_an_entry
@@ -55,9 +55,9 @@ fn Bibliography.add(edit self, line: Str) {
 }
 
 fn Bibliography.add_abbreviation(edit self, name: Str, wording: Str) {
-  if wording.is_empty() { fail Problem.not_an_entry }
+  if name.is_empty() or wording.is_empty() { fail Problem.not_an_entry }
 
-  spelling = @names.add(name) else fail Problem.not_an_entry
+  spelling = @names.add(name)
   work = @read_entry(wording) else Work.known_only_as(wording)
   resolver.introduce(edit @works, work)
   for edit each in @works {

@@ -1,5 +1,6 @@
 // Compares the program with a plain model of the spec, on generated books. The model is told what
 // each citation means, while the program has to read that from the text.
+import ./bibliography { Bibliography }
 import ./book
 import ./report
 import ./resolver { Reason }
@@ -27,6 +28,20 @@ fn Item.full(self) -> Text { (@piece?.heading() else "") + @source.full() }
 fn Item.surname(self) -> Str { @piece?.surname else @source.surname }
 fn Item.keyword(self) -> Str { @piece?.keyword else @source.keyword }
 
+// An item in the bibliography, which may be in either style, and may have an abbreviation.
+data Given { item: Item, is_styled: Bool, name: Name? }
+
+table Name | text: Str {
+  initials | "AB"
+  words    | "AB Hist."
+}
+
+fn Given.line(self) -> Text {
+  (source, name) = (@item.source, if @name is some(name) { "{name.text} = " } else { "" })
+  if not @is_styled or @item.piece is not none { return "{name}{@item.full()}, 99." }
+  "{name}{source.surname}, {source.given}. {source.title}. London, {source.year}."
+}
+
 type Page = Int where 1 <= it <= 3
 type NoteNumber = Int where 1 <= it <= 4
 
@@ -44,6 +59,7 @@ type Kind =
   | loc_cit_in(Item, NoteNumber)
   | see_note(NoteNumber)
   | shelf_mark
+  | abbreviation(Name)
 
 type Step =
   | cite(Kind, Page?)
@@ -68,6 +84,7 @@ fn written(kind: Kind, page: Page?) -> Text {
     :loc_cit_in(item, number) => "{item.surname()}, loc. cit. (n. {number})"
     :see_note(number) => "note {number} above"
     :shelf_mark => "HO 42/95"
+    :abbreviation(name) => name.text
   }
 
   with_page(wording, page)
@@ -88,7 +105,8 @@ data Meaning { item: Item, page: Page? = none, essay: Piece? = none }
 type Meanings = List<Meaning>
 
 type Model {
-  cited: List<Item> = [],
+  given: List<Given> = [],
+  cited: List<Item> = [],  // The bibliography's come first.
   notes: List<List<Meanings>> = [[]],
   earlier_notes: Int = 0,  // How many of those are in earlier chapters.
 }
@@ -101,6 +119,16 @@ fn Model.works(self, fits: fn(Item) -> Bool) -> Meanings {
 
 fn Model.works_of(self, surname: Str, keyword: Str) -> Meanings {
   @works(each => each.surname() == surname and each.keyword() == keyword)
+}
+
+// Op. cit. and loc. cit. only fit what an earlier citation may mean.
+fn Model.cited_works_of(self, surname: Str) -> Meanings {
+  @works(item => item.surname() == surname)
+    .filter(each => @all().any(citation => citation.any(one => one.item == each.item)))
+}
+
+fn Model.in_order(self, meanings: Meanings) -> Meanings {
+  meanings.sorted_by(each => @given.find_where(given => given.item == each.item) else @given.size)
 }
 
 fn merged(citations: [Meanings]) -> Meanings {
@@ -165,9 +193,9 @@ fn Model.meanings(self, kind: Kind) -> Meanings {
       if whole_note(citations).is_empty() { return [] }
       merged(citations.filter(each => each.any(one => one.item.surname() == item.surname())))
     }
-    :op_cit(item) => @works(each => each.surname() == item.surname())
-    :loc_cit(item) => @works(each => each.surname() == item.surname())
-      .map(each => Meaning { ..each, page: @last_page(each.item) })
+    :op_cit(item) => @cited_works_of(item.surname())
+    :loc_cit(item) =>
+      @cited_works_of(item.surname()).map(each => Meaning { ..each, page: @last_page(each.item) })
     :short_title(item) => @works_of(item.surname(), item.keyword())
     :title_alone(item) => @works(each => each.keyword() == item.keyword())
     :idem(item) => @works_of(@last_surname() else return [], item.keyword())
@@ -176,6 +204,8 @@ fn Model.meanings(self, kind: Kind) -> Meanings {
     :loc_cit_in(item, number) => @in_note(number, item.surname())
     :see_note(number) => whole_note(@earlier_note(number))
     :shelf_mark => []
+    :abbreviation(name) =>
+      @works(item => @given.any(each => each.item == item and each.name == name))
   }
 }
 
@@ -208,7 +238,8 @@ fn Model.cite_essay(edit self, piece: Piece, kind: Kind, page: Page?) -> List<Te
 }
 
 fn Model.record(edit self, inherited: Meanings, page: Page?) -> List<Text> {
-  meanings: Meanings = inherited.map(each => Meaning { ..each, page: page else each.page })
+  meanings: Meanings =
+    @in_order(inherited).map(each => Meaning { ..each, page: page else each.page })
   @notes[@notes.size - 1].push(meanings)
   meanings.map(each => with_page(each.item.full(), each.page))
 }
@@ -220,6 +251,12 @@ type Stretch = commentary(Text) | citation(Cited)
 
 // Returns what the step adds to the book.
 fn Model.write(edit self, step: Step) -> List<Stretch> {
+  // A name that isn't in the bibliography is just a word.
+  if step is :cite(:abbreviation(name), _) | :cite_essay(_, :abbreviation(name), _)
+      and not @given.any(each => each.name == name) {
+    return []
+  }
+
   match step {
     :cite(kind, page) => after_see(Cited {
       wording: written(kind, page),
@@ -285,11 +322,20 @@ fn without_reasons(output: Str) -> Text {
 
 test "every citation means what the model says" (first: List<Item>, steps: List<Step>) {
   opening: List<Step> = first.first_items(3).flat_map(item => [:cite(:full(item), 1), :new_note])
-  var model = Model {}, stretches: List<Stretch> = [:commentary("1. ")]
-  for step in opening + steps { stretches.append(model.write(step)) }
+  check_against_model([], opening + steps)
+}
+
+test "and so it does with a bibliography" (given: List<Given>, steps: List<Step>) {
+  check_against_model(given.first_items(4), steps)
+}
+
+fn check_against_model(given: [Given], steps: [Step]) {
+  var model = Model { given }, stretches: List<Stretch> = [:commentary("1. ")]
+  for each in given { model.cited.push_unique(each.item) }
+  for step in steps { stretches.append(model.write(step)) }
 
   text = stretches.map(stretch => stretch.input()).join("")
-  resolved = book.read(text)
+  resolved = book.read(text, bibliography.read(given.map(each => each.line()).join("\n")))
   actual: List<(Text, List<Text>)> = resolved.entries.map(
     entry => (
       resolved.original(entry),
@@ -345,8 +391,8 @@ table Scrap   | text: Str {
 
 // Rewrites the text, and then takes out each mark and expansion again. It finds them by their
 // wording, so that it doesn't rely on the positions that the program used.
-fn rewritten_and_undone(text: Str) -> Text {
-  resolved = book.read(text)
+fn rewritten_and_undone(text: Str, given: Bibliography = Bibliography()) -> Text {
+  resolved = book.read(text, given)
   output = report.rewritten(resolved)
   var undone = "", rest = output[..]
   for entry in resolved.entries {
@@ -378,10 +424,35 @@ fn ends_sentence(wording: Str) -> Bool {
 
 const closing_marks = ascii_set(" *_\"')]")
 
-test "however jumbled the notes are, nothing is lost or put in" (scraps: List<(Scrap, Bool)>) {
-  text = "1. "
-    + scraps.map(((scrap, is_spaced)) => scrap.text + if is_spaced { " " } else { "" }).join("")
+type Jumble = List<(Scrap, Bool)>
+
+fn jumbled(scraps: Jumble) -> Text {
+  scraps.map(((scrap, is_spaced)) => scrap.text + if is_spaced { " " } else { "" }).join("")
+}
+
+test "however jumbled the notes are, nothing is lost or put in" (scraps: Jumble) {
+  text = "1. " + jumbled(scraps)
   expect rewritten_and_undone(text) == text
+}
+
+test "nor is it if any of their words are abbreviations" (scraps: Jumble, names: List<Scrap>) {
+  lines = names.filter(name => name != :new_note).map(name => "{name.text} = Papers")
+  text = "1. " + jumbled(scraps)
+  expect rewritten_and_undone(text, bibliography.read(lines.join("\n"))) == text
+}
+
+test "a jumbled entry is either a work or a bad line" (scraps: Jumble) {
+  for byline in ["", "Bell, Bo. ", "Bell, B. ", "———. "] {
+    for imprint in ["", ". York, 1990."] {
+      line = "{byline}Rome {jumbled(scraps).replace("\n", "")}{imprint}"
+      given = bibliography.read("Al Ames, Troy (Bath, 1800)\n{line}") catch bad {
+        expect bad.lines.map(each => each.number) == [2]
+        continue
+      }
+
+      expect given.works.size == 2
+    }
+  }
 }
 
 test "any text at all can be read" (text: Text) { expect rewritten_and_undone(text) == text }
