@@ -56,7 +56,7 @@ pub data Publication {
   is_only_named: Bool = false,   // It's an abbreviation's wording, which wasn't read as a citation.
 }
 
-fn Publication.has_title_of(self, other: Publication) -> Bool {
+inline fn Publication.has_title_of(self, other: Publication) -> Bool {
   @main_title == other.main_title
     or (@set_off_title is some(title) and title == other.main_title)
     or (other.set_off_title is some(title) and title == @main_title)
@@ -156,10 +156,14 @@ pub fn Work.wording(self) -> Text {
 
 // Books often cite a work in full again in each chapter, perhaps with fewer details. Another
 // edition has another year, and so counts as another work. `other` is the later citation's.
-pub fn Work.is_same_as(self, other: Work) -> Bool {
+pub inline fn Work.is_same_as(self, other: Work) -> Bool {
   claim if self == other { result }
 
-  if not @publication.has_title_of(other.publication) { return false }
+  @publication.has_title_of(other.publication) and @has_details_of(other)
+}
+
+// This is kept apart so that the test of the title, which most works fail, costs no call.
+fn Work.has_details_of(self, other: Work) -> Bool {
   if @publication.is_only_named or other.publication.is_only_named {
     return @publication == other.publication
   }
