@@ -1,5 +1,5 @@
 #!/bin/sh
-# Runs the built program, $PROGRAM, on README.md's example and on four very long books.
+# Runs the built program, $PROGRAM, on README.md's examples and on five very long books.
 set -e
 
 cat > notes.txt <<'END'
@@ -89,3 +89,48 @@ awk 'BEGIN {
 echo 'ibid: 4000 ambiguous and 0 unresolved, of 28,000 citations' | diff - err
 test "$(grep -c '"volume":"ii","pages":"8"' out)" = 8000
 grep -qF '"original":"Ames3999, City3999, 1500","status":"resolved","work":8000,' out
+
+# README.md's example of a bibliography.
+cat > works.txt <<'END'
+Bloch, Marc. Feudal Society. Translated by L. A. Manyon. London, 1961.
+———. Strange Defeat. Oxford, 1949.
+CJ = Journals of the House of Commons
+END
+
+cat > expected <<'END'
+1. Marc Bloch, Feudal Society, trans. L. A. Manyon (London, 1961), 45 [was: Bloch, Feudal, 45].
+2. Marc Bloch, Feudal Society, trans. L. A. Manyon (London, 1961), 46 [was: Bloch, op. cit., 46].
+3. Journals of the House of Commons, vol. ii, 45 [was: CJ, ii, 45].
+4. Journals of the House of Commons, vol. ii, 47 [was: Ibid., 47]. The CJ says no more.
+END
+
+"$PROGRAM" --bibliography works.txt > out <<'END'
+1. Bloch, Feudal, 45.
+2. Bloch, op. cit., 46.
+3. CJ, ii, 45.
+4. Ibid., 47. The CJ says no more.
+END
+diff expected out
+
+# 20,000 notes cite a bibliography of 4,000 books, 4,000 articles and 4,000 abbreviations.
+awk 'BEGIN {
+  for (work = 0; work < 4000; work++) {
+    print "Ames" work ", Ann. Town" work ". Edited by Bo Bell. York, 1990."
+    print "---. \"City" work ".\" Annales 9 (1991): 4-40."
+    print "Cal. CJ" work " = Journals of Town" work
+  }
+}' > works.txt
+awk 'BEGIN {
+  for (i = 0; i < 20000; i++) {
+    work = int(i / 5)
+    if (i % 5 == 0) note = "Ames" work ", Town" work ", 4."
+    if (i % 5 == 1) note = "Ames" work ", op. cit., 5; idem, City" work ", 6."
+    if (i % 5 == 2) note = "The figures are in Cal. CJ" work ", ii, 7."
+    if (i % 5 == 3) note = "Ibid., 8. Cal. CJ" work " says no more."
+    if (i % 5 == 4) note = "Cy Cole, \"Rome" work ",\" in Cal. CJ" work ", 9."
+    print i % 200 + 1 ". " note
+  }
+}' | "$PROGRAM" --json --bibliography works.txt > out 2> err
+test ! -s err
+test "$(grep -c '"status":"resolved"' out)" = 24000
+grep -qF '"work":12000,"citation":"Journals of Town3999, vol. ii, 8"' out
