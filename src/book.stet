@@ -59,6 +59,10 @@ pub fn read(text: Str, bibliography: Bibliography = Bibliography()) -> Book {
   claim result.text == text
   claim cites_known_works(result.entries, given, result.works.size)
 
+  // The bibliography is never counted, and its works keep their numbers and their wording.
+  claim every entry in result.entries { notes.split(text).has(entry.note) }
+  claim resolver.keeps_works(bibliography.works, result.works)
+
   var resolver = Resolver(bibliography.works), entries = List<Entry>(), chapter = 1
   for note in notes.split(text) {
     if note.chapter != chapter { resolver.start_chapter() }

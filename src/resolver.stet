@@ -191,6 +191,15 @@ pub fn Resolver.resolve(edit self, form: Form, written: Locator, issue: Issue?) 
     (old self).has_right_pages(result.places(), form, written, issue)
   }
 
+  // So a work that no citation has listed yet, such as an entry, only gets the page that's written.
+  claim if form is not :full(_) | :idem_full(_) {
+    every place in result.places() {
+      if not cites(old @history, place.work) {
+        place.locator == (old self).written_for(place.work, written, issue).inheriting(Locator {})
+      }
+    }
+  }
+
   // A name or a short title gets all the works that fit it, and no others.
   claim if form is :short(clue)
       and not clue.is_empty()
@@ -279,6 +288,7 @@ pub fn Resolver.resolve(edit self, form: Form, written: Locator, issue: Issue?) 
   prove @last_author() == before.last_author() by { same_last_author(before, self) }
 
   outcome = @outcome_of(Cited { form, written, issue })
+  proof uncited_has_written_page(self, outcome.places(), Cited { form, written, issue })
   prove if before.introduced_by(form) is some(work) {
     counts_full(before.works, @works, work, outcome)
   } by {

@@ -71,3 +71,22 @@ proof fn introduced_is_counted(before: [Work], after: [Work], cited: Work, outco
     prove lists(places, places[0].work) and lists(places, places[1].work)
   }
 }
+
+proof fn uncited_inherits_nothing(resolver: Resolver, form: Form, id: Int) {
+  require not cites(resolver.history, id)
+  claim resolver.inherited(form, id) == Locator {}
+}
+
+proof fn uncited_has_written_page(resolver: Resolver, places: [Place], cited: Cited) {
+  require resolver.has_right_pages(places, cited.form, cited.written, cited.issue)
+  claim every place in places {
+    if not cites(resolver.history, place.work) {
+      place.locator
+        == resolver.written_for(place.work, cited.written, cited.issue).inheriting(Locator {})
+    }
+  } by {
+    if not cites(resolver.history, place.work) {
+      uncited_inherits_nothing(resolver, cited.form, place.work)
+    }
+  }
+}

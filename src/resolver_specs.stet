@@ -66,7 +66,8 @@ spec fn fits_essay(work: Work, essay: Essay) -> Bool {
   work.publication.kind is :essay(_)
     and (essay.authors is none or work.may_be_by(essay.authors))
     and (titles.is_shortening(essay.title, work.publication.title)
-      or essay.main_title == work.publication.main_title)
+      or essay.main_title == work.publication.main_title
+      or essay.main_title == work.publication.set_off_title)
 }
 
 spec fn is_new_essay(work: Work, essay: Essay, earlier: [Work]) -> Bool {
@@ -78,9 +79,10 @@ spec fn is_new_essay(work: Work, essay: Essay, earlier: [Work]) -> Bool {
 
 // Only a work's nickname and possible authors can change, and they're no part of how it's spelled
 // out.
-spec fn keeps_works(before: [Work], after: [Work]) -> Bool {
+pub spec fn keeps_works(before: [Work], after: [Work]) -> Bool {
   before.size <= after.size and every id, work in before {
     after[id].authors == work.authors
+      and after[id].names == work.names
       and Publication { ..after[id].publication, nickname: work.publication.nickname }
         == work.publication
   }
@@ -196,12 +198,16 @@ spec fn last_locator(places: [Place], id: Int) -> Locator {
     any place in places { place.work == id and place.locator == result }
   }
 
+  claim if not lists(places, id) { result == Locator {} }
+
   last = places.last() else return Locator {}
   if last.work == id { last.locator } else { last_locator(places[..places.size - 1], id) }
 }
 
 // Where the work was last cited, or none if that citation was ambiguous.
 spec fn last_certain_locator(history: [Outcome], id: Int) -> Locator? {
+  claim if not cites(history, id) { result is none }
+
   last = try history.last()
   if not lists(last.places(), id) { return last_certain_locator(history[..history.size - 1], id) }
   if last is :resolved(place) { place.locator } else { none }
