@@ -190,6 +190,7 @@ fn take_imprint(passage: Passage, edit parts: List<Part>) -> Part? {
 // These end "What Is History?", "Charles I.", "the U.S." and "John Smith Jr.".
 fn could_end_part(passage: Passage, at: Int) -> Bool {
   if not passage.is_abbreviated(at) { return passage.key(at) is "?" | "!" }
+  if passage.is_italic(at) { return not passage.continues_italics(at) }
   if passage.key(at).char_count() > 1 { return not vocabulary.name_prefixes.has(passage.key(at)) }
 
   is_joined = passage.is_abbreviated(at - 1) and passage.end(at - 1) == passage.start(at)

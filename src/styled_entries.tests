@@ -59,6 +59,7 @@ test "other books" {
     ("Orwell, George. 1984. London, 1949.", "George Orwell, 1984 (London, 1949)"),
     ("Bell, B. St. Paul. York, 1990.", "B. Bell, St. Paul (York, 1990)"),
     ("Bell, Bo. Life in the U.S. York, 1990.", "Bo Bell, Life in the U.S. (York, 1990)"),
+    ("Bell, Bo. *Rome, 44 B. C.* York, 1990.", "Bo Bell, *Rome, 44 B. C.* (York, 1990)"),
     ("Bell, Bo. Whose? Which? York, 1990.", "Bo Bell, Whose? Which? (York, 1990)"),
     ("Bell, Bo. Rome (York, 1990), 4.", "Bo Bell, Rome (York, 1990)"),
     ("Bell, Bo. Rome. Vol. 2. York, 1990.", "Bo Bell, Rome (York, 1990)"),
