@@ -147,25 +147,17 @@ fn Match.is_other_citation(
   is_volume = work.authors is none and passage.kind(@end) == :parenthesis
   has_title = passage.kind(passage.skip_comma(name.end)) == :quote
   has_title
-    or (has_imprint(passage, name.end, other.end)
+    or (works.has_imprint(passage, name.end, other.end)
       and work.publication.date.month is none
       and not is_volume)
     or earlier.recognizes(other.form)
-}
-
-fn has_imprint(passage: Passage, from: Int, to: Int) -> Bool {
-  for at in from..to {
-    if works.dating_of(passage, at) == :imprint { return true }
-  }
-
-  false
 }
 
 // Says whether this only looks like a shortened citation, and runs on over one by an abbreviation.
 // That's so of "The CJ, 45", "CJ and LJ, 45" and "Famously, Pym said so in CJ, 45".
 fn Match.hides_abbreviation(self, passage: Passage, from: Int, has_fit: fn(Clue) -> Bool) -> Bool {
   :short(clue) = @form else return false
-  if @essay is not none or @name_at is not none { return false }
+  if @essay is not none { return false }
 
   var is_prose = @is_tentative or passage.name_at(from) is not none
   for at in from + 1..@end {

@@ -42,6 +42,12 @@ test "a line is bad unless it's just one full citation" {
     "{feudal}; {orders}.",
     "{feudal}. A classic.",
     "Secondary works",
+    "Works that came later (1990)",
+    "See E. P. Thompson, The Making (London, 1963).",
+    "E. P. Thompson, The Making (London, 1963); {orders}.",
+    "Bell, Bo. Rome (York, 1990); {orders}.",
+    "Idem, The Royal Touch (London, 1973).",
+    "Idem. The Royal Touch. London, 1973.",
   )
   expect bad_lines([feudal, line]) == [2]
 }

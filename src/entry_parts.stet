@@ -8,9 +8,11 @@ data Part { start: Int, end: Int }
 // All that follows the authors, as far as the date.
 data Parts { title: Part, details: List<Part>, imprint: Part? }
 
+fn Parts.is_one_part(self) -> Bool { @imprint is none and @details.is_empty() }
+
 // Says whether the first part is set off as a title is, and doesn't look like a detail.
 fn Parts.has_own_title(self, passage: Passage) -> Bool {
-  if @imprint is none and @details.is_empty() { return false }
+  if @is_one_part() { return false }
   if is_marked(passage, @title.start) { return true }
 
   for at in @title.start..@title.end {
@@ -33,6 +35,8 @@ fn split(passage: Passage, from: Int) -> Parts? {
   if is_article { join_journal_name(passage, edit parts) }
 
   // An earlier date means that the line has two entries.
+  if works.has_imprint(passage, from, date_at) { return none }
+
   undated = if imprint is none { parts.size - 1 } else { parts.size }
   if parts[..undated].any(part => part.start > from and has_date(passage, part)) { return none }
 

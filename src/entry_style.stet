@@ -8,6 +8,8 @@ data Styled {
 }
 
 fn read_styled(passage: Passage) -> Styled? {
+  if passage.key(0) is "idem" | "eadem" | "id" | "ibid" { return none }
+
   // In "Hobbes, T. Leviathan. London, 1651", no title would be left after a middle name.
   if bylines.read(passage, has_middle_name: true) is some(byline)
       and split(passage, byline.end)?.has_own_title(passage) == true
@@ -24,6 +26,8 @@ fn read_styled(passage: Passage) -> Styled? {
 
 fn read_after(passage: Passage, byline: Byline?) -> Styled? {
   parts = try split(passage, byline?.end else 0)
+  if byline is none and parts.is_one_part() { return none }  // Only a note's style is like that.
+
   (text, title_size) = parts.spelled_out(passage)
   is_sure = if bylines.is_inverted(passage) {
     parts.imprint is not none or passage.kind(parts.title.start) == :quote

@@ -542,6 +542,14 @@ pub fn dating_of(passage: Passage, opener: Int) -> Dating? {
   :parenthesis
 }
 
+pub fn has_imprint(passage: Passage, from: Int, to: Int) -> Bool {
+  for at in from..to {
+    if dating_of(passage, at) == :imprint { return true }
+  }
+
+  false
+}
+
 // Skips the "64 CLJ" of "'Title' (2005) 64 CLJ 100".
 pub fn skip_law_journal(passage: Passage, from: Int) -> Int {
   if not passage.is_number(from) { return from }
