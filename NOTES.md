@@ -132,12 +132,18 @@
 
 ### With a bibliography
 - "Art. cit.", "Bloch, supra" and "Bloch, cited above" fit an entry only when op. cit. would, and so
-  does an op. cit. with a title or after idem. Citing an essay "in" a book doesn't count for the book.
-- After the file's works, an ibid. or a pointer lists the others in the order that its note has them.
+  does an op. cit. with a title or after idem. An essay that's cited "in" a book doesn't count for
+  the book.
+- An ibid. or a pointer lists the file's works first, and the others in its note's order.
 - A dash stands for the authors of the last entry, even one that follows an abbreviation's " = ". It
   reaches over every other line, and doesn't repeat "ed.". A line that begins with idem is bad.
+- An entry with a series after its title is the same work as a full citation with or without that.
+  A book's entry loses its volume, as a full citation does.
 - An abbreviation for an entry that's the same as two earlier ones names both.
 - An abbreviation's wording that isn't an entry has no author, so an idem after it is unresolved. It
   keeps a final period, and is never the same work as a full citation.
 - A name can come before ibid., op. cit., loc. cit. or a pointer, as a "hereafter" name can.
+- A name that's alone in parentheses or after a colon is a citation. One that's alone before ", and"
+  or ", which" needs a "see" or the like. After an essay's "in", its place needs no digit.
+- A name with no word in it, such as "†", is never found.
 - A "hereafter" doesn't replace a name from the file.

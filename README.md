@@ -6,6 +6,7 @@ titles and pointers to earlier notes, and keeps the original wording beside each
     stet build -o tmp/ibid
     tmp/ibid notes.txt           # or read standard input
     tmp/ibid --json notes.txt    # a line for each citation, for counting
+    tmp/ibid --bibliography works.txt notes.txt
 
 Given these notes:
 
@@ -28,7 +29,8 @@ it prints:
     7. Ibid., 4 [unresolved: it follows an unresolved citation].
 
 If any citations are ambiguous or unresolved, a line on standard error counts them, and the exit
-code is still 0. It's 2 for a wrong option or input that can't be read, and 3 if output was lost.
+code is still 0. It's 2 for a wrong option, input that can't be read or a bad line in the
+bibliography, and 3 if output was lost.
 
 ## What it reads
 The input is UTF-8 text. A note begins with `3.`, `3)`, `3`, `[3]` or `[^3]:`, and may run over
@@ -74,7 +76,8 @@ words, such as `Letters to` and `Letters from`, are one title.
 A full citation with no author may be by the author of the citation before it, if only a comma,
 "and" or both come between them, and so on down a list. So after `Bloch, Feudal Society (London,
 1961), and Strange Defeat (Oxford, 1949)`, the name Bloch fits both, in a shorthand or a later full
-citation. The second is still spelled out with no name. This doesn't apply after a semicolon, or to
+citation. The second is an earlier work, or an entry in the bibliography, if it would be the same
+with that name. Otherwise it's spelled out with no name. This doesn't apply after a semicolon, or to
 a work that's dated to a day.
 
 The rule has a limit each way. The name also fits a listed work that really has no author, such as
@@ -203,6 +206,84 @@ mean a work that could be in volume 92. A roman numeral is only compared if the 
 The rule has a limit each way. A part that's written like a volume, as in `Ibid., II, 7`, is taken
 for one. And a bare number in the book's details, as in `Works, 3 (York, 1990)`, isn't.
 
+## A bibliography
+`--bibliography FILE` gives the works that the notes only name. The file is UTF-8, with an entry or
+an abbreviation on each line. Blank lines, and those beginning with `#`, are skipped. Given this:
+
+    Bloch, Marc. Feudal Society. Translated by L. A. Manyon. London, 1961.
+    ———. Strange Defeat. Oxford, 1949.
+    CJ = Journals of the House of Commons
+
+and these notes:
+
+    1. Bloch, Feudal, 45.
+    2. Bloch, op. cit., 46.
+    3. CJ, ii, 45.
+    4. Ibid., 47. The CJ says no more.
+
+it prints:
+
+    1. Marc Bloch, Feudal Society, trans. L. A. Manyon (London, 1961), 45 [was: Bloch, Feudal, 45].
+    2. Marc Bloch, Feudal Society, trans. L. A. Manyon (London, 1961), 46 [was: Bloch, op. cit., 46].
+    3. Journals of the House of Commons, vol. ii, 45 [was: CJ, ii, 45].
+    4. Journals of the House of Commons, vol. ii, 47 [was: Ibid., 47]. The CJ says no more.
+
+A work in the file counts as already cited, and ranks equally with those from the notes. But op.
+cit. and loc. cit. only fit it once a citation has been counted for it or listed it as a candidate,
+and no ibid., idem or pointer refers to an entry. The file's works are numbered and listed first, in
+its order, and keep their first wording.
+
+A line is bad if it's neither an entry nor an abbreviation with both sides, or has a dash with no
+authors to stand for. Then no notes are printed, and standard error names each bad line.
+
+### Entries
+An entry is one full citation as a note would give it, or a book, article or essay in bibliography
+style. In that style, names that come surname first are turned round, the periods between parts
+become commas, and the imprint goes in parentheses. "In", "edited by" and "translated by" become
+"in", "ed." and "trans.", and other words are kept. `———.` or `---.` stands for the authors of the
+entry before. Any entry's pages are dropped, and so is a web address after them.
+
+These are the limits:
+- The date has to come last, apart from pages and a web address. So author-date style is a bad line,
+  and so is an entry with a remark or "2 vols." after its imprint.
+- The styles can't be freely mixed. `Bell, Bo. Rome, York, 1990` and `Bell, B., Rome. York, 1990`
+  are bad, and `Bell, B. Rome (York, 1990)` is kept as a note's wording, with the title "B. Rome".
+- A period in a plain title ends it, unless it's an initial's or a common abbreviation's. The other
+  way, `Vitamin C. York, 1990` is bad, though `Charles I.` is read. Italics avoid both.
+- One word after an author's initials is a middle name if a title follows it, as in `Woodward, C.
+  Vann. Origins.` So a title of one word is misread before a series, as in `Bell, B. Rome. Past and
+  Present Publications.`, unless that has a word such as "Series" or "Classics". Italics avoid that.
+- Numbers after the title of an essay's book are its pages, unless they begin with one from 1000 to
+  2100. So `In Rome, 300–600.` loses them, unless they're in italics or `, edited by` follows.
+- A body whose name a note's reader wouldn't take for an author, such as `Commission on the Poor`,
+  is part of the title.
+
+### Abbreviations
+`CJ = Journals of the House of Commons` gives a work a name, which is all that's before the first
+` = `. If the rest is an entry, it's that work. Otherwise it's a book, kept word for word, that only
+its names fit. The same wording twice is one work.
+
+A name matches as whole words, with the same capitals, in italics or not, and the longest wins. It's
+a citation if a place with a digit or "s.v." follows it, or if it's alone in its clause apart from
+"see" and the like. Otherwise it's commentary. Its place is read as after an ibid., but nothing is
+inherited. An essay can be "in" it. It lists every work that has that name, also from a "hereafter",
+and any other that its words fit as an author or a short title.
+
+It's left alone inside another citation. That's so in a shorthand's place, after an article's title
+or a volume's number, as in `88 HLR 1457`, and after an author, as in `Bloch, FS, 45`. It's also so
+at the start of a full citation with an imprint, or of a shortened one that an earlier work fits.
+
+These are the limits:
+- Prose can pass for a place, as in `The AHR, founded in 1895, agreed`. The other way, `CJ, passim`
+  and `CJ, xii` are commentary, and so an ibid. reaches over them if their note has a citation.
+- As after an ibid., a place that begins with a number ends at a slash. So `SP 16/451/57` is page 16
+  if SP is the name, though it's whole in `TNA, SP 16/451/57`. That needs its comma.
+- A second name is part of a place that's taken word for word, as in `Ibid., CJ, 45` or `TNA, HO
+  42/95, CJ, 45`. A semicolon avoids that.
+- A capitalized word and a comma that open a clause are taken for an author, so `Famously, CJ, 45`
+  is unresolved.
+- A mistake in the entry after ` = ` isn't reported, since that's then a wording with no date.
+
 ## JSON
 Each line has `chapter`, `note`, `original` and `status`. A `resolved` citation adds `work`,
 `citation`, and `volume` and `pages` if it has them. An `ambiguous` one adds `candidates`, each with
@@ -212,21 +293,25 @@ those four fields, and an `unresolved` one adds `reason`. All citations of a wor
     {"chapter":1,"note":"2","original":"Ibid.","status":"resolved","work":1,"citation":"Marc Bloch, Feudal Society (London, 1961), 45","pages":"45"}
 
 ## What's proved, and what's tested
-The proofs begin once a citation has been read from the text, and hold for any sequence of
-citations. They take as given whether a name or a title fits a work, whether two works, books,
-issues or volumes are the same, and where each note and chapter ends.
+The proofs begin once a citation has been read from the text, and hold for any sequence of citations
+and any bibliography. They take as given whether a name or a title fits a work, whether two works,
+books, issues or volumes are the same, and where each note and chapter ends.
 
 ### Proved
 **Which work a citation gets**
-- A shorthand by itself adds no work, and only gets works that an earlier citation in the book
-  introduced. Nothing later moves a work, or changes anything in it but its "hereafter" name and the
-  authors that it may have from a list.
+- Every citation that's reported stands in a note. The bibliography's works come first, in order.
+- A shorthand by itself adds no work, and only gets works that are in the bibliography or that an
+  earlier citation introduced. Nothing later moves a work, or changes anything in it but its
+  "hereafter" name and the authors that it may have from a list.
 - A full citation gets each earlier work that's the same, or else is one new work.
 - A shorthand gets every work that it may mean and no others. It's resolved if there's just one, and
   lists them all if there are more. But it's unresolved if it was found to name another issue of an
   article that it may mean, or another volume of such an essay. So it is if it may mean only
   articles, and names a volume that none of them is in.
-  - A shortened citation or a loc. cit. may mean any earlier work that its name or title fits.
+  - A shortened citation may mean any work in the bibliography or the earlier notes that its name or
+    title fits. An abbreviation fits every work that was found to have it.
+  - So may an op. cit. or a loc. cit., but a work in the bibliography only if an earlier citation
+    was counted for it or listed it.
   - A pointer may mean those that fit in the note that it names. A bare pointer is unresolved if any
     citation in that note is.
   - An ibid. may mean the works of the last citation in its own note, or else of all those in the
@@ -249,6 +334,7 @@ issues or volumes are the same, and where each note and chapter ends.
   work in the citations that it refers to. Loc. cit. inherits that of the work's latest citation,
   and none if that was ambiguous. No other shorthand inherits a page, and nor does one with its own
   volume. Nor does an essay in a shorthand, if that essay is resolved.
+- A shorthand inherits nothing for a work that no citation has listed yet, such as an entry.
 
 **What's written out**
 - The rewritten notes are the input with nothing changed but its citations. Each of those keeps its
@@ -266,6 +352,8 @@ program isn't proved to be free of panics.
   shortened citations before other words or after an ibid., an idem in prose, which form a wording
   has, where it ends, and when a period is added. So it's only tested that a work is one work at any
   page, that its first wording has no page in it, and that no commentary is taken into a citation.
+- Reading the bibliography: its bad lines, spelling out its entries and dropping their pages, and
+  which works have which names. Finding those names in the notes, and the order of candidates.
 - Which authors a listed work may have, and which one it was cited under, for an idem after it.
 - Remembering the volume that an essay was cited in.
 - Passing each citation on with the page and issue that were read for it, and its note's number.
@@ -275,10 +363,11 @@ program isn't proved to be free of panics.
   its candidates when none is written, encoding the JSON, and reading and printing.
 
 The tests have examples of each form, and compare the whole output for generated books with a plain
-model's. They undo the marks in jumbled notes and expect the input back, write a page in many ways
-after each shorthand that could inherit one, draw works at different pages and pairs of issues, and
-compare lettered pages with numbers. They wrap notes and put lists in them, pair works that look
-alike, and compare idem with the author's name, a listed work with a named one, a high page with a
-low one, and a comma with a semicolon. They also run books of 20,000 notes, which take from
-one second to a few. Time grows with the number of citations times the number of works, so give it a
-book at a time.
+model's, with and without a bibliography. They undo the marks in jumbled notes and expect the input
+back, write a page in many ways after each shorthand that could inherit one, draw works at different
+pages and pairs of issues, and compare lettered pages with numbers. They wrap notes and put lists in
+them, pair works that look alike, and compare idem with the author's name, a listed work with a
+named one, a high page with a low one, a comma with a semicolon, an entry with a note's full
+citation, and an abbreviation's place with an ibid.'s. They also run books of 20,000 notes, which
+take from one second to a few. Time grows with the number of citations times the number of works, so
+give it a book at a time.
