@@ -28,8 +28,10 @@ fn Item.full(self) -> Text { (@piece?.heading() else "") + @source.full() }
 fn Item.surname(self) -> Str { @piece?.surname else @source.surname }
 fn Item.keyword(self) -> Str { @piece?.keyword else @source.keyword }
 
-// An item in the bibliography, which may be in either style, and may have an abbreviation.
-data Given { item: Item, is_styled: Bool, name: Name? }
+// An item in the bibliography, which may have an abbreviation.
+data Given { item: Item, style: Style, name: Name? }
+
+type Style = as_in_note | surname_first | with_periods
 
 table Name | text: Str {
   initials | "AB"
@@ -38,7 +40,12 @@ table Name | text: Str {
 
 fn Given.line(self) -> Text {
   (source, name) = (@item.source, if @name is some(name) { "{name.text} = " } else { "" })
-  if not @is_styled or @item.piece is not none { return "{name}{@item.full()}, 99." }
+  if @style == :surname_first {
+    (given, surname) = (@item.piece?.given else source.given, @item.surname())
+    return "{name}{surname}, {given}{@item.full().trim_prefix("{given} {surname}")}"
+  }
+
+  if @style == :as_in_note or @item.piece is not none { return "{name}{@item.full()}, 99." }
   "{name}{source.surname}, {source.given}. {source.title}. London, {source.year}."
 }
 
