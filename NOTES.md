@@ -22,6 +22,8 @@
 9. An ibid. or idem with no name is never resolved from a note earlier than the one just before it.
 10. The bibliography is never counted: every citation that's reported stands in a note, and no page
     is ever inherited from an entry.
+11. An entry is the same work whether its author's name is given surname first or last. README.md
+    gives the rule for telling given names from a title, and its limits.
 
 ## Other rules
 - Where it's a choice between a gap and a guess, the program leaves the gap, since a wrong count is
@@ -137,6 +139,10 @@
 - An ibid. or a pointer lists the file's works first, and the others in its note's order.
 - A dash stands for the authors of the last entry, even one that follows an abbreviation's " = ". It
   reaches over every other line, and doesn't repeat "ed.". A line that begins with idem is bad.
+- After an entry with commas whose names were turned round, what follows "———," is read as a note if
+  it can be, so "edited by" is kept. After any other entry, it's read in bibliography style.
+- Among an entry's three given names, "J.-P." is one and "de" is none. An initial needs no period.
+  "Ed." with a period is a role, and "St" goes with a surname as "de" does.
 - An entry with a series after its title is the same work as a full citation with or without that.
   A book's entry loses its volume, as a full citation does.
 - An abbreviation for an entry that's the same as two earlier ones names both.

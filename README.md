@@ -258,6 +258,31 @@ These are the limits:
 - A body whose name a note's reader wouldn't take for an author, such as `Commission on the Poor`,
   is part of the title.
 
+### An entry with commas, surname first
+An entry in a note's form may begin with a surname, a comma, up to three given names or initials,
+any coauthors or "ed.", and then a comma and the title. Its names are turned round, and the rest is
+read as in a note. So `Thomas, Keith, Religion and the Decline of Magic (London, 1971)` is the same
+work as a note's `Keith Thomas, Religion…`, and is spelled out like that. `———,` stands for those
+authors in the next entry.
+
+The words after the first comma are given names only if the surname is one word, apart from "de",
+"Le" and the like, and a title still follows. Initials alone count after any surname. Details that
+begin with a number or a lower-case word aren't a title, and nor is a volume, an edition, the place
+in `Hobbes, Leviathan, London, 1651` or the journal in `Scott, Gender, AHR 91 (1986): 4`.
+
+The rule has a limit each way:
+- A short title is taken for given names if other capitalized details follow it. So `Marx, Capital,
+  Penguin Classics (London, 1976)` is by "Capital Marx". Likewise `Ames, Bell, Cole and Dunn, Rome`
+  is by "Bell Ames". Begin with a given name or an initial to avoid both.
+- Given names are taken for a title after a longer surname, as in `Le Roy Ladurie, Emmanuel,
+  Montaillou (London, 1978)`, or if there are more than three. So they are if the real title could be
+  a detail, as in `Burke, Peter, Popular Culture, 1978`. Such a work is counted again if a note cites
+  it in full. `Orwell, George, 1984 (London, 1949)` is a bad line. Put the surname last to avoid
+  these.
+
+Coauthors need an "and", and each needs a given name or an initial, all in the same order. Names in
+the notes aren't turned round, so a note's own `Thomas, Keith, Religion…` is another work.
+
 ### Abbreviations
 `CJ = Journals of the House of Commons` gives a work a name, which is all that's before the first
 ` = `. If the rest is an entry, it's that work. Otherwise it's a book, kept word for word, that only

@@ -1,9 +1,10 @@
 // Reads the list of works at the back of a book, which has an entry or an abbreviation on each
 // line.
-part entry_parts, entry_style
+part entry_commas, entry_parts, entry_style
 
 import unicode
 import ./abbreviations { Names }
+import ./authors
 import ./bylines { Byline }
 import ./citations
 import ./dates { Date }
@@ -70,12 +71,21 @@ fn Bibliography.read_entry(edit self, line: Str) -> Work? {
   passage = Passage(line)
   if bylines.skip_dash(passage) is some(end) {
     byline = @last_byline else fail Problem.no_authors
-    return (try read_after(passage, try byline.repeated(passage, end))).work
+    repeated = try byline.repeated(passage, end)
+    if byline.is_in_note_form and read_as_note_by(passage, repeated) is some(work) { return work }
+    return read_after(passage, repeated)?.work
   }
 
   // Some lines can be read in either style, such as "Peter Ackroyd, T. S. Eliot (London, 1984)".
   styled = read_styled(passage)
-  noted = if styled?.is_sure == true { none } else { read_as_note(line) }
+  is_sure = styled?.is_sure == true
+  if (not is_sure or has_place_after_comma(passage))
+      and read_inverted(passage, line) is some((work, byline)) {
+    @last_byline = byline
+    return work
+  }
+
+  noted = if is_sure { none } else { read_as_note(line) }
   work = noted else (try styled).work
   @last_byline = if work.authors is some(authors) {
     Byline { wording: authors.wording, authors }

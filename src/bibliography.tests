@@ -14,7 +14,7 @@ fn bad_lines(lines: [Str]) -> List<Int> {
 test "an entry that's given as in a note keeps its wording, without its pages" {
   entry = each(
     "{feudal}",
-    "Thompson, E. P., *The Making*, London, 1963",
+    "E. P. Thompson, *The Making*, London, 1963",
     "Marc Bloch, Feudal Society. London: Routledge, 1961",
     "Bloch, Feudal Society, trans. L. A. Manyon (London, 1961)",
     "Peter Ackroyd, T. S. Eliot (London, 1984)",

@@ -1,5 +1,7 @@
-// Reads the authors that an entry in bibliography style begins with, as in "Clark, Peter, and Paul
-// Slack, eds.", and words them as a note would.
+// Reads the authors that a bibliography's entry begins with, as in "Clark, Peter, and Paul Slack,
+// eds.", and words them as a note would.
+part inverted_bylines
+
 import ./authors { Authors }
 import ./tokens { Passage }
 import ./vocabulary
@@ -8,7 +10,8 @@ pub data Byline {
   wording: Text,
   authors: Authors?,  // This is none if a note's reader wouldn't take the wording for names.
   role: Text = "",
-  end: Int = 0,  // Where the title begins.
+  end: Int = 0,                   // Where the title begins.
+  is_in_note_form: Bool = false,  // It's been turned round from an entry that has only commas.
 }
 
 // Says whether the entry begins with a surname, a comma and a given name.
@@ -17,7 +20,19 @@ pub fn is_inverted(passage: Passage) -> Bool { find_given_names(passage, 0) is n
 // An initial's period may end the byline too. If `has_middle_name`, one more name follows it, as in
 // "Woodward, C. Vann."
 pub fn read(passage: Passage, has_middle_name: Bool = false) -> Byline? {
-  var (wording, end) = try read_person(passage, 0, has_middle_name)
+  first = try read_person(passage, 0, has_middle_name)
+  byline = try read_list(passage, first, at => read_person(passage, at, false), name_of)
+  Byline { ..byline, end: try skip_period(passage, byline.end) }
+}
+
+// Reads any coauthors and role that follow the first author, and ends just after them.
+fn read_list(
+  passage: Passage,
+  first: (Text, Int),
+  read_coauthor: fn(Int) -> (Text, Int)?,
+  to_name: fn(Str) -> authors.Name?,
+) -> Byline? {
+  var (wording, end) = first
   var people: List<Text> = [wording], is_complete = true
   while people.size == 1 or not is_complete {
     at = passage.skip_comma(end)
@@ -25,7 +40,7 @@ pub fn read(passage: Passage, has_middle_name: Bool = false) -> Byline? {
     if not is_last and at == end { break }
 
     name_at = if is_last { at + 1 } else { at }
-    (person, person_end) = read_person(passage, name_at, false) else break
+    (person, person_end) = read_coauthor(name_at) else break
 
     // In a list of two, the comma only closed the name that was turned round.
     if at > end and (people.size > 1 or not is_last) { wording.add(",") }
@@ -44,12 +59,12 @@ pub fn read(passage: Passage, has_middle_name: Bool = false) -> Byline? {
   }
 
   (role, role_end) = read_role(passage, end)
-  names = people.filter_map(person => name_of(person))
+  names = people.filter_map(person => to_name(person))
   Byline {
     wording,
     authors: if names.size == people.size { Authors { wording, names, has_more } } else { none },
     role,
-    end: try skip_period(passage, role_end),
+    end: role_end,
   }
 }
 
@@ -109,6 +124,11 @@ fn read_person(passage: Passage, from: Int, has_middle_name: Bool) -> (Text, Int
     name = name_wording(passage, from, end)
   }
 
+  with_generation(passage, name, end)
+}
+
+// Adds any "Jr." or "III" that follows the name.
+fn with_generation(passage: Passage, take name: Text, end: Int) -> (Text, Int) {
   if passage.key(end) is "jr" | "sr" { return ("{name} {passage.wording(end, end + 1)}", end + 1) }
   if passage.kind(end) != :comma { return (name, end) }
 

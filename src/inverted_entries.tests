@@ -74,6 +74,18 @@ test "its given names are no part of its title, and go with an idem" {
   ]
 }
 
+test "that goes for a byline that isn't read as one in a note" {
+  (written, name, surname) = each(
+    ("Ames, A", "A Ames", "Ames"),
+    ("Bell, Wm.", "Wm. Bell", "Bell"),
+    ("Bell, Bo, ed. and trans.", "Bo Bell, ed. and trans.", "Bell"),
+  )
+  work = "{name}, Rome (York, 1990)"
+  notes: List<Str> = ["{work}, 3.", "{surname}, Rome, 4.", "Zeb {surname}, Rome, 5."]
+  expect counted(notes, ["{written}, Rome (York, 1990)"])
+    == ["1: {work}, 3", "1: {work}, 4", "no_fit: Zeb {surname}, Rome, 5"]
+}
+
 test "a dash stands for those authors" {
   (written, name) = each(bylines + [("Hill, C., and Bo Bell, eds.", "C. Hill and Bo Bell")])
   for publication in publications {
@@ -96,6 +108,7 @@ test "an entry with no given names after its first comma keeps its wording" {
     "Marx, *Capital*, Penguin Classics (London, 1976)",
     "Ames, Bell, and Cole, Rome (York, 1990)",
     "Ames, Bell, and Cole, Rome, York, 1990",
+    "Ames, Ed., Rome (York, 1990)",
     "King, Jr., Why We Can't Wait (New York, 1964)",
     "Hay, Property, in Essays (London, 1975)",
     "Scott, Gender, Past and Present 91 (1986)",
@@ -125,6 +138,11 @@ test "so does one whose title only has details after it" {
 }
 
 test "a line isn't made into an entry by taking its title for a name" {
-  line = each("Plato, Republic, ii, The Cave (York, 1990)", "Ames, Bell, and Cole, see Rome (1990)")
+  line = each(
+    "Plato, Republic, ii, The Cave (York, 1990)",
+    "Ames, Bell, and Cole, see Rome (1990)",
+    "See Bell, B., Rome (York, 1990)",
+    "Idem, Rome, Penguin (York, 1990)",
+  )
   expect bibliography.read(line) fails bibliography.BadLines { .. }
 }
