@@ -1,9 +1,91 @@
 // A shelf mark that's read is kept whole, and takes in nothing from the sentence after it.
-import ./examples { printed }
+import ./examples { numbered, printed, read_with }
+import ./report
 
-const given: List<Str> = ["TNA = Archives", "HO = Home Office"]
+const given: List<Str> = ["TNA = Archives", "HO = Home Office", "MS = Manuscript"]
+const feudal = "Marc Bloch, Feudal Society (London, 1961)"
+
+const sentences: List<Str> = [
+  "Few have read it.",
+  "The 1731 fire spared it.",
+  "A copy survives.",
+  "I doubt it.",
+  "Only 3 leaves survive.",
+  "MS copies went round.",
+  "C. Hill agrees.",
+  "Sadly, it's lost.",
+  "\"Burn this,\" it says.",
+  "See Bloch, Feudal, 9.",
+  "Bloch, Feudal, 9.",
+  "Bloch, p. 9.",
+  "*Feudal*, 9.",
+  "HO 40.",
+]
+
+// Expects the mark to be the whole place after each shorthand, whatever comes next. What comes next
+// has to be read as it is after a plain page.
+fn check_whole(mark: Str, gap: Str = ", ") {
+  period = if mark.ends_with(".") { "" } else { "." }
+  for shorthand in ["TNA", "*TNA*", "Ibid.", "TNA, loc. cit."] {
+    citation = "{shorthand}{gap}{mark}"
+    expanded = "Archives, {mark} [was: {citation}]"
+    expect after_archives("{citation}{period}\n4. Ibid.")
+      == "{expanded}.\n4. Archives, {mark} [was: Ibid.]."
+    expect after_archives("{citation}\n\nSo few have read it.").starts_with(expanded)
+    for rest in ["; few have read it.", ", which few have read.", " (a draft)."] {
+      expect after_archives(citation + rest) == expanded + rest
+    }
+
+    for sentence in sentences {
+      usual = after_archives("TNA, 7. {sentence}").trim_prefix("Archives, 7 [was: TNA, 7]")
+      expect after_archives("{citation}{period} {sentence}") == expanded + usual
+    }
+  }
+}
+
+fn after_archives(note: Str) -> Text {
+  output = report.rewritten(read_with(given, numbered([feudal, "TNA, 1.", note])))
+  (output.cut_text("\n3. ").1 else panic("there's a third note")).trim_end()
+}
 
 test "the sentence after a shelf mark's \"ff.\" is no part of it" {
   expect printed(["TNA, HO 42/95, fols. 3 ff. Few have read it."], given)
     == ["Archives, HO 42/95, fols. 3 ff. [was: TNA, HO 42/95, fols. 3 ff.]. Few have read it."]
+}
+
+test "a shelf mark ends with its sentence, whatever its last word is" {
+  check_whole(
+    each(
+      "HO 42/95",
+      "HO 42/95/A.",
+      "HO 42/95, fols. 3 ff.",
+      "HO 42/95, fol. 3 v.",
+      "HO 42/95, pt. I.",
+      "HO 42/95, Smith to Jones, 3 Jan.",
+      "HO 42/95, Smith to Jones, n.d.",
+      "Harley MS 286 B.",
+      "Cotton MS Titus B. i. 4",
+    )
+  )
+}
+
+test "other periods inside one don't end it" {
+  check_whole(
+    each(
+      "HO 42/95, Col. Fletcher to Mr. J. C. Smith, 3 Jan. 1820",
+      "HO 42/95, J. Smith's deposition, f. A3",
+      "HO 42/95 Smith v. The Mayor",
+      "HO 42/95, s.v. The Mayor",
+      "Portland MSS, J. Smith to Jones, 3 May 1820",
+      "MS. Diary of Smith 12",
+      "Harley MS. 286",
+    )
+  )
+}
+
+test "a word that can only begin a sentence ends one after any abbreviation" {
+  mark =
+    each("HO 42/95, Smith to J. B.", "HO 42/95, Smith & Co.", "Harley MSS.", "Cotton MS Nero D.")
+  expect after_archives("Ibid., {mark} The rest is lost.")
+    == "Archives, {mark} [was: Ibid., {mark}]. The rest is lost."
 }
