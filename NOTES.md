@@ -24,6 +24,8 @@
     is ever inherited from an entry.
 11. An entry is the same work whether its author's name is given surname first or last. README.md
     gives the rule for telling given names from a title, and its limits.
+12. A shelf mark that's read is kept whole, and takes in nothing from the sentence after it.
+    README.md gives the limits of the rules for where one ends.
 
 ## Other rules
 - Where it's a choice between a gap and a guess, the program leaves the gap, since a wrong count is
@@ -64,7 +66,8 @@
 - An ibid. with a page but no volume stays in the same volume. One with a new volume inherits no
   page.
 - An unusual place after ibid., such as "Smith to Jones, 3 May 1820", is kept word for word as its
-  page, unless it names another issue, or the same one and then a page.
+  page, unless it names another issue, or the same one and then a page. It ends with its sentence
+  or paragraph, as a shelf mark does. A comma or a word such as "to" leads it over a blank line.
 - After an article, a shorthand also names another issue if it gives another month ("Ibid., June
   1987, 7"), or the same year with another number and then a page ("Ibid., 91, no. 3 (1986): 14").
 - A shorthand is unresolved if it names another issue of any work that it may mean, so "Scott, op.

@@ -128,7 +128,7 @@ fn read_free_place(passage: Passage, start: Int) -> (Locator, Int)? {
 fn ends_free_place(passage: Passage, at: Int, start: Int) -> Bool {
   word_at = passage.skip_comma(at)
   passage.kind(at) is :stop | :parenthesis | :closer | :edge
-    or (at > start and ends_with_stop(passage, at))
+    or (at > start and (ends_with_stop(passage, at) or ends_with_sentence(passage, start, at)))
     or vocabulary.back_references.has(passage.key(word_at))
     or ((word_at > at or at == start) and vocabulary.connectives.has(passage.key(word_at)))
 }

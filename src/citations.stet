@@ -1,7 +1,7 @@
 // Separates a note's citations from its commentary. Some wordings can only be told apart by the
 // earlier works that a name and a title fit.
 part abbreviated, back_references, before_words, essays, high_pages, lettered_pages, pointers
-part same_author, short_titles, unread_pages
+part same_author, shelf_marks, short_titles, unread_pages
 
 import ./abbreviations { Names }
 import ./authors { Authors }

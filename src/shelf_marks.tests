@@ -58,6 +58,7 @@ test "a shelf mark ends with its sentence, whatever its last word is" {
     each(
       "HO 42/95",
       "HO 42/95/A.",
+      "HO 42/95, unfoliated",
       "HO 42/95, fols. 3 ff.",
       "HO 42/95, fol. 3 v.",
       "HO 42/95, pt. I.",

@@ -1,0 +1,94 @@
+// A shelf mark is a place that's taken word for word, as in "TNA, HO 42/95, fols. 3 ff.". This says
+// which of its periods end the sentence.
+part of citations
+
+// Says whether the sentence ends with the place start..end, though it has no period of its own.
+fn ends_with_sentence(passage: Passage, start: Int, end: Int) -> Bool {
+  leads_on = passage.kind(end - 1) == :comma
+    or (vocabulary.minor_words.has(passage.key(end - 1)) and not passage.is_capitalized(end - 1))
+    or locators.is_marker(passage, end - 1)
+  if passage.follows_blank_line(end) and not leads_on { return true }
+  if not holds_period(passage, end) or has_digit(passage, end, end + 1) { return false }
+
+  last = end - 1
+  follows_digit = last > start and has_digit(passage, last - 1, last)
+  if passage.key(last) == "v" and not follows_digit { return false }  // As in "s.v. The Mayor".
+  if could_end_shelf_mark(passage, start, last) {
+    is_suffix = follows_digit and passage.is_lower_case(last)
+    return is_suffix or not continues_shelf_mark(passage, end)
+  }
+
+  opens_sentence(passage, end) and has_digit(passage, start, end)
+}
+
+// That's so of the last word in "3 ff.", "3 Jan.", "95/A.", "MS Nero D." and "Harley MSS.", but not
+// of the initial in "Smith to J. Jones".
+fn could_end_shelf_mark(passage: Passage, start: Int, last: Int) -> Bool {
+  if says_manuscript(passage, last) { return passage.kind(last - 1) != :comma }
+
+  key = passage.key(last)
+  if key.size > 1 and key != "ff" and not vocabulary.months.has(key) { return false }
+
+  for at in reverse start..last {
+    is_in_mark = has_digit(passage, at, at + 1)
+      or says_manuscript(passage, at)
+      or passage.key(at) == "/"
+      or (locators.is_marker(passage, at) and not passage.is_capitalized(at))
+    if is_in_mark or not passage.is_capitalized(at) { return is_in_mark }
+  }
+
+  false
+}
+
+// Says whether the words after a period are more of a shelf mark, and not a sentence or a citation.
+fn continues_shelf_mark(passage: Passage, from: Int) -> Bool {
+  if passage.follows_blank_line(from) { return false }
+
+  var end = from
+  while names_collection(passage, end) {
+    if says_manuscript(passage, end) and passage.is_abbreviated(end) { return true }
+    end += 1
+  }
+
+  is_number = has_digit(passage, end, end + 1)
+    or (passage.is_lower_case(end) and locators.is_roman(passage, end))
+  if end == from { return is_number }
+  if says_manuscript(passage, end - 1)
+      or passage.key(end - 1).size == 1
+      or locators.is_roman(passage, end - 1) {
+    return is_number or passage.kind(end) != :word or passage.is_abbreviated(end)
+  }
+
+  // Any other word could begin "Only 3 survive" or "Bloch, p. 9".
+  if is_number { return not locators.runs_into_prose(passage, end + 1) }
+  passage.kind(end) is :stop | :edge
+    or vocabulary.leaf_markers.has(passage.key(passage.skip_comma(end)))
+}
+
+fn names_collection(passage: Passage, at: Int) -> Bool {
+  is_other_work =
+    passage.is_italic(at) or (passage.name_at(at) is not none and passage.key(at).size > 1)
+  says_manuscript(passage, at)
+    or (passage.is_capitalized(at)
+      and not has_digit(passage, at, at + 1)
+      and not opens_sentence(passage, at)
+      and not is_other_work)
+}
+
+// "A" and "I" can be a shelf mark's letters.
+fn opens_sentence(passage: Passage, at: Int) -> Bool {
+  passage.key(at).size > 1 and vocabulary.common_words.has(passage.key(at))
+}
+
+// The capitals tell it from the "Ms." before a name.
+fn says_manuscript(passage: Passage, at: Int) -> Bool {
+  passage.key(at) is "ms" | "mss" and passage.wording(at, at + 1).contains("MS")
+}
+
+fn has_digit(passage: Passage, from: Int, to: Int) -> Bool {
+  for at in from..to {
+    if passage.key(at).bytes.any(byte => byte.is_digit()) { return true }
+  }
+
+  false
+}
