@@ -412,3 +412,26 @@ test "a title after a surname isn't taken for a given name" with scenarios {
     """
   check_with_works(works, notes, expected)
 }
+
+test "a shelf mark that begins with a number is kept whole" with scenarios {
+  works = """
+    HO = Home Office Papers
+    SP = State Papers
+    TNA = The National Archives
+    """
+  notes = """
+    1. HO 42/95, fol. 3. Few have read it.
+    2. Ibid.
+    3. Ibid., 42/97.
+    4. SP 16/451/57; HO 40/1.
+    5. TNA, SP 16/451/58.
+    """
+  expected = """
+    1. Home Office Papers, 42/95, fol. 3 [was: HO 42/95, fol. 3]. Few have read it.
+    2. Home Office Papers, 42/95, fol. 3 [was: Ibid.].
+    3. Home Office Papers, 42/97 [was: Ibid., 42/97].
+    4. State Papers, 16/451/57 [was: SP 16/451/57]; Home Office Papers, 40/1 [was: HO 40/1].
+    5. The National Archives, SP 16/451/58 [was: TNA, SP 16/451/58].
+    """
+  check_with_works(works, notes, expected)
+}
