@@ -90,3 +90,52 @@ test "a word that can only begin a sentence ends one after any abbreviation" {
   expect after_archives("Ibid., {mark} The rest is lost.")
     == "Archives, {mark} [was: Ibid., {mark}]. The rest is lost."
 }
+
+type Number = Int where 1 <= it <= 2000
+
+test "numbers that are joined by slashes are kept whole" (first: Number, more: List<Number>) {
+  // A last number of three figures keeps them from being a date.
+  numbers = ([first] + more.first_items(3) + [451]).map(number => "{number}").join("/")
+  shorthand = each("TNA ", "TNA, ", "Ibid., ", "Id. at ")
+  for rest in ["", ", fol. 3", ", Smith to Jones, 3 May 1820"] {
+    citation = "{shorthand}{numbers}{rest}"
+    expect after_archives("{citation}. Few agree.")
+      == "Archives, {numbers}{rest} [was: {citation}]. Few agree."
+  }
+}
+
+test "a shelf mark with slashes needs no comma, and ends as one that begins with a word does" {
+  mark = each(
+    "42/95",
+    "42/95/A.",
+    "42a/B/95b",
+    "42/95–97, 99",
+    "16/4/57/2",
+    "1640/1, p. 12",
+    "42/95 m. 3d",
+    "42/95, fols. 3 ff.",
+    "42/95, Col. Fletcher to Jones, 3 Jan.",
+  )
+  check_whole(mark, each(", ", " "))
+  check_whole("SP {mark}")
+}
+
+test "nor is one cut at a slash if it begins like a lettered page or a folio" {
+  check_whole(each("E179/12/3, m. 2", "F 16/4", "no. 42/95"))
+}
+
+test "what leads up to the numbers is no part of the place" {
+  citation = each("Ibid., p. 45/6", "Ibid., at pp. 45/6", "TNA: 45/6")
+  expect after_archives("{citation}.") == "Archives, 45/6 [was: {citation}]."
+}
+
+test "a date in figures, a volume and a slash between citations make no shelf mark" {
+  (citation, place, rest) = each(
+    ("Ibid., 3/5/1666", "3/5/1666", " records the fire."),
+    ("Ibid., 2:45", "vol. 2, 45", "/6."),
+    ("Ibid., 45", "45", " / so few agree."),
+    ("Ibid.", "1", "\n\n42/95 of them agreed."),
+  )
+  period = if citation == "Ibid." { "." } else { "" }
+  expect after_archives(citation + rest) == "Archives, {place} [was: {citation}]{period}{rest}"
+}
