@@ -188,7 +188,7 @@ that's dated to a day, as in `Ibid., May 5, 1920, 7`.
 
 A date in figures, such as `5/5/1920`, `5.5.20` or `1920-05-05`, is another issue after any work
 that's dated to a day, even if it may be the same day. After any other work, it's the page, whole.
-It needs a day, a month and a year, so `Ibid., 5/5` is page 5.
+It needs a day, a month and a year, so `Ibid., 5/5` is just a place.
 
 If a shorthand names the same issue again and a page follows, as in `Scott, loc. cit., 91 (1986):
 1060` or `Ibid., May 3, 1920, 7`, that page alone is its page. After an ibid., op. cit. or loc. cit.
@@ -301,8 +301,7 @@ at the start of a full citation with an imprint, or of a shortened one that an e
 These are the limits:
 - Prose can pass for a place, as in `The AHR, founded in 1895, agreed`. The other way, `CJ, passim`
   and `CJ, xii` are commentary, and so an ibid. reaches over them if their note has a citation.
-- As after an ibid., a place that begins with a number ends at a slash. So `SP 16/451/57` is page 16
-  if SP is the name, though it's whole in `TNA, SP 16/451/57`. That needs its comma.
+- A place that begins with a word needs its comma, as in `TNA, SP 16/451/57`.
 - A second name is part of a place that's taken word for word, as in `Ibid., CJ, 45` or `TNA, HO
   42/95, CJ, 45`. A semicolon avoids that.
 - A capitalized word and a comma that open a clause are taken for an author, so `Famously, CJ, 45`

@@ -97,7 +97,13 @@ fn read_any_place(passage: Passage, from: Int) -> (Locator, Int)? {
   if starts_sentence { return none }  // As in "Ibid. Table 4 has the figures."
 
   usual = locators.read(passage, from)
-  if usual is some((_, end)) and locators.is_whole_place(passage, end) { return usual }
+  if usual is some((locator, end)) {
+    if locator.volume is none and find_slashed_place(passage, from, end) is some(first) {
+      return read_free_place(passage, first) else usual
+    }
+
+    if locators.is_whole_place(passage, end) { return usual }
+  }
 
   start = passage.skip_comma(from)
   if passage.kind(start) == :parenthesis {

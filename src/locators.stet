@@ -131,7 +131,7 @@ pub fn as_volume(passage: Passage, at: Int, end: Int) -> (Text, Text)? {
   (passage.key(at), numbers_wording(passage, at + 2, end))
 }
 
-fn skip_lead_in(passage: Passage, from: Int) -> Int {
+pub fn skip_lead_in(passage: Passage, from: Int) -> Int {
   at = if passage.kind(from) is :comma | :colon { from + 1 } else { from }
   if is_lead_word(passage, at) { at + 1 } else { at }
 }

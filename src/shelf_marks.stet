@@ -1,6 +1,26 @@
 // A shelf mark is a place that's taken word for word, as in "TNA, HO 42/95, fols. 3 ff.". This says
-// which of its periods end the sentence.
+// where one goes on past a slash, and which of its periods end the sentence.
 part of citations
+
+// from..end was read as pages. Returns where they begin, if they're only the first part of a place
+// such as "42/95". A date in figures has been read whole, so no slash follows it.
+fn find_slashed_place(passage: Passage, from: Int, end: Int) -> Int? {
+  if passage.key(end) != "/" or passage.kind(end + 1) != :word { return none }
+
+  is_joined = passage.is_number(end + 1) or passage.end(end - 1) + 1 == passage.start(end + 1)
+  if not is_joined or not has_digit(passage, end - 1, end) { return none }
+
+  first = locators.skip_lead_in(passage, from)
+  for at in first..end {
+    if passage.kind(at) == :comma { return none }
+  }
+
+  if vocabulary.page_markers.has(passage.key(first)) and passage.is_lower_case(first) {
+    first + 1
+  } else {
+    first
+  }
+}
 
 // Says whether the sentence ends with the place start..end, though it has no period of its own.
 fn ends_with_sentence(passage: Passage, start: Int, end: Int) -> Bool {
