@@ -435,3 +435,21 @@ test "a shelf mark that begins with a number is kept whole" with scenarios {
     """
   check_with_works(works, notes, expected)
 }
+
+test "a shelf mark goes on past a clipped word beside MS" with scenarios {
+  works = """
+    BL = British Library
+    Bodl. = Bodleian Library
+    """
+  notes = """
+    1. BL, Add. MS 32712, fol. 45.
+    2. Ibid., Add. MS 32713, fol. 2. MS copies went round.
+    3. BL, Harl. MSS 286; Bodl., MS Rawl. D 912.
+    """
+  expected = """
+    1. British Library, Add. MS 32712, fol. 45 [was: BL, Add. MS 32712, fol. 45].
+    2. British Library, Add. MS 32713, fol. 2 [was: Ibid., Add. MS 32713, fol. 2]. MS copies went round.
+    3. British Library, Harl. MSS 286 [was: BL, Harl. MSS 286]; Bodleian Library, MS Rawl. D 912 [was: Bodl., MS Rawl. D 912].
+    """
+  check_with_works(works, notes, expected)
+}
