@@ -139,3 +139,50 @@ test "a date in figures, a volume and a slash between citations make no shelf ma
   period = if citation == "Ibid." { "." } else { "" }
   expect after_archives(citation + rest) == "Archives, {place} [was: {citation}]{period}{rest}"
 }
+
+test "a manuscript's shelf mark goes on past a clipped word" {
+  check_whole(
+    each(
+      "Add. MS 32712",
+      "Add. MS. 32712, fols. 45 ff.",
+      "Harl. MSS 286",
+      "Add. MSS, Smith to Jones, 3 May 1820",
+      "Newcastle Papers, Add. MS 32712",
+      "Cott. MS Vesp. F. xiii, fol. 3",
+      "MS Rawl. D 912",
+      "MS. Rawl. A. 912",
+      "MS Rawl. letters 51",
+      "MS Bodl. 264",
+      "MS Bodl. Rolls 5",
+      "MSS Cott. Nero, fol. 3",
+    )
+  )
+}
+
+type Letter = u8 where 'a' <= it <= 'z'
+
+test "any capitalized word can be clipped" (letters: List<Letter>) {
+  word = "Z" + letters.first_items(6).map(letter => "{Char(letter)}").join("") + "z"
+  manuscript = each("MS", "MSS", "MS.", "MSS.")
+  for mark in ["{word}. {manuscript} 12", "{manuscript} {word}. 12"] {
+    expect after_archives("See TNA, {mark}. Few agree.")
+      == "See Archives, {mark} [was: TNA, {mark}]. Few agree."
+  }
+}
+
+test "a period beside MS still ends a place that has a digit, or that a sentence follows" {
+  mark = each("Cotton MS Nero", "Preface", "Add. MS 32712, Index", "Box 3, MS Diary")
+  for sentence in sentences + ["Ms. Smith agrees.", "E. P. Thompson, Making, 4.", "cf. Bloch, 9."] {
+    usual = after_archives("TNA, 7. {sentence}").trim_prefix("Archives, 7 [was: TNA, 7]")
+    expect after_archives("Ibid., {mark}. {sentence}")
+      == "Archives, {mark} [was: Ibid., {mark}]{usual}"
+  }
+
+  expect after_archives("TNA, MS 3, Index. MS 4 has none.")
+    .starts_with("Archives, MS 3, Index [was")
+}
+
+test "a manuscript with no number is an ibid.'s whole place" {
+  expect after_archives("Ibid., Harl. MSS. Few have read them.")
+    == "Archives, Harl. MSS. [was: Ibid., Harl. MSS.]. Few have read them."
+}
