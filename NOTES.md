@@ -68,9 +68,8 @@
 - An unusual place after ibid., such as "Smith to Jones, 3 May 1820", is kept word for word as its
   page, unless it names another issue, or the same one and then a page. It ends with its sentence
   or paragraph, as a shelf mark does. A comma or a word such as "to" leads it over a blank line.
-- A shelf mark is read after op. cit., loc. cit. and "id." as it is after an ibid. A place is also
-  kept whole if its first slash follows a lettered page or a marked number, as in "E179/12/3" or
-  "no. 42/95". An "at" or "p." before the numbers is dropped.
+- A place is also kept whole if its first slash follows a lettered page or a marked number, as in
+  "E179/12/3" or "no. 42/95". An "at" or "p." before the numbers is dropped.
 - After an article, a shorthand also names another issue if it gives another month ("Ibid., June
   1987, 7"), or the same year with another number and then a page ("Ibid., 91, no. 3 (1986): 14").
 - A shorthand is unresolved if it names another issue of any work that it may mean, so "Scott, op.

@@ -308,6 +308,34 @@ These are the limits:
   is unresolved.
 - A mistake in the entry after ` = ` isn't reported, since that's then a wording with no date.
 
+## Shelf marks
+After an abbreviation, an ibid., op. cit. or loc. cit., a shelf mark is the place, word for word. It
+may begin with a word after a comma, as in `TNA, HO 42/95, fol. 3`, or with numbers joined by
+slashes, as in `HO 42/95, fol. 3`. It ends at a period, a semicolon, a parenthesis, a new paragraph,
+another citation that's found, or a comma and a word such as "and" or "which". The period of `3 ff.`,
+`95/A.` or `Harley MSS.` ends it too, if a sentence follows.
+
+These are the limits:
+- It takes in the rest of its clause, as in `HO 42/95 shows this`, `HO 42/95 and HO 40/1` and `Ibid.
+  2/3 of them died`.
+- It ends at a clipped word that the program doesn't know, as in `HO 42/95, fo. 3`.
+- Three numbers that could be a date in figures are one, and only pages are read after them. So `SP
+  16/4/57, fol. 3` is whole, but `SP 16/4/57, m. 3` leaves out "m. 3".
+- A slash after a volume or a comma still ends the place, as in `Ibid., ii, 42/95`.
+- If it ends with a person's initial or a word such as "Co.", the next sentence is taken in, unless
+  that begins with a common word such as "The" or "See".
+
+### Manuscripts
+A period doesn't end a place that has no digit yet, if it follows a capitalized word that's next to
+"MS" or "MSS". So `Add. MS 32712`, `Harl. MSS 286` and `MS Rawl. D 912` are each one place. It does
+end it if the next words read as a sentence or a citation, as in `Ibid., Cotton MS Nero. Few agree.`
+
+The rule has a limit each way. A sentence that looks like more of a shelf mark is taken in, as in
+`Ibid., Index. MS 12 has a gap` or `Ibid., MS Nero. Unpublished.` And a mark still ends at a
+clipped word that isn't next to "MS" in capitals, as in `MS Eng. hist. c. 12`, `Add. 32712` and `Add.
+Ms. 32712`, or before a number that runs into prose, as in `MS Harl. 286 shows this`. An ibid. then
+gets only the first part. An abbreviation isn't counted, since its place has no digit.
+
 ## JSON
 Each line has `chapter`, `note`, `original` and `status`. A `resolved` citation adds `work`,
 `citation`, and `volume` and `pages` if it has them. An `ambiguous` one adds `candidates`, each with

@@ -99,9 +99,7 @@ fn name_clue(passage: Passage, at: Int, name: Name) -> Clue {
 // Says whether the place from..to has a digit or "s.v." in it.
 fn is_exact_place(passage: Passage, from: Int, to: Int) -> Bool {
   for at in from..to {
-    if passage.key(at).bytes.any(byte => byte.is_digit()) or says_sub_verbo(passage, at) {
-      return true
-    }
+    if has_digit(passage, at, at + 1) or says_sub_verbo(passage, at) { return true }
   }
 
   false

@@ -132,6 +132,8 @@ fn read_free_place(passage: Passage, start: Int) -> (Locator, Int)? {
 }
 
 fn ends_free_place(passage: Passage, at: Int, start: Int) -> Bool {
+  if clips_word(passage, start, at) or clips_word(passage, start, at - 1) { return false }
+
   word_at = passage.skip_comma(at)
   passage.kind(at) is :stop | :parenthesis | :closer | :edge
     or (at > start and (ends_with_stop(passage, at) or ends_with_sentence(passage, start, at)))

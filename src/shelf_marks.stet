@@ -22,6 +22,16 @@ fn find_slashed_place(passage: Passage, from: Int, end: Int) -> Int? {
   }
 }
 
+// Says whether this is the period of "Add. MS 32712" or "MS Rawl. D 912", in the place that begins
+// at `start`.
+fn clips_word(passage: Passage, start: Int, at: Int) -> Bool {
+  passage.key(at) == "."
+    and passage.is_capitalized(at - 1)
+    and (says_manuscript(passage, at - 2) or says_manuscript(passage, at + 1))
+    and not has_digit(passage, start, at)
+    and continues_shelf_mark(passage, at + 1)
+}
+
 // Says whether the sentence ends with the place start..end, though it has no period of its own.
 fn ends_with_sentence(passage: Passage, start: Int, end: Int) -> Bool {
   leads_on = passage.kind(end - 1) == :comma
@@ -38,7 +48,8 @@ fn ends_with_sentence(passage: Passage, start: Int, end: Int) -> Bool {
     return is_suffix or not continues_shelf_mark(passage, end)
   }
 
-  opens_sentence(passage, end) and has_digit(passage, start, end)
+  opens_sentence(passage, end)
+    and (says_manuscript(passage, last) or has_digit(passage, start, end))
 }
 
 // That's so of the last word in "3 ff.", "3 Jan.", "95/A.", "MS Nero D." and "Harley MSS.", but not
@@ -53,7 +64,9 @@ fn could_end_shelf_mark(passage: Passage, start: Int, last: Int) -> Bool {
     is_in_mark = has_digit(passage, at, at + 1)
       or says_manuscript(passage, at)
       or passage.key(at) == "/"
-      or (locators.is_marker(passage, at) and not passage.is_capitalized(at))
+      or (locators.is_marker(passage, at)
+        and passage.is_lower_case(at)
+        and has_digit(passage, start, at))
     if is_in_mark or not passage.is_capitalized(at) { return is_in_mark }
   }
 
@@ -72,22 +85,35 @@ fn continues_shelf_mark(passage: Passage, from: Int) -> Bool {
 
   is_number = has_digit(passage, end, end + 1)
     or (passage.is_lower_case(end) and locators.is_roman(passage, end))
-  if end == from { return is_number }
-  if says_manuscript(passage, end - 1)
-      or passage.key(end - 1).size == 1
-      or locators.is_roman(passage, end - 1) {
-    return is_number or passage.kind(end) != :word or passage.is_abbreviated(end)
+  last = end - 1
+  is_class = says_manuscript(passage, last)
+    or passage.key(last).size == 1
+    or locators.is_roman(passage, last)
+  if end > from and is_class {
+    names_part = passage.is_abbreviated(end)
+      or locators.is_marker(passage, end)
+      or vocabulary.shelf_words.has(passage.key(end))
+    return is_number or names_part or passage.kind(end) != :word
   }
 
-  // Any other word could begin "Only 3 survive" or "Bloch, p. 9".
-  if is_number { return not locators.runs_into_prose(passage, end + 1) }
-  passage.kind(end) is :stop | :edge
-    or vocabulary.leaf_markers.has(passage.key(passage.skip_comma(end)))
+  // With no "MS" or letter before it, a number could be that of "Only 3 survive".
+  if is_number {
+    return not titles.is_prose_word(passage, end + 1) and passage.key(end + 1) != "of"
+  }
+
+  // As in "MS Rawl. letters 51". A sentence wouldn't begin in lower case, though a "cf." might.
+  if end == from {
+    return passage.is_lower_case(from) and not opens_sentence(passage, from)
+  }
+
+  // "Nero, fol. 3" is more of it, but "Bloch, p. 9" isn't.
+  next = passage.key(passage.skip_comma(end))
+  passage.kind(end) is :stop | :edge or vocabulary.leaf_markers.has(next) or next is "f" | "ff"
 }
 
 fn names_collection(passage: Passage, at: Int) -> Bool {
-  is_other_work =
-    passage.is_italic(at) or (passage.name_at(at) is not none and passage.key(at).size > 1)
+  is_other_work = (passage.is_italic(at) and not passage.continues_italics(at - 1))
+    or (passage.name_at(at) is not none and passage.key(at).size > 1)
   says_manuscript(passage, at)
     or (passage.is_capitalized(at)
       and not has_digit(passage, at, at + 1)

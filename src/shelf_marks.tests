@@ -11,6 +11,7 @@ const sentences: List<Str> = [
   "A copy survives.",
   "I doubt it.",
   "Only 3 leaves survive.",
+  "Folio 3 is lost.",
   "MS copies went round.",
   "C. Hill agrees.",
   "Sadly, it's lost.",
@@ -80,13 +81,19 @@ test "other periods inside one don't end it" {
       "Portland MSS, J. Smith to Jones, 3 May 1820",
       "MS. Diary of Smith 12",
       "Harley MS. 286",
+      "bk. I. The Fief, 3",
     )
   )
 }
 
 test "a word that can only begin a sentence ends one after any abbreviation" {
-  mark =
-    each("HO 42/95, Smith to J. B.", "HO 42/95, Smith & Co.", "Harley MSS.", "Cotton MS Nero D.")
+  mark = each(
+    "HO 42/95, Smith to J. B.",
+    "HO 42/95, Smith & Co.",
+    "Harley MSS.",
+    "MS.",
+    "Cotton MS Nero D.",
+  )
   expect after_archives("Ibid., {mark} The rest is lost.")
     == "Archives, {mark} [was: Ibid., {mark}]. The rest is lost."
 }
@@ -146,6 +153,8 @@ test "a manuscript's shelf mark goes on past a clipped word" {
       "Add. MS 32712",
       "Add. MS. 32712, fols. 45 ff.",
       "Harl. MSS 286",
+      "Add. MSS box 3",
+      "Cotton MS Vesp. Psalter, f. 3",
       "Add. MSS, Smith to Jones, 3 May 1820",
       "Newcastle Papers, Add. MS 32712",
       "Cott. MS Vesp. F. xiii, fol. 3",
@@ -172,7 +181,8 @@ test "any capitalized word can be clipped" (letters: List<Letter>) {
 
 test "a period beside MS still ends a place that has a digit, or that a sentence follows" {
   mark = each("Cotton MS Nero", "Preface", "Add. MS 32712, Index", "Box 3, MS Diary")
-  for sentence in sentences + ["Ms. Smith agrees.", "E. P. Thompson, Making, 4.", "cf. Bloch, 9."] {
+  for sentence in sentences
+      + ["Ms. Smith agrees.", "E. P. Thompson, Making, 4.", "cf. Bloch, 9.", "40 survive."] {
     usual = after_archives("TNA, 7. {sentence}").trim_prefix("Archives, 7 [was: TNA, 7]")
     expect after_archives("Ibid., {mark}. {sentence}")
       == "Archives, {mark} [was: Ibid., {mark}]{usual}"
