@@ -128,7 +128,9 @@ fn read_free_place(passage: Passage, start: Int) -> (Locator, Int)? {
   if end == start or not is_place { return none }
 
   as_volume = locators.as_volume(passage, start, end)
-  (Locator { pages: passage.wording(start, end), as_volume }, end)
+  var pages = passage.wording(start, end)
+  if passage.continues_italics(start - 1) { pages = pages.replace("*", "").replace("_", "") }
+  (Locator { pages, as_volume }, end)
 }
 
 fn ends_free_place(passage: Passage, at: Int, start: Int) -> Bool {

@@ -196,3 +196,9 @@ test "a manuscript with no number is an ibid.'s whole place" {
   expect after_archives("Ibid., Harl. MSS. Few have read them.")
     == "Archives, Harl. MSS. [was: Ibid., Harl. MSS.]. Few have read them."
 }
+
+test "a shelf mark doesn't keep the mark that closes its shorthand's italics" {
+  (citation, mark) =
+    each(("*TNA 42/95*", "42/95"), ("_TNA, HO 42/95_", "HO 42/95"), ("*TNA*, *HO* 4", "*HO* 4"))
+  expect after_archives("{citation}.") == "Archives, {mark} [was: {citation}]."
+}
