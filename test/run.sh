@@ -1,5 +1,5 @@
 #!/bin/sh
-# Runs the built program, $PROGRAM, on README.md's examples and on five very long books.
+# Runs the built program, $PROGRAM, on README.md's examples and on six very long books.
 set -e
 
 cat > notes.txt <<'END'
@@ -134,3 +134,29 @@ awk 'BEGIN {
 test ! -s err
 test "$(grep -c '"status":"resolved"' out)" = 24000
 grep -qF '"work":12000,"citation":"Journals of Town3999, vol. ii, 8"' out
+
+# 20,000 notes cite 8,000 entries that give the surname first with commas, and shelf marks.
+awk 'BEGIN {
+  print "HO = Home Office Papers"
+  print "BL = British Library"
+  for (work = 0; work < 4000; work++) {
+    print "Ames" work ", Ann, and Bo Bell, Town" work " (York, 1990)"
+    print "---, \"City" work "\", Annales, 9 (1991), 4-40"
+  }
+}' > works.txt
+awk 'BEGIN {
+  for (i = 0; i < 20000; i++) {
+    work = int(i / 5)
+    if (i % 5 == 0) note = "Ann Ames" work " and Bo Bell, Town" work " (York, 1990), 4."
+    if (i % 5 == 1) note = "Idem, City" work ", 5."
+    if (i % 5 == 2) note = "HO 42/" work ", fols. 3 ff. Few have read it."
+    if (i % 5 == 3) note = "BL, Add. MS " work ", fol. 45."
+    if (i % 5 == 4) note = "Ibid."
+    print i % 200 + 1 ". " note
+  }
+}' | "$PROGRAM" --json --bibliography works.txt > out 2> err
+test ! -s err
+test "$(grep -c '"status":"resolved"' out)" = 20000
+grep -qF '"work":8001,"citation":"Ann Ames3999 and Bo Bell, Town3999 (York, 1990), 4"' out
+grep -qF '"pages":"42/3999, fols. 3 ff."' out
+test "$(grep -c '"pages":"Add. MS 3999, fol. 45"' out)" = 2
