@@ -1,10 +1,11 @@
 # Notes
 
 ## Open questions
-- **Is an abbreviation in another shorthand's place a second citation?** It's left alone, as it has
-  to be in "TNA, SP 16/451/57" if SP is a name too. So "Ibid., CJ, ii, 45" is only an ibid.
-- **Should an abbreviation win over a short title or an author with the same words?** By rule 3 it
-  doesn't. If "Leviathan" names one edition and the notes cite another, "Leviathan, 45" lists both.
+- **Should a shelf mark end before prose in its own clause?** It ends where the place of "TNA, HO
+  42/95" does. So "HO 42/95 shows this" has the place "42/95 shows this", and those words leave the
+  commentary. "HO 42/95 and HO 40/1" is one citation, and "HO 42/95, fo. 3" ends at "fo".
+- **Is "SP 16/4/57" a date or a shelf mark?** It's a date in figures, which is kept whole with any
+  pages after it. But the "m. 3" of "SP 16/4/57, m. 3" is then left out of the place.
 
 ## Rules that must always hold
 1. A shorthand is only ever credited to a work in the bibliography, or one cited earlier in the
@@ -153,6 +154,9 @@
 - An abbreviation for an entry that's the same as two earlier ones names both.
 - An abbreviation's wording that isn't an entry has no author, so an idem after it is unresolved. It
   keeps a final period, and is never the same work as a full citation.
+- A name in another shorthand's place is left alone, so "Ibid., CJ, ii, 45" is only an ibid.
+- A name doesn't beat an author or a short title with the same words. If "Leviathan" names one
+  edition and the notes cite another, "Leviathan, 45" lists both.
 - A name can come before ibid., op. cit., loc. cit. or a pointer, as a "hereafter" name can.
 - A name that's alone in parentheses or after a colon is a citation. One that's alone before ", and"
   or ", which" needs a "see" or the like. After an essay's "in", its place needs no digit.

@@ -60,11 +60,12 @@ list.
 | Pointer alone | `See note 3 above` | yes |
 | Essay in a shorthand | `Hay, "Property," in ibid.`, `Idem, "Poaching," in Burke, op. cit.` | no |
 
-Shelf marks, legal cases, author-date references and pointers to several notes, or into another
-chapter or book, are marked as unresolved. Citations are told from commentary by their shape, so one
-that reads just like prose can be missed. Nothing in a quotation is a citation, and a single
-quotation mark after an s is taken for a possessive if a word follows it. So in `‘vassals’ and`, the
-quotation runs on to any later mark that could close it, and a citation between them is missed.
+Shelf marks that follow no shorthand, legal cases, author-date references and pointers to several
+notes, or into another chapter or book, are marked as unresolved. Citations are told from commentary
+by their shape, so one that reads just like prose can be missed. Nothing in a quotation is a
+citation, and a single quotation mark after an s is taken for a possessive if a word follows it. So
+in `‘vassals’ and`, the quotation runs on to any later mark that could close it, and a citation
+between them is missed.
 
 ### A work that's cited in full again
 With more or fewer details, it's the same work, and keeps its first wording. So a vague citation
@@ -275,10 +276,10 @@ The rule has a limit each way:
   Penguin Classics (London, 1976)` is by "Capital Marx". Likewise `Ames, Bell, Cole and Dunn, Rome`
   is by "Bell Ames". Begin with a given name or an initial to avoid both.
 - Given names are taken for a title after a longer surname, as in `Le Roy Ladurie, Emmanuel,
-  Montaillou (London, 1978)`, or if there are more than three. So they are if the real title could be
-  a detail, as in `Burke, Peter, Popular Culture, 1978`. Such a work is counted again if a note cites
-  it in full. `Orwell, George, 1984 (London, 1949)` is a bad line. Put the surname last to avoid
-  these.
+  Montaillou (London, 1978)`, or if there are more than three. So they are if the real title could
+  be a detail, as in `Burke, Peter, Popular Culture, 1978`. Such a work is counted again if a note
+  cites it in full. `Orwell, George, 1984 (London, 1949)` is a bad line. Put the surname last to
+  avoid these.
 
 Coauthors need an "and", and each needs a given name or an initial, all in the same order. Names in
 the notes aren't turned round, so a note's own `Thomas, Keith, Religion…` is another work.
@@ -312,8 +313,8 @@ These are the limits:
 After an abbreviation, an ibid., op. cit. or loc. cit., a shelf mark is the place, word for word. It
 may begin with a word after a comma, as in `TNA, HO 42/95, fol. 3`, or with numbers joined by
 slashes, as in `HO 42/95, fol. 3`. It ends at a period, a semicolon, a parenthesis, a new paragraph,
-another citation that's found, or a comma and a word such as "and" or "which". The period of `3 ff.`,
-`95/A.` or `Harley MSS.` ends it too, if a sentence follows.
+another citation that's found, or a comma and a word such as "and" or "which". The period of `3
+ff.`, `95/A.` or `Harley MSS.` ends it too, if a sentence follows.
 
 These are the limits:
 - It takes in the rest of its clause, as in `HO 42/95 shows this`, `HO 42/95 and HO 40/1` and `Ibid.
@@ -331,10 +332,10 @@ A period doesn't end a place that has no digit yet, if it follows a capitalized 
 end it if the next words read as a sentence or a citation, as in `Ibid., Cotton MS Nero. Few agree.`
 
 The rule has a limit each way. A sentence that looks like more of a shelf mark is taken in, as in
-`Ibid., Index. MS 12 has a gap` or `Ibid., MS Nero. Unpublished.` And a mark still ends at a
-clipped word that isn't next to "MS" in capitals, as in `MS Eng. hist. c. 12`, `Add. 32712` and `Add.
-Ms. 32712`, or before a number that runs into prose, as in `MS Harl. 286 shows this`. An ibid. then
-gets only the first part. An abbreviation isn't counted, since its place has no digit.
+`Ibid., Index. MS 12 has a gap` or `Ibid., MS Nero. Unpublished.` And a mark still ends at a clipped
+word that isn't next to "MS" in capitals, as in `MS Eng. hist. c. 12`, `Add. 32712` and `Add. Ms.
+32712`, or before a number that runs into prose, as in `MS Harl. 286 shows this`. An ibid. then gets
+only the first part. An abbreviation isn't counted, since its place has no digit.
 
 ## JSON
 Each line has `chapter`, `note`, `original` and `status`. A `resolved` citation adds `work`,
@@ -404,8 +405,10 @@ program isn't proved to be free of panics.
   shortened citations before other words or after an ibid., an idem in prose, which form a wording
   has, where it ends, and when a period is added. So it's only tested that a work is one work at any
   page, that its first wording has no page in it, and that no commentary is taken into a citation.
+- That a shelf mark is kept whole, and takes in nothing from the sentence after it.
 - Reading the bibliography: its bad lines, spelling out its entries and dropping their pages, and
   which works have which names. Finding those names in the notes, and the order of candidates.
+- That an entry is the same work whether its authors are given surname first or last.
 - Which authors a listed work may have, and which one it was cited under, for an idem after it.
 - Remembering the volume that an essay was cited in.
 - Passing each citation on with the page and issue that were read for it, and its note's number.
@@ -420,6 +423,7 @@ back, write a page in many ways after each shorthand that could inherit one, dra
 pages and pairs of issues, and compare lettered pages with numbers. They wrap notes and put lists in
 them, pair works that look alike, and compare idem with the author's name, a listed work with a
 named one, a high page with a low one, a comma with a semicolon, an entry with a note's full
-citation, and an abbreviation's place with an ibid.'s. They also run books of 20,000 notes, which
-take from one second to a few. Time grows with the number of citations times the number of works, so
-give it a book at a time.
+citation, a surname given first with one given last, and an abbreviation's place with an ibid.'s.
+They put each kind of sentence after each kind of shelf mark. They also run books of 20,000 notes,
+which take from one second to a few. Time grows with the number of citations times the number of
+works, so give it a book at a time.
