@@ -1,11 +1,9 @@
 # Notes
 
 ## Open questions
-- **Should a shelf mark end before prose in its own clause?** It ends where the place of "TNA, HO
-  42/95" does. So "HO 42/95 shows this" has the place "42/95 shows this", and those words leave the
-  commentary. "HO 42/95 and HO 40/1" is one citation, and "HO 42/95, fo. 3" ends at "fo".
-- **Is "SP 16/4/57" a date or a shelf mark?** It's a date in figures, which is kept whole with any
-  pages after it. But the "m. 3" of "SP 16/4/57, m. 3" is then left out of the place.
+- **Should a kept shelf mark ever go past its first comma?** It doesn't, as the ticket asks. So
+  "Ibid., fol. 4" gets "Add. MS 32, fol. 4" after "Add. MS 32,712", which names another manuscript,
+  and "Newcastle Papers, fol. 4" after "Newcastle Papers, Add. MS 32712".
 
 ## Rules that must always hold
 1. A shorthand is only ever credited to a work in the bibliography, or one cited earlier in the
@@ -27,6 +25,10 @@
     gives the rule for telling given names from a title, and its limits.
 12. A shelf mark that's read is kept whole, and takes in nothing from the sentence after it.
     README.md gives the limits of the rules for where one ends.
+13. An ibid. that gives only a leaf is spelled out with the shelf mark of the citation that it refers
+    to, and so is any other shorthand that can inherit a page. README.md gives the rule and its
+    limits.
+14. Keeping a shelf mark never changes which work a citation is counted for.
 
 ## Other rules
 - Where it's a choice between a gap and a guess, the program leaves the gap, since a wrong count is
@@ -71,6 +73,8 @@
   or paragraph, as a shelf mark does. A comma or a word such as "to" leads it over a blank line.
 - A place is also kept whole if its first slash follows a lettered page or a marked number, as in
   "E179/12/3" or "no. 42/95". An "at" or "p." before the numbers is dropped.
+- "Fo.", "fos." and "mm." before a number are read wherever "fol." is.
+- "16/4/57" is a date in figures, and any leaf after it is part of its place.
 - After an article, a shorthand also names another issue if it gives another month ("Ibid., June
   1987, 7"), or the same year with another number and then a page ("Ibid., 91, no. 3 (1986): 14").
 - A shorthand is unresolved if it names another issue of any work that it may mean, so "Scott, op.
