@@ -238,7 +238,9 @@ pub fn is_marker(passage: Passage, at: Int) -> Bool {
   key = passage.key(at)
   if key == "s" { return passage.is_number(at + 1) }  // A section, or a page in German.
 
-  vocabulary.page_markers.has(key) or vocabulary.division_markers.has(key)
+  vocabulary.page_markers.has(key)
+    or vocabulary.division_markers.has(key)
+    or passage.is_clipped_leaf(at)
 }
 
 fn skip_place(passage: Passage, from: Int) -> Int? {

@@ -238,10 +238,19 @@ fn Label.stands_out(self, above: Str) -> Bool {
   not (ends_mid_sentence or awaits_number(above) or @is_like_year())
 }
 
-const number_markers: List<Text> = ["p.", "pp.", "vol.", "no.", "n.", "fol.", "chap.", "note", "at"]
+const number_markers: List<Text> = [
+  "p.", "pp.", "vol.", "no.", "n.", "fol.", "fo.", "fos.", "chap.", "note", "at",
+]
 
 fn awaits_number(line: Str) -> Bool {
   last_word = line.words().last() else return false
+
+  // A note can end with "30 mm." or "in mm.", but not with "C 66/12, mm.".
+  if last_word == "mm." {
+    before = line.trim_suffix("mm.").words().last() else return false
+    return before.ends_with(",") or before.contains("/")
+  }
+
   number_markers.has(last_word) or [",", ":", "-", "–"].any(mark => last_word.ends_with(mark))
 }
 

@@ -107,8 +107,14 @@ fn continues_shelf_mark(passage: Passage, from: Int) -> Bool {
   }
 
   // "Nero, fol. 3" is more of it, but "Bloch, p. 9" isn't.
-  next = passage.key(passage.skip_comma(end))
-  passage.kind(end) is :stop | :edge or vocabulary.leaf_markers.has(next) or next is "f" | "ff"
+  next = passage.skip_comma(end)
+  passage.kind(end) is :stop | :edge
+    or is_leaf_marker(passage, next)
+    or passage.key(next) is "f" | "ff"
+}
+
+fn is_leaf_marker(passage: Passage, at: Int) -> Bool {
+  vocabulary.leaf_markers.has(passage.key(at)) or passage.is_clipped_leaf(at)
 }
 
 fn names_collection(passage: Passage, at: Int) -> Bool {

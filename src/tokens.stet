@@ -47,6 +47,11 @@ pub fn Passage.is_lower_case(self, at: Int) -> Bool {
   @kind(at) == :word and not @is_capitalized(at) and not @is_number(at)
 }
 
+// Says whether this is a "fo.", "fos." or "mm." before a number.
+pub fn Passage.is_clipped_leaf(self, at: Int) -> Bool {
+  @is_abbreviated(at) and @kind(at + 1) == :word and vocabulary.clipped_leaves.has(@key(at))
+}
+
 pub fn Passage.mark_as_page(edit self, at: Int) { @tokens[at].is_high_page = true }
 
 pub fn Passage.name_at(self, at: Int) -> Name? { @names.get(at) }
@@ -157,9 +162,10 @@ fn Lexer.read_italics_mark(edit self) {
   var end = @text.skip(@at, italics_marks)
   if @italics is some(open) and not @char_before().is_space() {
     // In "*Ibid*.", the abbreviation's period is outside the italics.
-    is_cut_off =
-      vocabulary.abbreviations.has(@tokens[@tokens.size - 1].key) and @char_before() != '.'
-    if is_cut_off and @char_at(end) == '.' {
+    is_cut_off = @char_at(end) == '.'
+      and @char_before() != '.'
+      and (vocabulary.abbreviations.has(@tokens[@tokens.size - 1].key) or @clips_leaf(end))
+    if is_cut_off {
       @tokens[@tokens.size - 1].is_abbreviated = true
       end += 1
     }
@@ -208,9 +214,14 @@ fn Lexer.read_word(edit self, first: Char) {
   @at = @end_of_address() else @end_of_word()
   key = text_search.fold(@text[start..@at]).replace("’", "'")
   is_capitalized = unicode.is_upper(first) or (unicode.is_letter(first) and not has_case(first))
-  is_abbreviated = @char_at(@at) == '.' and @is_abbreviation(key, first)
-  if is_abbreviated { @at += 1 }
-  @tokens.push(Token { kind: :word, start, end: @at, key, is_capitalized, is_abbreviated })
+  @tokens.push(Token { kind: :word, start, end: @at, key, is_capitalized })
+
+  last = @tokens.size - 1
+  if @char_at(@at) == '.' and (@is_abbreviation(@tokens[last].key, first) or @clips_leaf(@at)) {
+    @at += 1
+    @tokens[last].end = @at
+    @tokens[last].is_abbreviated = true
+  }
 }
 
 fn has_case(letter: Char) -> Bool { unicode.is_upper(letter) or unicode.is_lower(letter) }
@@ -258,4 +269,34 @@ fn Lexer.is_abbreviation(self, key: Str, first: Char) -> Bool {
 
   is_numbered = first.is_digit() or key.chars.get(1) is some('0'..='9')  // As in 14 or A14.
   following.starts_with(",") and not is_numbered
+}
+
+// Says whether the period at this offset, just after the last token, is that of "fo. 3".
+fn Lexer.clips_leaf(self, period: Int) -> Bool {
+  word = @tokens[@tokens.size - 1]
+  if not vocabulary.clipped_leaves.has(word.key) { return false }
+
+  (_, following) =
+    unicode.split_prefix_where(@text[period + 1..], c => c.is_space() or c is '*' | '_')
+  (number, rest) = unicode.split_prefix_where(following, is_word_char)
+  if number.get(0) is not some('0'..='9') and not vocabulary.roman_numerals.has(number) {
+    return false
+  }
+
+  // "FO." is the Foreign Office, and "Dario Fo." is a name.
+  if @text[word.start..period].char_list().count(c => unicode.is_upper(c)) > 1 { return false }
+
+  before = @tokens.get(@tokens.size - 2) else return true
+  if word.is_capitalized { return not before.is_capitalized or before.is_abbreviated }
+
+  not (word.key == "mm" and before.key.to_float() is not none and follows_length(number, rest))
+}
+
+// Says whether this number and the text after it are like those of "30 mm. x 20 mm." or "30 mm. 40
+// copies survive", and not those of "roll 30 mm. 4 and 5".
+fn follows_length(number: Str, rest: Str) -> Bool {
+  if number == "x" { return true }
+
+  next = rest.words().first() else return false
+  next[0] is 'a'..='z' and next is not "and" | "to" and not next.starts_with("ff")
 }

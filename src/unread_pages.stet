@@ -59,7 +59,7 @@ fn is_marked_page(passage: Passage, at: Int) -> Bool {
   key = passage.key(at)
   if passage.is_capitalized(at) { return false }
   if key.starts_with("p") and key.trim_start_chars("p").get(0) is some('0'..='9') { return true }
-  if not vocabulary.page_markers.has(key) and not vocabulary.leaf_markers.has(key) { return false }
+  if not vocabulary.page_markers.has(key) and not is_leaf_marker(passage, at) { return false }
 
   has_period = passage.key(at + 1) == "." and not key.starts_with("page")
   has_mark = has_period or passage.kind(at + 1) is :parenthesis | :symbol

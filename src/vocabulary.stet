@@ -121,6 +121,9 @@ pub const shelf_words = word_set("box folder file reel carton ms mss")
 // These number a work's leaves or pages too. Not all of them are read as a locator's.
 pub const leaf_markers = word_set("pg pag sig sigs fol fols folio")
 
+// These are read as "fol." is, but only before a number. Elsewhere they can end a sentence.
+pub const clipped_leaves = word_set("fo fos mm")
+
 // These can come between a shorthand and its page.
 pub const page_leads = word_set("at esp especially here e g see above supra")
 
