@@ -73,7 +73,6 @@
   or paragraph, as a shelf mark does. A comma or a word such as "to" leads it over a blank line.
 - A place is also kept whole if its first slash follows a lettered page or a marked number, as in
   "E179/12/3" or "no. 42/95". An "at" or "p." before the numbers is dropped.
-- "16/4/57" is a date in figures, and any leaf after it is part of its place.
 - After an article, a shorthand also names another issue if it gives another month ("Ibid., June
   1987, 7"), or the same year with another number and then a page ("Ibid., 91, no. 3 (1986): 14").
 - A shorthand is unresolved if it names another issue of any work that it may mean, so "Scott, op.

@@ -320,8 +320,8 @@ These are the limits:
 - It takes in the rest of its clause, as in `HO 42/95 shows this`, `HO 42/95 and HO 40/1` and `Ibid.
   2/3 of them died`.
 - It ends at a clipped word that the program doesn't know, as in `HO 42/95, memb. 3`.
-- Three numbers that could be a date in figures are one, and only pages are read after them. So `SP
-  16/4/57, fol. 3` is whole, but `SP 16/4/57, m. 3` leaves out "m. 3".
+- Three numbers that could be a date in figures are one, and only pages and leaves are read after
+  them. So `SP 16/4/57, m. 3` is whole, but `SP 16/4/57, item 3` leaves out "item 3".
 - A slash after a volume or a comma still ends the place, as in `Ibid., ii, 42/95`.
 - If it ends with a person's initial or a word such as "Co.", the next sentence is taken in, unless
   that begins with a common word such as "The" or "See".
@@ -338,10 +338,13 @@ word that isn't next to "MS" in capitals, as in `MS Eng. hist. c. 12`, `Add. 327
 only the first part. An abbreviation isn't counted, since its place has no digit.
 
 ### Leaves
-Before a number, "fo.", "fos." and "mm." are read wherever "fol." is. The number may be in figures
-or a lower-case roman numeral. The period still ends the sentence in `FO.`, in a name such as `Dario
-Fo.`, and in a length before prose, as in `30 mm. 40 copies survive`. A line that ends with "mm."
-only leads up to a number on the next if a comma or a slashed mark comes before it.
+A leaf is "fol.", "fols.", "fo.", "fos.", "f.", "ff.", "folio", "folios", "m." or "mm.", and then a
+number, in figures or in lower-case roman numerals. Any but "f." and "m." may begin with a capital.
+
+Before a number, "fo.", "fos." and "mm." are read wherever "fol." is. The period still ends the
+sentence in `FO.`, in a name such as `Dario Fo.`, and in a length before prose, as in `30 mm. 40
+copies survive`. A line that ends with "mm." only leads up to a number on the next if a comma or a
+slashed mark comes before it.
 
 ## JSON
 Each line has `chapter`, `note`, `original` and `status`. A `resolved` citation adds `work`,

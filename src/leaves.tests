@@ -4,6 +4,10 @@ import ./examples { counted, printed }
 const given: List<Str> = ["TNA = Archives", "SP = State Papers"]
 const feudal = "Marc Bloch, Feudal Society (London, 1961)"
 
+const leaf_words: List<Str> = [
+  "fol.", "fols.", "fo.", "fos.", "f.", "ff.", "folio", "folios", "m.", "mm.",
+]
+
 // A ~ in the note stands for the word.
 fn check_read_as_fol(word: Str, note: Str) {
   usual = printed(["{feudal}, 45.", note.replace("~", "fol.")], given)
@@ -53,4 +57,26 @@ test "a length is no page, and doesn't run on into the next note" {
   expect printed(["{feudal}, 45.", "Ibid., which is {remark}", "Ibid."])[1..]
     == ["{feudal}, 45 [was: Ibid.], which is {remark}", "{feudal}, 45 [was: Ibid.]."]
   expect counted([feudal, "It is {remark}", "Ibid."])[1..] == ["after_uncited: Ibid."]
+}
+
+test "any leaf after a date in figures is part of its place" {
+  word = each(leaf_words)
+  expect counted(["SP 16/4/57, {word} 3."], given) == ["2: State Papers, 16/4/57, {word} 3"]
+
+  note = each(
+    "SP 16/4/57 ~ 3d. Few agree.",
+    "SP 16/4/57, ~ iv; ibid.",
+    "SP 16/4/57, no. 2 ~ 3–4, 7 and ~ 9, which few have read.",
+    "Ibid., 7, 5.5.20, ~ 3.",
+    "Bloch, Feudal, 5/5/1920, ~ 3.",
+    "Bloch, op. cit., 1920-05-05, ~ 3.",
+    "Bo Bell, Diary (York, 1990), 3/5/1666, ~ 3; ibid.",
+  )
+  check_read_as_fol(word, note)
+}
+
+test "an m. is no part of a place after a plain page, or with no number" {
+  (place, rest) = each(("45", ", m. 3."), ("16/4/57", ", m. Ann Bell."))
+  expect printed(["SP {place}{rest}"], given)[0]
+    .starts_with("State Papers, {place} [was: SP {place}], m. ")
 }

@@ -1,4 +1,6 @@
 // A locator says where in a work to look, as in "vol. 2, pp. 45–47".
+part leaves
+
 import unicode
 import ./dates
 import ./titles
@@ -200,13 +202,21 @@ pub fn read_volume(passage: Passage, at: Int) -> (Text, Int)? {
 // Reads a list such as "pp. 45–47, 50 n. 3 and 61ff.".
 fn read_pages(passage: Passage, from: Int) -> (Text, Int)? {
   var end = try skip_place(passage, from)
+
+  // A date in figures may be a shelf mark, so any leaf can follow one.
+  var takes_leaves = dates.read_figures(passage, skip_markers(passage, from)) is not none
   loop {
     if passage.follows_blank_line(end) { break }
 
     var at = skip_lead_in(passage, end)
     if passage.key(at) is "and" | "&" { at += 1 }
+    if takes_leaves and is_leaf(passage, at) { at += 1 }
     next_end = skip_place(passage, at) else break
-    if runs_into_prose(passage, next_end) { break }
+    if dates.read_figures(passage, skip_markers(passage, at)) is not none { takes_leaves = true }
+    if runs_into_prose(passage, next_end) and not (takes_leaves and is_leaf(passage, next_end)) {
+      break
+    }
+
     end = next_end
   }
 
@@ -250,13 +260,17 @@ fn skip_place(passage: Passage, from: Int) -> Int? {
     return if passage.kind(from + 1) == :word { none } else { from + 1 }
   }
 
-  var at = from
-  while is_marker(passage, at) { at += 1 }
-  end = try skip_range(passage, at)
+  end = try skip_range(passage, skip_markers(passage, from))
   if passage.key(end) == "et" and passage.key(end + 1) == "seq" { return end + 2 }
 
   has_suffix = passage.key(end) is "f" | "ff" | "n" | "sq" | "sqq" | "passim"
   if has_suffix and not passage.is_number(end + 1) { end + 1 } else { end }
+}
+
+fn skip_markers(passage: Passage, from: Int) -> Int {
+  var at = from
+  while is_marker(passage, at) { at += 1 }
+  at
 }
 
 fn skip_range(passage: Passage, at: Int) -> Int? {
