@@ -346,6 +346,23 @@ sentence in `FO.`, in a name such as `Dario Fo.`, and in a length before prose, 
 copies survive`. A line that ends with "mm." only leads up to a number on the next if a comma or a
 slashed mark comes before it.
 
+### A leaf keeps its shelf mark
+After `TNA, HO 42/95, fol. 3`, the place of `Ibid., fol. 4` is `HO 42/95, fol. 4`. That happens when
+an ibid.'s place begins with a leaf, and the place that it would otherwise inherit has numbers joined
+by slashes, "MS" or "MSS" in capitals, or the word "box". That place is kept as far as its first
+comma. The whole new place is `pages` in the JSON, and is what the next ibid. inherits.
+
+The same goes for each form that inherits a page, and each candidate keeps its own shelf mark. It
+doesn't go for op. cit., a short title, an abbreviation or a shorthand that gives a volume.
+
+The rule has a limit each way:
+- Too little is kept if the mark has a comma in it. `box 3, folder 2` leaves "box 3", `Newcastle
+  Papers, Add. MS 32712` leaves "Newcastle Papers", and `Add. MS 32,712` leaves "Add. MS 32". Nothing
+  is kept of another kind of mark, such as `HO 42`, or before another kind of place, such as `p. 4`
+  or `f. A3`. Nor is it where the leaf can't be read as the place, as in `Ibid. (fol. 4)`.
+- Too much is kept if no comma comes before the earlier leaf, so `HO 42/95 fol. 3` gives `HO 42/95
+  fol. 3, fol. 4`. And a date or pages with a slash, such as `3/5/1666` or `45/6`, pass for a mark.
+
 ## JSON
 Each line has `chapter`, `note`, `original` and `status`. A `resolved` citation adds `work`,
 `citation`, and `volume` and `pages` if it has them. An `ambiguous` one adds `candidates`, each with

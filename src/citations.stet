@@ -8,7 +8,7 @@ import ./authors { Authors }
 import ./clues { Abbreviation, Clue }
 import ./dates
 import ./issues { Issue }
-import ./locators { Locator }
+import ./locators { Locator, says_manuscript }
 import ./notes
 import ./resolver { Resolver }
 import ./titles { Title }

@@ -1,4 +1,5 @@
-// A leaf is a folio or a membrane of a document, as in "fol. 3" or "m. 4d".
+// A leaf is a folio or a membrane of a document, as in "fol. 3" or "m. 4d". It's no use without the
+// document's shelf mark, so a shorthand that gives only a leaf keeps the earlier one.
 part of locators
 
 pub fn is_leaf(passage: Passage, at: Int) -> Bool {
@@ -14,4 +15,35 @@ pub fn is_leaf(passage: Passage, at: Int) -> Bool {
 
   is_leaf_word
     and (passage.is_number(at + 1) or (passage.is_lower_case(at + 1) and is_roman(passage, at + 1)))
+}
+
+pub fn begins_with_leaf(place: Str) -> Bool { is_leaf(Passage(place), 0) }
+
+// Returns the place as far as its first comma, if any of it looks like a shelf mark.
+pub fn shelf_mark_of(place: Str) -> Text? {
+  passage = Passage(place)
+  if not has_shelf_mark(passage) { return none }
+
+  var end = 1
+  while passage.kind(end) is not :comma | :edge { end += 1 }
+  mark = passage.wording(0, end)
+  if passage.continues_italics(end - 1) { mark.replace("*", "").replace("_", "") } else { mark }
+}
+
+fn has_shelf_mark(passage: Passage) -> Bool {
+  var joined_numbers = 0  // Letters may be among them, as in "E179/B/12".
+  for at in 0..passage.size() {
+    if passage.key(at) != "/" and passage.key(at - 1) != "/" { joined_numbers = 0 }
+    if passage.key(at).bytes.any(byte => byte.is_digit()) { joined_numbers += 1 }
+    if joined_numbers > 1 or says_manuscript(passage, at) or passage.key(at) == "box" {
+      return true
+    }
+  }
+
+  false
+}
+
+// The capitals tell it from the "Ms." before a name.
+pub fn says_manuscript(passage: Passage, at: Int) -> Bool {
+  passage.key(at) is "ms" | "mss" and passage.wording(at, at + 1).contains("MS")
 }

@@ -80,3 +80,86 @@ test "an m. is no part of a place after a plain page, or with no number" {
   expect printed(["SP {place}{rest}"], given)[0]
     .starts_with("State Papers, {place} [was: SP {place}], m. ")
 }
+
+// Each of these inherits the place of the citation of Bloch in note 1.
+const inheritors: List<Str> = [
+  "Ibid.",
+  "*Ibid*.",
+  "Id.",
+  "Idem",
+  "Bloch, ibid.",
+  "Bloch, loc. cit.",
+  "Idem, Feudal, ibid.",
+  "Idem, Feudal, loc. cit.",
+  "Bloch (ibid.)",
+  "Bloch, loc. cit. (n. 1)",
+  "Idem, loc. cit. (n. 1)",
+  "See note 1 above",
+]
+
+// Returns the place that the note's one citation gets, after Bloch is cited at the earlier place.
+fn place_after(earlier: Str, note: Str) -> Text {
+  [_, _, cited] = counted(["{feudal}; ibid., {earlier}", note]) else panic("one citation in {note}")
+  cited.trim_prefix("1: {feudal}").trim_prefix(", ")
+}
+
+test "each shorthand that can inherit a page keeps the shelf mark" {
+  expect place_after("HO 42/95, fol. 3", "{each(inheritors)}, fol. 4.") == "HO 42/95, fol. 4"
+}
+
+test "no other shorthand does" {
+  shorthand =
+    each("Bloch, op. cit.", "Bloch, Feudal", "Bloch", "Idem, Feudal", "Bloch, supra note 1")
+  expect place_after("HO 42/95, fol. 3", "{shorthand}, fol. 4.") == "fol. 4"
+  expect counted(["TNA, HO 42/95.", "Al Ames, \"Troy,\" in ibid., fol. 4."], given)[1]
+    == "3: Al Ames, \"Troy,\" in Archives, fol. 4"
+}
+
+test "a shelf mark is kept as far as its first comma, before each kind of leaf" {
+  (earlier, kept) = each(
+    ("42/95", "42/95"),
+    ("E179/12, m. 2", "E179/12"),
+    ("42a/B/95b", "42a/B/95b"),
+    ("HO 42/95, Smith to Jones, 3 May 1820", "HO 42/95"),
+    ("Harl. MSS 286, f. 2", "Harl. MSS 286"),
+    ("MS. Rawl. A. 912", "MS. Rawl. A. 912"),
+    ("Box 3", "Box 3"),
+    ("*HO 42/95, fol. 3*", "HO 42/95"),
+    // The rest are the limits that README.md gives.
+    ("box 3, folder 2", "box 3"),
+    ("Newcastle Papers, Add. MS 32712", "Newcastle Papers"),
+    ("Add. MS 32,712", "Add. MS 32"),
+    ("HO 42/95 fol. 3", "HO 42/95 fol. 3"),
+    ("3/5/1666", "3/5/1666"),
+  )
+  for word in leaf_words {
+    expect place_after(earlier, "Ibid., {word} 4.") == "{kept}, {word} 4"
+  }
+}
+
+test "all of a place that begins with a leaf follows the shelf mark" {
+  place = each("Fol. 4", "Folio 4", "fol. iv", "f.4v", "fols. 4 ff.", "m. 4, Smith to Jones")
+  expect place_after("HO 42/95, fol. 3", "Ibid., {place}") == "HO 42/95, {place}"
+}
+
+test "nothing is kept of any other place" {
+  earlier =
+    each("45", "fol. 3", "HO 42", "HO 42, A/B, 95", "D/EX 12", "Ms. Smith to Jones", "Boxer 3")
+  expect place_after(earlier, "Ibid., fol. 4.") == "fol. 4"
+}
+
+test "nor is anything kept before a place that doesn't begin with a leaf" {
+  place =
+    each("4", "4, fol. 5", "no. 4", "fol 4", "f. A3", "F. 16/4", "FO 371/12", "vol. 2, fol. 4")
+  expect place_after("HO 42/95, fol. 3", "Ibid., {place}.") == place
+}
+
+test "a leaf stays in the volume as well" {
+  expect counted(["TNA, vol. 2.", "Ibid., MS 3, f. 1.", "Ibid., f. 2.", "Ibid., f. 3."], given)[3]
+    == "1: Archives, vol. 2, MS 3, f. 3"
+}
+
+test "a leaf can follow any text at all" (earlier: Text) {
+  place = Locator { pages: "fol. 4" }.following(Locator { pages: earlier + each("", " MS") })
+  expect place.pages is some(pages) and pages.ends_with("fol. 4")
+}

@@ -49,6 +49,45 @@ pub fn Locator.inheriting(self, earlier: Locator) -> Locator {
   Locator { ..self, volume: earlier.volume }
 }
 
+// Says whether this place is the shelf mark, a comma and the leaf.
+spec fn Locator.joins(self, mark: Text, leaf: Text) -> Bool {
+  @pages is some(pages) and pages.bytes == mark.bytes + ", ".bytes + leaf.bytes
+}
+
+// Says whether this has the pages that were written. Only a leaf may have anything before it.
+pub spec fn Locator.keeps_pages_of(self, written: Locator) -> Bool {
+  @has_pages_of(written)
+    or (written.pages is some(leaf)
+      and begins_with_leaf(leaf)
+      and any mark: Text { @joins(mark, leaf) })
+}
+
+// Inherits from the earlier locator, and also keeps its shelf mark if this begins with a leaf.
+pub fn Locator.following(self, earlier: Locator) -> Locator {
+  claim if @volume is none
+      and @pages is some(leaf)
+      and begins_with_leaf(leaf)
+      and earlier.pages is some(place)
+      and shelf_mark_of(place) is some(mark) {
+    result.joins(mark, leaf) and result.volume == earlier.volume
+  } else {
+    result == @inheriting(earlier)
+  }
+
+  // Nothing that the author wrote is lost to a shelf mark.
+  claim if @pages is not none or @has_unread_page { result.keeps_pages_of(self) }
+
+  if @volume is none
+      and @pages is some(leaf)
+      and earlier.pages is some(place)
+      and begins_with_leaf(leaf)
+      and shelf_mark_of(place) is some(mark) {
+    return Locator { volume: earlier.volume, pages: "{mark}, {leaf}" }
+  }
+
+  @inheriting(earlier)
+}
+
 // Says whether this names a volume other than the one that it would stay in.
 pub fn Locator.leaves(self, volume: Str) -> Bool {
   @inheriting(Locator { volume }).volume is some(named) and not is_same_number(named, volume)

@@ -182,11 +182,11 @@ pub fn Resolver.resolve(edit self, form: Form, written: Locator, issue: Issue?) 
   claim if form is not :full(_) | :idem_full(_) { @works == old @works }
   claim every place in result.places() { 0 <= place.work < @works.size }
 
-  // A page that's written is never replaced.
+  // A page that's written is never replaced, though a leaf may gain a shelf mark.
   claim @keeps_written_pages(result.places(), written, issue)
 
   // Only a shorthand for the same place inherits a page, and that's the one last given there for
-  // the same work.
+  // the same work. That goes for a leaf's shelf mark too.
   claim if form is not :full(_) | :idem_full(_) {
     (old self).has_right_pages(result.places(), form, written, issue)
   }
@@ -636,7 +636,7 @@ fn Resolver.as_cited(
   claim @keeps_written_pages(result, written, issue)
   claim every place in result {
     last_locator(result, place.work)
-      == @written_for(place.work, written, issue).inheriting(last_locator(places, place.work))
+      == @written_for(place.work, written, issue).following(last_locator(places, place.work))
   }
 
   places.map(place => {
@@ -647,7 +647,7 @@ fn Resolver.as_cited(
     }
 
     cited_as_by = @works[place.work].possible_author(name) else place.cited_as_by
-    Place { ..place, locator: own.inheriting(place.locator), cited_as_by }
+    Place { ..place, locator: own.following(place.locator), cited_as_by }
   })
 }
 

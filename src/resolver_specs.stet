@@ -36,9 +36,10 @@ spec fn Resolver.keeps_written_pages(
 ) -> Bool {
   every place in places {
     if issue is some(named) and named.gives_page_of(@works[place.work].publication) {
-      place.locator.pages is not none and place.locator.has_pages_of(named.locator)
+      place.locator.pages is not none and place.locator.keeps_pages_of(named.locator)
     } else {
-      (written.pages is none and not written.has_unread_page) or place.locator.has_pages_of(written)
+      (written.pages is none and not written.has_unread_page)
+        or place.locator.keeps_pages_of(written)
     }
   }
 }
@@ -251,7 +252,7 @@ spec fn Resolver.has_right_pages(
   opaque
   every place in places {
     place.locator
-      == @written_for(place.work, written, issue).inheriting(@inherited(form, place.work))
+      == @written_for(place.work, written, issue).following(@inherited(form, place.work))
   }
 }
 

@@ -132,11 +132,6 @@ fn opens_sentence(passage: Passage, at: Int) -> Bool {
   passage.key(at).size > 1 and vocabulary.common_words.has(passage.key(at))
 }
 
-// The capitals tell it from the "Ms." before a name.
-fn says_manuscript(passage: Passage, at: Int) -> Bool {
-  passage.key(at) is "ms" | "mss" and passage.wording(at, at + 1).contains("MS")
-}
-
 fn has_digit(passage: Passage, from: Int, to: Int) -> Bool {
   for at in from..to {
     if passage.key(at).bytes.any(byte => byte.is_digit()) { return true }
