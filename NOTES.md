@@ -73,6 +73,9 @@
   or paragraph, as a shelf mark does. A comma or a word such as "to" leads it over a blank line.
 - A place is also kept whole if its first slash follows a lettered page or a marked number, as in
   "E179/12/3" or "no. 42/95". An "at" or "p." before the numbers is dropped.
+- "m. 4" and "folios 4" are read as "fol. 4" is straight after a shorthand that can inherit a page.
+  After a short title or a plain page, they're no part of the place.
+- An essay in a shorthand keeps no shelf mark, though its candidates do if it's ambiguous.
 - After an article, a shorthand also names another issue if it gives another month ("Ibid., June
   1987, 7"), or the same year with another number and then a page ("Ibid., 91, no. 3 (1986): 14").
 - A shorthand is unresolved if it names another issue of any work that it may mean, so "Scott, op.

@@ -23,9 +23,17 @@ fn with_parentheses(passage: Passage, opener: Int, inside: Match) -> Match? {
   if passage.closer(opener) != inside.end { return none }
 
   outside = with_usual_place(passage, inside.form, inside.end + 1)
+
+  // In "BL (ibid., MS 5), fol. 4", an earlier shelf mark mustn't replace the one that's written.
+  locator = if inside.form.may_inherit() {
+    outside.locator.following(inside.locator)
+  } else {
+    outside.locator.inheriting(inside.locator)
+  }
+
   Match {
     ..outside,
-    locator: outside.locator.inheriting(inside.locator),
+    locator,
     issue: inside.issue else outside.issue,
     any_place_at: inside.any_place_at,
   }
@@ -51,7 +59,14 @@ fn read_reference(passage: Passage, at: Int, clue: Clue) -> Match? {
 }
 
 fn with_any_place(passage: Passage, take form: Form, from: Int) -> Match {
-  (locator, end) = read_any_place(passage, from) else (Locator {}, from)
+  // "Ibid., at m. 4" is taken word for word, but has to lose its "at" to begin with a leaf.
+  first = locators.skip_lead_in(passage, from)
+  is_free_leaf = form.may_inherit()
+    and passage.kind(from) == :comma
+    and locators.is_leaf(passage, first)
+    and not locators.is_marker(passage, first)
+  place = if is_free_leaf { read_free_place(passage, first) } else { read_any_place(passage, from) }
+  (locator, end) = place else (Locator {}, from)
   Match { ..with_place(passage, form, locator, from, end), any_place_at: from }
 }
 

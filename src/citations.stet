@@ -55,6 +55,11 @@ pub fn Form.is_idem(self) -> Bool {
     | :idem_pointer(_)
 }
 
+fn Form.may_inherit(self) -> Bool {
+  self is :ibid(_) | :loc_cit(_) | :idem_ibid(_) | :idem_loc_cit(_)
+    or (self is :pointer(pointer) | :idem_pointer(pointer) and pointer.means_same_place)
+}
+
 pub data Citation {
   start: Int,  // These are byte offsets in the note.
   end: Int,
@@ -242,11 +247,20 @@ fn read_with_known_works(
 }
 
 fn read_citation(passage: Passage, at: Int, context: Context) -> Match? {
-  read_idem(passage, at, context)
+  matched = read_idem(passage, at, context)
     else read_reference(passage, at, Clue {})
     else read_pointer(passage, at, Clue {}, is_expected: context == :after_signal)
     else read_with_authors(passage, at, context)
-    else read_without_authors(passage, at, context)
+    else try read_without_authors(passage, at, context)
+
+  // "m. 4" is usually no place, but it has to be one where the earlier leaf would be inherited.
+  if matched.form.may_inherit()
+      and matched.locator == Locator {}
+      and locators.read_leaves(passage, matched.end) is some((locator, end)) {
+    return Match { ..matched, locator, end }
+  }
+
+  matched
 }
 
 fn read_with_authors(passage: Passage, at: Int, context: Context) -> Match? {

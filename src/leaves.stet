@@ -17,6 +17,17 @@ pub fn is_leaf(passage: Passage, at: Int) -> Bool {
     and (passage.is_number(at + 1) or (passage.is_lower_case(at + 1) and is_roman(passage, at + 1)))
 }
 
+// Reads a list of places that begins with a leaf. "Folios 3–4" would begin a sentence.
+pub fn read_leaves(passage: Passage, from: Int) -> (Locator, Int)? {
+  at = skip_lead_in(passage, from)
+  if not is_leaf(passage, at) or passage.is_capitalized(at) or passage.follows_blank_line(from) {
+    return none
+  }
+
+  end = skip_more_places(passage, try skip_place(passage, at + 1), follows_leaf_or_date: true)
+  (Locator { pages: numbers_wording(passage, at, end) }, end)
+}
+
 pub fn begins_with_leaf(place: Str) -> Bool { is_leaf(Passage(place), 0) }
 
 // Returns the place as far as its first comma, if any of it looks like a shelf mark.

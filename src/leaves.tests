@@ -86,6 +86,7 @@ const inheritors: List<Str> = [
   "Ibid.",
   "*Ibid*.",
   "Id.",
+  "It says so, id.",
   "Idem",
   "Bloch, ibid.",
   "Bloch, loc. cit.",
@@ -104,7 +105,21 @@ fn place_after(earlier: Str, note: Str) -> Text {
 }
 
 test "each shorthand that can inherit a page keeps the shelf mark" {
-  expect place_after("HO 42/95, fol. 3", "{each(inheritors)}, fol. 4.") == "HO 42/95, fol. 4"
+  (shorthand, gap) = (each(inheritors), each(", ", " ", " at ", ", at ", ", esp. ", ": "))
+  for word in leaf_words {
+    for leaf in ["{word} 4", "{word} 4r–5v, 7"] {
+      expect place_after("HO 42/95, fol. 3", "{shorthand}{gap}{leaf}.") == "HO 42/95, {leaf}"
+    }
+  }
+}
+
+test "a leaf that begins a sentence or a paragraph isn't the shorthand's" {
+  note = each("Ibid. Folios 4 and 5 are lost.", "Ibid.\n\nfolios 4 and 5 are lost.")
+  expect place_after("HO 42/95, fol. 3", note) == "HO 42/95, fol. 3"
+}
+
+test "a shelf mark in the shorthand's parentheses is the one that's kept" {
+  expect place_after("MS 4, fol. 3", "Bloch (ibid., MS 5), fol. 4.") == "MS 5, fol. 4"
 }
 
 test "no other shorthand does" {

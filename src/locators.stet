@@ -240,10 +240,18 @@ pub fn read_volume(passage: Passage, at: Int) -> (Text, Int)? {
 
 // Reads a list such as "pp. 45–47, 50 n. 3 and 61ff.".
 fn read_pages(passage: Passage, from: Int) -> (Text, Int)? {
-  var end = try skip_place(passage, from)
+  end = skip_more_places(passage, try skip_place(passage, from), is_dated_place(passage, from))
+  start = if vocabulary.page_markers.has(passage.key(from)) { from + 1 } else { from }
+  (numbers_wording(passage, start, end), end)
+}
 
-  // A date in figures may be a shelf mark, so any leaf can follow one.
-  var takes_leaves = dates.read_figures(passage, skip_markers(passage, from)) is not none
+fn is_dated_place(passage: Passage, at: Int) -> Bool {
+  dates.read_figures(passage, skip_markers(passage, at)) is not none
+}
+
+// Skips the rest of a list. A date in figures may be a shelf mark, so any leaf can follow one.
+fn skip_more_places(passage: Passage, from: Int, follows_leaf_or_date: Bool) -> Int {
+  var end = from, takes_leaves = follows_leaf_or_date
   loop {
     if passage.follows_blank_line(end) { break }
 
@@ -251,7 +259,7 @@ fn read_pages(passage: Passage, from: Int) -> (Text, Int)? {
     if passage.key(at) is "and" | "&" { at += 1 }
     if takes_leaves and is_leaf(passage, at) { at += 1 }
     next_end = skip_place(passage, at) else break
-    if dates.read_figures(passage, skip_markers(passage, at)) is not none { takes_leaves = true }
+    if is_dated_place(passage, at) { takes_leaves = true }
     if runs_into_prose(passage, next_end) and not (takes_leaves and is_leaf(passage, next_end)) {
       break
     }
@@ -259,8 +267,7 @@ fn read_pages(passage: Passage, from: Int) -> (Text, Int)? {
     end = next_end
   }
 
-  start = if vocabulary.page_markers.has(passage.key(from)) { from + 1 } else { from }
-  (numbers_wording(passage, start, end), end)
+  end
 }
 
 // Says whether the number that ends here counts something else, as in "45 people".

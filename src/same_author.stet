@@ -55,6 +55,7 @@ fn skip_idem(passage: Passage, at: Int, context: Context) -> Int? {
     is_mark = context != :prose
       or passage.kind(at + 1) == :comma
       or locators.read(passage, at + 1) is not none
+      or locators.read_leaves(passage, at + 1) is not none
     return if is_mark { at + 1 } else { none }
   }
 

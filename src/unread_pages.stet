@@ -3,9 +3,7 @@
 part of citations
 
 fn Match.leaves_page_unread(self, passage: Passage, from: Int) -> Bool {
-  may_inherit = @form is :ibid(_) | :loc_cit(_) | :idem_ibid(_) | :idem_loc_cit(_)
-    or (@form is :pointer(pointer) | :idem_pointer(pointer) and pointer.means_same_place)
-  if not may_inherit or @locator != Locator {} { return false }
+  if not @form.may_inherit() or @locator != Locator {} { return false }
 
   (@issue is some((issue, _)) and issue.locator.pages is not none)
     or (has_page(passage, @end) and not passage.follows_blank_line(@end))
