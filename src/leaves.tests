@@ -18,7 +18,8 @@ fn check_read_as_fol(word: Str, note: Str) {
 test "before a number, fo., fos. and mm. are read wherever fol. is" {
   note = each(
     "TNA, HO 42/95, ~ 3. Few agree.",
-    "TNA, C 66/12 ~ 3 and 4.",
+    "TNA, Roll 12 ~ 3 and 4.",
+    "TNA, C 66/12 ~ 3 shows this.",
     "TNA, HO 42/95, ~ iv.",
     "TNA, MSS Cott. Nero, ~ 3.",
     "SP 16/4/57, ~3r–4v.",

@@ -289,7 +289,8 @@ fn Lexer.clips_leaf(self, period: Int) -> Bool {
   before = @tokens.get(@tokens.size - 2) else return true
   if word.is_capitalized { return not before.is_capitalized or before.is_abbreviated }
 
-  not (word.key == "mm" and before.key.to_float() is not none and follows_length(number, rest))
+  follows_number = before.key.to_float() is not none and not @text[..before.start].ends_with("/")
+  not (word.key == "mm" and follows_number and follows_length(number, rest))
 }
 
 // Says whether this number and the text after it are like those of "30 mm. x 20 mm." or "30 mm. 40
