@@ -49,7 +49,28 @@ fn Given.line(self) -> Text {
   "{name}{source.surname}, {source.given}. {source.title}. London, {source.year}."
 }
 
-type Page = Int where 1 <= it <= 3
+// A place as it's written, with what a later leaf would keep of it.
+table Page     | text: Str       | is_leaf: Bool | mark: Str? {
+  one          | "1"             | false         | none
+  two          | "2"             | false         | none
+  lettered     | "A3"            | false         | none
+  folio        | "fol. 4"        | true          | none
+  membranes    | "mm. 5–6"       | true          | none
+  file         | "16/4/57"       | false         | "16/4/57"
+  leaf_in_file | "16/4/58, m. 3" | false         | "16/4/58"
+}
+
+// A place as it's spelled out.
+data Spot { text: Text, mark: Text? }
+
+fn Page.after(self, inherited: Spot?) -> Spot {
+  if @is_leaf and inherited is some(earlier) and earlier.mark is some(mark) {
+    return Spot { text: "{mark}, {@text}", mark }
+  }
+
+  Spot { text: @text, mark: @mark }
+}
+
 type NoteNumber = Int where 1 <= it <= 4
 
 type Kind =
@@ -94,19 +115,15 @@ fn written(kind: Kind, page: Page?) -> Text {
     :abbreviation(name) => name.text
   }
 
-  with_page(wording, page)
+  with_page(wording, page?.text)
 }
 
-fn with_page(wording: Str, page: Page?) -> Text {
-  match page {
-    none => wording
-    some(3) => "{wording}, A3"
-    some(number) => "{wording}, {number}"
-  }
+fn with_page(wording: Str, page: Text?) -> Text {
+  if page is some(text) { "{wording}, {text}" } else { wording }
 }
 
 // `essay` is one that was cited "in" the item, if it wasn't certain which item was meant.
-data Meaning { item: Item, page: Page? = none, essay: Piece? = none }
+data Meaning { item: Item, page: Spot? = none, essay: Piece? = none }
 
 // What a citation may mean. It's empty if the citation is unresolved.
 type Meanings = List<Meaning>
@@ -181,7 +198,7 @@ fn Model.last_surname(self) -> Text? {
   if Set.of(surnames).keys() is [surname] { surname } else { none }
 }
 
-fn Model.last_page(self, item: Item) -> Page? {
+fn Model.last_page(self, item: Item) -> Spot? {
   last = try @all().last_where(meanings => meanings.any(each => each.item == item))
   if last.size == 1 { last[0].page } else { none }
 }
@@ -245,10 +262,10 @@ fn Model.cite_essay(edit self, piece: Piece, kind: Kind, page: Page?) -> List<Te
 }
 
 fn Model.record(edit self, inherited: Meanings, page: Page?) -> List<Text> {
-  meanings: Meanings =
-    @in_order(inherited).map(each => Meaning { ..each, page: page else each.page })
+  meanings: Meanings = @in_order(inherited)
+    .map(each => Meaning { ..each, page: page?.after(each.page) else each.page })
   @notes[@notes.size - 1].push(meanings)
-  meanings.map(each => with_page(each.item.full(), each.page))
+  meanings.map(each => with_page(each.item.full(), each.page?.text))
 }
 
 // A citation as it's written, with the full citations that it may stand for.
@@ -327,8 +344,9 @@ fn without_reasons(output: Str) -> Text {
   text
 }
 
-test "every citation means what the model says" (first: List<Item>, steps: List<Step>) {
-  opening: List<Step> = first.first_items(3).flat_map(item => [:cite(:full(item), 1), :new_note])
+test "every citation means what the model says" (first: List<(Item, Page)>, steps: List<Step>) {
+  opening: List<Step> =
+    first.first_items(3).flat_map(((item, page)) => [:cite(:full(item), page), :new_note])
   check_against_model([], opening + steps)
 }
 
@@ -372,6 +390,9 @@ table Scrap   | text: Str {
   lettered    | "A4"
   marker      | "p."
   volume      | "vol. 2"
+  leaf        | "m."
+  leaves      | "mm."
+  shelf_mark  | "16/4/57"
   ibid        | "ibid."
   idem        | "idem"
   op_cit      | "op. cit."
