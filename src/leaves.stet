@@ -28,7 +28,10 @@ pub fn read_leaves(passage: Passage, from: Int) -> (Locator, Int)? {
   (Locator { pages: numbers_wording(passage, at, end) }, end)
 }
 
-pub fn begins_with_leaf(place: Str) -> Bool { is_leaf(Passage(place), 0) }
+pub fn begins_with_leaf(place: Str) -> Bool {
+  // This is asked for each candidate, so a plain page isn't broken into tokens.
+  place.get(0) is not some('0'..='9') and is_leaf(Passage(place), 0)
+}
 
 // Returns the place as far as its first comma, if any of it looks like a shelf mark.
 pub fn shelf_mark_of(place: Str) -> Text? {
