@@ -1,5 +1,5 @@
 #!/bin/sh
-# Runs the built program, $PROGRAM, on README.md's examples and on six very long books.
+# Runs the built program, $PROGRAM, on README.md's examples and on seven very long books.
 set -e
 
 cat > notes.txt <<'END'
@@ -160,3 +160,18 @@ test "$(grep -c '"status":"resolved"' out)" = 20000
 grep -qF '"work":8001,"citation":"Ann Ames3999 and Bo Bell, Town3999 (York, 1990), 4"' out
 grep -qF '"pages":"42/3999, fols. 3 ff."' out
 test "$(grep -c '"pages":"Add. MS 3999, fol. 45"' out)" = 2
+
+# 20,000 notes give 4,000 shelf marks, each followed by four shorthands that keep it.
+awk 'BEGIN {
+  for (i = 0; i < 20000; i++) {
+    if (i % 5 == 0) note = "HO 42/" int(i / 5) ", fo. 3."
+    if (i % 5 == 1) note = "Ibid., fol. 4. Few have read it."
+    if (i % 5 == 2) note = "Id. at m. 5; BL, Add. MS 1."
+    if (i % 5 == 3) note = "HO, loc. cit., mm. 6-7."
+    if (i % 5 == 4) note = "Ibid."
+    print i % 200 + 1 ". " note
+  }
+}' | "$PROGRAM" --json --bibliography works.txt > out 2> err
+test ! -s err
+test "$(grep -c '"work":1,"citation":"Home Office Papers, 42/' out)" = 20000
+test "$(grep -c '"pages":"42/3999, mm. 6-7"' out)" = 2
