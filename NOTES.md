@@ -4,6 +4,8 @@
 - **Should a kept shelf mark ever go past its first comma?** It doesn't, as the ticket asks. So
   "Ibid., fol. 4" gets "Add. MS 32, fol. 4" after "Add. MS 32,712", which names another manuscript,
   and "Newcastle Papers, fol. 4" after "Newcastle Papers, Add. MS 32712".
+- **Should it end sooner, at an earlier leaf?** With no comma it's all kept, as the ticket asks. So
+  after "HO 42/95 fol. 3", that ibid. gets "HO 42/95 fol. 3, fol. 4".
 
 ## Rules that must always hold
 1. A shorthand is only ever credited to a work in the bibliography, or one cited earlier in the
@@ -25,9 +27,9 @@
     gives the rule for telling given names from a title, and its limits.
 12. A shelf mark that's read is kept whole, and takes in nothing from the sentence after it.
     README.md gives the limits of the rules for where one ends.
-13. An ibid. that gives only a leaf is spelled out with the shelf mark of the citation that it refers
-    to, and so is any other shorthand that can inherit a page. README.md gives the rule and its
-    limits.
+13. An ibid. that gives only a leaf is spelled out with the shelf mark of the citation that it
+    refers to, and so is any other shorthand that can inherit a page. README.md gives the rule and
+    its limits.
 14. Keeping a shelf mark never changes which work a citation is counted for.
 
 ## Other rules

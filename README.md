@@ -339,7 +339,8 @@ only the first part. An abbreviation isn't counted, since its place has no digit
 
 ### Leaves
 A leaf is "fol.", "fols.", "fo.", "fos.", "f.", "ff.", "folio", "folios", "m." or "mm.", and then a
-number, in figures or in lower-case roman numerals. Any but "f." and "m." may begin with a capital.
+number, in figures or in lower-case roman numerals up to lxxxix. Any but "f." and "m." may begin
+with a capital.
 
 Before a number, "fo.", "fos." and "mm." are read wherever "fol." is. The period still ends the
 sentence in `FO.`, in a name such as `Dario Fo.`, and in a length before prose, as in `30 mm. 40
@@ -348,18 +349,19 @@ slashed mark comes before it.
 
 ### A leaf keeps its shelf mark
 After `TNA, HO 42/95, fol. 3`, the place of `Ibid., fol. 4` is `HO 42/95, fol. 4`. That happens when
-an ibid.'s place begins with a leaf, and the place that it would otherwise inherit has numbers joined
-by slashes, "MS" or "MSS" in capitals, or the word "box". That place is kept as far as its first
-comma. The whole new place is `pages` in the JSON, and is what the next ibid. inherits.
+an ibid.'s place begins with a leaf, and the place that it would otherwise inherit has numbers
+joined by slashes, "MS" or "MSS" in capitals, or the word "box". That place is kept as far as its
+first comma. The whole new place is `pages` in the JSON, and is what the next ibid. inherits.
 
 The same goes for each form that inherits a page, and each candidate keeps its own shelf mark. It
 doesn't go for op. cit., a short title, an abbreviation or a shorthand that gives a volume.
 
 The rule has a limit each way:
 - Too little is kept if the mark has a comma in it. `box 3, folder 2` leaves "box 3", `Newcastle
-  Papers, Add. MS 32712` leaves "Newcastle Papers", and `Add. MS 32,712` leaves "Add. MS 32". Nothing
-  is kept of another kind of mark, such as `HO 42`, or before another kind of place, such as `p. 4`
-  or `f. A3`. Nor is it where the leaf can't be read as the place, as in `Ibid. (fol. 4)`.
+  Papers, Add. MS 32712` leaves "Newcastle Papers", and `Add. MS 32,712` leaves "Add. MS 32".
+  Nothing is kept of another kind of mark, such as `HO 42`, or before another kind of place, such as
+  `p. 4` or `f. A3`. Nor is it where the leaf isn't read as the place, as in `Ibid. (fol. 4)`, or in
+  `Id., Fol. 4`, where the capital makes it a title.
 - Too much is kept if no comma comes before the earlier leaf, so `HO 42/95 fol. 3` gives `HO 42/95
   fol. 3, fol. 4`. And a date or pages with a slash, such as `3/5/1666` or `45/6`, pass for a mark.
 
@@ -413,6 +415,10 @@ books, issues or volumes are the same, and where each note and chapter ends.
   work in the citations that it refers to. Loc. cit. inherits that of the work's latest citation,
   and none if that was ambiguous. No other shorthand inherits a page, and nor does one with its own
   volume. Nor does an essay in a shorthand, if that essay is resolved.
+- If a place was found to begin with a leaf, and a shelf mark was found in the one that it would
+  otherwise inherit, it becomes that mark, a comma and all that was written. That's so for each
+  candidate, and no other place that's written gains anything. It has no part in the rules above for
+  which work a citation gets. Finding the leaf and the mark is only tested.
 - A shorthand inherits nothing for a work that no citation has listed yet, such as an entry.
 
 **What's written out**
@@ -432,6 +438,7 @@ program isn't proved to be free of panics.
   has, where it ends, and when a period is added. So it's only tested that a work is one work at any
   page, that its first wording has no page in it, and that no commentary is taken into a citation.
 - That a shelf mark is kept whole, and takes in nothing from the sentence after it.
+- What counts as a leaf or a shelf mark, and how much of a mark is kept before a leaf.
 - Reading the bibliography: its bad lines, spelling out its entries and dropping their pages, and
   which works have which names. Finding those names in the notes, and the order of candidates.
 - That an entry is the same work whether its authors are given surname first or last.
@@ -450,6 +457,6 @@ pages and pairs of issues, and compare lettered pages with numbers. They wrap no
 them, pair works that look alike, and compare idem with the author's name, a listed work with a
 named one, a high page with a low one, a comma with a semicolon, an entry with a note's full
 citation, a surname given first with one given last, and an abbreviation's place with an ibid.'s.
-They put each kind of sentence after each kind of shelf mark. They also run books of 20,000 notes,
-which take from one second to a few. Time grows with the number of citations times the number of
-works, so give it a book at a time.
+They put each kind of sentence after each kind of shelf mark, and each kind of leaf after each
+shorthand that inherits. They also run books of 20,000 notes, which take up to a few seconds. Time
+grows with the number of citations times the number of works, so give it a book at a time.
