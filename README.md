@@ -417,8 +417,8 @@ books, issues or volumes are the same, and where each note and chapter ends.
   volume. Nor does an essay in a shorthand, if that essay is resolved.
 - If a place was found to begin with a leaf, and a shelf mark was found in the one that it would
   otherwise inherit, it becomes that mark, a comma and all that was written. That's so for each
-  candidate, and no other place that's written gains anything. It has no part in the rules above for
-  which work a citation gets. Finding the leaf and the mark is only tested.
+  candidate, and no other place that's written gains a shelf mark. Keeping one has no part in the
+  rules above for which work a citation gets. Finding the leaf and the mark is only tested.
 - A shorthand inherits nothing for a work that no citation has listed yet, such as an entry.
 
 **What's written out**
