@@ -374,62 +374,74 @@ those four fields, and an `unresolved` one adds `reason`. All citations of a wor
     {"chapter":1,"note":"2","original":"Ibid.","status":"resolved","work":1,"citation":"Marc Bloch, Feudal Society (London, 1961), 45","pages":"45"}
 
 ## What's proved, and what's tested
-The proofs begin once a citation has been read from the text, and hold for any sequence of citations
-and any bibliography. They take as given whether a name or a title fits a work, whether two works,
-books, issues or volumes are the same, and where each note and chapter ends.
+Reading the text is only tested. The proofs begin once a citation has been read, and hold for any
+sequence of citations and any bibliography. So a citation that's misread can still be counted for
+the wrong work or page, with no mark, and a work whose full citation was missed is no candidate.
+REVIEWS.md has examples.
+
+The rules below also rely on judgments that are only tested: whether a name or a title fits a work,
+whether two works, books, issues or volumes are the same, what a leaf or a shelf mark is, and where
+each note and chapter ends.
 
 ### Proved
 **Which work a citation gets**
-- Every citation that's reported stands in a note. The bibliography's works come first, in order.
-- A shorthand by itself adds no work, and only gets works that are in the bibliography or that an
-  earlier citation introduced. Nothing later moves a work, or changes anything in it but its
-  "hereafter" name and the authors that it may have from a list.
+- Only citations in the notes are reported, and never the bibliography's entries. The bibliography's
+  works are numbered first, in its order.
+- A work keeps its number and its details. Only its "hereafter" name can change, and the authors
+  that it may have from a list.
 - A full citation gets each earlier work that's the same, or else is one new work.
+- A shorthand by itself adds no work. It only gets works from the bibliography or earlier citations.
 - A shorthand gets every work that it may mean and no others. It's resolved if there's just one, and
-  lists them all if there are more. But it's unresolved if it was found to name another issue of an
-  article that it may mean, or another volume of such an essay. So it is if it may mean only
-  articles, and names a volume that none of them is in.
-  - A shortened citation may mean any work in the bibliography or the earlier notes that its name or
-    title fits. An abbreviation fits every work that was found to have it.
-  - So may an op. cit. or a loc. cit., but a work in the bibliography only if an earlier citation
-    was counted for it or listed it.
-  - A pointer may mean those that fit in the note that it names. A bare pointer is unresolved if any
-    citation in that note is.
-  - An ibid. may mean the works of the last citation in its own note, or else of all those in the
-    note before, and a name or a title chooses among those citations. It's unresolved if any of them
-    is. Only with a name does it reach over a note with no citation.
-  - An idem that isn't read as an ibid. stands for the author of the last citation in its own note
-    or the one before. It's unresolved and adds no work if there's no such citation, or no one
-    certain author.
-- If an essay's shorthand means one work, the essay is in that book, or in that essay's book. It
-  gets every earlier essay there that fits it, or else is one new work. But it's unresolved if it
-  has no certain author, or if that work is an article. If the shorthand means several works or
-  none, the essay isn't resolved and adds no work.
+  lists them all if there are more.
+  - A shortened citation may mean any work that its name and title fit. An abbreviation fits every
+    work that has it.
+  - An op. cit. or a loc. cit. may mean any work that fits, if an earlier citation was counted for
+    that work or listed it as a candidate.
+  - A pointer may mean the works that fit in the note that it names. With no name or title, it's
+    unresolved if any citation in that note is.
+  - An ibid. refers to the last citation in its own note, or else to all those in the note before.
+    It's unresolved if any of them is. Otherwise it may mean their works, and a name or a title
+    chooses among those citations. Only with a name does it reach over a note with no citation.
+  - An idem that means "the same author" stands for the author of the last citation in its own note
+    or the one before. It's unresolved and adds no work if there's no such citation, or if the
+    author isn't certain.
+- The exception is a shorthand that names another issue or volume. It's unresolved if it names
+  another issue of any article that it may mean, or another volume of any such essay. It's also
+  unresolved if it may mean only articles, and names a volume that none of them is in.
+- An essay "in" a shorthand is placed in the one book that the shorthand means, or in the book of
+  the one essay that it means. It gets every earlier essay there that fits it, or else is one new
+  work. It isn't resolved if it has no certain author, or if the shorthand means an article, several
+  works or none.
 
 **Which page it gets**
-- A page that was read is never replaced by an inherited one, and none is inherited where one was
-  spotted that can't be read. If a shorthand was found to name an article's own issue, with a page
-  after it, then that's the page. Pages that were read both ways, such as "xii, 3", become a volume
-  and its pages just where a lower-case roman volume would be inherited.
-- Otherwise an ibid., or a pointer that means the same place, inherits the last page given for that
-  work in the citations that it refers to. Loc. cit. inherits that of the work's latest citation,
-  and none if that was ambiguous. No other shorthand inherits a page, and nor does one with its own
-  volume. Nor does an essay in a shorthand, if that essay is resolved.
-- If a place was found to begin with a leaf, and a shelf mark was found in the one that it would
-  otherwise inherit, it becomes that mark, a comma and all that was written. That's so for each
-  candidate, and no other place that's written gains a shelf mark. Keeping one has no part in the
-  rules above for which work a citation gets. Finding the leaf and the mark is only tested.
-- A shorthand inherits nothing for a work that no citation has listed yet, such as an entry.
+- A page that was read is never replaced by an inherited one. None is inherited where a page was
+  spotted that can't be read. If a shorthand names an article's own issue and then a page, that's
+  its page.
+- With no page or volume of its own, an ibid. inherits the page of the last citation of that work
+  among those that it refers to. If that one has no page, it gets none. The same goes for a pointer
+  that means the same place.
+- Loc. cit. inherits the page of the work's latest citation, and none if that was ambiguous. It
+  passes over unresolved citations.
+- No other shorthand inherits a page, and nor does one with its own volume. Nothing is inherited for
+  a work that's only been in the bibliography so far.
+- "xii, 3" is a volume and a page if the shorthand would otherwise inherit a volume in lower-case
+  roman numerals. If not, it's two pages.
+- If a place begins with a leaf, and the place that it would otherwise inherit has a shelf mark, it
+  becomes that mark, a comma and all that was written. Each candidate keeps its own mark, and no
+  other written place gains one. Keeping a mark plays no part in which work a citation gets. How
+  much of the earlier place is kept as the mark is only tested.
+- For an essay "in" a shorthand, less is proved: a written page is kept, and the essay inherits no
+  page if it's resolved.
 
 **What's written out**
 - The rewritten notes are the input with nothing changed but its citations. Each of those keeps its
   wording, and gains only its expansion, its mark and perhaps a period.
-- A work is spelled out with its first wording, and then the volume and pages that the citation got.
-  The record for a line of JSON has the citation's work and pages, or else all of its candidates.
+- An expansion is the work's wording, and then the volume and pages that the citation got.
+- The record for a line of JSON has the citation's work and pages, or else all of its candidates.
 
 ### Checked as it runs
 That the citations are in order, and don't overlap, is checked as the notes are rewritten. The
-program isn't proved to be free of panics.
+program isn't proved to finish, or to be free of panics.
 
 ### Only tested
 - Finding the notes, chapters, citations, dates and pages in the text. That includes pages before
@@ -447,8 +459,10 @@ program isn't proved to be free of panics.
 - Passing each citation on with the page and issue that were read for it, and its note's number.
 - Telling books, essays and articles apart, whether a name or a title fits, and whether two works,
   books, issues or volumes are the same.
-- Which reason an unresolved citation is given, the volume of an essay in a shorthand, the pages of
-  its candidates when none is written, encoding the JSON, and reading and printing.
+- The volume of an essay "in" a shorthand, and the pages and shelf marks that its candidates inherit.
+- Putting a work's wording together from its first citation, and an essay's from its book's.
+- Which reason an unresolved citation is given, that each citation gets one line of JSON, encoding
+  that, the counts on standard error, and reading and printing.
 
 The tests have examples of each form, and compare the whole output for generated books with a plain
 model's, with and without a bibliography. They undo the marks in jumbled notes and expect the input
