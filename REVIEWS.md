@@ -127,3 +127,161 @@ I saw each of these, and each can give a wrong count or place with no mark on it
 - Loc. cit. passes over an unresolved `Ibid., 90`, and inherits the page or shelf mark before that.
 - `v. 2, p. 45` is read as volume five, which the next ibid. inherits. After `1:4, 2:9`, `Ibid., 10`
   is in volume 1.
+
+## 2027-01-07, a second review, at 6c522c5
+I ran the built program on about 200 more small books, looking where the first review didn't: labels,
+paragraphs, Markdown, line endings and joined files, odd names and titles, editions, pieces in one
+periodical, legal cases, pointers, "hereafter", quotations, and entries cited again in full. I also
+timed single notes with up to 4,000 names, numbers or citations. Nothing panicked or hung. The code
+hasn't changed since the first review, so its bugs are still open, and aren't repeated here.
+
+### Bugs, worst first
+Each is silent, unless a mark is mentioned. BLOCH stands for `Marc Bloch, Feudal Society (London,
+1961), 45.` and DUBY for `Georges Duby, The Three Orders (Chicago, 1980), 5.`
+
+**10. Another article or essay is counted for the one before it.**
+
+    1. "Riot at Leeds," The Times, 3 May 1820, 4.
+    2. "Fire at York," ibid., 7.
+
+Note 2 names another article, so it should be unresolved, as `Bo Cole, "Reply," ibid.` is after an
+article. It's counted for the first: `"Fire at York," "Riot at Leeds," The Times, 3 May 1820, 7`.
+After `Joan Scott, "Gender," AHR 91 (1986): 1053`, both `"Editorial," in ibid., 1080` and `Bo Cole,
+A Reply, in ibid., 1080` are counted for Scott. After `Douglas Hay, "Property," in Albion's Fatal
+Tree (London, 1975), 17`, both `"Poaching," ibid., 80` and `Linebaugh, in ibid., 80` are counted for
+"Property", against rule 8 in NOTES.md.
+
+**11. A person in the commentary becomes a work, and takes the next ibid.**
+
+    1. BLOCH
+    2. Ibid., 4. Thomas Cromwell, Earl of Essex (1485–1540), agreed. Ibid., 5.
+
+The last ibid. should be Bloch's page 5, since an ibid. reaches over commentary in its own note. It's
+`Thomas Cromwell, Earl of Essex (1485–1540), 5`, a new work that's counted twice. `William Laud,
+Archbishop of Canterbury (d. 1645), agreed` and `Robert Peel, Home Secretary (1822–27), agreed` make
+works too.
+
+**12. A note's later paragraph is taken for a heading, and its citations are lost.**
+
+    1. BLOCH
+    2. Ibid., 4.
+
+    Part of the story is told in
+    DUBY
+    3. Ibid., 6.
+
+Duby should be counted, and note 3 should list both books, as happens with "Some" for "Part". Duby
+isn't in the JSON at all, and note 3 is resolved to Bloch. It's the same for an indented paragraph of
+a Markdown footnote, and for one whose first line is `Chapter 3 returns to this question, which`.
+
+**13. An author with "III" doesn't fit his own surname, so another's book is picked.**
+
+    1. John Smith III, Rome (York, 1990), 4.
+    2. Ann Smith, Rome and Greece (York, 1991), 5.
+    3. Smith, Rome, 6.
+    4. John Smith, op. cit., 7.
+
+Note 3 should list both books, as it does with "Jr.", and note 4 should be John's. Note 3 is resolved
+to Ann's, and note 4 is marked "no earlier work fits". The entry `Smith, John, III. Rome. York,
+1990.` is passed over in the same way.
+
+**14. A full citation is cut off at an earlier year, and loses its imprint and page.**
+
+    1. Max Weber, The Protestant Ethic (1905), trans. Talcott Parsons (London, 1930), 47.
+    2. Ibid.
+    3. Max Weber, The Protestant Ethic (1905), trans. Peter Baehr (New York, 2002), 9.
+
+Note 2 should be page 47 of Parsons's translation, and note 3 another work. Note 2 is just `Max
+Weber, The Protestant Ethic (1905)`. All three are one work, and none has `pages` in the JSON. The
+imprint and page are also lost from `Max Weber, The Protestant Ethic [1905] (London, 1930), 47`, `Ann
+Bell, Waterloo, 1815 (York, 1990), 4` and `Ann Bell, Napoleon (1769–1821) (York, 1990), 4`. `Ann
+Bell, Paris, 1919: Six Months (York, 1990), 4` is counted as two works.
+
+**15. A later edition is counted and spelled out as the first.**
+
+    1. Ann Bell, Rome (York, 1990), 4.
+    2. Ann Bell, Rome (York, 1990; 2nd ed., 2005), 9.
+    3. Ibid., 10.
+
+NOTES.md says that another year makes another work. All three are one, and note 3 is `Ann Bell, Rome
+(York, 1990), 10`, a page in the wrong edition. `Ibid., 2nd ed. (York, 2005), 9` is counted for the
+1990 book too. Its page is "2nd ed.", and a bare ibid. inherits that, and not 9.
+
+**16. A written volume doesn't replace the earlier one, unless it comes first.**
+
+    1. Ann Bell, Rome (York, 1990), vol. 2, 45.
+    2. Ibid., p. 9 of vol. 3.
+    3. Ibid., 10.
+
+Notes 2 and 3 are in volume 3, since what's written overrides what's inherited. They come out as
+`vol. 2, p. 9 of vol. 3` and `vol. 2, 10`, and both have `"volume":"2"`. It's the same with `Ibid.,
+2nd ser., vol. 3, 9` and `Ibid., pt. 2, vol. 3, 9`.
+
+**17. A page before a colon and a number in prose becomes a volume.** After BLOCH, `Ibid., 45: 300
+men died.` should be page 45 and commentary. It comes out as `vol. 45, 300 [was: Ibid., 45: 300] men
+died`, and the next note's `Ibid., 46` is `vol. 45, 46`.
+
+**18. A legal case is counted for a book by an author with a party's surname.**
+
+    1. H. W. R. Wade, Administrative Law (Oxford, 1961), 4.
+    2. Roe v. Wade, 410 U.S. 113 (1973).
+    3. Roe v. Wade, supra, at 120.
+    4. Id. at 125.
+
+README.md says that legal cases are marked as unresolved, but only note 2 is. Notes 3 and 4 are
+counted for the book: `Roe v. H. W. R. Wade, Administrative Law (Oxford, 1961), 120`.
+
+**19. One essay is counted as two works if its editor changes places.**
+
+    1. Douglas Hay, "Property," in Albion's Fatal Tree, ed. Peter Burke (London, 1975), 17.
+    2. Douglas Hay, "Property," in Peter Burke, ed., Albion's Fatal Tree (London, 1975), 20.
+
+These have just the same details, but are works 1 and 2. Note 2 doesn't match the essay's entry in a
+bibliography either, and a later `Hay, "Property," 21` then lists the essay twice.
+
+**20. A pointer to several notes gives those notes as the work's pages.** After BLOCH and an ibid.,
+`Bloch, supra notes 1 and 2` should be unresolved, as README.md says of such pointers. It's `Marc
+Bloch, Feudal Society (London, 1961), notes 1 and 2`, and the next ibid. inherits that place. `Bloch,
+supra notes 1–2, at 9` has the page "notes 1–2, at 9".
+
+**21. A book, chapter and paragraph are split.** After `Adam Smith, Wealth of Nations (Oxford, 1976),
+45`, the note `Ibid., IV.ii.9` should be one citation, as one with `I.x.3` is. It comes out as `…, IV
+[was: Ibid., IV].ii.9 [unresolved: …]`, and so the next ibid. is unresolved. A full citation that
+ends with `III.i.56` is split too.
+
+### For the owner to decide
+I saw each of these. They may be meant, or lie outside what README.md says is read, but can hurt.
+
+**With no mark**
+- A number on the line after a bare `Ibid.` is its page. That's so of a printed page's number, the
+  label `2a.`, a label with no space after it (`3.Duby`), and the last label in notes `1`, `2`, `4`.
+  Those notes also become part of the one before.
+- Only a name's last word is its surname. So `Mao, op. cit.` picks Douglas Mao's book over Mao
+  Zedong's, and `García, op. cit.` picks Ana García's over García Márquez's.
+- After DUBY, the ibid. in `As Bloch says (ibid., 9)` is Duby's.
+- In `Ibid., 9 (quoting Georges Duby, …). See also id. at 10`, the id. is Duby's, as NOTES.md says.
+  Law style means the work before the parenthesis.
+- A book is two works if each citation has a detail that the other lacks, as with `(London:
+  Routledge, 1961)` and `trans. L. A. Manyon (London, 1961)`. `Bloch, Feudal (1961), 9` is new too.
+- `Ibid., t. 3, p. 9` and `Ibid., volume three, 9` stay in the earlier volume. After an abbreviation
+  and `3rd ser., vol. 12, col. 45`, `Ibid., col. 46` has no series or volume.
+- `Ibid., 5 juin 1968, 2` is counted for the issue `*Le Monde*, 3 May 1968`.
+- Prose is counted in `The abbreviation ibid. is used throughout`, and in `Where did he go? Rome.`
+  after a book of that name. So is a citation in a quotation that has the same marks nested in it.
+- `the '60s` opens a quotation if a later apostrophe can close it, and hides the citations between.
+- The entry `Bodanis, David. E = mc2: A Biography. London, 2000.` is taken for an abbreviation, so
+  `Bodanis, 4` picks his other book.
+
+**With a mark somewhere**
+- In Markdown, body text after a footnote's definition is read as more of that note. `The lord gave
+  land.[^2]` gets an unresolved mark, and so `[^2]: Ibid., 7` is unresolved. Likewise, a list under a
+  plain "Bibliography" is counted as citations in the last note.
+- If files that begin with a byte order mark are joined by `cat`, each later file's first note
+  becomes part of the note before, and a pointer to it is unresolved.
+- A period splits a plain title, as in `The Life of Gen. Robert Lee`. `Ann Bell, Rome. The Later
+  Years (York, 1995)` is rewritten and counted as her earlier Rome, and then a work with no author.
+  Only the next ibid. is marked.
+- A title that's hyphenated at a line's end is kept as "Feudal So- ciety", and is another work.
+
+**Time.** It grows with the square of a list of names in one sentence. `Signed: John Ba, John Ca, …,
+all of Leeds.` takes 0.9 s with 1,000 names, and 14 s with 4,000.
