@@ -1,0 +1,68 @@
+// A citation that names one article or essay is never counted for another.
+import ./examples { counted, printed }
+
+table Source | name: Str?            | title: Str                  | rest: Str {
+  news       | none                  | "Riot at Leeds"             | "The Times, 3 May 1820"
+  article    | "Joan Scott"          | "Gender"                    | "AHR 91 (1986)"
+  reply      | "Bo Cole"             | "A Reply to Scott"          | "AHR 91 (1986)"
+  initials   | "E. P. Thompson"      | "Time: A Study"             | "Past and Present 38 (1967)"
+  essay      | "Douglas Hay"         | "Property"                  | "in Albion (London, 1975)"
+  same_name  | "Douglas Hay"         | "The Game Laws"             | "in Albion (London, 1975)"
+  three      | "Ames, Bell and Dunn" | "Guns, Germs and the State" | "in Albion (London, 1975)"
+}
+
+fn Source.full(self) -> Text {
+  "{if @name is some(name) { "{name}, " } else { "" }}\"{@title},\" {@rest}"
+}
+
+// Each way to give its name, its title or both, with the comma after them.
+fn Source.captions(self) -> List<Text> {
+  titles: List<Text> = ["\"{@title},\"", "‘{@title}’,", "*{@title}*,", "{@title},"]
+  name = @name else return titles
+  titles + titles.map(title => "{name}, {title}") + ["{name},"]
+}
+
+const ibids: List<Str> = ["ibid., 7", "in ibid., 7", "in *Ibid.*, p. 7", "in: ibidem, 7"]
+
+test "an ibid. that names one piece is never counted for another" {
+  (earlier, named) = (each(Source.all), each(Source.all))
+  if earlier == named { return }
+
+  (first, lead) = (each(named.full(), "So it is"), each("", "See also ", "It is so; "))
+  for caption in named.captions() {
+    if earlier.name is some(name) and caption == "{name}," { continue }
+
+    for ibid in ibids {
+      note = "{lead}{caption} {ibid}."
+      cited = counted(["{first}.", "{earlier.full()}, 4.", note, "Ibid."])
+      expect (note, cited.count(line => line.contains(earlier.full()))) == (note, 1)
+    }
+  }
+}
+
+test "a name or a title that fits the piece is part of its one citation" {
+  (source, ibid) = (each(Source.all), each(ibids))
+  is_in = ibid.starts_with("in")
+  for caption in source.captions() {
+    // These are marked: an essay in an article, and a plain title whose end is taken for a name.
+    is_essay = source.name is some(name) and caption.starts_with(name) and is_quoted(caption)
+    is_marked = if is_in {
+      is_essay and not source.rest.starts_with("in ")
+    } else {
+      caption == "{source.title}," and source is :news | :reply | :initials
+    }
+
+    // With no "in" after them, three names or a title with a comma look like a name and a title.
+    if source == :three and not is_in { continue }
+
+    note = "{caption} {ibid}"
+    output = printed(["{source.full()}, 4.", "See {note}."])[1]
+    if is_marked {
+      expect output.starts_with("See {note} [unresolved")
+    } else {
+      expect output == "See {source.full()}, 7 [was: {note}]."
+    }
+  }
+}
+
+fn is_quoted(caption: Str) -> Bool { caption.contains("\"") or caption.contains("‘") }
