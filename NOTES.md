@@ -18,8 +18,9 @@
 6. A work is one work at whatever page it's cited, and is spelled out with that citation's pages
    alone. README.md gives the limit of the rule for pages before the date.
 7. A shorthand that names another issue is never counted for the earlier one.
-8. A citation of one essay is never counted for another, and the book that it's spelled out with has
-   been named earlier.
+8. A citation that names one article or essay is never counted for another, and the book that an
+   essay is spelled out with has been named earlier. README.md gives the limits of the rule for a
+   name or a title before an ibid.
 9. An ibid. or idem with no name is never resolved from a note earlier than the one just before it.
 10. The bibliography is never counted: every citation that's reported stands in a note, and no page
     is ever inherited from an entry.
@@ -113,6 +114,9 @@
 - If two earlier essays in the same book fit an essay's author and title, both are listed.
 - An essay with no author, or whose title isn't in quotation marks, is unresolved if it's "in" a
   shorthand that means another essay. If that means a book, it counts for the book.
+- A name or a title before an ibid. is read the same after prose and a "see", as in `For the fire,
+  see "Fire at York," ibid.` After a colon, a quotation with words of prose in it isn't a title.
+  "Notably", "Discussed by Hay" and "Table 3" aren't names or titles there either.
 - A shorthand can't mean a book that's only been named inside an essay's citation. After
   `Hay, "Property," in Albion's Fatal Tree (London, 1975)`, an essay "in ibid." is resolved, but one
   "in Albion's Fatal Tree, 65" isn't.

@@ -123,6 +123,21 @@ it means. It's a new work, unless an earlier essay in that book fits its author 
 keeps a volume as the shorthand would. If the shorthand is ambiguous or unresolved, the citation is
 marked as the shorthand would be. If it means an article, the citation is unresolved.
 
+### A name or a title before an ibid.
+If only a name, a title or both, and a comma, come before "ibid." or "in ibid." in its clause, and
+it means an article or an essay, they're part of the citation. It's that work if they fit it, and
+otherwise unresolved. So `"Fire at York," ibid., 7` and `Linebaugh, in ibid., 80` aren't counted for
+another piece. The clause is taken to begin after any "see" or the like, and "id." is an ibid.
+Nothing is taken in after a book or after prose, or if the ibid. is ambiguous or unresolved anyway.
+
+The rule has a limit each way:
+- Other words can pass for a name or a title, and are marked, as in `"We shall fight," ibid.` and
+  `Smith to Jones, in ibid.` With no "in", the end of a plain title is taken for a name, so `Riot at
+  Leeds, ibid.` is marked even after that article.
+- The earlier piece is still counted if there's no comma, as in `"Who Burned York?" ibid.`, or if a
+  plain title reads like prose, as in `On Liberty, in ibid.` and `Cole, A reply, in ibid.` So is
+  Scott's piece in `Reply to Scott, ibid.`, unless that title begins with "A", "An" or "The".
+
 ### Lettered pages
 One capital letter with digits straight after it, such as `A14`, is a page wherever a number would
 be one after a comma, a colon, "at" or "p.". Before a full citation's date it stays in the work, as

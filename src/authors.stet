@@ -63,10 +63,17 @@ fn is_shorter_form(short: [Text], long: [Text]) -> Bool {
 fn is_initial_of(initial: Str, name: Str) -> Bool { initial == name.first_chars(1) }
 
 // Returns the authors with the position after them. A name can have "of" in it only at the start of
-// a clause, since elsewhere that's more likely to be prose, as in "the Memoirs of Smith".
-pub fn read(passage: Passage, from: Int, starts_clause: Bool) -> (Authors, Int)? {
+// a clause, since elsewhere that's more likely to be prose, as in "the Memoirs of Smith". Unless it
+// `takes_any_list`, only the first name is read of one that could be a name and a title.
+pub fn read(
+  passage: Passage,
+  from: Int,
+  starts_clause: Bool,
+  takes_any_list: Bool = false,
+) -> (Authors, Int)? {
   (first, first_end) = try read_name(passage, from, starts_clause)
-  (names, names_end) = read_coauthors(passage, first, first_end) else ([first], first_end)
+  (names, names_end) =
+    read_coauthors(passage, first, first_end, takes_any_list) else ([first], first_end)
 
   var end = names_end
   et = passage.skip_comma(end)
@@ -84,7 +91,12 @@ pub fn read_first(passage: Passage, from: Int) -> (Authors, Int)? {
 }
 
 // Reads the rest of "A and B" or "A, B, and C".
-fn read_coauthors(passage: Passage, first: Name, from: Int) -> (List<Name>, Int)? {
+fn read_coauthors(
+  passage: Passage,
+  first: Name,
+  from: Int,
+  takes_any_list: Bool,
+) -> (List<Name>, Int)? {
   var names: List<Name> = [first], end = from
   loop {
     at = passage.skip_comma(end)
@@ -99,7 +111,7 @@ fn read_coauthors(passage: Passage, first: Name, from: Int) -> (List<Name>, Int)
   }
 
   is_list_like_title = names.size > 2 and not continues_as_citation(passage, names, end)
-  if is_list_like_title { none } else { (names, end) }
+  if is_list_like_title and not takes_any_list { none } else { (names, end) }
 }
 
 // "Marx, Engels and Lenin" has the same shape as "Tolstoy, War and Peace", so what follows decides.

@@ -164,6 +164,10 @@ fn best_reading(take citation: Citation, resolver: Resolver) -> Citation? {
     return Citation { ..citation, start: piece.start, form: :unreadable, essay: none }
   }
 
+  if citation.caption is some(caption) and resolver.recognizes(citation.form) {
+    return Citation { ..citation, start: caption.start, form: :ibid(caption.clue) }
+  }
+
   if citation.alternative is some(alternative)
       and not resolver.recognizes(citation.form)
       and resolver.recognizes(alternative.form) {

@@ -1,7 +1,7 @@
 // Separates a note's citations from its commentary. Some wordings can only be told apart by the
 // earlier works that a name and a title fit.
-part abbreviated, back_references, before_words, essays, high_pages, lettered_pages, pointers
-part same_author, shelf_marks, short_titles, unread_pages
+part abbreviated, back_references, before_words, captions, essays, high_pages, lettered_pages
+part pointers, same_author, shelf_marks, short_titles, unread_pages
 
 import ./abbreviations { Names }
 import ./authors { Authors }
@@ -71,6 +71,7 @@ pub data Citation {
   named_issue: NamedIssue?,
   essay: Essay?,  // What's cited is this essay, and `form` is the shorthand for its book.
   piece: Piece?,
+  caption: Piece?,  // The words before an ibid. that say which article or essay is cited.
 }
 
 // A shorthand may be followed by the date of an issue. If that turns out to be part of the
@@ -122,8 +123,15 @@ pub fn Scanner.is_done(self) -> Bool { @at == @passage.size() }
 // Returns the citations as far as the next certain one, or else to the end of the clause.
 pub fn Scanner.read_on(edit self, earlier: Resolver) -> List<Citation> {
   var found = List<Citation>()
+  var caption: Caption? = none
   loop {
     if @context != :prose { @prose_from = @at }
+    if @context != :prose and caption is none {
+      // What its ibid. means may depend on the tentative citations, so those are settled first.
+      if not found.is_empty() and not caption_readings(@passage, @at).is_empty() { return found }
+      caption = read_caption(@passage, @at, earlier)
+    }
+
     if find_high_page(@passage, @at, @context, earlier) is some(page)
         and not is_inside_name(@passage, @prose_from, @at) {
       @passage.mark_as_page(page)
@@ -142,10 +150,19 @@ pub fn Scanner.read_on(edit self, earlier: Resolver) -> List<Citation> {
         continue
       }
 
-      piece = read_piece(@passage, @prose_from, @at, matched)
-      found.push(Citation { ..matched.citation(@passage, @at), piece })
+      citation = Citation {
+        ..matched.citation(@passage, @at),
+        piece: read_piece(@passage, @prose_from, @at, matched),
+        caption: caption?.before(@passage, @at),
+      }
+
       @at = matched.end
       @context = :opening
+
+      // "Scott, Gender, in ibid." is one citation, unless its first part has to be marked.
+      if is_inside(caption, @at) and earlier.only_meaning(matched.form) is not none { continue }
+
+      found.push(citation)
       if not matched.is_tentative {
         @unread_from = matched.remark_at else @at
         @follows_citation = true
@@ -163,6 +180,7 @@ pub fn Scanner.read_on(edit self, earlier: Resolver) -> List<Citation> {
       if name_end is not none and not @is_done() and not holds_period(@passage, @at) { continue }
     }
 
+    if is_inside(caption, @at) { continue }  // A title's question mark doesn't end the clause.
     if @is_done() or ends_with_stop(@passage, @at) { return @end_clause(found) }
   }
 }
@@ -207,6 +225,7 @@ fn Match.citation(self, passage: Passage, from: Int) -> Citation {
     }),
     essay: @essay,
     piece: none,
+    caption: none,
   }
 }
 

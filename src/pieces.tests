@@ -8,7 +8,7 @@ table Source | name: Str?            | title: Str                  | rest: Str {
   initials   | "E. P. Thompson"      | "Time: A Study"             | "Past and Present 38 (1967)"
   essay      | "Douglas Hay"         | "Property"                  | "in Albion (London, 1975)"
   same_name  | "Douglas Hay"         | "The Game Laws"             | "in Albion (London, 1975)"
-  three      | "Ames, Bell and Dunn" | "Guns, Germs and the State" | "in Albion (London, 1975)"
+  three      | "Ames, Bell and Dunn" | "Guns, Germs and the State" | "Annales 9 (1990)"
 }
 
 fn Source.full(self) -> Text {
@@ -44,12 +44,12 @@ test "a name or a title that fits the piece is part of its one citation" {
   (source, ibid) = (each(Source.all), each(ibids))
   is_in = ibid.starts_with("in")
   for caption in source.captions() {
-    // These are marked: an essay in an article, and a plain title whose end is taken for a name.
+    // These are marked: an essay in an article, and a plain title that's taken for a name.
     is_essay = source.name is some(name) and caption.starts_with(name) and is_quoted(caption)
     is_marked = if is_in {
       is_essay and not source.rest.starts_with("in ")
     } else {
-      caption == "{source.title}," and source is :news | :reply | :initials
+      caption == "{source.title},"
     }
 
     // With no "in" after them, three names or a title with a comma look like a name and a title.
@@ -66,3 +66,44 @@ test "a name or a title that fits the piece is part of its one citation" {
 }
 
 fn is_quoted(caption: Str) -> Bool { caption.contains("\"") or caption.contains("‘") }
+
+test "one that doesn't fit is marked as a whole, even if it fits another work" {
+  source = each(Source.article, Source.essay)
+  note = each("Linebaugh, in ibid.", "\"Fire,\" id. at 7", "Bloch, Feudal, in ibid., 7")
+  expect counted([feudal, source.full(), note])[2..] == ["other_work: {note}"]
+}
+
+const feudal = "Marc Bloch, Feudal Society (London, 1961)"
+
+test "prose before an ibid. stays outside it" {
+  source = each(Source.article, Source.essay)
+  prose = each(
+    "He calls it \"A Fiction,\"",
+    "He concludes: \"The law was a fiction,\"",
+    "\"A Fiction\"",
+    "Cromwell, quoted in",
+    "However, in",
+    "Notably, in",
+    "E.g., in",
+    "For Cromwell, in",
+    "Discussed by Cromwell, in",
+    "Table 3, in",
+    "The point is made again, in",
+  )
+  expect printed([source.full(), "{prose} ibid., 7."])[1]
+    == "{prose} {source.full()}, 7 [was: ibid., 7]."
+  expect counted([Source.essay.full(), "Details in Hay, ibid."])[1] == "1: {Source.essay.full()}"
+}
+
+test "so do a name and a title, if the ibid. means a book" {
+  caption = each("\"Fire at York,\"", "\"Fire at York,\" in", "Linebaugh, in")
+  expect printed([feudal, "{caption} ibid., 7."])[1] == "{caption} {feudal}, 7 [was: ibid., 7]."
+  expect counted([feudal, Source.news.full(), "*Feudal*, and {caption} ibid., 7."])[2..]
+    == ["1: {feudal}", "1: {feudal}, 7"]
+}
+
+test "a name and a title don't settle an ibid. that's ambiguous or unresolved" {
+  (article, note) = (Source.article.full(), each("\"Gender,\" ibid.", "Scott, in ibid."))
+  expect counted(["{article}; {Source.news.full()}.", note])[2..] == ["ambiguous: ibid."]
+  expect counted([article, "Few agree.", note])[1..] == ["after_uncited: ibid."]
+}

@@ -125,11 +125,16 @@ pub fn Resolver.recognizes(self, form: Form) -> Bool {
   not candidates.is_empty()
 }
 
+// Returns the work that a citation of this form would mean, if there's just one.
+pub fn Resolver.only_meaning(self, form: Form) -> Int? {
+  candidates = @candidates(form) catch _ { return none }
+  if decide(candidates, @given) is :resolved(place) { place.work } else { none }
+}
+
 // Says whether the clue fits a work, other than the only one that a citation of this form can mean.
 pub fn Resolver.fits_another(self, form: Form, clue: Clue) -> Bool {
-  meant = decide(@candidates(form) catch _ { [] }, @given)
-  @works_where(work => clue.fits(work))
-    .any(fitting => not (meant is :resolved(place) and place.work == fitting.work))
+  meant = @only_meaning(form)
+  @works_where(work => clue.fits(work)).any(fitting => meant != fitting.work)
 }
 
 // Says whether a number that looks like a year is a page after this name and title.

@@ -1,0 +1,117 @@
+// After an article or an essay, an ibid. may mean only its periodical or book. What comes before
+// the ibid. then says which piece is cited, as in `"Fire at York," ibid.` or "Linebaugh, in ibid.".
+part of citations
+
+// A name, a title or both, which begin at the token `start` and lead up to an ibid.
+type Caption { start: Int, ibid_at: Int, clue: Clue }
+
+fn is_inside(caption: Caption?, at: Int) -> Bool { caption is some(open) and at <= open.ibid_at }
+
+// Returns none unless the ibid. by itself would mean one article or essay.
+fn read_caption(passage: Passage, at: Int, earlier: Resolver) -> Caption? {
+  readings = caption_readings(passage, at)
+  if readings.is_empty() { return none }
+
+  meant = earlier.works[try earlier.only_meaning(:ibid(Clue {}))]
+  if meant.publication.kind is :book { return none }
+
+  readings.first_where(reading => reading.clue.fits(meant)) else readings[0]
+}
+
+// "Ames, Bell and Cole" may be three names, or a name and a title.
+fn caption_readings(passage: Passage, at: Int) -> List<Caption> {
+  if not may_begin_caption(passage, at) { return [] }
+
+  named = [
+    passage.name_at(at).map(name => (name_clue(passage, at, name), name.end)),
+    read_names_only(passage, at),
+    read_name_and_title(passage, at),
+  ].filter_map(reading => caption_of(passage, at, try reading))
+  if not named.is_empty() { return named }
+
+  title = titles.read(passage, at) else return []
+  if title.style == :sentence or is_announced_quotation(passage, title) { return [] }
+
+  [caption_of(passage, at, (Clue { title: title.keywords(passage) }, title.end)) else return []]
+}
+
+fn caption_of(passage: Passage, start: Int, reading: (Clue, Int)) -> Caption? {
+  (clue, end) = reading
+  ibid_at = skip_in(passage, end) else passage.skip_comma(end)
+  if not is_ibid(passage, ibid_at) and skip_idem(passage, ibid_at, :prose) is none { return none }
+
+  // The comma may be inside the title's quotation marks or italics.
+  last = if passage.kind(end - 1) == :closer { end - 2 } else { end - 1 }
+  if passage.kind(end) != :comma and passage.kind(last) != :comma { return none }
+  if read_citation(passage, ibid_at, :prose)?.form is not some(:ibid(_)) { return none }
+
+  Caption { start, ibid_at, clue }
+}
+
+fn read_names_only(passage: Passage, at: Int) -> (Clue, Int)? {
+  (cited, end) = try authors.read(passage, at, starts_clause: true, takes_any_list: true)
+  clue = Clue { authors: cited, name_as_title: titles.keywords(passage, at, end) }
+  (clue, authors.skip_role(passage, end))
+}
+
+fn read_name_and_title(passage: Passage, at: Int) -> (Clue, Int)? {
+  (cited, names_end) = try authors.read(passage, at, starts_clause: true)
+  title = try titles.read(passage, passage.skip_comma(authors.skip_role(passage, names_end)))
+  if title.style == :sentence and cited.names[0].others.is_empty() { return none }
+
+  name_as_title = if title.is_marked() { [] } else { titles.keywords(passage, at, title.end) }
+  (Clue { authors: cited, title: title.keywords(passage), name_as_title }, title.end)
+}
+
+// Any word is capitalized at the start of a sentence, as in "See", "Notably" and "Discussed by".
+fn may_begin_caption(passage: Passage, at: Int) -> Bool {
+  key = passage.key(at)
+  if passage.kind(at) == :quote or vocabulary.name_particles.has(key) { return true }
+  if not passage.is_capitalized(at) and not passage.is_italic(at) { return false }
+  if authors.is_initial(passage, at) { return passage.is_capitalized(at + 1) or key != "e" }
+  if vocabulary.signals.has(key) or vocabulary.fillers.has(key) { return false }
+  if passage.is_italic(at) or is_article(passage, at) { return true }
+
+  is_adverb = adverb_endings.any(ending => key.ends_with(ending))
+  is_participle = key.ends_with("ed") and passage.key(at + 1) is "by" | "from" | "in"
+  not (vocabulary.common_words.has(key)
+    or is_adverb
+    or is_participle
+    or names_division(passage, at))
+}
+
+// As in `He concludes: "The law was a fiction," ibid.`
+fn is_announced_quotation(passage: Passage, title: Title) -> Bool {
+  if title.style != :quoted or passage.kind(title.start - 1) != :colon { return false }
+
+  for at in title.start..title.end {
+    if titles.is_prose_word(passage, at) { return true }
+  }
+
+  false
+}
+
+// Too many names end in "ly" for that alone to mark an adverb.
+const adverb_endings: List<Text> = [
+  "ably", "antly", "edly", "ently", "ially", "ically", "ingly", "ively", "onally", "ously",
+]
+
+fn is_article(passage: Passage, at: Int) -> Bool { passage.key(at) is "the" | "a" | "an" }
+
+// As in "Table 3" and "appendix B", but not "P. J. Smith".
+fn names_division(passage: Passage, at: Int) -> Bool {
+  (locators.is_marker(passage, at) or vocabulary.volume_markers.has(passage.key(at)))
+    and not authors.is_initial(passage, at)
+    and passage.kind(at + 1) == :word
+    and (could_number_page(passage, at + 1) or passage.key(at + 1).size == 1)
+}
+
+// Takes the start of the shorthand that has the caption's ibid. That may have a name of its own,
+// which is the end of a title in "A Reply to Scott, ibid.", but not in "Details in Scott, ibid.".
+fn Caption.before(self, passage: Passage, shorthand_at: Int) -> Piece? {
+  if shorthand_at < @ibid_at and not (@start < shorthand_at and is_article(passage, @start)) {
+    return none
+  }
+
+  Piece { start: passage.start(@start), clue: @clue }
+}
