@@ -586,3 +586,29 @@ test "another article or essay before an ibid. isn't counted for the one before 
     """
   check_with_works("", notes, expected)
 }
+
+test "a second citation isn't the first one's page" with scenarios {
+  notes = """
+    1. Marc Bloch, Feudal Society (London, 1961), 45.
+    2. Georges Duby, The Three Orders (Chicago, 1980), 5.
+    3. Ibid., following Bloch, Feudal Society, 9.
+    4. Ibid., 10.
+    5. Duby, Three Orders, 6.
+    6. Ibid., appendix B. See also Bloch, Feudal, 9.
+    7. TNA, HO 42/95, fol. 3, printed in Bloch, Feudal Society, 9.
+    8. TNA, HO 42/95, fol. 4, printed in Ann Bell, Rome (York, 1990), 9.
+    9. Bell, op. cit., 10.
+    """
+  expected = """
+    1. Marc Bloch, Feudal Society (London, 1961), 45.
+    2. Georges Duby, The Three Orders (Chicago, 1980), 5.
+    3. Georges Duby, The Three Orders (Chicago, 1980) [was: Ibid.], following Marc Bloch, Feudal Society (London, 1961), 9 [was: Bloch, Feudal Society, 9].
+    4. Ibid., 10 [candidates: Georges Duby, The Three Orders (Chicago, 1980), 10 | Marc Bloch, Feudal Society (London, 1961), 10].
+    5. Georges Duby, The Three Orders (Chicago, 1980), 6 [was: Duby, Three Orders, 6].
+    6. Georges Duby, The Three Orders (Chicago, 1980) [was: Ibid.], appendix B. See also Marc Bloch, Feudal Society (London, 1961), 9 [was: Bloch, Feudal, 9].
+    7. The National Archives, HO 42/95, fol. 3 [was: TNA, HO 42/95, fol. 3], printed in Marc Bloch, Feudal Society (London, 1961), 9 [was: Bloch, Feudal Society, 9].
+    8. The National Archives, HO 42/95, fol. 4 [was: TNA, HO 42/95, fol. 4], printed in Ann Bell, Rome (York, 1990), 9.
+    9. Ann Bell, Rome (York, 1990), 10 [was: Bell, op. cit., 10].
+    """
+  check_with_works(archives, notes, expected)
+}
