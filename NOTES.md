@@ -6,6 +6,8 @@
   and "Newcastle Papers, fol. 4" after "Newcastle Papers, Add. MS 32712".
 - **Should it end sooner, at an earlier leaf?** With no comma it's all kept, as the ticket asks. So
   after "HO 42/95 fol. 3", that ibid. gets "HO 42/95 fol. 3, fol. 4".
+- **Should a place also end before a name, a title or an abbreviation alone?** The ticket's rule
+  needs a name and a title, so "fol. 3, printed in Bloch, 9" and "…in CJ, 45" are still one place.
 
 ## Rules that must always hold
 1. A shorthand is only ever credited to a work in the bibliography, or one cited earlier in the
@@ -32,6 +34,7 @@
     refers to, and so is any other shorthand that can inherit a page. README.md gives the rule and
     its limits.
 14. Keeping a shelf mark never changes which work a citation is counted for.
+15. A place never takes in a citation of another known work. README.md gives the rule's limits.
 
 ## Other rules
 - Where it's a choice between a gap and a guess, the program leaves the gap, since a wrong count is
@@ -74,6 +77,8 @@
 - An unusual place after ibid., such as "Smith to Jones, 3 May 1820", is kept word for word as its
   page, unless it names another issue, or the same one and then a page. It ends with its sentence
   or paragraph, as a shelf mark does. A comma or a word such as "to" leads it over a blank line.
+- The last words of a shelf mark, as in "95/A" or "MS Nero D", stay in the place even if only words
+  come between them and a second citation. The period of "repr." or "cf." isn't punctuation there.
 - A place is also kept whole if its first slash follows a lettered page or a marked number, as in
   "E179/12/3" or "no. 42/95". An "at" or "p." before the numbers is dropped.
 - "m. 4" and "folios 4" are read as "fol. 4" is straight after a shorthand that can inherit a page.

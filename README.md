@@ -110,11 +110,20 @@ Feudal, conclusion`. Words that aren't a page stay after it, untouched, and it t
 capitalized word just before the name is taken for part of it, so `Even Bloch, Feudal, agrees` is
 missed.
 
-### A citation after an ibid. and a comma
-Words after an ibid., op. cit. or loc. cit. and a comma are usually its place. But a name and a
-title there that fit another earlier work are a second citation, as they would be after a semicolon:
-`Ibid., Bloch, Feudal, 9`. They're still taken for the place, word for word, if they fit no earlier
-work or only the ibid.'s own, and so is a name with no title.
+### A second citation in a place
+Words after an ibid., op. cit., loc. cit. or abbreviation and a comma are usually its place. But the
+place ends before any full citation, and before a name and a title that fit another earlier work. A
+name with op. cit., loc. cit. or a pointer ends it too. The words that lead up to that citation, back
+to the last number or punctuation, are commentary. So in `Ibid., following Bloch, Feudal, 9`, the
+ibid. has no page. In `Ibid., Bloch, Feudal, 9`, the comma is read as a semicolon would be.
+
+The rule has a limit each way:
+- A name and a title are still taken for the place, word for word, if they fit no earlier work or
+  only the ibid.'s own. So is a name, a title or a pointer alone. So is a new work that looks like an
+  archive's document: one that's dated to a day and has no periodical after a marked title, or a
+  plain title with a bare year, unless it has a given name and a place (`Ann Bell, Rome, York, 1990`).
+- A document that does look like a publication is counted as one, as in `TNA, HO 42/95, John Smith,
+  Deposition (1820)`.
 
 ### Essays
 An author or idem, a title in quotation marks, "in" and any shorthand make one citation, of that

@@ -62,7 +62,7 @@ fn read_after_name(passage: Passage, at: Int, name: Name, context: Context) -> M
   next = passage.skip_comma(placed.end)
   if says_sub_verbo(passage, next) and read_free_place(passage, next) is some((_, end)) {
     locator = Locator { pages: passage.wording(passage.skip_comma(name.end), end) }
-    return Match { form: :short(clue), locator, end }
+    return Match { form: :short(clue), locator, end, any_place_at: name.end }
   }
 
   if placed.end > name.end {

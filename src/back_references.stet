@@ -70,35 +70,6 @@ fn with_any_place(passage: Passage, take form: Form, from: Int) -> Match {
   Match { ..with_place(passage, form, locator, from, end), any_place_at: from }
 }
 
-// Any words can be taken for a place, as in "Ibid., Bloch, Feudal, 9". Returns the comma before a
-// name and a title among them that fit another work.
-fn Match.find_second_citation(self, passage: Passage, earlier: Resolver) -> Int? {
-  var at = try @any_place_at
-  while at < @end {
-    if passage.kind(at) == :comma
-        and names_and_titles(passage, at + 1).any(clue => earlier.fits_another(@form, clue)) {
-      return at
-    }
-
-    at = passage.skip_group(at)
-  }
-
-  none
-}
-
-// "Bloch, Feudal, and Duby, Orders" may begin with one author or with three.
-fn names_and_titles(passage: Passage, at: Int) -> List<Clue> {
-  readings = [authors.read(passage, at, starts_clause: true), authors.read_first(passage, at)]
-  readings.filter_map(reading => {
-    (cited, names_end) = try reading
-    comma = authors.skip_role(passage, names_end)
-    if passage.kind(comma) != :comma { return none }
-
-    title = try without_pages(passage, try titles.read(passage, comma + 1))
-    Clue { authors: cited, title: title.keywords(passage) }
-  })
-}
-
 fn is_ibid(passage: Passage, at: Int) -> Bool {
   passage.key(at) is "ibid" | "ibidem" or (passage.key(at) == "ib" and passage.is_abbreviated(at))
 }
@@ -149,6 +120,7 @@ fn read_free_place(passage: Passage, start: Int) -> (Locator, Int)? {
 }
 
 fn ends_free_place(passage: Passage, at: Int, start: Int) -> Bool {
+  if passage.is_past_place(at) { return true }
   if clips_word(passage, start, at) or clips_word(passage, start, at - 1) { return false }
 
   word_at = passage.skip_comma(at)

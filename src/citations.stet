@@ -1,7 +1,7 @@
 // Separates a note's citations from its commentary. Some wordings can only be told apart by the
 // earlier works that a name and a title fit.
 part abbreviated, back_references, before_words, captions, essays, high_pages, lettered_pages
-part pointers, same_author, shelf_marks, short_titles, unread_pages
+part pointers, same_author, second_citations, shelf_marks, short_titles, unread_pages
 
 import ./abbreviations { Names }
 import ./authors { Authors }
@@ -125,6 +125,8 @@ pub fn Scanner.read_on(edit self, earlier: Resolver) -> List<Citation> {
   var found = List<Citation>()
   var caption: Caption? = none
   loop {
+    while @passage.past_place(@at) == :lead_in { @at += 1 }
+    if @passage.past_place(@at) == :second_citation { @context = :after_signal }
     if @context != :prose { @prose_from = @at }
     if @context != :prose and caption is none {
       // What its ibid. means may depend on the tentative citations, so those are settled first.
@@ -139,14 +141,16 @@ pub fn Scanner.read_on(edit self, earlier: Resolver) -> List<Citation> {
 
     reading = read_with_names(@passage, @prose_from, @at, @context, clue => earlier.has_fit(clue))
     if reading is some(matched) {
+      second = matched.find_second_citation(@passage, earlier)
       if matched.name_at is some(name)
+          and not (second is some(start) and is_author_after_mark(@passage, name, start))
           and matched.is_other_citation(@passage, name, @context, earlier) {
         @passage.unmark_name(name)
         continue
       }
 
-      if matched.find_second_citation(@passage, earlier) is some(comma) {
-        @passage.mark_as_stop(comma)
+      if second is some(start) and matched.any_place_at is some(from) {
+        end_place(edit @passage, from, start)
         continue
       }
 
@@ -252,6 +256,11 @@ fn read_with_known_works(
 
   matched = try read_citation(passage, at, context)
   if matched.hides_abbreviation(passage, at, has_fit) { return none }
+
+  // What's left of a place doesn't run on into the citation that was found in it.
+  for inner in at + 1..(matched.any_place_at else matched.end) {
+    if passage.is_past_place(inner) { return none }
+  }
 
   // In "Unlike Weber, Bloch, Feudal, is clear", Weber isn't an author.
   if matched.essay is none and matched.form is :short(clue) | :op_cit(clue) {

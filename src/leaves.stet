@@ -36,7 +36,7 @@ pub fn begins_with_leaf(place: Str) -> Bool {
 // Returns the place as far as its first comma, if any of it looks like a shelf mark.
 pub fn shelf_mark_of(place: Str) -> Text? {
   passage = Passage(place)
-  if not has_shelf_mark(passage) { return none }
+  if not has_shelf_mark(passage, 0, passage.size()) { return none }
 
   var end = 1
   while passage.kind(end) is not :comma | :edge { end += 1 }
@@ -44,9 +44,9 @@ pub fn shelf_mark_of(place: Str) -> Text? {
   if passage.continues_italics(end - 1) { mark.replace("*", "").replace("_", "") } else { mark }
 }
 
-fn has_shelf_mark(passage: Passage) -> Bool {
+pub fn has_shelf_mark(passage: Passage, from: Int, to: Int) -> Bool {
   var joined_numbers = 0  // Letters may be among them, as in "E179/B/12".
-  for at in 0..passage.size() {
+  for at in from..to {
     if passage.key(at) != "/" and passage.key(at - 1) != "/" { joined_numbers = 0 }
     if passage.key(at).bytes.any(byte => byte.is_digit()) { joined_numbers += 1 }
     if joined_numbers > 1 or says_manuscript(passage, at) or passage.key(at) == "box" {

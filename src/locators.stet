@@ -276,6 +276,7 @@ pub fn runs_into_prose(passage: Passage, end: Int) -> Bool {
     and not passage.is_abbreviated(end - 1)
     and not vocabulary.connectives.has(passage.key(end))
     and not is_marker(passage, end)
+    and not passage.is_past_place(end)
 }
 
 // "46 discusses this" is a page and a remark, but "3 mai 1820" and "2nd series" are places.

@@ -63,11 +63,58 @@ test "if those words are all of it, the page is only inherited before one that o
     ("appendix B. See also", ""),
     ("appendix B.", ""),
     ("Appendix B.", ", Appendix B."),
+    ("Cotton MS Nero D printed in", ", Cotton MS Nero D"),
     ("Smith to Jones in", ""),
+    ("Contrary to", ""),
     ("unlike", ", 5"),
     ("", ", 5"),
   )
-  second = each("Bloch, Feudal, 9", "Marc Bloch, *Feudal Society*, p. 9")
+  second = each(
+    "Bloch, Feudal, 9",
+    "Marc Bloch, *Feudal Society*, p. 9",
+    "Marc Bloch, Feudal Society, London, 1961, 9",
+  )
   expect counted([feudal, "{orders}, 5.", "Ibid., {lead} {second}."])[2..]
     == ["2: {orders}{page}", "1: {feudal}, 9"]
+}
+
+test "a place that only looks like a citation is kept whole" {
+  (place, rest) = each(
+    ("HO 42/96, Smith to Bell, Rome, 3 May 1820", ""),
+    ("HO 42/96, John Smith, Deposition, 3 May 1820", ""),
+    ("HO 42/96, John Smith, \"Report,\" 3 May 1820", ""),
+    ("HO 42/96, letter from John Smith, Mayor, Leeds, 1820", ""),
+    ("Home Office, Disturbance Papers, 1820", ""),
+    ("Home Office, HO 42/96", " (1820)"),
+    ("HO 42/96", " (Leeds, 1820)"),
+    ("HO 42/96, Smith to Jones", " (Leeds, 1820)"),
+    ("HO 42/96, enclosing *Rights of Man*", " (1791)"),
+    ("Appendix B", " (York, 1990)"),
+    ("s.v. \"Class\"", " (Oxford, 1989)"),
+    ("following Hill, World, 9", ""),
+    ("following Duby, Orders, 9", ""),
+  )
+  expect counted(["Bo Bell, Rome (York, 1990)", orders, "Ibid., {place}{rest}."])[2..]
+    == ["2: {orders}, {place}"]
+}
+
+test "the second citation may have no author, be by idem, or be an essay in a shorthand" {
+  (second, work) = each(
+    ("*Domesday Book* (London, 1783)", "*Domesday Book* (London, 1783)"),
+    ("\"Riot,\" The Times, 3 May 1820", "\"Riot,\" The Times, 3 May 1820"),
+    ("idem, The Knight (Paris, 1981)", "Georges Duby, The Knight (Paris, 1981)"),
+    ("Hay, \"Rome,\" in Bloch, Feudal", "Hay, \"Rome,\" in {feudal}"),
+  )
+  expect counted([feudal, orders, "Ibid., letter 3, printed in {second}, 9."])[2..]
+    == ["2: {orders}, letter 3", "3: {work}, 9"]
+}
+
+test "a shelf mark and a full citation aren't one work by the archive" {
+  expect counted(["TNA, HO 42/95{each(", ", ", in ", ", repr. in ")}{feudal}, 9."], given)
+    == ["1: Archives, HO 42/95", "2: {feudal}, 9"]
+}
+
+test "another issue isn't a second citation" {
+  ibid = "Ibid., {each("New Series, Part 3", "XCII, No. 3")} (1987): 14"
+  expect counted([Source.article.full, ibid])[1..] == ["other_work: {ibid}"]
 }

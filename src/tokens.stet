@@ -15,6 +15,9 @@ pub type Kind =
   | symbol
   | edge  // Before the first token or after the last.
 
+// What a token has been found to be, after it was taken for part of a place.
+pub type PastPlace = lead_in | second_citation
+
 data Token {
   kind: Kind,
   start: Int,  // The marks around italics count as part of the first and the last token in them.
@@ -24,7 +27,8 @@ data Token {
   is_abbreviated: Bool = false,
   is_italic: Bool = false,
   is_high_page: Bool = false,  // It looks like a year, but has been found to be a page.
-  closer: Int? = none,         // For a parenthesis or a quote, the token that closes it.
+  past_place: PastPlace? = none,
+  closer: Int? = none,  // For a parenthesis or a quote, the token that closes it.
 }
 
 // One of the bibliography's abbreviations, which ends before the token `end`.
@@ -60,6 +64,15 @@ pub fn Passage.unmark_name(edit self, at: Int) { _ = @names.swap_remove(at) }
 
 // The comma is then read as a semicolon would be.
 pub fn Passage.mark_as_stop(edit self, comma: Int) { @tokens[comma].kind = :stop }
+
+// The tokens from..start lead up to the citation that begins at `start`.
+pub fn Passage.mark_second_citation(edit self, from: Int, start: Int) {
+  for edit token in @tokens[from..start] { token.past_place = :lead_in }
+  @tokens[start].past_place = :second_citation
+}
+
+pub fn Passage.past_place(self, at: Int) -> PastPlace? { (try @tokens.get(at)).past_place }
+pub fn Passage.is_past_place(self, at: Int) -> Bool { @past_place(at) is not none }
 
 // The byte offsets of a token in the note.
 pub fn Passage.start(self, at: Int) -> Int { @tokens[at].start }

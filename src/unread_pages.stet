@@ -15,7 +15,7 @@ fn Match.leaves_page_unread(self, passage: Passage, from: Int) -> Bool {
 fn precedes_other_place(passage: Passage, end: Int) -> Bool {
   word = if passage.key(end + 1) == "see" { end + 2 } else { end + 1 }
   passage.kind(end) == :comma
-    and passage.is_lower_case(word)
+    and (passage.is_lower_case(word) or passage.past_place(word) == :lead_in)
     and not vocabulary.commentary_openers.has(passage.key(word))
 }
 
