@@ -8,6 +8,11 @@
   after "HO 42/95 fol. 3", that ibid. gets "HO 42/95 fol. 3, fol. 4".
 - **Should a place also end before a name, a title or an abbreviation alone?** The ticket's rule
   needs a name and a title, so "fol. 3, printed in Bloch, 9" and "…in CJ, 45" are still one place.
+- **May a volume come between a year and its imprint?** The ticket doesn't list one, so "Capital
+  (1867), vol. 1 (London, 1976), 4" still ends at 1867, and loses its imprint and page.
+- **Is "Ethic (1905)" the same work as "Ethic (1905), trans. Parsons (London, 1930)"?** If it comes
+  later, it's taken for that work with fewer details, as "Waterloo, 1815" has to be. If it comes
+  first it's another work, since otherwise it would stand for every translation.
 
 ## Rules that must always hold
 1. A shorthand is only ever credited to a work in the bibliography, or one cited earlier in the
@@ -97,6 +102,8 @@
 - Op. cit. or loc. cit. with no name or title is unresolved.
 - A work that's cited in full again, with more or fewer details, is the same work and keeps its
   first wording. Another year makes it another work. A second "hereafter" replaces its first.
+- A year before an imprint is part of the title for a shortened citation, and a full one may leave it
+  out. A parenthesis with a month in it, or that ends like "in 1980", isn't such an imprint.
 - A word more in a newspaper's name makes it another newspaper, though a journal's name may be cut
   short. A title in italics, or a plain one with an imprint, is a book, and is never the same work
   as an essay or an article.

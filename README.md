@@ -73,6 +73,17 @@ stands for later ones that differ from each other, with no mark: after `J. Smith
 1990)`, John Smith's and Jane Smith's are both counted for it. Titles that differ only in small
 words, such as `Letters to` and `Letters from`, are one title.
 
+### A year before the imprint
+A year or a range isn't the date if an imprint in parentheses follows it, with at most a subtitle,
+translator, editor or edition between. It stays in the wording, and the imprint dates the work. So
+`Ethic (1905), trans. Talcott Parsons (London, 1930)` and `Paris, 1919: Six Months (York, 1990)` are
+each read whole. An article stays in its own issue, though, even if a reprint's imprint follows.
+
+The rule has a limit each way. The citation still ends at the year if anything else comes between,
+as in `(1867), vol. 1 (London, 1976)` or `(1845), in Works (London, 1975)`, or if a subtitle reads
+like a name and a title, as in `(1961): Lords, Vassals (York, 1990)`. And a remark that's shaped
+like an imprint is taken for one, as in `(1961) (Reviewed by Duby, 1962)`.
+
 ### An author's works in a list
 A full citation with no author may be by the author of the citation before it, if only a comma,
 "and" or both come between them, and so on down a list. So after `Bloch, Feudal Society (London,

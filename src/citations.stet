@@ -11,7 +11,7 @@ import ./issues { Issue }
 import ./locators { Locator, says_manuscript }
 import ./notes
 import ./resolver { Resolver }
-import ./titles { Title }
+import ./titles { Title, starts_author_and_title }
 import ./tokens { Name, Passage }
 import ./unreadable
 import ./vocabulary
@@ -322,13 +322,6 @@ fn is_opening_phrase(passage: Passage, at: Int, end: Int) -> Bool {
   }
 
   false
-}
-
-fn starts_author_and_title(passage: Passage, at: Int) -> Bool {
-  (_, end) = authors.read(passage, at, starts_clause: false) else return false
-  passage.kind(end) == :comma
-    and (titles.read(passage, end + 1) is not none
-      or passage.key(end + 1) is "op" | "loc" | "supra")
 }
 
 fn read_after_authors(passage: Passage, cited: Authors, from: Int, context: Context) -> Match? {

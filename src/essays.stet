@@ -27,6 +27,7 @@ pub fn Essay.as_work(self, writers: Authors, meant: Work) -> Work? {
     everything: @title + collection.keywords,
     date: meant.publication.date,
     years: meant.publication.years,
+    earlier_years: meant.publication.earlier_years,
     is_dated_in_parentheses: meant.publication.is_dated_in_parentheses,
     kind: :essay(collection),
   }

@@ -47,4 +47,5 @@ fn is_lone_year(passage: Passage, at: Int) -> Bool {
     and locators.read(passage, at + 1) is none
     and not (passage.kind(at + 1) == :symbol and passage.is_number(at + 2))
     and works.dating_of(passage, at + 1) != :imprint
+    and works.imprint_after(passage, at) is none
 }

@@ -82,7 +82,7 @@ fn law_dating(passage: Passage, opener: Int) -> Dating? {
 }
 
 fn has_pages_after(passage: Passage, date_at: Int) -> Bool {
-  locators.read(passage, passage.skip_group(date_at)) is some((locator, _))
+  locators.read(passage, skip_date(passage, date_at)) is some((locator, _))
     and locator.pages is not none
 }
 

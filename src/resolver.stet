@@ -141,7 +141,7 @@ pub fn Resolver.fits_another(self, form: Form, clue: Clue) -> Bool {
 pub fn Resolver.takes_for_page(self, form: Form, number: Int) -> Bool {
   candidates = @candidates(form) catch _ { return false }
   candidates.any(place => @works[place.work].publication.is_dated_in_parentheses)
-    and not candidates.any(place => @works[place.work].publication.years.has(number))
+    and not candidates.any(place => @works[place.work].publication.has_year(number))
 }
 
 // Says whether a citation of this form could only mean essays that the clue doesn't fit.

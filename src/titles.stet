@@ -1,4 +1,5 @@
 // Reads a title, and decides whether a shortened title fits a full one.
+import ./authors
 import ./locators
 import ./tokens { Passage }
 import ./vocabulary
@@ -37,8 +38,11 @@ pub fn read(passage: Passage, start: Int) -> Title? {
 
 fn read_plain(passage: Passage, start: Int) -> Title? {
   is_year_title = is_year(passage, start) and passage.kind(start + 1) is :colon | :parenthesis
-  if not passage.is_capitalized(start) and not is_year_title { return none }
+  if passage.is_capitalized(start) or is_year_title { read_words(passage, start) } else { none }
+}
 
+// Reads as far as a plain title would go, whatever it begins with.
+pub fn read_words(passage: Passage, start: Int) -> Title {
   var end = start + 1, style: Style = :capitalized, has_comma = false
   loop {
     continues = match passage.kind(end) {
@@ -75,6 +79,12 @@ fn continues_after_comma(passage: Passage, at: Int, has_comma: Bool) -> Bool {
   passage.is_capitalized(at)
     and not ends_title(passage, at)
     and (locators.read(passage, at) is none or locators.is_lettered_page(passage, at))
+}
+
+pub fn starts_author_and_title(passage: Passage, at: Int) -> Bool {
+  (_, end) = authors.read(passage, at, starts_clause: false) else return false
+  passage.kind(end) == :comma
+    and (read(passage, end + 1) is not none or passage.key(end + 1) is "op" | "loc" | "supra")
 }
 
 // Returns the first part of a plain title.

@@ -1,5 +1,5 @@
 // A work, as its full citation describes it.
-part law_style
+part imprints, law_style
 
 import unicode
 import ./authors { Authors }
@@ -45,10 +45,12 @@ pub data Publication {
   main_title: List<Text>,  // The title without its subtitle.
   everything: List<Text>,
   // An entry's period may show that its main title ends sooner than in a note, as before a series.
+  // And a year before the imprint may be part of the main title, or not.
   set_off_title: List<Text>? = none,
   nickname: List<Text> = [],  // The keywords of a "hereafter cited as".
   date: Date,
-  years: List<Int>,  // All those in its date, such as a reprint's.
+  years: List<Int>,               // All those in its date, such as a reprint's.
+  earlier_years: List<Int> = [],  // Those that would be its date, if no imprint followed them.
   is_dated_in_parentheses: Bool,
   kind: Kind,
   is_set_as_book: Bool = false,  // Its title is in italics, or is plain and has an imprint.
@@ -67,6 +69,17 @@ inline fn Publication.has_title_of(self, other: Publication) -> Bool {
 fn Publication.rules_out(self, other: Publication) -> Bool {
   (@kind is :book and @is_set_as_book and other.kind is not :book)
     or (not @periodical.is_empty() and @periodical.size < other.periodical.size)
+}
+
+// "Ethic (1905)" has fewer words than each translation that gives that year, but is none of them.
+fn Publication.is_original_of(self, other: Publication) -> Bool {
+  @years != other.years
+    and not @years.is_empty()
+    and @years.all(year => other.earlier_years.has(year))
+}
+
+pub fn Publication.has_year(self, year: Int) -> Bool {
+  @years.has(year) or @earlier_years.has(year)
 }
 
 pub type Kind =
@@ -169,6 +182,7 @@ fn Work.has_details_of(self, other: Work) -> Bool {
   }
 
   if @is_title_essay_of(other) or other.is_title_essay_of(self) { return false }
+  if @publication.is_original_of(other.publication) { return false }
   if @publication.rules_out(other.publication) or other.publication.rules_out(@publication) {
     return false
   }
@@ -204,7 +218,7 @@ type Layout {
   details_end: Int,
   locator: Locator = Locator {},
   editor_at: Int? = none,  // Where an editor or an edition comes between the locator and the date.
-  date_at: Int,
+  date_at: Int,  // These two are those of the first year, even if an imprint follows that.
   dating: Dating,
   // "Diary, 45 (1666)" could be a short title, a page and a remark.
   may_be_shortened: Bool = false,
@@ -235,39 +249,79 @@ pub fn read(passage: Passage, title: Title) -> Reading? {
 
 // The same for a bibliography's entry, whose date is known. Only a law review's article has pages
 // before that.
-pub fn read_dated(passage: Passage, title: Title, date: (Int, Dating)) -> Reading {
+pub fn read_dated(passage: Passage, title: Title, last_date: (Int, Dating)) -> Reading {
+  date = if find_date(passage, title) is some(first)
+      and imprint_after(passage, first.0)?.at == last_date.0 {
+    first
+  } else {
+    last_date
+  }
+
   is_law_article = skip_first_page(passage, title) is not none
   law = if is_law_article { law_layout(passage, title, date) } else { none }
   read_laid_out(passage, title, law else usual_layout(passage, title, date))
 }
 
 fn read_laid_out(passage: Passage, title: Title, layout: Layout) -> Reading {
-  Layout { title_end, locator, date_at, dating, may_be_shortened, .. } = layout
+  Layout { title_end, locator, may_be_shortened, .. } = layout
+  imprint = imprint_after(passage, layout.date_at)
+  date_at = imprint?.at else layout.date_at
+  dating: Dating = if imprint is none { layout.dating } else { :imprint }
   date_end = passage.skip_group(date_at)
   end = if title.style == :quoted { skip_law_journal(passage, date_end) } else { date_end }
 
-  written_date = if dating == :bare {
-    dates.ending_at(passage, date_at)
+  date = read_date(passage, date_at)
+  kind = kind_of(passage, title, layout, (date, dating), end)
+  long_title_end = if imprint is some(later) and follows_title(passage, title_end, layout.date_at) {
+    later.title_end
   } else {
-    dates.in_parenthesis(passage, date_at)
+    title_end
   }
 
-  date = written_date else Date {}
-  kind = kind_of(passage, title, layout, date, end)
   publication = Publication {
     wording: layout.wording(passage, title.start, end),
-    title: titles.keywords(passage, title.start, title_end),
-    main_title: titles.keywords(passage, title.start, subtitle_at(passage, title.start, title_end)),
+    title: titles.keywords(passage, title.start, long_title_end),
+    main_title: main_keywords(passage, title.start, title_end),
+    set_off_title: if long_title_end > title_end {
+      main_keywords(passage, title.start, long_title_end)
+    } else {
+      none
+    },
     everything: layout.keywords(passage, title.start, end),
-    date,
+    // A reprinted article is still in the same issue.
+    date: if kind is :article(_) and imprint is not none {
+      read_date(passage, layout.date_at)
+    } else {
+      date
+    },
     years: years_in(passage, date_at, date_end),
+    earlier_years: years_in(passage, layout.date_at, date_at),
     is_dated_in_parentheses: dating != :bare,
     kind,
     is_set_as_book: title.style == :italic or (title.style != :quoted and dating == :imprint),
-    periodical: if kind is :article(_) { periodical_name(passage, title, date_at) } else { [] },
+    periodical: if kind is :article(_) {
+      periodical_name(passage, title, layout.date_at)
+    } else {
+      []
+    },
   }
 
   Reading { publication, dating, locator, may_be_shortened, end }
+}
+
+// Takes a bare date's year, or the parenthesis that holds a date.
+fn read_date(passage: Passage, at: Int) -> Date {
+  if passage.kind(at) == :parenthesis { return dates.in_parenthesis(passage, at) else Date {} }
+  dates.ending_at(passage, at) else Date {}
+}
+
+fn follows_title(passage: Passage, title_end: Int, year_at: Int) -> Bool {
+  next = passage.skip_comma(title_end)
+  next == year_at or dates.read(passage, next)?.1 == year_at + 1
+}
+
+fn main_keywords(passage: Passage, from: Int, to: Int) -> List<Text> {
+  titles.keywords(passage, from, subtitle_at(passage, from, to))
 }
 
 fn years_in(passage: Passage, from: Int, to: Int) -> List<Int> {
@@ -283,7 +337,10 @@ fn usual_layout(passage: Passage, title: Title, date: (Int, Dating)) -> Layout {
   (date_at, dating) = date
 
   // Nothing marks the end of a plain title in "Title, London, 1963".
-  is_place_in_title = dating == :bare and not title.is_marked() and date_at == title.end + 1
+  is_place_in_title = dating == :bare
+    and not title.is_marked()
+    and date_at == title.end + 1
+    and imprint_after(passage, date_at) is none
   place_comma = if is_place_in_title { last_comma(passage, title) } else { none }
   layout = Layout { title_end: place_comma else title.end, details_end: date_at, date_at, dating }
 
@@ -318,15 +375,24 @@ fn names_editor_or_edition(passage: Passage, at: Int) -> Bool {
     or passage.key(at + 1) is "ed" | "edn"
 }
 
-fn kind_of(passage: Passage, title: Title, layout: Layout, date: Date, end: Int) -> Kind {
+fn kind_of(
+  passage: Passage,
+  title: Title,
+  layout: Layout,
+  dated: (Date, Dating),
+  end: Int,
+) -> Kind {
+  (date, dating) = dated
+  year_end = passage.skip_group(layout.date_at)
   book_at = collection_at(passage, title, layout.details_end)
   is_collected = book_at is not none
   is_quoted = title.style == :quoted
   names_journal = is_quoted
     and not is_collected
-    and (layout.date_at > passage.skip_comma(title.end) or end > passage.skip_group(layout.date_at))
-  is_dated_as_issue = layout.dating != :imprint
-    and (date.day is not none or (date.month is not none and is_collected))
+    and (layout.date_at > passage.skip_comma(title.end)
+      or skip_law_journal(passage, year_end) > year_end)
+  is_dated_as_issue =
+    dating != :imprint and (date.day is not none or (date.month is not none and is_collected))
   is_article = names_journal
     or is_dated_as_issue
     or skip_first_page(passage, title) is not none
@@ -385,7 +451,7 @@ fn is_numbered_as_issue(passage: Passage, title: Title, layout: Layout) -> Bool 
   at = layout.date_at - 1
   if layout.dating != :parenthesis or not locators.is_issue_number(passage, at) { return false }
   if at < layout.title_end and last_comma(passage, title) is none { return false }
-  if passage.kind(passage.skip_group(layout.date_at)) == :colon { return true }
+  if passage.kind(skip_date(passage, layout.date_at)) == :colon { return true }
   if layout.details_end < layout.date_at or passage.is_italic(at) { return false }
 
   is_name = passage.is_capitalized(at) and passage.kind(at - 1) != :comma  // As in "Henry VIII".
@@ -428,6 +494,12 @@ pub fn subtitle_at(passage: Passage, from: Int, to: Int) -> Int {
 // Steps over editors, journals, editions and the like, and gives up at anything else.
 fn find_date(passage: Passage, title: Title) -> (Int, Dating)? {
   if find_date_after_period(passage, title) is some(year) { return (year, :bare) }
+  if passage.kind(title.end) == :comma
+      and passage.is_number(title.end + 1)
+      and imprint_after(passage, title.end + 1) is not none {
+    return (title.end + 1, :bare)
+  }
+
   if has_pages_next(passage, title) or not starts_details(passage, title) { return none }
 
   var at = title.end, has_prose = false, lists_editors = false
@@ -435,6 +507,7 @@ fn find_date(passage: Passage, title: Title) -> (Int, Dating)? {
     match passage.kind(at) {
       :parenthesis => {
         if dating_of(passage, at) is some(dating) { return (at, dating) }
+        if imprint_after(passage, at) is not none { return (at, :parenthesis) }
         if not vocabulary.editor_roles.has(passage.key(at + 1)) { return none }
       }
       :comma => {
