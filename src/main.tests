@@ -644,3 +644,45 @@ test "a full citation isn't cut off at a year before its imprint" with scenarios
     """
   check_with_works("", notes, expected)
 }
+
+test "a chapter's title is only copied, and adds no chapter" with scenarios {
+  notes = """
+    1. Georges Lefebvre, The Coming of the French Revolution (Princeton, 1947), 45.
+
+    The French Revolution
+
+    1. Lefebvre, Coming, 9.
+
+    3. The Coming of the Revolution
+
+    1. Lefebvre, Coming, 10.
+
+    The Crisis of 1789
+
+    1. Lefebvre, Coming, 11.
+    """
+  expected = """
+    1. Georges Lefebvre, The Coming of the French Revolution (Princeton, 1947), 45.
+
+    The French Revolution
+
+    1. Georges Lefebvre, The Coming of the French Revolution (Princeton, 1947), 9 [was: Lefebvre, Coming, 9].
+
+    3. The Coming of the Revolution
+
+    1. Georges Lefebvre, The Coming of the French Revolution (Princeton, 1947), 10 [was: Lefebvre, Coming, 10].
+
+    The Crisis of 1789
+
+    1. Georges Lefebvre, The Coming of the French Revolution (Princeton, 1947), 11 [was: Lefebvre, Coming, 11].
+    """
+  check_with_works("", notes, expected)
+
+  lines: List<Str> = [
+    `{"chapter":1,"note":"1","original":"Georges Lefebvre, The Coming of the French Revolution (Princeton, 1947), 45","status":"resolved","work":1,"citation":"Georges Lefebvre, The Coming of the French Revolution (Princeton, 1947), 45","pages":"45"}`,
+    `{"chapter":2,"note":"1","original":"Lefebvre, Coming, 9","status":"resolved","work":1,"citation":"Georges Lefebvre, The Coming of the French Revolution (Princeton, 1947), 9","pages":"9"}`,
+    `{"chapter":3,"note":"1","original":"Lefebvre, Coming, 10","status":"resolved","work":1,"citation":"Georges Lefebvre, The Coming of the French Revolution (Princeton, 1947), 10","pages":"10"}`,
+    `{"chapter":4,"note":"1","original":"Lefebvre, Coming, 11","status":"resolved","work":1,"citation":"Georges Lefebvre, The Coming of the French Revolution (Princeton, 1947), 11","pages":"11"}`,
+  ]
+  check_with_works("", notes, lines.join("\n"), "--json")
+}
