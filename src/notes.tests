@@ -132,3 +132,42 @@ test "labels needn't begin at 1" {
   expect shown("7 A.\n\n12 B.") == ["1/7 A.", "1/12 B."]
   expect shown("Notes\n1 A\nb.") == ["1/1 A\nb."]
 }
+
+table Heading | text: Str {
+  plain       | "The French Revolution"
+  year        | "The Crisis of 1789"
+  year_first  | "1789 and After"
+  question    | "Who Was Mr. Pitt?"
+  italic      | "*The Terror*"
+  roman       | "IV. The Terror"
+  period      | "~. The Terror"
+  parenthesis | "~) The Terror"
+  bare        | "~ The Terror"
+  in_part     | "Part Two\n\n~. The Terror"
+}
+
+type Count = Int where 1 <= it <= 5
+
+test "a chapter's title is in no note, and adds no chapter" (sizes: [Count; 4], is_spaced: Bool) {
+  (heading, label) = (each(Heading.all), each(labels))
+  for wording in ["So it is.", "Ibid., 4"] {
+    var book = "", expected = List<Text>()
+    for index, size in sizes {
+      chapter = index + 1
+      if index > 0 {
+        // A title can't have the number that would carry on the notes.
+        number = if chapter == sizes[index - 1] + 1 { chapter + 5 } else { chapter }
+        book.add("\n{heading.text.replace("~", "{number}")}\n\n")
+      }
+
+      for number in 1..=size {
+        // A chapter's only note looks just like a title if it has no period.
+        note = if size == 1 { "So it is." } else { wording }
+        book.add("{label.replace("~", "{number}")}{note}\n{if is_spaced { "\n" } else { "" }}")
+        expected.push("{chapter}/{number} {note}")
+      }
+    }
+
+    expect (book, shown(book)) == (book, expected)
+  }
+}
