@@ -13,6 +13,9 @@
 - **Is "Ethic (1905)" the same work as "Ethic (1905), trans. Parsons (London, 1930)"?** If it comes
   later, it's taken for that work with fewer details, as "Waterloo, 1815" has to be. If it comes
   first it's another work, since otherwise it would stand for every translation.
+- **Should a line that's numbered 1 ever be a heading?** It is, as the ticket asks, so "1. The
+  Terror" can follow an introduction's notes. But a later chapter's only note then goes unread, if
+  it's one line between blank lines with no final period.
 
 ## Rules that must always hold
 1. A shorthand is only ever credited to a work in the bibliography, or one cited earlier in the

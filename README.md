@@ -38,6 +38,14 @@ several lines. If no line has a label, each line is a note. A stray number isn't
 `42 U.S.C. § 1983`. Text before the first note, or between a heading and the next note, is only
 copied. A title can be plain, in quotation marks or in `*italics*`.
 
+A heading begins with `#` or a word such as "Chapter". Any other line is one too if it stands between
+blank lines, just before a later chapter's note 1, and has no period after its last word. It may
+begin with a number, but not the one that would carry on the notes, and it adds no chapter of its
+own. The rule has a limit each way. `3. The Terror` is a note if it follows note 2, and so is `1. The
+Terror` before any note. A title that has a period or two lines is part of the note before. And a
+chapter's last paragraph goes unread if it's one line with no period, as does such a last note if
+it's the chapter's only one or skips a number, unless it's a Markdown footnote.
+
 HTML isn't read, so take its tags out first: `<em>Ibid</em>., 46` shows the earlier page. Nor is the
 program's own output, where a second run counts each expansion and its `[was: …]` as two citations.
 

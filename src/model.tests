@@ -308,8 +308,10 @@ fn Model.write(edit self, step: Step) -> List<Stretch> {
       [:commentary("\n{@notes.size - @earlier_notes}. So it goes. ")]
     }
     :new_chapter => {
+      // With no period after its last word, a later chapter's only note would be a heading.
+      is_only_note = @earlier_notes > 0 and @notes.size == @earlier_notes + 1
       @earlier_notes = @notes.size
-      [:commentary("\n")] + @write(:new_note)
+      [:commentary(if is_only_note { "so it ends.\n" } else { "\n" })] + @write(:new_note)
     }
   }
 }

@@ -71,6 +71,16 @@ fn labeled_notes(lines: [Line], labels: [Label]) -> List<Note> {
   var next = 0             // The first label that's still to be considered.
   for index, line in lines {
     if line.text.is_empty() { continue }
+    if last is some(open)
+        and is_set_as_title(lines, index)
+        and not open.is_carried_on_by(line.text) {
+      first = if labels[next].line == index { next + 1 } else { next }
+      if begins_chapter(labels[first..], open) {
+        (next, is_in_note) = (first, false)
+        continue
+      }
+    }
+
     above = if is_in_note { lines[index - 1].text } else { "" }
 
     if labels.get(next) is some(label) and label.line == index {
@@ -111,7 +121,15 @@ type LabelStyle =
   | bare         // 3 and a space
 
 // What a line begins with, if that looks like a note's label.
-type Label { name: Str, number: Int?, style: LabelStyle, rest: Str, line: Int, is_indented: Bool }
+type Label {
+  name: Str,
+  number: Int?,
+  style: LabelStyle,
+  rest: Str,
+  line: Int,
+  is_indented: Bool,
+  may_be_title: Bool,
+}
 
 fn read_labels(lines: [Line]) -> List<Label> {
   var labels = List<Label>()
@@ -124,6 +142,7 @@ fn read_labels(lines: [Line]) -> List<Label> {
       rest: unicode.trim(rest),
       line: index,
       is_indented: line.is_indented,
+      may_be_title: is_set_as_title(lines, index),
     })
   }
 
@@ -210,7 +229,10 @@ fn Label.starts_note(self, above: Str, last: Label?, next: Label?) -> Bool {
 
   if last is some(before) and @follows(before) {
     is_cut_off = not above.is_empty() and not ends_sentence(above)
-    doubts = [is_odd, is_cut_off, next?.number == number].count(doubt => doubt)
+    comes_again = next is some(after)
+      and after.number == number
+      and not (after.may_be_title and not ends_with_word(above))
+    doubts = [is_odd, is_cut_off, comes_again].count(doubt => doubt)
     return not awaits_number(above) and doubts < 2
   }
 
@@ -234,9 +256,11 @@ fn Label.stands_out(self, above: Str) -> Bool {
   if @style == :bare and @number != 1 { return above.is_empty() and not @is_like_year() }
   if above.is_empty() { return true }
 
-  ends_mid_sentence = @style != :bracketed and above[above.size - 1] is 'a'..='z'
+  ends_mid_sentence = @style != :bracketed and ends_with_word(above)
   not (ends_mid_sentence or awaits_number(above) or @is_like_year())
 }
+
+fn ends_with_word(line: Str) -> Bool { line.bytes.last() is some('a'..='z') }
 
 const number_markers: List<Text> = [
   "p.", "pp.", "vol.", "no.", "n.", "fol.", "fo.", "fos.", "chap.", "note", "at",
@@ -288,4 +312,31 @@ fn is_heading(lines: [Line], above: Str) -> Bool {
   size = lines.find_where(line => line.text.is_empty()) else lines.size
   last = lines[size - 1].text
   ends_sentence(above) and not ends_sentence(last) and not awaits_number(last)
+}
+
+// Says whether the line stands between blank lines, just before a label 1, and has no period after
+// its last word.
+fn is_set_as_title(lines: [Line], index: Int) -> Bool {
+  if index == 0 or not lines[index - 1].text.is_empty() { return false }
+
+  below = lines[index + 1..]
+  gap = below.find_where(line => not line.text.is_empty()) else return false
+  if gap == 0 or read_label(below[gap].text)?.0.to_int() != 1 { return false }
+
+  text = lines[index].text
+  last = text.char_list().last_where(c => c == '.' or c.is_digit() or unicode.is_letter(c))
+  last != '.' and read_label(text)?.1 != :markdown
+}
+
+fn Label.is_carried_on_by(self, line: Str) -> Bool {
+  start = line.trim_prefix("[")
+  start[..start.skip(0, digits)].to_int() is some(number) and @number == number - 1
+}
+
+// Says whether these labels, which begin at 1, are a new chapter's and not a list in the `open`
+// note. The next chapter's title may happen to have the number that would follow that note's.
+fn begins_chapter(labels: [Label], open: Label) -> Bool {
+  items = list_size(labels, open)
+  not labels[0].follows(open)
+    and (items == 0 or (labels[items].may_be_title and labels[0].looks_like(open)))
 }

@@ -171,3 +171,25 @@ test "a chapter's title is in no note, and adds no chapter" (sizes: [Count; 4], 
     expect (book, shown(book)) == (book, expected)
   }
 }
+
+test "a line that lacks any sign of a title stays in its note" {
+  ending = each(
+    "\n\nBloch, Feudal, 4.\n\n",
+    "\n\n(See \"Rome.\")\n\n",
+    "\n\n*Ibid.*\n\n",
+    "\nBloch, Feudal, 4\n\n",
+    "\n\nBloch, Feudal, 4\n",
+    "\n\n3.Bloch, Feudal, 4\n\n",
+  )
+  expect shown("1. A.\n2. B.{ending}1. C.\n2. D.")
+    == ["1/1 A.", "1/2 B.{ending.trim_end()}", "2/1 C.", "2/2 D."]
+  expect_whole_notes("So it is.\n\nThe reasons\n\n1. One.\n2. Two.", 3, each(labels))
+}
+
+test "a note with no period is still one if it carries on the numbering, or is in Markdown" {
+  label = each(labels)
+  (one, two) = (label.replace("~", "1"), label.replace("~", "2"))
+  expect shown("\n{one}A\n\n{two}B\n\n{one}C") == ["1/1 A", "1/2 B", "2/1 C"]
+  expect shown("\n1. A\n\n1. B") == ["1/1 A", "2/1 B"]
+  expect shown("[^1]: A\n\n[^7]: B\n\n[^1]: C") == ["1/1 A", "1/7 B", "2/1 C"]
+}
