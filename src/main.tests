@@ -686,3 +686,37 @@ test "a chapter's title is only copied, and adds no chapter" with scenarios {
   ]
   check_with_works("", notes, lines.join("\n"), "--json")
 }
+
+test "a folio keeps all of the shelf mark, and none of the earlier leaf" with scenarios {
+  notes = """
+    1. BL, Add. MS 32,712, fol. 3.
+    2. Ibid., fol. 4.
+    3. AP, box 3, folder 2.
+    4. Ibid., fol. 4.
+    5. TNA, HO 42/95 fol. 3.
+    6. Ibid., fol. 4.
+    7. TNA, HO 40/1, p. 3.
+    8. Ibid., fol. 4.
+    9. BL, Newcastle Papers, Add. MS 32712, fol. 3.
+    10. Ibid., fol. 4.
+    11. Ibid., fol. 5.
+    12. TNA, HO 42/95, fol. 3.
+    13. Ibid., fol. 4 of HO 42/96.
+    """
+  expected = """
+    1. British Library, Add. MS 32,712, fol. 3 [was: BL, Add. MS 32,712, fol. 3].
+    2. British Library, Add. MS 32,712, fol. 4 [was: Ibid., fol. 4].
+    3. Adams Papers, box 3, folder 2 [was: AP, box 3, folder 2].
+    4. Adams Papers, box 3, folder 2, fol. 4 [was: Ibid., fol. 4].
+    5. The National Archives, HO 42/95 fol. 3 [was: TNA, HO 42/95 fol. 3].
+    6. The National Archives, HO 42/95, fol. 4 [was: Ibid., fol. 4].
+    7. The National Archives, HO 40/1, p. 3 [was: TNA, HO 40/1, p. 3].
+    8. The National Archives, HO 40/1, fol. 4 [was: Ibid., fol. 4].
+    9. British Library, Newcastle Papers, Add. MS 32712, fol. 3 [was: BL, Newcastle Papers, Add. MS 32712, fol. 3].
+    10. British Library, Newcastle Papers, Add. MS 32712, fol. 4 [was: Ibid., fol. 4].
+    11. British Library, Newcastle Papers, Add. MS 32712, fol. 5 [was: Ibid., fol. 5].
+    12. The National Archives, HO 42/95, fol. 3 [was: TNA, HO 42/95, fol. 3].
+    13. The National Archives, fol. 4 of HO 42/96 [was: Ibid., fol. 4 of HO 42/96].
+    """
+  check_with_works(archives, notes, expected)
+}
