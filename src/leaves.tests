@@ -179,3 +179,54 @@ test "a leaf can follow any text at all" (earlier: Text) {
   place = Locator { pages: "fol. 4" }.following(Locator { pages: earlier + each("", " MS") })
   expect place.pages is some(pages) and pages.ends_with("fol. 4")
 }
+
+table Piece  | text: Str                          | is_mark: Bool {
+  slashed    | "HO 42/95"                         | true
+  manuscript | "MS 32,712"                        | true
+  box        | "box 3"                            | true
+  papers     | "Newcastle Papers"                 | false
+  folder     | "folder 2"                         | false
+  letter     | "P. Smith to M. Jones, 3 May 1820" | false
+  time       | "at 3 p.m. 4 May"                  | false
+  pleas      | "C.P. 40"                          | false
+}
+
+test "a kept shelf mark is whole, and has none of the earlier leaf" (
+  first: Piece,
+  more: List<Piece>,
+) {
+  pieces = [first] + more.first_items(3)
+  mark = "Series {pieces.map(piece => piece.text).join(", ")}"
+  kept = if pieces.any(piece => piece.is_mark) { "{mark}, " } else { "" }
+  word = each(leaf_words + ["p.", "pp."])
+  for ending in ["", ", ~ 3", " ~ 3–4", ": ~ iv", ", at ~ 3", ", ~ 3, MS 9, ~ 7"] {
+    notes: List<Str> = [
+      "{feudal}; ibid., {mark}{ending.replace("~", word)}.",
+      "Ibid., fol. 8.",
+      "Ibid., m. 9.",
+    ]
+    expect counted(notes)[2..] == ["1: {feudal}, {kept}fol. 8", "1: {feudal}, {kept}m. 9"]
+  }
+}
+
+test "nothing is kept before a leaf that's of another shelf mark" {
+  (shorthand, gap) = (each(inheritors), each(", ", " ", " at "))
+  for leaf in ["fol. 4", "fols. 4r–5v", "mm. 4, 7 and 9", "fols. 4 ff.", "folio iv", "fol. 4 v."] {
+    for mark in [
+      "HO 42/96",
+      "Add. MS 5",
+      "box 2",
+      "the Newcastle Papers, MS 5",
+      "the file HO 42/96",
+    ] {
+      note = "{shorthand}{gap}{leaf} of {mark}."
+      expect (note, place_after("HO 42/95, fol. 3", note).first_bytes(5))
+        == (note, leaf.first_bytes(5))
+    }
+
+    for rest in [" of the letter", ", a copy of HO 42/96", " of it. HO is in box 2"] {
+      cited = counted(["{feudal}; ibid., HO 42/95", "{shorthand}{gap}{leaf}{rest}."])[2]
+      expect cited.starts_with("1: {feudal}, HO 42/95, {leaf.first_bytes(5)}")
+    }
+  }
+}
