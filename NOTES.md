@@ -1,11 +1,6 @@
 # Notes
 
 ## Open questions
-- **Should a kept shelf mark ever go past its first comma?** It doesn't, as the ticket asks. So
-  "Ibid., fol. 4" gets "Add. MS 32, fol. 4" after "Add. MS 32,712", which names another manuscript,
-  and "Newcastle Papers, fol. 4" after "Newcastle Papers, Add. MS 32712".
-- **Should it end sooner, at an earlier leaf?** With no comma it's all kept, as the ticket asks. So
-  after "HO 42/95 fol. 3", that ibid. gets "HO 42/95 fol. 3, fol. 4".
 - **Should a place also end before a name, a title or an abbreviation alone?** The ticket's rule
   needs a name and a title, so "fol. 3, printed in Bloch, 9" and "…in CJ, 45" are still one place.
 - **May a volume come between a year and its imprint?** The ticket doesn't list one, so "Capital
@@ -43,6 +38,7 @@
     its limits.
 14. Keeping a shelf mark never changes which work a citation is counted for.
 15. A place never takes in a citation of another known work. README.md gives the rule's limits.
+16. A kept shelf mark is whole, and never includes the earlier leaf.
 
 ## Other rules
 - Where it's a choice between a gap and a guess, the program leaves the gap, since a wrong count is
@@ -91,6 +87,8 @@
   "E179/12/3" or "no. 42/95". An "at" or "p." before the numbers is dropped.
 - "m. 4" and "folios 4" are read as "fol. 4" is straight after a shorthand that can inherit a page.
   After a short title or a plain page, they're no part of the place.
+- A kept shelf mark loses the comma, colon, "at" or "esp." that led up to the earlier leaf. A leaf
+  inside quotation marks doesn't end it.
 - An essay in a shorthand keeps no shelf mark, though its candidates do if it's ambiguous.
 - After an article, a shorthand also names another issue if it gives another month ("Ibid., June
   1987, 7"), or the same year with another number and then a page ("Ibid., 91, no. 3 (1986): 14").

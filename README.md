@@ -373,6 +373,7 @@ These are the limits:
 A period doesn't end a place that has no digit yet, if it follows a capitalized word that's next to
 "MS" or "MSS". So `Add. MS 32712`, `Harl. MSS 286` and `MS Rawl. D 912` are each one place. It does
 end it if the next words read as a sentence or a citation, as in `Ibid., Cotton MS Nero. Few agree.`
+The digits of a leaf before "of" don't count, so `fol. 4 of Add. MS 32712` is one place too.
 
 The rule has a limit each way. A sentence that looks like more of a shelf mark is taken in, as in
 `Ibid., Index. MS 12 has a gap` or `Ibid., MS Nero. Unpublished.` And a mark still ends at a clipped
@@ -391,22 +392,25 @@ copies survive`. A line that ends with "mm." only leads up to a number on the ne
 slashed mark comes before it.
 
 ### A leaf keeps its shelf mark
-After `TNA, HO 42/95, fol. 3`, the place of `Ibid., fol. 4` is `HO 42/95, fol. 4`. That happens when
-an ibid.'s place begins with a leaf, and the place that it would otherwise inherit has numbers
-joined by slashes, "MS" or "MSS" in capitals, or the word "box". That place is kept as far as its
-first comma. The whole new place is `pages` in the JSON, and is what the next ibid. inherits.
+After `TNA, HO 42/95, fol. 3`, the place of `Ibid., fol. 4` is `HO 42/95, fol. 4`. When an ibid.'s
+place begins with a leaf, it keeps all that comes before the first leaf, "p." or "pp." of the place
+that it would otherwise inherit, or all of that place if it has none. Nothing is kept unless that
+part has a shelf mark: numbers joined by slashes, "MS" or "MSS" in capitals, or the word "box". Nor
+is anything kept if "of" and a shelf mark follow the new leaf, as in `Ibid., fol. 4 of HO 42/96`.
+The whole new place is `pages` in the JSON, and is what the next ibid. inherits.
 
 The same goes for each form that inherits a page, and each candidate keeps its own shelf mark. It
 doesn't go for op. cit., a short title, an abbreviation or a shorthand that gives a volume.
 
 The rule has a limit each way:
-- Too little is kept if the mark has a comma in it. `box 3, folder 2` leaves "box 3", `Newcastle
-  Papers, Add. MS 32712` leaves "Newcastle Papers", and `Add. MS 32,712` leaves "Add. MS 32".
-  Nothing is kept of another kind of mark, such as `HO 42`, or before another kind of place, such as
-  `p. 4` or `f. A3`. Nor is it where the leaf isn't read as the place, as in `Ibid. (fol. 4)`, or in
-  `Id., Fol. 4`, where the capital makes it a title.
-- Too much is kept if no comma comes before the earlier leaf, so `HO 42/95 fol. 3` gives `HO 42/95
-  fol. 3, fol. 4`. And a date or pages with a slash, such as `3/5/1666` or `45/6`, pass for a mark.
+- A mark that comes after the earlier leaf isn't kept. So `HO 42/95, fol. 3, HO 42/96, fol. 1` leaves
+  the first mark, and `fol. 4 of HO 42/96` leaves none. Nothing is kept of another kind of mark,
+  such as `HO 42`, or before another kind of place, such as `p. 4` or `f. A3`. Nor is it where the
+  leaf isn't read as the place, as in `Ibid. (fol. 4)`, or in `Id., Fol. 4`, where the capital makes
+  it a title.
+- Too much is kept if the earlier page is written in another way, as in `HO 42/95, 3` or `HO 42/95,
+  f. A3`. A letter's names and date are kept too, though the new leaf may be another letter's. And a
+  date or pages with a slash, such as `3/5/1666` or `45/6`, pass for a mark.
 
 ## JSON
 Each line has `chapter`, `note`, `original` and `status`. A `resolved` citation adds `work`,

@@ -219,7 +219,11 @@ fn Match.citation(self, passage: Passage, from: Int) -> Citation {
     start: passage.start(from),
     end: passage.end(@end - 1),
     form: @form,
-    locator: Locator { ..@locator, has_unread_page: @leaves_page_unread(passage, from) },
+    locator: Locator {
+      ..@locator,
+      has_unread_page: @leaves_page_unread(passage, from),
+      has_own_shelf_mark: @gives_own_shelf_mark(passage, from),
+    },
     holds_period: holds_period(passage, @end),
     is_tentative: @is_tentative,
     alternative: @alternative.map(matched => Box.of(matched.value.citation(passage, from))),

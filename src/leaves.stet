@@ -33,15 +33,32 @@ pub fn begins_with_leaf(place: Str) -> Bool {
   place.get(0) is not some('0'..='9') and is_leaf(Passage(place), 0)
 }
 
-// Returns the place as far as its first comma, if any of it looks like a shelf mark.
+// Returns all that comes before the place's first leaf or page, if that has a shelf mark in it.
 pub fn shelf_mark_of(place: Str) -> Text? {
   passage = Passage(place)
-  if not has_shelf_mark(passage, 0, passage.size()) { return none }
+  var end = 0
+  while end < passage.size() and not is_leaf(passage, end) and not says_page(passage, end) {
+    end = passage.skip_group(end)
+  }
 
-  var end = 1
-  while passage.kind(end) is not :comma | :edge { end += 1 }
+  while passage.kind(end - 1) is :comma | :colon | :dash or is_lead_word(passage, end - 1) {
+    end -= 1
+  }
+
+  if not has_shelf_mark(passage, 0, end) { return none }
+
   mark = passage.wording(0, end)
   if passage.continues_italics(end - 1) { mark.replace("*", "").replace("_", "") } else { mark }
+}
+
+// "P. Smith", "p.m." and "n.p." have no page.
+fn says_page(passage: Passage, at: Int) -> Bool {
+  is_joined = passage.is_abbreviated(at - 1) and passage.end(at - 1) == passage.start(at)
+  passage.key(at) is "p" | "pp"
+    and passage.is_abbreviated(at)
+    and passage.is_lower_case(at)
+    and passage.key(at + 1) != "m"
+    and not is_joined
 }
 
 pub fn has_shelf_mark(passage: Passage, from: Int, to: Int) -> Bool {

@@ -131,21 +131,24 @@ test "no other shorthand does" {
     == "3: Al Ames, \"Troy,\" in Archives, fol. 4"
 }
 
-test "a shelf mark is kept as far as its first comma, before each kind of leaf" {
+test "a shelf mark is kept as far as its first leaf or page, before each kind of leaf" {
   (earlier, kept) = each(
     ("42/95", "42/95"),
     ("E179/12, m. 2", "E179/12"),
     ("42a/B/95b", "42a/B/95b"),
-    ("HO 42/95, Smith to Jones, 3 May 1820", "HO 42/95"),
+    ("HO 42/95, Smith to Jones, 3 May 1820", "HO 42/95, Smith to Jones, 3 May 1820"),
     ("Harl. MSS 286, f. 2", "Harl. MSS 286"),
     ("MS. Rawl. A. 912", "MS. Rawl. A. 912"),
     ("Box 3", "Box 3"),
     ("*HO 42/95, fol. 3*", "HO 42/95"),
+    ("box 3, folder 2", "box 3, folder 2"),
+    ("Newcastle Papers, Add. MS 32712", "Newcastle Papers, Add. MS 32712"),
+    ("Add. MS 32,712", "Add. MS 32,712"),
+    ("HO 42/95 fol. 3", "HO 42/95"),
     // The rest are the limits that README.md gives.
-    ("box 3, folder 2", "box 3"),
-    ("Newcastle Papers, Add. MS 32712", "Newcastle Papers"),
-    ("Add. MS 32,712", "Add. MS 32"),
-    ("HO 42/95 fol. 3", "HO 42/95 fol. 3"),
+    ("HO 42/95, 3", "HO 42/95, 3"),
+    ("HO 42/95, f. A3", "HO 42/95, f. A3"),
+    ("HO 42/95, fol. 3, HO 42/96, fol. 1", "HO 42/95"),
     ("3/5/1666", "3/5/1666"),
   )
   for word in leaf_words {
@@ -159,8 +162,16 @@ test "all of a place that begins with a leaf follows the shelf mark" {
 }
 
 test "nothing is kept of any other place" {
-  earlier =
-    each("45", "fol. 3", "HO 42", "HO 42, A/B, 95", "D/EX 12", "Ms. Smith to Jones", "Boxer 3")
+  earlier = each(
+    "45",
+    "fol. 3",
+    "HO 42",
+    "HO 42, A/B, 95",
+    "D/EX 12",
+    "Ms. Smith to Jones",
+    "Boxer 3",
+    "fol. 3 of MS 5",
+  )
   expect place_after(earlier, "Ibid., fol. 4.") == "fol. 4"
 }
 
@@ -220,8 +231,8 @@ test "nothing is kept before a leaf that's of another shelf mark" {
       "the file HO 42/96",
     ] {
       note = "{shorthand}{gap}{leaf} of {mark}."
-      expect (note, place_after("HO 42/95, fol. 3", note).first_bytes(5))
-        == (note, leaf.first_bytes(5))
+      cited = counted(["{feudal}; ibid., HO 42/95, fol. 3", note])[2]
+      expect cited.starts_with("1: {feudal}, {leaf.first_bytes(5)}")
     }
 
     for rest in [" of the letter", ", a copy of HO 42/96", " of it. HO is in box 2"] {

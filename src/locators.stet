@@ -11,8 +11,9 @@ import ./vocabulary
 pub data Locator {
   volume: Text? = none,
   pages: Text? = none,
-  has_unread_page: Bool = false,    // A page is written, but not in a form that can be read.
-  as_volume: (Text, Text)? = none,  // Pages such as "xii, 3", read as a volume and its pages.
+  has_unread_page: Bool = false,     // A page is written, but not in a form that can be read.
+  has_own_shelf_mark: Bool = false,  // One follows its leaf, as in "fol. 4 of HO 42/96".
+  as_volume: (Text, Text)? = none,   // Pages such as "xii, 3", read as a volume and its pages.
 }
 
 pub fn Locator.has_roman_volume(self) -> Bool {
@@ -67,6 +68,7 @@ pub fn Locator.following(self, earlier: Locator) -> Locator {
   claim if @volume is none
       and @pages is some(leaf)
       and begins_with_leaf(leaf)
+      and not @has_own_shelf_mark
       and earlier.pages is some(place)
       and shelf_mark_of(place) is some(mark) {
     result.joins(mark, leaf) and result.volume == earlier.volume
@@ -81,6 +83,7 @@ pub fn Locator.following(self, earlier: Locator) -> Locator {
       and @pages is some(leaf)
       and earlier.pages is some(place)
       and begins_with_leaf(leaf)
+      and not @has_own_shelf_mark
       and shelf_mark_of(place) is some(mark) {
     return Locator { volume: earlier.volume, pages: "{mark}, {leaf}" }
   }

@@ -22,13 +22,45 @@ fn find_slashed_place(passage: Passage, from: Int, end: Int) -> Int? {
   }
 }
 
+// Says whether "of" and a shelf mark follow this citation's leaves. They needn't have been read as
+// part of its place, as they aren't in "Id. at fol. 4 of HO 42/96".
+fn Match.gives_own_shelf_mark(self, passage: Passage, from: Int) -> Bool {
+  if not @form.may_inherit() { return false }
+
+  var at = from
+  while at < @end and not locators.is_leaf(passage, at) { at += 1 }
+  if at == @end { return false }
+
+  start = skip_leaves_of(passage, at) else return false
+  var end = start
+  while not ends_free_place(passage, end, start) { end = passage.skip_group(end) }
+  locators.has_shelf_mark(passage, start, end)
+}
+
+// Skips "fols. 4–5 of".
+fn skip_leaves_of(passage: Passage, from: Int) -> Int? {
+  if not locators.is_leaf(passage, from) { return none }
+
+  var at = from
+  while is_among_leaves(passage, at) { at += 1 }
+  if passage.key(at) == "of" and passage.is_lower_case(at) { at + 1 } else { none }
+}
+
+fn is_among_leaves(passage: Passage, at: Int) -> Bool {
+  locators.is_leaf(passage, at)
+    or could_number_page(passage, at)
+    or passage.kind(at) is :comma | :dash
+    or vocabulary.page_joiners.has(passage.key(at))
+    or passage.key(at) is "to" | "r" | "d" | "recto" | "verso" | "dorse" | "et" | "seq"
+}
+
 // Says whether this is the period of "Add. MS 32712" or "MS Rawl. D 912", in the place that begins
 // at `start`.
 fn clips_word(passage: Passage, start: Int, at: Int) -> Bool {
   passage.key(at) == "."
     and passage.is_capitalized(at - 1)
     and (says_manuscript(passage, at - 2) or says_manuscript(passage, at + 1))
-    and not has_digit(passage, start, at)
+    and not has_digit(passage, skip_leaves_of(passage, start) else start, at)
     and continues_shelf_mark(passage, at + 1)
 }
 
