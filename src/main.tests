@@ -720,3 +720,17 @@ test "a folio keeps all of the shelf mark, and none of the earlier leaf" with sc
     """
   check_with_works(archives, notes, expected)
 }
+
+test "a divider in the bibliography is a bad line" with scenarios {
+  problem =
+    "of the bibliography is neither an entry with a date nor an abbreviation with both sides"
+  stderr = List.filled_by(5, at => "ibid: line {at + 2} {problem}\n").join("")
+  with_tool(() => {
+    write_file(
+      "works",
+      "Bloch, Marc. Feudal Society. London, 1961.\n* * *\n*\n***\n________\nCJ = ___\n",
+    )
+    expect run_command("--bibliography works", input: "1. Bloch, Feudal, 45.\n")
+      == CommandResult { exit_code: 2, stderr }
+  })
+}
