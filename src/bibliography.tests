@@ -139,3 +139,16 @@ test "candidates are listed in the file's order, and then in the notes'" {
   expect printed(notes + ["See {shorthand} now."], [feudal, orders])[2]
     == "See {shorthand} [candidates: {feudal}, 4 | {orders}, 5 | {troy}, 1 | {rome}, 3] now."
 }
+
+const marks: List<Str> = ["*", "_", " ", "\u{a0}", "-", "—", ".", ",", "~", "•", "(", ")", "\""]
+
+type MarkIndex = Int where 0 <= it < marks.size
+
+test "any line with no word in it is bad" (first: MarkIndex, more: List<MarkIndex>) {
+  line = each("*", "_") + ([first] + more).map(index => marks[index]).join("")
+  expect bad_lines([feudal, line, orders]) == [2]
+}
+
+test "so is an abbreviation that stands for nothing but marks for italics" {
+  expect bad_lines([feudal, "CJ = {each("*", "_", "* * *", "___", "*_\u{a0}_*")}"]) == [2]
+}

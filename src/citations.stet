@@ -109,6 +109,7 @@ pub type Scanner {
   prose_from: Int = 0,             // The first of the words that have been passed over as prose.
   follows_citation: Bool = false,  // A certain citation has been found in this note.
 }
+  where at <= passage.size()  // A scan that passed the end would never stop.
 
 pub fn Scanner.new(note: Str, names: Names = Names()) -> Scanner {
   from note
