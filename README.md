@@ -278,7 +278,9 @@ and no ibid., idem or pointer refers to an entry. The file's works are numbered 
 its order, and keep their first wording.
 
 A line is bad if it's neither an entry nor an abbreviation with both sides, or has a dash with no
-authors to stand for. Then no notes are printed, and standard error names each bad line.
+authors to stand for. Then no notes are printed, and standard error names each bad line. A divider
+such as `* * *` or `________` is bad, and so is `CJ = ___`, since asterisks and underscores alone
+are no wording. Any other marks after ` = ` are one, as in `CJ = ?`.
 
 ### Entries
 An entry is one full citation as a note would give it, or a book, article or essay in bibliography

@@ -56,7 +56,8 @@ fn Bibliography.add(edit self, line: Str) {
 }
 
 fn Bibliography.add_abbreviation(edit self, name: Str, wording: Str) {
-  if name.is_empty() or wording.is_empty() { fail Problem.not_an_entry }
+  // Marks for italics alone, as in "CJ = ___", are no wording.
+  if name.is_empty() or Passage(wording).size() == 0 { fail Problem.not_an_entry }
 
   spelling = @names.add(name)
   work = @read_entry(wording) else Work.known_only_as(wording)

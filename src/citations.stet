@@ -125,7 +125,7 @@ pub fn Scanner.is_done(self) -> Bool { @at == @passage.size() }
 pub fn Scanner.read_on(edit self, earlier: Resolver) -> List<Citation> {
   var found = List<Citation>()
   var caption: Caption? = none
-  loop {
+  while not @is_done() {
     while @passage.past_place(@at) == :lead_in { @at += 1 }
     if @passage.past_place(@at) == :second_citation { @context = :after_signal }
     if @context != :prose { @prose_from = @at }
@@ -182,12 +182,14 @@ pub fn Scanner.read_on(edit self, earlier: Resolver) -> List<Citation> {
       @at = name_end else next
 
       // The period of a name such as "Plato, Rep." needn't end its clause.
-      if name_end is not none and not @is_done() and not holds_period(@passage, @at) { continue }
+      if name_end is not none and not holds_period(@passage, @at) { continue }
     }
 
     if is_inside(caption, @at) { continue }  // A title's question mark doesn't end the clause.
-    if @is_done() or ends_with_stop(@passage, @at) { return @end_clause(found) }
+    if ends_with_stop(@passage, @at) { break }
   }
+
+  @end_clause(found)
 }
 
 // An unreadable reference takes the place of any tentative citations in its clause.
