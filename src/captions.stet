@@ -106,6 +106,12 @@ fn names_division(passage: Passage, at: Int) -> Bool {
     and (could_number_page(passage, at + 1) or passage.key(at + 1).size == 1)
 }
 
+// "Scott, Gender, in ibid." is one citation, unless its first part has to be marked.
+fn Match.can_join_caption(self, earlier: Resolver) -> Bool {
+  @form is :short(_)
+    and (earlier.only_meaning(@form) is not none or @is_prose(clue => earlier.has_fit(clue)))
+}
+
 // Takes the start of the shorthand that has the caption's ibid. That may have a name of its own,
 // which is the end of a title in "A Reply to Scott, ibid.", but not in "Details in Scott, ibid.".
 fn Caption.before(self, passage: Passage, shorthand_at: Int) -> Piece? {

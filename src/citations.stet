@@ -155,20 +155,21 @@ pub fn Scanner.read_on(edit self, earlier: Resolver) -> List<Citation> {
         continue
       }
 
-      citation = Citation {
-        ..matched.citation(@passage, @at),
-        piece: read_piece(@passage, @prose_from, @at, matched),
-        caption: caption?.before(@passage, @at),
+      if is_inside(caption, matched.end) and not matched.can_join_caption(earlier) {
+        caption = none
+      }
+
+      if not is_inside(caption, matched.end) {
+        found.push(Citation {
+          ..matched.citation(@passage, @at),
+          piece: read_piece(@passage, @prose_from, @at, matched),
+          caption: caption?.before(@passage, @at),
+        })
       }
 
       @at = matched.end
       @context = :opening
-
-      // "Scott, Gender, in ibid." is one citation, unless its first part has to be marked.
-      if is_inside(caption, @at) and earlier.only_meaning(matched.form) is not none { continue }
-
-      found.push(citation)
-      if not matched.is_tentative {
+      if not matched.is_tentative and not is_inside(caption, @at) {
         @unread_from = matched.remark_at else @at
         @follows_citation = true
         return found

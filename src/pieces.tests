@@ -107,3 +107,8 @@ test "a name and a title don't settle an ibid. that's ambiguous or unresolved" {
   expect counted(["{article}; {Source.news.full()}.", note])[2..] == ["ambiguous: ibid."]
   expect counted([article, "Few agree.", note])[1..] == ["after_uncited: ibid."]
 }
+
+test "an ibid. isn't lost after a title that two works fit" {
+  works: List<Str> = ["Bo Cole, \"Who? I,\" AHR 9 (1986)", "Bo Cole, \"Who? II,\" AHR 9 (1986)"]
+  expect counted(works + ["'Who?', ibid., 7."])[2..] == ["ambiguous: 'Who?'", "ambiguous: ibid., 7"]
+}
