@@ -96,10 +96,11 @@ fn leads_to_author(passage: Passage, from: Int, to: Int) -> Bool {
   false
 }
 
-// That's so of "Preface", "Second Edition" and "New Series, No. 3", both names in "Smith to Jones",
-// and the word after "s.v." or "trans.".
+// That's so of "Preface", "3 May", "Second Edition" and "New Series, No. 3", both names in "Smith
+// to Jones", and the word after "s.v." or "trans.".
 fn is_more_of_place(passage: Passage, at: Int) -> Bool {
   locators.read(passage, at) is not none
+    or dates.read(passage, at - 1)?.0.day is not none
     or passage.key(at) is "appendix" | "conclusion"
     or passage.key(at + 1) is "ed" | "edn" | "edition"
     or is_recipient(passage, at)

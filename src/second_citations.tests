@@ -64,6 +64,7 @@ test "if those words are all of it, the page is only inherited before one that o
     ("appendix B.", ""),
     ("Appendix B.", ", Appendix B."),
     ("Cotton MS Nero D printed in", ", Cotton MS Nero D"),
+    ("Smith to Jones, 3 May,", ", Smith to Jones, 3 May"),
     ("Smith to Jones in", ""),
     ("Contrary to", ""),
     ("unlike", ", 5"),
