@@ -405,6 +405,9 @@ table Scrap   | text: Str {
   within      | "in"
   essay       | "Al Ames, \"Troy,\" in"
   law_date    | "(1990)"
+  translator  | "trans. Cy Cole"
+  article     | "\"Riot,\" The Times, 3 May 1820"
+  lead_in     | "ibid., following"
   day         | "May 5"
   conjunction | "and"
   prose       | "é"

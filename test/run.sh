@@ -1,5 +1,5 @@
 #!/bin/sh
-# Runs the built program, $PROGRAM, on README.md's examples and on seven very long books.
+# Runs the built program, $PROGRAM, on README.md's examples and on eight very long books.
 set -e
 
 cat > notes.txt <<'END'
@@ -175,3 +175,24 @@ awk 'BEGIN {
 test ! -s err
 test "$(grep -c '"work":1,"citation":"Home Office Papers, 42/' out)" = 20000
 test "$(grep -c '"pages":"42/3999, mm. 6-7"' out)" = 2
+
+# 20,000 notes in chapters with titles cite 4,000 translations and 4,000 articles, also after a shelf
+# mark and by a title before an ibid.
+awk 'BEGIN {
+  for (i = 0; i < 20000; i++) {
+    work = int(i / 5)
+    if (i % 200 == 0 && i > 0) print "\n" i / 200 + 1 ". The Ethic0\n"
+    if (i % 5 == 0) note = "Al Weber" work ", Ethic" work " (1905), trans. Bo Bell (York, 1930), 4."
+    if (i % 5 == 1) note = "BL, Add. MS 32," work ", fol. 3, printed in Weber" work ", Ethic" work ", 5."
+    if (i % 5 == 2) note = "BL, ibid., fol. 6."
+    if (i % 5 == 3) note = "\"Riot" work ",\" The Times, 3 May 1820, 4."
+    if (i % 5 == 4) note = "\"Riot" work ",\" ibid., 7; \"Fire,\" ibid., 8."
+    print i % 200 + 1 ". " note
+  }
+}' > notes.txt
+echo 'BL = British Library' > works.txt
+"$PROGRAM" --json --bibliography works.txt notes.txt > out 2> err
+echo 'ibid: 0 ambiguous and 4000 unresolved, of 28,000 citations' | diff - err
+grep -qF '"citation":"Al Weber3999, Ethic3999 (1905), trans. Bo Bell (York, 1930), 5"' out
+grep -qF '"pages":"Add. MS 32,3999, fol. 6"' out
+tail -n 1 out | grep -qF '"chapter":100,"note":"200",'
