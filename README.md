@@ -342,7 +342,8 @@ and any other that its words fit as an author or a short title.
 
 It's left alone inside another citation. That's so in a shorthand's place, after an article's title
 or a volume's number, as in `88 HLR 1457`, and after an author, as in `Bloch, FS, 45`. It's also so
-at the start of a full citation with an imprint, or of a shortened one that an earlier work fits.
+at the start of a full citation with an imprint, or of a shortened one that an earlier work fits,
+unless a shelf mark and then another author's citation follow it.
 
 These are the limits:
 - Prose can pass for a place, as in `The AHR, founded in 1895, agreed`. The other way, `CJ, passim`
@@ -426,7 +427,7 @@ those four fields, and an `unresolved` one adds `reason`. All citations of a wor
 Reading the text is only tested. The proofs begin once a citation has been read, and hold for any
 sequence of citations and any bibliography. So a citation that's misread can still be counted for
 the wrong work or page, with no mark, and a work whose full citation was missed is no candidate.
-REVIEWS.md has examples.
+REVIEWS.md has examples, and says which are still open.
 
 The rules below also rely on judgments that are only tested: whether a name or a title fits a work,
 whether two works, books, issues or volumes are the same, what a leaf or a shelf mark is, and where
@@ -476,9 +477,10 @@ each note and chapter ends.
 - "xii, 3" is a volume and a page if the shorthand would otherwise inherit a volume in lower-case
   roman numerals. If not, it's two pages.
 - If a place begins with a leaf, and the place that it would otherwise inherit has a shelf mark, it
-  becomes that mark, a comma and all that was written. Each candidate keeps its own mark, and no
-  other written place gains one. Keeping a mark plays no part in which work a citation gets. How
-  much of the earlier place is kept as the mark is only tested.
+  becomes that mark, a comma and all that was written, unless the leaf was read as having a mark of
+  its own. Each candidate keeps its own mark, and no other written place gains one. Keeping a mark
+  plays no part in which work a citation gets. How much of the earlier place is kept as the mark is
+  only tested, and so is spotting a leaf's own mark.
 - For an essay "in" a shorthand, less is proved: a written page is kept, and the essay inherits no
   page if it's resolved.
 
@@ -489,8 +491,9 @@ each note and chapter ends.
 - The record for a line of JSON has the citation's work and pages, or else all of its candidates.
 
 ### Checked as it runs
-That the citations are in order, and don't overlap, is checked as the notes are rewritten. The
-program isn't proved to finish, or to be free of panics.
+That the citations are in order, and don't overlap, is checked as the notes are rewritten. That the
+scan of a note or an entry never passes its end is checked at each step. The program isn't proved to
+finish, or to be free of panics.
 
 ### Only tested
 - Finding the notes, chapters, citations, dates and pages in the text. That includes pages before
@@ -498,6 +501,8 @@ program isn't proved to finish, or to be free of panics.
   shortened citations before other words or after an ibid., an idem in prose, which form a wording
   has, where it ends, and when a period is added. So it's only tested that a work is one work at any
   page, that its first wording has no page in it, and that no commentary is taken into a citation.
+- That a name or a title before an ibid. is read as part of it, that a place ends before another
+  citation, that a full citation is read as far as its imprint, and that a heading is only copied.
 - That a shelf mark is kept whole, and takes in nothing from the sentence after it.
 - What counts as a leaf or a shelf mark, and how much of a mark is kept before a leaf.
 - Reading the bibliography: its bad lines, spelling out its entries and dropping their pages, and
@@ -521,5 +526,7 @@ them, pair works that look alike, and compare idem with the author's name, a lis
 named one, a high page with a low one, a comma with a semicolon, an entry with a note's full
 citation, a surname given first with one given last, and an abbreviation's place with an ibid.'s.
 They put each kind of sentence after each kind of shelf mark, and each kind of leaf after each
-shorthand that inherits. They also run books of 20,000 notes, which take up to a few seconds. Time
-grows with the number of citations times the number of works, so give it a book at a time.
+shorthand that inherits. They name each article before an ibid. that means another, and put each kind
+of citation after a place, of year before an imprint and of title between chapters. They also run
+books of 20,000 notes, which take up to a few seconds. Time grows with the number of citations times
+the number of works, so give it a book at a time.

@@ -1,4 +1,6 @@
 # Reviews
+Bugs 2, 3, 4, 10 and 14 have since been fixed, within the limits that README.md gives, and a kept
+shelf mark no longer ends at its first comma. The other bugs are open.
 
 ## 2027-01-07, at 00d13db
 I ran the built program on about 200 small books: leaves and shelf marks after each shorthand,
