@@ -1,17 +1,5 @@
 # Notes
 
-## Open questions
-- **Should a place also end before a name, a title or an abbreviation alone?** The ticket's rule
-  needs a name and a title, so "fol. 3, printed in Bloch, 9" and "…in CJ, 45" are still one place.
-- **May a volume come between a year and its imprint?** The ticket doesn't list one, so "Capital
-  (1867), vol. 1 (London, 1976), 4" still ends at 1867, and loses its imprint and page.
-- **Is "Ethic (1905)" the same work as "Ethic (1905), trans. Parsons (London, 1930)"?** If it comes
-  later, it's taken for that work with fewer details, as "Waterloo, 1815" has to be. If it comes
-  first it's another work, since otherwise it would stand for every translation.
-- **Should a line that's numbered 1 ever be a heading?** It is, as the ticket asks, so "1. The
-  Terror" can follow an introduction's notes. But a later chapter's only note then goes unread, if
-  it's one line between blank lines with no final period.
-
 ## Rules that must always hold
 1. A shorthand is only ever credited to a work in the bibliography, or one cited earlier in the
    notes.

@@ -44,7 +44,8 @@ begin with a number, but not the one that would carry on the notes, and it adds 
 own. The rule has a limit each way. `3. The Terror` is a note if it follows note 2, and so is `1. The
 Terror` before any note. A title that has a period or two lines is part of the note before. And a
 chapter's last paragraph goes unread if it's one line with no period, as does such a last note if
-it's the chapter's only one or skips a number, unless it's a Markdown footnote.
+it skips a number, unless it's a Markdown footnote. Since `1. The Terror` can be a title, a later
+chapter's only note goes unread too, if it's set like one, as `1. Bloch, Feudal, 9` may be.
 
 HTML isn't read, so take its tags out first: `<em>Ibid</em>., 46` shows the earlier page. Nor is the
 program's own output, where a second run counts each expansion and its `[was: …]` as two citations.
@@ -87,10 +88,15 @@ translator, editor or edition between. It stays in the wording, and the imprint 
 `Ethic (1905), trans. Talcott Parsons (London, 1930)` and `Paris, 1919: Six Months (York, 1990)` are
 each read whole. An article stays in its own issue, though, even if a reprint's imprint follows.
 
-The rule has a limit each way. The citation still ends at the year if anything else comes between,
-as in `(1867), vol. 1 (London, 1976)` or `(1845), in Works (London, 1975)`, or if a subtitle reads
-like a name and a title, as in `(1961): Lords, Vassals (York, 1990)`. And a remark that's shaped
-like an imprint is taken for one, as in `(1961) (Reviewed by Duby, 1962)`.
+These are the limits:
+- The citation ends at the year if anything else comes between, even a volume. So `Capital (1867),
+  vol. 1 (London, 1976), 4` loses its imprint and its page, as does `(1845), in Works (London,
+  1975)`. It also ends there if a subtitle reads like a name and a title, as in `(1961): Lords,
+  Vassals (York, 1990)`.
+- A remark that's shaped like an imprint is taken for one, as in `(1961) (Reviewed by Duby, 1962)`.
+- `Ethic (1905)` alone is counted for an earlier `Ethic (1905), trans. Parsons (London, 1930)`, as
+  that work with fewer details. If it comes first, they're two works, since it would otherwise stand
+  for every translation.
 
 ### An author's works in a list
 A full citation with no author may be by the author of the citation before it, if only a comma,
@@ -138,9 +144,12 @@ ibid. has no page. In `Ibid., Bloch, Feudal, 9`, the comma is read as a semicolo
 
 The rule has a limit each way:
 - A name and a title are still taken for the place, word for word, if they fit no earlier work or
-  only the ibid.'s own. So is a name, a title or a pointer alone. So is a new work that looks like an
-  archive's document: one that's dated to a day and has no periodical after a marked title, or a
-  plain title with a bare year, unless it has a given name and a place (`Ann Bell, Rome, York, 1990`).
+  only the ibid.'s own.
+- So is a name, a title, an abbreviation or a pointer alone. `fol. 3, printed in Bloch, 9` and `fol.
+  3, printed in CJ, 45` are each one place, and neither Bloch nor CJ is counted.
+- So is a new work that looks like an archive's document: one that's dated to a day and has no
+  periodical after a marked title, or a plain title with a bare year, unless it has a given name and
+  a place (`Ann Bell, Rome, York, 1990`).
 - A document that does look like a publication is counted as one, as in `TNA, HO 42/95, John Smith,
   Deposition (1820)`.
 
