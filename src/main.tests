@@ -734,3 +734,156 @@ test "a divider in the bibliography is a bad line" with scenarios {
       == CommandResult { exit_code: 2, stderr }
   })
 }
+
+test "a pointer is spelled out, or marked with the reason that it leads nowhere" with scenarios {
+  notes = """
+    1. Marc Bloch, Feudal Society (London, 1961), 45.
+    2. Georges Duby, The Three Orders (Chicago, 1980), 5.
+    3. See note 1 above.
+    4. Duby (n 2) 9.
+    5. Duby, supra note 2.
+    6. Bloch, infra note 9.
+    7. Op. cit., 4.
+    8. See note 7 above.
+
+    Chapter 2
+
+    1. Duby, supra note 2.
+    2. Duby, Three Orders, 7.
+    """
+  expected = """
+    1. Marc Bloch, Feudal Society (London, 1961), 45.
+    2. Georges Duby, The Three Orders (Chicago, 1980), 5.
+    3. See Marc Bloch, Feudal Society (London, 1961), 45 [was: note 1 above].
+    4. Georges Duby, The Three Orders (Chicago, 1980), 9 [was: Duby (n 2) 9].
+    5. Georges Duby, The Three Orders (Chicago, 1980) [was: Duby, supra note 2].
+    6. Bloch, infra note 9 [unresolved: it points to a later note].
+    7. Op. cit., 4 [unresolved: it names no author or title].
+    8. See note 7 above [unresolved: that note has an unresolved citation].
+
+    Chapter 2
+
+    1. Duby, supra note 2 [unresolved: no earlier note in this chapter has that number].
+    2. Georges Duby, The Three Orders (Chicago, 1980), 7 [was: Duby, Three Orders, 7].
+    """
+  with_tool(() => {
+    expect run_command("", input: "{notes}\n") == CommandResult {
+      stdout: "{expected}\n",
+      stderr: "ibid: 0 ambiguous and 4 unresolved, of 10 citations\n",
+    }
+  })
+}
+
+test "a same-author mark is spelled out, unless the work before it has no author" with scenarios {
+  notes = """
+    1. Natalie Davis, Society and Culture (Stanford, 1975), 4 (hereafter SC).
+    2. Eadem, Fiction in the Archives (Stanford, 1987), 7.
+    3. ———, Society, 8.
+    4. SC, 9.
+    5. *Domesday Book* (London, 1783), 2.
+    6. Idem, Kent (York, 1990), 3.
+    7. Joan Scott, "Gender," AHR 91 (1986): 1053.
+    8. Bo Cole, "Reply," in ibid., 1080.
+    """
+  expected = """
+    1. Natalie Davis, Society and Culture (Stanford, 1975), 4 (hereafter SC).
+    2. Natalie Davis, Fiction in the Archives (Stanford, 1987), 7 [was: Eadem, Fiction in the Archives (Stanford, 1987), 7].
+    3. Natalie Davis, Society and Culture (Stanford, 1975), 8 [was: ———, Society, 8].
+    4. Natalie Davis, Society and Culture (Stanford, 1975), 9 [was: SC, 9].
+    5. *Domesday Book* (London, 1783), 2.
+    6. Idem, Kent (York, 1990), 3 [unresolved: the citation before it has no certain author].
+    7. Joan Scott, "Gender," AHR 91 (1986): 1053.
+    8. Bo Cole, "Reply," in ibid., 1080 [unresolved: it puts an essay in an article, and not in a book].
+    """
+  check_with_works("", notes, expected)
+}
+
+test "a Markdown file keeps its headings, wrapped lines and quotations" with scenarios {
+  notes = """
+    # Notes
+
+    [^1]: Marc Bloch, *Feudal Society*
+        (London, 1961), p. 45.
+
+    [^2]: *Ibid.*, 46. His note says only "ibid., 4" here.
+
+    [^last]: See note 1 above.
+    """
+  expected = """
+    # Notes
+
+    [^1]: Marc Bloch, *Feudal Society*
+        (London, 1961), p. 45.
+
+    [^2]: Marc Bloch, *Feudal Society* (London, 1961), 46 [was: *Ibid.*, 46]. His note says only "ibid., 4" here.
+
+    [^last]: See Marc Bloch, *Feudal Society* (London, 1961), 45 [was: note 1 above].
+    """
+  with_tool(() => {
+    write_file("notes.md", "{notes}\n")
+    expect run_command("notes.md") == CommandResult { stdout: "{expected}\n" }
+  })
+}
+
+test "--json numbers notes that have no labels by their lines" with scenarios {
+  notes = """
+    Marc Bloch, Feudal Society (London, 1961), 2:45.
+
+    Marc Bloch, Strange Defeat (Oxford, 1949), 7.
+    See Bloch, op. cit., 9.
+    """
+  expected = """
+    \{"chapter":1,"note":"1","original":"Marc Bloch, Feudal Society (London, 1961), 2:45","status":"resolved","work":1,"citation":"Marc Bloch, Feudal Society (London, 1961), vol. 2, 45","volume":"2","pages":"45"}
+    \{"chapter":1,"note":"2","original":"Marc Bloch, Strange Defeat (Oxford, 1949), 7","status":"resolved","work":2,"citation":"Marc Bloch, Strange Defeat (Oxford, 1949), 7","pages":"7"}
+    \{"chapter":1,"note":"3","original":"Bloch, op. cit., 9","status":"ambiguous","candidates":[\{"work":1,"citation":"Marc Bloch, Feudal Society (London, 1961), 9","pages":"9"},\{"work":2,"citation":"Marc Bloch, Strange Defeat (Oxford, 1949), 9","pages":"9"}]}
+    """
+  with_tool(() => {
+    expect run_command("--json", input: "{notes}\n") == CommandResult {
+      stdout: "{expected}\n",
+      stderr: "ibid: 1 ambiguous and 0 unresolved, of 3 citations\n",
+    }
+  })
+}
+
+test "a wrapped date between bracketed labels stays in its note" with scenarios {
+  notes = """
+    [1] Marc Bloch, Feudal Society (London, 1961), 45.
+    [2] Georges Duby, The Three Orders (Chicago, 1980), 5.
+    [3] He died on
+    16 June 1944. Ibid., 6.
+    [4] See note 1 above.
+    """
+  expected = """
+    [1] Marc Bloch, Feudal Society (London, 1961), 45.
+    [2] Georges Duby, The Three Orders (Chicago, 1980), 5.
+    [3] He died on
+    16 June 1944. Georges Duby, The Three Orders (Chicago, 1980), 6 [was: Ibid., 6].
+    [4] See Marc Bloch, Feudal Society (London, 1961), 45 [was: note 1 above].
+    """
+  check_with_works("", notes, expected)
+}
+
+test "a name fits whatever its case and accents, but not without its coauthors or generation"
+    with scenarios {
+  notes = """
+    1. Karl Marx and Friedrich Engels, The German Ideology (London, 1965), 4.
+    2. Claude Lévi-Strauss, Tristes Tropiques (Paris, 1955), 5.
+    3. Arthur Schlesinger Jr., The Age of Jackson (Boston, 1945), 6.
+    4. Marx et al., German Ideology, 7.
+    5. Marx, German Ideology, 8.
+    6. LEVI-STRAUSS, op. cit., 9.
+    7. Schlesinger, Jackson, 10.
+    8. Schlesinger Sr., op. cit., 11.
+    """
+  expected = """
+    1. Karl Marx and Friedrich Engels, The German Ideology (London, 1965), 4.
+    2. Claude Lévi-Strauss, Tristes Tropiques (Paris, 1955), 5.
+    3. Arthur Schlesinger Jr., The Age of Jackson (Boston, 1945), 6.
+    4. Karl Marx and Friedrich Engels, The German Ideology (London, 1965), 7 [was: Marx et al., German Ideology, 7].
+    5. Marx, German Ideology, 8 [unresolved: no earlier work fits].
+    6. Claude Lévi-Strauss, Tristes Tropiques (Paris, 1955), 9 [was: LEVI-STRAUSS, op. cit., 9].
+    7. Arthur Schlesinger Jr., The Age of Jackson (Boston, 1945), 10 [was: Schlesinger, Jackson, 10].
+    8. Schlesinger Sr., op. cit., 11 [unresolved: no earlier work fits].
+    """
+  check_with_works("", notes, expected)
+}
