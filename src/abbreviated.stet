@@ -1,23 +1,14 @@
 // Reads a citation by one of the bibliography's abbreviations, as in "CJ, ii, 45".
 part of citations
 
-// Reads the citation that begins here, trying first for an abbreviation.
-fn read_with_names(
-  passage: Passage,
-  prose_from: Int,
-  at: Int,
-  context: Context,
-  has_fit: fn(Clue) -> Bool,
-) -> Match? {
-  if read_abbreviation(passage, at, context) is some(matched) { return matched }
-
-  other = try read_with_known_works(passage, prose_from, at, context, has_fit)
+// Takes the `other` reading of words that may begin with an abbreviation, where that's no citation
+// by itself. It isn't a shortened citation instead, unless its words fit a work.
+fn unless_mere_mention(passage: Passage, at: Int, take other: Match, earlier: Resolver) -> Match? {
   name = passage.name_at(at) else return other
   :short(clue) = other.form else return other
   if other.essay is not none { return other }
 
-  // A name that's commentary isn't a shortened citation instead, unless its words fit a work.
-  if has_fit(clue) {
+  if earlier.has_fit(clue) {
     named = name_clue(passage, at, name)
     return if clue.has_words_of(named) { Match { ..other, form: :short(named) } } else { other }
   }
@@ -131,8 +122,7 @@ fn Match.is_other_citation(
 ) -> Bool {
   name = passage.name_at(at) else return false
   within: Context = if @essay is none { context } else { :after_essay }
-  other =
-    read_with_known_works(passage, at, at, within, clue => earlier.has_fit(clue)) else return false
+  other = read_by_fit_or_shape(passage, at, at, within, earlier) else return false
   if other.end <= name.end { return false }
   if other.essay is not none { return true }
 
@@ -153,7 +143,7 @@ fn Match.is_other_citation(
 
 // Says whether this only looks like a shortened citation, and runs on over one by an abbreviation.
 // That's so of "The CJ, 45", "CJ and LJ, 45" and "Famously, Pym said so in CJ, 45".
-fn Match.hides_abbreviation(self, passage: Passage, from: Int, has_fit: fn(Clue) -> Bool) -> Bool {
+fn Match.hides_abbreviation(self, passage: Passage, from: Int, earlier: Resolver) -> Bool {
   :short(clue) = @form else return false
   if @essay is not none { return false }
 
@@ -161,7 +151,7 @@ fn Match.hides_abbreviation(self, passage: Passage, from: Int, has_fit: fn(Clue)
   for at in from + 1..@end {
     follows_article = at == from + 1 and passage.key(from) == "the"
     if (is_prose or follows_article) and read_abbreviation(passage, at, :prose) is not none {
-      return not has_fit(clue)
+      return not earlier.has_fit(clue)
     }
 
     if titles.is_prose_word(passage, at) { is_prose = true }

@@ -7,11 +7,11 @@ fn read_before_words(
   prose_from: Int,
   at: Int,
   context: Context,
-  has_fit: fn(Clue) -> Bool,
+  earlier: Resolver,
 ) -> Match? {
   (cited, names_end) = try authors.read(passage, at, starts_clause: true)
-  matched = read_title_before_words(passage, cited, names_end, context, has_fit)
-    else try read_start_of_list(passage, at, cited, names_end, context, has_fit)
+  matched = read_title_before_words(passage, cited, names_end, context, earlier)
+    else try read_start_of_list(passage, at, cited, names_end, context, earlier)
   if is_inside_name(passage, prose_from, at) { none } else { matched }
 }
 
@@ -22,13 +22,17 @@ fn read_start_of_list(
   listed: Authors,
   list_end: Int,
   context: Context,
-  has_fit: fn(Clue) -> Bool,
+  earlier: Resolver,
 ) -> Match? {
   if listed.names.size < 3 { return none }
 
   (first, first_end) = try authors.read_first(passage, at)
-  matched = try read_title_before_words(passage, first, first_end, context, has_fit)
-  if matched.end < list_end and not has_fit(Clue { authors: listed }) { matched } else { none }
+  matched = try read_title_before_words(passage, first, first_end, context, earlier)
+  if matched.end < list_end and not earlier.has_fit(Clue { authors: listed }) {
+    matched
+  } else {
+    none
+  }
 }
 
 fn read_title_before_words(
@@ -36,7 +40,7 @@ fn read_title_before_words(
   cited: Authors,
   names_end: Int,
   context: Context,
-  has_fit: fn(Clue) -> Bool,
+  earlier: Resolver,
 ) -> Match? {
   comma = authors.skip_role(passage, names_end)
   if passage.kind(comma) != :comma or names_place(passage, comma + 1) { return none }
@@ -47,20 +51,20 @@ fn read_title_before_words(
   // The words may be the rest of another form, such as "op. cit." or "ed. Bell (York, 1990)".
   if read_after_authors(passage, cited, names_end, context) is some(longer)
       and longer.end > title.end
-      and not longer.is_prose(has_fit) {
+      and not longer.is_prose(earlier) {
     return none
   }
 
   clue = Clue { authors: cited, title: title.keywords(passage) }
-  if not has_fit(clue) { return none }
+  if not earlier.has_fit(clue) { return none }
 
   // If it names an essay, "Hay, Property, in ibid." is one citation, which is read from its
   // shorthand.
   if skip_in(passage, title.end) is some(book_at)
-      and (read_abbreviation(passage, book_at, :prose) else read_citation(passage, book_at, :prose))
+      and (read_abbreviation(passage, book_at, :prose) else read_by_shape(passage, book_at, :prose))
         is some(shorthand)
-      and not shorthand.is_prose(has_fit)
-      and has_fit(Clue { ..clue, is_of_essay: true }) {
+      and not shorthand.is_prose(earlier)
+      and earlier.has_fit(Clue { ..clue, is_of_essay: true }) {
     return none
   }
 
@@ -86,8 +90,8 @@ fn skip_emphasis(passage: Passage, from: Int) -> Int {
   at
 }
 
-fn Match.is_prose(self, has_fit: fn(Clue) -> Bool) -> Bool {
-  @is_tentative and @form is :short(clue) and not has_fit(clue)
+fn Match.is_prose(self, earlier: Resolver) -> Bool {
+  @is_tentative and @form is :short(clue) and not earlier.has_fit(clue)
 }
 
 // Bloch is only part of "Maurice Bloch" and "Duby and Bloch", but not of "in France, and Bloch".

@@ -43,7 +43,7 @@ fn caption_of(passage: Passage, start: Int, reading: (Clue, Int)) -> Caption? {
   // The comma may be inside the title's quotation marks or italics.
   last = if passage.kind(end - 1) == :closer { end - 2 } else { end - 1 }
   if passage.kind(end) != :comma and passage.kind(last) != :comma { return none }
-  if read_citation(passage, ibid_at, :prose)?.form is not some(:ibid(_)) { return none }
+  if read_by_shape(passage, ibid_at, :prose)?.form is not some(:ibid(_)) { return none }
 
   Caption { start, ibid_at, clue }
 }
@@ -108,8 +108,7 @@ fn names_division(passage: Passage, at: Int) -> Bool {
 
 // "Scott, Gender, in ibid." is one citation, unless its first part has to be marked.
 fn Match.can_join_caption(self, earlier: Resolver) -> Bool {
-  @form is :short(_)
-    and (earlier.only_meaning(@form) is not none or @is_prose(clue => earlier.has_fit(clue)))
+  @form is :short(_) and (earlier.only_meaning(@form) is not none or @is_prose(earlier))
 }
 
 // Takes the start of the shorthand that has the caption's ibid. That may have a name of its own,

@@ -140,7 +140,7 @@ pub fn Scanner.read_on(edit self, earlier: Resolver) -> List<Citation> {
       @passage.mark_as_page(page)
     }
 
-    reading = read_with_names(@passage, @prose_from, @at, @context, clue => earlier.has_fit(clue))
+    reading = read_citation(@passage, @prose_from, @at, @context, earlier)
     if reading is some(matched) {
       second = matched.find_second_citation(@passage, earlier)
       if matched.name_at is some(name)
@@ -249,21 +249,35 @@ fn holds_period(passage: Passage, end: Int) -> Bool {
   has_period and is_sentence_over
 }
 
-// Reads the citation that begins here, trying first the forms that depend on an earlier work. The
-// tokens prose_from..at have been passed over.
-fn read_with_known_works(
+// Reads the citation that begins here, after the tokens prose_from..at have been passed over. There
+// are three ways to tell one, and each falls back on the next: by the bibliography's abbreviations,
+// by an earlier work that its words fit, and by its shape.
+fn read_citation(
   passage: Passage,
   prose_from: Int,
   at: Int,
   context: Context,
-  has_fit: fn(Clue) -> Bool,
+  earlier: Resolver,
 ) -> Match? {
-  known = read_lettered_title(passage, at, context, has_fit)
-    else read_before_words(passage, prose_from, at, context, has_fit)
+  if read_abbreviation(passage, at, context) is some(matched) { return matched }
+
+  other = try read_by_fit_or_shape(passage, prose_from, at, context, earlier)
+  unless_mere_mention(passage, at, other, earlier)
+}
+
+fn read_by_fit_or_shape(
+  passage: Passage,
+  prose_from: Int,
+  at: Int,
+  context: Context,
+  earlier: Resolver,
+) -> Match? {
+  known = read_lettered_title(passage, at, context, earlier)
+    else read_before_words(passage, prose_from, at, context, earlier)
   if known is not none { return known }
 
-  matched = try read_citation(passage, at, context)
-  if matched.hides_abbreviation(passage, at, has_fit) { return none }
+  matched = try read_by_shape(passage, at, context)
+  if matched.hides_abbreviation(passage, at, earlier) { return none }
 
   // What's left of a place doesn't run on into the citation that was found in it.
   for inner in at + 1..(matched.any_place_at else matched.end) {
@@ -273,8 +287,8 @@ fn read_with_known_works(
   // In "Unlike Weber, Bloch, Feudal, is clear", Weber isn't an author.
   if matched.essay is none and matched.form is :short(clue) | :op_cit(clue) {
     for inner in at + 1..(matched.any_place_at else matched.end) {
-      if read_before_words(passage, prose_from, inner, :prose, has_fit) is not none {
-        return if has_fit(clue) { matched } else { none }
+      if read_before_words(passage, prose_from, inner, :prose, earlier) is not none {
+        return if earlier.has_fit(clue) { matched } else { none }
       }
     }
   }
@@ -282,7 +296,8 @@ fn read_with_known_works(
   matched
 }
 
-fn read_citation(passage: Passage, at: Int, context: Context) -> Match? {
+// This needs no earlier works, so other readers use it to look ahead.
+fn read_by_shape(passage: Passage, at: Int, context: Context) -> Match? {
   matched = read_idem(passage, at, context)
     else read_reference(passage, at, Clue {})
     else read_pointer(passage, at, Clue {}, is_expected: context == :after_signal)

@@ -47,7 +47,7 @@ fn read_essay(
 
   book_at = try skip_in(passage, title.end)
   shorthand = read_abbreviation(passage, book_at, :after_essay)
-    else try read_citation(passage, book_at, :after_essay)
+    else try read_by_shape(passage, book_at, :after_essay)
   form: Form = match shorthand.form {
     :full(_) | :idem_full(_) => return none
     // In `Hay, "Property," in idem, Essays`, the last author is the essay's own.

@@ -57,12 +57,7 @@ fn read_publication(passage: Passage, whole: Title) -> works.Reading? {
 }
 
 // "Dornberger, V2, 45" has a title and not two pages, if an earlier work fits that.
-fn read_lettered_title(
-  passage: Passage,
-  at: Int,
-  context: Context,
-  has_fit: fn(Clue) -> Bool,
-) -> Match? {
+fn read_lettered_title(passage: Passage, at: Int, context: Context, earlier: Resolver) -> Match? {
   (cited, names_end) = try authors.read(passage, at, starts_clause: context != :prose)
   if passage.kind(names_end) != :comma { return none }
 
@@ -70,7 +65,7 @@ fn read_lettered_title(
   if without_pages(passage, whole) == whole { return none }
 
   clue = Clue { authors: cited, title: whole.keywords(passage) }
-  if not has_fit(clue) or works.read(passage, whole) is not none { return none }
+  if not earlier.has_fit(clue) or works.read(passage, whole) is not none { return none }
 
   read_reference_after(passage, whole.end, clue)
     else read_short(passage, clue, whole, whole.end, context)

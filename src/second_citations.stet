@@ -31,7 +31,7 @@ fn Match.yields_to(self, passage: Passage, at: Int, context: Context, earlier: R
   if is_recipient(passage, at) and is_dated_letter(passage, at) { return false }
   if names_and_titles(passage, at).any(clue => earlier.fits_another(@form, clue)) { return true }
 
-  other = read_citation(passage, at, :opening) else return false
+  other = read_by_shape(passage, at, :opening) else return false
   if other.essay is not none { return true }
 
   match other.form {
@@ -119,7 +119,7 @@ fn is_recipient(passage: Passage, at: Int) -> Bool {
 
 // As in "Bell, Rome, 3 May 1820", whose place could be a title.
 fn is_dated_letter(passage: Passage, at: Int) -> Bool {
-  read_citation(passage, at, :opening)?.form is some(:full(work)) and work.publication.date.is_day()
+  read_by_shape(passage, at, :opening)?.form is some(:full(work)) and work.publication.date.is_day()
 }
 
 // "Bloch, Feudal, and Duby, Orders" may begin with one author or with three.
