@@ -5,8 +5,6 @@ part of citations
 // A name, a title or both, which begin at the token `start` and lead up to an ibid.
 type Caption { start: Int, ibid_at: Int, clue: Clue }
 
-fn is_inside(caption: Caption?, at: Int) -> Bool { caption is some(open) and at <= open.ibid_at }
-
 // Returns none unless the ibid. by itself would mean one article or essay.
 fn read_caption(passage: Passage, at: Int, earlier: Resolver) -> Caption? {
   readings = caption_readings(passage, at)

@@ -1,7 +1,7 @@
 // Separates a note's citations from its commentary. Some wordings can only be told apart by the
 // earlier works that a name and a title fit.
 part abbreviated, back_references, before_words, captions, essays, high_pages, lettered_pages
-part pointers, same_author, second_citations, shelf_marks, short_titles, unread_pages
+part pointers, same_author, scanner, second_citations, shelf_marks, short_titles, unread_pages
 
 import ./abbreviations { Names }
 import ./authors { Authors }
@@ -100,109 +100,6 @@ type Match {
 
 // Where in a clause the scan is. A form that could pass for prose only counts near the start.
 type Context = opening | after_signal | after_essay | prose
-
-pub type Scanner {
-  passage: Passage,
-  at: Int = 0,
-  context: Context = :opening,
-  unread_from: Int = 0,            // Where this clause begins, or its last certain citation ends.
-  prose_from: Int = 0,             // The first of the words that have been passed over as prose.
-  follows_citation: Bool = false,  // A certain citation has been found in this note.
-}
-  where at <= passage.size()  // A scan that passed the end would never stop.
-
-pub fn Scanner.new(note: Str, names: Names = Names()) -> Scanner {
-  from note
-
-  var passage = Passage(note)
-  names.mark_in(edit passage)
-  Scanner { passage }
-}
-
-pub fn Scanner.is_done(self) -> Bool { @at == @passage.size() }
-
-// Returns the citations as far as the next certain one, or else to the end of the clause.
-pub fn Scanner.read_on(edit self, earlier: Resolver) -> List<Citation> {
-  var found = List<Citation>()
-  var caption: Caption? = none
-  while not @is_done() {
-    while @passage.past_place(@at) == :lead_in { @at += 1 }
-    if @passage.past_place(@at) == :second_citation { @context = :after_signal }
-    if @context != :prose { @prose_from = @at }
-    if @context != :prose and caption is none {
-      // What its ibid. means may depend on the tentative citations, so those are settled first.
-      if not found.is_empty() and not caption_readings(@passage, @at).is_empty() { return found }
-      caption = read_caption(@passage, @at, earlier)
-    }
-
-    if find_high_page(@passage, @at, @context, earlier) is some(page)
-        and not is_inside_name(@passage, @prose_from, @at) {
-      @passage.mark_as_page(page)
-    }
-
-    reading = read_citation(@passage, @prose_from, @at, @context, earlier)
-    if reading is some(matched) {
-      second = matched.find_second_citation(@passage, earlier)
-      if matched.name_at is some(name)
-          and not (second is some(start) and is_author_after_mark(@passage, name, start))
-          and matched.is_other_citation(@passage, name, @context, earlier) {
-        @passage.unmark_name(name)
-        continue
-      }
-
-      if second is some(start) and matched.any_place_at is some(from) {
-        end_place(edit @passage, from, start)
-        continue
-      }
-
-      if is_inside(caption, matched.end) and not matched.can_join_caption(earlier) {
-        caption = none
-      }
-
-      if not is_inside(caption, matched.end) {
-        found.push(Citation {
-          ..matched.citation(@passage, @at),
-          piece: read_piece(@passage, @prose_from, @at, matched),
-          caption: caption?.before(@passage, @at),
-        })
-      }
-
-      @at = matched.end
-      @context = :opening
-      if not matched.is_tentative and not is_inside(caption, @at) {
-        @unread_from = matched.remark_at else @at
-        @follows_citation = true
-        return found
-      }
-    } else {
-      @context = @context.after(@passage, @at)
-
-      // What a quotation cites isn't cited by this book.
-      next = if @passage.kind(@at) == :quote { @passage.skip_group(@at) } else { @at + 1 }
-      name_end = @passage.name_at(@at)?.end
-      @at = name_end else next
-
-      // The period of a name such as "Plato, Rep." needn't end its clause.
-      if name_end is not none and not holds_period(@passage, @at) { continue }
-    }
-
-    if is_inside(caption, @at) { continue }  // A title's question mark doesn't end the clause.
-    if ends_with_stop(@passage, @at) { break }
-  }
-
-  @end_clause(found)
-}
-
-// An unreadable reference takes the place of any tentative citations in its clause.
-fn Scanner.end_clause(edit self, take tentative: List<Citation>) -> List<Citation> {
-  reference = unreadable.find(@passage, @unread_from, @at, @follows_citation)
-  @unread_from = @at
-  @context = :opening
-  (start, end) = reference else return tentative
-
-  @follows_citation = true
-  [Match { form: :unreadable, locator: Locator {}, end }.citation(@passage, start)]
-}
 
 fn Context.after(self, passage: Passage, at: Int) -> Context {
   key = passage.key(at)

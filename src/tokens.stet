@@ -60,13 +60,24 @@ pub fn Passage.mark_as_page(edit self, at: Int) { @tokens[at].is_high_page = tru
 
 pub fn Passage.name_at(self, at: Int) -> Name? { @names.get(at) }
 pub fn Passage.mark_as_name(edit self, at: Int, take name: Name) { @names[at] = name }
-pub fn Passage.unmark_name(edit self, at: Int) { _ = @names.swap_remove(at) }
+
+pub fn Passage.unmark_name(edit self, at: Int) {
+  require @name_at(at) is not none
+
+  _ = @names.swap_remove(at)
+}
 
 // The comma is then read as a semicolon would be.
-pub fn Passage.mark_as_stop(edit self, comma: Int) { @tokens[comma].kind = :stop }
+pub fn Passage.mark_as_stop(edit self, comma: Int) {
+  require @kind(comma) == :comma
+
+  @tokens[comma].kind = :stop
+}
 
 // The tokens from..start lead up to the citation that begins at `start`.
 pub fn Passage.mark_second_citation(edit self, from: Int, start: Int) {
+  require not @is_past_place(start)
+
   for edit token in @tokens[from..start] { token.past_place = :lead_in }
   @tokens[start].past_place = :second_citation
 }
