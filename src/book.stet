@@ -160,12 +160,8 @@ fn best_reading(take citation: Citation, resolver: Resolver) -> Citation? {
     return none
   }
 
-  if citation.piece is some(piece) and resolver.means_other_essay(citation.form, piece.clue) {
-    return Citation { ..citation, start: piece.start, form: :unreadable, essay: none }
-  }
-
-  if citation.caption is some(caption) and resolver.recognizes(citation.form) {
-    return Citation { ..citation, start: caption.start, form: :ibid(caption.clue) }
+  for caption in citation.captions {
+    if caption.joined_to(citation, resolver) is some(joined) { return joined }
   }
 
   if citation.alternative is some(alternative)

@@ -1,39 +1,85 @@
-// After an article or an essay, an ibid. may mean only its periodical or book. What comes before
-// the ibid. then says which piece is cited, as in `"Fire at York," ibid.` or "Linebaugh, in ibid.".
+// A shorthand after an article or an essay may mean only its periodical or book. The words before
+// it then say which one is cited, as in `"Fire at York," ibid.` or "Linebaugh, in ibid.".
 part of citations
 
-// A name, a title or both, which begin at the token `start` and lead up to an ibid.
-type Caption { start: Int, ibid_at: Int, clue: Clue }
+// A name, a title or both, before a shorthand. `start` is a byte offset in the note.
+pub data Caption { kind: CaptionKind, start: Int, clue: Clue }
+
+// The same words can be a caption of both kinds, and then the first that applies is taken.
+pub type CaptionKind =
+  // It comes before "in" and any shorthand, and would be read as an essay if it had both an author
+  // and quotation marks. It can only stop the shorthand from being counted for another essay.
+  | like_essay
+  // It comes before an ibid. that means one article or essay, with or without "in". It becomes the
+  // ibid.'s own name and title, so it's part of the citation whether or not it fits.
+  | of_ibid
+
+// Returns the citation as it is with this caption, or none if the caption doesn't apply.
+pub fn Caption.joined_to(self, citation: Citation, earlier: Resolver) -> Citation? {
+  match @kind {
+    :like_essay if earlier.means_other_essay(citation.form, @clue) => Citation {
+      ..citation,
+      start: @start,
+      form: :unreadable,
+      essay: none,
+    }
+    :of_ibid if earlier.recognizes(citation.form) => Citation {
+      ..citation,
+      start: @start,
+      form: :ibid(@clue),
+    }
+    :like_essay | :of_ibid => none
+  }
+}
+
+// This kind is found by looking back. The tokens from..to were passed over before the shorthand.
+fn read_caption_like_essay(passage: Passage, from: Int, to: Int, shorthand: Match) -> Caption? {
+  if from == to or shorthand.form is :full(_) | :idem_full(_) { return none }
+
+  named = authors.read(passage, from, starts_clause: true)
+  title_at = if named is some((_, end)) { passage.skip_comma(end) } else { from }
+  title = try titles.read(passage, title_at)
+  is_like_essay = if named is none { title.style == :quoted } else { title.style != :sentence }
+  if not is_like_essay or skip_in(passage, title.end) != to { return none }
+
+  clue = Clue { authors: named?.0, title: title.keywords(passage) }
+  Caption { kind: :like_essay, start: passage.start(from), clue }
+}
+
+// An ibid.'s caption is found by looking ahead, since its words might otherwise be counted as a
+// citation of their own. It then waits until the scan reaches the token `ibid_at`.
+type WaitingCaption { caption: Caption, ibid_at: Int, begins_with_article: Bool }
 
 // Returns none unless the ibid. by itself would mean one article or essay.
-fn read_caption(passage: Passage, at: Int, earlier: Resolver) -> Caption? {
+fn read_caption_of_ibid(passage: Passage, at: Int, earlier: Resolver) -> WaitingCaption? {
   readings = caption_readings(passage, at)
   if readings.is_empty() { return none }
 
   meant = earlier.works[try earlier.only_meaning(:ibid(Clue {}))]
   if meant.publication.kind is :book { return none }
 
-  readings.first_where(reading => reading.clue.fits(meant)) else readings[0]
+  readings.first_where(reading => reading.caption.clue.fits(meant)) else readings[0]
 }
 
 // "Ames, Bell and Cole" may be three names, or a name and a title.
-fn caption_readings(passage: Passage, at: Int) -> List<Caption> {
+fn caption_readings(passage: Passage, at: Int) -> List<WaitingCaption> {
   if not may_begin_caption(passage, at) { return [] }
 
   named = [
     passage.name_at(at).map(name => (name_clue(passage, at, name), name.end)),
     read_names_only(passage, at),
     read_name_and_title(passage, at),
-  ].filter_map(reading => caption_of(passage, at, try reading))
+  ].filter_map(reading => before_ibid(passage, at, try reading))
   if not named.is_empty() { return named }
 
   title = titles.read(passage, at) else return []
   if title.style == :sentence or is_announced_quotation(passage, title) { return [] }
 
-  [caption_of(passage, at, (Clue { title: title.keywords(passage) }, title.end)) else return []]
+  [before_ibid(passage, at, (Clue { title: title.keywords(passage) }, title.end)) else return []]
 }
 
-fn caption_of(passage: Passage, start: Int, reading: (Clue, Int)) -> Caption? {
+// Takes the clue that begins at `start`, with its end. Returns none unless an ibid. follows.
+fn before_ibid(passage: Passage, start: Int, reading: (Clue, Int)) -> WaitingCaption? {
   (clue, end) = reading
   ibid_at = skip_in(passage, end) else passage.skip_comma(end)
   if not is_ibid(passage, ibid_at) and skip_idem(passage, ibid_at, :prose) is none { return none }
@@ -43,7 +89,8 @@ fn caption_of(passage: Passage, start: Int, reading: (Clue, Int)) -> Caption? {
   if passage.kind(end) != :comma and passage.kind(last) != :comma { return none }
   if read_by_shape(passage, ibid_at, :prose)?.form is not some(:ibid(_)) { return none }
 
-  Caption { start, ibid_at, clue }
+  caption = Caption { kind: :of_ibid, start: passage.start(start), clue }
+  WaitingCaption { caption, ibid_at, begins_with_article: is_article(passage, start) }
 }
 
 fn read_names_only(passage: Passage, at: Int) -> (Clue, Int)? {
@@ -111,10 +158,8 @@ fn Match.can_join_caption(self, earlier: Resolver) -> Bool {
 
 // Takes the start of the shorthand that has the caption's ibid. That may have a name of its own,
 // which is the end of a title in "A Reply to Scott, ibid.", but not in "Details in Scott, ibid.".
-fn Caption.before(self, passage: Passage, shorthand_at: Int) -> Piece? {
-  if shorthand_at < @ibid_at and not (@start < shorthand_at and is_article(passage, @start)) {
-    return none
-  }
-
-  Piece { start: passage.start(@start), clue: @clue }
+fn WaitingCaption.for_shorthand(self, passage: Passage, shorthand_at: Int) -> Caption? {
+  has_own_name = shorthand_at < @ibid_at
+  ends_title = @begins_with_article and @caption.start < passage.start(shorthand_at)
+  if has_own_name and not ends_title { none } else { @caption }
 }

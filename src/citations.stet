@@ -69,9 +69,8 @@ pub data Citation {
   is_tentative: Bool,  // It could be prose, so it's a citation only if an earlier work fits it.
   alternative: Box<Citation>?,  // Another reading, in case an earlier work fits only that one.
   named_issue: NamedIssue?,
-  essay: Essay?,  // What's cited is this essay, and `form` is the shorthand for its book.
-  piece: Piece?,
-  caption: Piece?,  // The words before an ibid. that say which article or essay is cited.
+  essay: Essay?,            // What's cited is this essay, and `form` is the shorthand for its book.
+  captions: List<Caption>,  // The words before it that may say which article or essay is cited.
 }
 
 // A shorthand may be followed by the date of an issue. If that turns out to be part of the
@@ -133,8 +132,7 @@ fn Match.citation(self, passage: Passage, from: Int) -> Citation {
       NamedIssue { issue, end: passage.end(end - 1), holds_period: holds_period(passage, end) }
     }),
     essay: @essay,
-    piece: none,
-    caption: none,
+    captions: [],
   }
 }
 

@@ -89,23 +89,3 @@ fn essay_or_full(passage: Passage, take essay: Match?, take full: Match?) -> Mat
     and ends_clause(passage, matched.end)
   if is_complete { essay } else { full else essay }
 }
-
-// What looks like an essay before a shorthand, but has no author, or no quotation marks. `start` is
-// a byte offset in the note.
-pub data Piece { start: Int, clue: Clue }
-
-// The tokens from..to are those that were passed over before the shorthand.
-fn read_piece(passage: Passage, from: Int, to: Int, shorthand: Match) -> Piece? {
-  if from == to or shorthand.form is :full(_) | :idem_full(_) { return none }
-
-  named = authors.read(passage, from, starts_clause: true)
-  title_at = if named is some((_, end)) { passage.skip_comma(end) } else { from }
-  title = try titles.read(passage, title_at)
-  is_piece = if named is none { title.style == :quoted } else { title.style != :sentence }
-  if not is_piece or skip_in(passage, title.end) != to { return none }
-
-  Piece {
-    start: passage.start(from),
-    clue: Clue { authors: named?.0, title: title.keywords(passage) },
-  }
-}

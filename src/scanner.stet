@@ -5,10 +5,10 @@ pub type Scanner {
   passage: Passage,
   at: Int = 0,
   context: Context = :opening,
-  unread_from: Int = 0,            // Where this clause begins, or its last certain citation ends.
-  prose_from: Int = 0,             // The first of the words that have been passed over as prose.
-  follows_citation: Bool = false,  // A certain citation has been found in this note.
-  caption: Caption? = none,        // One that's been found since the last certain citation.
+  unread_from: Int = 0,             // Where this clause begins, or its last certain citation ends.
+  prose_from: Int = 0,              // The first of the words that have been passed over as prose.
+  follows_citation: Bool = false,   // A certain citation has been found in this note.
+  caption: WaitingCaption? = none,  // One that's been found since the last certain citation.
 }
   where at <= passage.size()  // A scan that passed the end would never stop.
 
@@ -31,7 +31,7 @@ pub fn Scanner.read_on(edit self, earlier: Resolver) -> List<Citation> {
     if @context != :prose and @caption is none {
       // What its ibid. means may depend on the tentative citations, so those are settled first.
       if not found.is_empty() and not caption_readings(@passage, @at).is_empty() { return found }
-      @caption = read_caption(@passage, @at, earlier)
+      @caption = read_caption_of_ibid(@passage, @at, earlier)
     }
 
     @mark_high_page(earlier)
@@ -99,14 +99,17 @@ fn Scanner.accept(edit self, matched: Match, earlier: Resolver) -> Citation? {
     @follows_citation = true
   }
 
-  Citation {
-    ..matched.citation(@passage, start),
-    piece: read_piece(@passage, @prose_from, start, matched),
-    caption: @caption?.before(@passage, start),
+  var citation = matched.citation(@passage, start)
+  if read_caption_like_essay(@passage, @prose_from, start, matched) is some(caption) {
+    citation.captions.push(caption)
   }
+
+  if @caption?.for_shorthand(@passage, start) is some(caption) { citation.captions.push(caption) }
+
+  citation
 }
 
-fn Scanner.is_in_caption(self) -> Bool { @caption is some(open) and @at <= open.ibid_at }
+fn Scanner.is_in_caption(self) -> Bool { @caption is some(waiting) and @at <= waiting.ibid_at }
 
 // A question mark in a caption's title doesn't end the clause.
 fn Scanner.is_at_clause_end(self) -> Bool { not @is_in_caption() and ends_with_stop(@passage, @at) }
