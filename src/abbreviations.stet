@@ -1,18 +1,18 @@
-// The names that a bibliography gives to works, such as "CJ" and "Plato, Rep.", and where they are
-// in a note. A name is compared by its spelling, which leaves out its italics and spacing.
+// The abbreviations that a bibliography gives to works, such as "CJ" and "Plato, Rep.", and where
+// they are in a note. Each is compared by its spelling, which leaves out its italics and spacing.
 import ./titles
-import ./tokens { Name, Passage }
+import ./tokens { Mention, Passage }
 
-pub type Names {
+pub type Abbreviations {
   spellings: Set<Text> = Set(),
   beginnings: Set<Text> = Set(),  // The first pieces of each, so that a search knows when to stop.
 }
 
-pub fn Names.new() -> Names { Names {} }
+pub fn Abbreviations.new() -> Abbreviations { Abbreviations {} }
 
-// Returns the name's spelling. Names match as words, so one that's all punctuation is never found.
-pub fn Names.add(edit self, name: Str) -> Text {
-  passage = Passage(name)
+// Returns its spelling. Abbreviations match as words, so one that's all punctuation is never found.
+pub fn Abbreviations.add(edit self, abbreviation: Str) -> Text {
+  passage = Passage(abbreviation)
   var spelling = "", has_word = false
   for at in 0..passage.size() {
     if passage.kind(at) == :word { has_word = true }
@@ -26,21 +26,21 @@ pub fn Names.add(edit self, name: Str) -> Text {
   spelling
 }
 
-pub fn Names.mark_in(self, edit passage: Passage) {
+pub fn Abbreviations.mark_in(self, edit passage: Passage) {
   if @spellings.is_empty() { return }
 
   var at = 0
   while at < passage.size() {
-    name = @longest_at(passage, at) else {
+    mention = @longest_at(passage, at) else {
       at += 1
       continue
     }
 
     if not is_inside_title(passage, at) and not names_journal(passage, at) {
-      passage.mark_as_name(at, name)
+      passage.mark_abbreviation(at, mention)
     }
 
-    at = name.end
+    at = mention.end
   }
 }
 
@@ -69,13 +69,13 @@ fn names_journal(passage: Passage, at: Int) -> Bool {
   titles.read(passage, opener)?.style == :quoted and (has_author or not has_prose)
 }
 
-fn Names.longest_at(self, passage: Passage, from: Int) -> Name? {
-  var longest: Name? = none, spelling = ""
+fn Abbreviations.longest_at(self, passage: Passage, from: Int) -> Mention? {
+  var longest: Mention? = none, spelling = ""
   for at in from..passage.size() {
     for piece in pieces(passage, at) {
       spelling.add(piece)
       if not @beginnings.has(spelling) { return longest }
-      if @spellings.has(spelling) { longest = Name { spelling, end: at + 1 } }
+      if @spellings.has(spelling) { longest = Mention { spelling, end: at + 1 } }
     }
   }
 

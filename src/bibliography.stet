@@ -3,7 +3,7 @@
 part entry_commas, entry_parts, entry_style
 
 import unicode
-import ./abbreviations { Names }
+import ./abbreviations { Abbreviations }
 import ./authors
 import ./bylines { Byline }
 import ./citations
@@ -18,7 +18,7 @@ import ./works { Publication, Work }
 
 pub type Bibliography {
   pub readonly works: List<Work> = [],  // In the file's order, each with its first wording.
-  pub readonly names: Names = Names(),
+  pub readonly abbreviations: Abbreviations = Abbreviations(),
   last_byline: Byline? = none,  // That of the last entry, for a dash.
 }
 
@@ -47,23 +47,23 @@ pub fn read(text: Str) -> Bibliography {
 }
 
 fn Bibliography.add(edit self, line: Str) {
-  if line.cut_text(" = ") is (name, some(rest)) {
-    return @add_abbreviation(unicode.trim(name), unicode.trim(rest))
+  if line.cut_text(" = ") is (abbreviation, some(rest)) {
+    return @add_abbreviation(unicode.trim(abbreviation), unicode.trim(rest))
   }
 
   work = @read_entry(unicode.trim(line)) else fail Problem.not_an_entry
   resolver.introduce(edit @works, work)
 }
 
-fn Bibliography.add_abbreviation(edit self, name: Str, wording: Str) {
+fn Bibliography.add_abbreviation(edit self, abbreviation: Str, wording: Str) {
   // Marks for italics alone, as in "CJ = ___", are no wording.
-  if name.is_empty() or Passage(wording).size() == 0 { fail Problem.not_an_entry }
+  if abbreviation.is_empty() or Passage(wording).size() == 0 { fail Problem.not_an_entry }
 
-  spelling = @names.add(name)
+  spelling = @abbreviations.add(abbreviation)
   work = @read_entry(wording) else Work.known_only_as(wording)
   resolver.introduce(edit @works, work)
   for edit each in @works {
-    if each.is_same_as(work) { each.names.push_unique(spelling) }
+    if each.is_same_as(work) { each.abbreviations.push_unique(spelling) }
   }
 }
 

@@ -69,7 +69,7 @@ pub fn read(text: Str, bibliography: Bibliography = Bibliography()) -> Book {
     chapter = note.chapter
 
     var read_to = 0  // An issue that turns out to be part of a shorthand isn't a citation as well.
-    var scanner = citations.Scanner(text[note.start..note.end], bibliography.names)
+    var scanner = citations.Scanner(text[note.start..note.end], bibliography.abbreviations)
     while not scanner.is_done() {
       for found in scanner.read_on(resolver) {
         var citation = best_reading(found, resolver) else continue

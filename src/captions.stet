@@ -66,7 +66,7 @@ fn caption_readings(passage: Passage, at: Int) -> List<WaitingCaption> {
   if not may_begin_caption(passage, at) { return [] }
 
   named = [
-    passage.name_at(at).map(name => (name_clue(passage, at, name), name.end)),
+    passage.abbreviation_at(at).map(found => (abbreviation_clue(passage, at, found), found.end)),
     read_names_only(passage, at),
     read_name_and_title(passage, at),
   ].filter_map(reading => before_ibid(passage, at, try reading))

@@ -3,7 +3,7 @@
 part abbreviated, back_references, before_words, captions, essays, high_pages, lettered_pages
 part pointers, same_author, scanner, second_citations, shelf_marks, short_titles, unread_pages
 
-import ./abbreviations { Names }
+import ./abbreviations { Abbreviations }
 import ./authors { Authors }
 import ./clues { Abbreviation, Clue }
 import ./dates
@@ -12,7 +12,7 @@ import ./locators { Locator, says_manuscript }
 import ./notes
 import ./resolver { Resolver }
 import ./titles { Title, starts_author_and_title }
-import ./tokens { Name, Passage }
+import ./tokens { Mention, Passage }
 import ./unreadable
 import ./vocabulary
 import ./works { Publication, Work }
@@ -92,9 +92,9 @@ type Match {
   alternative: Box<Match>? = none,
   issue: (Issue, Int)? = none,  // With the position after it, which may be past `end`.
   essay: Essay? = none,
-  remark_at: Int? = none,     // Where the words begin that say more about this work.
-  any_place_at: Int? = none,  // Where its place begins, if any words can be one.
-  name_at: Int? = none,       // Where its abbreviation is.
+  remark_at: Int? = none,        // Where the words begin that say more about this work.
+  any_place_at: Int? = none,     // Where its place begins, if any words can be one.
+  abbreviation_at: Int? = none,  // Where its abbreviation is.
 }
 
 // Where in a clause the scan is. A form that could pass for prose only counts near the start.

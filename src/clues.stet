@@ -9,15 +9,15 @@ pub data Clue {
   title: List<Text> = [],
   name_as_title: List<Text> = [],  // "Leviathan, 45" could name an author or begin a title.
   is_of_essay: Bool = false,
-  abbreviation: Abbreviation? = none,  // If its words are one of the bibliography's names.
+  abbreviation: Abbreviation? = none,  // If its words are one of the bibliography's.
 }
 
 pub data Abbreviation { spelling: Text, keywords: List<Text> }
 
-// A "hereafter" may have given the same name to another work.
-fn Abbreviation.names(self, work: Work) -> Bool {
+// A "hereafter" may have given the same abbreviation to another work.
+fn Abbreviation.stands_for(self, work: Work) -> Bool {
   nickname = work.publication.nickname
-  work.names.has(@spelling)
+  work.abbreviations.has(@spelling)
     or (not nickname.is_empty() and without_periods(nickname) == without_periods(@keywords))
 }
 
@@ -35,13 +35,15 @@ pub fn Clue.fits(self, work: Work) -> Bool {
   claim if self == Clue {} { result }
 
   // An abbreviation fits every work that it was given to.
-  claim if @abbreviation is some(name) and work.names.has(name.spelling) and not @is_of_essay {
+  claim if @abbreviation is some(abbreviation)
+      and work.abbreviations.has(abbreviation.spelling)
+      and not @is_of_essay {
     result
   }
 
   if @is_of_essay and work.publication.kind is not :essay(_) { return false }
-  if @abbreviation is some(name) {
-    if name.names(work) { return true }
+  if @abbreviation is some(abbreviation) {
+    if abbreviation.stands_for(work) { return true }
     if @authors is none and @title.is_empty() { return false }
   }
 

@@ -29,24 +29,25 @@ fn Item.surname(self) -> Str { @piece?.surname else @source.surname }
 fn Item.keyword(self) -> Str { @piece?.keyword else @source.keyword }
 
 // An item in the bibliography, which may have an abbreviation.
-data Given { item: Item, style: Style, name: Name? }
+data Given { item: Item, style: Style, abbreviation: Abbreviation? }
 
 type Style = as_in_note | surname_first | with_periods
 
-table Name | text: Str {
-  initials | "AB"
-  words    | "AB Hist."
+table Abbreviation | text: Str {
+  initials         | "AB"
+  words            | "AB Hist."
 }
 
 fn Given.line(self) -> Text {
-  (source, name) = (@item.source, if @name is some(name) { "{name.text} = " } else { "" })
+  source = @item.source
+  opening = if @abbreviation is some(short) { "{short.text} = " } else { "" }
   if @style == :surname_first {
     (given, surname) = (@item.piece?.given else source.given, @item.surname())
-    return "{name}{surname}, {given}{@item.full().trim_prefix("{given} {surname}")}"
+    return "{opening}{surname}, {given}{@item.full().trim_prefix("{given} {surname}")}"
   }
 
-  if @style == :as_in_note or @item.piece is not none { return "{name}{@item.full()}, 99." }
-  "{name}{source.surname}, {source.given}. {source.title}. London, {source.year}."
+  if @style == :as_in_note or @item.piece is not none { return "{opening}{@item.full()}, 99." }
+  "{opening}{source.surname}, {source.given}. {source.title}. London, {source.year}."
 }
 
 // A place as it's written, with what a later leaf would keep of it.
@@ -87,7 +88,7 @@ type Kind =
   | loc_cit_in(Item, NoteNumber)
   | see_note(NoteNumber)
   | shelf_mark
-  | abbreviation(Name)
+  | abbreviation(Abbreviation)
 
 type Step =
   | cite(Kind, Page?)
@@ -112,7 +113,7 @@ fn written(kind: Kind, page: Page?) -> Text {
     :loc_cit_in(item, number) => "{item.surname()}, loc. cit. (n. {number})"
     :see_note(number) => "note {number} above"
     :shelf_mark => "HO 42/95"
-    :abbreviation(name) => name.text
+    :abbreviation(abbreviation) => abbreviation.text
   }
 
   with_page(wording, page?.text)
@@ -228,8 +229,8 @@ fn Model.meanings(self, kind: Kind) -> Meanings {
     :loc_cit_in(item, number) => @in_note(number, item.surname())
     :see_note(number) => whole_note(@earlier_note(number))
     :shelf_mark => []
-    :abbreviation(name) =>
-      @works(item => @given.any(each => each.item == item and each.name == name))
+    :abbreviation(abbreviation) =>
+      @works(item => @given.any(each => each.item == item and each.abbreviation == abbreviation))
   }
 }
 
@@ -275,9 +276,9 @@ type Stretch = commentary(Text) | citation(Cited)
 
 // Returns what the step adds to the book.
 fn Model.write(edit self, step: Step) -> List<Stretch> {
-  // A name that isn't in the bibliography is just a word.
-  if step is :cite(:abbreviation(name), _) | :cite_essay(_, :abbreviation(name), _)
-      and not @given.any(each => each.name == name) {
+  // An abbreviation that isn't in the bibliography is just a word.
+  if step is :cite(:abbreviation(abbreviation), _) | :cite_essay(_, :abbreviation(abbreviation), _)
+      and not @given.any(each => each.abbreviation == abbreviation) {
     return []
   }
 

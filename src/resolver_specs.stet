@@ -83,7 +83,7 @@ spec fn is_new_essay(work: Work, essay: Essay, earlier: [Work]) -> Bool {
 pub spec fn keeps_works(before: [Work], after: [Work]) -> Bool {
   before.size <= after.size and every id, work in before {
     after[id].authors == work.authors
-      and after[id].names == work.names
+      and after[id].abbreviations == work.abbreviations
       and Publication { ..after[id].publication, nickname: work.publication.nickname }
         == work.publication
   }

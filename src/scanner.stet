@@ -12,11 +12,11 @@ pub type Scanner {
 }
   where at <= passage.size()  // A scan that passed the end would never stop.
 
-pub fn Scanner.new(note: Str, names: Names = Names()) -> Scanner {
+pub fn Scanner.new(note: Str, given: Abbreviations = Abbreviations()) -> Scanner {
   from note
 
   var passage = Passage(note)
-  names.mark_in(edit passage)
+  given.mark_in(edit passage)
   Scanner { passage }
 }
 
@@ -75,7 +75,7 @@ fn Scanner.mark_high_page(edit self, earlier: Resolver) {
 // which the period of "Plato, Rep." needn't.
 fn Scanner.pass_over_prose(edit self) -> Bool {
   @context = @context.after(@passage, @at)
-  if @passage.name_at(@at)?.end is some(end) {
+  if @passage.abbreviation_at(@at)?.end is some(end) {
     @at = end
     return holds_period(@passage, end)
   }
@@ -135,10 +135,10 @@ type Correction =
 
 fn Match.correction(self, passage: Passage, context: Context, earlier: Resolver) -> Correction? {
   second = @find_second_citation(passage, earlier)
-  if @name_at is some(name)
-      and not (second is some(start) and is_author_after_mark(passage, name, start))
-      and @is_other_citation(passage, name, context, earlier) {
-    return :not_abbreviation(name)
+  if @abbreviation_at is some(at)
+      and not (second is some(start) and is_author_after_mark(passage, at, start))
+      and @is_other_citation(passage, at, context, earlier) {
+    return :not_abbreviation(at)
   }
 
   :place_ends(try @any_place_at, try second)
@@ -146,7 +146,7 @@ fn Match.correction(self, passage: Passage, context: Context, earlier: Resolver)
 
 fn Correction.mark_in(self, edit passage: Passage) {
   match self {
-    :not_abbreviation(at) => passage.unmark_name(at)
+    :not_abbreviation(at) => passage.unmark_abbreviation(at)
     :place_ends(from, second) => end_place(edit passage, from, second)
   }
 }

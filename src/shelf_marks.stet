@@ -151,7 +151,7 @@ fn is_leaf_marker(passage: Passage, at: Int) -> Bool {
 
 fn names_collection(passage: Passage, at: Int) -> Bool {
   is_other_work = (passage.is_italic(at) and not passage.continues_italics(at - 1))
-    or (passage.name_at(at) is not none and passage.key(at).size > 1)
+    or (passage.abbreviation_at(at) is not none and passage.key(at).size > 1)
   says_manuscript(passage, at)
     or (passage.is_capitalized(at)
       and not has_digit(passage, at, at + 1)

@@ -31,11 +31,12 @@ data Token {
   closer: Int? = none,  // For a parenthesis or a quote, the token that closes it.
 }
 
-// One of the bibliography's abbreviations, which ends before the token `end`.
-pub data Name { spelling: Text, end: Int }
+// One of the bibliography's abbreviations where it stands in a note. It ends before the token
+// `end`.
+pub data Mention { spelling: Text, end: Int }
 
 // A note and its tokens. Its methods take any position, so a parser can look ahead freely.
-pub type Passage { text: Str, tokens: List<Token>, names: Map<Int, Name> = Map() }
+pub type Passage { text: Str, tokens: List<Token>, mentions: Map<Int, Mention> = Map() }
 
 pub fn Passage.size(self) -> Int { @tokens.size }
 pub fn Passage.kind(self, at: Int) -> Kind { @tokens.get(at)?.kind else :edge }
@@ -58,13 +59,16 @@ pub fn Passage.is_clipped_leaf(self, at: Int) -> Bool {
 
 pub fn Passage.mark_as_page(edit self, at: Int) { @tokens[at].is_high_page = true }
 
-pub fn Passage.name_at(self, at: Int) -> Name? { @names.get(at) }
-pub fn Passage.mark_as_name(edit self, at: Int, take name: Name) { @names[at] = name }
+pub fn Passage.abbreviation_at(self, at: Int) -> Mention? { @mentions.get(at) }
 
-pub fn Passage.unmark_name(edit self, at: Int) {
-  require @name_at(at) is not none
+pub fn Passage.mark_abbreviation(edit self, at: Int, take mention: Mention) {
+  @mentions[at] = mention
+}
 
-  _ = @names.swap_remove(at)
+pub fn Passage.unmark_abbreviation(edit self, at: Int) {
+  require @abbreviation_at(at) is not none
+
+  _ = @mentions.swap_remove(at)
 }
 
 // The comma is then read as a semicolon would be.

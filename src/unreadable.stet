@@ -20,7 +20,7 @@ pub fn find(passage: Passage, from: Int, to: Int, follows_citation: Bool) -> (In
 
   // An abbreviation that wasn't read as a citation is commentary.
   could_be_work = (passage.is_capitalized(start) or passage.kind(start) == :quote)
-    and passage.name_at(start) is none
+    and passage.abbreviation_at(start) is none
   is_reference = (has_signal and could_be_work)
     or (vocabulary.source_openers.has(passage.key(start)) and passage.is_capitalized(start))
     or unquoted(passage, start, end).any(at => is_telltale(passage, at))

@@ -14,11 +14,11 @@ pub data Work {
   publication: Publication,
   // If it has no authors, those of the citations that it's been listed after.
   possible_authors: List<Authors> = [],
-  names: List<Text> = [],  // The spellings of its abbreviations in the bibliography.
+  abbreviations: List<Text> = [],  // The spellings of those that the bibliography gives it.
 }
 
 // Returns the book that an abbreviation stands for, if that isn't an entry. With no authors and no
-// title, nothing but its names can fit it.
+// title, nothing but its abbreviations can fit it.
 pub fn Work.known_only_as(wording: Str) -> Work {
   passage = Passage(wording)
   publication = Publication {
