@@ -57,8 +57,8 @@ test "a name that's alone in its clause is a citation" {
   (name, work) = each(meanings)
   (before, after) = each(("", ""), ("See also ", " Few agree."), ("Few agree; cf. ", " So."))
   period = if name.contains(".") { "" } else { "." }
-  [entry] = counted(["{before}{name}{period}{after}"], given) else panic("not one citation")
-  expect entry.ends_with(": {work}")
+  [citation] = counted(["{before}{name}{period}{after}"], given) else panic("not one citation")
+  expect citation.ends_with(": {work}")
   expect printed(["{before}{name}{period}{after}"], given)[0].ends_with("].{after}")
   expect printed(["Few (see {name}) agree."], given) == ["Few (see {work} [was: {name}]) agree."]
 }

@@ -7,63 +7,65 @@ import ./notes { Note }
 import ./resolver { Outcome, Place, Resolver }
 import ./works { Work }
 
-pub data Entry { note: Note, citation: Citation, outcome: Outcome }
+// A citation in a note, and what it was found to mean.
+pub data Finding { note: Note, citation: Citation, outcome: Outcome }
 
-// An entry's wording is at these offsets in the book's text.
-pub fn Entry.start(self) -> Int { @note.start + @citation.start }
-pub fn Entry.end(self) -> Int { @note.start + @citation.end }
+// Its wording is at these offsets in the book's text.
+pub fn Finding.start(self) -> Int { @note.start + @citation.start }
+pub fn Finding.end(self) -> Int { @note.start + @citation.end }
 
-pub data Book { text: Str, entries: List<Entry>, works: List<Work> }
+pub data Book { text: Str, findings: List<Finding>, works: List<Work> }
 
-spec fn Entry.is_shorthand(self) -> Bool {
+spec fn Finding.is_shorthand(self) -> Bool {
   @citation.essay is none and @citation.form is not :full(_) | :idem_full(_)
 }
 
-spec fn introduces(entries: [Entry], work: Int) -> Bool {
-  any entry in entries {
-    not entry.is_shorthand() and entry.outcome is :resolved(place) and place.work == work
+spec fn introduces(findings: [Finding], work: Int) -> Bool {
+  any finding in findings {
+    not finding.is_shorthand() and finding.outcome is :resolved(place) and place.work == work
   }
 }
 
 // The first `given` works are the bibliography's. Each of the rest was introduced by a citation,
 // and a shorthand only gets it after that.
-spec fn cites_known_works(entries: [Entry], given: Int, work_count: Int) -> Bool {
+spec fn cites_known_works(findings: [Finding], given: Int, work_count: Int) -> Bool {
   opaque
-  (every work in given..work_count { introduces(entries, work) }) and every at, entry in entries {
-    every place in entry.outcome.places() {
-      0 <= place.work < work_count
-        and (not entry.is_shorthand()
-          or place.work < given
-          or introduces(entries[..at], place.work))
+  (every work in given..work_count { introduces(findings, work) })
+    and every at, finding in findings {
+      every place in finding.outcome.places() {
+        0 <= place.work < work_count
+          and (not finding.is_shorthand()
+            or place.work < given
+            or introduces(findings[..at], place.work))
+      }
     }
-  }
 }
 
-proof fn one_more_entry(entries: [Entry], given: Int, before: Int, next: Entry, after: Int) {
-  require cites_known_works(entries, given, before)
+proof fn one_more_finding(findings: [Finding], given: Int, before: Int, next: Finding, after: Int) {
+  require cites_known_works(findings, given, before)
   require every place in next.outcome.places() { 0 <= place.work < after }
   require after == before
     or (after == before + 1
       and not next.is_shorthand()
       and next.outcome is :resolved(place)
       and place.work == before)
-  claim cites_known_works(entries + [next], given, after)
+  claim cites_known_works(findings + [next], given, after)
 
-  longer = entries + [next]
-  prove longer[..entries.size] == entries
+  longer = findings + [next]
+  prove longer[..findings.size] == findings
 }
 
 pub fn read(text: Str, bibliography: Bibliography = Bibliography()) -> Book {
   from text
   spec given = bibliography.works.size
   claim result.text == text
-  claim cites_known_works(result.entries, given, result.works.size)
+  claim cites_known_works(result.findings, given, result.works.size)
 
   // The bibliography is never counted, and its works keep their numbers and their wording.
-  claim every entry in result.entries { notes.split(text).has(entry.note) }
+  claim every finding in result.findings { notes.split(text).has(finding.note) }
   claim resolver.keeps_works(bibliography.works, result.works)
 
-  var resolver = Resolver(bibliography.works), entries = List<Entry>(), chapter = 1
+  var resolver = Resolver(bibliography.works), findings = List<Finding>(), chapter = 1
   for note in notes.split(text) {
     if note.chapter != chapter { resolver.start_chapter() }
     chapter = note.chapter
@@ -75,33 +77,33 @@ pub fn read(text: Str, bibliography: Bibliography = Bibliography()) -> Book {
         var citation = best_reading(found, resolver) else continue
         if citation.start < read_to { continue }
 
-        if entries.last() is some(last) and last.note == note {
+        if findings.last() is some(last) and last.note == note {
           offer_authors(edit citation, last, text, resolver)
         }
 
         spec known = resolver.works.size
         outcome = resolve(edit citation, edit resolver)
-        proof one_more_entry(
-          entries,
+        proof one_more_finding(
+          findings,
           given,
           known,
-          Entry { note, citation, outcome },
+          Finding { note, citation, outcome },
           resolver.works.size,
         )
         read_to = citation.end
-        entries.push(Entry { note, citation, outcome })
+        findings.push(Finding { note, citation, outcome })
       }
     }
 
     resolver.finish_note(notes.plain_label(note.label))
   }
 
-  Book { text, entries, works: resolver.works }
+  Book { text, findings, works: resolver.works }
 }
 
 // A work with no author may be by the author of the citation that it's listed after. A day's news
 // often has no author at all.
-fn offer_authors(edit citation: Citation, before: Entry, text: Str, resolver: Resolver) {
+fn offer_authors(edit citation: Citation, before: Finding, text: Str, resolver: Resolver) {
   :full(work) = citation.form else return
   if work.authors is not none or work.publication.date.is_day() { return }
 
@@ -112,7 +114,7 @@ fn offer_authors(edit citation: Citation, before: Entry, text: Str, resolver: Re
 }
 
 // Returns each author that this citation may have.
-fn Entry.possible_authors(self, resolver: Resolver) -> List<Authors> {
+fn Finding.possible_authors(self, resolver: Resolver) -> List<Authors> {
   var possible = List<Authors>()
   if @outcome is :unresolved(_) or (@outcome is :ambiguous(_) and @citation.essay is not none) {
     written = if @citation.essay is some(essay) { essay.authors } else { @citation.form.authors() }
@@ -173,7 +175,7 @@ fn best_reading(take citation: Citation, resolver: Resolver) -> Citation? {
   citation
 }
 
-pub fn Book.original(self, entry: Entry) -> Str { @text[entry.start()..entry.end()] }
+pub fn Book.original(self, finding: Finding) -> Str { @text[finding.start()..finding.end()] }
 
 pub fn Book.full_citation(self, place: Place) -> Text {
   // A work is spelled out with this place's volume and pages, and nothing else.

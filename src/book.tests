@@ -70,7 +70,7 @@ test "op. cit. lists both of an author's works" {
 }
 
 test "op. cit. can't mean a work that's cited later, or nobody's" {
-  expect read(numbered(["Hill, op. cit.", world])).entries[0].outcome == :unresolved(:no_fit)
+  expect read(numbered(["Hill, op. cit.", world])).findings[0].outcome == :unresolved(:no_fit)
   expect last([making, "Hill, op. cit.", "Ibid."]) == "unresolved: after_unresolved"
   expect last([making, "Op. cit., 4."]) == "unresolved: no_clue"
 }

@@ -20,10 +20,10 @@ pub fn read_with(given: [Str], text: Str) -> book.Book {
 // Shows what the book's last citation comes to: its candidates, or why it has none.
 pub fn last_of(text: Str) -> Text {
   resolved = book.read(text)
-  entry = resolved.entries.last() else return "no citations"
-  if entry.outcome is :unresolved(reason) { return "unresolved: {reason.name}" }
+  finding = resolved.findings.last() else return "no citations"
+  if finding.outcome is :unresolved(reason) { return "unresolved: {reason.name}" }
 
-  entry.outcome.places().map(place => resolved.full_citation(place)).join(" | ")
+  finding.outcome.places().map(place => resolved.full_citation(place)).join(" | ")
 }
 
 pub fn last(notes: [Str]) -> Text { last_of(numbered(notes)) }
@@ -35,10 +35,10 @@ pub const world = "Christopher Hill, The World Turned Upside Down (London, 1972)
 // Shows each citation with the number of the work that it's counted for.
 pub fn counted(notes: [Str], given: [Str] = []) -> List<Text> {
   resolved = read_with(given, numbered(notes))
-  resolved.entries.map(entry => match entry.outcome {
+  resolved.findings.map(finding => match finding.outcome {
     :resolved(place) => "{place.work + 1}: {resolved.full_citation(place)}"
-    :ambiguous(_) => "ambiguous: {resolved.original(entry)}"
-    :unresolved(reason) => "{reason.name}: {resolved.original(entry)}"
+    :ambiguous(_) => "ambiguous: {resolved.original(finding)}"
+    :unresolved(reason) => "{reason.name}: {resolved.original(finding)}"
   })
 }
 

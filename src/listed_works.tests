@@ -15,7 +15,8 @@ const nameless_works: List<Text> = [
 
 // Lists the works that each citation may mean, by their numbers.
 fn meanings(notes: [Str]) -> List<List<Int>> {
-  book.read(numbered(notes)).entries.map(entry => entry.outcome.places().map(place => place.work))
+  book.read(numbered(notes)).findings
+    .map(finding => finding.outcome.places().map(place => place.work))
 }
 
 test "a listed work is found as it would be with its author's name" {

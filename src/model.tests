@@ -364,10 +364,10 @@ fn check_against_model(given: [Given], steps: [Step]) {
 
   text = stretches.map(stretch => stretch.input()).join("")
   resolved = book.read(text, bibliography.read(given.map(each => each.line()).join("\n")))
-  actual: List<(Text, List<Text>)> = resolved.entries.map(
-    entry => (
-      resolved.original(entry),
-      entry.outcome.places().map(place => resolved.full_citation(place)),
+  actual: List<(Text, List<Text>)> = resolved.findings.map(
+    finding => (
+      resolved.original(finding),
+      finding.outcome.places().map(place => resolved.full_citation(place)),
     )
   )
   expect actual == stretches.filter_map(stretch => {
@@ -429,19 +429,19 @@ fn rewritten_and_undone(text: Str, given: Bibliography = Bibliography()) -> Text
   resolved = book.read(text, given)
   output = report.rewritten(resolved)
   var undone = "", rest = output[..]
-  for entry in resolved.entries {
-    original = resolved.original(entry)
-    places = entry.outcome.places().map(place => resolved.full_citation(place)).join(" | ")
-    marked = match entry.outcome {
-      :resolved(_) if entry.citation.form is :full(_) => continue
+  for finding in resolved.findings {
+    original = resolved.original(finding)
+    places = finding.outcome.places().map(place => resolved.full_citation(place)).join(" | ")
+    marked = match finding.outcome {
+      :resolved(_) if finding.citation.form is :full(_) => continue
       :resolved(_) => "{places} [was: {original}]"
       :ambiguous(_) => "{original} [candidates: {places}]"
       :unresolved(reason) => "{original} [unresolved: {reason.message}]"
     }
 
     // A period is only repeated after a citation that took the end of its sentence with it.
-    period = if entry.citation.holds_period { "." } else { "" }
-    if entry.citation.holds_period { expect ends_sentence(original) }
+    period = if finding.citation.holds_period { "." } else { "" }
+    if finding.citation.holds_period { expect ends_sentence(original) }
 
     (before, some(after)) = rest.cut_text(marked + period) else panic("no {marked} in {output}")
     undone.add(before + original)

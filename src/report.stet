@@ -1,23 +1,23 @@
 // Writes out a book whose citations have been resolved.
 import json { Json }
-import ./book { Book, Entry }
+import ./book { Book, Finding }
 import ./resolver { Place }
 
-spec fn start_of(entry: Entry) -> Int { entry.note.start + entry.citation.start }
-spec fn end_of(entry: Entry) -> Int { entry.note.start + entry.citation.end }
+spec fn start_of(finding: Finding) -> Int { finding.note.start + finding.citation.start }
+spec fn end_of(finding: Finding) -> Int { finding.note.start + finding.citation.end }
 
 // Where the first `count` citations end.
 spec fn read_to(book: Book, count: Int) -> Int {
-  entry = book.entries.get(count - 1) else return 0
-  end_of(entry)
+  finding = book.findings.get(count - 1) else return 0
+  end_of(finding)
 }
 
 // The book's text up to there, with `wordings` in place of those citations.
 spec fn with_wordings(book: Book, wordings: [[u8]], count: Int) -> [u8] {
-  if not (0 < count <= min(book.entries.size, wordings.size)) { return [] }
+  if not (0 < count <= min(book.findings.size, wordings.size)) { return [] }
 
-  entry = book.entries[count - 1]
-  commentary = between(book, read_to(book, count - 1), start_of(entry))
+  finding = book.findings[count - 1]
+  commentary = between(book, read_to(book, count - 1), start_of(finding))
   with_wordings(book, wordings, count - 1) + commentary + wordings[count - 1]
 }
 
@@ -26,29 +26,29 @@ spec fn between(book: Book, start: Int, end: Int) -> [u8] {
 }
 
 spec fn whole_text(book: Book, wordings: [[u8]]) -> [u8] {
-  with_wordings(book, wordings, book.entries.size)
-    + between(book, read_to(book, book.entries.size), book.text.size)
+  with_wordings(book, wordings, book.findings.size)
+    + between(book, read_to(book, book.findings.size), book.text.size)
 }
 
 // Returns the book's text with each shorthand spelled out, and all the rest as it was.
 pub fn rewritten(book: Book) -> Text {
   // The input and the output have the same commentary, and differ only in their citations.
-  spec originals = book.entries.map(entry => between(book, start_of(entry), end_of(entry)))
-  spec rewordings = book.entries.map(entry => rewritten_citation(book, entry).bytes)
+  spec originals = book.findings.map(finding => between(book, start_of(finding), end_of(finding)))
+  spec rewordings = book.findings.map(finding => rewritten_citation(book, finding).bytes)
   claim book.text.bytes == whole_text(book, originals)
   claim result.bytes == whole_text(book, rewordings)
 
   var text = "", position = 0
-  for index, entry in book.entries {
+  for index, finding in book.findings {
     invariant position == read_to(book, index)
     invariant between(book, 0, position) == with_wordings(book, originals, index)
 
     // The output has got just as far, with the same commentary.
     invariant text.bytes == with_wordings(book, rewordings, index)
 
-    text.add(book.text[position..entry.start()])
-    text.add(rewritten_citation(book, entry))
-    position = entry.end()
+    text.add(book.text[position..finding.start()])
+    text.add(rewritten_citation(book, finding))
+    position = finding.end()
   }
 
   text + book.text[position..]
@@ -59,11 +59,11 @@ spec fn is_marked(text: Str, before: [u8], label: Str, inside: [u8]) -> Bool {
   text.bytes == marked or text.bytes == marked + ".".bytes
 }
 
-fn rewritten_citation(book: Book, entry: Entry) -> Text {
+fn rewritten_citation(book: Book, finding: Finding) -> Text {
   // Each keeps its own wording, and gains nothing but its expansion, its mark and a period.
-  spec wording = between(book, start_of(entry), end_of(entry))
-  claim match entry.outcome {
-    :resolved(_) if entry.citation.form is :full(_) => result.bytes == wording
+  spec wording = between(book, start_of(finding), end_of(finding))
+  claim match finding.outcome {
+    :resolved(_) if finding.citation.form is :full(_) => result.bytes == wording
     :resolved(place) => is_marked(result, book.full_citation(place).bytes, "was", wording)
     :ambiguous(places) => is_marked(
       result,
@@ -74,10 +74,10 @@ fn rewritten_citation(book: Book, entry: Entry) -> Text {
     :unresolved(reason) => is_marked(result, wording, "unresolved", reason.message.bytes)
   }
 
-  original = book.original(entry)
-  period = if entry.citation.holds_period { "." } else { "" }
-  match entry.outcome {
-    :resolved(_) if entry.citation.form is :full(_) => original
+  original = book.original(finding)
+  period = if finding.citation.holds_period { "." } else { "" }
+  match finding.outcome {
+    :resolved(_) if finding.citation.form is :full(_) => original
     :resolved(place) => "{book.full_citation(place)} [was: {original}]{period}"
     :ambiguous(places) => {
       candidates = places.map(place => book.full_citation(place)).join(" | ")
@@ -107,18 +107,18 @@ data Cited { work: Int, citation: Text, volume: Text?, pages: Text? }
 
 // Returns a line of JSON for each citation.
 pub fn json_lines(book: Book) -> Text {
-  book.entries.map(entry => json.encode(record(book, entry)) + "\n").join("")
+  book.findings.map(finding => json.encode(record(book, finding)) + "\n").join("")
 }
 
 spec fn Cited.describes(self, place: Place) -> Bool {
   @work == place.work + 1 and @volume == place.locator.volume and @pages == place.locator.pages
 }
 
-fn record(book: Book, entry: Entry) -> Record {
-  claim result.original == book.original(entry)
+fn record(book: Book, finding: Finding) -> Record {
+  claim result.original == book.original(finding)
 
   // Only a resolved citation has a work to count, and an ambiguous one shows every candidate.
-  claim match entry.outcome {
+  claim match finding.outcome {
     :resolved(place) => result.status == :resolved
       and result.work == place.work + 1
       and result.citation == book.full_citation(place)
@@ -135,13 +135,13 @@ fn record(book: Book, entry: Entry) -> Record {
   }
 
   base = Record {
-    chapter: entry.note.chapter,
-    note: entry.note.label,
-    original: book.original(entry),
+    chapter: finding.note.chapter,
+    note: finding.note.label,
+    original: book.original(finding),
     status: :resolved,
   }
 
-  match entry.outcome {
+  match finding.outcome {
     :resolved(place) => {
       Cited { work, citation, volume, pages } = cited(book, place)
       Record { ..base, work, citation, volume, pages }
@@ -166,10 +166,10 @@ fn cited(book: Book, place: Place) -> Cited {
 
 // Returns none if there's nothing for a curator to look into.
 pub fn warning(book: Book) -> Text? {
-  ambiguous = book.entries.count(entry => entry.outcome is :ambiguous(_))
-  unresolved = book.entries.count(entry => entry.outcome is :unresolved(_))
+  ambiguous = book.findings.count(finding => finding.outcome is :ambiguous(_))
+  unresolved = book.findings.count(finding => finding.outcome is :unresolved(_))
   if ambiguous == 0 and unresolved == 0 { return none }
 
-  total = book.entries.size.with_noun("citation", "citations")
+  total = book.findings.size.with_noun("citation", "citations")
   "{ambiguous} ambiguous and {unresolved} unresolved, of {total}"
 }
