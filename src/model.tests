@@ -270,9 +270,9 @@ fn Model.record(edit self, inherited: Meanings, page: Page?) -> List<Text> {
 }
 
 // A citation as it's written, with the full citations that it may stand for.
-data Cited { wording: Text, meanings: List<Text>, is_full: Bool = false }
+data Citation { wording: Text, meanings: List<Text>, is_full: Bool = false }
 
-type Stretch = commentary(Text) | citation(Cited)
+type Stretch = commentary(Text) | citation(Citation)
 
 // Returns what the step adds to the book.
 fn Model.write(edit self, step: Step) -> List<Stretch> {
@@ -283,7 +283,7 @@ fn Model.write(edit self, step: Step) -> List<Stretch> {
   }
 
   match step {
-    :cite(kind, page) => after_see(Cited {
+    :cite(kind, page) => after_see(Citation {
       wording: written(kind, page),
       meanings: @cite(kind, page),
       is_full: kind is :full(_),
@@ -291,7 +291,7 @@ fn Model.write(edit self, step: Step) -> List<Stretch> {
     :cite_essay(piece, kind, page) => {
       // An essay is in a book, and not in another essay's full citation.
       within: Kind = if kind is :full(item) { :full(Item { ..item, piece: none }) } else { kind }
-      after_see(Cited {
+      after_see(Citation {
         wording: piece.heading() + written(within, page),
         meanings: @cite_essay(piece, within, page),
         is_full: kind is :full(_),
@@ -301,7 +301,10 @@ fn Model.write(edit self, step: Step) -> List<Stretch> {
       (wording, words) = (written(:short_title(item), none), ", discusses this; ")
       if @meanings(:short_title(item)).is_empty() { return [:commentary(wording + words)] }
 
-      [:citation(Cited { wording, meanings: @cite(:short_title(item), none) }), :commentary(words)]
+      [
+        :citation(Citation { wording, meanings: @cite(:short_title(item), none) }),
+        :commentary(words),
+      ]
     }
     :commentary => [:commentary("In 1832, few in London agreed. ")]
     :new_note => {
@@ -317,24 +320,24 @@ fn Model.write(edit self, step: Step) -> List<Stretch> {
   }
 }
 
-fn after_see(cited: Cited) -> List<Stretch> {
-  [:commentary("see "), :citation(cited), :commentary("; ")]
+fn after_see(citation: Citation) -> List<Stretch> {
+  [:commentary("see "), :citation(citation), :commentary("; ")]
 }
 
 fn Stretch.input(self) -> Str {
   match self {
     :commentary(words) => words
-    :citation(cited) => cited.wording
+    :citation(citation) => citation.wording
   }
 }
 
 // The model doesn't say why a citation is unresolved.
 fn Stretch.output(self) -> Text {
-  :citation(cited) = self else return @input()
-  match cited.meanings {
-    [] => "{cited.wording} [unresolved]"
-    [only] => if cited.is_full { cited.wording } else { "{only} [was: {cited.wording}]" }
-    else => "{cited.wording} [candidates: {cited.meanings.join(" | ")}]"
+  :citation(citation) = self else return @input()
+  match citation.meanings {
+    [] => "{citation.wording} [unresolved]"
+    [only] => if citation.is_full { citation.wording } else { "{only} [was: {citation.wording}]" }
+    else => "{citation.wording} [candidates: {citation.meanings.join(" | ")}]"
   }
 }
 
@@ -371,8 +374,8 @@ fn check_against_model(given: [Given], steps: [Step]) {
     )
   )
   expect actual == stretches.filter_map(stretch => {
-    :citation(cited) = stretch else return none
-    (cited.wording, cited.meanings)
+    :citation(citation) = stretch else return none
+    (citation.wording, citation.meanings)
   })
 
   // Each is counted once, however it was cited.

@@ -94,23 +94,24 @@ data Record is Json {
   note: Text,
   original: Text,
   status: Status,
-  work: Int? = none,  // This and the next three are as in Cited, for a resolved citation.
+  work: Int? = none,  // This and the next three are as in SpelledOut, for a resolved citation.
   citation: Text? = none,
   volume: Text? = none,
   pages: Text? = none,
-  candidates: List<Cited>? = none,
+  candidates: List<SpelledOut>? = none,
   reason: Text? = none,
 }
 
-// `work` numbers the works from 1, so that citations of the same one can be counted.
-data Cited { work: Int, citation: Text, volume: Text?, pages: Text? }
+// A work and a place in it, as the JSON gives them. `work` numbers the works from 1, so that
+// citations of the same one can be counted.
+data SpelledOut { work: Int, citation: Text, volume: Text?, pages: Text? }
 
 // Returns a line of JSON for each citation.
 pub fn json_lines(book: Book) -> Text {
   book.findings.map(finding => json.encode(record(book, finding)) + "\n").join("")
 }
 
-spec fn Cited.describes(self, place: Place) -> Bool {
+spec fn SpelledOut.describes(self, place: Place) -> Bool {
   @work == place.work + 1 and @volume == place.locator.volume and @pages == place.locator.pages
 }
 
@@ -143,20 +144,20 @@ fn record(book: Book, finding: Finding) -> Record {
 
   match finding.outcome {
     :resolved(place) => {
-      Cited { work, citation, volume, pages } = cited(book, place)
+      SpelledOut { work, citation, volume, pages } = spell_out(book, place)
       Record { ..base, work, citation, volume, pages }
     }
     :ambiguous(places) => Record {
       ..base,
       status: :ambiguous,
-      candidates: places.map(place => cited(book, place)),
+      candidates: places.map(place => spell_out(book, place)),
     }
     :unresolved(reason) => Record { ..base, status: :unresolved, reason: reason.message }
   }
 }
 
-fn cited(book: Book, place: Place) -> Cited {
-  Cited {
+fn spell_out(book: Book, place: Place) -> SpelledOut {
+  SpelledOut {
     work: place.work + 1,
     citation: book.full_citation(place),
     volume: place.locator.volume,

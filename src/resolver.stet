@@ -43,8 +43,9 @@ pub fn Outcome.places(self) -> List<Place> {
   }
 }
 
-// A citation's form, with the place and the issue that are written after it.
-data Cited {
+// What the resolver is asked: a citation's form, with the place and the issue that are written
+// after it.
+data Query {
   form: Form,
   written: Locator,
   issue: Issue?,
@@ -162,7 +163,7 @@ pub fn Resolver.resolve(edit self, form: Form, written: Locator, issue: Issue?) 
   // A shorthand gets every work that it may mean and no others, and is resolved if there's just
   // one.
   claim if form is not :full(_) | :idem_full(_) {
-    (old self).lists_meanings(result.places(), Cited { form, written, issue })
+    (old self).lists_meanings(result.places(), Query { form, written, issue })
   }
 
   claim has_real_choice(result)
@@ -208,14 +209,14 @@ pub fn Resolver.resolve(edit self, form: Form, written: Locator, issue: Issue?) 
   // A name or a short title gets all the works that fit it, and no others.
   claim if form is :short(clue)
       and not clue.is_empty()
-      and not (old self).names_other_part(Cited { form, written, issue }) {
+      and not (old self).names_other_part(Query { form, written, issue }) {
     every id, work in @works { clue.fits(work) == lists(result.places(), id) }
   }
 
   // So does an op. cit. or a loc. cit., apart from the entries that no citation has listed yet.
   claim if form is :op_cit(clue) | :loc_cit(clue)
       and not clue.is_empty()
-      and not (old self).names_other_part(Cited { form, written, issue }) {
+      and not (old self).names_other_part(Query { form, written, issue }) {
     every id, work in @works {
       lists(result.places(), id) == (clue.fits(work) and (id >= @given or cites(old @history, id)))
     }
@@ -292,8 +293,8 @@ pub fn Resolver.resolve(edit self, form: Form, written: Locator, issue: Issue?) 
   if @introduced_by(form) is some(work) { introduce(edit @works, work) }
   prove @last_author() == before.last_author() by { same_last_author(before, self) }
 
-  outcome = @outcome_of(Cited { form, written, issue })
-  proof uncited_has_written_page(self, outcome.places(), Cited { form, written, issue })
+  outcome = @outcome_of(Query { form, written, issue })
+  proof uncited_has_written_page(self, outcome.places(), Query { form, written, issue })
   prove if before.introduced_by(form) is some(work) {
     counts_full(before.works, @works, work, outcome)
   } by {
@@ -343,7 +344,7 @@ pub fn Resolver.resolve_essay(
     }
   }
 
-  spec for_book = Cited { form: shorthand, written, issue, is_for_book: true }
+  spec for_book = Query { form: shorthand, written, issue, is_for_book: true }
 
   // Its book comes from the one work that its shorthand means, and an idem from the last citation.
   claim every id, meant in old @works {
@@ -392,7 +393,7 @@ pub fn Resolver.resolve_essay(
   book: Outcome = if essay.authors is none and @gap() is some(reason) {
     :unresolved(reason)
   } else {
-    @outcome_of(Cited { form: shorthand, written, issue, is_for_book: true })
+    @outcome_of(Query { form: shorthand, written, issue, is_for_book: true })
   }
 
   prove if not (essay.authors is none and @recent().is_empty()) {
@@ -563,51 +564,51 @@ fn update_volumes(edit volumes: Map<Int, Text>, outcome: Outcome) {
 
 // Says whether the citation names an issue that this article isn't in, or a volume that this essay
 // isn't in.
-fn Resolver.is_elsewhere(self, id: Int, cited: Cited) -> Bool {
+fn Resolver.is_elsewhere(self, id: Int, query: Query) -> Bool {
   publication = @works[id].publication
 
   // Another essay in the same book may well be in another volume.
-  cited_in = if cited.is_for_book { none } else { @volumes.get(id) }
-  (cited.issue is some(named) and named.differs_from(publication))
-    or issues.leaves_essay(cited.written, publication, cited_in)
+  cited_in = if query.is_for_book { none } else { @volumes.get(id) }
+  (query.issue is some(named) and named.differs_from(publication))
+    or issues.leaves_essay(query.written, publication, cited_in)
 }
 
-fn Resolver.outcome_of(self, cited: Cited) -> Outcome {
+fn Resolver.outcome_of(self, query: Query) -> Outcome {
   claim @knows_all(result.places()) and has_real_choice(result)
-  claim @lists_meanings(result.places(), cited)
-  claim @has_right_pages(result.places(), cited.form, cited.written, cited.issue)
-  claim @keeps_written_pages(result.places(), cited.written, cited.issue)
+  claim @lists_meanings(result.places(), query)
+  claim @has_right_pages(result.places(), query.form, query.written, query.issue)
+  claim @keeps_written_pages(result.places(), query.written, query.issue)
 
-  claim if cited.form is :short(clue) and not clue.is_empty() and not @names_other_part(cited) {
+  claim if query.form is :short(clue) and not clue.is_empty() and not @names_other_part(query) {
     @lists_what_fits(result.places(), clue)
   }
 
-  claim if cited.form is :op_cit(clue) | :loc_cit(clue)
+  claim if query.form is :op_cit(clue) | :loc_cit(clue)
       and not clue.is_empty()
-      and not @names_other_part(cited) {
+      and not @names_other_part(query) {
     @lists_cited_fits(result.places(), clue)
   }
 
-  claim if cited.form is :ibid(_) and @history.last() is some(:unresolved(_)) {
+  claim if query.form is :ibid(_) and @history.last() is some(:unresolved(_)) {
     result is :unresolved(_)
   }
 
-  claim if cited.form is :ibid(clue) and result is not :unresolved(_) {
+  claim if query.form is :ibid(clue) and result is not :unresolved(_) {
     @lists_last_cited(result.places(), clue)
   }
 
-  claim if cited.form is :ibid(clue) and clue.authors is none { @cited_recently(result.places()) }
-  claim if cited.form is not :full(_) | :idem_full(_) and cited.issue is some(named) {
+  claim if query.form is :ibid(clue) and clue.authors is none { @cited_recently(result.places()) }
+  claim if query.form is not :full(_) | :idem_full(_) and query.issue is some(named) {
     every place in result.places() { not named.differs_from(@works[place.work].publication) }
   }
 
-  Cited { form, written, issue, .. } = cited
+  Query { form, written, issue, .. } = query
   candidates = @candidates(form) catch reason { return :unresolved(reason) }
 
   // With several candidates, the shorthand may well mean the periodical of any one that has another
   // issue or volume, so it isn't given to the rest.
   if form is not :full(_) | :idem_full(_)
-      and candidates.any(place => @is_elsewhere(place.work, cited)) {
+      and candidates.any(place => @is_elsewhere(place.work, query)) {
     return :unresolved(:other_work)
   }
 

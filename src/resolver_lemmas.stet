@@ -16,7 +16,7 @@ proof fn last_locator_survives_filter(places: [Place], id: Int, keep: fn(Place) 
 proof fn plain_ibid_is_resolved(resolver: Resolver, written: Locator, outcome: Outcome) {
   require written.volume is none, written.as_volume is none
   require resolver.knows_all(outcome.places()), has_real_choice(outcome)
-  require resolver.lists_meanings(outcome.places(), Cited {
+  require resolver.lists_meanings(outcome.places(), Query {
     form: :ibid(Clue {}),
     written,
     issue: none,
@@ -37,11 +37,11 @@ proof fn plain_ibid_is_resolved(resolver: Resolver, written: Locator, outcome: O
   }
 }
 
-proof fn resolved_means_only(resolver: Resolver, cited: Cited, outcome: Outcome) {
+proof fn resolved_means_only(resolver: Resolver, query: Query, outcome: Outcome) {
   require resolver.knows_all(outcome.places()), has_real_choice(outcome)
-  require resolver.lists_meanings(outcome.places(), cited)
+  require resolver.lists_meanings(outcome.places(), query)
   claim every id in 0..resolver.works.size {
-    resolver.means_only(cited, id) == (outcome is :resolved(place) and place.work == id)
+    resolver.means_only(query, id) == (outcome is :resolved(place) and place.work == id)
   }
 
   if outcome is :ambiguous(places) {
@@ -77,16 +77,16 @@ proof fn uncited_inherits_nothing(resolver: Resolver, form: Form, id: Int) {
   claim resolver.inherited(form, id) == Locator {}
 }
 
-proof fn uncited_has_written_page(resolver: Resolver, places: [Place], cited: Cited) {
-  require resolver.has_right_pages(places, cited.form, cited.written, cited.issue)
+proof fn uncited_has_written_page(resolver: Resolver, places: [Place], query: Query) {
+  require resolver.has_right_pages(places, query.form, query.written, query.issue)
   claim every place in places {
     if not cites(resolver.history, place.work) {
       place.locator
-        == resolver.written_for(place.work, cited.written, cited.issue).inheriting(Locator {})
+        == resolver.written_for(place.work, query.written, query.issue).inheriting(Locator {})
     }
   } by {
     if not cites(resolver.history, place.work) {
-      uncited_inherits_nothing(resolver, cited.form, place.work)
+      uncited_inherits_nothing(resolver, query.form, place.work)
     }
   }
 }

@@ -178,19 +178,19 @@ spec fn Resolver.may_mean(self, form: Form, id: Int) -> Bool {
 
 // Says whether it names another issue or volume of a work that it may mean. A journal's volume only
 // counts if it's another for all of them.
-spec fn Resolver.names_other_part(self, cited: Cited) -> Bool {
-  if cited.form is :full(_) | :idem_full(_) { return false }
+spec fn Resolver.names_other_part(self, query: Query) -> Bool {
+  if query.form is :full(_) | :idem_full(_) { return false }
 
-  (any id in 0..@works.size { @may_mean(cited.form, id) and @is_elsewhere(id, cited) })
-    or ((any id in 0..@works.size { @may_mean(cited.form, id) }) and every id, work in @works {
-      if @may_mean(cited.form, id) { issues.leaves_article(cited.written, work.publication) }
+  (any id in 0..@works.size { @may_mean(query.form, id) and @is_elsewhere(id, query) })
+    or ((any id in 0..@works.size { @may_mean(query.form, id) }) and every id, work in @works {
+      if @may_mean(query.form, id) { issues.leaves_article(query.written, work.publication) }
     })
 }
 
 // Says whether these are all the works that such a citation may mean, and no others.
-spec fn Resolver.lists_meanings(self, places: [Place], cited: Cited) -> Bool {
-  if @names_other_part(cited) { return places.is_empty() }
-  every id in 0..@works.size { lists(places, id) == @may_mean(cited.form, id) }
+spec fn Resolver.lists_meanings(self, places: [Place], query: Query) -> Bool {
+  if @names_other_part(query) { return places.is_empty() }
+  every id in 0..@works.size { lists(places, id) == @may_mean(query.form, id) }
 }
 
 // Where the last of these places that's in this work is.
@@ -257,9 +257,9 @@ spec fn Resolver.has_right_pages(
 }
 
 // Says whether such a citation means this work, and can mean no other.
-spec fn Resolver.means_only(self, cited: Cited, id: Int) -> Bool {
-  not @names_other_part(cited)
-    and every other in 0..@works.size { @may_mean(cited.form, other) == (other == id) }
+spec fn Resolver.means_only(self, query: Query, id: Int) -> Bool {
+  not @names_other_part(query)
+    and every other in 0..@works.size { @may_mean(query.form, other) == (other == id) }
 }
 
 spec fn Resolver.writers_of(self, essay: Essay) -> Authors? {
