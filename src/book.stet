@@ -4,7 +4,7 @@ import ./authors { Authors }
 import ./bibliography { Bibliography }
 import ./citations { Citation }
 import ./notes { Note }
-import ./resolver { Outcome, Place, Resolver }
+import ./resolver { Outcome, Target, Resolver }
 import ./works { Work }
 
 // A citation in a note, and what it was found to mean.
@@ -22,7 +22,7 @@ spec fn Finding.is_shorthand(self) -> Bool {
 
 spec fn introduces(findings: [Finding], work: Int) -> Bool {
   any finding in findings {
-    not finding.is_shorthand() and finding.outcome is :resolved(place) and place.work == work
+    not finding.is_shorthand() and finding.outcome is :resolved(target) and target.work == work
   }
 }
 
@@ -32,23 +32,23 @@ spec fn cites_known_works(findings: [Finding], given: Int, work_count: Int) -> B
   opaque
   (every work in given..work_count { introduces(findings, work) })
     and every at, finding in findings {
-      every place in finding.outcome.places() {
-        0 <= place.work < work_count
+      every target in finding.outcome.targets() {
+        0 <= target.work < work_count
           and (not finding.is_shorthand()
-            or place.work < given
-            or introduces(findings[..at], place.work))
+            or target.work < given
+            or introduces(findings[..at], target.work))
       }
     }
 }
 
 proof fn one_more_finding(findings: [Finding], given: Int, before: Int, next: Finding, after: Int) {
   require cites_known_works(findings, given, before)
-  require every place in next.outcome.places() { 0 <= place.work < after }
+  require every target in next.outcome.targets() { 0 <= target.work < after }
   require after == before
     or (after == before + 1
       and not next.is_shorthand()
-      and next.outcome is :resolved(place)
-      and place.work == before)
+      and next.outcome is :resolved(target)
+      and target.work == before)
   claim cites_known_works(findings + [next], given, after)
 
   longer = findings + [next]
@@ -122,11 +122,11 @@ fn Finding.possible_authors(self, resolver: Resolver) -> List<Authors> {
     return possible
   }
 
-  for place in @outcome.places() {
-    if resolver.author_at(place) is some(authors) {
+  for target in @outcome.targets() {
+    if resolver.author_at(target) is some(authors) {
       possible.push_unique(authors)
     } else {
-      for authors in resolver.works[place.work].possible_authors { possible.push_unique(authors) }
+      for authors in resolver.works[target.work].possible_authors { possible.push_unique(authors) }
     }
   }
 
@@ -135,11 +135,11 @@ fn Finding.possible_authors(self, resolver: Resolver) -> List<Authors> {
 
 // The outcome decides whether the citation takes in an issue that's named after it.
 fn resolve(edit citation: Citation, edit resolver: Resolver) -> Outcome {
-  claim every place in result.places() { 0 <= place.work < resolver.works.size }
+  claim every target in result.targets() { 0 <= target.work < resolver.works.size }
   claim resolver.works.size == (old resolver.works).size
     or (resolver.works.size == (old resolver.works).size + 1
-      and result is :resolved(place)
-      and place.work == (old resolver.works).size
+      and result is :resolved(target)
+      and target.work == (old resolver.works).size
       and (citation.essay is not none or citation.form is :full(_) | :idem_full(_)))
 
   issue = citation.named_issue?.issue
@@ -150,7 +150,8 @@ fn resolve(edit citation: Citation, edit resolver: Resolver) -> Outcome {
   }
 
   gives_page = issue is some(named)
-    and outcome.places().any(place => named.gives_page_of(resolver.works[place.work].publication))
+    and outcome.targets()
+      .any(target => named.gives_page_of(resolver.works[target.work].publication))
   if outcome is :unresolved(_) or gives_page { citation.take_in_issue() }
 
   outcome
@@ -177,16 +178,16 @@ fn best_reading(take citation: Citation, resolver: Resolver) -> Citation? {
 
 pub fn Book.original(self, finding: Finding) -> Str { @text[finding.start()..finding.end()] }
 
-pub fn Book.full_citation(self, place: Place) -> Text {
-  // A work is spelled out with this place's volume and pages, and nothing else.
-  spec volume = if place.locator.volume is some(number) {
+pub fn Book.full_citation(self, target: Target) -> Text {
+  // A work is spelled out with this target's volume and pages, and nothing else.
+  spec volume = if target.locator.volume is some(number) {
     ", vol. ".bytes + number.bytes
   } else {
     []
   }
 
-  spec pages = if place.locator.pages is some(numbers) { ", ".bytes + numbers.bytes } else { [] }
-  claim result.bytes == @works[place.work].wording().bytes + volume + pages
+  spec pages = if target.locator.pages is some(numbers) { ", ".bytes + numbers.bytes } else { [] }
+  claim result.bytes == @works[target.work].wording().bytes + volume + pages
 
-  @works[place.work].wording() + place.locator.suffix()
+  @works[target.work].wording() + target.locator.suffix()
 }

@@ -23,7 +23,7 @@ pub fn last_of(text: Str) -> Text {
   finding = resolved.findings.last() else return "no citations"
   if finding.outcome is :unresolved(reason) { return "unresolved: {reason.name}" }
 
-  finding.outcome.places().map(place => resolved.full_citation(place)).join(" | ")
+  finding.outcome.targets().map(target => resolved.full_citation(target)).join(" | ")
 }
 
 pub fn last(notes: [Str]) -> Text { last_of(numbered(notes)) }
@@ -36,7 +36,7 @@ pub const world = "Christopher Hill, The World Turned Upside Down (London, 1972)
 pub fn counted(notes: [Str], given: [Str] = []) -> List<Text> {
   resolved = read_with(given, numbered(notes))
   resolved.findings.map(finding => match finding.outcome {
-    :resolved(place) => "{place.work + 1}: {resolved.full_citation(place)}"
+    :resolved(target) => "{target.work + 1}: {resolved.full_citation(target)}"
     :ambiguous(_) => "ambiguous: {resolved.original(finding)}"
     :unresolved(reason) => "{reason.name}: {resolved.original(finding)}"
   })

@@ -16,7 +16,7 @@ const nameless_works: List<Text> = [
 // Lists the works that each citation may mean, by their numbers.
 fn meanings(notes: [Str]) -> List<List<Int>> {
   book.read(numbered(notes)).findings
-    .map(finding => finding.outcome.places().map(place => place.work))
+    .map(finding => finding.outcome.targets().map(target => target.work))
 }
 
 test "a listed work is found as it would be with its author's name" {

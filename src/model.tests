@@ -370,7 +370,7 @@ fn check_against_model(given: [Given], steps: [Step]) {
   actual: List<(Text, List<Text>)> = resolved.findings.map(
     finding => (
       resolved.original(finding),
-      finding.outcome.places().map(place => resolved.full_citation(place)),
+      finding.outcome.targets().map(target => resolved.full_citation(target)),
     )
   )
   expect actual == stretches.filter_map(stretch => {
@@ -434,11 +434,11 @@ fn rewritten_and_undone(text: Str, given: Bibliography = Bibliography()) -> Text
   var undone = "", rest = output[..]
   for finding in resolved.findings {
     original = resolved.original(finding)
-    places = finding.outcome.places().map(place => resolved.full_citation(place)).join(" | ")
+    targets = finding.outcome.targets().map(target => resolved.full_citation(target)).join(" | ")
     marked = match finding.outcome {
       :resolved(_) if finding.citation.form is :full(_) => continue
-      :resolved(_) => "{places} [was: {original}]"
-      :ambiguous(_) => "{original} [candidates: {places}]"
+      :resolved(_) => "{targets} [was: {original}]"
+      :ambiguous(_) => "{original} [candidates: {targets}]"
       :unresolved(reason) => "{original} [unresolved: {reason.message}]"
     }
 

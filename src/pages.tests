@@ -107,5 +107,5 @@ test "a number that begins the next paragraph isn't a page" {
   paragraph = each("40 men stayed.", "112 NOTES TO CHAPTER ONE", "112")
   text = numbered(["{feudal}, 45.", "{citation}\n\n{paragraph}\n", "So it is."])
   resolved = book.read(text)
-  expect resolved.findings[1].outcome.places().map(place => place.locator.suffix()) == [", 45"]
+  expect resolved.findings[1].outcome.targets().map(target => target.locator.suffix()) == [", 45"]
 }

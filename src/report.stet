@@ -1,7 +1,7 @@
 // Writes out a book whose citations have been resolved.
 import json { Json }
 import ./book { Book, Finding }
-import ./resolver { Place }
+import ./resolver { Target }
 
 spec fn start_of(finding: Finding) -> Int { finding.note.start + finding.citation.start }
 spec fn end_of(finding: Finding) -> Int { finding.note.start + finding.citation.end }
@@ -64,12 +64,12 @@ fn rewritten_citation(book: Book, finding: Finding) -> Text {
   spec wording = between(book, start_of(finding), end_of(finding))
   claim match finding.outcome {
     :resolved(_) if finding.citation.form is :full(_) => result.bytes == wording
-    :resolved(place) => is_marked(result, book.full_citation(place).bytes, "was", wording)
-    :ambiguous(places) => is_marked(
+    :resolved(target) => is_marked(result, book.full_citation(target).bytes, "was", wording)
+    :ambiguous(targets) => is_marked(
       result,
       wording,
       "candidates",
-      places.map(place => book.full_citation(place)).join(" | ").bytes,
+      targets.map(target => book.full_citation(target)).join(" | ").bytes,
     )
     :unresolved(reason) => is_marked(result, wording, "unresolved", reason.message.bytes)
   }
@@ -78,9 +78,9 @@ fn rewritten_citation(book: Book, finding: Finding) -> Text {
   period = if finding.citation.holds_period { "." } else { "" }
   match finding.outcome {
     :resolved(_) if finding.citation.form is :full(_) => original
-    :resolved(place) => "{book.full_citation(place)} [was: {original}]{period}"
-    :ambiguous(places) => {
-      candidates = places.map(place => book.full_citation(place)).join(" | ")
+    :resolved(target) => "{book.full_citation(target)} [was: {original}]{period}"
+    :ambiguous(targets) => {
+      candidates = targets.map(target => book.full_citation(target)).join(" | ")
       "{original} [candidates: {candidates}]{period}"
     }
     :unresolved(reason) => "{original} [unresolved: {reason.message}]{period}"
@@ -111,8 +111,8 @@ pub fn json_lines(book: Book) -> Text {
   book.findings.map(finding => json.encode(record(book, finding)) + "\n").join("")
 }
 
-spec fn SpelledOut.describes(self, place: Place) -> Bool {
-  @work == place.work + 1 and @volume == place.locator.volume and @pages == place.locator.pages
+spec fn SpelledOut.describes(self, target: Target) -> Bool {
+  @work == target.work + 1 and @volume == target.locator.volume and @pages == target.locator.pages
 }
 
 fn record(book: Book, finding: Finding) -> Record {
@@ -120,17 +120,17 @@ fn record(book: Book, finding: Finding) -> Record {
 
   // Only a resolved citation has a work to count, and an ambiguous one shows every candidate.
   claim match finding.outcome {
-    :resolved(place) => result.status == :resolved
-      and result.work == place.work + 1
-      and result.citation == book.full_citation(place)
-      and result.volume == place.locator.volume
-      and result.pages == place.locator.pages
-    :ambiguous(places) => result.status == :ambiguous
+    :resolved(target) => result.status == :resolved
+      and result.work == target.work + 1
+      and result.citation == book.full_citation(target)
+      and result.volume == target.locator.volume
+      and result.pages == target.locator.pages
+    :ambiguous(targets) => result.status == :ambiguous
       and result.work is none
       and result.candidates is some(shown)
-      and shown.size == places.size
-      and every at, place in places {
-        shown[at].describes(place) and shown[at].citation == book.full_citation(place)
+      and shown.size == targets.size
+      and every at, target in targets {
+        shown[at].describes(target) and shown[at].citation == book.full_citation(target)
       }
     :unresolved(_) => result.status == :unresolved and result.work is none
   }
@@ -143,25 +143,25 @@ fn record(book: Book, finding: Finding) -> Record {
   }
 
   match finding.outcome {
-    :resolved(place) => {
-      SpelledOut { work, citation, volume, pages } = spell_out(book, place)
+    :resolved(target) => {
+      SpelledOut { work, citation, volume, pages } = spell_out(book, target)
       Record { ..base, work, citation, volume, pages }
     }
-    :ambiguous(places) => Record {
+    :ambiguous(targets) => Record {
       ..base,
       status: :ambiguous,
-      candidates: places.map(place => spell_out(book, place)),
+      candidates: targets.map(target => spell_out(book, target)),
     }
     :unresolved(reason) => Record { ..base, status: :unresolved, reason: reason.message }
   }
 }
 
-fn spell_out(book: Book, place: Place) -> SpelledOut {
+fn spell_out(book: Book, target: Target) -> SpelledOut {
   SpelledOut {
-    work: place.work + 1,
-    citation: book.full_citation(place),
-    volume: place.locator.volume,
-    pages: place.locator.pages,
+    work: target.work + 1,
+    citation: book.full_citation(target),
+    volume: target.locator.volume,
+    pages: target.locator.pages,
   }
 }
 

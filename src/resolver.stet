@@ -9,15 +9,15 @@ import ./locators { Locator }
 import ./titles
 import ./works { Publication, Work }
 
-// `work` is a position in Resolver.works.
-pub data Place {
+// What a citation may mean: a work, and a place in it. `work` is a position in Resolver.works.
+pub data Target {
   work: Int,
   locator: Locator,
   is_by_another: Bool = false,   // It's only a candidate for the book of someone else's essay.
   cited_as_by: Authors? = none,  // The one of the work's possible authors that it was cited under.
 }
 
-pub type Outcome = resolved(Place) | ambiguous(List<Place>) | unresolved(Reason)
+pub type Outcome = resolved(Target) | ambiguous(List<Target>) | unresolved(Reason)
 
 pub table Reason   | message: Str {
   nothing_before   | "nothing is cited before it"
@@ -35,10 +35,10 @@ pub table Reason   | message: Str {
   not_a_book       | "it puts an essay in an article, and not in a book"
 }
 
-pub fn Outcome.places(self) -> List<Place> {
+pub fn Outcome.targets(self) -> List<Target> {
   match self {
-    :resolved(place) => [place]
-    :ambiguous(places) => places
+    :resolved(target) => [target]
+    :ambiguous(targets) => targets
     :unresolved(_) => []
   }
 }
@@ -69,7 +69,7 @@ pub type Resolver {
   citing_start: Size = 0,  // The same for the last finished note that cites anything.
 }
   claim every outcome in @history {
-    every place in outcome.places() { 0 <= place.work < @works.size }
+    every target in outcome.targets() { 0 <= target.work < @works.size }
   }
   claim every outcome in @history { has_real_choice(outcome) }
   claim every id: Int { @last_cited.get(id) == last_certain_locator(@history, id) }
@@ -129,7 +129,7 @@ pub fn Resolver.recognizes(self, form: Form) -> Bool {
 // Returns the work that a citation of this form would mean, if there's just one.
 pub fn Resolver.only_meaning(self, form: Form) -> Int? {
   candidates = @candidates(form) catch _ { return none }
-  if decide(candidates, @given) is :resolved(place) { place.work } else { none }
+  if decide(candidates, @given) is :resolved(target) { target.work } else { none }
 }
 
 // Says whether the clue fits a work, other than the only one that a citation of this form can mean.
@@ -141,15 +141,15 @@ pub fn Resolver.fits_another(self, form: Form, clue: Clue) -> Bool {
 // Says whether a number that looks like a year is a page after this name and title.
 pub fn Resolver.takes_for_page(self, form: Form, number: Int) -> Bool {
   candidates = @candidates(form) catch _ { return false }
-  candidates.any(place => @works[place.work].publication.is_dated_in_parentheses)
-    and not candidates.any(place => @works[place.work].publication.has_year(number))
+  candidates.any(target => @works[target.work].publication.is_dated_in_parentheses)
+    and not candidates.any(target => @works[target.work].publication.has_year(number))
 }
 
 // Says whether a citation of this form could only mean essays that the clue doesn't fit.
 pub fn Resolver.means_other_essay(self, form: Form, clue: Clue) -> Bool {
   candidates = @candidates(form) catch _ { return false }
-  not candidates.is_empty() and candidates.all(place => {
-    work = @works[place.work]
+  not candidates.is_empty() and candidates.all(target => {
+    work = @works[target.work]
     work.publication.kind is :essay(_) and not clue.fits(work)
   })
 }
@@ -163,7 +163,7 @@ pub fn Resolver.resolve(edit self, form: Form, written: Locator, issue: Issue?) 
   // A shorthand gets every work that it may mean and no others, and is resolved if there's just
   // one.
   claim if form is not :full(_) | :idem_full(_) {
-    (old self).lists_meanings(result.places(), Query { form, written, issue })
+    (old self).lists_meanings(result.targets(), Query { form, written, issue })
   }
 
   claim has_real_choice(result)
@@ -179,29 +179,29 @@ pub fn Resolver.resolve(edit self, form: Form, written: Locator, issue: Issue?) 
   }
 
   claim if form is :full(_) | :idem_full(_) and issue is none {
-    every place in result.places() {
-      place.locator.volume == written.volume and place.locator.pages == written.pages
+    every target in result.targets() {
+      target.locator.volume == written.volume and target.locator.pages == written.pages
     }
   }
 
   // A shorthand adds no work, and is only credited to one that's been cited already.
   claim if form is not :full(_) | :idem_full(_) { @works == old @works }
-  claim every place in result.places() { 0 <= place.work < @works.size }
+  claim every target in result.targets() { 0 <= target.work < @works.size }
 
   // A page that's written is never replaced, though a leaf may gain a shelf mark.
-  claim @keeps_written_pages(result.places(), written, issue)
+  claim @keeps_written_pages(result.targets(), written, issue)
 
   // Only a shorthand for the same place inherits a page, and that's the one last given there for
   // the same work. That goes for a leaf's shelf mark too.
   claim if form is not :full(_) | :idem_full(_) {
-    (old self).has_right_pages(result.places(), form, written, issue)
+    (old self).has_right_pages(result.targets(), form, written, issue)
   }
 
   // So a work that no citation has listed yet, such as an entry, only gets the page that's written.
   claim if form is not :full(_) | :idem_full(_) {
-    every place in result.places() {
-      if not cites(old @history, place.work) {
-        place.locator == (old self).written_for(place.work, written, issue).inheriting(Locator {})
+    every target in result.targets() {
+      if not cites(old @history, target.work) {
+        target.locator == (old self).written_for(target.work, written, issue).inheriting(Locator {})
       }
     }
   }
@@ -210,7 +210,7 @@ pub fn Resolver.resolve(edit self, form: Form, written: Locator, issue: Issue?) 
   claim if form is :short(clue)
       and not clue.is_empty()
       and not (old self).names_other_part(Query { form, written, issue }) {
-    every id, work in @works { clue.fits(work) == lists(result.places(), id) }
+    every id, work in @works { clue.fits(work) == lists(result.targets(), id) }
   }
 
   // So does an op. cit. or a loc. cit., apart from the entries that no citation has listed yet.
@@ -218,7 +218,7 @@ pub fn Resolver.resolve(edit self, form: Form, written: Locator, issue: Issue?) 
       and not clue.is_empty()
       and not (old self).names_other_part(Query { form, written, issue }) {
     every id, work in @works {
-      lists(result.places(), id) == (clue.fits(work) and (id >= @given or cites(old @history, id)))
+      lists(result.targets(), id) == (clue.fits(work) and (id >= @given or cites(old @history, id)))
     }
   }
 
@@ -228,7 +228,7 @@ pub fn Resolver.resolve(edit self, form: Form, written: Locator, issue: Issue?) 
       and written.volume is none
       and written.as_volume is none
       and (old self).antecedents(Clue {}) is [:resolved(earlier)] {
-    result is :resolved(place) and place.work == earlier.work
+    result is :resolved(target) and target.work == earlier.work
   }
 
   // An ibid. after an unresolved citation stays unresolved.
@@ -251,18 +251,18 @@ pub fn Resolver.resolve(edit self, form: Form, written: Locator, issue: Issue?) 
 
   // A pointer only gets works that are cited in the note that it names.
   claim if form is :pointer(pointer) | :idem_pointer(pointer) {
-    every place in result.places() { cites((old self).note(pointer.label), place.work) }
+    every target in result.targets() { cites((old self).note(pointer.label), target.work) }
   }
 
   // An ibid. never wanders off: each work that the last citation may mean is a candidate, unless a
   // name before the ibid. rules it out.
   claim if form is :ibid(clue) and result is not :unresolved(_) {
-    (old self).lists_last_cited(result.places(), clue)
+    (old self).lists_last_cited(result.targets(), clue)
   }
 
   // An ibid. or an idem with no name never reaches past the note before it.
   claim if form is :ibid(clue) and clue.authors is none {
-    (old self).cited_recently(result.places())
+    (old self).cited_recently(result.targets())
   }
 
   claim if has_no_name(form) and (old self).recent().is_empty() {
@@ -271,22 +271,22 @@ pub fn Resolver.resolve(edit self, form: Form, written: Locator, issue: Issue?) 
 
   // A shorthand that names another issue is never counted for the earlier one.
   claim if form is not :full(_) | :idem_full(_) and issue is some(named) {
-    every place in result.places() { not named.differs_from(@works[place.work].publication) }
+    every target in result.targets() { not named.differs_from(@works[target.work].publication) }
   }
 
   // Nor is one that names another volume than an essay's or an article's.
   claim if form is not :full(_) | :idem_full(_) {
-    every place in result.places() {
+    every target in result.targets() {
       not issues.leaves_essay(
         written,
-        @works[place.work].publication,
-        (old @volumes).get(place.work),
+        @works[target.work].publication,
+        (old @volumes).get(target.work),
       )
     }
   }
 
-  claim if form is not :full(_) | :idem_full(_) and result is :resolved(place) {
-    not issues.leaves_article(written, @works[place.work].publication)
+  claim if form is not :full(_) | :idem_full(_) and result is :resolved(target) {
+    not issues.leaves_article(written, @works[target.work].publication)
   }
 
   spec before = self
@@ -294,7 +294,7 @@ pub fn Resolver.resolve(edit self, form: Form, written: Locator, issue: Issue?) 
   prove @last_author() == before.last_author() by { same_last_author(before, self) }
 
   outcome = @outcome_of(Query { form, written, issue })
-  proof uncited_has_written_page(self, outcome.places(), Query { form, written, issue })
+  proof uncited_has_written_page(self, outcome.targets(), Query { form, written, issue })
   prove if before.introduced_by(form) is some(work) {
     counts_full(before.works, @works, work, outcome)
   } by {
@@ -308,7 +308,7 @@ pub fn Resolver.resolve(edit self, form: Form, written: Locator, issue: Issue?) 
       and written.volume is none
       and written.as_volume is none
       and @antecedents(Clue {}) is [:resolved(earlier)] {
-    outcome is :resolved(place) and place.work == earlier.work
+    outcome is :resolved(target) and target.work == earlier.work
   } by {
     plain_ibid_is_resolved(self, written, outcome)
   }
@@ -332,15 +332,15 @@ pub fn Resolver.resolve_essay(
   claim @previous_start == old @previous_start and @note_start == old @note_start
   claim @citing_start == old @citing_start and identical(@notes, old @notes)
   claim has_real_choice(result)
-  claim every place in result.places() { 0 <= place.work < @works.size }
+  claim every target in result.targets() { 0 <= target.work < @works.size }
 
   // It's never counted for a book, an article or another essay. Either an earlier essay fits it, or
   // it's a new work, which is spelled out with a book that's been named already.
-  claim if result is :resolved(place) {
-    if place.work < (old @works).size {
-      fits_essay(@works[place.work], essay)
+  claim if result is :resolved(target) {
+    if target.work < (old @works).size {
+      fits_essay(@works[target.work], essay)
     } else {
-      is_new_essay(@works[place.work], essay, old @works)
+      is_new_essay(@works[target.work], essay, old @works)
     }
   }
 
@@ -361,25 +361,25 @@ pub fn Resolver.resolve_essay(
   claim if not any id in 0..(old @works).size { (old self).means_only(for_book, id) } {
     result is not :resolved(_)
       and ((essay.authors is none and (old self).recent().is_empty())
-        or (old self).lists_meanings(result.places(), for_book))
+        or (old self).lists_meanings(result.targets(), for_book))
   }
 
   // An idem after it won't take the author of a book that the essay may be in for the essay's.
   claim if not any id in 0..(old @works).size { (old self).means_only(for_book, id) } {
-    every place in result.places() {
-      place.is_by_another == not @works[place.work].is_by((old self).writers_of(essay))
+    every target in result.targets() {
+      target.is_by_another == not @works[target.work].is_by((old self).writers_of(essay))
     }
   }
 
   // It adds no work but the one that it's counted for.
   claim @works == old @works
-    or (result is :resolved(place)
-      and place.work == (old @works).size
-      and @works == old @works + [@works[place.work]])
+    or (result is :resolved(target)
+      and target.work == (old @works).size
+      and @works == old @works + [@works[target.work]])
 
   // It inherits no page, and one that's written is never replaced.
-  claim if result is :resolved(place) { place.locator.has_pages_of(written) }
-  claim if result is :ambiguous(places) { @keeps_written_pages(places, written, issue) }
+  claim if result is :resolved(target) { target.locator.has_pages_of(written) }
+  claim if result is :ambiguous(targets) { @keeps_written_pages(targets, written, issue) }
 
   claim if shorthand is :ibid(_) and (old @history).last() is some(:unresolved(_)) {
     result is :unresolved(_)
@@ -398,20 +398,20 @@ pub fn Resolver.resolve_essay(
 
   prove if not (essay.authors is none and @recent().is_empty()) {
     every id in 0..@works.size {
-      @means_only(for_book, id) == (book is :resolved(place) and place.work == id)
+      @means_only(for_book, id) == (book is :resolved(target) and target.work == id)
     }
   } by {
     resolved_means_only(self, for_book, book)
   }
 
   outcome: Outcome = match book {
-    :resolved(place) => {
-      locator = written.inheriting(Locator { volume: place.locator.volume })
-      place_essay(edit @works, essay, writers, Place { work: place.work, locator })
+    :resolved(target) => {
+      locator = written.inheriting(Locator { volume: target.locator.volume })
+      place_essay(edit @works, essay, writers, Target { work: target.work, locator })
     }
-    :ambiguous(places) => :ambiguous(places.map(place => Place {
-      ..place,
-      is_by_another: not @works[place.work].is_by(writers),
+    :ambiguous(targets) => :ambiguous(targets.map(target => Target {
+      ..target,
+      is_by_another: not @works[target.work].is_by(writers),
     }))
     :unresolved(reason) => :unresolved(reason)
   }
@@ -424,20 +424,20 @@ pub fn Resolver.resolve_essay(
 }
 
 // Finds the essay among the known works, or else adds it. `within` is what its shorthand means.
-fn place_essay(edit known: List<Work>, essay: Essay, writers: Authors?, within: Place) -> Outcome {
+fn place_essay(edit known: List<Work>, essay: Essay, writers: Authors?, within: Target) -> Outcome {
   require 0 <= within.work < known.size
   claim has_real_choice(result)
-  claim every place in result.places() {
-    0 <= place.work < known.size and place.locator == within.locator
+  claim every target in result.targets() {
+    0 <= target.work < known.size and target.locator == within.locator
   }
 
   claim known == old known
-    or (result is :resolved(place) and known == old known + [known[place.work]])
-  claim if result is :resolved(place) and (essay.authors is none or writers == essay.authors) {
-    if place.work < (old known).size {
-      fits_essay(known[place.work], essay)
+    or (result is :resolved(target) and known == old known + [known[target.work]])
+  claim if result is :resolved(target) and (essay.authors is none or writers == essay.authors) {
+    if target.work < (old known).size {
+      fits_essay(known[target.work], essay)
     } else {
-      is_new_essay(known[place.work], essay, old known)
+      is_new_essay(known[target.work], essay, old known)
     }
   }
 
@@ -453,26 +453,26 @@ fn place_essay(edit known: List<Work>, essay: Essay, writers: Authors?, within: 
   if not earlier.is_empty() { return decide(earlier) }
 
   known.push(work)
-  :resolved(Place { work: known.size - 1, locator: within.locator })
+  :resolved(Target { work: known.size - 1, locator: within.locator })
 }
 
-fn same_essays(known: [Work], work: Work, locator: Locator) -> List<Place> {
-  claim every place in result {
-    0 <= place.work < known.size
-      and place.locator == locator
-      and known[place.work].is_same_essay_as(work)
+fn same_essays(known: [Work], work: Work, locator: Locator) -> List<Target> {
+  claim every target in result {
+    0 <= target.work < known.size
+      and target.locator == locator
+      and known[target.work].is_same_essay_as(work)
   }
 
   claim every id, each in known { lists(result, id) == each.is_same_essay_as(work) }
 
-  var places = List<Place>()
+  var targets = List<Target>()
   for id, each in known {
     if each.is_same_essay_as(work) {
-      places.push(Place { work: id, locator, cited_as_by: each.possible_author(work.authors) })
+      targets.push(Target { work: id, locator, cited_as_by: each.possible_author(work.authors) })
     }
   }
 
-  places
+  targets
 }
 
 // A work that's known already keeps its first wording, but may gain a nickname or a possible
@@ -526,23 +526,23 @@ fn Resolver.introduced_by(self, form: Form) -> Work? {
 fn update_last_cited(edit last_cited: Map<Int, Locator>, outcome: Outcome) {
   claim every id: Int {
     last_cited.get(id)
-      == if not lists(outcome.places(), id) {
+      == if not lists(outcome.targets(), id) {
         (old last_cited).get(id)
-      } else if outcome is :resolved(place) {
-        place.locator
+      } else if outcome is :resolved(target) {
+        target.locator
       } else {
         none
       }
   }
 
   match outcome {
-    :resolved(place) => last_cited[place.work] = place.locator
-    :ambiguous(places) => for at, place in places {
+    :resolved(target) => last_cited[target.work] = target.locator
+    :ambiguous(targets) => for at, target in targets {
       invariant every id: Int {
-        last_cited.get(id) == if lists(places[..at], id) { none } else { (old last_cited).get(id) }
+        last_cited.get(id) == if lists(targets[..at], id) { none } else { (old last_cited).get(id) }
       }
 
-      _ = last_cited.swap_remove(place.work)
+      _ = last_cited.swap_remove(target.work)
     }
     :unresolved(_) => {}
   }
@@ -550,15 +550,15 @@ fn update_last_cited(edit last_cited: Map<Int, Locator>, outcome: Outcome) {
 
 fn update_cited(edit cited: Set<Int>, outcome: Outcome) {
   claim every id: Int {
-    cited.has(id) == ((old cited).has(id) or lists(outcome.places(), id))
+    cited.has(id) == ((old cited).has(id) or lists(outcome.targets(), id))
   }
 
-  for place in outcome.places() { cited.add(place.work) }
+  for target in outcome.targets() { cited.add(target.work) }
 }
 
 fn update_volumes(edit volumes: Map<Int, Text>, outcome: Outcome) {
-  if outcome is :resolved(place) and place.locator.volume is some(volume) {
-    volumes[place.work] = volume
+  if outcome is :resolved(target) and target.locator.volume is some(volume) {
+    volumes[target.work] = volume
   }
 }
 
@@ -574,19 +574,19 @@ fn Resolver.is_elsewhere(self, id: Int, query: Query) -> Bool {
 }
 
 fn Resolver.outcome_of(self, query: Query) -> Outcome {
-  claim @knows_all(result.places()) and has_real_choice(result)
-  claim @lists_meanings(result.places(), query)
-  claim @has_right_pages(result.places(), query.form, query.written, query.issue)
-  claim @keeps_written_pages(result.places(), query.written, query.issue)
+  claim @knows_all(result.targets()) and has_real_choice(result)
+  claim @lists_meanings(result.targets(), query)
+  claim @has_right_pages(result.targets(), query.form, query.written, query.issue)
+  claim @keeps_written_pages(result.targets(), query.written, query.issue)
 
   claim if query.form is :short(clue) and not clue.is_empty() and not @names_other_part(query) {
-    @lists_what_fits(result.places(), clue)
+    @lists_what_fits(result.targets(), clue)
   }
 
   claim if query.form is :op_cit(clue) | :loc_cit(clue)
       and not clue.is_empty()
       and not @names_other_part(query) {
-    @lists_cited_fits(result.places(), clue)
+    @lists_cited_fits(result.targets(), clue)
   }
 
   claim if query.form is :ibid(_) and @history.last() is some(:unresolved(_)) {
@@ -594,12 +594,12 @@ fn Resolver.outcome_of(self, query: Query) -> Outcome {
   }
 
   claim if query.form is :ibid(clue) and result is not :unresolved(_) {
-    @lists_last_cited(result.places(), clue)
+    @lists_last_cited(result.targets(), clue)
   }
 
-  claim if query.form is :ibid(clue) and clue.authors is none { @cited_recently(result.places()) }
+  claim if query.form is :ibid(clue) and clue.authors is none { @cited_recently(result.targets()) }
   claim if query.form is not :full(_) | :idem_full(_) and query.issue is some(named) {
-    every place in result.places() { not named.differs_from(@works[place.work].publication) }
+    every target in result.targets() { not named.differs_from(@works[target.work].publication) }
   }
 
   Query { form, written, issue, .. } = query
@@ -608,7 +608,7 @@ fn Resolver.outcome_of(self, query: Query) -> Outcome {
   // With several candidates, the shorthand may well mean the periodical of any one that has another
   // issue or volume, so it isn't given to the rest.
   if form is not :full(_) | :idem_full(_)
-      and candidates.any(place => @is_elsewhere(place.work, query)) {
+      and candidates.any(target => @is_elsewhere(target.work, query)) {
     return :unresolved(:other_work)
   }
 
@@ -616,7 +616,9 @@ fn Resolver.outcome_of(self, query: Query) -> Outcome {
   // that fits.
   if form is not :full(_) | :idem_full(_)
       and not candidates.is_empty()
-      and candidates.all(place => issues.leaves_article(written, @works[place.work].publication)) {
+      and candidates.all(
+        target => issues.leaves_article(written, @works[target.work].publication)
+      ) {
     return :unresolved(:other_work)
   }
 
@@ -629,41 +631,41 @@ fn Resolver.outcome_of(self, query: Query) -> Outcome {
   decide(@as_cited(candidates, name, written, issue), @given)
 }
 
-// Gives each place the citation's own name and locator.
+// Gives each target the citation's own name and locator.
 fn Resolver.as_cited(
   self,
-  places: [Place],
+  targets: [Target],
   name: Authors?,
   written: Locator,
   issue: Issue?,
-) -> List<Place> {
-  proved require @knows_all(places)
-  claim every id: Int { lists(result, id) == lists(places, id) }
+) -> List<Target> {
+  proved require @knows_all(targets)
+  claim every id: Int { lists(result, id) == lists(targets, id) }
   claim @keeps_written_pages(result, written, issue)
-  claim every place in result {
-    last_locator(result, place.work)
-      == @written_for(place.work, written, issue).following(last_locator(places, place.work))
+  claim every target in result {
+    last_locator(result, target.work)
+      == @written_for(target.work, written, issue).following(last_locator(targets, target.work))
   }
 
-  places.map(place => {
-    own = if issue is some(named) and named.gives_page_of(@works[place.work].publication) {
+  targets.map(target => {
+    own = if issue is some(named) and named.gives_page_of(@works[target.work].publication) {
       named.locator
     } else {
       written
     }
 
-    cited_as_by = @works[place.work].possible_author(name) else place.cited_as_by
-    Place { ..place, locator: own.following(place.locator), cited_as_by }
+    cited_as_by = @works[target.work].possible_author(name) else target.cited_as_by
+    Target { ..target, locator: own.following(target.locator), cited_as_by }
   })
 }
 
 // Returns each work that fits, with the locator that a citation of this form would inherit.
-fn Resolver.candidates(self, form: Form) -> List<Place> {
+fn Resolver.candidates(self, form: Form) -> List<Target> {
   claim if succeeds { @knows_all(result) }
   claim every id in 0..@works.size { @may_mean(form, id) == (succeeds and lists(result, id)) }
   claim if succeeds {
-    every place in result {
-      last_locator(result, place.work) == @inherited(form, place.work)
+    every target in result {
+      last_locator(result, target.work) == @inherited(form, target.work)
     }
   }
 
@@ -700,34 +702,36 @@ fn Resolver.candidates(self, form: Form) -> List<Place> {
   }
 }
 
-fn Resolver.where_last_cited(self, clue: Clue) -> List<Place> {
+fn Resolver.where_last_cited(self, clue: Clue) -> List<Target> {
   claim fails == clue.is_empty()
   claim if succeeds { @knows_all(result) and @lists_cited_fits(result, clue) }
   claim if succeeds {
-    every place in result {
-      place.locator == (last_certain_locator(@history, place.work) else Locator {})
+    every target in result {
+      target.locator == (last_certain_locator(@history, target.work) else Locator {})
     }
   }
 
-  @cited_before(clue)
-    .map(place => Place { work: place.work, locator: @last_cited.get(place.work) else Locator {} })
+  @cited_before(clue).map(target => Target {
+    work: target.work,
+    locator: @last_cited.get(target.work) else Locator {},
+  })
 }
 
 // "The work cited" can't be one that's only in the bibliography.
-fn Resolver.cited_before(self, clue: Clue) -> List<Place> {
+fn Resolver.cited_before(self, clue: Clue) -> List<Target> {
   claim fails == clue.is_empty()
   claim if succeeds { @knows_all(result) and @lists_cited_fits(result, clue) }
   claim if succeeds {
-    every place in result { place.locator == Locator {} }
+    every target in result { target.locator == Locator {} }
   }
 
-  @fitting(clue).filter(place => place.work >= @given or @cited.has(place.work))
+  @fitting(clue).filter(target => target.work >= @given or @cited.has(target.work))
 }
 
-fn Resolver.fitting(self, clue: Clue) -> List<Place> {
+fn Resolver.fitting(self, clue: Clue) -> List<Target> {
   claim fails == clue.is_empty()
   claim if succeeds {
-    every place in result { place.locator == Locator {} }
+    every target in result { target.locator == Locator {} }
   }
 
   claim if succeeds { @knows_all(result) and @lists_what_fits(result, clue) }
@@ -736,13 +740,13 @@ fn Resolver.fitting(self, clue: Clue) -> List<Place> {
   @works_where(work => clue.fits(work))
 }
 
-fn Resolver.works_where(self, fits: fn(Work) -> Bool) -> List<Place> {
-  var places = List<Place>()
+fn Resolver.works_where(self, fits: fn(Work) -> Bool) -> List<Target> {
+  var targets = List<Target>()
   for id, work in @works {
-    if fits(work) { places.push(Place { work: id, locator: Locator {} }) }
+    if fits(work) { targets.push(Target { work: id, locator: Locator {} }) }
   }
 
-  places
+  targets
 }
 
 // Says why an ibid. or an idem with no name has nothing to mean here. A note with no citation may
@@ -753,12 +757,12 @@ fn Resolver.gap(self) -> Reason? {
 }
 
 // An ibid. that opens a note could mean any work in the note before.
-fn Resolver.just_cited(self, clue: Clue) -> List<Place> {
+fn Resolver.just_cited(self, clue: Clue) -> List<Target> {
   claim if @history.last() is some(:unresolved(_)) { fails }
   claim if succeeds { @knows_all(result) and @lists_last_cited(result, clue) }
   claim if succeeds and clue.authors is none { @cited_recently(result) }
   claim if succeeds {
-    result == places_in(@antecedents(clue).filter(outcome => @fits_one_of(outcome, clue)))
+    result == targets_in(@antecedents(clue).filter(outcome => @fits_one_of(outcome, clue)))
   }
 
   claim every id in 0..@works.size { @ibid_may_mean(clue, id) == (succeeds and lists(result, id)) }
@@ -776,30 +780,30 @@ fn Resolver.just_cited(self, clue: Clue) -> List<Place> {
 
   // A name chooses among the citations, but doesn't settle one that was ambiguous.
   named =
-    antecedents.filter(outcome => outcome.places().any(place => clue.fits(@works[place.work])))
+    antecedents.filter(outcome => outcome.targets().any(target => clue.fits(@works[target.work])))
   if named.is_empty() { fail Reason.other_work }
 
-  all_places(named)
+  all_targets(named)
 }
 
-fn all_places(outcomes: [Outcome]) -> List<Place> {
-  claim result == places_in(outcomes)
+fn all_targets(outcomes: [Outcome]) -> List<Target> {
+  claim result == targets_in(outcomes)
   claim every id: Int { lists(result, id) == cites(outcomes, id) }
 
-  outcomes.flat_map(outcome => outcome.places())
+  outcomes.flat_map(outcome => outcome.targets())
 }
 
-fn Resolver.cited_in_note(self, pointer: Pointer) -> List<Place> {
+fn Resolver.cited_in_note(self, pointer: Pointer) -> List<Target> {
   claim if succeeds { @knows_all(result) }
   claim every id in 0..@works.size {
     @pointer_may_mean(pointer.label, pointer.clue, id) == (succeeds and lists(result, id))
   }
 
   claim if succeeds {
-    every place in result {
-      last_locator(result, place.work)
+    every target in result {
+      last_locator(result, target.work)
         == if pointer.means_same_place {
-          last_locator(places_in(@note(pointer.label)), place.work)
+          last_locator(targets_in(@note(pointer.label)), target.work)
         } else {
           Locator {}
         }
@@ -808,39 +812,39 @@ fn Resolver.cited_in_note(self, pointer: Pointer) -> List<Place> {
 
   span = @notes.get(pointer.label) else fail Reason.no_such_note
   outcomes = @history[span.start..span.end]
-  cited = all_places(outcomes)
-  places = cited.filter(place => pointer.clue.fits(@works[place.work]))
+  cited = all_targets(outcomes)
+  targets = cited.filter(target => pointer.clue.fits(@works[target.work]))
   prove every id, work in @works {
-    lists(places, id) == (lists(cited, id) and pointer.clue.fits(work))
+    lists(targets, id) == (lists(cited, id) and pointer.clue.fits(work))
   }
 
-  prove every kept in places {
-    last_locator(places, kept.work) == last_locator(cited, kept.work)
+  prove every kept in targets {
+    last_locator(targets, kept.work) == last_locator(cited, kept.work)
   } by {
     last_locator_survives_filter(
       cited,
       kept.work,
-      place => @works.get(place.work) is some(work) and pointer.clue.fits(work),
+      target => @works.get(target.work) is some(work) and pointer.clue.fits(work),
     )
   }
 
   // With no clue, the pointer could mean the unresolved citation as well as any other.
   has_unresolved = outcomes.any(outcome => outcome is :unresolved(_))
-  if has_unresolved and (pointer.clue.is_empty() or places.is_empty()) {
+  if has_unresolved and (pointer.clue.is_empty() or targets.is_empty()) {
     fail Reason.note_unresolved
   }
 
-  if places.is_empty() { fail Reason.not_in_note }
-  if pointer.means_same_place { return places }
+  if targets.is_empty() { fail Reason.not_in_note }
+  if pointer.means_same_place { return targets }
 
-  without_locators(places)
+  without_locators(targets)
 }
 
-fn without_locators(places: [Place]) -> List<Place> {
-  claim every id: Int { lists(result, id) == lists(places, id) }
-  claim every place in result { place.locator == Locator {} }
+fn without_locators(targets: [Target]) -> List<Target> {
+  claim every id: Int { lists(result, id) == lists(targets, id) }
+  claim every target in result { target.locator == Locator {} }
 
-  places.map(place => Place { work: place.work, locator: Locator {} })
+  targets.map(target => Target { work: target.work, locator: Locator {} })
 }
 
 fn Resolver.authors_of(self, essay: Essay) -> Authors? {
@@ -856,9 +860,9 @@ fn Resolver.last_authors(self) -> Authors {
 
   last = @history[@history.size - 1]
   if last is :unresolved(_) { fail Reason.after_unresolved }
-  if last.places().any(place => place.is_by_another) { fail Reason.no_author }
+  if last.targets().any(target => target.is_by_another) { fail Reason.no_author }
 
-  each_work = last.places().map(place => @author_at(place) else fail Reason.no_author)
+  each_work = last.targets().map(target => @author_at(target) else fail Reason.no_author)
   if not each_work.all(one => each_work.all(other => one.agrees_with(other))) {
     fail Reason.no_author
   }
@@ -866,39 +870,39 @@ fn Resolver.last_authors(self) -> Authors {
   each_work[0]
 }
 
-pub fn Resolver.author_at(self, place: Place) -> Authors? {
-  @works[place.work].authors else place.cited_as_by
+pub fn Resolver.author_at(self, target: Target) -> Authors? {
+  @works[target.work].authors else target.cited_as_by
 }
 
 // A work that's among the candidates twice counts once, at its later place. The first `given` works
 // are listed first, in order, and the rest stay as they come.
-fn decide(candidates: [Place], given: Int = 0) -> Outcome {
-  claim every place in result.places() { candidates.has(place) }
-  claim every place in candidates { lists(result.places(), place.work) }
+fn decide(candidates: [Target], given: Int = 0) -> Outcome {
+  claim every target in result.targets() { candidates.has(target) }
+  claim every target in candidates { lists(result.targets(), target.work) }
   claim has_real_choice(result)
-  claim every place in result.places() { place.locator == last_locator(candidates, place.work) }
+  claim every target in result.targets() { target.locator == last_locator(candidates, target.work) }
 
-  var latest = Map<Int, Place>()
-  for place in candidates.filter(each => each.work < given).sorted_by(each => each.work) {
+  var latest = Map<Int, Target>()
+  for target in candidates.filter(each => each.work < given).sorted_by(each => each.work) {
     invariant every id, kept in latest { kept.work == id and candidates.has(kept) }
 
-    latest[place.work] = place
+    latest[target.work] = target
   }
 
-  for at, place in candidates {
+  for at, target in candidates {
     invariant every id, kept in latest {
       if lists(candidates[..at], id) { kept.locator == last_locator(candidates[..at], id) }
     }
 
     invariant every id, kept in latest { kept.work == id and candidates.has(kept) }
 
-    latest[place.work] = place
+    latest[target.work] = target
   }
 
-  places = latest.values()
-  match places {
+  targets = latest.values()
+  match targets {
     [] => :unresolved(:no_fit)
     [only] => :resolved(only)
-    else => :ambiguous(places)
+    else => :ambiguous(targets)
   }
 }

@@ -1,29 +1,29 @@
 // Lemmas for the resolver's proofs.
 part of resolver
 
-proof fn last_locator_survives_filter(places: [Place], id: Int, keep: fn(Place) -> Bool) {
-  require every place in places {
-    if place.work == id { keep(place) }
+proof fn last_locator_survives_filter(targets: [Target], id: Int, keep: fn(Target) -> Bool) {
+  require every target in targets {
+    if target.work == id { keep(target) }
   }
 
-  claim last_locator(places.filter(keep), id) == last_locator(places, id)
+  claim last_locator(targets.filter(keep), id) == last_locator(targets, id)
 
-  if not places.is_empty() {
-    last_locator_survives_filter(places[..places.size - 1], id, keep)
+  if not targets.is_empty() {
+    last_locator_survives_filter(targets[..targets.size - 1], id, keep)
   }
 }
 
 proof fn plain_ibid_is_resolved(resolver: Resolver, written: Locator, outcome: Outcome) {
   require written.volume is none, written.as_volume is none
-  require resolver.knows_all(outcome.places()), has_real_choice(outcome)
-  require resolver.lists_meanings(outcome.places(), Query {
+  require resolver.knows_all(outcome.targets()), has_real_choice(outcome)
+  require resolver.lists_meanings(outcome.targets(), Query {
     form: :ibid(Clue {}),
     written,
     issue: none,
   })
 
   claim if resolver.antecedents(Clue {}) is [:resolved(earlier)] {
-    outcome is :resolved(place) and place.work == earlier.work
+    outcome is :resolved(target) and target.work == earlier.work
   }
 
   if resolver.antecedents(Clue {}) is [:resolved(earlier)] {
@@ -31,21 +31,21 @@ proof fn plain_ibid_is_resolved(resolver: Resolver, written: Locator, outcome: O
       resolver.ibid_may_mean(Clue {}, id) == (id == earlier.work)
     }
 
-    prove every place in outcome.places() { place.work == earlier.work } by {
-      prove lists(outcome.places(), place.work)
+    prove every target in outcome.targets() { target.work == earlier.work } by {
+      prove lists(outcome.targets(), target.work)
     }
   }
 }
 
 proof fn resolved_means_only(resolver: Resolver, query: Query, outcome: Outcome) {
-  require resolver.knows_all(outcome.places()), has_real_choice(outcome)
-  require resolver.lists_meanings(outcome.places(), query)
+  require resolver.knows_all(outcome.targets()), has_real_choice(outcome)
+  require resolver.lists_meanings(outcome.targets(), query)
   claim every id in 0..resolver.works.size {
-    resolver.means_only(query, id) == (outcome is :resolved(place) and place.work == id)
+    resolver.means_only(query, id) == (outcome is :resolved(target) and target.work == id)
   }
 
-  if outcome is :ambiguous(places) {
-    prove lists(places, places[0].work) and lists(places, places[1].work)
+  if outcome is :ambiguous(targets) {
+    prove lists(targets, targets[0].work) and lists(targets, targets[1].work)
   }
 }
 
@@ -56,8 +56,8 @@ proof fn same_last_author(before: Resolver, after: Resolver) {
 
 proof fn introduced_is_counted(before: [Work], after: [Work], cited: Work, outcome: Outcome) {
   require before.size <= after.size, has_real_choice(outcome)
-  require every place in outcome.places() { 0 <= place.work < after.size }
-  require every id, known in after { lists(outcome.places(), id) == known.is_same_as(cited) }
+  require every target in outcome.targets() { 0 <= target.work < after.size }
+  require every id, known in after { lists(outcome.targets(), id) == known.is_same_as(cited) }
   require every id, known in before { after[id].is_same_as(cited) == known.is_same_as(cited) }
   require if any known in before { known.is_same_as(cited) } {
     after.size == before.size
@@ -67,8 +67,8 @@ proof fn introduced_is_counted(before: [Work], after: [Work], cited: Work, outco
 
   claim counts_full(before, after, cited, outcome)
 
-  if outcome is :ambiguous(places) {
-    prove lists(places, places[0].work) and lists(places, places[1].work)
+  if outcome is :ambiguous(targets) {
+    prove lists(targets, targets[0].work) and lists(targets, targets[1].work)
   }
 }
 
@@ -77,16 +77,16 @@ proof fn uncited_inherits_nothing(resolver: Resolver, form: Form, id: Int) {
   claim resolver.inherited(form, id) == Locator {}
 }
 
-proof fn uncited_has_written_page(resolver: Resolver, places: [Place], query: Query) {
-  require resolver.has_right_pages(places, query.form, query.written, query.issue)
-  claim every place in places {
-    if not cites(resolver.history, place.work) {
-      place.locator
-        == resolver.written_for(place.work, query.written, query.issue).inheriting(Locator {})
+proof fn uncited_has_written_page(resolver: Resolver, targets: [Target], query: Query) {
+  require resolver.has_right_pages(targets, query.form, query.written, query.issue)
+  claim every target in targets {
+    if not cites(resolver.history, target.work) {
+      target.locator
+        == resolver.written_for(target.work, query.written, query.issue).inheriting(Locator {})
     }
   } by {
-    if not cites(resolver.history, place.work) {
-      uncited_inherits_nothing(resolver, query.form, place.work)
+    if not cites(resolver.history, target.work) {
+      uncited_inherits_nothing(resolver, query.form, target.work)
     }
   }
 }

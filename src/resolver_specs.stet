@@ -1,45 +1,45 @@
 // The terms that the resolver's claims use. None of this runs, and the code doesn't call it.
 part of resolver
 
-spec fn lists(places: [Place], work: Int) -> Bool {
-  any place in places { place.work == work }
+spec fn lists(targets: [Target], work: Int) -> Bool {
+  any target in targets { target.work == work }
 }
 
-spec fn Resolver.knows_all(self, places: [Place]) -> Bool {
-  every place in places { 0 <= place.work < @works.size }
+spec fn Resolver.knows_all(self, targets: [Target]) -> Bool {
+  every target in targets { 0 <= target.work < @works.size }
 }
 
-spec fn Resolver.lists_what_fits(self, places: [Place], clue: Clue) -> Bool {
-  every id, work in @works { clue.fits(work) == lists(places, id) }
+spec fn Resolver.lists_what_fits(self, targets: [Target], clue: Clue) -> Bool {
+  every id, work in @works { clue.fits(work) == lists(targets, id) }
 }
 
 // Each work after the bibliography's came from a citation.
 spec fn Resolver.was_cited(self, id: Int) -> Bool { id >= @given or cites(@history, id) }
 
-spec fn Resolver.lists_cited_fits(self, places: [Place], clue: Clue) -> Bool {
-  every id, work in @works { (clue.fits(work) and @was_cited(id)) == lists(places, id) }
+spec fn Resolver.lists_cited_fits(self, targets: [Target], clue: Clue) -> Bool {
+  every id, work in @works { (clue.fits(work) and @was_cited(id)) == lists(targets, id) }
 }
 
-spec fn Resolver.lists_last_cited(self, places: [Place], clue: Clue) -> Bool {
+spec fn Resolver.lists_last_cited(self, targets: [Target], clue: Clue) -> Bool {
   last = @history.last() else return false
-  every place in last.places() {
-    if clue.fits(@works[place.work]) { lists(places, place.work) }
+  every target in last.targets() {
+    if clue.fits(@works[target.work]) { lists(targets, target.work) }
   }
 }
 
 // If a shorthand names an article's issue again, the page that's written is the one after that.
 spec fn Resolver.keeps_written_pages(
   self,
-  places: [Place],
+  targets: [Target],
   written: Locator,
   issue: Issue?,
 ) -> Bool {
-  every place in places {
-    if issue is some(named) and named.gives_page_of(@works[place.work].publication) {
-      place.locator.pages is not none and place.locator.keeps_pages_of(named.locator)
+  every target in targets {
+    if issue is some(named) and named.gives_page_of(@works[target.work].publication) {
+      target.locator.pages is not none and target.locator.keeps_pages_of(named.locator)
     } else {
       (written.pages is none and not written.has_unread_page)
-        or place.locator.keeps_pages_of(written)
+        or target.locator.keeps_pages_of(written)
     }
   }
 }
@@ -57,9 +57,9 @@ spec fn has_no_name(form: Form) -> Bool {
 // The citations so far in this note, and those in the note just before it.
 spec fn Resolver.recent(self) -> [Outcome] { @history[@previous_start..] }
 
-spec fn Resolver.cited_recently(self, places: [Place]) -> Bool {
-  every place in places {
-    any outcome in @recent() { lists(outcome.places(), place.work) }
+spec fn Resolver.cited_recently(self, targets: [Target]) -> Bool {
+  every target in targets {
+    any outcome in @recent() { lists(outcome.targets(), target.work) }
   }
 }
 
@@ -90,7 +90,7 @@ pub spec fn keeps_works(before: [Work], after: [Work]) -> Bool {
 }
 
 spec fn cites(outcomes: [Outcome], work: Int) -> Bool {
-  any outcome in outcomes { lists(outcome.places(), work) }
+  any outcome in outcomes { lists(outcome.targets(), work) }
 }
 
 spec fn has_unresolved(outcomes: [Outcome]) -> Bool {
@@ -98,9 +98,9 @@ spec fn has_unresolved(outcomes: [Outcome]) -> Bool {
 }
 
 spec fn has_real_choice(outcome: Outcome) -> Bool {
-  :ambiguous(places) = outcome else return true
-  places.size >= 2 and every i in 0..places.size {
-    every j in 0..i { places[j].work != places[i].work }
+  :ambiguous(targets) = outcome else return true
+  targets.size >= 2 and every i in 0..targets.size {
+    every j in 0..i { targets[j].work != targets[i].work }
   }
 }
 
@@ -120,9 +120,9 @@ spec fn Resolver.note(self, label: Text) -> [Outcome] {
 // Whom an idem means: the one author of all that the last recent citation may mean.
 spec fn Resolver.last_author(self) -> Authors? {
   last = try @recent().last()
-  first = try last.places().first()
-  is_certain = every one in last.places() {
-    not one.is_by_another and every other in last.places() {
+  first = try last.targets().first()
+  is_certain = every one in last.targets() {
+    not one.is_by_another and every other in last.targets() {
       @cited_author(one) is some(ours)
         and @cited_author(other) is some(theirs)
         and ours.agrees_with(theirs)
@@ -133,17 +133,17 @@ spec fn Resolver.last_author(self) -> Authors? {
 }
 
 // A work that's only listed after an author has that author just where it's cited by the name.
-spec fn Resolver.cited_author(self, place: Place) -> Authors? {
-  if @works[place.work].authors is none { place.cited_as_by } else { @works[place.work].authors }
+spec fn Resolver.cited_author(self, target: Target) -> Authors? {
+  if @works[target.work].authors is none { target.cited_as_by } else { @works[target.work].authors }
 }
 
 spec fn Resolver.fits_one_of(self, outcome: Outcome, clue: Clue) -> Bool {
-  any place in outcome.places() { @works.get(place.work) is some(work) and clue.fits(work) }
+  any target in outcome.targets() { @works.get(target.work) is some(work) and clue.fits(work) }
 }
 
 spec fn Resolver.ibid_may_mean(self, clue: Clue, id: Int) -> Bool {
   not has_unresolved(@antecedents(clue)) and any outcome in @antecedents(clue) {
-    @fits_one_of(outcome, clue) and lists(outcome.places(), id)
+    @fits_one_of(outcome, clue) and lists(outcome.targets(), id)
   }
 }
 
@@ -188,21 +188,21 @@ spec fn Resolver.names_other_part(self, query: Query) -> Bool {
 }
 
 // Says whether these are all the works that such a citation may mean, and no others.
-spec fn Resolver.lists_meanings(self, places: [Place], query: Query) -> Bool {
-  if @names_other_part(query) { return places.is_empty() }
-  every id in 0..@works.size { lists(places, id) == @may_mean(query.form, id) }
+spec fn Resolver.lists_meanings(self, targets: [Target], query: Query) -> Bool {
+  if @names_other_part(query) { return targets.is_empty() }
+  every id in 0..@works.size { lists(targets, id) == @may_mean(query.form, id) }
 }
 
-// Where the last of these places that's in this work is.
-spec fn last_locator(places: [Place], id: Int) -> Locator {
-  claim if lists(places, id) {
-    any place in places { place.work == id and place.locator == result }
+// The place of the last of these targets that's in this work.
+spec fn last_locator(targets: [Target], id: Int) -> Locator {
+  claim if lists(targets, id) {
+    any target in targets { target.work == id and target.locator == result }
   }
 
-  claim if not lists(places, id) { result == Locator {} }
+  claim if not lists(targets, id) { result == Locator {} }
 
-  last = places.last() else return Locator {}
-  if last.work == id { last.locator } else { last_locator(places[..places.size - 1], id) }
+  last = targets.last() else return Locator {}
+  if last.work == id { last.locator } else { last_locator(targets[..targets.size - 1], id) }
 }
 
 // Where the work was last cited, or none if that citation was ambiguous.
@@ -210,14 +210,16 @@ spec fn last_certain_locator(history: [Outcome], id: Int) -> Locator? {
   claim if not cites(history, id) { result is none }
 
   last = try history.last()
-  if not lists(last.places(), id) { return last_certain_locator(history[..history.size - 1], id) }
-  if last is :resolved(place) { place.locator } else { none }
+  if not lists(last.targets(), id) { return last_certain_locator(history[..history.size - 1], id) }
+  if last is :resolved(target) { target.locator } else { none }
 }
 
-spec fn places_in(outcomes: [Outcome]) -> [Place] { outcomes.flat_map(outcome => outcome.places()) }
+spec fn targets_in(outcomes: [Outcome]) -> [Target] {
+  outcomes.flat_map(outcome => outcome.targets())
+}
 
 spec fn Resolver.inherited_by_ibid(self, clue: Clue, id: Int) -> Locator {
-  last_locator(places_in(@antecedents(clue).filter(outcome => @fits_one_of(outcome, clue))), id)
+  last_locator(targets_in(@antecedents(clue).filter(outcome => @fits_one_of(outcome, clue))), id)
 }
 
 // What the next citation inherits, if it has this form and means this work.
@@ -226,7 +228,7 @@ spec fn Resolver.inherited(self, form: Form, id: Int) -> Locator {
     :ibid(clue) => @inherited_by_ibid(clue, id)
     :idem_ibid(title) => @inherited_by_ibid(Clue { authors: @last_author(), title }, id)
     :pointer(pointer) | :idem_pointer(pointer) if pointer.means_same_place =>
-      last_locator(places_in(@note(pointer.label)), id)
+      last_locator(targets_in(@note(pointer.label)), id)
     :loc_cit(_) | :idem_loc_cit(_) => last_certain_locator(@history, id) else Locator {}
     else => Locator {}
   }
@@ -244,15 +246,15 @@ spec fn Resolver.written_for(self, id: Int, written: Locator, issue: Issue?) -> 
 
 spec fn Resolver.has_right_pages(
   self,
-  places: [Place],
+  targets: [Target],
   form: Form,
   written: Locator,
   issue: Issue?,
 ) -> Bool {
   opaque
-  every place in places {
-    place.locator
-      == @written_for(place.work, written, issue).following(@inherited(form, place.work))
+  every target in targets {
+    target.locator
+      == @written_for(target.work, written, issue).following(@inherited(form, target.work))
   }
 }
 
@@ -269,10 +271,11 @@ spec fn Resolver.writers_of(self, essay: Essay) -> Authors? {
 // An essay gets every earlier one in its book that fits it, or else it's a new work.
 spec fn counts_essay(before: [Work], after: [Work], essay: Work, outcome: Outcome) -> Bool {
   if any known in before { known.is_same_essay_as(essay) } {
-    after == before
-      and every id, known in before { lists(outcome.places(), id) == known.is_same_essay_as(essay) }
+    after == before and every id, known in before {
+      lists(outcome.targets(), id) == known.is_same_essay_as(essay)
+    }
   } else {
-    after == before + [essay] and outcome is :resolved(place) and place.work == before.size
+    after == before + [essay] and outcome is :resolved(target) and target.work == before.size
   }
 }
 
@@ -280,8 +283,8 @@ spec fn counts_essay(before: [Work], after: [Work], essay: Work, outcome: Outcom
 spec fn counts_full(before: [Work], after: [Work], cited: Work, outcome: Outcome) -> Bool {
   if any known in before { known.is_same_as(cited) } {
     after.size == before.size
-      and every id, known in before { lists(outcome.places(), id) == known.is_same_as(cited) }
+      and every id, known in before { lists(outcome.targets(), id) == known.is_same_as(cited) }
   } else {
-    after == before + [cited] and outcome is :resolved(place) and place.work == before.size
+    after == before + [cited] and outcome is :resolved(target) and target.work == before.size
   }
 }
