@@ -1,6 +1,7 @@
 // Finds the notes in a book's text. A note is kept as a position in that text, so that whatever
 // isn't rewritten can be copied exactly.
 import unicode
+import ./vocabulary
 
 pub data Note {
   label: Text,   // The note's number, or a Markdown footnote's name.
@@ -262,9 +263,7 @@ fn Label.stands_out(self, above: Str) -> Bool {
 
 fn ends_with_word(line: Str) -> Bool { line.bytes.last() is some('a'..='z') }
 
-const number_markers: List<Text> = [
-  "p.", "pp.", "vol.", "no.", "n.", "fol.", "fo.", "fos.", "chap.", "note", "at",
-]
+const number_markers: List<Text> = ["p.", "pp.", "vol.", "no.", "n.", "chap.", "note", "at"]
 
 fn awaits_number(line: Str) -> Bool {
   last_word = line.words().last() else return false
@@ -275,7 +274,10 @@ fn awaits_number(line: Str) -> Bool {
     return before.ends_with(",") or before.contains("/")
   }
 
-  number_markers.has(last_word) or [",", ":", "-", "–"].any(mark => last_word.ends_with(mark))
+  number_markers.has(last_word)
+    or (last_word.strip_suffix(".") is some(word)
+      and vocabulary.leaf_word(word)?.awaits_number == true)
+    or [",", ":", "-", "–"].any(mark => last_word.ends_with(mark))
 }
 
 fn ends_sentence(line: Str) -> Bool {

@@ -141,12 +141,8 @@ fn continues_shelf_mark(passage: Passage, from: Int) -> Bool {
   // "Nero, fol. 3" is more of it, but "Bloch, p. 9" isn't.
   next = passage.skip_comma(end)
   passage.kind(end) is :stop | :edge
-    or is_leaf_marker(passage, next)
-    or passage.key(next) is "f" | "ff"
-}
-
-fn is_leaf_marker(passage: Passage, at: Int) -> Bool {
-  vocabulary.leaf_markers.has(passage.key(at)) or passage.is_clipped_leaf(at)
+    or shows_page(passage, next)
+    or vocabulary.leaf_word(passage.key(next))?.is_marker == true
 }
 
 fn names_collection(passage: Passage, at: Int) -> Bool {

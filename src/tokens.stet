@@ -54,7 +54,9 @@ pub fn Passage.is_lower_case(self, at: Int) -> Bool {
 
 // Says whether this is a "fo.", "fos." or "mm." before a number.
 pub fn Passage.is_clipped_leaf(self, at: Int) -> Bool {
-  @is_abbreviated(at) and @kind(at + 1) == :word and vocabulary.clipped_leaves.has(@key(at))
+  @is_abbreviated(at)
+    and @kind(at + 1) == :word
+    and vocabulary.leaf_word(@key(at))?.spelling == :clipped
 }
 
 pub fn Passage.mark_as_page(edit self, at: Int) { @tokens[at].is_high_page = true }
@@ -302,7 +304,7 @@ fn Lexer.is_abbreviation(self, key: Str, first: Char) -> Bool {
 // Says whether the period at this offset, just after the last token, is that of "fo. 3".
 fn Lexer.clips_leaf(self, period: Int) -> Bool {
   word = @tokens[@tokens.size - 1]
-  if not vocabulary.clipped_leaves.has(word.key) { return false }
+  if vocabulary.leaf_word(word.key)?.spelling != :clipped { return false }
 
   (_, following) =
     unicode.split_prefix_where(@text[period + 1..], c => c.is_space() or c is '*' | '_')

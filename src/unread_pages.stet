@@ -57,11 +57,18 @@ fn is_marked_page(passage: Passage, at: Int) -> Bool {
   key = passage.key(at)
   if passage.is_capitalized(at) { return false }
   if key.starts_with("p") and key.trim_start_chars("p").get(0) is some('0'..='9') { return true }
-  if not vocabulary.page_markers.has(key) and not is_leaf_marker(passage, at) { return false }
+  if not vocabulary.page_markers.has(key) and not shows_page(passage, at) { return false }
 
   has_period = passage.key(at + 1) == "." and not key.starts_with("page")
   has_mark = has_period or passage.kind(at + 1) is :parenthesis | :symbol
   could_number_page(passage, if has_mark { at + 2 } else { at + 1 })
+}
+
+// Says whether this word shows that a page follows, as "p." does.
+fn shows_page(passage: Passage, at: Int) -> Bool {
+  vocabulary.unread_page_markers.has(passage.key(at))
+    or vocabulary.leaf_word(passage.key(at))?.shows_page == true
+    or passage.is_clipped_leaf(at)
 }
 
 fn is_bare_page(passage: Passage, at: Int) -> Bool {

@@ -6,23 +6,57 @@ fn word_set(words: Str) -> Set<Text> {
   set
 }
 
+// The words for a leaf of a document. Each is one before a number, but most mean other things too,
+// so the columns say where else it's trusted.
+// - `is_marker`: it can begin a place after any citation. "Folios" and "m." are common in prose, so
+//   they're only read where an earlier leaf would be inherited, or after a date in figures. A
+//   clipped word is a marker only where Passage.is_clipped_leaf says so.
+// - `shows_page`: with a number, it shows that there's a page anywhere in a clause. "f." and "ff."
+//   don't, since they can also mean "and following".
+// - `awaits_number`: a line that ends with it leads up to a number on the next line. "45 ff." and
+//   "p.m." can end a note, and "mm." can be a length, which notes.stet looks at more closely. Like
+//   "vols." and "nos.", "fols." isn't among the few words that are watched for there.
+pub table LeafWord | spelling: Spelling | is_marker: Bool | shows_page: Bool | awaits_number: Bool {
+  folio            | :whole             | true            | true             | false
+  folios           | :whole             | false           | false            | false
+  fol              | :abbreviated       | true            | true             | true
+  fols             | :abbreviated       | true            | true             | false
+  ff               | :abbreviated       | true            | false            | false
+  fo               | :clipped           | false           | false            | true
+  fos              | :clipped           | false           | false            | true
+  mm               | :clipped           | false           | false            | false
+  f                | :letter            | true            | false            | false
+  m                | :letter            | false           | false            | false
+}
+
+pub type Spelling =
+  | whole
+  | abbreviated  // Its period never ends a sentence.
+  | clipped      // It's read as "fol." is before a number. Elsewhere, it can end a sentence.
+  | letter       // With a capital, it's an initial or part of a shelf mark.
+
+pub fn leaf_word(word: Str) -> LeafWord? { LeafWord.from_name(word) }
+
+fn leaf_words(fits: fn(LeafWord) -> Bool) -> Set<Text> {
+  word_set(LeafWord.all.filter(fits).map(word => word.name).join(" "))
+}
+
 // A period after one of these doesn't end a sentence.
-pub const abbreviations = word_set("""
+pub const abbreviations = leaf_words(word => word.spelling == :abbreviated).union(word_set("""
   ibid ib id ead iid op cit loc cf al ed eds edn trans tr rev repr comp
-  pp vol vols bd no nos nn fn fol fols ff chap chaps ch chs sec sect bk pt col cols para paras ll
+  pp vol vols bd no nos nn fn chap chaps ch chs sec sect bk pt col cols para paras ll
   fig figs pl app doc esp ser suppl ms mss diss ph univ co inc ltd jr sr st mr mrs dr vs
   jan feb mar apr aug sept oct nov dec
-  """)
+  """))
 
 pub const volume_markers = word_set("vol vols volume bd")
 pub const page_markers = word_set("p pp page pages")
 
 // These come before a number, and say what it counts if that isn't pages.
-pub const division_markers = word_set("""
-  f ff fol fols folio n nn note notes chap chaps ch chs chapter chapters sec sect section § ¶
-  para paras col cols l ll line lines bk book pt part fig figs figure table pl plate no nos doc
-  app appendix
-  """)
+pub const division_markers = leaf_words(word => word.is_marker).union(word_set("""
+  n nn note notes chap chaps ch chs chapter chapters sec sect section § ¶ para paras col cols l ll
+  line lines bk book pt part fig figs figure table pl plate no nos doc app appendix
+  """))
 
 // These can come between the numbers of a list of pages, or after the last one.
 pub const page_joiners = word_set("and & at n nn f ff § ¶")
@@ -118,11 +152,8 @@ pub const source_openers = word_set("letter interview personal email e-mail conv
 // With a number after it, one of these is part of an archive's shelf mark.
 pub const shelf_words = word_set("box folder file reel carton ms mss")
 
-// These number a work's leaves or pages too. Not all of them are read as a locator's.
-pub const leaf_markers = word_set("pg pag sig sigs fol fols folio")
-
-// These are read as "fol." is, but only before a number. Elsewhere they can end a sentence.
-pub const clipped_leaves = word_set("fo fos mm")
+// These number a work's pages too, though they aren't read as a locator's.
+pub const unread_page_markers = word_set("pg pag sig sigs")
 
 // These can come between a shorthand and its page.
 pub const page_leads = word_set("at esp especially here e g see above supra")
