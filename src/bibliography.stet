@@ -7,6 +7,7 @@ import ./abbreviations { Abbreviations }
 import ./authors
 import ./bylines { Byline }
 import ./citations
+import ./credits
 import ./dates { Date }
 import ./locators
 import ./resolver { Resolver }

@@ -45,7 +45,7 @@ fn has_title_at(passage: Passage, at: Int, line: Str) -> Bool {
   if title.is_marked() or authors.is_initial(passage, at - 2) { return true }
 
   is_detail = passage.is_number(at)
-    or names_role_or_edition(passage, at)
+    or credits.surely_begins(passage, at)
     or passage.key(at + 1) is "edition" | "edn"
     or locators.read(passage, at)?.1 == title.end
   not is_detail and not only_says_where(passage, title, line)

@@ -24,7 +24,7 @@ fn Parts.has_own_title(self, passage: Passage) -> Bool {
 
 fn split(passage: Passage, from: Int) -> Parts? {
   starts_title = passage.is_capitalized(from) or passage.is_number(from) or is_marked(passage, from)
-  if not starts_title or names_role_or_edition(passage, from) { return none }
+  if not starts_title or credits.surely_begins(passage, from) { return none }
 
   (date_at, end) = try find_last_date(passage, from)
   is_in_parentheses = passage.kind(date_at) == :parenthesis
@@ -154,7 +154,7 @@ fn ends_part(passage: Passage, part: Part, next: Int) -> Bool {
   may_end = passage.is_abbreviated(last) or passage.key(last) is "?" | "!"
   may_end
     and not passage.is_lower_case(next)
-    and (opens_detail(passage, next) or ends_edition(passage, last))
+    and (opens_detail(passage, next) or credits.ends_edition(passage, last))
 }
 
 // `"Race" and Empire` is one title.
@@ -226,7 +226,7 @@ fn has_date(passage: Passage, part: Part) -> Bool {
 }
 
 fn opens_detail(passage: Passage, at: Int) -> Bool {
-  names_role_or_edition(passage, at)
+  credits.surely_begins(passage, at)
     or opens_book(passage, at)
     or (vocabulary.volume_markers.has(passage.key(at))
       and locators.read_volume(passage, at) is not none)
@@ -262,28 +262,13 @@ fn without_pages(passage: Passage, detail: Part) -> (Part, Text?) {
 
 fn follows_editor(passage: Passage, from: Int, to: Int) -> Bool {
   for at in from..to {
-    if read_role(passage, at) is some((_, end)) and (at == from or passage.key(end - 1) == "by") {
+    if credits.shorten_role(passage, at) is some((_, end))
+        and (at == from or passage.key(end - 1) == "by") {
       return true
     }
   }
 
   false
-}
-
-fn names_role_or_edition(passage: Passage, at: Int) -> Bool {
-  has_role = passage.key(at) is "edited" | "translated"
-    and passage.key(at + 1) is "by" | "and" | "with" | "from"
-  not passage.is_italic(at)
-    and (has_role or read_role(passage, at) is not none or ends_edition(passage, at + 1))
-}
-
-// As in "2nd ed.", "Rev. ed." and "3 vols.".
-fn ends_edition(passage: Passage, at: Int) -> Bool {
-  passage.key(at) is "ed" | "edn" | "vols"
-    and passage.is_abbreviated(at)
-    and passage.is_lower_case(at)
-    and passage.kind(at - 1) == :word
-    and passage.key(at - 1) != "and"
 }
 
 fn is_marked(passage: Passage, at: Int) -> Bool {

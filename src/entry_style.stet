@@ -110,7 +110,7 @@ fn part_wording(passage: Passage, part: Part, is_title: Bool = false) -> Text {
       passage.is_lower_case(at) and (not is_title or passage.kind(at - 1) == :comma)
     }
 
-    (wording, end) = (if may_be_role { read_role(passage, at) } else { none })
+    (wording, end) = (if may_be_role { credits.shorten_role(passage, at) } else { none })
       else (passage.wording(at, passage.skip_group(at)), passage.skip_group(at))
     text.add(wording)
     at = end
@@ -119,24 +119,6 @@ fn part_wording(passage: Passage, part: Part, is_title: Bool = false) -> Text {
   // The period that ends the part may be inside its italics, or have been taken for an initial's.
   text.add(italics_end(passage, part.end))
   if is_regnal_number(passage, part.end - 1) { text.trim_suffix(".") } else { text }
-}
-
-// Shortens "edited by", "translated by" and "edited and translated by".
-fn read_role(passage: Passage, at: Int) -> (Text, Int)? {
-  role = try short_role(passage.key(at))
-  if passage.is_italic(at) { return none }
-  if passage.key(at + 1) == "by" { return (role, at + 2) }
-  if passage.is_abbreviated(at) { return (role, at + 1) }
-
-  other = try short_role(passage.key(at + 2))
-  if passage.key(at + 1) != "and" or passage.key(at + 3) != "by" { return none }
-  ("{role} and {other}", at + 4)
-}
-
-table short_role(word: Str) -> Str? {
-  "edited" or "ed"        => "ed."
-  "translated" or "trans" => "trans."
-  else                    => none
 }
 
 // The text ends with its date. It's read as it would be in a note, so that it's the same work as

@@ -71,25 +71,23 @@ const longest_credit = 5  // The words of "2nd rev. and enlarged ed.".
 
 // Skips "trans. Bo Bell", "Bo Bell (ed.)", "2nd ed." or "new edition by Bo Bell".
 fn skip_credit(passage: Passage, from: Int) -> Int? {
-  if names_role(passage, from) { return skip_names(passage, from) }
+  if credits.is_credit_word(passage, from) { return skip_names(passage, from) }
   if vocabulary.connectives.has(passage.key(from)) { return none }
 
   for at in from..from + longest_credit {
     if passage.kind(at) != :word { return none }
-    if names_role(passage, at) {
+    if credits.is_credit_word(passage, at) {
       return if passage.key(at + 1) == "by" { skip_names(passage, at) } else { at + 1 }
     }
 
-    if passage.closer(at + 1) == at + 3 and names_role(passage, at + 2) { return at + 4 }
-    if passage.kind(at + 1) == :comma and names_role(passage, at + 2) { return at + 3 }
+    if passage.closer(at + 1) == at + 3 and credits.is_credit_word(passage, at + 2) {
+      return at + 4
+    }
+
+    if passage.kind(at + 1) == :comma and credits.is_credit_word(passage, at + 2) { return at + 3 }
   }
 
   none
-}
-
-fn names_role(passage: Passage, at: Int) -> Bool {
-  vocabulary.editor_roles.has(passage.key(at))
-    or passage.key(at) is "edited" | "translated" | "revised" | "rev" | "edition" | "edn"
 }
 
 // Skips a role and its names. A comma is only among them if an "and" closes the list.
@@ -97,10 +95,10 @@ fn skip_names(passage: Passage, role: Int) -> Int {
   var end = role + 1, is_open = false, is_closed = false
   for at in role + 1..passage.size() {
     if passage.kind(at) == :comma and passage.key(at + 1) is not "jr" | "sr" {
-      if is_closed or names_role(passage, at + 1) { break }
+      if is_closed or credits.is_credit_word(passage, at + 1) { break }
       is_open = true
     } else if passage.key(at) is "and" | "&" | "et" {
-      (is_open, is_closed) = (false, not names_role(passage, at - 1))
+      (is_open, is_closed) = (false, not credits.is_credit_word(passage, at - 1))
     } else if not may_be_in_credit(passage, at) {
       break
     }
@@ -116,7 +114,7 @@ fn may_be_in_credit(passage: Passage, at: Int) -> Bool {
   if passage.is_italic(at) or key is "in" | "as" or vocabulary.signals.has(key) { return false }
 
   passage.is_capitalized(at)
-    or names_role(passage, at)
+    or credits.is_credit_word(passage, at)
     or vocabulary.minor_words.has(key)
     or vocabulary.name_particles.has(key)
     or key.starts_with("d'")

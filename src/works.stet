@@ -3,6 +3,7 @@ part imprints, law_style
 
 import unicode
 import ./authors { Authors }
+import ./credits
 import ./dates { Date }
 import ./locators { Locator }
 import ./titles { Title, is_year }
@@ -350,7 +351,7 @@ fn usual_layout(passage: Passage, title: Title, date: (Int, Dating)) -> Layout {
       and locators.read_volume(passage, title.end + 1) is some((volume, volume_end))
       and passage.kind(volume_end) == :comma
       and volume_end + 1 < date_at
-      and names_editor_or_edition(passage, volume_end + 1) {
+      and credits.may_begin(passage, volume_end + 1) {
     return Layout {
       ..layout,
       details_end: title.end,
@@ -367,12 +368,6 @@ fn usual_layout(passage: Passage, title: Title, date: (Int, Dating)) -> Layout {
   }
 
   layout
-}
-
-fn names_editor_or_edition(passage: Passage, at: Int) -> Bool {
-  vocabulary.editor_roles.has(passage.key(at))
-    or passage.key(at) is "edited" | "translated"
-    or passage.key(at + 1) is "ed" | "edn"
 }
 
 fn kind_of(
