@@ -71,7 +71,7 @@ fn Bibliography.add_abbreviation(edit self, abbreviation: Str, wording: Str) {
 // Returns none if this isn't an entry, and fails if it has a dash that stands for nobody.
 fn Bibliography.read_entry(edit self, line: Str) -> Work? {
   passage = Passage(line)
-  if bylines.skip_dash(passage) is some(end) {
+  if passage.skip_long_dash(0) is some(end) {
     byline = @last_byline else fail Problem.no_authors
     repeated = try byline.repeated(passage, end)
     if byline.is_in_note_form and read_as_note_by(passage, repeated) is some(work) { return work }

@@ -68,13 +68,6 @@ fn read_list(
   }
 }
 
-// Returns the position after the "———" or "---" that the entry begins with.
-pub fn skip_dash(passage: Passage) -> Int? {
-  var end = 0
-  while passage.kind(end) == :dash { end += 1 }
-  if end >= 2 or passage.key(0) is "⸺" | "⸻" { end } else { none }
-}
-
 // Returns these authors as a dash repeats them. It may have a role of its own.
 pub fn Byline.repeated(self, passage: Passage, dash_end: Int) -> Byline? {
   (role, end) = read_role(passage, dash_end)

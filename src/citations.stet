@@ -313,16 +313,35 @@ fn read_full(
     return none
   }
 
-  full =
-    with_pages(passage, reading, role, publication => :full(Work { authors: cited, publication }))
+  full_or_short(
+    passage,
+    reading,
+    role,
+    whole,
+    publication => :full(Work { authors: cited, publication }),
+    title => :short(Clue { authors: cited, title }),
+  )
+}
+
+// Finishes a full citation, and adds its other reading if it could be a shortened one. Both forms
+// depend on who wrote it.
+fn full_or_short(
+  passage: Passage,
+  reading: works.Reading,
+  role: Str,
+  whole: Title,
+  full_form: fn(Publication) -> Form,
+  short_form: fn(List<Text>) -> Form,
+) -> Match {
+  full = with_pages(passage, reading, role, full_form)
   if not reading.may_be_shortened { return full }
 
   title = without_pages(passage, whole) else return full
-  clue = Clue { authors: cited, title: title.keywords(passage) }
-  Match { ..full, alternative: Box.of(with_usual_place(passage, :short(clue), title.end)) }
+  shortened = with_usual_place(passage, short_form(title.keywords(passage)), title.end)
+  Match { ..full, alternative: Box.of(shortened) }
 }
 
-// Finishes a full citation, whose form depends on who wrote the publication.
+// Reads the pages and any nickname after a publication.
 fn with_pages(
   passage: Passage,
   reading: works.Reading,

@@ -59,11 +59,9 @@ fn skip_idem(passage: Passage, at: Int, context: Context) -> Int? {
     return if is_mark { at + 1 } else { none }
   }
 
+  // In a note, unlike an entry, a dash can also be the punctuation of prose.
   if context == :prose or passage.kind(at - 1) == :dash { return none }
-
-  var end = at
-  while passage.kind(end) == :dash { end += 1 }
-  if end - at >= 2 or key is "⸺" | "⸻" { end } else { none }
+  passage.skip_long_dash(at)
 }
 
 fn read_idem_title(passage: Passage, mark_end: Int, context: Context) -> Match? {
@@ -104,14 +102,17 @@ fn says_loc_cit(passage: Passage, from: Int) -> Bool {
   passage.key(from) == "loc" or passage.key(from + 1) == "loc"
 }
 
+// Unlike read_full, this doesn't ask whether it's credible. The idem shows that it's a citation.
 fn read_idem_full(passage: Passage, role: Str, whole: Title) -> Match? {
   reading = try read_publication(passage, whole)
-  full = with_pages(passage, reading, role, publication => :idem_full(publication))
-  if not reading.may_be_shortened { return full }
-
-  title = without_pages(passage, whole) else return full
-  shortened = with_usual_place(passage, :idem_short(title.keywords(passage)), title.end)
-  Match { ..full, alternative: Box.of(shortened) }
+  full_or_short(
+    passage,
+    reading,
+    role,
+    whole,
+    full => :idem_full(full),
+    title => :idem_short(title),
+  )
 }
 
 // "Id., May 5, 1920, 7" gives a date, but "Idem, May 1968 (Paris, 1998)" gives a title.

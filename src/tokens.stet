@@ -114,6 +114,13 @@ pub fn Passage.skip_comma(self, at: Int) -> Int {
   if @kind(at) == :comma { at + 1 } else { at }
 }
 
+// Returns the position after the "———" or "---" that begins here, which can stand for an author.
+pub fn Passage.skip_long_dash(self, at: Int) -> Int? {
+  var end = at
+  while @kind(end) == :dash { end += 1 }
+  if end - at >= 2 or @key(at) is "⸺" | "⸻" { end } else { none }
+}
+
 // Returns the position after this token, or after the whole parenthesis or quotation that it opens.
 pub fn Passage.skip_group(self, at: Int) -> Int { (@closer(at) else at) + 1 }
 
