@@ -1,7 +1,7 @@
 // The abbreviations that a bibliography gives to works, such as "CJ" and "Plato, Rep.", and where
 // they are in a note. Each is compared by its spelling, which leaves out its italics and spacing.
 import ./titles
-import ./tokens { Mention, Passage }
+import ./tokens { Mention, Passage, without_italics }
 
 pub type Abbreviations {
   spellings: Set<Text> = Set(),
@@ -84,6 +84,6 @@ fn Abbreviations.longest_at(self, passage: Passage, from: Int) -> Mention? {
 
 // Whether a period is part of its word's token depends on what follows, so it's always split off.
 fn pieces(passage: Passage, at: Int) -> List<Text> {
-  wording = passage.wording(at, at + 1).replace("*", "").replace("_", "").replace("’", "'")
+  wording = without_italics(passage.wording(at, at + 1)).replace("’", "'")
   if passage.is_abbreviated(at) { ["{wording.trim_suffix(".")} ", ". "] } else { ["{wording} "] }
 }

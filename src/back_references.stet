@@ -115,7 +115,7 @@ fn read_free_place(passage: Passage, start: Int) -> (Locator, Int)? {
 
   as_volume = locators.as_volume(passage, start, end)
   var pages = passage.wording(start, end)
-  if passage.continues_italics(start - 1) { pages = pages.replace("*", "").replace("_", "") }
+  if passage.continues_italics(start - 1) { pages = without_italics(pages) }
   (Locator { pages, as_volume }, end)
 }
 

@@ -12,7 +12,7 @@ import ./locators { Locator, says_manuscript }
 import ./notes
 import ./resolver { Resolver }
 import ./titles { Title, starts_author_and_title }
-import ./tokens { Mention, Passage }
+import ./tokens { Mention, Passage, without_italics }
 import ./unreadable
 import ./vocabulary
 import ./works { Publication, Work }

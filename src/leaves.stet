@@ -48,7 +48,7 @@ pub fn shelf_mark_of(place: Str) -> Text? {
   if not has_shelf_mark(passage, 0, end) { return none }
 
   mark = passage.wording(0, end)
-  if passage.continues_italics(end - 1) { mark.replace("*", "").replace("_", "") } else { mark }
+  if passage.continues_italics(end - 1) { without_italics(mark) } else { mark }
 }
 
 // "P. Smith", "p.m." and "n.p." have no page.

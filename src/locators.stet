@@ -4,7 +4,7 @@ part leaves
 import unicode
 import ./dates
 import ./titles
-import ./tokens { Passage }
+import ./tokens { Passage, without_italics }
 import ./vocabulary
 
 // `pages` is as it was written, less any "p." or "pp.". It may name a folio or a chapter instead.
@@ -376,6 +376,6 @@ pub fn is_large_roman(passage: Passage, at: Int) -> Bool {
 
 // The period after a numeral such as x. is taken for an initial's, and isn't part of the number.
 fn numbers_wording(passage: Passage, from: Int, to: Int) -> Text {
-  wording = passage.wording(from, to).replace("*", "").replace("_", "")
+  wording = without_italics(passage.wording(from, to))
   if is_roman(passage, to - 1) { wording.trim_suffix(".") } else { wording }
 }

@@ -195,6 +195,8 @@ fn Lexer.char_before(self) -> Char {
 
 const italics_marks = ascii_set("*_")
 
+pub fn without_italics(wording: Str) -> Text { wording.replace("*", "").replace("_", "") }
+
 fn Lexer.read_italics_mark(edit self) {
   var end = @text.skip(@at, italics_marks)
   if @italics is some(open) and not @char_before().is_space() {
