@@ -2,6 +2,7 @@
 // they are in a note. Each is compared by its spelling, which leaves out its italics and spacing.
 import ./titles
 import ./tokens { Mention, Passage, without_italics }
+import ./dates
 
 pub type Abbreviations {
   spellings: Set<Text> = Set(),
@@ -52,7 +53,7 @@ fn is_inside_title(passage: Passage, at: Int) -> Bool {
 // As in "88 HLR 1457" and `Scott, "Gender," AHR 91, 1060`, which have no date to make them full
 // citations. A quotation that isn't a title has words of prose, and no author just before it.
 fn names_journal(passage: Passage, at: Int) -> Bool {
-  if passage.key(at - 1).to_int() is not none { return not titles.is_year(passage, at - 1) }
+  if passage.key(at - 1).to_int() is not none { return not dates.is_year(passage, at - 1) }
 
   closer = if passage.kind(at - 1) == :comma { at - 2 } else { at - 1 }
   ends_quotation = passage.kind(closer) == :closer and passage.key(closer) is not ")" | "]"

@@ -11,7 +11,7 @@ import ./credits
 import ./dates { Date }
 import ./locators
 import ./resolver { Resolver }
-import ./titles { Title, is_year }
+import ./titles { Title }
 import ./tokens { Passage }
 import ./unreadable
 import ./vocabulary

@@ -1,5 +1,5 @@
-// Reads a date, as far as it's needed to tell one issue of a periodical from another.
-import ./titles { is_year }
+// Says what a year is, and reads a date as far as it's needed to tell one issue of a periodical
+// from another.
 import ./tokens { Passage }
 import ./vocabulary
 
@@ -20,6 +20,24 @@ pub fn Date.differs_from(self, other: Date) -> Bool {
 
 fn differ<T: Equal>(ours: T?, theirs: T?) -> Bool {
   ours is not none and theirs is not none and ours != theirs
+}
+
+// Nothing was printed before about 1450, but a title can name a year that's earlier. A number of
+// three figures is more likely a page.
+const first_year_in_titles = 1000
+const first_year_in_print = 1450
+const last_year = 2100
+
+// Says whether this could be the year of a publication.
+pub fn is_year(passage: Passage, at: Int) -> Bool {
+  passage.key(at).to_int() is some(number)
+    and first_year_in_print <= number <= last_year
+    and not passage.is_high_page(at)
+}
+
+// Says whether this could be any year that's named, as in "Hastings, 1066".
+pub fn is_like_year(number: Int?) -> Bool {
+  number is some(year) and first_year_in_titles <= year <= last_year
 }
 
 // Reads "May 5, 1920", "5th of May", "5/5/1920", "May 1920" or "1920". Returns it with the position

@@ -104,7 +104,7 @@ fn skip_date(passage: Passage, at: Int) -> Int? {
 
   if passage.key(at) == "n" and passage.key(at + 1) == "d" { return at + 2 }
   if passage.key(at) == "forthcoming" { return at + 1 }
-  if not is_year(passage, at) or passage.is_italic(at) { return none }
+  if not dates.is_year(passage, at) or passage.is_italic(at) { return none }
 
   if passage.kind(at + 1) == :dash and passage.is_number(at + 2) { at + 3 } else { at + 1 }
 }
@@ -222,7 +222,7 @@ fn has_date(passage: Passage, part: Part) -> Bool {
     if works.dating_of(passage, at) is not none { return true }
   }
 
-  is_year(passage, part.end - 1) and passage.kind(part.end - 2) == :comma
+  dates.is_year(passage, part.end - 1) and passage.kind(part.end - 2) == :comma
 }
 
 fn opens_detail(passage: Passage, at: Int) -> Bool {
@@ -246,7 +246,7 @@ fn without_pages(passage: Passage, detail: Part) -> (Part, Text?) {
     if not is_set_off or passage.is_italic(first) { continue }
 
     (locator, end) = locators.read(passage, at) else continue
-    is_page = passage.is_number(first) and passage.key(first).to_int() is not some(1000..=2100)
+    is_page = passage.is_number(first) and not dates.is_like_year(passage.key(first).to_int())
     is_plain = is_page
       or (passage.is_number(first) and follows_editor(passage, detail.start, at))
       or vocabulary.page_markers.has(passage.key(first))

@@ -43,7 +43,7 @@ fn find_high_page(
 
 // No other number goes with it, as one does in "1902, 4", "1902/3" and "1500 (York, 1990)".
 fn is_lone_year(passage: Passage, at: Int) -> Bool {
-  titles.is_year(passage, at)
+  dates.is_year(passage, at)
     and locators.read(passage, at + 1) is none
     and not (passage.kind(at + 1) == :symbol and passage.is_number(at + 2))
     and works.dating_of(passage, at + 1) != :imprint

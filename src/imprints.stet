@@ -43,7 +43,7 @@ fn skip_year(passage: Passage, at: Int) -> Int? {
     }
   }
 
-  if passage.key(at).to_int() is some(1000..=2100) { skip_range(passage, at) } else { none }
+  if dates.is_like_year(passage.key(at).to_int()) { skip_range(passage, at) } else { none }
 }
 
 fn skip_range(passage: Passage, number: Int) -> Int {

@@ -74,7 +74,7 @@ fn law_dating(passage: Passage, opener: Int) -> Dating? {
   year = (try passage.closer(opener)) - 1
   role = if passage.kind(year - 1) == :comma { year - 2 } else { year - 1 }
   has_role = passage.key(role) is "ed" | "eds" | "trans" and passage.is_abbreviated(role)
-  if is_year(passage, year) and (year == opener + 1 or has_role) {
+  if dates.is_year(passage, year) and (year == opener + 1 or has_role) {
     dating_of(passage, opener)
   } else {
     none
@@ -126,7 +126,7 @@ fn can_begin_pages(passage: Passage, at: Int) -> Bool {
 // Returns the pages in start..end, and where the wording before them ends. What could be a year, as
 // in "The Century of Revolution 1603-1714", is left in the title.
 fn read_law_pages(passage: Passage, start: Int, end: Int) -> (Locator, Int)? {
-  if passage.key(start).to_int() is some(1000..=2100) and not passage.is_high_page(start) {
+  if dates.is_like_year(passage.key(start).to_int()) and not passage.is_high_page(start) {
     return none
   }
 

@@ -1,6 +1,7 @@
 // Finds the notes in a book's text. A note is kept as a position in that text, so that whatever
 // isn't rewritten can be copied exactly.
 import unicode
+import ./dates
 import ./vocabulary
 
 pub data Note {
@@ -187,7 +188,7 @@ fn Label.may_come_after(self, last: Label?) -> Bool {
   @style == :markdown or @follows(before) or (@style == before.style and not @is_like_year())
 }
 
-fn Label.is_like_year(self) -> Bool { @style != :markdown and @number is some(1000..=2100) }
+fn Label.is_like_year(self) -> Bool { @style != :markdown and dates.is_like_year(@number) }
 
 fn Label.looks_like(self, other: Label) -> Bool {
   @style == other.style and @is_indented == other.is_indented

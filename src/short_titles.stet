@@ -55,7 +55,7 @@ fn read_short_pages(passage: Passage, from: Int, follows_marked_title: Bool) -> 
     return (locator, end)
   }
 
-  is_year = titles.is_year(passage, passage.skip_comma(from))
+  is_year = dates.is_year(passage, passage.skip_comma(from))
   is_page = if follows_marked_title {
     passage.kind(from) == :comma or not locators.runs_into_prose(passage, end)
   } else {

@@ -3,6 +3,7 @@ import ./authors
 import ./locators
 import ./tokens { Passage }
 import ./vocabulary
+import ./dates
 
 pub type Style =
   | quoted
@@ -37,7 +38,7 @@ pub fn read(passage: Passage, start: Int) -> Title? {
 }
 
 fn read_plain(passage: Passage, start: Int) -> Title? {
-  is_year_title = is_year(passage, start) and passage.kind(start + 1) is :colon | :parenthesis
+  is_year_title = dates.is_year(passage, start) and passage.kind(start + 1) is :colon | :parenthesis
   if passage.is_capitalized(start) or is_year_title { read_words(passage, start) } else { none }
 }
 
@@ -73,7 +74,7 @@ fn ends_title(passage: Passage, at: Int) -> Bool {
 // "Guns, Germs, and Steel" and "England, 1485–1603" go on, but "Making, and Hill" doesn't.
 fn continues_after_comma(passage: Passage, at: Int, has_comma: Bool) -> Bool {
   if passage.key(at) is "and" | "or" { return has_comma and passage.is_capitalized(at + 1) }
-  if is_year(passage, at) { return passage.kind(at + 1) == :dash }
+  if dates.is_year(passage, at) { return passage.kind(at + 1) == :dash }
 
   // Whether a lettered page ends a title depends on what follows, so that's left to the caller.
   passage.is_capitalized(at)
@@ -94,12 +95,6 @@ pub fn Title.ending_at(self, passage: Passage, end: Int) -> Title {
   }
 
   Title { start: @start, end, style: :capitalized }
-}
-
-pub fn is_year(passage: Passage, at: Int) -> Bool {
-  passage.key(at).to_int() is some(number)
-    and 1450 <= number <= 2100
-    and not passage.is_high_page(at)
 }
 
 // Says whether this is a lower-case word that a capitalized title or a reference wouldn't have.

@@ -78,7 +78,7 @@ fn is_bare_page(passage: Passage, at: Int) -> Bool {
   could_number_page(passage, at)
     and not begins_phrase
     and not locators.is_pronoun(passage, at)
-    and not titles.is_year(passage, at)
+    and not dates.is_year(passage, at)
     and not locators.runs_into_prose(passage, at + 1)
 }
 

@@ -5,6 +5,7 @@ import ./titles
 import ./tokens { Passage }
 import ./vocabulary
 import ./works
+import ./dates
 
 // Takes a clause, or the rest of one, with no citation in it. Returns the tokens of the reference.
 pub fn find(passage: Passage, from: Int, to: Int, follows_citation: Bool) -> (Int, Int)? {
@@ -77,7 +78,7 @@ fn is_telltale(passage: Passage, at: Int) -> Bool {
   is_author_and_date = passage.is_capitalized(at)
     and not vocabulary.months.has(passage.key(at))
     and not vocabulary.common_words.has(passage.key(at))
-    and titles.is_year(passage, at + 1)
+    and dates.is_year(passage, at + 1)
     and passage.kind(at + 2) is :comma | :colon
     and locators.is_page_number(passage, at + 3)
   is_lifetime = passage.kind(at + 2) == :dash
@@ -98,7 +99,7 @@ fn is_terse_with_number(passage: Passage, start: Int, end: Int) -> Bool {
   positions = unquoted(passage, start, end)
   ends_with_page = passage.kind(end - 2) == :comma
     and locators.is_page_number(passage, end - 1)
-    and not titles.is_year(passage, end - 1)
+    and not dates.is_year(passage, end - 1)
   ends_with_page
     or (positions.any(at => locators.is_page_number(passage, at))
       and not positions.any(at => titles.is_prose_word(passage, at)))

@@ -6,7 +6,7 @@ import ./authors { Authors }
 import ./credits
 import ./dates { Date }
 import ./locators { Locator }
-import ./titles { Title, is_year }
+import ./titles { Title }
 import ./tokens { Passage }
 import ./vocabulary
 
@@ -328,7 +328,7 @@ fn main_keywords(passage: Passage, from: Int, to: Int) -> List<Text> {
 fn years_in(passage: Passage, from: Int, to: Int) -> List<Int> {
   var years = List<Int>()
   for at in from..to {
-    if is_year(passage, at) and passage.key(at).to_int() is some(year) { years.push(year) }
+    if dates.is_year(passage, at) and passage.key(at).to_int() is some(year) { years.push(year) }
   }
 
   years
@@ -451,7 +451,7 @@ fn is_numbered_as_issue(passage: Passage, title: Title, layout: Layout) -> Bool 
 
   is_name = passage.is_capitalized(at) and passage.kind(at - 1) != :comma  // As in "Henry VIII".
   not is_name
-    and not is_year(passage, at)
+    and not dates.is_year(passage, at)
     and passage.kind(at - 1) != :dash
     and not vocabulary.volume_markers.has(passage.key(at - 1))
 }
@@ -543,7 +543,7 @@ fn find_date_after_period(passage: Passage, title: Title) -> Int? {
 fn has_pages_next(passage: Passage, title: Title) -> Bool {
   (locator, end) = locators.read(passage, title.end) else return false
   locator.pages is not none
-    and not is_year(passage, passage.skip_comma(title.end))
+    and not dates.is_year(passage, passage.skip_comma(title.end))
     and not locators.is_lettered_page(passage, passage.skip_comma(title.end))
     and not locators.runs_into_prose(passage, end)
     and dating_of(passage, end) != :imprint
@@ -584,7 +584,7 @@ fn is_in_journal_name(passage: Passage, stop: Int, title: Title) -> Bool {
 }
 
 fn is_bare_date(passage: Passage, at: Int) -> Bool {
-  is_year(passage, at)
+  dates.is_year(passage, at)
     and not passage.is_italic(at)
     and passage.kind(at + 1) != :dash
     and (passage.kind(at - 1) == :comma or vocabulary.months.has(passage.key(at - 1)))
@@ -597,8 +597,8 @@ pub fn dating_of(passage: Passage, opener: Int) -> Dating? {
   if passage.key(opener + 1) is "see" | "in" | "ibid" { return none }
 
   last = if passage.kind(closer - 1) == :closer { closer - 2 } else { closer - 1 }
-  ends_with_date = is_year(passage, last)
-    or (passage.kind(last - 1) == :dash and is_year(passage, last - 2))
+  ends_with_date = dates.is_year(passage, last)
+    or (passage.kind(last - 1) == :dash and dates.is_year(passage, last - 2))
     or (passage.key(last - 1) == "n" and passage.key(last) == "d")
     or passage.key(last) == "forthcoming"
   if not ends_with_date { return none }
