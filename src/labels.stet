@@ -17,8 +17,8 @@ type Label {
   style: LabelStyle,
   rest: Str,
   line: Int,
-  is_indented: Bool,
-  may_be_title: Bool,
+  is_indented: Bool,  // These two are its line's.
+  is_set_as_title: Bool,
 }
 
 fn read_labels(lines: [Line]) -> List<Label> {
@@ -32,7 +32,7 @@ fn read_labels(lines: [Line]) -> List<Label> {
       rest: unicode.trim(rest),
       line: index,
       is_indented: line.is_indented,
-      may_be_title: is_set_as_title(lines, index),
+      is_set_as_title: line.is_set_as_title,
     })
   }
 
@@ -119,9 +119,7 @@ fn Label.starts_note(self, above: Str, last: Label?, next: Label?) -> Bool {
 
   if last is some(before) and @follows(before) {
     is_cut_off = not above.is_empty() and not ends_sentence(above)
-    comes_again = next is some(after)
-      and after.number == number
-      and not (after.may_be_title and not ends_with_word(above))
+    comes_again = next is some(after) and after.takes_number_of(self, above)
     doubts = [is_odd, is_cut_off, comes_again].count(doubt => doubt)
     return not awaits_number(above) and doubts < 2
   }
@@ -139,6 +137,13 @@ fn Label.starts_note(self, above: Str, last: Label?, next: Label?) -> Bool {
   }
 
   @stands_out(above) and (above.is_empty() or not is_odd)
+}
+
+// Says whether this label could be the real note with the earlier one's number. A chapter's title
+// can't, since "3. The Terror" may well follow note 3. But if the line `above` the earlier label
+// breaks off after a word, that was more likely wrapped, and this is a last note with no period.
+fn Label.takes_number_of(self, earlier: Label, above: Str) -> Bool {
+  @number == earlier.number and (not @is_set_as_title or ends_with_word(above))
 }
 
 // Says whether this could only be a label, going by the line above alone.

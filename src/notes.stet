@@ -19,7 +19,12 @@ pub fn plain_label(label: Str) -> Text {
   "{number}"
 }
 
-type Line { text: Str, start: Int, is_indented: Bool }
+type Line {
+  text: Str,
+  start: Int,
+  is_indented: Bool,
+  is_set_as_title: Bool = false,  // It's laid out as a later chapter's title would be.
+}
 
 fn Line.end(self) -> Int { @start + @text.size }
 
@@ -49,6 +54,7 @@ fn trimmed_lines(book: Str) -> List<Line> {
     start += line.size + 1
   }
 
+  for index in 0..lines.size { lines[index].is_set_as_title = is_set_as_title(lines, index) }
   lines
 }
 
@@ -70,48 +76,67 @@ fn count_text(lines: [Line]) -> Int {
 }
 
 fn labeled_notes(lines: [Line], labels: [Label]) -> List<Note> {
-  var notes = List<Note>(), chapter = 1, is_in_note = false
-  var last: Label? = none  // That of the last note that has a number.
-  var next = 0             // The first label that's still to be considered.
+  var splitter = Splitter { lines, labels }
   for index, line in lines {
     if line.text.is_empty() { continue }
-    if last is some(open)
-        and is_set_as_title(lines, index)
-        and not open.is_carried_on_by(line.text) {
-      first = if labels[next].line == index { next + 1 } else { next }
-      if begins_chapter(labels[first..], open) {
-        (next, is_in_note) = (first, false)
-        continue
+
+    match splitter.kind_of(index) {
+      :heading => splitter.is_in_note = false
+      :first_of_note => splitter.begin_note()
+      :first_of_list(items) => {
+        splitter.next += items
+        splitter.extend_note(line)
       }
+      :text => splitter.extend_note(line)
     }
 
-    above = if is_in_note { lines[index - 1].text } else { "" }
-
-    if labels.get(next) is some(label) and label.line == index {
-      items = if is_in_note and last is some(open) { list_size(labels[next..], open) } else { 0 }
-      next += max(items, 1)
-      if items == 0 and label.starts_note(above, last, labels.get(next)) {
-        if label.number is some(number) {
-          if last?.number is some(before) and number <= before { chapter += 1 }
-          last = label
-        }
-
-        start = line.end() - label.rest.size
-        notes.push(Note { label: label.name, chapter, start, end: line.end() })
-        is_in_note = true
-        continue
-      }
-    }
-
-    if not is_in_note { continue }
-
-    if looks_like_heading(line.text) {
-      end = labels[next..].first_where(label => label.may_come_after(last))?.line else lines.size
-      if is_heading(lines[index..end], above) { is_in_note = false }
-    }
-
-    if is_in_note { notes[notes.size - 1].end = line.end() }
+    if splitter.has_label(index) { splitter.next += 1 }
   }
 
-  notes
+  splitter.notes
+}
+
+type LineKind = heading | first_of_note | first_of_list(items: Int) | text
+
+// How far the lines of a book with labels have been sorted into notes.
+type Splitter {
+  lines: [Line],
+  labels: [Label],
+  next: Int = 0,  // The first label that may yet begin a note.
+  notes: List<Note> = [],
+  chapter: Int = 1,
+  last: Label? = none,       // That of the last note that has a number.
+  is_in_note: Bool = false,  // A note has begun, and there's been no heading since.
+}
+
+fn Splitter.kind_of(self, index: Int) -> LineKind {
+  later = @labels[if @has_label(index) { @next + 1 } else { @next }..]
+  if is_chapter_title(@lines[index], @last, later) { return :heading }
+  if @is_in_note and is_worded_heading(@lines, index, @last, later) { return :heading }
+  if not @has_label(index) { return :text }
+
+  items = if @is_in_note and @last is some(open) { list_size(@labels[@next..], open) } else { 0 }
+  if items > 0 { return :first_of_list(items) }
+
+  above = if @is_in_note { @lines[index - 1].text } else { "" }
+  if @labels[@next].starts_note(above, @last, later.first()) { :first_of_note } else { :text }
+}
+
+fn Splitter.has_label(self, index: Int) -> Bool { @labels.get(@next)?.line == index }
+
+fn Splitter.begin_note(edit self) {
+  label = @labels[@next]
+  if label.number is some(number) {
+    if @last?.number is some(before) and number <= before { @chapter += 1 }
+    @last = label
+  }
+
+  end = @lines[label.line].end()
+  @notes.push(Note { label: label.name, chapter: @chapter, start: end - label.rest.size, end })
+  @is_in_note = true
+}
+
+// Text before the first note, or between a heading and the next note, is in no note.
+fn Splitter.extend_note(edit self, line: Line) {
+  if @is_in_note { @notes[@notes.size - 1].end = line.end() }
 }
