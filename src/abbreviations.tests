@@ -1,8 +1,7 @@
 import ./bibliography
-import ./examples { counted, printed }
+import ./examples { counted, feudal, printed }
 
 const journals = "Journals of the House of Commons"
-const feudal = "Marc Bloch, Feudal Society (London, 1961)"
 const works = "Karl Marx and Friedrich Engels, Collected Works (London, 1975)"
 
 const given: List<Str> = [

@@ -1,8 +1,6 @@
-import ./examples { counted, printed }
+import ./examples { counted, feudal, orders, printed }
 
-const feudal = "Marc Bloch, Feudal Society (London, 1961)"
 const defeat = "Marc Bloch, Strange Defeat (Oxford, 1949)"
-const orders = "Georges Duby, The Three Orders (Chicago, 1980)"
 
 fn wordings(lines: [Str]) -> List<Text> { read(lines.join("\n")).works.map(work => work.wording()) }
 

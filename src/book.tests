@@ -1,4 +1,7 @@
-import ./examples { counted, customs, last, last_of, making, numbered, printed, world }
+import ./examples {
+  counted, customs, feudal, gender, justices, last, last_of, making, no_match, numbered, orders,
+  printed, riot, strike, world,
+}
 
 test "ibid. inherits the page, unless it has its own" {
   expect last(["{making}, 45.", "Ibid."]) == "{making}, 45"
@@ -313,9 +316,6 @@ test "another edition in law style is another work" {
   expect read(numbered(["{concept} 79 (1961).", later])).works.size == 2
 }
 
-const gender = "Joan Scott, \"Gender,\" AHR 91 (1986)"
-const strike = "\"Strike Ends,\" New York Times, May 3, 1920"
-
 test "an ibid. that names another issue is unresolved, as a whole" {
   notes: List<Str> = [
     "{gender}: 1053.",
@@ -388,7 +388,6 @@ test "another issue isn't given to a book in the same note" {
 
 const albion = "Albion's Fatal Tree (London, 1975)"
 const property = "Douglas Hay, \"Property,\" in {albion}"
-const riot = "Peter Linebaugh, \"The Tyburn Riot,\" in"
 const perspectives = "Peter Burke, ed., New Perspectives (Cambridge, 1991)"
 
 test "an essay in ibid. is a work of its own, in the same book as the essay before it" {
@@ -536,10 +535,6 @@ test "other words before \"in ibid.\" leave it as it is" {
   lead = each("\"Property,\"", "He calls it \"The Bloody Code\"", "Blackstone, quoted")
   expect last([property, "{lead} in ibid., 65."]) == "{property}, 65"
 }
-
-const feudal = "Marc Bloch, Feudal Society (London, 1961)"
-const orders = "Georges Duby, The Three Orders (Chicago, 1980)"
-const justices = "Adam Liptak, \"Justices Weigh Limits,\" New York Times, March 3, 2010"
 
 test "a shortened citation counts when words follow it" {
   notes: List<Str> = [
@@ -900,8 +895,6 @@ test "a date in figures names another issue of a newspaper, and a page of a diar
     "{diary}, 3/5/1666 [was: Ibid., 3/5/1666].",
   ]
 }
-
-const no_match = "[unresolved: it doesn't fit the citation before it]"
 
 test "loc. cit. follows ibid.'s rules for issues" {
   (same, other) = ("Scott, loc. cit., 91 (1986): 1060", "Scott, loc. cit., 92 (1987): 14")

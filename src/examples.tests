@@ -1,4 +1,4 @@
-// Helpers for the tests of whole books.
+// The helpers and the works that the tests of whole books share.
 import ./bibliography
 import ./book
 import ./report
@@ -31,6 +31,23 @@ pub fn last(notes: [Str]) -> Text { last_of(numbered(notes)) }
 pub const making = "E. P. Thompson, The Making of the English Working Class (London, 1963)"
 pub const customs = "E. P. Thompson, Customs in Common (London, 1991)"
 pub const world = "Christopher Hill, The World Turned Upside Down (London, 1972)"
+pub const feudal = "Marc Bloch, Feudal Society (London, 1961)"
+pub const orders = "Georges Duby, The Three Orders (Chicago, 1980)"
+pub const gender = "Joan Scott, \"Gender,\" AHR 91 (1986)"
+pub const strike = "\"Strike Ends,\" New York Times, May 3, 1920"
+pub const justices = "Adam Liptak, \"Justices Weigh Limits,\" New York Times, March 3, 2010"
+pub const riot = "Peter Linebaugh, \"The Tyburn Riot,\" in"  // A book or a shorthand follows.
+
+pub const no_match = "[unresolved: it doesn't fit the citation before it]"
+
+// A bibliography, for shelf marks.
+pub const archives = """
+  TNA = The National Archives
+  HO = Home Office Papers
+  BL = British Library
+  SP = State Papers
+  AP = Adams Papers
+  """
 
 // Shows each citation with the number of the work that it's counted for.
 pub fn counted(notes: [Str], given: [Str] = []) -> List<Text> {

@@ -1,7 +1,5 @@
 // After a work that's dated in parentheses, a page that looks like a year is read like any other.
-import ./examples { counted, last, printed, world }
-
-const feudal = "Marc Bloch, Feudal Society (London, 1961)"
+import ./examples { counted, feudal, last, printed, world }
 
 const earlier_notes: List<Text> = [
   "Marc Bloch, Feudal Society (London, 1961)",

@@ -1,6 +1,6 @@
 // An ibid. that names another issue is never counted for the earlier one. One that names the same
 // issue, or follows a book, still is.
-import ./examples { counted, last, making, printed }
+import ./examples { counted, gender, last, making, printed }
 
 type Small = Int where 1 <= it <= 2  // With so few values, two issues often agree in some.
 
@@ -210,7 +210,6 @@ test "any shorthand counts only for its own issue" (
 }
 
 test "so does a name or a shortened title" {
-  gender = "Joan Scott, \"Gender,\" AHR 91 (1986)"
   short = each("Scott, \"Gender,\"", "Scott, Gender,", "Scott,", "Idem, Gender,")
   expect counted([gender, "{short} 91 (1986): 14.", "{short} 92 (1987): 14."])[1..]
     == ["1: {gender}, 14", "other_work: {short} 92 (1987): 14"]

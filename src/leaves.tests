@@ -1,8 +1,7 @@
 // Leaves, such as "fol. 3" and "m. 4d".
-import ./examples { counted, printed }
+import ./examples { counted, feudal, printed }
 
 const given: List<Str> = ["TNA = Archives", "SP = State Papers"]
-const feudal = "Marc Bloch, Feudal Society (London, 1961)"
 
 const leaf_words: List<Str> = [
   "fol.", "fols.", "fo.", "fos.", "f.", "ff.", "folio", "folios", "m.", "mm.",

@@ -1,8 +1,5 @@
 // Wherever a number is a page after a comma, a colon, "at" or "p.", so is a capital with digits.
-import ./examples { counted, last }
-
-const justices = "Adam Liptak, \"Justices Weigh Limits,\" New York Times, March 3, 2010"
-const feudal = "Marc Bloch, Feudal Society (London, 1961)"
+import ./examples { counted, feudal, justices, last }
 
 // A ~ stands for the page's letter. No other number in these notes has a 7 in it.
 const citations: List<Text> = [

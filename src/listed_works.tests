@@ -1,9 +1,8 @@
 // A work that's listed after an author's citation is found by that name, just as if the name had
 // been written before it again.
 import ./book
-import ./examples { counted, last, numbered, world }
+import ./examples { counted, feudal, last, numbered, world }
 
-const feudal = "Marc Bloch, Feudal Society (London, 1961)"
 const defeat = "Strange Defeat (Oxford, 1949)"
 
 const nameless_works: List<Text> = [

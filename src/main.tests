@@ -1,4 +1,5 @@
 import server/scenarios { CommandResult, run_command, write_file }
+import ./examples { archives, feudal }
 
 fn with_tool(scene: fn()) { scenarios.run(main, autostart: false, scene) }
 
@@ -60,7 +61,6 @@ test "--json prints a line for each citation" with scenarios {
 
 test "--json has a lettered page, a citation with no page and the reason for a gap" with scenarios {
   justices = `Adam Liptak, "Justices Weigh Limits," New York Times, March 3, 2010, A1`
-  feudal = "Marc Bloch, Feudal Society (London, 1961)"
   input = "1. {justices}.\n2. {feudal}, 45.\n3. Bloch, Feudal Society, conclusion.\n"
     + "4. Few now agree.\n5. Ibid., 9.\n"
   escaped = justices.replace(`"`, `\"`)
@@ -453,14 +453,6 @@ test "a shelf mark goes on past a clipped word beside MS" with scenarios {
     """
   check_with_works(works, notes, expected)
 }
-
-const archives = """
-  TNA = The National Archives
-  HO = Home Office Papers
-  BL = British Library
-  SP = State Papers
-  AP = Adams Papers
-  """
 
 test "an ibid. that gives only a folio keeps the shelf mark" with scenarios {
   notes = """

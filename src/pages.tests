@@ -1,7 +1,7 @@
 // A work is one work at whatever page it's cited, and is spelled out with that citation's pages
 // alone. This tries that with the pages on either side of the date.
 import ./book
-import ./examples { counted, numbered, printed }
+import ./examples { counted, feudal, numbered, printed }
 
 table Source | surname: Str | opening: Str                                        | gap: Str {
   plain      | "Hart"       | "H.L.A. Hart, The Concept of Law"                   | " "
@@ -57,8 +57,6 @@ test "a work is one work at any page" (date: Date, citations: List<(Way, Pages)>
 
   expect counted(notes.map(note => note[..])) == expected
 }
-
-const feudal = "Marc Bloch, Feudal Society (London, 1961)"
 
 test "a citation's pages are all that was written of them, and none of the commentary" {
   citation = each(

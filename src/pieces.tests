@@ -1,5 +1,5 @@
 // A citation that names one article or essay is never counted for another.
-import ./examples { counted, printed }
+import ./examples { counted, feudal, printed }
 
 table Source | name: Str?            | title: Str                  | rest: Str {
   news       | none                  | "Riot at Leeds"             | "The Times, 3 May 1820"
@@ -72,8 +72,6 @@ test "one that doesn't fit is marked as a whole, even if it fits another work" {
   note = each("Linebaugh, in ibid.", "\"Fire,\" id. at 7", "Bloch, Feudal, in ibid., 7")
   expect counted([feudal, source.full(), note])[2..] == ["other_work: {note}"]
 }
-
-const feudal = "Marc Bloch, Feudal Society (London, 1961)"
 
 test "prose before an ibid. stays outside it" {
   source = each(Source.article, Source.essay)

@@ -1,5 +1,5 @@
 // A place never takes in a citation of another known work, or a full citation.
-import ./examples { counted, printed }
+import ./examples { counted, feudal, orders, printed }
 
 const given: List<Str> = ["TNA = Archives"]
 
@@ -52,9 +52,6 @@ test "a place ends before the words that lead up to another citation" {
     }
   }
 }
-
-const feudal = "Marc Bloch, Feudal Society (London, 1961)"
-const orders = "Georges Duby, The Three Orders (Chicago, 1980)"
 
 test "if those words are all of it, the page is only inherited before one that opens commentary" {
   (lead, page) = each(

@@ -1,9 +1,8 @@
 // A shelf mark that's read is kept whole, and takes in nothing from the sentence after it.
-import ./examples { numbered, printed, read_with }
+import ./examples { feudal, numbered, printed, read_with }
 import ./report
 
 const given: List<Str> = ["TNA = Archives", "HO = Home Office", "MS = Manuscript"]
-const feudal = "Marc Bloch, Feudal Society (London, 1961)"
 
 const sentences: List<Str> = [
   "Few have read it.",

@@ -1,6 +1,6 @@
 // A name and a title that an earlier work fits are counted for that work, whatever leads up to them
 // and whatever words come after their comma.
-import ./examples { counted, printed, world }
+import ./examples { counted, feudal, orders, printed, world }
 
 table Source | full: Str                                      | short: Str {
   plain      | "Marc Bloch, Feudal Society (London, 1961)"    | "Bloch, Feudal Society,"
@@ -71,8 +71,6 @@ test "it's counted for no work that only part of its name fits" {
   expect counted([feudal, "{lead}{other} Bloch, Feudal, discusses this."]).size == 1
 }
 
-const feudal = "Marc Bloch, Feudal Society (London, 1961)"
-
 test "a name before a comma and \"and\" needn't be a coauthor's" {
   expect counted([feudal, "It began in France, and Bloch, Feudal, shows why."])[1..]
     == ["1: {feudal}"]
@@ -113,8 +111,6 @@ test "a reference that can't be read is still marked after it" {
   expect counted([feudal, "It's in Bloch, Feudal, and HO 42/95."])[1..]
     == ["1: {feudal}", "unreadable: HO 42/95"]
 }
-
-const orders = "Georges Duby, The Three Orders (Chicago, 1980)"
 
 test "after a shorthand and a comma, another work is cited as it would be after a semicolon" {
   source = each(Source.all)

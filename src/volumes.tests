@@ -1,7 +1,5 @@
 // A citation is in the volume that its author named, and at the page after that.
-import ./examples { counted, last, world }
-
-const feudal = "Marc Bloch, Feudal Society (London, 1961)"
+import ./examples { counted, feudal, last, world }
 
 table Opening | text: Str                                   | stays_in_volume: Bool {
   ibid        | "Ibid."                                     | true

@@ -1,8 +1,6 @@
 // A page that the author wrote is never replaced by an inherited one. These tests begin from the
 // text, since the claims can't see a page that's overlooked.
-import ./examples { counted, printed }
-
-const feudal = "Marc Bloch, Feudal Society (London, 1961)"
+import ./examples { counted, feudal, printed }
 
 // Each of these inherits a page if it has none.
 const shorthands: List<Text> = [
