@@ -3,100 +3,10 @@ import ./examples {
   printed, riot, strike, world,
 }
 
-test "ibid. inherits the page, unless it has its own" {
-  expect last(["{making}, 45.", "Ibid."]) == "{making}, 45"
-  expect last(["{making}, 45.", "Ibid., 50."]) == "{making}, 50"
-  expect last(["{making}, 45.", "Ibid., 50.", "Ibid."]) == "{making}, 50"
-  expect last(["{making}.", "Ibid."]) == making
-}
-
-test "ibid. stays in the same volume, unless it names another" {
-  expect last(["{making}, 2:45.", "Ibid., 50."]) == "{making}, vol. 2, 50"
-  expect last(["{making}, 2:45.", "Ibid., vol. 3."]) == "{making}, vol. 3"
-}
-
-test "only an ibid. with a name reaches over a note with no citation" {
-  before: List<Str> = [
-    "{making}, 45.",
-    each("This is still disputed.", "", "Born in Paris, France."),
-  ]
-  expect last(before + ["Thompson, ibid."]) == "{making}, 45"
-  expect last(before + ["{riot} Thompson, ibid."]) == "{riot} {making}"
-
-  nameless = each(
-    "Ibid.",
-    "Id. at 9.",
-    "It's doubtful. See ibid.",
-    "*The Making*, ibid.",
-    "Eadem, Making, 9.",
-    "Idem, op. cit.",
-    "———, Whigs (London, 1975).",
-    "Idem, \"Time,\" in Thompson, op. cit.",
-    "Idem, \"Time,\" in Hill, op. cit.",
-    "{riot} idem, 9.",
-  )
-  expect last(before + [nameless]) == "unresolved: after_uncited"
-  expect read(numbered(before + [nameless])).works.size == 1
-  expect last([before[1], nameless]) == "unresolved: nothing_before"
-}
-
-test "inside a note, ibid. means the citation just before it" {
-  expect last(["{making}, 45; {world}, 7. But see ibid., 9."]) == "{world}, 9"
-}
-
-test "after a note that cites two works, ibid. lists both" {
-  expect last(["{making}, 45; {world}, 7.", "Ibid."]) == "{making}, 45 | {world}, 7"
-  expect last(["{making}; {customs}.", "Ibid.", "Ibid., 9."]) == "{making}, 9 | {customs}, 9"
-  expect last(["{making}, 45; ibid., 50.", "Ibid."]) == "{making}, 50"
-}
-
-test "an ibid. after an unresolved citation stays unresolved" {
-  expect last(["Ibid., 4."]) == "unresolved: nothing_before"
-  expect last(["Ibid., 4.", "Ibid."]) == "unresolved: after_unresolved"
-  expect last(["Ibid., 4; {making}.", "Ibid."]) == "unresolved: after_unresolved"
-}
-
 test "a work that's cited in full twice is one work, but another edition isn't" {
   again = "Thompson, *The Making of the English Working Class* (1963), 9."
   expect read(numbered([making, again])).works.size == 1
   expect read(numbered([making, again.replace("1963", "1968")])).works.size == 2
-}
-
-test "op. cit. finds the author's work, and inherits no page" {
-  expect last(["{making}, 45.", world, "Thompson, op. cit., p. 9."]) == "{making}, 9"
-  expect last(["{making}, 45.", world, "Thompson, op. cit."]) == making
-  expect last([making, customs, "Thompson, Customs, op. cit."]) == customs
-}
-
-test "op. cit. lists both of an author's works" {
-  expect last([making, customs, "Thompson, op. cit., 9."]) == "{making}, 9 | {customs}, 9"
-}
-
-test "op. cit. can't mean a work that's cited later, or nobody's" {
-  expect read(numbered(["Hill, op. cit.", world])).findings[0].outcome == :unresolved(:no_fit)
-  expect last([making, "Hill, op. cit.", "Ibid."]) == "unresolved: after_unresolved"
-  expect last([making, "Op. cit., 4."]) == "unresolved: no_clue"
-}
-
-test "loc. cit. inherits the page at which that work was last cited" {
-  expect last(["{making}, 45.", "Ibid., 50.", "{world}, 7.", "Thompson, loc. cit."])
-    == "{making}, 50"
-  expect last(["{making}, 45.", world, "Thompson, loc. cit., 46."]) == "{making}, 46"
-}
-
-test "loc. cit. inherits no page if the work may have been cited since" {
-  notes: List<Str> = [
-    "{making}, 45.",
-    customs,
-    "Thompson, op. cit., 9.",
-    "Thompson, Making, loc. cit.",
-  ]
-  expect last(notes) == making
-}
-
-test "a name before ibid. has to agree with it" {
-  expect last(["{making}, 45; {world}, 7.", "Thompson, ibid."]) == "{making}, 45"
-  expect last([making, world, "Thompson, ibid."]) == "unresolved: other_work"
 }
 
 test "a shortened title finds its work, and inherits no page" {
@@ -123,39 +33,6 @@ test "both the name and the title have to fit" {
 test "what could be prose counts only if a work fits it" {
   expect last([making, world, "It's discussed in Thompson, Making.", "Ibid."]) == making
   expect last([making, world, "He was born in Paris, France. Ibid."]) == world
-}
-
-test "idem introduces another work by the same author" {
-  mark = each("Idem,", "*eadem*,", "Id.,", "———,", "---.")
-  idem = "{mark} Customs in Common (London, 1991), 4."
-  expect last([world, "{making}, 45.", idem]) == "{customs}, 4"
-  expect last([making, idem, world, "Thompson, Customs, 9."]) == "{customs}, 9"
-}
-
-test "idem with a shortened title looks among that author's works" {
-  expect last([making, "{customs}, 4; idem, Making, 9."]) == "{making}, 9"
-  expect last([making, world, "Idem, Making, 9."]) == "unresolved: no_fit"
-  expect last([making, customs, "Idem, op. cit., 9."]) == "{making}, 9 | {customs}, 9"
-}
-
-test "idem with no title is the same work" {
-  expect last([making, "{customs}, 4.", "Idem."]) == "{customs}, 4"
-  expect last([making, "{customs}, 4.", "Idem, 9."]) == "{customs}, 9"
-}
-
-test "idem needs one certain author" {
-  idem = "Idem, Whigs (London, 1975)."
-  expect last([making, customs, "Thompson, 4.", idem]) == "E. P. Thompson, Whigs (London, 1975)"
-  expect last(["{making}; {world}.", "Ibid.", idem]) == "unresolved: no_author"
-  expect last(["*Domesday Book* (London, 1783).", idem]) == "unresolved: no_author"
-  expect last([making, "Hill, op. cit.", idem]) == "unresolved: after_unresolved"
-}
-
-test "idem repeats the name, but not that it's an editor's" {
-  edited = "Bo Bell, ed., Essays (Oxford, 1990)"
-  expect last([edited, "Ibid."]) == edited
-  expect last([edited, "Idem, Rome (York, 1991)"]) == "Bo Bell, Rome (York, 1991)"
-  expect last([edited, "Idem (trans.), Troy (York, 1992)"]) == "Bo Bell (trans.), Troy (York, 1992)"
 }
 
 test "a pointer chooses among an author's works" {
@@ -200,10 +77,6 @@ test "a pointer stays in its chapter, though works are remembered" {
   expect last_of("{start}See note 1.") == world
   expect last_of("{start}See note 2.") == "unresolved: no_such_note"
   expect last_of("{start}Thompson, Making.") == making
-}
-
-test "ibid. doesn't reach over a reference that can't be read" {
-  expect last([making, "TNA HO 42/95.", "Ibid., fol. 4."]) == "unresolved: after_unresolved"
 }
 
 test "an author can be in the possessive" {
@@ -581,54 +454,6 @@ test "a shortened citation before words may fit several works, or none" {
   ]
 }
 
-test "an ibid. or idem doesn't skip a source that wasn't recognized" {
-  notes: List<Str> = [
-    "{orders}, 5.",
-    "John Smith, interview with the author, May 3, 1990.",
-    "Ibid.",
-    "Ibid., 7.",
-    "Duby, Three Orders, 8.",
-    "Oxford English Dictionary, s.v. \"fief.\"",
-    "Idem, The Knight (Paris, 1981), 3.",
-    "Duby, op. cit., 4.",
-  ]
-  expect printed(notes) == [
-    "{orders}, 5.",
-    "John Smith, interview with the author, May 3, 1990.",
-    "Ibid. {none_found}.",
-    "Ibid., 7 [unresolved: it follows an unresolved citation].",
-    "{orders}, 8 [was: Duby, Three Orders, 8].",
-    "Oxford English Dictionary, s.v. \"fief.\"",
-    "Idem, The Knight (Paris, 1981), 3 {none_found}.",
-    "{orders}, 4 [was: Duby, op. cit., 4].",
-  ]
-}
-
-const none_found = "[unresolved: no citation was found in the note before it]"
-
-test "an ibid. still reaches back with a name, or over commentary in its own note" {
-  notes: List<Str> = [
-    "I owe this to a colleague.",
-    "Ibid., 2.",
-    "{orders}, 5.",
-    "Few now agree.",
-    "Duby, ibid., 9.",
-    "This is doubtful. See ibid., 10.",
-    "Few now agree.",
-    "Douglas Hay, \"Property,\" in ibid., 17.",
-  ]
-  expect printed(notes) == [
-    "I owe this to a colleague.",
-    "Ibid., 2 [unresolved: nothing is cited before it].",
-    "{orders}, 5.",
-    "Few now agree.",
-    "{orders}, 9 [was: Duby, ibid., 9].",
-    "This is doubtful. See {orders}, 10 [was: ibid., 10].",
-    "Few now agree.",
-    "Douglas Hay, \"Property,\" in ibid., 17 {none_found}.",
-  ]
-}
-
 test "a page with a letter is inherited, replaced and spelled out like any other" {
   court = "Linda Greenhouse, Court Hears Case, N.Y. Times, Mar. 4, 2010"
   notes: List<Str> = [
@@ -767,12 +592,6 @@ test "a pointer to two notes isn't counted for the first alone" {
     == "unresolved: after_unresolved"
 }
 
-test "loc. cit. and ibid. inherit their page after idem and a title too" {
-  shorthand = each("Idem, Making, loc. cit.", "Idem, Making, ibid.", "Idem, loc. cit. (n. 1).")
-  expect last(["{making}, 45.", shorthand]) == "{making}, 45"
-  expect last([making, customs, "Idem, Making, ibid., 9."]) == "unresolved: other_work"
-}
-
 const touch = "The Royal Touch (London, 1973)"
 const defeat = "Strange Defeat (Oxford, 1949)"
 
@@ -905,12 +724,6 @@ test "loc. cit. follows ibid.'s rules for issues" {
 test "another volume isn't counted for the essay before it" {
   rome = "Ann Smith, \"Rome,\" in Works, vol. 3 (York, 1990)"
   expect printed(["{rome}, 5.", "Ibid., vol. 4, 7."])[1] == "Ibid., vol. 4, 7 {no_match}."
-}
-
-test "an idem in Latin prose isn't a citation" {
-  charter = "The charter runs: et idem rex dedit terram."
-  expect printed(["{feudal}, 45.", "Bloch, Feudal, 10. {charter}", "See idem."])[1..]
-    == ["{feudal}, 10 [was: Bloch, Feudal, 10]. {charter}", "See {feudal}, 10 [was: idem]."]
 }
 
 test "a citation after an ibid. and a comma isn't its page" {

@@ -3,6 +3,16 @@ import ./examples { archives, feudal }
 
 fn with_tool(scene: fn()) { scenarios.run(main, autostart: false, scene) }
 
+// Runs the command with `works` as its bibliography. The tests of each subject use this too.
+pub fn check_with_works(works: Str, notes: Str, expected: Str, option: Str = "") {
+  with_tool(() => {
+    write_file("works.txt", works)
+    run = run_command("--bibliography works.txt {option}", input: "{notes}\n")
+    expect run.exit_code == 0
+    expect run.stdout == "{expected}\n"
+  })
+}
+
 const rome = "Bo Bell, Rome (Oxford, 1990)"
 
 test "a shorthand is spelled out, and everything else is left as it was" with scenarios {
@@ -136,15 +146,6 @@ test "a bibliography that can't be read, or has bad lines, stops the run" with s
     write_file("works", "# Books\n{rome}.\n\nDuby, Georges. The Three Orders.\nRome\n")
     expect run_command(command, input: input)
       == CommandResult { exit_code: 2, stderr: "ibid: line 4 {problem}\nibid: line 5 {problem}\n" }
-  })
-}
-
-fn check_with_works(works: Str, notes: Str, expected: Str, option: Str = "") {
-  with_tool(() => {
-    write_file("works.txt", works)
-    run = run_command("--bibliography works.txt {option}", input: "{notes}\n")
-    expect run.exit_code == 0
-    expect run.stdout == "{expected}\n"
   })
 }
 
@@ -764,30 +765,6 @@ test "a pointer is spelled out, or marked with the reason that it leads nowhere"
       stderr: "ibid: 0 ambiguous and 4 unresolved, of 10 citations\n",
     }
   })
-}
-
-test "a same-author mark is spelled out, unless the work before it has no author" with scenarios {
-  notes = """
-    1. Natalie Davis, Society and Culture (Stanford, 1975), 4 (hereafter SC).
-    2. Eadem, Fiction in the Archives (Stanford, 1987), 7.
-    3. ———, Society, 8.
-    4. SC, 9.
-    5. *Domesday Book* (London, 1783), 2.
-    6. Idem, Kent (York, 1990), 3.
-    7. Joan Scott, "Gender," AHR 91 (1986): 1053.
-    8. Bo Cole, "Reply," in ibid., 1080.
-    """
-  expected = """
-    1. Natalie Davis, Society and Culture (Stanford, 1975), 4 (hereafter SC).
-    2. Natalie Davis, Fiction in the Archives (Stanford, 1987), 7 [was: Eadem, Fiction in the Archives (Stanford, 1987), 7].
-    3. Natalie Davis, Society and Culture (Stanford, 1975), 8 [was: ———, Society, 8].
-    4. Natalie Davis, Society and Culture (Stanford, 1975), 9 [was: SC, 9].
-    5. *Domesday Book* (London, 1783), 2.
-    6. Idem, Kent (York, 1990), 3 [unresolved: the citation before it has no certain author].
-    7. Joan Scott, "Gender," AHR 91 (1986): 1053.
-    8. Bo Cole, "Reply," in ibid., 1080 [unresolved: it puts an essay in an article, and not in a book].
-    """
-  check_with_works("", notes, expected)
 }
 
 test "a Markdown file keeps its headings, wrapped lines and quotations" with scenarios {
