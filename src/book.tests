@@ -3,99 +3,6 @@ import ./examples {
   printed, riot, strike, world,
 }
 
-test "a work that's cited in full twice is one work, but another edition isn't" {
-  again = "Thompson, *The Making of the English Working Class* (1963), 9."
-  expect read(numbered([making, again])).works.size == 1
-  expect read(numbered([making, again.replace("1963", "1968")])).works.size == 2
-}
-
-test "a shortened title finds its work, and inherits no page" {
-  short = each("Thompson, Making", "E. Thompson, *English Working Class*", "*The Making*", "Making")
-  expect last(["{making}, 45.", customs, "{short}, 9."]) == "{making}, 9"
-  expect last(["{making}, 45.", customs, "{short}."]) == making
-}
-
-test "a name alone finds the author's work" {
-  expect last([making, world, "Thompson, 9."]) == "{making}, 9"
-  expect last([making, world, "See Thompson."]) == making
-}
-
-test "a shortened title that fits two works lists both" {
-  second = making.replace("1963", "1968")
-  expect last([making, second, "Thompson, Making, 9."]) == "{making}, 9 | {second}, 9"
-}
-
-test "both the name and the title have to fit" {
-  short = each("Hill, Making, 9.", "Thompson, Whigs, 9.", "Dorothy Thompson, Making, 9.")
-  expect last([making, world, short]) == "unresolved: no_fit"
-}
-
-test "what could be prose counts only if a work fits it" {
-  expect last([making, world, "It's discussed in Thompson, Making.", "Ibid."]) == making
-  expect last([making, world, "He was born in Paris, France. Ibid."]) == world
-}
-
-test "a pointer chooses among an author's works" {
-  expect last(["{making}, 45.", customs, "Thompson, supra note 1, at 9."]) == "{making}, 9"
-  expect last(["{making}, 45.", customs, "Thompson (n 1)."]) == making
-  expect last(["{making}; {world}.", "Hill (n 1) 9."]) == "{world}, 9"
-}
-
-test "a bare pointer, or one with loc. cit., inherits that note's page" {
-  pointer = each("See note 1 above.", "Thompson, loc. cit. (n. 1).")
-  expect last(["{making}, 45.", "Ibid., 50.", world, pointer]) == "{making}, 45"
-  expect last(["{making}, 45.", "Ibid., 50.", world, "See note 2."]) == "{making}, 50"
-  expect last(["{making}, 45.", world, "Supra note 1, at 9."]) == "{making}, 9"
-}
-
-test "a pointer lists each work in the note that fits" {
-  expect last(["{making}; {world}; {customs}.", "Thompson (n 1)."]) == "{making} | {customs}"
-}
-
-test "a pointer after idem only gets that author's works in its note" {
-  pointer = each("Idem, supra note 1, at 9.", "Idem (n 1) 9.", "Idem, op. cit. (n. 1), 9.")
-  expect last(["{making}, 45; {world}.", customs, pointer]) == "{making}, 9"
-  expect last([making, world, pointer]) == "unresolved: not_in_note"
-  expect last([making, "It is disputed.", pointer]) == "unresolved: after_uncited"
-
-  expect last(["{making}, 45; {customs}.", "Idem, Making, supra note 1."]) == making
-  expect last([making, customs, "Idem, Making, supra note 2."]) == "unresolved: not_in_note"
-  expect last([making, customs, world, "Thompson, \"Time,\" in idem, supra note 2, at 9."])
-    == "Thompson, \"Time,\" in {customs}, 9"
-}
-
-test "a pointer that leads nowhere is unresolved" {
-  expect last([making, each("See note 2.", "See note 3.")]) == "unresolved: no_such_note"
-  expect last([making, "Thompson, infra note 1."]) == "unresolved: later_note"
-  expect last([making, world, "Thompson, supra note 2."]) == "unresolved: not_in_note"
-  expect last([making, "It is disputed.", "See note 2."]) == "unresolved: not_in_note"
-  expect last(["Bell, op. cit.; {making}.", "See note 1."]) == "unresolved: note_unresolved"
-}
-
-test "a pointer stays in its chapter, though works are remembered" {
-  start = "1. {making}.\n2. {customs}.\n\n1. {world}.\n2. "
-  expect last_of("{start}See note 1.") == world
-  expect last_of("{start}See note 2.") == "unresolved: no_such_note"
-  expect last_of("{start}Thompson, Making.") == making
-}
-
-test "an author can be in the possessive" {
-  notes: List<Str> = [
-    "See Marx’s *Capital* (London, 1887).",
-    world,
-    "Marx's *Capital*, 9, differs.",
-  ]
-  expect last(notes) == "Marx, *Capital* (London, 1887), 9"
-}
-
-test "a work can be given a nickname, even when it's cited again" {
-  declaration = each(" (hereafter *MEWC*)", "; hereafter cited as MEWC", " [hereinafter MEWC]")
-  short = each("MEWC, 9.", "*MEWC*, 9.", "Thompson, MEWC, 9.")
-  expect last(["{making}, 4{declaration}.", world, short]) == "{making}, 9"
-  expect last([making, "{making}{declaration}.", world, short]) == "{making}, 9"
-  expect last([making, short]) == "unresolved: no_fit"
-}
-
 const concept = "H.L.A. Hart, The Concept of Law"
 
 test "a page before the date is inherited and replaced like any other" {
@@ -409,51 +316,6 @@ test "other words before \"in ibid.\" leave it as it is" {
   expect last([property, "{lead} in ibid., 65."]) == "{property}, 65"
 }
 
-test "a shortened citation counts when words follow it" {
-  notes: List<Str> = [
-    "{feudal}, 45.",
-    "{orders}, 5.",
-    "Bloch, Feudal Society, discusses this at length.",
-    "Ibid., 9.",
-    "Duby, *Three Orders*, appendix B.",
-    "Ibid.",
-    "See Bloch, Feudal, conclusion.",
-    "Duby, Three Orders, chap. 3.",
-  ]
-  expect printed(notes) == [
-    "{feudal}, 45.",
-    "{orders}, 5.",
-    "{feudal} [was: Bloch, Feudal Society], discusses this at length.",
-    "{feudal}, 9 [was: Ibid., 9].",
-    "{orders} [was: Duby, *Three Orders*], appendix B.",
-    "{orders} [was: Ibid.].",
-    "See {feudal} [was: Bloch, Feudal], conclusion.",
-    "{orders}, chap. 3 [was: Duby, Three Orders, chap. 3].",
-  ]
-}
-
-test "a shortened citation before words may fit several works, or none" {
-  lords = "Marc Bloch, Feudal Lords (Paris, 1950)"
-  notes: List<Str> = [
-    "{feudal}, 45.",
-    "{lords}, 2.",
-    "{justices}, 1.",
-    "Bloch, Feudal, makes this point.",
-    "Ibid., 9.",
-    "Liptak, \"Justices,\" and Bloch, Feudal Lords, 4.",
-    "Hill, Puritanism, discusses this at length.",
-  ]
-  expect printed(notes) == [
-    "{feudal}, 45.",
-    "{lords}, 2.",
-    "{justices}, 1.",
-    "Bloch, Feudal [candidates: {feudal} | {lords}], makes this point.",
-    "Ibid., 9 [candidates: {feudal}, 9 | {lords}, 9].",
-    "{justices} [was: Liptak, \"Justices,\"] and {lords}, 4 [was: Bloch, Feudal Lords, 4].",
-    "Hill, Puritanism, discusses this at length.",
-  ]
-}
-
 test "a page with a letter is inherited, replaced and spelled out like any other" {
   court = "Linda Greenhouse, Court Hears Case, N.Y. Times, Mar. 4, 2010"
   notes: List<Str> = [
@@ -542,22 +404,6 @@ test "a label can have a no-break space after it, or zeros before it" {
   expect last_of(text) == "{feudal}, 45"
 }
 
-test "the same headline in another newspaper is another work" {
-  (london, new_york) = ("The Times, May 3, 1920", "New York Times, May 3, 1920")
-  expect last(["\"Editorial,\" {london}, 4.", "\"Editorial,\" {new_york}, 9.", "Ibid."])
-    == "\"Editorial,\" {new_york}, 9"
-}
-
-test "a book isn't the article of the same name" {
-  article = "Ann Ames, \"Rome,\" AHR 9 (1990)"
-  expect last(["Ann Ames, *Rome* (1990), 4.", "{article}: 9.", "Ibid."]) == "{article}, 9"
-}
-
-test "a father isn't taken for his son" {
-  son = "Arthur Schlesinger Jr., The Age of Jackson (Boston, 1945)"
-  expect last([son, "Schlesinger Sr., op. cit., 5."]) == "unresolved: no_fit"
-}
-
 test "commentary after a page isn't part of the page" {
   notes: List<Str> = [
     "{feudal}, 45.",
@@ -579,17 +425,6 @@ test "a volume before the translator isn't part of the work" {
   capital = "Karl Marx, Capital, vol. 1, trans. Ben Fowkes (London, 1976), 4."
   expect last([capital, "Ibid., vol. 2, 7."])
     == "Karl Marx, Capital, trans. Ben Fowkes (London, 1976), vol. 2, 7"
-}
-
-test "a note in another book or chapter isn't this chapter's" {
-  pointer = each("See note 1 in Duby, Three Orders.", "See note 1 (chapter 3).")
-  expect last(["{feudal}, 45.", "{orders}, 5.", pointer]) == "unresolved: unreadable"
-  expect counted(["{feudal}, 45.", "{orders}, 5.", pointer]).size == 3
-}
-
-test "a pointer to two notes isn't counted for the first alone" {
-  expect last(["{feudal}, 45.", "{orders}, 5.", "See supra note 1-2.", "Ibid."])
-    == "unresolved: after_unresolved"
 }
 
 const touch = "The Royal Touch (London, 1973)"

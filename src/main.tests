@@ -831,28 +831,3 @@ test "a wrapped date between bracketed labels stays in its note" with scenarios 
     """
   check_with_works("", notes, expected)
 }
-
-test "a name fits whatever its case and accents, but not without its coauthors or generation"
-    with scenarios {
-  notes = """
-    1. Karl Marx and Friedrich Engels, The German Ideology (London, 1965), 4.
-    2. Claude Lévi-Strauss, Tristes Tropiques (Paris, 1955), 5.
-    3. Arthur Schlesinger Jr., The Age of Jackson (Boston, 1945), 6.
-    4. Marx et al., German Ideology, 7.
-    5. Marx, German Ideology, 8.
-    6. LEVI-STRAUSS, op. cit., 9.
-    7. Schlesinger, Jackson, 10.
-    8. Schlesinger Sr., op. cit., 11.
-    """
-  expected = """
-    1. Karl Marx and Friedrich Engels, The German Ideology (London, 1965), 4.
-    2. Claude Lévi-Strauss, Tristes Tropiques (Paris, 1955), 5.
-    3. Arthur Schlesinger Jr., The Age of Jackson (Boston, 1945), 6.
-    4. Karl Marx and Friedrich Engels, The German Ideology (London, 1965), 7 [was: Marx et al., German Ideology, 7].
-    5. Marx, German Ideology, 8 [unresolved: no earlier work fits].
-    6. Claude Lévi-Strauss, Tristes Tropiques (Paris, 1955), 9 [was: LEVI-STRAUSS, op. cit., 9].
-    7. Arthur Schlesinger Jr., The Age of Jackson (Boston, 1945), 10 [was: Schlesinger, Jackson, 10].
-    8. Schlesinger Sr., op. cit., 11 [unresolved: no earlier work fits].
-    """
-  check_with_works("", notes, expected)
-}

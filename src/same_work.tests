@@ -1,6 +1,7 @@
 // Two citations are counted as one work if they're of one work, however it's written, and never
 // because one's words happen to be among the other's.
-import ./examples { counted }
+import ./book
+import ./examples { counted, last, making, numbered }
 
 table Source | first: Str                                   | again: Str {
   times      | "\"Editorial,\" The Times, May 3, 1920"      | "'Editorial', *Times*, May 3, 1920"
@@ -21,4 +22,21 @@ test "two citations are one work only if they're of the same work" {
   (earlier, later) = (each(one.first, one.again), each(other.first, other.again))
   expect counted(["{earlier}, 4.", "{later}, 9.", "Ibid."])[2]
     == if one == other { "1: {earlier}, 9" } else { "2: {later}, 9" }
+}
+
+test "a work that's cited in full twice is one work, but another edition isn't" {
+  again = "Thompson, *The Making of the English Working Class* (1963), 9."
+  expect book.read(numbered([making, again])).works.size == 1
+  expect book.read(numbered([making, again.replace("1963", "1968")])).works.size == 2
+}
+
+test "the same headline in another newspaper is another work" {
+  (london, new_york) = ("The Times, May 3, 1920", "New York Times, May 3, 1920")
+  expect last(["\"Editorial,\" {london}, 4.", "\"Editorial,\" {new_york}, 9.", "Ibid."])
+    == "\"Editorial,\" {new_york}, 9"
+}
+
+test "a book isn't the article of the same name" {
+  article = "Ann Ames, \"Rome,\" AHR 9 (1990)"
+  expect last(["Ann Ames, *Rome* (1990), 4.", "{article}: 9.", "Ibid."]) == "{article}, 9"
 }

@@ -1,6 +1,101 @@
-// A name and a title that an earlier work fits are counted for that work, whatever leads up to them
-// and whatever words come after their comma.
-import ./examples { counted, feudal, orders, printed, world }
+// A name, a title or both are counted for each earlier work that they fit, whatever leads up to
+// them and whatever words come after their comma.
+import server/scenarios
+import ./examples { counted, customs, feudal, justices, last, making, orders, printed, world }
+import ./main { check_with_works }
+
+test "a shortened title finds its work, and inherits no page" {
+  short = each("Thompson, Making", "E. Thompson, *English Working Class*", "*The Making*", "Making")
+  expect last(["{making}, 45.", customs, "{short}, 9."]) == "{making}, 9"
+  expect last(["{making}, 45.", customs, "{short}."]) == making
+}
+
+test "a name alone finds the author's work" {
+  expect last([making, world, "Thompson, 9."]) == "{making}, 9"
+  expect last([making, world, "See Thompson."]) == making
+}
+
+test "a shortened title that fits two works lists both" {
+  second = making.replace("1963", "1968")
+  expect last([making, second, "Thompson, Making, 9."]) == "{making}, 9 | {second}, 9"
+}
+
+test "both the name and the title have to fit" {
+  short = each("Hill, Making, 9.", "Thompson, Whigs, 9.", "Dorothy Thompson, Making, 9.")
+  expect last([making, world, short]) == "unresolved: no_fit"
+}
+
+test "what could be prose counts only if a work fits it" {
+  expect last([making, world, "It's discussed in Thompson, Making.", "Ibid."]) == making
+  expect last([making, world, "He was born in Paris, France. Ibid."]) == world
+}
+
+test "an author can be in the possessive" {
+  notes: List<Str> = [
+    "See Marx’s *Capital* (London, 1887).",
+    world,
+    "Marx's *Capital*, 9, differs.",
+  ]
+  expect last(notes) == "Marx, *Capital* (London, 1887), 9"
+}
+
+test "a work can be given a nickname, even when it's cited again" {
+  declaration = each(" (hereafter *MEWC*)", "; hereafter cited as MEWC", " [hereinafter MEWC]")
+  short = each("MEWC, 9.", "*MEWC*, 9.", "Thompson, MEWC, 9.")
+  expect last(["{making}, 4{declaration}.", world, short]) == "{making}, 9"
+  expect last([making, "{making}{declaration}.", world, short]) == "{making}, 9"
+  expect last([making, short]) == "unresolved: no_fit"
+}
+
+test "a father isn't taken for his son" {
+  son = "Arthur Schlesinger Jr., The Age of Jackson (Boston, 1945)"
+  expect last([son, "Schlesinger Sr., op. cit., 5."]) == "unresolved: no_fit"
+}
+
+test "a shortened citation counts when words follow it" {
+  notes: List<Str> = [
+    "{feudal}, 45.",
+    "{orders}, 5.",
+    "Bloch, Feudal Society, discusses this at length.",
+    "Ibid., 9.",
+    "Duby, *Three Orders*, appendix B.",
+    "Ibid.",
+    "See Bloch, Feudal, conclusion.",
+    "Duby, Three Orders, chap. 3.",
+  ]
+  expect printed(notes) == [
+    "{feudal}, 45.",
+    "{orders}, 5.",
+    "{feudal} [was: Bloch, Feudal Society], discusses this at length.",
+    "{feudal}, 9 [was: Ibid., 9].",
+    "{orders} [was: Duby, *Three Orders*], appendix B.",
+    "{orders} [was: Ibid.].",
+    "See {feudal} [was: Bloch, Feudal], conclusion.",
+    "{orders}, chap. 3 [was: Duby, Three Orders, chap. 3].",
+  ]
+}
+
+test "a shortened citation before words may fit several works, or none" {
+  lords = "Marc Bloch, Feudal Lords (Paris, 1950)"
+  notes: List<Str> = [
+    "{feudal}, 45.",
+    "{lords}, 2.",
+    "{justices}, 1.",
+    "Bloch, Feudal, makes this point.",
+    "Ibid., 9.",
+    "Liptak, \"Justices,\" and Bloch, Feudal Lords, 4.",
+    "Hill, Puritanism, discusses this at length.",
+  ]
+  expect printed(notes) == [
+    "{feudal}, 45.",
+    "{lords}, 2.",
+    "{justices}, 1.",
+    "Bloch, Feudal [candidates: {feudal} | {lords}], makes this point.",
+    "Ibid., 9 [candidates: {feudal}, 9 | {lords}, 9].",
+    "{justices} [was: Liptak, \"Justices,\"] and {lords}, 4 [was: Bloch, Feudal Lords, 4].",
+    "Hill, Puritanism, discusses this at length.",
+  ]
+}
 
 table Source | full: Str                                      | short: Str {
   plain      | "Marc Bloch, Feudal Society (London, 1961)"    | "Bloch, Feudal Society,"
@@ -149,4 +244,29 @@ test "a name and a title there that fit two works list both" {
   edition = "Georges Duby, The Three Orders (London, 1990)"
   expect printed([edition, orders, "Ibid., Duby, Orders, 9."])[2]
     == "{orders} [was: Ibid.], Duby, Orders, 9 [candidates: {edition}, 9 | {orders}, 9]."
+}
+
+test "a name fits whatever its case and accents, but not without its coauthors or generation"
+    with scenarios {
+  notes = """
+    1. Karl Marx and Friedrich Engels, The German Ideology (London, 1965), 4.
+    2. Claude Lévi-Strauss, Tristes Tropiques (Paris, 1955), 5.
+    3. Arthur Schlesinger Jr., The Age of Jackson (Boston, 1945), 6.
+    4. Marx et al., German Ideology, 7.
+    5. Marx, German Ideology, 8.
+    6. LEVI-STRAUSS, op. cit., 9.
+    7. Schlesinger, Jackson, 10.
+    8. Schlesinger Sr., op. cit., 11.
+    """
+  expected = """
+    1. Karl Marx and Friedrich Engels, The German Ideology (London, 1965), 4.
+    2. Claude Lévi-Strauss, Tristes Tropiques (Paris, 1955), 5.
+    3. Arthur Schlesinger Jr., The Age of Jackson (Boston, 1945), 6.
+    4. Karl Marx and Friedrich Engels, The German Ideology (London, 1965), 7 [was: Marx et al., German Ideology, 7].
+    5. Marx, German Ideology, 8 [unresolved: no earlier work fits].
+    6. Claude Lévi-Strauss, Tristes Tropiques (Paris, 1955), 9 [was: LEVI-STRAUSS, op. cit., 9].
+    7. Arthur Schlesinger Jr., The Age of Jackson (Boston, 1945), 10 [was: Schlesinger, Jackson, 10].
+    8. Schlesinger Sr., op. cit., 11 [unresolved: no earlier work fits].
+    """
+  check_with_works("", notes, expected)
 }
