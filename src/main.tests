@@ -552,34 +552,6 @@ test "the JSON's pages have the shelf mark that was kept" with scenarios {
   check_with_works(archives, notes, "{first}\n{second}", "--json")
 }
 
-test "another article or essay before an ibid. isn't counted for the one before it" with scenarios {
-  notes = """
-    1. "Riot at Leeds," The Times, 3 May 1820, 4.
-    2. "Fire at York," ibid., 7.
-    3. Ibid., 8.
-    4. Joan Scott, "Gender," AHR 91 (1986): 1053.
-    5. "Editorial," in ibid., 1080.
-    6. Douglas Hay, "Property," in Albion's Fatal Tree (London, 1975), 17.
-    7. "Property," ibid., 18.
-    8. He calls it "a fiction," ibid., 19.
-    9. Cromwell, quoted in ibid., 20.
-    10. Linebaugh, in ibid., 80.
-    """
-  expected = """
-    1. "Riot at Leeds," The Times, 3 May 1820, 4.
-    2. "Fire at York," ibid., 7 [unresolved: it doesn't fit the citation before it].
-    3. Ibid., 8 [unresolved: it follows an unresolved citation].
-    4. Joan Scott, "Gender," AHR 91 (1986): 1053.
-    5. "Editorial," in ibid., 1080 [unresolved: it doesn't fit the citation before it].
-    6. Douglas Hay, "Property," in Albion's Fatal Tree (London, 1975), 17.
-    7. Douglas Hay, "Property," in Albion's Fatal Tree (London, 1975), 18 [was: "Property," ibid., 18].
-    8. He calls it "a fiction," Douglas Hay, "Property," in Albion's Fatal Tree (London, 1975), 19 [was: ibid., 19].
-    9. Cromwell, quoted in Douglas Hay, "Property," in Albion's Fatal Tree (London, 1975), 20 [was: ibid., 20].
-    10. Linebaugh, in ibid., 80 [unresolved: it doesn't fit the citation before it].
-    """
-  check_with_works("", notes, expected)
-}
-
 test "a second citation isn't the first one's page" with scenarios {
   notes = """
     1. Marc Bloch, Feudal Society (London, 1961), 45.

@@ -1,5 +1,7 @@
 // A citation that names one article or essay is never counted for another.
+import server/scenarios
 import ./examples { counted, feudal, printed }
+import ./main { check_with_works }
 
 table Source | name: Str?            | title: Str                  | rest: Str {
   news       | none                  | "Riot at Leeds"             | "The Times, 3 May 1820"
@@ -109,4 +111,32 @@ test "a name and a title don't settle an ibid. that's ambiguous or unresolved" {
 test "an ibid. isn't lost after a title that two works fit" {
   works: List<Str> = ["Bo Cole, \"Who? I,\" AHR 9 (1986)", "Bo Cole, \"Who? II,\" AHR 9 (1986)"]
   expect counted(works + ["'Who?', ibid., 7."])[2..] == ["ambiguous: 'Who?'", "ambiguous: ibid., 7"]
+}
+
+test "another article or essay before an ibid. isn't counted for the one before it" with scenarios {
+  notes = """
+    1. "Riot at Leeds," The Times, 3 May 1820, 4.
+    2. "Fire at York," ibid., 7.
+    3. Ibid., 8.
+    4. Joan Scott, "Gender," AHR 91 (1986): 1053.
+    5. "Editorial," in ibid., 1080.
+    6. Douglas Hay, "Property," in Albion's Fatal Tree (London, 1975), 17.
+    7. "Property," ibid., 18.
+    8. He calls it "a fiction," ibid., 19.
+    9. Cromwell, quoted in ibid., 20.
+    10. Linebaugh, in ibid., 80.
+    """
+  expected = """
+    1. "Riot at Leeds," The Times, 3 May 1820, 4.
+    2. "Fire at York," ibid., 7 [unresolved: it doesn't fit the citation before it].
+    3. Ibid., 8 [unresolved: it follows an unresolved citation].
+    4. Joan Scott, "Gender," AHR 91 (1986): 1053.
+    5. "Editorial," in ibid., 1080 [unresolved: it doesn't fit the citation before it].
+    6. Douglas Hay, "Property," in Albion's Fatal Tree (London, 1975), 17.
+    7. Douglas Hay, "Property," in Albion's Fatal Tree (London, 1975), 18 [was: "Property," ibid., 18].
+    8. He calls it "a fiction," Douglas Hay, "Property," in Albion's Fatal Tree (London, 1975), 19 [was: ibid., 19].
+    9. Cromwell, quoted in Douglas Hay, "Property," in Albion's Fatal Tree (London, 1975), 20 [was: ibid., 20].
+    10. Linebaugh, in ibid., 80 [unresolved: it doesn't fit the citation before it].
+    """
+  check_with_works("", notes, expected)
 }
