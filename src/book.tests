@@ -1,9 +1,7 @@
 import ./examples {
-  counted, feudal, gender, justices, last, last_of, making, no_match, numbered, orders, printed,
+  concept, counted, feudal, gender, justices, last, last_of, making, numbered, orders, printed,
   strike,
 }
-
-const concept = "H.L.A. Hart, The Concept of Law"
 
 test "a page before the date is inherited and replaced like any other" {
   posner = "Richard Posner, Economic Analysis of Law"
@@ -96,76 +94,6 @@ test "another edition in law style is another work" {
   expect read(numbered(["{concept} 79 (1961).", later])).works.size == 2
 }
 
-test "an ibid. that names another issue is unresolved, as a whole" {
-  notes: List<Str> = [
-    "{gender}: 1053.",
-    "Ibid., 92 (1987): 14.",
-    "Ibid., 15.",
-    "{strike}, 4.",
-    "Ibid., 5.",
-    "Ibid., May 5, 1920, 7.",
-  ]
-  expect counted(notes) == [
-    "1: {gender}, 1053",
-    "other_work: Ibid., 92 (1987): 14",
-    "after_unresolved: Ibid., 15",
-    "2: {strike}, 4",
-    "2: {strike}, 5",
-    "other_work: Ibid., May 5, 1920, 7",
-  ]
-}
-
-test "a date after a book is still its page" {
-  diary = "Samuel Pepys, Diary (London, 1970)"
-  expect last(["{diary}, 12.", "Ibid., 2 September 1666."]) == "{diary}, 2 September 1666"
-  expect last(["{diary}, 12.", "Ibid., 92 (1666)."]) == "{diary}, 92"
-  expect last(["{diary}, 12.", "Id., September 2, 1666."]) == "{diary}, September 2, 1666"
-  expect last([diary, "Idem, May 1660 (London, 1971)."]) == "Samuel Pepys, May 1660 (London, 1971)"
-}
-
-test "each way of naming another issue" {
-  ibid = each(
-    "Ibid., 92, no. 3 (Spring 1987): 14",
-    "Ibid., 91, no. 3 (1986): 14",
-    "Ibid., xcii (1987), 14",
-    "Ibid., n.s., 2 (1987–88)",
-    "Ibid. (1987) 92 AHR 14",
-    "Idem, 92 (1987): 14",
-    "Idem, \"Gender,\" ibid., 92 (1987): 14",
-    "Bo Bell, \"Rome,\" ibid., 92 (1987): 14",
-  )
-  expect counted(["{gender}: 1053.", "{ibid}."])[1..] == ["other_work: {ibid}"]
-  expect last(["{gender}: 1053.", "Scott (ibid., 92 (1987): 14)."]) == "unresolved: other_work"
-  expect last(["{strike}, 4.", each("Ibid., May 5, 7.", "Ibid., May 3, 1921.")])
-    == "unresolved: other_work"
-}
-
-test "a date that names no issue leaves an ibid. with its article" {
-  remark = each(" (1986)", " (repr. 1990)", " (written in 1832)", ", on the strike of May 5, 1920")
-  expect last(["{gender}: 1053.", "Ibid., 1060{remark}."]) == "{gender}, 1060"
-  expect last(["{gender}: 1053.", "Ibid., letter of 3 May 1820."])
-    == "{gender}, letter of 3 May 1820"
-  expect last(["{strike}, 4.", each("Ibid. May 5 was quiet.", "Ibid., on May 5, 1920.")])
-    == "{strike}, 4"
-}
-
-test "a book with a number in it has no other issue" {
-  work = each(
-    "Joseph Heller, Catch 22 (1961), 9",
-    "Bo Bell, Rome, East and West 300–600 (1961), 9",
-    "Bo Bell, Rome, vol. 2 (1961), 9",
-    "Bo Bell, Rome, Greece and Henry VIII (1961), 9",
-    "Bo Bell, *The Coup of 18 May*, London, 1961, 9",
-    "{concept} 79 (1961)",
-  )
-  ibid = each("Ibid., 92 (1987).", "Ibid., 2 September 1666.")
-  expect counted(["{work}.", ibid])[1].starts_with("1: ")
-}
-
-test "another issue isn't given to a book in the same note" {
-  expect last(["{making}; {gender}.", "Ibid., 92 (1987): 14."]) == "unresolved: other_work"
-}
-
 test "a page with a letter is inherited, replaced and spelled out like any other" {
   court = "Linda Greenhouse, Court Hears Case, N.Y. Times, Mar. 4, 2010"
   notes: List<Str> = [
@@ -188,36 +116,6 @@ test "a page with a letter is inherited, replaced and spelled out like any other
     "{justices}, A16 [was: Ibid., p. A16].",
     "{court}, B4 [was: Greenhouse, supra note 4, at B4].",
   ]
-}
-
-test "an ibid. that names the same issue again has the page that follows" {
-  diary = "Samuel Pepys, Diary (London, 1970)"
-  notes: List<Str> = [
-    "{gender}: 1053.",
-    "Ibid., 91 (1986): 1060.",
-    "Ibid.",
-    "{strike}, 4.",
-    "Ibid., May 3, 1920, 7.",
-    "{diary}, 12.",
-    "Ibid., 2 September 1666.",
-  ]
-  expect printed(notes) == [
-    "{gender}: 1053.",
-    "{gender}, 1060 [was: Ibid., 91 (1986): 1060].",
-    "{gender}, 1060 [was: Ibid.].",
-    "{strike}, 4.",
-    "{strike}, 7 [was: Ibid., May 3, 1920, 7].",
-    "{diary}, 12.",
-    "{diary}, 2 September 1666 [was: Ibid., 2 September 1666].",
-  ]
-}
-
-test "the page after an issue is only the page of an article in that issue" {
-  expect last(["{making}; {strike}, 4.", "Ibid., May 3, 1920, 7."])
-    == "{making}, May 3, 1920, 7 | {strike}, 7"
-  expect last(["{gender}: 1053.", "Ibid., 3 May 1820, 7."]) == "{gender}, 3 May 1820, 7"
-  expect last(["{strike}, 4.", "Ibid., 7 (May 3, 1920)."]) == "{strike}, 7"
-  expect last(["{gender}: 1053.", "Idem, \"Gender,\" ibid., 91 (1986): 1060."]) == "{gender}, 1060"
 }
 
 test "a list inside a note doesn't take the place of the first notes" {
@@ -269,12 +167,6 @@ test "commentary after a page isn't part of the page" {
 test "a page isn't cut short, or lost after a nickname" {
   expect last(["{feudal}, 46--48.", "Ibid."]) == "{feudal}, 46--48"
   expect last(["{feudal} (hereafter FS), 46.", "Ibid."]) == "{feudal}, 46"
-}
-
-test "a volume before the translator isn't part of the work" {
-  capital = "Karl Marx, Capital, vol. 1, trans. Ben Fowkes (London, 1976), 4."
-  expect last([capital, "Ibid., vol. 2, 7."])
-    == "Karl Marx, Capital, trans. Ben Fowkes (London, 1976), vol. 2, 7"
 }
 
 const touch = "The Royal Touch (London, 1973)"
@@ -365,50 +257,6 @@ test "no page is inherited where another place is named in words" {
     "{orders}, 6 [was: Ibid., 6].",
     "{orders} [was: Ibid.], e1234.",
   ]
-}
-
-test "a roman numeral before a page is a volume if it's low, or follows one" {
-  notes: List<Str> = [
-    "{feudal}, i, 45.",
-    "Ibid., 46.",
-    "Ibid., ii, 8.",
-    "Ibid., xii, 3.",
-    "Ibid., 9.",
-    "{orders}, 5.",
-    "Ibid., xii, 8.",
-    "Ibid., pp. ii, 8.",
-  ]
-  expect printed(notes) == [
-    "{feudal}, i, 45.",
-    "{feudal}, vol. i, 46 [was: Ibid., 46].",
-    "{feudal}, vol. ii, 8 [was: Ibid., ii, 8].",
-    "{feudal}, vol. xii, 3 [was: Ibid., xii, 3].",
-    "{feudal}, vol. xii, 9 [was: Ibid., 9].",
-    "{orders}, 5.",
-    "{orders}, xii, 8 [was: Ibid., xii, 8].",
-    "{orders}, ii, 8 [was: Ibid., pp. ii, 8].",
-  ]
-}
-
-test "a date in figures names another issue of a newspaper, and a page of a diary" {
-  diary = "Samuel Pepys, Diary (London, 1970)"
-  expect printed(["{strike}, 4.", "Ibid., 5/5/1920, 7.", "{diary}, 5.", "Ibid., 3/5/1666."]) == [
-    "{strike}, 4.",
-    "Ibid., 5/5/1920, 7 {no_match}.",
-    "{diary}, 5.",
-    "{diary}, 3/5/1666 [was: Ibid., 3/5/1666].",
-  ]
-}
-
-test "loc. cit. follows ibid.'s rules for issues" {
-  (same, other) = ("Scott, loc. cit., 91 (1986): 1060", "Scott, loc. cit., 92 (1987): 14")
-  expect printed(["{gender}: 1053.", "{same}.", "{other}."])[1..]
-    == ["{gender}, 1060 [was: {same}].", "{other} {no_match}."]
-}
-
-test "another volume isn't counted for the essay before it" {
-  rome = "Ann Smith, \"Rome,\" in Works, vol. 3 (York, 1990)"
-  expect printed(["{rome}, 5.", "Ibid., vol. 4, 7."])[1] == "Ibid., vol. 4, 7 {no_match}."
 }
 
 test "a citation after an ibid. and a comma isn't its page" {

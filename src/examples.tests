@@ -36,6 +36,7 @@ pub const orders = "Georges Duby, The Three Orders (Chicago, 1980)"
 pub const gender = "Joan Scott, \"Gender,\" AHR 91 (1986)"
 pub const strike = "\"Strike Ends,\" New York Times, May 3, 1920"
 pub const justices = "Adam Liptak, \"Justices Weigh Limits,\" New York Times, March 3, 2010"
+pub const concept = "H.L.A. Hart, The Concept of Law"        // Its date follows.
 pub const riot = "Peter Linebaugh, \"The Tyburn Riot,\" in"  // A book or a shorthand follows.
 
 pub const no_match = "[unresolved: it doesn't fit the citation before it]"

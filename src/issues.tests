@@ -1,6 +1,122 @@
 // An ibid. that names another issue is never counted for the earlier one. One that names the same
 // issue, or follows a book, still is.
-import ./examples { counted, gender, last, making, printed }
+import ./examples { concept, counted, gender, last, making, no_match, printed, strike }
+
+test "an ibid. that names another issue is unresolved, as a whole" {
+  notes: List<Str> = [
+    "{gender}: 1053.",
+    "Ibid., 92 (1987): 14.",
+    "Ibid., 15.",
+    "{strike}, 4.",
+    "Ibid., 5.",
+    "Ibid., May 5, 1920, 7.",
+  ]
+  expect counted(notes) == [
+    "1: {gender}, 1053",
+    "other_work: Ibid., 92 (1987): 14",
+    "after_unresolved: Ibid., 15",
+    "2: {strike}, 4",
+    "2: {strike}, 5",
+    "other_work: Ibid., May 5, 1920, 7",
+  ]
+}
+
+test "a date after a book is still its page" {
+  diary = "Samuel Pepys, Diary (London, 1970)"
+  expect last(["{diary}, 12.", "Ibid., 2 September 1666."]) == "{diary}, 2 September 1666"
+  expect last(["{diary}, 12.", "Ibid., 92 (1666)."]) == "{diary}, 92"
+  expect last(["{diary}, 12.", "Id., September 2, 1666."]) == "{diary}, September 2, 1666"
+  expect last([diary, "Idem, May 1660 (London, 1971)."]) == "Samuel Pepys, May 1660 (London, 1971)"
+}
+
+test "each way of naming another issue" {
+  ibid = each(
+    "Ibid., 92, no. 3 (Spring 1987): 14",
+    "Ibid., 91, no. 3 (1986): 14",
+    "Ibid., xcii (1987), 14",
+    "Ibid., n.s., 2 (1987–88)",
+    "Ibid. (1987) 92 AHR 14",
+    "Idem, 92 (1987): 14",
+    "Idem, \"Gender,\" ibid., 92 (1987): 14",
+    "Bo Bell, \"Rome,\" ibid., 92 (1987): 14",
+  )
+  expect counted(["{gender}: 1053.", "{ibid}."])[1..] == ["other_work: {ibid}"]
+  expect last(["{gender}: 1053.", "Scott (ibid., 92 (1987): 14)."]) == "unresolved: other_work"
+  expect last(["{strike}, 4.", each("Ibid., May 5, 7.", "Ibid., May 3, 1921.")])
+    == "unresolved: other_work"
+}
+
+test "a date that names no issue leaves an ibid. with its article" {
+  remark = each(" (1986)", " (repr. 1990)", " (written in 1832)", ", on the strike of May 5, 1920")
+  expect last(["{gender}: 1053.", "Ibid., 1060{remark}."]) == "{gender}, 1060"
+  expect last(["{gender}: 1053.", "Ibid., letter of 3 May 1820."])
+    == "{gender}, letter of 3 May 1820"
+  expect last(["{strike}, 4.", each("Ibid. May 5 was quiet.", "Ibid., on May 5, 1920.")])
+    == "{strike}, 4"
+}
+
+test "a book with a number in it has no other issue" {
+  work = each(
+    "Joseph Heller, Catch 22 (1961), 9",
+    "Bo Bell, Rome, East and West 300–600 (1961), 9",
+    "Bo Bell, Rome, vol. 2 (1961), 9",
+    "Bo Bell, Rome, Greece and Henry VIII (1961), 9",
+    "Bo Bell, *The Coup of 18 May*, London, 1961, 9",
+    "{concept} 79 (1961)",
+  )
+  ibid = each("Ibid., 92 (1987).", "Ibid., 2 September 1666.")
+  expect counted(["{work}.", ibid])[1].starts_with("1: ")
+}
+
+test "another issue isn't given to a book in the same note" {
+  expect last(["{making}; {gender}.", "Ibid., 92 (1987): 14."]) == "unresolved: other_work"
+}
+
+test "an ibid. that names the same issue again has the page that follows" {
+  diary = "Samuel Pepys, Diary (London, 1970)"
+  notes: List<Str> = [
+    "{gender}: 1053.",
+    "Ibid., 91 (1986): 1060.",
+    "Ibid.",
+    "{strike}, 4.",
+    "Ibid., May 3, 1920, 7.",
+    "{diary}, 12.",
+    "Ibid., 2 September 1666.",
+  ]
+  expect printed(notes) == [
+    "{gender}: 1053.",
+    "{gender}, 1060 [was: Ibid., 91 (1986): 1060].",
+    "{gender}, 1060 [was: Ibid.].",
+    "{strike}, 4.",
+    "{strike}, 7 [was: Ibid., May 3, 1920, 7].",
+    "{diary}, 12.",
+    "{diary}, 2 September 1666 [was: Ibid., 2 September 1666].",
+  ]
+}
+
+test "the page after an issue is only the page of an article in that issue" {
+  expect last(["{making}; {strike}, 4.", "Ibid., May 3, 1920, 7."])
+    == "{making}, May 3, 1920, 7 | {strike}, 7"
+  expect last(["{gender}: 1053.", "Ibid., 3 May 1820, 7."]) == "{gender}, 3 May 1820, 7"
+  expect last(["{strike}, 4.", "Ibid., 7 (May 3, 1920)."]) == "{strike}, 7"
+  expect last(["{gender}: 1053.", "Idem, \"Gender,\" ibid., 91 (1986): 1060."]) == "{gender}, 1060"
+}
+
+test "a date in figures names another issue of a newspaper, and a page of a diary" {
+  diary = "Samuel Pepys, Diary (London, 1970)"
+  expect printed(["{strike}, 4.", "Ibid., 5/5/1920, 7.", "{diary}, 5.", "Ibid., 3/5/1666."]) == [
+    "{strike}, 4.",
+    "Ibid., 5/5/1920, 7 {no_match}.",
+    "{diary}, 5.",
+    "{diary}, 3/5/1666 [was: Ibid., 3/5/1666].",
+  ]
+}
+
+test "loc. cit. follows ibid.'s rules for issues" {
+  (same, other) = ("Scott, loc. cit., 91 (1986): 1060", "Scott, loc. cit., 92 (1987): 14")
+  expect printed(["{gender}: 1053.", "{same}.", "{other}."])[1..]
+    == ["{gender}, 1060 [was: {same}].", "{other} {no_match}."]
+}
 
 type Small = Int where 1 <= it <= 2  // With so few values, two issues often agree in some.
 

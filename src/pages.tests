@@ -86,20 +86,6 @@ test "a place that has words in it is still kept whole" {
   expect counted([feudal, "Ibid., {place}."])[1] == "1: {feudal}, {place}"
 }
 
-test "a work is one work in any volume" {
-  title = each("Karl Marx, Capital", "Karl Marx, *Capital*")
-  details = each("", ", trans. Bo Bell", ", edited by Bo Bell", ", 2nd ed.")
-  date = each(" (London, 1976)", " (1976)")
-  notes: List<Str> = [
-    "{title}, vol. 1{details}{date}, 4.",
-    "Ibid., 5.",
-    "Ibid., 3:6.",
-    "{title}, vol. 2{details}{date}, 7.",
-  ]
-  expect counted(notes)
-    == ["1, 4", "1, 5", "3, 6", "2, 7"].map(place => "1: {title}{details}{date}, vol. {place}")
-}
-
 test "a number that begins the next paragraph isn't a page" {
   citation = each("Ibid.", "Id.", "Bloch, loc. cit.", "See note 1 above", "{feudal}, 45")
   paragraph = each("40 men stayed.", "112 NOTES TO CHAPTER ONE", "112")

@@ -1,5 +1,39 @@
 // A citation is in the volume that its author named, and at the page after that.
-import ./examples { counted, feudal, last, world }
+import ./examples { counted, feudal, last, no_match, orders, printed, world }
+
+test "a roman numeral before a page is a volume if it's low, or follows one" {
+  notes: List<Str> = [
+    "{feudal}, i, 45.",
+    "Ibid., 46.",
+    "Ibid., ii, 8.",
+    "Ibid., xii, 3.",
+    "Ibid., 9.",
+    "{orders}, 5.",
+    "Ibid., xii, 8.",
+    "Ibid., pp. ii, 8.",
+  ]
+  expect printed(notes) == [
+    "{feudal}, i, 45.",
+    "{feudal}, vol. i, 46 [was: Ibid., 46].",
+    "{feudal}, vol. ii, 8 [was: Ibid., ii, 8].",
+    "{feudal}, vol. xii, 3 [was: Ibid., xii, 3].",
+    "{feudal}, vol. xii, 9 [was: Ibid., 9].",
+    "{orders}, 5.",
+    "{orders}, xii, 8 [was: Ibid., xii, 8].",
+    "{orders}, ii, 8 [was: Ibid., pp. ii, 8].",
+  ]
+}
+
+test "another volume isn't counted for the essay before it" {
+  essay = "{rome} Works, vol. 3 (York, 1990)"
+  expect printed(["{essay}, 5.", "Ibid., vol. 4, 7."])[1] == "Ibid., vol. 4, 7 {no_match}."
+}
+
+test "a volume before the translator isn't part of the work" {
+  capital = "Karl Marx, Capital, vol. 1, trans. Ben Fowkes (London, 1976), 4."
+  expect last([capital, "Ibid., vol. 2, 7."])
+    == "Karl Marx, Capital, trans. Ben Fowkes (London, 1976), vol. 2, 7"
+}
 
 table Opening | text: Str                                   | stays_in_volume: Bool {
   ibid        | "Ibid."                                     | true
@@ -129,4 +163,18 @@ test "a volume that may be a book's isn't taken for another of the author's jour
   article = "Marc Bloch, \"Time,\" AHR 91 (1986)"
   expect last([feudal, article, "Bloch, op. cit., 2:45."])
     == "{feudal}, vol. 2, 45 | {article}, vol. 2, 45"
+}
+
+test "a work is one work in any volume" {
+  title = each("Karl Marx, Capital", "Karl Marx, *Capital*")
+  details = each("", ", trans. Bo Bell", ", edited by Bo Bell", ", 2nd ed.")
+  date = each(" (London, 1976)", " (1976)")
+  notes: List<Str> = [
+    "{title}, vol. 1{details}{date}, 4.",
+    "Ibid., 5.",
+    "Ibid., 3:6.",
+    "{title}, vol. 2{details}{date}, 7.",
+  ]
+  expect counted(notes)
+    == ["1, 4", "1, 5", "3, 6", "2, 7"].map(place => "1: {title}{details}{date}, vol. {place}")
 }
