@@ -1,6 +1,33 @@
 // After a work that's dated in parentheses, a page that looks like a year is read like any other.
 import ./examples { counted, feudal, last, printed, world }
 
+test "a number like a year is a page after a work that's dated in parentheses" {
+  (cases, report) =
+    ("Ronald Dworkin, Hard Cases, 88 Harv. L. Rev. 1457", "Board of Trade, Annual Report")
+  notes: List<Str> = [
+    "{cases}, 1460 (1975).",
+    "Dworkin, Hard Cases, 1470.",
+    "Id. at 1471.",
+    "{feudal}, 45.",
+    "Bloch, Feudal Society, 1961.",
+    "Bloch, Feudal Society, 1500.",
+    "{report}, 1901, 4.",
+    "{report}, 1902.",
+    "Ibid., 6.",
+  ]
+  expect printed(notes) == [
+    "{cases}, 1460 (1975).",
+    "{cases} (1975), 1470 [was: Dworkin, Hard Cases, 1470].",
+    "{cases} (1975), 1471 [was: Id. at 1471].",
+    "{feudal}, 45.",
+    "Bloch, Feudal Society, 1961.",
+    "{feudal}, 1500 [was: Bloch, Feudal Society, 1500].",
+    "{report}, 1901, 4.",
+    "{report}, 1902.",
+    "{report}, 1902, 6 [was: Ibid., 6].",
+  ]
+}
+
 const earlier_notes: List<Text> = [
   "Marc Bloch, Feudal Society (London, 1961)",
   "Marc Bloch, *Feudal Society* (1961)",

@@ -1,5 +1,29 @@
 // Wherever a number is a page after a comma, a colon, "at" or "p.", so is a capital with digits.
-import ./examples { counted, feudal, justices, last }
+import ./examples { counted, feudal, justices, last, printed }
+
+test "a page with a letter is inherited, replaced and spelled out like any other" {
+  court = "Linda Greenhouse, Court Hears Case, N.Y. Times, Mar. 4, 2010"
+  notes: List<Str> = [
+    "{justices}, A1.",
+    "Ibid.",
+    "Id. at A14.",
+    "{court}, at B3.",
+    "Id.",
+    "Liptak, \"Justices,\" A15.",
+    "Ibid., p. A16.",
+    "Greenhouse, supra note 4, at B4.",
+  ]
+  expect printed(notes) == [
+    "{justices}, A1.",
+    "{justices}, A1 [was: Ibid.].",
+    "{justices}, A14 [was: Id. at A14].",
+    "{court}, at B3.",
+    "{court}, B3 [was: Id.].",
+    "{justices}, A15 [was: Liptak, \"Justices,\" A15].",
+    "{justices}, A16 [was: Ibid., p. A16].",
+    "{court}, B4 [was: Greenhouse, supra note 4, at B4].",
+  ]
+}
 
 // A ~ stands for the page's letter. No other number in these notes has a 7 in it.
 const citations: List<Text> = [

@@ -1,6 +1,31 @@
 // A page that the author wrote is never replaced by an inherited one. These tests begin from the
 // text, since the claims can't see a page that's overlooked.
-import ./examples { counted, feudal, printed }
+import ./examples { counted, feudal, orders, printed }
+
+test "no page is inherited where another place is named in words" {
+  notes: List<Str> = [
+    "{feudal}, vol. 2, 45.",
+    "Ibid., emphasis added.",
+    "Ibid., appendix B.",
+    "Ibid., 46.",
+    "Bloch, loc. cit., conclusion.",
+    "{orders}, 5.",
+    "Ibid., loc. 1234.",
+    "Ibid., 6.",
+    "Ibid., e1234.",
+  ]
+  expect printed(notes) == [
+    "{feudal}, vol. 2, 45.",
+    "{feudal}, vol. 2, 45 [was: Ibid.], emphasis added.",
+    "{feudal}, vol. 2 [was: Ibid.], appendix B.",
+    "{feudal}, vol. 2, 46 [was: Ibid., 46].",
+    "{feudal}, vol. 2 [was: Bloch, loc. cit.], conclusion.",
+    "{orders}, 5.",
+    "{orders} [was: Ibid.], loc. 1234.",
+    "{orders}, 6 [was: Ibid., 6].",
+    "{orders} [was: Ibid.], e1234.",
+  ]
+}
 
 // Each of these inherits a page if it has none.
 const shorthands: List<Text> = [
