@@ -1,4 +1,7 @@
-import ./examples { counted, feudal, gender, last_of, making, orders, printed, strike }
+// A book's labels, lists and headings decide which note and chapter each citation is in.
+import server/scenarios
+import ./examples { counted, feudal, last_of, making, orders }
+import ./main { check_with_works }
 
 test "a list inside a note doesn't take the place of the first notes" {
   text = "1. {feudal}, 45.\n2. {orders}, 5.\n3. There are two reasons.\n"
@@ -34,59 +37,62 @@ test "a label can have a no-break space after it, or zeros before it" {
   expect last_of(text) == "{feudal}, 45"
 }
 
-const touch = "The Royal Touch (London, 1973)"
-const defeat = "Strange Defeat (Oxford, 1949)"
+test "a chapter's title is only copied, and adds no chapter" with scenarios {
+  notes = """
+    1. Georges Lefebvre, The Coming of the French Revolution (Princeton, 1947), 45.
 
-test "an author's name fits the works that are listed after the first" {
-  notes: List<Str> = [
-    "{feudal}, 45, {touch}, 6, and {defeat}, 8.",
-    "Bloch, op. cit., 3.",
-    "Bloch, Strange Defeat, 7.",
-    "{orders}, 5; Domesday Book (London, 1783), 2.",
-    "Duby, op. cit., 6.",
+    The French Revolution
+
+    1. Lefebvre, Coming, 9.
+
+    3. The Coming of the Revolution
+
+    1. Lefebvre, Coming, 10.
+
+    The Crisis of 1789
+
+    1. Lefebvre, Coming, 11.
+    """
+  expected = """
+    1. Georges Lefebvre, The Coming of the French Revolution (Princeton, 1947), 45.
+
+    The French Revolution
+
+    1. Georges Lefebvre, The Coming of the French Revolution (Princeton, 1947), 9 [was: Lefebvre, Coming, 9].
+
+    3. The Coming of the Revolution
+
+    1. Georges Lefebvre, The Coming of the French Revolution (Princeton, 1947), 10 [was: Lefebvre, Coming, 10].
+
+    The Crisis of 1789
+
+    1. Georges Lefebvre, The Coming of the French Revolution (Princeton, 1947), 11 [was: Lefebvre, Coming, 11].
+    """
+  check_with_works("", notes, expected)
+
+  lines: List<Str> = [
+    `{"chapter":1,"note":"1","original":"Georges Lefebvre, The Coming of the French Revolution (Princeton, 1947), 45","status":"resolved","work":1,"citation":"Georges Lefebvre, The Coming of the French Revolution (Princeton, 1947), 45","pages":"45"}`,
+    `{"chapter":2,"note":"1","original":"Lefebvre, Coming, 9","status":"resolved","work":1,"citation":"Georges Lefebvre, The Coming of the French Revolution (Princeton, 1947), 9","pages":"9"}`,
+    `{"chapter":3,"note":"1","original":"Lefebvre, Coming, 10","status":"resolved","work":1,"citation":"Georges Lefebvre, The Coming of the French Revolution (Princeton, 1947), 10","pages":"10"}`,
+    `{"chapter":4,"note":"1","original":"Lefebvre, Coming, 11","status":"resolved","work":1,"citation":"Georges Lefebvre, The Coming of the French Revolution (Princeton, 1947), 11","pages":"11"}`,
   ]
-  expect printed(notes) == [
-    "{feudal}, 45, {touch}, 6, and {defeat}, 8.",
-    "Bloch, op. cit., 3 [candidates: {feudal}, 3 | {touch}, 3 | {defeat}, 3].",
-    "{defeat}, 7 [was: Bloch, Strange Defeat, 7].",
-    "{orders}, 5; Domesday Book (London, 1783), 2.",
-    "{orders}, 6 [was: Duby, op. cit., 6].",
-  ]
+  check_with_works("", notes, lines.join("\n"), "--json")
 }
 
-test "a listed work can be cited in full with the name, but a day's news isn't the author's" {
-  experience = "\"Experience,\" Critical Inquiry 17 (1991)"
-  notes: List<Str> = [
-    "{gender}: 1053, and {experience}: 773.",
-    "Joan Scott, {experience}: 780.",
-    "{feudal}, 45, and \"Strike Ends,\" New York Times, May 3, 1920, 4.",
-    "Bloch, op. cit., 3.",
-  ]
-  expect counted(notes) == [
-    "1: {gender}, 1053",
-    "2: {experience}, 773",
-    "2: {experience}, 780",
-    "3: {feudal}, 45",
-    "4: {strike}, 4",
-    "3: {feudal}, 3",
-  ]
-}
-
-test "a citation after an ibid. and a comma isn't its page" {
-  expect printed(["{feudal}, 45.", "{orders}, 5.", "Ibid., Bloch, Feudal, 9."])[2]
-    == "{orders}, 5 [was: Ibid.], {feudal}, 9 [was: Bloch, Feudal, 9]."
-}
-
-test "a listed work was cited earlier with its author's name" {
-  notes: List<Str> = [
-    "Marc Bloch, {defeat}, 7.",
-    "{feudal}, 45, and {defeat}, 8.",
-    "Bloch, Strange Defeat, 9.",
-    "Bloch, op. cit., 3.",
-  ]
-  expect printed(notes)[1..] == [
-    "{feudal}, 45, and {defeat}, 8.",
-    "Marc Bloch, {defeat}, 9 [was: Bloch, Strange Defeat, 9].",
-    "Bloch, op. cit., 3 [candidates: Marc Bloch, {defeat}, 3 | {feudal}, 3].",
-  ]
+test "a wrapped date between bracketed labels stays in its note" with scenarios {
+  notes = """
+    [1] Marc Bloch, Feudal Society (London, 1961), 45.
+    [2] Georges Duby, The Three Orders (Chicago, 1980), 5.
+    [3] He died on
+    16 June 1944. Ibid., 6.
+    [4] See note 1 above.
+    """
+  expected = """
+    [1] Marc Bloch, Feudal Society (London, 1961), 45.
+    [2] Georges Duby, The Three Orders (Chicago, 1980), 5.
+    [3] He died on
+    16 June 1944. Georges Duby, The Three Orders (Chicago, 1980), 6 [was: Ibid., 6].
+    [4] See Marc Bloch, Feudal Society (London, 1961), 45 [was: note 1 above].
+    """
+  check_with_works("", notes, expected)
 }

@@ -1,5 +1,7 @@
 // A year before an imprint stays in the wording, and the imprint dates the work.
+import server/scenarios
 import ./examples { counted }
+import ./main { check_with_works }
 
 const years: List<Str> = [
   " (1905)", " [1905]", ", 1815", ", 1066", ", 18 June 1815", " (1769–1821)", " (742–814)",
@@ -95,4 +97,36 @@ test "a year is still the date before a remark, a page or another citation" {
     ", trans. Bo Bell, in Essays (Oxford, 1991)",
   )
   expect counted(["{work}{rest}.", "Bloch, Feudal, 7."]).last() == "1: {work}, 7"
+}
+
+test "a full citation isn't cut off at a year before its imprint" with scenarios {
+  notes = """
+    1. Max Weber, The Protestant Ethic (1905), trans. Talcott Parsons (London, 1930), 47.
+    2. Ibid.
+    3. Max Weber, The Protestant Ethic (1905), trans. Peter Baehr (New York, 2002), 9.
+    4. Weber, Protestant Ethic, 10.
+    5. Karl Marx, Capital [1867] (London, 1976), 4.
+    6. Ibid.
+    7. Bo Cole, Waterloo, 1815 (York, 1990), 4.
+    8. Ibid.
+    9. Cy Dunn, Napoleon (1769–1821) (York, 1990), 4.
+    10. Ibid.
+    11. Ann Bell, Paris, 1919: Six Months (York, 1990), 4.
+    12. Ibid.
+    """
+  expected = """
+    1. Max Weber, The Protestant Ethic (1905), trans. Talcott Parsons (London, 1930), 47.
+    2. Max Weber, The Protestant Ethic (1905), trans. Talcott Parsons (London, 1930), 47 [was: Ibid.].
+    3. Max Weber, The Protestant Ethic (1905), trans. Peter Baehr (New York, 2002), 9.
+    4. Weber, Protestant Ethic, 10 [candidates: Max Weber, The Protestant Ethic (1905), trans. Talcott Parsons (London, 1930), 10 | Max Weber, The Protestant Ethic (1905), trans. Peter Baehr (New York, 2002), 10].
+    5. Karl Marx, Capital [1867] (London, 1976), 4.
+    6. Karl Marx, Capital [1867] (London, 1976), 4 [was: Ibid.].
+    7. Bo Cole, Waterloo, 1815 (York, 1990), 4.
+    8. Bo Cole, Waterloo, 1815 (York, 1990), 4 [was: Ibid.].
+    9. Cy Dunn, Napoleon (1769–1821) (York, 1990), 4.
+    10. Cy Dunn, Napoleon (1769–1821) (York, 1990), 4 [was: Ibid.].
+    11. Ann Bell, Paris, 1919: Six Months (York, 1990), 4.
+    12. Ann Bell, Paris, 1919: Six Months (York, 1990), 4 [was: Ibid.].
+    """
+  check_with_works("", notes, expected)
 }

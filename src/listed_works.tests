@@ -1,9 +1,59 @@
 // A work that's listed after an author's citation is found by that name, just as if the name had
 // been written before it again.
 import ./book
-import ./examples { counted, feudal, last, numbered, world }
+import ./examples { counted, feudal, gender, last, numbered, orders, printed, strike, world }
 
+const touch = "The Royal Touch (London, 1973)"
 const defeat = "Strange Defeat (Oxford, 1949)"
+
+test "an author's name fits the works that are listed after the first" {
+  notes: List<Str> = [
+    "{feudal}, 45, {touch}, 6, and {defeat}, 8.",
+    "Bloch, op. cit., 3.",
+    "Bloch, Strange Defeat, 7.",
+    "{orders}, 5; Domesday Book (London, 1783), 2.",
+    "Duby, op. cit., 6.",
+  ]
+  expect printed(notes) == [
+    "{feudal}, 45, {touch}, 6, and {defeat}, 8.",
+    "Bloch, op. cit., 3 [candidates: {feudal}, 3 | {touch}, 3 | {defeat}, 3].",
+    "{defeat}, 7 [was: Bloch, Strange Defeat, 7].",
+    "{orders}, 5; Domesday Book (London, 1783), 2.",
+    "{orders}, 6 [was: Duby, op. cit., 6].",
+  ]
+}
+
+test "a listed work can be cited in full with the name, but a day's news isn't the author's" {
+  experience = "\"Experience,\" Critical Inquiry 17 (1991)"
+  notes: List<Str> = [
+    "{gender}: 1053, and {experience}: 773.",
+    "Joan Scott, {experience}: 780.",
+    "{feudal}, 45, and \"Strike Ends,\" New York Times, May 3, 1920, 4.",
+    "Bloch, op. cit., 3.",
+  ]
+  expect counted(notes) == [
+    "1: {gender}, 1053",
+    "2: {experience}, 773",
+    "2: {experience}, 780",
+    "3: {feudal}, 45",
+    "4: {strike}, 4",
+    "3: {feudal}, 3",
+  ]
+}
+
+test "a listed work was cited earlier with its author's name" {
+  notes: List<Str> = [
+    "Marc Bloch, {defeat}, 7.",
+    "{feudal}, 45, and {defeat}, 8.",
+    "Bloch, Strange Defeat, 9.",
+    "Bloch, op. cit., 3.",
+  ]
+  expect printed(notes)[1..] == [
+    "{feudal}, 45, and {defeat}, 8.",
+    "Marc Bloch, {defeat}, 9 [was: Bloch, Strange Defeat, 9].",
+    "Bloch, op. cit., 3 [candidates: Marc Bloch, {defeat}, 3 | {feudal}, 3].",
+  ]
+}
 
 const nameless_works: List<Text> = [
   "Strange Defeat (Oxford, 1949)",

@@ -552,106 +552,6 @@ test "the JSON's pages have the shelf mark that was kept" with scenarios {
   check_with_works(archives, notes, "{first}\n{second}", "--json")
 }
 
-test "a second citation isn't the first one's page" with scenarios {
-  notes = """
-    1. Marc Bloch, Feudal Society (London, 1961), 45.
-    2. Georges Duby, The Three Orders (Chicago, 1980), 5.
-    3. Ibid., following Bloch, Feudal Society, 9.
-    4. Ibid., 10.
-    5. Duby, Three Orders, 6.
-    6. Ibid., appendix B. See also Bloch, Feudal, 9.
-    7. TNA, HO 42/95, fol. 3, printed in Bloch, Feudal Society, 9.
-    8. TNA, HO 42/95, fol. 4, printed in Ann Bell, Rome (York, 1990), 9.
-    9. Bell, op. cit., 10.
-    """
-  expected = """
-    1. Marc Bloch, Feudal Society (London, 1961), 45.
-    2. Georges Duby, The Three Orders (Chicago, 1980), 5.
-    3. Georges Duby, The Three Orders (Chicago, 1980) [was: Ibid.], following Marc Bloch, Feudal Society (London, 1961), 9 [was: Bloch, Feudal Society, 9].
-    4. Ibid., 10 [candidates: Georges Duby, The Three Orders (Chicago, 1980), 10 | Marc Bloch, Feudal Society (London, 1961), 10].
-    5. Georges Duby, The Three Orders (Chicago, 1980), 6 [was: Duby, Three Orders, 6].
-    6. Georges Duby, The Three Orders (Chicago, 1980) [was: Ibid.], appendix B. See also Marc Bloch, Feudal Society (London, 1961), 9 [was: Bloch, Feudal, 9].
-    7. The National Archives, HO 42/95, fol. 3 [was: TNA, HO 42/95, fol. 3], printed in Marc Bloch, Feudal Society (London, 1961), 9 [was: Bloch, Feudal Society, 9].
-    8. The National Archives, HO 42/95, fol. 4 [was: TNA, HO 42/95, fol. 4], printed in Ann Bell, Rome (York, 1990), 9.
-    9. Ann Bell, Rome (York, 1990), 10 [was: Bell, op. cit., 10].
-    """
-  check_with_works(archives, notes, expected)
-}
-
-test "a full citation isn't cut off at a year before its imprint" with scenarios {
-  notes = """
-    1. Max Weber, The Protestant Ethic (1905), trans. Talcott Parsons (London, 1930), 47.
-    2. Ibid.
-    3. Max Weber, The Protestant Ethic (1905), trans. Peter Baehr (New York, 2002), 9.
-    4. Weber, Protestant Ethic, 10.
-    5. Karl Marx, Capital [1867] (London, 1976), 4.
-    6. Ibid.
-    7. Bo Cole, Waterloo, 1815 (York, 1990), 4.
-    8. Ibid.
-    9. Cy Dunn, Napoleon (1769–1821) (York, 1990), 4.
-    10. Ibid.
-    11. Ann Bell, Paris, 1919: Six Months (York, 1990), 4.
-    12. Ibid.
-    """
-  expected = """
-    1. Max Weber, The Protestant Ethic (1905), trans. Talcott Parsons (London, 1930), 47.
-    2. Max Weber, The Protestant Ethic (1905), trans. Talcott Parsons (London, 1930), 47 [was: Ibid.].
-    3. Max Weber, The Protestant Ethic (1905), trans. Peter Baehr (New York, 2002), 9.
-    4. Weber, Protestant Ethic, 10 [candidates: Max Weber, The Protestant Ethic (1905), trans. Talcott Parsons (London, 1930), 10 | Max Weber, The Protestant Ethic (1905), trans. Peter Baehr (New York, 2002), 10].
-    5. Karl Marx, Capital [1867] (London, 1976), 4.
-    6. Karl Marx, Capital [1867] (London, 1976), 4 [was: Ibid.].
-    7. Bo Cole, Waterloo, 1815 (York, 1990), 4.
-    8. Bo Cole, Waterloo, 1815 (York, 1990), 4 [was: Ibid.].
-    9. Cy Dunn, Napoleon (1769–1821) (York, 1990), 4.
-    10. Cy Dunn, Napoleon (1769–1821) (York, 1990), 4 [was: Ibid.].
-    11. Ann Bell, Paris, 1919: Six Months (York, 1990), 4.
-    12. Ann Bell, Paris, 1919: Six Months (York, 1990), 4 [was: Ibid.].
-    """
-  check_with_works("", notes, expected)
-}
-
-test "a chapter's title is only copied, and adds no chapter" with scenarios {
-  notes = """
-    1. Georges Lefebvre, The Coming of the French Revolution (Princeton, 1947), 45.
-
-    The French Revolution
-
-    1. Lefebvre, Coming, 9.
-
-    3. The Coming of the Revolution
-
-    1. Lefebvre, Coming, 10.
-
-    The Crisis of 1789
-
-    1. Lefebvre, Coming, 11.
-    """
-  expected = """
-    1. Georges Lefebvre, The Coming of the French Revolution (Princeton, 1947), 45.
-
-    The French Revolution
-
-    1. Georges Lefebvre, The Coming of the French Revolution (Princeton, 1947), 9 [was: Lefebvre, Coming, 9].
-
-    3. The Coming of the Revolution
-
-    1. Georges Lefebvre, The Coming of the French Revolution (Princeton, 1947), 10 [was: Lefebvre, Coming, 10].
-
-    The Crisis of 1789
-
-    1. Georges Lefebvre, The Coming of the French Revolution (Princeton, 1947), 11 [was: Lefebvre, Coming, 11].
-    """
-  check_with_works("", notes, expected)
-
-  lines: List<Str> = [
-    `{"chapter":1,"note":"1","original":"Georges Lefebvre, The Coming of the French Revolution (Princeton, 1947), 45","status":"resolved","work":1,"citation":"Georges Lefebvre, The Coming of the French Revolution (Princeton, 1947), 45","pages":"45"}`,
-    `{"chapter":2,"note":"1","original":"Lefebvre, Coming, 9","status":"resolved","work":1,"citation":"Georges Lefebvre, The Coming of the French Revolution (Princeton, 1947), 9","pages":"9"}`,
-    `{"chapter":3,"note":"1","original":"Lefebvre, Coming, 10","status":"resolved","work":1,"citation":"Georges Lefebvre, The Coming of the French Revolution (Princeton, 1947), 10","pages":"10"}`,
-    `{"chapter":4,"note":"1","original":"Lefebvre, Coming, 11","status":"resolved","work":1,"citation":"Georges Lefebvre, The Coming of the French Revolution (Princeton, 1947), 11","pages":"11"}`,
-  ]
-  check_with_works("", notes, lines.join("\n"), "--json")
-}
-
 test "a folio keeps all of the shelf mark, and none of the earlier leaf" with scenarios {
   notes = """
     1. BL, Add. MS 32,712, fol. 3.
@@ -784,22 +684,4 @@ test "--json numbers notes that have no labels by their lines" with scenarios {
       stderr: "ibid: 1 ambiguous and 0 unresolved, of 3 citations\n",
     }
   })
-}
-
-test "a wrapped date between bracketed labels stays in its note" with scenarios {
-  notes = """
-    [1] Marc Bloch, Feudal Society (London, 1961), 45.
-    [2] Georges Duby, The Three Orders (Chicago, 1980), 5.
-    [3] He died on
-    16 June 1944. Ibid., 6.
-    [4] See note 1 above.
-    """
-  expected = """
-    [1] Marc Bloch, Feudal Society (London, 1961), 45.
-    [2] Georges Duby, The Three Orders (Chicago, 1980), 5.
-    [3] He died on
-    16 June 1944. Georges Duby, The Three Orders (Chicago, 1980), 6 [was: Ibid., 6].
-    [4] See Marc Bloch, Feudal Society (London, 1961), 45 [was: note 1 above].
-    """
-  check_with_works("", notes, expected)
 }

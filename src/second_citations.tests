@@ -1,5 +1,12 @@
 // A place never takes in a citation of another known work, or a full citation.
-import ./examples { counted, feudal, orders, printed }
+import server/scenarios
+import ./examples { archives, counted, feudal, orders, printed }
+import ./main { check_with_works }
+
+test "a citation after an ibid. and a comma isn't its page" {
+  expect printed(["{feudal}, 45.", "{orders}, 5.", "Ibid., Bloch, Feudal, 9."])[2]
+    == "{orders}, 5 [was: Ibid.], {feudal}, 9 [was: Bloch, Feudal, 9]."
+}
 
 const given: List<Str> = ["TNA = Archives"]
 
@@ -115,4 +122,30 @@ test "a shelf mark and a full citation aren't one work by the archive" {
 test "another issue isn't a second citation" {
   ibid = "Ibid., {each("New Series, Part 3", "XCII, No. 3")} (1987): 14"
   expect counted([Source.article.full, ibid])[1..] == ["other_work: {ibid}"]
+}
+
+test "a second citation isn't the first one's page" with scenarios {
+  notes = """
+    1. Marc Bloch, Feudal Society (London, 1961), 45.
+    2. Georges Duby, The Three Orders (Chicago, 1980), 5.
+    3. Ibid., following Bloch, Feudal Society, 9.
+    4. Ibid., 10.
+    5. Duby, Three Orders, 6.
+    6. Ibid., appendix B. See also Bloch, Feudal, 9.
+    7. TNA, HO 42/95, fol. 3, printed in Bloch, Feudal Society, 9.
+    8. TNA, HO 42/95, fol. 4, printed in Ann Bell, Rome (York, 1990), 9.
+    9. Bell, op. cit., 10.
+    """
+  expected = """
+    1. Marc Bloch, Feudal Society (London, 1961), 45.
+    2. Georges Duby, The Three Orders (Chicago, 1980), 5.
+    3. Georges Duby, The Three Orders (Chicago, 1980) [was: Ibid.], following Marc Bloch, Feudal Society (London, 1961), 9 [was: Bloch, Feudal Society, 9].
+    4. Ibid., 10 [candidates: Georges Duby, The Three Orders (Chicago, 1980), 10 | Marc Bloch, Feudal Society (London, 1961), 10].
+    5. Georges Duby, The Three Orders (Chicago, 1980), 6 [was: Duby, Three Orders, 6].
+    6. Georges Duby, The Three Orders (Chicago, 1980) [was: Ibid.], appendix B. See also Marc Bloch, Feudal Society (London, 1961), 9 [was: Bloch, Feudal, 9].
+    7. The National Archives, HO 42/95, fol. 3 [was: TNA, HO 42/95, fol. 3], printed in Marc Bloch, Feudal Society (London, 1961), 9 [was: Bloch, Feudal Society, 9].
+    8. The National Archives, HO 42/95, fol. 4 [was: TNA, HO 42/95, fol. 4], printed in Ann Bell, Rome (York, 1990), 9.
+    9. Ann Bell, Rome (York, 1990), 10 [was: Bell, op. cit., 10].
+    """
+  check_with_works(archives, notes, expected)
 }
