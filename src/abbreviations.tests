@@ -1,8 +1,10 @@
+import server/scenarios
 import ./bibliography
 import ./examples { counted, feudal, printed }
+import ./main { check_with_works }
 
 const journals = "Journals of the House of Commons"
-const works = "Karl Marx and Friedrich Engels, Collected Works (London, 1975)"
+const collected = "Karl Marx and Friedrich Engels, Collected Works (London, 1975)"
 
 const given: List<Str> = [
   "CJ = {journals}",
@@ -18,7 +20,7 @@ const given: List<Str> = [
 const meanings: List<(Str, Str)> = [
   ("CJ", journals),
   ("*CJ*", journals),
-  ("MECW", works),
+  ("MECW", collected),
   ("Plato, Rep.", "Plato, Republic"),
   ("Plato, *Rep.*", "Plato, Republic"),
   ("Rot. Parl.", "Rotuli Parliamentorum"),
@@ -84,8 +86,8 @@ test "a name can come before a reference, as a hereafter name can" {
 }
 
 test "an entry is also fitted in the usual ways, but other wording only by its names" {
-  expect counted(["Marx and Engels, Works, 4."], given) == ["2: {works}, 4"]
-  expect counted(["MECW, 4; idem, Works, 5."], given)[1] == "2: {works}, 5"
+  expect counted(["Marx and Engels, Works, 4."], given) == ["2: {collected}, 4"]
+  expect counted(["MECW, 4; idem, Works, 5."], given)[1] == "2: {collected}, 5"
 
   shorthand = each("Plato, Republic, 4", "*Journals*, 4", "Plato, op. cit.")
   expect counted(["Plato, Rep. 3; CJ, 3.", shorthand], given)[2] == "no_fit: {shorthand}"
@@ -120,8 +122,8 @@ test "so does one that a hereafter gives too, which doesn't replace it" {
   (name, work) = each(("CJ", journals), ("Plato, Rep.", "Plato, Republic"))
   expect printed(["{feudal} (hereafter {name}).", "{name}, 45."], given)[1]
     == "{name}, 45 [candidates: {work}, 45 | {feudal}, 45]."
-  expect counted(["{works} (hereafter CW).", "MECW, 4; CW, 5."], given)[1..]
-    == ["2: {works}, 4", "2: {works}, 5"]
+  expect counted(["{collected} (hereafter CW).", "MECW, 4; CW, 5."], given)[1..]
+    == ["2: {collected}, 4", "2: {collected}, 5"]
 }
 
 test "a name hides no work that its words fit" {
@@ -248,4 +250,69 @@ test "a name that's commentary hides no other reference" {
 test "a name with no word in it is never found" {
   expect printed(["Few agree (alas.)", "See †.", "See **."], [") = A", "† = B", "** = C"])
     == ["Few agree (alas.)", "See †.", "See **."]
+}
+
+test "an abbreviation is spelled out with its place" with scenarios {
+  works = """
+    CJ = Journals of the House of Commons
+    CSPD = Calendar of State Papers, Domestic
+    MECW = Marx, Karl, and Friedrich Engels. Collected Works. London, 1975.
+    Plato, Rep. = Plato, Republic
+    TNA = The National Archives, Kew
+    """
+  notes = """
+    1. *CJ*, ii, 45.
+    2. Ibid., 47.
+    3. See CJ.
+    4. CSPD, 1640, 12.
+    5. TNA, SP 16/451/57.
+    6. Ibid.
+    7. MECW 3:175.
+    8. Marx and Engels, Collected Works, 4:12.
+    9. Karl Marx, "Theses on Feuerbach," in MECW, 5:3.
+    10. Plato, Rep. 514a.
+    11. Ibid., 515c.
+    """
+  expected = """
+    1. Journals of the House of Commons, vol. ii, 45 [was: *CJ*, ii, 45].
+    2. Journals of the House of Commons, vol. ii, 47 [was: Ibid., 47].
+    3. See Journals of the House of Commons [was: CJ].
+    4. Calendar of State Papers, Domestic, 1640, 12 [was: CSPD, 1640, 12].
+    5. The National Archives, Kew, SP 16/451/57 [was: TNA, SP 16/451/57].
+    6. The National Archives, Kew, SP 16/451/57 [was: Ibid.].
+    7. Karl Marx and Friedrich Engels, Collected Works (London, 1975), vol. 3, 175 [was: MECW 3:175].
+    8. Karl Marx and Friedrich Engels, Collected Works (London, 1975), vol. 4, 12 [was: Marx and Engels, Collected Works, 4:12].
+    9. Karl Marx, "Theses on Feuerbach," in Karl Marx and Friedrich Engels, Collected Works (London, 1975), vol. 5, 3 [was: Karl Marx, "Theses on Feuerbach," in MECW, 5:3].
+    10. Plato, Republic, 514a [was: Plato, Rep. 514a].
+    11. Plato, Republic, 515c [was: Ibid., 515c].
+    """
+  check_with_works(works, notes, expected)
+}
+
+test "the longest name wins, a journal's is left alone, and one for two works lists both"
+    with scenarios {
+  works = """
+    AHR = American Historical Review
+    PL = Patrologia Latina
+    PL = Paston Letters
+    VCH = Victoria County History
+    VCH Essex = Victoria History of the County of Essex
+    """
+  notes = """
+    1. Joan Scott, "Gender," AHR 91 (1986): 1053.
+    2. Ibid., 1060. The AHR printed no reply.
+    3. Ibid., pl. 4.
+    4. PL, 45.
+    5. Ibid., 46.
+    6. The figures are in VCH Essex, ii, 229.
+    """
+  expected = """
+    1. Joan Scott, "Gender," AHR 91 (1986): 1053.
+    2. Joan Scott, "Gender," AHR 91 (1986), 1060 [was: Ibid., 1060]. The AHR printed no reply.
+    3. Joan Scott, "Gender," AHR 91 (1986), pl. 4 [was: Ibid., pl. 4].
+    4. PL, 45 [candidates: Patrologia Latina, 45 | Paston Letters, 45].
+    5. Ibid., 46 [candidates: Patrologia Latina, 46 | Paston Letters, 46].
+    6. The figures are in Victoria History of the County of Essex, vol. ii, 229 [was: VCH Essex, ii, 229].
+    """
+  check_with_works(works, notes, expected)
 }

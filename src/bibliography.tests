@@ -1,4 +1,6 @@
+import server/scenarios
 import ./examples { counted, feudal, orders, printed }
+import ./main { check_with_works }
 
 const defeat = "Marc Bloch, Strange Defeat (Oxford, 1949)"
 
@@ -149,4 +151,118 @@ test "any line with no word in it is bad" (first: MarkIndex, more: List<MarkInde
 
 test "so is an abbreviation that stands for nothing but marks for italics" {
   expect bad_lines([feudal, "CJ = {each("*", "_", "* * *", "___", "*_\u{a0}_*")}"]) == [2]
+}
+
+test "shortened citations fit the entries of a bibliography in either style" with scenarios {
+  works = """
+    # Secondary works
+    Bloch, Marc. Feudal Society. Translated by L. A. Manyon. London, 1961.
+    Georges Duby, The Three Orders (Chicago, 1980).
+    Hobsbawm, E. J., and George Rudé. Captain Swing. 2nd ed. London, 1973.
+
+    Thompson, E. P. The Making of the English Working Class. London: Gollancz, 1963.
+    ———. “The Moral Economy of the English Crowd.” Past & Present 50 (1971): 76–136.
+    ---. Whigs and Hunters. London, 1975.
+    """
+  notes = """
+    1. Thompson, Making, 9–11.
+    2. Ibid., 194.
+    3. Idem, Whigs, 258.
+    4. Thompson, Moral Economy.
+    5. Ibid.
+    6. Hobsbawm and Rudé, Captain Swing, 15.
+    7. Bloch, Feudal, 2:45.
+    8. Duby, 5.
+    9. Tawney, Religion, 230.
+    """
+  expected = """
+    1. E. P. Thompson, The Making of the English Working Class (London: Gollancz, 1963), 9–11 [was: Thompson, Making, 9–11].
+    2. E. P. Thompson, The Making of the English Working Class (London: Gollancz, 1963), 194 [was: Ibid., 194].
+    3. E. P. Thompson, Whigs and Hunters (London, 1975), 258 [was: Idem, Whigs, 258].
+    4. E. P. Thompson, “The Moral Economy of the English Crowd,” Past & Present 50 (1971) [was: Thompson, Moral Economy].
+    5. E. P. Thompson, “The Moral Economy of the English Crowd,” Past & Present 50 (1971) [was: Ibid.].
+    6. E. J. Hobsbawm and George Rudé, Captain Swing, 2nd ed. (London, 1973), 15 [was: Hobsbawm and Rudé, Captain Swing, 15].
+    7. Marc Bloch, Feudal Society, trans. L. A. Manyon (London, 1961), vol. 2, 45 [was: Bloch, Feudal, 2:45].
+    8. Georges Duby, The Three Orders (Chicago, 1980), 5 [was: Duby, 5].
+    9. Tawney, Religion, 230 [unresolved: no earlier work fits].
+    """
+  check_with_works(works, notes, expected)
+}
+
+test "an entry can be an essay, or the book that one is in" with scenarios {
+  works = """
+    Clark, Peter, and Paul Slack, eds. Crisis and Order in English Towns. London, 1972.
+    Hay, Douglas. "Property and Authority." In Albion's Fatal Tree, edited by Douglas Hay, 17–63. London, 1975.
+    """
+  notes = """
+    1. Hay, "Property," 25.
+    2. Cal Winslow, "Sussex Smugglers," in ibid., 119.
+    3. D. M. Palliser, "The Trade Gilds of York," in Clark and Slack, Crisis and Order, 86.
+    4. Palliser, "Trade Gilds," 90.
+    """
+  expected = """
+    1. Douglas Hay, "Property and Authority," in Albion's Fatal Tree, ed. Douglas Hay (London, 1975), 25 [was: Hay, "Property," 25].
+    2. Cal Winslow, "Sussex Smugglers," in Albion's Fatal Tree, ed. Douglas Hay (London, 1975), 119 [was: Cal Winslow, "Sussex Smugglers," in ibid., 119].
+    3. D. M. Palliser, "The Trade Gilds of York," in Peter Clark and Paul Slack, eds., Crisis and Order in English Towns (London, 1972), 86 [was: D. M. Palliser, "The Trade Gilds of York," in Clark and Slack, Crisis and Order, 86].
+    4. D. M. Palliser, "The Trade Gilds of York," in Peter Clark and Paul Slack, eds., Crisis and Order in English Towns (London, 1972), 90 [was: Palliser, "Trade Gilds," 90].
+    """
+  check_with_works(works, notes, expected)
+}
+
+test "an entry is cited already, but isn't a citation" with scenarios {
+  works = """
+    Bloch, Marc. Feudal Society. London, 1961.
+    ———. Strange Defeat. Oxford, 1949.
+    Duby, Georges. The Three Orders. Chicago, 1980.
+    """
+  notes = """
+    1. Ibid., 4.
+    2. Duby, op. cit., 3.
+    3. Bloch, Feudal, 45.
+    4. Duby, supra note 3, at 9.
+    5. Bloch, op. cit., 46.
+    6. Bloch, loc. cit.
+    7. Bloch, 7.
+    8. Bloch, op. cit., 8.
+    9. Ernst Bloch, Feudal Dreams (Berlin, 1930), 2.
+    10. Bloch, Feudal, 3.
+    """
+  expected = """
+    1. Ibid., 4 [unresolved: nothing is cited before it].
+    2. Duby, op. cit., 3 [unresolved: no earlier work fits].
+    3. Marc Bloch, Feudal Society (London, 1961), 45 [was: Bloch, Feudal, 45].
+    4. Duby, supra note 3, at 9 [unresolved: no work in that note fits].
+    5. Marc Bloch, Feudal Society (London, 1961), 46 [was: Bloch, op. cit., 46].
+    6. Marc Bloch, Feudal Society (London, 1961), 46 [was: Bloch, loc. cit.].
+    7. Bloch, 7 [candidates: Marc Bloch, Feudal Society (London, 1961), 7 | Marc Bloch, Strange Defeat (Oxford, 1949), 7].
+    8. Bloch, op. cit., 8 [candidates: Marc Bloch, Feudal Society (London, 1961), 8 | Marc Bloch, Strange Defeat (Oxford, 1949), 8].
+    9. Ernst Bloch, Feudal Dreams (Berlin, 1930), 2.
+    10. Bloch, Feudal, 3 [candidates: Marc Bloch, Feudal Society (London, 1961), 3 | Ernst Bloch, Feudal Dreams (Berlin, 1930), 3].
+    """
+  check_with_works(works, notes, expected)
+}
+
+test "the bibliography's works are numbered first" with scenarios {
+  works = """
+    Duby, Georges. The Three Orders. Chicago, 1980.
+    Bloch, Marc. Feudal Society. London: Routledge, 1961.
+    FS = Marc Bloch, Feudal Society (London, 1961)
+    PRO = The National Archives, Kew
+    TNA = The National Archives, Kew
+    """
+  notes = """
+    1. Joan Scott, "Gender," AHR 91 (1986): 1053.
+    2. Marc Bloch, Feudal Society (London, 1961), 45.
+    3. FS 2:9.
+    4. PRO, SP 16/451/57.
+    5. TNA, HO 42/95.
+    """
+  expected = """
+    \{"chapter":1,"note":"1","original":"Joan Scott, \\"Gender,\\" AHR 91 (1986): 1053","status":"resolved","work":4,"citation":"Joan Scott, \\"Gender,\\" AHR 91 (1986), 1053","pages":"1053"}
+    \{"chapter":1,"note":"2","original":"Marc Bloch, Feudal Society (London, 1961), 45","status":"resolved","work":2,"citation":"Marc Bloch, Feudal Society (London: Routledge, 1961), 45","pages":"45"}
+    \{"chapter":1,"note":"3","original":"FS 2:9","status":"resolved","work":2,"citation":"Marc Bloch, Feudal Society (London: Routledge, 1961), vol. 2, 9","volume":"2","pages":"9"}
+    \{"chapter":1,"note":"4","original":"PRO, SP 16/451/57","status":"resolved","work":3,"citation":"The National Archives, Kew, SP 16/451/57","pages":"SP 16/451/57"}
+    \{"chapter":1,"note":"5","original":"TNA, HO 42/95","status":"resolved","work":3,"citation":"The National Archives, Kew, HO 42/95","pages":"HO 42/95"}
+    """
+  check_with_works(works, notes, expected, "--json")
 }

@@ -1,6 +1,8 @@
 // An entry in a note's form is the same work whether its authors are given surname first or last.
+import server/scenarios
 import ./bibliography
 import ./examples { counted }
+import ./main { check_with_works }
 
 const bylines: List<(Str, Str)> = [
   ("Thomas, Keith", "Keith Thomas"),
@@ -145,4 +147,90 @@ test "a line isn't made into an entry by taking its title for a name" {
     "Idem, Rome, Penguin (York, 1990)",
   )
   expect bibliography.read(line) fails bibliography.BadLines { .. }
+}
+
+test "an entry with commas is the work that a note cites in full" with scenarios {
+  works = """
+    Thomas, Keith, Religion and the Decline of Magic (London, 1971)
+    """
+  notes = """
+    1. Keith Thomas, Religion and the Decline of Magic (London, 1971), p. 3.
+    2. Thomas, Religion, p. 4.
+    3. Idem, Man and the Natural World (London, 1983), 5.
+    4. Hugh Thomas, Religion, 6.
+    """
+  expected = """
+    1. Keith Thomas, Religion and the Decline of Magic (London, 1971), p. 3.
+    2. Keith Thomas, Religion and the Decline of Magic (London, 1971), 4 [was: Thomas, Religion, p. 4].
+    3. Keith Thomas, Man and the Natural World (London, 1983), 5 [was: Idem, Man and the Natural World (London, 1983), 5].
+    4. Hugh Thomas, Religion, 6 [unresolved: no earlier work fits].
+    """
+  check_with_works(works, notes, expected)
+}
+
+test "an entry with commas is spelled out with its names turned round" with scenarios {
+  works = """
+    Hill, C., The World Turned Upside Down (London, 1972)
+    ———, Milton and the English Revolution (London, 1977)
+    Hobsbawm, Eric, and George Rudé, Captain Swing (London, 1969)
+    Le Goff, Jacques, The Birth of Purgatory (Chicago, 1984)
+    Stone, Lawrence, ‘The Educational Revolution’, Past and Present, 28 (1964), 41–80
+    AHEW = Thirsk, Joan, ed., The Agrarian History of England (Cambridge, 1967)
+    """
+  notes = """
+    1. Hill, Milton, 9.
+    2. Hobsbawm and Rudé, Captain Swing, 15.
+    3. Le Goff, Purgatory, 3.
+    4. Stone, ‘Educational Revolution’, p. 45.
+    5. AHEW, 200.
+    """
+  expected = """
+    1. C. Hill, Milton and the English Revolution (London, 1977), 9 [was: Hill, Milton, 9].
+    2. Eric Hobsbawm and George Rudé, Captain Swing (London, 1969), 15 [was: Hobsbawm and Rudé, Captain Swing, 15].
+    3. Jacques Le Goff, The Birth of Purgatory (Chicago, 1984), 3 [was: Le Goff, Purgatory, 3].
+    4. Lawrence Stone, ‘The Educational Revolution’, Past and Present, 28 (1964), 45 [was: Stone, ‘Educational Revolution’, p. 45].
+    5. Joan Thirsk, ed., The Agrarian History of England (Cambridge, 1967), 200 [was: AHEW, 200].
+    """
+  check_with_works(works, notes, expected)
+}
+
+test "an entry with commas is the same work as one with periods" with scenarios {
+  works = """
+    Burke, Peter, Popular Culture (London, 1978)
+    Burke, Peter. Popular Culture. London, 1978.
+    Davis, Natalie Zemon, Society and Culture (Stanford, 1975)
+    """
+  notes = """
+    1. Natalie Zemon Davis, Society and Culture (Stanford, 1975), 7.
+    2. Peter Burke, Popular Culture (London, 1978), 3.
+    3. Burke, 4.
+    """
+  expected = """
+    \{"chapter":1,"note":"1","original":"Natalie Zemon Davis, Society and Culture (Stanford, 1975), 7","status":"resolved","work":2,"citation":"Natalie Zemon Davis, Society and Culture (Stanford, 1975), 7","pages":"7"}
+    \{"chapter":1,"note":"2","original":"Peter Burke, Popular Culture (London, 1978), 3","status":"resolved","work":1,"citation":"Peter Burke, Popular Culture (London, 1978), 3","pages":"3"}
+    \{"chapter":1,"note":"3","original":"Burke, 4","status":"resolved","work":1,"citation":"Peter Burke, Popular Culture (London, 1978), 4","pages":"4"}
+    """
+  check_with_works(works, notes, expected, "--json")
+}
+
+test "a title after a surname isn't taken for a given name" with scenarios {
+  works = """
+    Plato, Republic, trans. G. Grube (Indianapolis, 1992)
+    Dworkin, Hard Cases, 88 Harv. L. Rev. 1057 (1975)
+    Karl Marx, Capital, Penguin Classics (London, 1976)
+    Hobbes, Leviathan (London, 1651)
+    """
+  notes = """
+    1. Plato, Republic, 514a.
+    2. Dworkin, Hard Cases, 1060.
+    3. Marx, Capital, 873.
+    4. Hobbes, Leviathan, 62.
+    """
+  expected = """
+    1. Plato, Republic, trans. G. Grube (Indianapolis, 1992), 514a [was: Plato, Republic, 514a].
+    2. Dworkin, Hard Cases, 88 Harv. L. Rev. 1057 (1975), 1060 [was: Dworkin, Hard Cases, 1060].
+    3. Karl Marx, Capital, Penguin Classics (London, 1976), 873 [was: Marx, Capital, 873].
+    4. Hobbes, Leviathan (London, 1651), 62 [was: Hobbes, Leviathan, 62].
+    """
+  check_with_works(works, notes, expected)
 }

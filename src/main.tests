@@ -149,271 +149,6 @@ test "a bibliography that can't be read, or has bad lines, stops the run" with s
   })
 }
 
-test "shortened citations fit the entries of a bibliography in either style" with scenarios {
-  works = """
-    # Secondary works
-    Bloch, Marc. Feudal Society. Translated by L. A. Manyon. London, 1961.
-    Georges Duby, The Three Orders (Chicago, 1980).
-    Hobsbawm, E. J., and George Rudé. Captain Swing. 2nd ed. London, 1973.
-
-    Thompson, E. P. The Making of the English Working Class. London: Gollancz, 1963.
-    ———. “The Moral Economy of the English Crowd.” Past & Present 50 (1971): 76–136.
-    ---. Whigs and Hunters. London, 1975.
-    """
-  notes = """
-    1. Thompson, Making, 9–11.
-    2. Ibid., 194.
-    3. Idem, Whigs, 258.
-    4. Thompson, Moral Economy.
-    5. Ibid.
-    6. Hobsbawm and Rudé, Captain Swing, 15.
-    7. Bloch, Feudal, 2:45.
-    8. Duby, 5.
-    9. Tawney, Religion, 230.
-    """
-  expected = """
-    1. E. P. Thompson, The Making of the English Working Class (London: Gollancz, 1963), 9–11 [was: Thompson, Making, 9–11].
-    2. E. P. Thompson, The Making of the English Working Class (London: Gollancz, 1963), 194 [was: Ibid., 194].
-    3. E. P. Thompson, Whigs and Hunters (London, 1975), 258 [was: Idem, Whigs, 258].
-    4. E. P. Thompson, “The Moral Economy of the English Crowd,” Past & Present 50 (1971) [was: Thompson, Moral Economy].
-    5. E. P. Thompson, “The Moral Economy of the English Crowd,” Past & Present 50 (1971) [was: Ibid.].
-    6. E. J. Hobsbawm and George Rudé, Captain Swing, 2nd ed. (London, 1973), 15 [was: Hobsbawm and Rudé, Captain Swing, 15].
-    7. Marc Bloch, Feudal Society, trans. L. A. Manyon (London, 1961), vol. 2, 45 [was: Bloch, Feudal, 2:45].
-    8. Georges Duby, The Three Orders (Chicago, 1980), 5 [was: Duby, 5].
-    9. Tawney, Religion, 230 [unresolved: no earlier work fits].
-    """
-  check_with_works(works, notes, expected)
-}
-
-test "an entry can be an essay, or the book that one is in" with scenarios {
-  works = """
-    Clark, Peter, and Paul Slack, eds. Crisis and Order in English Towns. London, 1972.
-    Hay, Douglas. "Property and Authority." In Albion's Fatal Tree, edited by Douglas Hay, 17–63. London, 1975.
-    """
-  notes = """
-    1. Hay, "Property," 25.
-    2. Cal Winslow, "Sussex Smugglers," in ibid., 119.
-    3. D. M. Palliser, "The Trade Gilds of York," in Clark and Slack, Crisis and Order, 86.
-    4. Palliser, "Trade Gilds," 90.
-    """
-  expected = """
-    1. Douglas Hay, "Property and Authority," in Albion's Fatal Tree, ed. Douglas Hay (London, 1975), 25 [was: Hay, "Property," 25].
-    2. Cal Winslow, "Sussex Smugglers," in Albion's Fatal Tree, ed. Douglas Hay (London, 1975), 119 [was: Cal Winslow, "Sussex Smugglers," in ibid., 119].
-    3. D. M. Palliser, "The Trade Gilds of York," in Peter Clark and Paul Slack, eds., Crisis and Order in English Towns (London, 1972), 86 [was: D. M. Palliser, "The Trade Gilds of York," in Clark and Slack, Crisis and Order, 86].
-    4. D. M. Palliser, "The Trade Gilds of York," in Peter Clark and Paul Slack, eds., Crisis and Order in English Towns (London, 1972), 90 [was: Palliser, "Trade Gilds," 90].
-    """
-  check_with_works(works, notes, expected)
-}
-
-test "an entry is cited already, but isn't a citation" with scenarios {
-  works = """
-    Bloch, Marc. Feudal Society. London, 1961.
-    ———. Strange Defeat. Oxford, 1949.
-    Duby, Georges. The Three Orders. Chicago, 1980.
-    """
-  notes = """
-    1. Ibid., 4.
-    2. Duby, op. cit., 3.
-    3. Bloch, Feudal, 45.
-    4. Duby, supra note 3, at 9.
-    5. Bloch, op. cit., 46.
-    6. Bloch, loc. cit.
-    7. Bloch, 7.
-    8. Bloch, op. cit., 8.
-    9. Ernst Bloch, Feudal Dreams (Berlin, 1930), 2.
-    10. Bloch, Feudal, 3.
-    """
-  expected = """
-    1. Ibid., 4 [unresolved: nothing is cited before it].
-    2. Duby, op. cit., 3 [unresolved: no earlier work fits].
-    3. Marc Bloch, Feudal Society (London, 1961), 45 [was: Bloch, Feudal, 45].
-    4. Duby, supra note 3, at 9 [unresolved: no work in that note fits].
-    5. Marc Bloch, Feudal Society (London, 1961), 46 [was: Bloch, op. cit., 46].
-    6. Marc Bloch, Feudal Society (London, 1961), 46 [was: Bloch, loc. cit.].
-    7. Bloch, 7 [candidates: Marc Bloch, Feudal Society (London, 1961), 7 | Marc Bloch, Strange Defeat (Oxford, 1949), 7].
-    8. Bloch, op. cit., 8 [candidates: Marc Bloch, Feudal Society (London, 1961), 8 | Marc Bloch, Strange Defeat (Oxford, 1949), 8].
-    9. Ernst Bloch, Feudal Dreams (Berlin, 1930), 2.
-    10. Bloch, Feudal, 3 [candidates: Marc Bloch, Feudal Society (London, 1961), 3 | Ernst Bloch, Feudal Dreams (Berlin, 1930), 3].
-    """
-  check_with_works(works, notes, expected)
-}
-
-test "an abbreviation is spelled out with its place" with scenarios {
-  works = """
-    CJ = Journals of the House of Commons
-    CSPD = Calendar of State Papers, Domestic
-    MECW = Marx, Karl, and Friedrich Engels. Collected Works. London, 1975.
-    Plato, Rep. = Plato, Republic
-    TNA = The National Archives, Kew
-    """
-  notes = """
-    1. *CJ*, ii, 45.
-    2. Ibid., 47.
-    3. See CJ.
-    4. CSPD, 1640, 12.
-    5. TNA, SP 16/451/57.
-    6. Ibid.
-    7. MECW 3:175.
-    8. Marx and Engels, Collected Works, 4:12.
-    9. Karl Marx, "Theses on Feuerbach," in MECW, 5:3.
-    10. Plato, Rep. 514a.
-    11. Ibid., 515c.
-    """
-  expected = """
-    1. Journals of the House of Commons, vol. ii, 45 [was: *CJ*, ii, 45].
-    2. Journals of the House of Commons, vol. ii, 47 [was: Ibid., 47].
-    3. See Journals of the House of Commons [was: CJ].
-    4. Calendar of State Papers, Domestic, 1640, 12 [was: CSPD, 1640, 12].
-    5. The National Archives, Kew, SP 16/451/57 [was: TNA, SP 16/451/57].
-    6. The National Archives, Kew, SP 16/451/57 [was: Ibid.].
-    7. Karl Marx and Friedrich Engels, Collected Works (London, 1975), vol. 3, 175 [was: MECW 3:175].
-    8. Karl Marx and Friedrich Engels, Collected Works (London, 1975), vol. 4, 12 [was: Marx and Engels, Collected Works, 4:12].
-    9. Karl Marx, "Theses on Feuerbach," in Karl Marx and Friedrich Engels, Collected Works (London, 1975), vol. 5, 3 [was: Karl Marx, "Theses on Feuerbach," in MECW, 5:3].
-    10. Plato, Republic, 514a [was: Plato, Rep. 514a].
-    11. Plato, Republic, 515c [was: Ibid., 515c].
-    """
-  check_with_works(works, notes, expected)
-}
-
-test "the longest name wins, a journal's is left alone, and one for two works lists both"
-    with scenarios {
-  works = """
-    AHR = American Historical Review
-    PL = Patrologia Latina
-    PL = Paston Letters
-    VCH = Victoria County History
-    VCH Essex = Victoria History of the County of Essex
-    """
-  notes = """
-    1. Joan Scott, "Gender," AHR 91 (1986): 1053.
-    2. Ibid., 1060. The AHR printed no reply.
-    3. Ibid., pl. 4.
-    4. PL, 45.
-    5. Ibid., 46.
-    6. The figures are in VCH Essex, ii, 229.
-    """
-  expected = """
-    1. Joan Scott, "Gender," AHR 91 (1986): 1053.
-    2. Joan Scott, "Gender," AHR 91 (1986), 1060 [was: Ibid., 1060]. The AHR printed no reply.
-    3. Joan Scott, "Gender," AHR 91 (1986), pl. 4 [was: Ibid., pl. 4].
-    4. PL, 45 [candidates: Patrologia Latina, 45 | Paston Letters, 45].
-    5. Ibid., 46 [candidates: Patrologia Latina, 46 | Paston Letters, 46].
-    6. The figures are in Victoria History of the County of Essex, vol. ii, 229 [was: VCH Essex, ii, 229].
-    """
-  check_with_works(works, notes, expected)
-}
-
-test "the bibliography's works are numbered first" with scenarios {
-  works = """
-    Duby, Georges. The Three Orders. Chicago, 1980.
-    Bloch, Marc. Feudal Society. London: Routledge, 1961.
-    FS = Marc Bloch, Feudal Society (London, 1961)
-    PRO = The National Archives, Kew
-    TNA = The National Archives, Kew
-    """
-  notes = """
-    1. Joan Scott, "Gender," AHR 91 (1986): 1053.
-    2. Marc Bloch, Feudal Society (London, 1961), 45.
-    3. FS 2:9.
-    4. PRO, SP 16/451/57.
-    5. TNA, HO 42/95.
-    """
-  expected = """
-    \{"chapter":1,"note":"1","original":"Joan Scott, \\"Gender,\\" AHR 91 (1986): 1053","status":"resolved","work":4,"citation":"Joan Scott, \\"Gender,\\" AHR 91 (1986), 1053","pages":"1053"}
-    \{"chapter":1,"note":"2","original":"Marc Bloch, Feudal Society (London, 1961), 45","status":"resolved","work":2,"citation":"Marc Bloch, Feudal Society (London: Routledge, 1961), 45","pages":"45"}
-    \{"chapter":1,"note":"3","original":"FS 2:9","status":"resolved","work":2,"citation":"Marc Bloch, Feudal Society (London: Routledge, 1961), vol. 2, 9","volume":"2","pages":"9"}
-    \{"chapter":1,"note":"4","original":"PRO, SP 16/451/57","status":"resolved","work":3,"citation":"The National Archives, Kew, SP 16/451/57","pages":"SP 16/451/57"}
-    \{"chapter":1,"note":"5","original":"TNA, HO 42/95","status":"resolved","work":3,"citation":"The National Archives, Kew, HO 42/95","pages":"HO 42/95"}
-    """
-  check_with_works(works, notes, expected, "--json")
-}
-
-test "an entry with commas is the work that a note cites in full" with scenarios {
-  works = """
-    Thomas, Keith, Religion and the Decline of Magic (London, 1971)
-    """
-  notes = """
-    1. Keith Thomas, Religion and the Decline of Magic (London, 1971), p. 3.
-    2. Thomas, Religion, p. 4.
-    3. Idem, Man and the Natural World (London, 1983), 5.
-    4. Hugh Thomas, Religion, 6.
-    """
-  expected = """
-    1. Keith Thomas, Religion and the Decline of Magic (London, 1971), p. 3.
-    2. Keith Thomas, Religion and the Decline of Magic (London, 1971), 4 [was: Thomas, Religion, p. 4].
-    3. Keith Thomas, Man and the Natural World (London, 1983), 5 [was: Idem, Man and the Natural World (London, 1983), 5].
-    4. Hugh Thomas, Religion, 6 [unresolved: no earlier work fits].
-    """
-  check_with_works(works, notes, expected)
-}
-
-test "an entry with commas is spelled out with its names turned round" with scenarios {
-  works = """
-    Hill, C., The World Turned Upside Down (London, 1972)
-    ———, Milton and the English Revolution (London, 1977)
-    Hobsbawm, Eric, and George Rudé, Captain Swing (London, 1969)
-    Le Goff, Jacques, The Birth of Purgatory (Chicago, 1984)
-    Stone, Lawrence, ‘The Educational Revolution’, Past and Present, 28 (1964), 41–80
-    AHEW = Thirsk, Joan, ed., The Agrarian History of England (Cambridge, 1967)
-    """
-  notes = """
-    1. Hill, Milton, 9.
-    2. Hobsbawm and Rudé, Captain Swing, 15.
-    3. Le Goff, Purgatory, 3.
-    4. Stone, ‘Educational Revolution’, p. 45.
-    5. AHEW, 200.
-    """
-  expected = """
-    1. C. Hill, Milton and the English Revolution (London, 1977), 9 [was: Hill, Milton, 9].
-    2. Eric Hobsbawm and George Rudé, Captain Swing (London, 1969), 15 [was: Hobsbawm and Rudé, Captain Swing, 15].
-    3. Jacques Le Goff, The Birth of Purgatory (Chicago, 1984), 3 [was: Le Goff, Purgatory, 3].
-    4. Lawrence Stone, ‘The Educational Revolution’, Past and Present, 28 (1964), 45 [was: Stone, ‘Educational Revolution’, p. 45].
-    5. Joan Thirsk, ed., The Agrarian History of England (Cambridge, 1967), 200 [was: AHEW, 200].
-    """
-  check_with_works(works, notes, expected)
-}
-
-test "an entry with commas is the same work as one with periods" with scenarios {
-  works = """
-    Burke, Peter, Popular Culture (London, 1978)
-    Burke, Peter. Popular Culture. London, 1978.
-    Davis, Natalie Zemon, Society and Culture (Stanford, 1975)
-    """
-  notes = """
-    1. Natalie Zemon Davis, Society and Culture (Stanford, 1975), 7.
-    2. Peter Burke, Popular Culture (London, 1978), 3.
-    3. Burke, 4.
-    """
-  expected = """
-    \{"chapter":1,"note":"1","original":"Natalie Zemon Davis, Society and Culture (Stanford, 1975), 7","status":"resolved","work":2,"citation":"Natalie Zemon Davis, Society and Culture (Stanford, 1975), 7","pages":"7"}
-    \{"chapter":1,"note":"2","original":"Peter Burke, Popular Culture (London, 1978), 3","status":"resolved","work":1,"citation":"Peter Burke, Popular Culture (London, 1978), 3","pages":"3"}
-    \{"chapter":1,"note":"3","original":"Burke, 4","status":"resolved","work":1,"citation":"Peter Burke, Popular Culture (London, 1978), 4","pages":"4"}
-    """
-  check_with_works(works, notes, expected, "--json")
-}
-
-test "a title after a surname isn't taken for a given name" with scenarios {
-  works = """
-    Plato, Republic, trans. G. Grube (Indianapolis, 1992)
-    Dworkin, Hard Cases, 88 Harv. L. Rev. 1057 (1975)
-    Karl Marx, Capital, Penguin Classics (London, 1976)
-    Hobbes, Leviathan (London, 1651)
-    """
-  notes = """
-    1. Plato, Republic, 514a.
-    2. Dworkin, Hard Cases, 1060.
-    3. Marx, Capital, 873.
-    4. Hobbes, Leviathan, 62.
-    """
-  expected = """
-    1. Plato, Republic, trans. G. Grube (Indianapolis, 1992), 514a [was: Plato, Republic, 514a].
-    2. Dworkin, Hard Cases, 88 Harv. L. Rev. 1057 (1975), 1060 [was: Dworkin, Hard Cases, 1060].
-    3. Karl Marx, Capital, Penguin Classics (London, 1976), 873 [was: Marx, Capital, 873].
-    4. Hobbes, Leviathan (London, 1651), 62 [was: Hobbes, Leviathan, 62].
-    """
-  check_with_works(works, notes, expected)
-}
-
 test "a shelf mark that begins with a number is kept whole" with scenarios {
   works = """
     HO = Home Office Papers
