@@ -1,5 +1,7 @@
 // Leaves, such as "fol. 3" and "m. 4d".
-import ./examples { counted, feudal, printed }
+import server/scenarios
+import ./examples { archives, counted, feudal, printed }
+import ./main { check_with_works }
 
 const given: List<Str> = ["TNA = Archives", "SP = State Papers"]
 
@@ -239,4 +241,135 @@ test "nothing is kept before a leaf that's of another shelf mark" {
       expect cited.starts_with("1: {feudal}, HO 42/95, {leaf.first_bytes(5)}")
     }
   }
+}
+
+test "an ibid. that gives only a folio keeps the shelf mark" with scenarios {
+  notes = """
+    1. TNA, HO 42/95, fol. 3.
+    2. Ibid., fol. 4.
+    3. Ibid.
+    4. Ibid., HO 42/96, fol. 1.
+    5. Ibid., ff. 2–3.
+    """
+  expected = """
+    1. The National Archives, HO 42/95, fol. 3 [was: TNA, HO 42/95, fol. 3].
+    2. The National Archives, HO 42/95, fol. 4 [was: Ibid., fol. 4].
+    3. The National Archives, HO 42/95, fol. 4 [was: Ibid.].
+    4. The National Archives, HO 42/96, fol. 1 [was: Ibid., HO 42/96, fol. 1].
+    5. The National Archives, HO 42/96, ff. 2–3 [was: Ibid., ff. 2–3].
+    """
+  check_with_works(archives, notes, expected)
+}
+
+test "id. and loc. cit. keep a manuscript or a box" with scenarios {
+  notes = """
+    1. BL, Add. MS 32712.
+    2. Ibid., fols. 3r–4v. Few have read it.
+    3. AP, box 3, fol. 4.
+    4. Id., folio 5.
+    5. BL, loc. cit., f. 9.
+    """
+  expected = """
+    1. British Library, Add. MS 32712 [was: BL, Add. MS 32712].
+    2. British Library, Add. MS 32712, fols. 3r–4v [was: Ibid., fols. 3r–4v]. Few have read it.
+    3. Adams Papers, box 3, fol. 4 [was: AP, box 3, fol. 4].
+    4. Adams Papers, box 3, folio 5 [was: Id., folio 5].
+    5. British Library, Add. MS 32712, f. 9 [was: BL, loc. cit., f. 9].
+    """
+  check_with_works(archives, notes, expected)
+}
+
+test "membranes and \"fo.\" are read, and keep their shelf marks" with scenarios {
+  notes = """
+    1. TNA, C 66/12, m. 3.
+    2. Ibid., m. 4d.
+    3. SP 16/4/57, m. 3.
+    4. Ibid., mm. 5–6.
+    5. HO 42/95, fo. 3.
+    6. Ibid., fos. 8–9.
+    """
+  expected = """
+    1. The National Archives, C 66/12, m. 3 [was: TNA, C 66/12, m. 3].
+    2. The National Archives, C 66/12, m. 4d [was: Ibid., m. 4d].
+    3. State Papers, 16/4/57, m. 3 [was: SP 16/4/57, m. 3].
+    4. State Papers, 16/4/57, mm. 5–6 [was: Ibid., mm. 5–6].
+    5. Home Office Papers, 42/95, fo. 3 [was: HO 42/95, fo. 3].
+    6. Home Office Papers, 42/95, fos. 8–9 [was: Ibid., fos. 8–9].
+    """
+  check_with_works(archives, notes, expected)
+}
+
+test "each candidate keeps its own shelf mark" with scenarios {
+  notes = """
+    1. TNA, HO 42/95, fol. 3; BL, Add. MS 32712, fol. 45; Marc Bloch, Feudal Society (London, 1961), 45.
+    2. Ibid., fol. 4.
+    """
+  expected = """
+    1. The National Archives, HO 42/95, fol. 3 [was: TNA, HO 42/95, fol. 3]; British Library, Add. MS 32712, fol. 45 [was: BL, Add. MS 32712, fol. 45]; Marc Bloch, Feudal Society (London, 1961), 45.
+    2. Ibid., fol. 4 [candidates: The National Archives, HO 42/95, fol. 4 | British Library, Add. MS 32712, fol. 4 | Marc Bloch, Feudal Society (London, 1961), fol. 4].
+    """
+  check_with_works(archives, notes, expected)
+}
+
+test "op. cit. and an abbreviation keep no shelf mark, and a page isn't one" with scenarios {
+  notes = """
+    1. BL, Add. MS 32712, fol. 45.
+    2. BL, op. cit., f. 9.
+    3. TNA, HO 42/95, fol. 3.
+    4. TNA, fol. 4.
+    5. Ibid., fol. 5.
+    6. Marc Bloch, Feudal Society (London, 1961), 45.
+    7. Ibid., fol. 4.
+    """
+  expected = """
+    1. British Library, Add. MS 32712, fol. 45 [was: BL, Add. MS 32712, fol. 45].
+    2. British Library, f. 9 [was: BL, op. cit., f. 9].
+    3. The National Archives, HO 42/95, fol. 3 [was: TNA, HO 42/95, fol. 3].
+    4. The National Archives, fol. 4 [was: TNA, fol. 4].
+    5. The National Archives, fol. 5 [was: Ibid., fol. 5].
+    6. Marc Bloch, Feudal Society (London, 1961), 45.
+    7. Marc Bloch, Feudal Society (London, 1961), fol. 4 [was: Ibid., fol. 4].
+    """
+  check_with_works(archives, notes, expected)
+}
+
+test "the JSON's pages have the shelf mark that was kept" with scenarios {
+  first = `{"chapter":1,"note":"1","original":"HO 42/95, fol. 3","status":"resolved","work":2,"citation":"Home Office Papers, 42/95, fol. 3","pages":"42/95, fol. 3"}`
+  second = `{"chapter":1,"note":"1","original":"ibid., fol. 7","status":"resolved","work":2,"citation":"Home Office Papers, 42/95, fol. 7","pages":"42/95, fol. 7"}`
+  notes = "1. HO 42/95, fol. 3; ibid., fol. 7."
+  check_with_works(archives, notes, "{first}\n{second}", "--json")
+}
+
+test "a folio keeps all of the shelf mark, and none of the earlier leaf" with scenarios {
+  notes = """
+    1. BL, Add. MS 32,712, fol. 3.
+    2. Ibid., fol. 4.
+    3. AP, box 3, folder 2.
+    4. Ibid., fol. 4.
+    5. TNA, HO 42/95 fol. 3.
+    6. Ibid., fol. 4.
+    7. TNA, HO 40/1, p. 3.
+    8. Ibid., fol. 4.
+    9. BL, Newcastle Papers, Add. MS 32712, fol. 3.
+    10. Ibid., fol. 4.
+    11. Ibid., fol. 5.
+    12. TNA, HO 42/95, fol. 3.
+    13. Ibid., fol. 4 of HO 42/96.
+    """
+  expected = """
+    1. British Library, Add. MS 32,712, fol. 3 [was: BL, Add. MS 32,712, fol. 3].
+    2. British Library, Add. MS 32,712, fol. 4 [was: Ibid., fol. 4].
+    3. Adams Papers, box 3, folder 2 [was: AP, box 3, folder 2].
+    4. Adams Papers, box 3, folder 2, fol. 4 [was: Ibid., fol. 4].
+    5. The National Archives, HO 42/95 fol. 3 [was: TNA, HO 42/95 fol. 3].
+    6. The National Archives, HO 42/95, fol. 4 [was: Ibid., fol. 4].
+    7. The National Archives, HO 40/1, p. 3 [was: TNA, HO 40/1, p. 3].
+    8. The National Archives, HO 40/1, fol. 4 [was: Ibid., fol. 4].
+    9. British Library, Newcastle Papers, Add. MS 32712, fol. 3 [was: BL, Newcastle Papers, Add. MS 32712, fol. 3].
+    10. British Library, Newcastle Papers, Add. MS 32712, fol. 4 [was: Ibid., fol. 4].
+    11. British Library, Newcastle Papers, Add. MS 32712, fol. 5 [was: Ibid., fol. 5].
+    12. The National Archives, HO 42/95, fol. 3 [was: TNA, HO 42/95, fol. 3].
+    13. The National Archives, fol. 4 of HO 42/96 [was: Ibid., fol. 4 of HO 42/96].
+    """
+  check_with_works(archives, notes, expected)
 }

@@ -1,5 +1,7 @@
 // A shelf mark that's read is kept whole, and takes in nothing from the sentence after it.
+import server/scenarios
 import ./examples { feudal, numbered, printed, read_with }
+import ./main { check_with_works }
 import ./report
 
 const given: List<Str> = ["TNA = Archives", "HO = Home Office", "MS = Manuscript"]
@@ -200,4 +202,45 @@ test "a shelf mark doesn't keep the mark that closes its shorthand's italics" {
   (citation, mark) =
     each(("*TNA 42/95*", "42/95"), ("_TNA, HO 42/95_", "HO 42/95"), ("*TNA*, *HO* 4", "*HO* 4"))
   expect after_archives("{citation}.") == "Archives, {mark} [was: {citation}]."
+}
+
+test "a shelf mark that begins with a number is kept whole" with scenarios {
+  works = """
+    HO = Home Office Papers
+    SP = State Papers
+    TNA = The National Archives
+    """
+  notes = """
+    1. HO 42/95, fol. 3. Few have read it.
+    2. Ibid.
+    3. Ibid., 42/97.
+    4. SP 16/451/57; HO 40/1.
+    5. TNA, SP 16/451/58.
+    """
+  expected = """
+    1. Home Office Papers, 42/95, fol. 3 [was: HO 42/95, fol. 3]. Few have read it.
+    2. Home Office Papers, 42/95, fol. 3 [was: Ibid.].
+    3. Home Office Papers, 42/97 [was: Ibid., 42/97].
+    4. State Papers, 16/451/57 [was: SP 16/451/57]; Home Office Papers, 40/1 [was: HO 40/1].
+    5. The National Archives, SP 16/451/58 [was: TNA, SP 16/451/58].
+    """
+  check_with_works(works, notes, expected)
+}
+
+test "a shelf mark goes on past a clipped word beside MS" with scenarios {
+  works = """
+    BL = British Library
+    Bodl. = Bodleian Library
+    """
+  notes = """
+    1. BL, Add. MS 32712, fol. 45.
+    2. Ibid., Add. MS 32713, fol. 2. MS copies went round.
+    3. BL, Harl. MSS 286; Bodl., MS Rawl. D 912.
+    """
+  expected = """
+    1. British Library, Add. MS 32712, fol. 45 [was: BL, Add. MS 32712, fol. 45].
+    2. British Library, Add. MS 32713, fol. 2 [was: Ibid., Add. MS 32713, fol. 2]. MS copies went round.
+    3. British Library, Harl. MSS 286 [was: BL, Harl. MSS 286]; Bodleian Library, MS Rawl. D 912 [was: Bodl., MS Rawl. D 912].
+    """
+  check_with_works(works, notes, expected)
 }
