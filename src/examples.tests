@@ -65,3 +65,28 @@ pub fn printed(notes: [Str], given: [Str] = []) -> List<Text> {
   text = report.rewritten(read_with(given, numbered(notes)))
   text.lines().map(line => "{line.cut(' ').1 else panic("each note has a number")}")
 }
+
+// A work's full citation, and a shorthand for it with the comma that comes before its page.
+pub table Source | full: Str                                      | short: Str {
+  plain          | "Marc Bloch, Feudal Society (London, 1961)"    | "Bloch, Feudal Society,"
+  one_word       | "Marc Bloch, Feudal Society (London, 1961)"    | "Bloch, Feudal,"
+  given_name     | "Marc Bloch, Feudal Society (London, 1961)"    | "Marc Bloch, Feudal Society,"
+  italic         | "Marc Bloch, Feudal Society (London, 1961)"    | "Bloch, *Feudal Society*,"
+  bare_year      | "Marc Bloch, *Feudal Society*, London, 1961"   | "M. Bloch, *Feudal Society*,"
+  sentence       | "Marc Bloch, La société féodale (Paris, 1939)" | "Bloch, La société féodale,"
+  like_prose     | "J. S. Mill, On Liberty (London, 1859)"        | "Mill, On Liberty,"
+  two_names      | "Karl Marx and F. Engels, Manifesto (London, 1848)" | "Marx and Engels, Manifesto,"
+  surnames       | "Marx and Engels, Manifesto (London, 1848)"    | "Marx and Engels, Manifesto,"
+  with_of        | "Gregory of Tours, Histories (London, 1974)"   | "Gregory of Tours, Histories,"
+  editor         | "Peter Burke, ed., New Perspectives (Oxford, 1991)" | "Burke, ed., Perspectives,"
+  american       | "Joan Scott, \"Gender,\" AHR 91 (1986)"        | "Scott, \"Gender,\""
+  british        | "Joan Scott, \"Gender,\" AHR 91 (1986)"        | "Scott, 'Gender',"
+  news           | "Bo Cole, \"Riot,\" The Times, 3 May 1820"     | "Cole, 'Riot',"
+  possessive     | "Marc Bloch, Feudal Society (1961)"            | "Bloch's *Feudal Society*,"
+  op_cit         | "E. P. Thompson, The Making, London, 1963"     | "Thompson, op. cit.,"
+  pointer        | "Peter Burke, ed., New Perspectives (Oxford, 1991)" | "Burke, supra note 1,"
+}
+
+// Those whose shorthand is a name, a comma and a title.
+pub const shortened_sources =
+  Source.all.filter(source => source is not :possessive | :op_cit | :pointer)

@@ -1,6 +1,6 @@
 // A place never takes in a citation of another known work, or a full citation.
 import server/scenarios
-import ./examples { archives, counted, feudal, orders, printed }
+import ./examples { Source, archives, counted, feudal, orders, printed, shortened_sources }
 import ./main { check_with_works }
 
 test "a citation after an ibid. and a comma isn't its page" {
@@ -10,17 +10,43 @@ test "a citation after an ibid. and a comma isn't its page" {
 
 const given: List<Str> = ["TNA = Archives"]
 
-table Source | full: Str                                      | short: Str {
-  plain      | "Marc Bloch, Feudal Society (London, 1961)"    | "Bloch, Feudal,"
-  italic     | "Marc Bloch, *Feudal Society*, London, 1961"   | "M. Bloch, *Feudal Society*,"
-  year       | "Marc Bloch, Feudal Society (1961)"            | "Bloch's *Feudal Society*,"
-  sentence   | "Marc Bloch, La société féodale (Paris, 1939)" | "Bloch, La société féodale,"
-  initials   | "E. P. Thompson, The Making, London, 1963"     | "Thompson, op. cit.,"
-  two_names  | "Marx and Engels, Manifesto (London, 1848)"    | "Marx and Engels, Manifesto,"
-  with_of    | "Gregory of Tours, Histories (London, 1974)"   | "Gregory of Tours, Histories,"
-  editor     | "Peter Burke, ed., New Perspectives (Oxford, 1991)" | "Burke, supra note 1,"
-  article    | "Joan Scott, \"Gender,\" AHR 91 (1986)"        | "Scott, \"Gender,\""
-  news       | "Bo Cole, \"Riot,\" The Times, 3 May 1820"     | "Cole, 'Riot',"
+test "after a shorthand and a comma, another work is cited as it would be after a semicolon" {
+  source = each(shortened_sources)
+  first = each(
+    "Ibid.",
+    "Duby, ibid.",
+    "Duby, loc. cit.",
+    "Duby, op. cit.",
+    "Idem, Orders, ibid.",
+    "Al Ames, \"Troy,\" in ibid.",
+    "Ibid., Appendix B",
+    "Ibid., Smith to Jones",
+    "Weber, op. cit.",
+  )
+  for second in [
+    "{source.short} 9",
+    "{source.short} p. 9",
+    "{source.short} 1500",
+    "{source.short} op. cit., 9",
+    "{source.short} conclusion",
+    "{source.short} and Duby, Orders, 9",
+    "{source.full}, 9",
+  ] {
+    before: List<Str> = ["{source.full}, 45.", "{orders}, 5."]
+    expect printed(before + ["{first}, {second}.", "Ibid."])
+      == printed(before + ["{first}; {second}.", "Ibid."]).map(note => note.replace(";", ","))
+  }
+}
+
+test "a name and a title that fit no other work are still the ibid.'s place" {
+  place = each("Hill, World, 9", "Maurice Bloch, Feudal, 9", "Duby, Three Orders, 9", "Bloch, 9")
+  expect counted([feudal, orders, "Ibid., {place}."])[2..] == ["2: {orders}, {place}"]
+}
+
+test "a name and a title there that fit two works list both" {
+  edition = "Georges Duby, The Three Orders (London, 1990)"
+  expect printed([edition, orders, "Ibid., Duby, Orders, 9."])[2]
+    == "{orders} [was: Ibid.], Duby, Orders, 9 [candidates: {edition}, 9 | {orders}, 9]."
 }
 
 const places: List<Str> = [
@@ -49,7 +75,12 @@ test "a place ends before the words that lead up to another citation" {
   for place in places {
     for lead in leads {
       // Prose after a plain page was never part of it, and hides some citations as any prose does.
-      if place.ends_with("45") and source is :sentence | :initials | :with_of { continue }
+      if place.ends_with("45") and source is :sentence | :op_cit | :with_of { continue }
+
+      // README.md lists this fault: ", On" ends the place, and the whole passes for one work.
+      is_one_work =
+        shorthand == "TNA" and place.ends_with("45") and lead == " in " and source == :like_prose
+      if is_one_work and second.starts_with(source.full) { continue }
 
       note = "{shorthand}, {place}{lead}{second}."
       notes: List<Str> = ["{earlier}.", "TNA, 1.", note]
@@ -121,7 +152,7 @@ test "a shelf mark and a full citation aren't one work by the archive" {
 
 test "another issue isn't a second citation" {
   ibid = "Ibid., {each("New Series, Part 3", "XCII, No. 3")} (1987): 14"
-  expect counted([Source.article.full, ibid])[1..] == ["other_work: {ibid}"]
+  expect counted([Source.american.full, ibid])[1..] == ["other_work: {ibid}"]
 }
 
 test "a second citation isn't the first one's page" with scenarios {

@@ -1,7 +1,10 @@
 // A name, a title or both are counted for each earlier work that they fit, whatever leads up to
 // them and whatever words come after their comma.
 import server/scenarios
-import ./examples { counted, customs, feudal, justices, last, making, orders, printed, world }
+import ./examples {
+  Source, counted, customs, feudal, justices, last, making, orders, printed, shortened_sources,
+  world,
+}
 import ./main { check_with_works }
 
 test "a shortened title finds its work, and inherits no page" {
@@ -97,20 +100,6 @@ test "a shortened citation before words may fit several works, or none" {
   ]
 }
 
-table Source | full: Str                                      | short: Str {
-  plain      | "Marc Bloch, Feudal Society (London, 1961)"    | "Bloch, Feudal Society,"
-  one_word   | "Marc Bloch, Feudal Society (London, 1961)"    | "Bloch, Feudal,"
-  given_name | "Marc Bloch, Feudal Society (London, 1961)"    | "Marc Bloch, Feudal Society,"
-  italic     | "Marc Bloch, Feudal Society (London, 1961)"    | "Bloch, *Feudal Society*,"
-  sentence   | "Marc Bloch, La société féodale (Paris, 1939)" | "Bloch, La société féodale,"
-  like_prose | "J. S. Mill, On Liberty (London, 1859)"        | "Mill, On Liberty,"
-  two_names  | "Karl Marx and F. Engels, Manifesto (London, 1848)" | "Marx and Engels, Manifesto,"
-  with_of    | "Gregory of Tours, Histories (London, 1974)"   | "Gregory of Tours, Histories,"
-  editor     | "Peter Burke, ed., New Perspectives (Oxford, 1991)" | "Burke, ed., Perspectives,"
-  american   | "Joan Scott, \"Gender,\" AHR 91 (1986)"        | "Scott, \"Gender,\""
-  british    | "Joan Scott, \"Gender,\" AHR 91 (1986)"        | "Scott, 'Gender',"
-}
-
 table Lead  | text: Str {
   nothing   | ""
   signal    | "See "
@@ -132,7 +121,7 @@ table Words  | text: Str {
 }
 
 test "words after a shortened citation stay as they are" {
-  (source, lead, words) = (each(Source.all), each(Lead.all), each(Words.all))
+  (source, lead, words) = (each(shortened_sources), each(Lead.all), each(Words.all))
   note = "{lead.text}{source.short} {words.text}."
   notes: List<Str> = ["{source.full}, 45.", "{world}, 7.", note]
   original = source.short.trim_suffix(",")
@@ -143,7 +132,7 @@ test "words after a shortened citation stay as they are" {
 }
 
 test "another citation may follow it" {
-  (source, lead) = (each(Source.all), each(Lead.all))
+  (source, lead) = (each(shortened_sources), each(Lead.all))
   next = each("Hill, World, 4", "Hill, *World*, 4", "Hill, op. cit., 4", "{world}, 4")
 
   // "Weber, Bloch, Feudal, and Hill, World (London, 1972)" is a full citation of a long title.
@@ -154,12 +143,12 @@ test "another citation may follow it" {
 }
 
 test "the work that fits may be earlier in the same sentence" {
-  source = each(Source.all)
+  source = each(shortened_sources)
   expect counted(["{source.full}, 45, and {source.short} conclusion."])[1..] == ["1: {source.full}"]
 }
 
 test "it's counted for no work that only part of its name fits" {
-  (source, lead) = (each(Source.all), each("", "The point is made by "))
+  (source, lead) = (each(shortened_sources), each("", "The point is made by "))
   expect counted([source.full, "{lead}Weber and {source.short} discusses this."]).size == 1
 
   other = each("Maurice", "Sombart, Weber, and")
@@ -205,45 +194,6 @@ test "wording that no work fits is read as it was" {
 test "a reference that can't be read is still marked after it" {
   expect counted([feudal, "It's in Bloch, Feudal, and HO 42/95."])[1..]
     == ["1: {feudal}", "unreadable: HO 42/95"]
-}
-
-test "after a shorthand and a comma, another work is cited as it would be after a semicolon" {
-  source = each(Source.all)
-  first = each(
-    "Ibid.",
-    "Duby, ibid.",
-    "Duby, loc. cit.",
-    "Duby, op. cit.",
-    "Idem, Orders, ibid.",
-    "Al Ames, \"Troy,\" in ibid.",
-    "Ibid., Appendix B",
-    "Ibid., Smith to Jones",
-    "Weber, op. cit.",
-  )
-  for second in [
-    "{source.short} 9",
-    "{source.short} p. 9",
-    "{source.short} 1500",
-    "{source.short} op. cit., 9",
-    "{source.short} conclusion",
-    "{source.short} and Duby, Orders, 9",
-    "{source.full}, 9",
-  ] {
-    before: List<Str> = ["{source.full}, 45.", "{orders}, 5."]
-    expect printed(before + ["{first}, {second}.", "Ibid."])
-      == printed(before + ["{first}; {second}.", "Ibid."]).map(note => note.replace(";", ","))
-  }
-}
-
-test "a name and a title that fit no other work are still the ibid.'s place" {
-  place = each("Hill, World, 9", "Maurice Bloch, Feudal, 9", "Duby, Three Orders, 9", "Bloch, 9")
-  expect counted([feudal, orders, "Ibid., {place}."])[2..] == ["2: {orders}, {place}"]
-}
-
-test "a name and a title there that fit two works list both" {
-  edition = "Georges Duby, The Three Orders (London, 1990)"
-  expect printed([edition, orders, "Ibid., Duby, Orders, 9."])[2]
-    == "{orders} [was: Ibid.], Duby, Orders, 9 [candidates: {edition}, 9 | {orders}, 9]."
 }
 
 test "a name fits whatever its case and accents, but not without its coauthors or generation"
