@@ -90,3 +90,22 @@ pub table Source | full: Str                                      | short: Str {
 // Those whose shorthand is a name, a comma and a title.
 pub const shortened_sources =
   Source.all.filter(source => source is not :possessive | :op_cit | :pointer)
+
+// With no place of its own, each of these inherits that of Bloch's citation in the note before,
+// note 1.
+pub const inheritors: List<Str> = [
+  "Ibid.",
+  "Id.",
+  "Idem",
+  "*Ibid.*",
+  "*Ibid*.",
+  "Bloch, ibid.",
+  "Bloch (ibid.)",
+  "Bloch, loc. cit.",
+  "Bloch, loc. cit. (n. 1)",
+  "Idem, Feudal, ibid.",
+  "Idem, Feudal, loc. cit.",
+  "Idem, loc. cit. (n. 1)",
+  "See note 1 above",
+  "Supra note 1",
+]

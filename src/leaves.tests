@@ -1,6 +1,6 @@
 // Leaves, such as "fol. 3" and "m. 4d".
 import server/scenarios
-import ./examples { archives, counted, feudal, printed }
+import ./examples { archives, counted, feudal, inheritors, printed }
 import ./main { check_with_works }
 
 const given: List<Str> = ["TNA = Archives", "SP = State Papers"]
@@ -83,22 +83,8 @@ test "an m. is no part of a place after a plain page, or with no number" {
     .starts_with("State Papers, {place} [was: SP {place}], m. ")
 }
 
-// Each of these inherits the place of the citation of Bloch in note 1.
-const inheritors: List<Str> = [
-  "Ibid.",
-  "*Ibid*.",
-  "Id.",
-  "It says so, id.",
-  "Idem",
-  "Bloch, ibid.",
-  "Bloch, loc. cit.",
-  "Idem, Feudal, ibid.",
-  "Idem, Feudal, loc. cit.",
-  "Bloch (ibid.)",
-  "Bloch, loc. cit. (n. 1)",
-  "Idem, loc. cit. (n. 1)",
-  "See note 1 above",
-]
+// In prose, an "id." is only a citation if a comma or a place follows it, as one always does here.
+const before_leaf: List<Str> = inheritors + ["It says so, id."]
 
 // Returns the place that the note's one citation gets, after Bloch is cited at the earlier place.
 fn place_after(earlier: Str, note: Str) -> Text {
@@ -107,7 +93,7 @@ fn place_after(earlier: Str, note: Str) -> Text {
 }
 
 test "each shorthand that can inherit a page keeps the shelf mark" {
-  (shorthand, gap) = (each(inheritors), each(", ", " ", " at ", ", at ", ", esp. ", ": "))
+  (shorthand, gap) = (each(before_leaf), each(", ", " ", " at ", ", at ", ", esp. ", ": "))
   for word in leaf_words {
     for leaf in ["{word} 4", "{word} 4r–5v, 7"] {
       expect place_after("HO 42/95, fol. 3", "{shorthand}{gap}{leaf}.") == "HO 42/95, {leaf}"
@@ -222,7 +208,7 @@ test "a kept shelf mark is whole, and has none of the earlier leaf" (
 }
 
 test "nothing is kept before a leaf that's of another shelf mark" {
-  (shorthand, gap) = (each(inheritors), each(", ", " ", " at "))
+  (shorthand, gap) = (each(before_leaf), each(", ", " ", " at "))
   for leaf in ["fol. 4", "fols. 4r–5v", "mm. 4, 7 and 9", "fols. 4 ff.", "folio iv", "fol. 4 v."] {
     for mark in [
       "HO 42/96",

@@ -1,6 +1,6 @@
 // A page that the author wrote is never replaced by an inherited one. These tests begin from the
 // text, since the claims can't see a page that's overlooked.
-import ./examples { counted, feudal, orders, printed }
+import ./examples { counted, feudal, inheritors, orders, printed }
 
 test "no page is inherited where another place is named in words" {
   notes: List<Str> = [
@@ -26,23 +26,6 @@ test "no page is inherited where another place is named in words" {
     "{orders} [was: Ibid.], e1234.",
   ]
 }
-
-// Each of these inherits a page if it has none.
-const shorthands: List<Text> = [
-  "Ibid.",
-  "Id.",
-  "Idem",
-  "*Ibid.*",
-  "Bloch, ibid.",
-  "Bloch (ibid.)",
-  "Bloch, loc. cit.",
-  "Bloch, loc. cit. (n. 1)",
-  "Idem, Feudal, ibid.",
-  "Idem, Feudal, loc. cit.",
-  "Idem, loc. cit. (n. 1)",
-  "See note 1 above",
-  "Supra note 1",
-]
 
 const remarks: List<Text> = ["", ", emphasis added", " (my translation)", ", \"the fief\""]
 
@@ -72,7 +55,7 @@ const places: List<Text> = [
 const pages: List<Text> = ["9", "9–12", "9n", "xii", "xcii", "cxii", "A9"]
 
 test "however a page is written after a shorthand, the earlier one isn't shown" {
-  (shorthand, place) = (each(shorthands), each(places))
+  (shorthand, place) = (each(inheritors), each(places))
   var wrong = List<Text>()
   for page in pages {
     for remark in remarks {
@@ -128,7 +111,7 @@ test "a number in the commentary, or another citation's page, leaves the page in
     ", unlike ibid., p. 9.",
     "; p. 9 differs.",
   )
-  expect counted(["{feudal}, 45.", "{each(shorthands)}{rest}"])[1] == "1: {feudal}, 45"
+  expect counted(["{feudal}, 45.", "{each(inheritors)}{rest}"])[1] == "1: {feudal}, 45"
 }
 
 test "a page isn't looked for in the next sentence, or outside a parenthesis" {
@@ -159,7 +142,7 @@ type Letter = u8 where 'a' <= it <= 'z'
 test "no page is inherited before an unknown word in lower case" (letters: List<Letter>) {
   // No word that opens commentary has a z in it. One letter would be an abbreviation.
   made_up = letters.first_items(8).map(letter => "{Char(letter)}").join("") + "zz"
-  shorthand = each(shorthands)
+  shorthand = each(inheritors)
   for word in [made_up[..], "appendix B", "e1234", "notes", "nine", "édition", "see appendix B"] {
     notes: List<Str> = ["{feudal}, 2:45.", "{shorthand}, {word}.", "Ibid."]
     expect counted(notes)[1..] == List.filled(2, "1: {feudal}, vol. 2")
@@ -171,7 +154,7 @@ test "the page is inherited before each word that README.md says opens commentar
   openers = "also although and are argues as because but cf. cited citing compare emphasis for has "
     + "have is italics my on or quoted quoting since though unlike was were when where whereas "
     + "which while who whose with"
-  shorthand = each(shorthands)
+  shorthand = each(inheritors)
   for opener in openers.words().list() + ["see also"] {
     expect counted(["{feudal}, 45.", "{shorthand}, {opener} the rest."])[1] == "1: {feudal}, 45"
   }
