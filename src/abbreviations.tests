@@ -29,7 +29,7 @@ const meanings: List<(Str, Str)> = [
   ("VCH Essex", "Victoria History of Essex"),
 ]
 
-test "a name's place is read as after an ibid., wherever it is in a sentence" {
+test "an abbreviation's place is read as after an ibid., wherever it is in a sentence" {
   ((name, work), lead) = (each(meanings), each("", "See ", "The figures are in "))
   place = each(
     ", 45",
@@ -54,7 +54,7 @@ test "s.v. needs no comma or digit" {
   expect counted(["CJ {place}."], given) == ["1: {journals}, {place}"]
 }
 
-test "a name that's alone in its clause is a citation" {
+test "an abbreviation that's alone in its clause is a citation" {
   (name, work) = each(meanings)
   (before, after) = each(("", ""), ("See also ", " Few agree."), ("Few agree; cf. ", " So."))
   period = if name.contains(".") { "" } else { "." }
@@ -64,12 +64,12 @@ test "a name that's alone in its clause is a citation" {
   expect printed(["Few (see {name}) agree."], given) == ["Few (see {work} [was: {name}]) agree."]
 }
 
-test "a name only matches whole words with the same capitals, and not in a quotation" {
+test "an abbreviation only matches whole words with the same capitals, and not in a quotation" {
   note = each("It's in Cj, 45.", "It's in CJs, 45.", "It's in ECJ, 45.", "He said \"see CJ, 45.\"")
   expect printed([note], given) == printed([note])
 }
 
-test "a name inherits nothing, but an ibid. after it does" {
+test "an abbreviation inherits nothing, but an ibid. after it does" {
   expect counted(["CJ, ii, 45.", "Ibid.", "Ibid., 47.", "CJ, 48.", "See CJ."], given) == [
     "1: {journals}, vol. ii, 45",
     "1: {journals}, vol. ii, 45",
@@ -79,13 +79,13 @@ test "a name inherits nothing, but an ibid. after it does" {
   ]
 }
 
-test "a name can come before a reference, as a hereafter name can" {
+test "an abbreviation can come before a reference, as a hereafter name can" {
   reference = each("CJ, ibid., 9", "CJ, op. cit., 9", "*CJ*, loc. cit., 9", "CJ (n 1) 9")
   expect counted(["CJ, 4.", "{reference}."], given)[1] == "1: {journals}, 9"
   expect counted(["CJ, op. cit., 9."], given) == ["no_fit: CJ, op. cit., 9"]
 }
 
-test "an entry is also fitted in the usual ways, but other wording only by its names" {
+test "an abbreviated entry is fitted in the usual ways, but other wording only by its abbreviations" {
   expect counted(["Marx and Engels, Works, 4."], given) == ["2: {collected}, 4"]
   expect counted(["MECW, 4; idem, Works, 5."], given)[1] == "2: {collected}, 5"
 
@@ -112,13 +112,13 @@ test "the same wording or the same entry twice is one work" {
   ]
 }
 
-test "a name that's given to two works lists both" {
+test "an abbreviation that's given to two works lists both" {
   (name, work) = each(meanings)
   expect printed(["{name}, 45."], given + ["{name} = Paston Letters"])
     == ["{name}, 45 [candidates: {work}, 45 | Paston Letters, 45]."]
 }
 
-test "so does one that a hereafter gives too, which doesn't replace it" {
+test "an abbreviation that a hereafter also gives lists both works, and isn't replaced" {
   (name, work) = each(("CJ", journals), ("Plato, Rep.", "Plato, Republic"))
   expect printed(["{feudal} (hereafter {name}).", "{name}, 45."], given)[1]
     == "{name}, 45 [candidates: {work}, 45 | {feudal}, 45]."
@@ -126,13 +126,13 @@ test "so does one that a hereafter gives too, which doesn't replace it" {
     == ["2: {collected}, 4", "2: {collected}, 5"]
 }
 
-test "a name hides no work that its words fit" {
+test "an abbreviation hides no work that its words fit" {
   name = each("Bloch", "Feudal", "*Feudal*", "Bloch, Feudal", "The Feudal Society")
   expect printed(["{feudal}.", "{name}, 45."], ["{name} = Papers"])[1]
     == "{name}, 45 [candidates: Papers, 45 | {feudal}, 45]."
 }
 
-test "an essay can be in a name" {
+test "an essay can be in an abbreviation" {
   essay = "Karl Marx, \"Theses,\" in"
   (name, work) = each(meanings)
   (place, shown) = each((", 5:3", ", vol. 5, 3"), (", iii", ", iii"), (";", ""))
@@ -140,7 +140,7 @@ test "an essay can be in a name" {
     == ["9: {essay} {work}{shown}", "9: {essay} {work}, 4"]
 }
 
-test "essays in two names aren't one, however alike the wordings are" {
+test "essays in two abbreviations aren't one, however alike the wordings are" {
   essay = "Bo Bell, \"Trade,\" in"
   lines: List<Str> = ["A1 = County History", "A2 = County History of Essex"]
   expect counted(["{essay} A1, 4; {essay} A2, 5."], lines)
@@ -160,7 +160,7 @@ test "an abbreviation's entry can have a dash, and be the entry before one" {
   expect bibliography.read(lines[2]) fails bibliography.BadLines { .. }
 }
 
-test "a name that's inside another citation is left alone" {
+test "an abbreviation that's inside another citation is left alone" {
   names: List<Str> = [
     "AHR = American Historical Review",
     "WHO = World Health Organization",
@@ -196,7 +196,7 @@ test "a name that's inside another citation is left alone" {
   expect printed([before, note], names) == printed([before, note])
 }
 
-test "a name is found among words that only look like another citation" {
+test "an abbreviation is found among words that only look like another citation" {
   (before, place, after) = each(
     ("", "1640, 12", ""),
     ("", "SP 16/4, Smith to Jones, 3 May 1820", ""),
@@ -215,7 +215,7 @@ test "a name is found among words that only look like another citation" {
     == ["{before}{journals}, {place} [was: {name}, {place}]{after}."]
 }
 
-test "any other name is commentary" {
+test "an abbreviation is commentary if it has no exact place and isn't alone in its clause" {
   (name, _) = each(meanings)
   (before, after) = each(
     ("The ", " printed no reply."),
@@ -233,21 +233,21 @@ test "any other name is commentary" {
   expect counted(["{feudal}.", note, "Ibid."], given)[1..] == ["after_uncited: Ibid."]
 }
 
-test "the longest name wins, even if it's only commentary" {
+test "the longest abbreviation wins, even if it's only commentary" {
   lines: List<Str> = ["CSP = Calendar", "CSP, 1640 = Calendar for 1640", "1640 = Annals"]
   expect counted(["CSP, 1640, 12; CSP, 1641, 12; CSP, 1640 is silent."], lines)[..2]
     == ["2: Calendar for 1640, 12", "1: Calendar, 1641, 12"]
   expect counted(["It's in no volume of CSP, 1640."], lines).is_empty()
 }
 
-test "a name that's commentary hides no other reference" {
+test "an abbreviation that's commentary hides no other reference" {
   note = each("See CJ Bell.", "See CJ and Bell, Rome.", "CJ and HO 42/95.", "CJ SP 16/4.")
   expect printed([note], given) == printed([note])
   expect printed(["{feudal} (hereafter CJ).", "CJ, passim."], given)[1]
     == "CJ, passim [candidates: {journals}, passim | {feudal}, passim]."
 }
 
-test "a name with no word in it is never found" {
+test "an abbreviation with no word in it is never found" {
   expect printed(["Few agree (alas.)", "See †.", "See **."], [") = A", "† = B", "** = C"])
     == ["Few agree (alas.)", "See †.", "See **."]
 }
@@ -289,7 +289,7 @@ test "an abbreviation is spelled out with its place" with scenarios {
   check_with_works(works, notes, expected)
 }
 
-test "the longest name wins, a journal's is left alone, and one for two works lists both"
+test "the longest abbreviation wins, a journal's is left alone, and one for two works lists both"
     with scenarios {
   works = """
     AHR = American Historical Review

@@ -65,7 +65,7 @@ test "a shortened citation fits an entry, and inherits no page from it" {
   expect counted(["{shorthand}.", "Ibid."], given) == ["2: {feudal}{page}", "2: {feudal}{page}"]
 }
 
-test "so does one after idem or an essay's in" {
+test "a shortened citation after idem or an essay's in fits an entry" {
   expect counted(
     ["Bloch, Feudal, 4; idem, Defeat, 5; Hay, \"Rome,\" in Duby, Orders, 6."],
     [feudal, defeat, orders],
@@ -117,7 +117,7 @@ test "op. cit. and loc. cit. only fit an entry that's been counted, or listed as
     == ["ambiguous: *Feudal*, 4", "1: {feudal}, 3"]
 }
 
-test "that goes for one after idem, or after an essay's in" {
+test "op. cit. and loc. cit. after idem or an essay's in only fit an entry that's been cited" {
   cit = each("op. cit.", "loc. cit.")
   given: List<Str> = [feudal, defeat]
   expect counted(["Bloch, Feudal, 4; idem, op. cit., 5."], given)[1] == "1: {feudal}, 5"
@@ -149,7 +149,7 @@ test "any line with no word in it is bad" (first: MarkIndex, more: List<MarkInde
   expect bad_lines([feudal, line, orders]) == [2]
 }
 
-test "so is an abbreviation that stands for nothing but marks for italics" {
+test "an abbreviation that stands for nothing but marks for italics is a bad line" {
   expect bad_lines([feudal, "CJ = {each("*", "_", "* * *", "___", "*_\u{a0}_*")}"]) == [2]
 }
 

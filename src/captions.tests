@@ -26,7 +26,7 @@ fn Source.captions(self) -> List<Text> {
 
 const ibids: List<Str> = ["ibid., 7", "in ibid., 7", "in *Ibid.*, p. 7", "in: ibidem, 7"]
 
-test "an ibid. that names one piece is never counted for another" {
+test "an ibid. that names one article or essay is never counted for another" {
   (earlier, named) = (each(Source.all), each(Source.all))
   if earlier == named { return }
 
@@ -42,7 +42,7 @@ test "an ibid. that names one piece is never counted for another" {
   }
 }
 
-test "a name or a title that fits the piece is part of its one citation" {
+test "a caption that fits the article or essay is part of its one citation" {
   (source, ibid) = (each(Source.all), each(ibids))
   is_in = ibid.starts_with("in")
   for caption in source.captions() {
@@ -69,7 +69,7 @@ test "a name or a title that fits the piece is part of its one citation" {
 
 fn is_quoted(caption: Str) -> Bool { caption.contains("\"") or caption.contains("‘") }
 
-test "one that doesn't fit is marked as a whole, even if it fits another work" {
+test "a caption that doesn't fit is marked with its ibid., even if it fits another work" {
   source = each(Source.article, Source.essay)
   note = each("Linebaugh, in ibid.", "\"Fire,\" id. at 7", "Bloch, Feudal, in ibid., 7")
   expect counted([feudal, source.full(), note])[2..] == ["other_work: {note}"]
@@ -95,7 +95,7 @@ test "prose before an ibid. stays outside it" {
   expect counted([Source.essay.full(), "Details in Hay, ibid."])[1] == "1: {Source.essay.full()}"
 }
 
-test "so do a name and a title, if the ibid. means a book" {
+test "a name and a title stay outside an ibid. that means a book" {
   caption = each("\"Fire at York,\"", "\"Fire at York,\" in", "Linebaugh, in")
   expect printed([feudal, "{caption} ibid., 7."])[1] == "{caption} {feudal}, 7 [was: ibid., 7]."
   expect counted([feudal, Source.news.full(), "*Feudal*, and {caption} ibid., 7."])[2..]

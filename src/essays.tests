@@ -147,7 +147,7 @@ test "an essay that's written in another form isn't counted for the one before i
     == ["unreadable: {citation}", "after_unresolved: Ibid."]
 }
 
-test "other words before \"in ibid.\" leave it as it is" {
+test "words before \"in ibid.\" that name no other essay leave the ibid. its meaning" {
   expect last([making, "\"Letter to Hill,\" in ibid., 65."]) == "{making}, 65"
   lead = each("\"Property,\"", "He calls it \"The Bloody Code\"", "Blackstone, quoted")
   expect last([property, "{lead} in ibid., 65."]) == "{property}, 65"

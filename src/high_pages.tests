@@ -63,7 +63,7 @@ test "a high page is read just as a low one is" {
   }
 }
 
-test "it's a page in commentary too, and after a comma in italics" {
+test "a high page is a page in commentary too, and after a comma in italics" {
   note = each(
     "Bloch, Feudal Society, 1500 discusses this.",
     "Unlike Weber, Bloch, Feudal, 1500.",
@@ -72,7 +72,7 @@ test "it's a page in commentary too, and after a comma in italics" {
   expect counted([feudal, note])[1..] == ["1: {feudal}, 1500"]
 }
 
-test "it's still a date if more numbers follow, or no work that's dated in parentheses fits" {
+test "a number like a year is a date if more follow, or no work dated in parentheses fits" {
   (full, place) = each(
     ("Bloch, Feudal Society, 1989", ", 4"),
     ("Bloch, Feudal Society, 1989", ", p. 4"),

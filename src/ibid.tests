@@ -89,7 +89,7 @@ test "an ibid. or idem doesn't skip a source that wasn't recognized" {
   ]
 }
 
-test "an ibid. still reaches back with a name, or over commentary in its own note" {
+test "an ibid. reaches back with a name, or over commentary in its own note" {
   notes: List<Str> = [
     "I owe this to a colleague.",
     "Ibid., 2.",

@@ -79,7 +79,7 @@ test "straight after a word of prose, an idem by itself is commentary" {
   expect printed(notes)[1] == notes[1]
 }
 
-test "after a word that leads up to a citation, or after punctuation, it's a citation" {
+test "after a word that leads up to a citation, or after punctuation, an idem is a citation" {
   before = each(
     "See",
     "Cf.",
@@ -102,7 +102,7 @@ test "after a word that leads up to a citation, or after punctuation, it's a cit
   expect counted(["{making}, 45.", "It began under Henry I. Idem."])[1..] == ["1: {making}, 45"]
 }
 
-test "with a page, a title or a pointer, it's a citation even in prose" {
+test "with a page, a title or a pointer, an idem is a citation even in prose" {
   rest =
     each(", 9", " at 9", ", xcii", " (9)", ", Making", ", op. cit.", ", supra note 1", " (n 1)")
   expect counted(["{making}, 45.", "Few follow {each(marks)}{rest}."])[1].starts_with("1: ")

@@ -39,7 +39,7 @@ test "a work is read as far as its imprint, whatever year comes before that" {
 
 const paris = "Ann Bell, Paris, 1919: Six Months (York, 1990)"
 
-test "the year and the subtitle are part of the title" {
+test "a year and a subtitle before the imprint are part of the title" {
   again = each(
     "Bell, Paris",
     "Bell, Paris 1919",
@@ -62,7 +62,7 @@ test "a work that's dated by the earlier year doesn't stand for its later editio
   expect counted([later], [first, entry]) == ["2: {later}"]
 }
 
-test "a volume or a page before the year is still no part of the work" {
+test "a volume or a page before an earlier year is no part of the work" {
   expect counted(["Karl Marx, Capital, vol. 1 [1867] (London, 1976), 4."])
     == ["1: Karl Marx, Capital [1867] (London, 1976), vol. 1, 4"]
   expect counted(["H. Hart, Law 79 (1961) (Oxford, 1994)."])
@@ -71,7 +71,7 @@ test "a volume or a page before the year is still no part of the work" {
     == ["1: J. Heller, Catch 22 (1961) (London, 1994), 4"]
 }
 
-test "another issue still isn't counted for an article that's reprinted" {
+test "another issue isn't counted for an article that's reprinted" {
   (article, ibid) = each(
     ("\"Riot,\" The Times, 3 May 1820", "Ibid., 5 May 1820, 7"),
     ("Joan Scott, \"Gender,\" AHR 91 (1986)", "Ibid., 91 (1990): 14"),
@@ -80,7 +80,7 @@ test "another issue still isn't counted for an article that's reprinted" {
     == ["1: {article} (repr. York, 1990), 4", "other_work: {ibid}"]
 }
 
-test "a year is still the date before a remark, a page or another citation" {
+test "a year is the date before a remark, a page or another citation" {
   work = each("Marc Bloch, Feudal Society (1961)", "Marc Bloch, *Feudal Society*, London, 1961")
   rest = each(
     " (Duby replied in 1980)",

@@ -65,7 +65,7 @@ test "an entry is the work that a note gives with its names turned round" {
   }
 }
 
-test "its given names are no part of its title, and go with an idem" {
+test "an entry's given names are no part of its title, and go with an idem" {
   ((written, name), publication) = (each(bylines), each(publications))
   surname = written.cut(',').0
   notes: List<Str> = ["{surname}, Rome, 4.", "Idem, Bath (York, 1990).", "Zeb {surname}, Rome, 5."]
@@ -76,7 +76,7 @@ test "its given names are no part of its title, and go with an idem" {
   ]
 }
 
-test "that goes for a byline that isn't read as one in a note" {
+test "an entry is found by its surname even if a note's reader can't read its byline" {
   (written, name, surname) = each(
     ("Ames, A", "A Ames", "Ames"),
     ("Bell, Wm.", "Wm. Bell", "Bell"),
@@ -88,7 +88,7 @@ test "that goes for a byline that isn't read as one in a note" {
     == ["1: {work}, 3", "1: {work}, 4", "no_fit: Zeb {surname}, Rome, 5"]
 }
 
-test "a dash stands for those authors" {
+test "a dash stands for authors who were given surname first with commas" {
   (written, name) = each(bylines + [("Hill, C., and Bo Bell, eds.", "C. Hill and Bo Bell")])
   for publication in publications {
     work = "{name}, {publication}"
@@ -119,7 +119,7 @@ test "an entry with no given names after its first comma keeps its wording" {
   expect counted(["AB, 4."], ["AB = {entry}: 9."]) == ["1: {entry}, 4"]
 }
 
-test "so does one whose title only has details after it" {
+test "an entry whose title only has details after it keeps its wording" {
   details = each(
     "trans. Bo Bell (York, 1990)",
     "Translated by Bo Bell (York, 1990)",

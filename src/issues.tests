@@ -21,7 +21,7 @@ test "an ibid. that names another issue is unresolved, as a whole" {
   ]
 }
 
-test "a date after a book is still its page" {
+test "a date after an ibid. that means a book is its page" {
   diary = "Samuel Pepys, Diary (London, 1970)"
   expect last(["{diary}, 12.", "Ibid., 2 September 1666."]) == "{diary}, 2 September 1666"
   expect last(["{diary}, 12.", "Ibid., 92 (1666)."]) == "{diary}, 92"
@@ -267,7 +267,10 @@ test "a date in figures is never counted for a work that's dated to a day" (
   }
 }
 
-test "after any other work, a date in figures is its page, whole" (month: Month, day: Day) {
+test "after a work that isn't dated to a day, a date in figures is its page, whole" (
+  month: Month,
+  day: Day,
+) {
   work = each(making, "E. P. Thompson, \"Time,\" Past and Present 38 (1967)")
   for date in in_figures(month, day) {
     for shorthand in ["Ibid.", "Thompson, op. cit.", "Thompson, supra note 1"] {
@@ -279,7 +282,7 @@ test "after any other work, a date in figures is its page, whole" (month: Month,
   }
 }
 
-test "other figures are no date" {
+test "figures that aren't a day, a month and a year are no date" {
   (pages, rest) = each(("4-5", ". 1920 was quiet."), ("5.5", "."), ("45.13.1920", "."))
   article = "\"Strike Ends,\" The Times, May 3, 1920"
   expect last(["{article}, 4.", "Ibid., {pages}{rest}"]) == "{article}, {pages}"
@@ -325,7 +328,7 @@ test "any shorthand counts only for its own issue" (
   }
 }
 
-test "so does a name or a shortened title" {
+test "a name or a shortened title counts only for its own issue" {
   short = each("Scott, \"Gender,\"", "Scott, Gender,", "Scott,", "Idem, Gender,")
   expect counted([gender, "{short} 91 (1986): 14.", "{short} 92 (1987): 14."])[1..]
     == ["1: {gender}, 14", "other_work: {short} 92 (1987): 14"]

@@ -37,12 +37,12 @@ test "before a number, fo., fos. and mm. are read wherever fol. is" {
   check_read_as_fol(each("fo.", "fos.", "mm."), note)
 }
 
-test "one may have a capital, or its period outside its italics" {
+test "fo. may have a capital, or its period outside its italics" {
   (written, read) = each(("Fo. 3", "Fo. 3"), ("*fo*. 3", "fo. 3"))
   expect counted([feudal, "Ibid., {written}."])[1..] == ["1: {feudal}, {read}"]
 }
 
-test "a length or a name still ends its sentence" {
+test "a length in mm. or the name Fo ends its sentence" {
   (mark, sentence) = each(
     ("HO 42/95, a strip of 30 mm", "Few agree."),
     ("HO 42/95, a strip of 30 mm", "I doubt it."),
@@ -110,7 +110,7 @@ test "a shelf mark in the shorthand's parentheses is the one that's kept" {
   expect place_after("MS 4, fol. 3", "Bloch (ibid., MS 5), fol. 4.") == "MS 5, fol. 4"
 }
 
-test "no other shorthand does" {
+test "a shorthand that inherits no page keeps no shelf mark" {
   shorthand =
     each("Bloch, op. cit.", "Bloch, Feudal", "Bloch", "Idem, Feudal", "Bloch, supra note 1")
   expect place_after("HO 42/95, fol. 3", "{shorthand}, fol. 4.") == "fol. 4"
@@ -148,7 +148,7 @@ test "all of a place that begins with a leaf follows the shelf mark" {
   expect place_after("HO 42/95, fol. 3", "Ibid., {place}") == "HO 42/95, {place}"
 }
 
-test "nothing is kept of any other place" {
+test "nothing is kept of an earlier place that has no shelf mark before its leaf" {
   earlier = each(
     "45",
     "fol. 3",
@@ -162,13 +162,13 @@ test "nothing is kept of any other place" {
   expect place_after(earlier, "Ibid., fol. 4.") == "fol. 4"
 }
 
-test "nor is anything kept before a place that doesn't begin with a leaf" {
+test "nothing is kept before a place that doesn't begin with a leaf" {
   place =
     each("4", "4, fol. 5", "no. 4", "fol 4", "f. A3", "F. 16/4", "FO 371/12", "vol. 2, fol. 4")
   expect place_after("HO 42/95, fol. 3", "Ibid., {place}.") == place
 }
 
-test "a leaf stays in the volume as well" {
+test "a leaf keeps the volume as well as the shelf mark" {
   expect counted(["TNA, vol. 2.", "Ibid., MS 3, f. 1.", "Ibid., f. 2.", "Ibid., f. 3."], given)[3]
     == "1: Archives, vol. 2, MS 3, f. 3"
 }

@@ -83,7 +83,7 @@ test "a lettered page may follow a comma in quotation marks, or stand alone afte
   expect last(["{justices}, 1.", "{short}."]) == "{justices}, A15"
 }
 
-test "other words with digits aren't pages" {
+test "a word with digits is no page unless it has one capital and is set off as one" {
   rest = each(" at AB12.", " at H2O.", " at a14.", " A4 paper was used.")
   expect last(["{justices}, 1.", "Id.{rest}"]) == "{justices}, 1"
   expect last(["{justices}, 1.", "Id., table A1."]) == justices
@@ -105,7 +105,7 @@ test "before a date, a letter and digits stay in the work" {
   expect counted(["{work}.", "Ibid., 4.", "{work}."]) == ["1: {work}", "1: {work}, 4", "1: {work}"]
 }
 
-test "a title with a letter and digits can still be shortened" {
+test "a title with a letter and digits can be shortened" {
   title = each("V2", "B52 Bombers", "Death at K2", "Everest, K2", "U2 and the Cold War")
   work = "Bo Bell, {title} (York, 1990)"
   short = "Bell, {title}{each(", 4", ", op. cit., 4")}."

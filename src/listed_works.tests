@@ -104,7 +104,7 @@ test "a listed work is found as it would be with its author's name" {
   }
 }
 
-test "the name fits no work that's set off in another way, or dated to a day" {
+test "an author's name fits no work after a semicolon or other words, or one dated to a day" {
   rest = each(
     "; {defeat}",
     "; and {defeat}",

@@ -14,7 +14,7 @@ test "pages" {
   expect shown(", p. x.") == ", x|"
 }
 
-test "other places" {
+test "folios, chapters and passim" {
   expect shown(", fol. 3r.") == ", fol. 3r|."
   expect shown(", chap. 4, §§ 2–3.") == ", chap. 4, §§ 2–3|."
   expect shown(", *passim*.") == ", passim|."

@@ -356,7 +356,10 @@ test "every citation means what the model says" (first: List<(Item, Page)>, step
   check_against_model([], opening + steps)
 }
 
-test "and so it does with a bibliography" (given: List<Given>, steps: List<Step>) {
+test "with a bibliography, every citation means what the model says" (
+  given: List<Given>,
+  steps: List<Step>,
+) {
   check_against_model(given.first_items(4), steps)
 }
 
@@ -472,7 +475,10 @@ test "however jumbled the notes are, nothing is lost or put in" (scraps: Jumble)
   expect rewritten_and_undone(text) == text
 }
 
-test "nor is it if any of their words are abbreviations" (scraps: Jumble, names: List<Scrap>) {
+test "nothing is lost or put in if any words of jumbled notes are abbreviations" (
+  scraps: Jumble,
+  names: List<Scrap>,
+) {
   lines = names.filter(name => name != :new_note).map(name => "{name.text} = Papers")
   text = "1. " + jumbled(scraps)
   expect rewritten_and_undone(text, bibliography.read(lines.join("\n"))) == text

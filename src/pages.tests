@@ -1,5 +1,5 @@
 // A work is one work at whatever page it's cited, and is spelled out with that citation's pages
-// alone. This tries that with the pages on either side of the date.
+// alone. Its pages may be on either side of the date, and end where the commentary begins.
 import ./book
 import ./examples { concept, counted, feudal, last, making, numbered, printed }
 
@@ -189,7 +189,7 @@ test "a citation's pages are all that was written of them, and none of the comme
   expect printed(notes)[1].ends_with("{remark}.")
 }
 
-test "a place that has words in it is still kept whole" {
+test "a place that has words in it is kept whole" {
   place = each("3 May 1820", "3 mai 1820", "3rd of May", "2nd series, 45", "46 to 48", "3 verse 4")
   expect counted([feudal, "Ibid., {place}."])[1] == "1: {feudal}, {place}"
 }

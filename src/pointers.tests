@@ -86,7 +86,7 @@ test "a pointer that says it leads elsewhere isn't counted for this chapter's no
   expect not cited.is_empty() and not cited.any(line => line.starts_with("1: "))
 }
 
-test "other words after a pointer leave it as it is" {
+test "words after a pointer that name no other note leave it in this chapter" {
   wording = each(
     "~ above in passing",
     "~ for the introduction",

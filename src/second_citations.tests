@@ -38,12 +38,12 @@ test "after a shorthand and a comma, another work is cited as it would be after 
   }
 }
 
-test "a name and a title that fit no other work are still the ibid.'s place" {
+test "a name and a title that fit no other work are the ibid.'s place" {
   place = each("Hill, World, 9", "Maurice Bloch, Feudal, 9", "Duby, Three Orders, 9", "Bloch, 9")
   expect counted([feudal, orders, "Ibid., {place}."])[2..] == ["2: {orders}, {place}"]
 }
 
-test "a name and a title there that fit two works list both" {
+test "a name and a title in a place that fit two works list both" {
   edition = "Georges Duby, The Three Orders (London, 1990)"
   expect printed([edition, orders, "Ibid., Duby, Orders, 9."])[2]
     == "{orders} [was: Ibid.], Duby, Orders, 9 [candidates: {edition}, 9 | {orders}, 9]."
@@ -74,7 +74,7 @@ test "a place ends before the words that lead up to another citation" {
   )
   for place in places {
     for lead in leads {
-      // Prose after a plain page was never part of it, and hides some citations as any prose does.
+      // Prose after a plain page is no part of it, and hides some citations as any prose does.
       if place.ends_with("45") and source is :sentence | :op_cit | :with_of { continue }
 
       // README.md lists this fault: ", On" ends the place, and the whole passes for one work.
@@ -91,7 +91,7 @@ test "a place ends before the words that lead up to another citation" {
   }
 }
 
-test "if those words are all of it, the page is only inherited before one that opens commentary" {
+test "with only words before a second citation, an ibid. inherits just if they open commentary" {
   (lead, page) = each(
     ("following", ""),
     ("disagrees with", ""),

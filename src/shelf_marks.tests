@@ -72,7 +72,7 @@ test "a shelf mark ends with its sentence, whatever its last word is" {
   )
 }
 
-test "other periods inside one don't end it" {
+test "the period of an initial or a title inside a shelf mark doesn't end it" {
   check_whole(
     each(
       "HO 42/95, Col. Fletcher to Mr. J. C. Smith, 3 Jan. 1820",
@@ -128,7 +128,7 @@ test "a shelf mark with slashes needs no comma, and ends as one that begins with
   check_whole("SP {mark}")
 }
 
-test "nor is one cut at a slash if it begins like a lettered page or a folio" {
+test "a shelf mark isn't cut at a slash if it begins like a lettered page or a folio" {
   check_whole(each("E179/12/3, m. 2", "F 16/4", "no. 42/95"))
 }
 
@@ -171,7 +171,7 @@ test "a manuscript's shelf mark goes on past a clipped word" {
 
 type Letter = u8 where 'a' <= it <= 'z'
 
-test "any capitalized word can be clipped" (letters: List<Letter>) {
+test "any capitalized word beside MS can be clipped" (letters: List<Letter>) {
   word = "Z" + letters.first_items(6).map(letter => "{Char(letter)}").join("") + "z"
   manuscript = each("MS", "MSS", "MS.", "MSS.")
   for mark in ["{word}. {manuscript} 12", "{manuscript} {word}. 12"] {
@@ -180,7 +180,7 @@ test "any capitalized word can be clipped" (letters: List<Letter>) {
   }
 }
 
-test "a period beside MS still ends a place that has a digit, or that a sentence follows" {
+test "a period beside MS ends a place that has a digit, or that a sentence follows" {
   mark = each("Cotton MS Nero", "Preface", "Add. MS 32712, Index", "Box 3, MS Diary")
   for sentence in sentences
       + ["Ms. Smith agrees.", "E. P. Thompson, Making, 4.", "cf. Bloch, 9.", "40 survive."] {

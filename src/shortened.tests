@@ -131,7 +131,7 @@ test "words after a shortened citation stay as they are" {
     == ["1: {source.full}", "1: {source.full}"]
 }
 
-test "another citation may follow it" {
+test "another citation may follow a shortened one and an \"and\"" {
   (source, lead) = (each(shortened_sources), each(Lead.all))
   next = each("Hill, World, 4", "Hill, *World*, 4", "Hill, op. cit., 4", "{world}, 4")
 
@@ -142,12 +142,12 @@ test "another citation may follow it" {
   expect counted([source.full, world, note]).last_items(2) == ["1: {source.full}", "2: {world}, 4"]
 }
 
-test "the work that fits may be earlier in the same sentence" {
+test "the work that a shortened citation fits may be earlier in the same sentence" {
   source = each(shortened_sources)
   expect counted(["{source.full}, 45, and {source.short} conclusion."])[1..] == ["1: {source.full}"]
 }
 
-test "it's counted for no work that only part of its name fits" {
+test "a shortened citation is counted for no work that only part of its name fits" {
   (source, lead) = (each(shortened_sources), each("", "The point is made by "))
   expect counted([source.full, "{lead}Weber and {source.short} discusses this."]).size == 1
 
@@ -160,13 +160,13 @@ test "a name before a comma and \"and\" needn't be a coauthor's" {
     == ["1: {feudal}"]
 }
 
-test "a page is still read, even after a title that looks like prose" {
+test "a page is read even after a title that looks like prose" {
   source = Source.sentence
   expect counted([source.full, "It's shown by {source.short} p. 45."])[1..]
     == ["1: {source.full}, 45"]
 }
 
-test "other forms of citation are read as they were" {
+test "a name and a title that begin a longer citation aren't a shortened one" {
   hay = "Douglas Hay, \"Property,\" in Albion (London, 1975)"
   expect counted([hay, "Hay, Property, in ibid., 9."])[1..] == ["1: {hay}, 9"]
   expect counted([hay, "Hay, \"Property,\" in Albion, 9."])[1..]
@@ -185,13 +185,13 @@ test "a book before \"in\" and a shorthand isn't an essay, and counts as well" {
     == ["1: {feudal}", "2: {world}, 4"]
 }
 
-test "wording that no work fits is read as it was" {
+test "a name and a title before words are no citation if no work fits them" {
   expect counted([feudal, "Hill, Puritanism, discusses this."])[1..] == []
   expect counted([feudal, "See Hill, Puritanism, conclusion."])[1..]
     == ["unreadable: Hill, Puritanism, conclusion"]
 }
 
-test "a reference that can't be read is still marked after it" {
+test "a reference that can't be read is marked after a shortened citation and a comma" {
   expect counted([feudal, "It's in Bloch, Feudal, and HO 42/95."])[1..]
     == ["1: {feudal}", "unreadable: HO 42/95"]
 }

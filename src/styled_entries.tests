@@ -53,7 +53,7 @@ test "the imprint goes in parentheses, and any pages are dropped" {
     == "Bo Bell, {title.replace(". 2nd ed.", ", 2nd ed..").trim_suffix(".")} ({imprint})"
 }
 
-test "other books" {
+test "books with unusual titles, details or authors are spelled out as in a note" {
   (entry, wording) = each(
     ("Plato. Republic. London, n.d.", "Plato, Republic (London, n.d.)"),
     ("Orwell, George. 1984. London, 1949.", "George Orwell, 1984 (London, 1949)"),
@@ -159,7 +159,7 @@ test "an essay is spelled out in its book, without its pages" {
   ]
 }
 
-test "other articles and essays" {
+test "articles and essays with unusual titles or details are spelled out as in a note" {
   (entry, wording) = each(
     (`"Strike Ends." The Times. May 3, 1920.`, `"Strike Ends," The Times, May 3, 1920`),
     (`Bell, B. "On 'Class.'" AHR 9 (1986): 4.`, `B. Bell, "On 'Class,'" AHR 9 (1986)`),

@@ -49,7 +49,7 @@ table Opening | text: Str                                   | stays_in_volume: B
   full        | "Marc Bloch, Feudal Society (London, 1961)" | false
 }
 
-test "a lower-case numeral before a page is a volume or a page, by the rule" {
+test "a lower-case numeral before a page is a volume if it's i to iv, or follows such a volume" {
   (opening, earlier) = (each(Opening.all), each("", "2", "II", "i", "xi"))
   first = if earlier.is_empty() { "{feudal}, 45." } else { "{feudal}, vol. {earlier}, 45." }
   stays = opening.stays_in_volume and not earlier.is_empty()

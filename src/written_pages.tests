@@ -81,7 +81,7 @@ test "a page that can't be read stays where it is, and the volume is kept" {
     == ["{feudal}, vol. 2 [was: Ibid.]{place}.", "{feudal}, vol. 2 [was: Ibid.]."]
 }
 
-test "a page before a shorthand isn't replaced either" {
+test "a page that's written before a shorthand isn't replaced" {
   page = each("See p. 9", "See pp. 9–12, 14", "Page xii")
   shorthand = each("ibid.", "Bloch, loc. cit.")
   expect counted(["{feudal}, 45.", "{page} of {shorthand}"])[1] == "1: {feudal}"
