@@ -1,14 +1,18 @@
 # Spell Out Every Ibid
 
-`ibid` rewrites a book's notes so that each citation stands alone. It spells out ibid., idem, short
-titles and pointers to earlier notes, and keeps the original wording beside each one.
+The curators of a citation index can't count a footnote that says only "Ibid." `ibid` is a command
+that rewrites a book's notes so that each citation stands alone. It spells out each *shorthand*,
+which is an ibid., an idem, a short title or a pointer to an earlier note, and it keeps the original
+wording beside it. If two works fit a shorthand, it lists both, and if none does, it says why.
+
+## How to run it
+You need the Stet toolchain. From the top of a fresh checkout, build the command and run it on the
+sample notes:
 
     stet build -o tmp/ibid
-    tmp/ibid notes.txt           # or read standard input
-    tmp/ibid --json notes.txt    # a line for each citation, for counting
-    tmp/ibid --bibliography works.txt notes.txt
+    tmp/ibid samples/notes.txt
 
-Given these notes:
+That file has these notes:
 
     1. Marc Bloch, Feudal Society (London, 1961), 45.
     2. Ibid. Few now agree.
@@ -18,7 +22,7 @@ Given these notes:
     6. Duby, op. cit., 3.
     7. Ibid., 4.
 
-it prints:
+The command prints this:
 
     1. Marc Bloch, Feudal Society (London, 1961), 45.
     2. Marc Bloch, Feudal Society (London, 1961), 45 [was: Ibid.]. Few now agree.
@@ -28,9 +32,128 @@ it prints:
     6. Duby, op. cit., 3 [unresolved: no earlier work fits].
     7. Ibid., 4 [unresolved: it follows an unresolved citation].
 
-If any citations are ambiguous or unresolved, a line on standard error counts them, and the exit
-code is still 0. It's 2 for a wrong option, input that can't be read or a bad line in the
-bibliography, and 3 if output was lost.
+It also counts what needs a curator's eye, in a line on standard error:
+
+    ibid: 1 ambiguous and 2 unresolved, of 8 citations
+
+With no file, it reads standard input. `--json` prints [a line for each citation](#json), for
+counting, and `--bibliography` gives it [the works that the notes only name](#a-bibliography):
+
+    tmp/ibid --json samples/notes.txt
+    tmp/ibid --bibliography samples/bibliography.txt samples/short_notes.txt
+
+The exit code is 0 even if some citations are ambiguous or unresolved. It's 2 for a wrong option,
+input that can't be read or a bad line in the bibliography, and 3 if output was lost.
+
+## What's proved, and what's tested
+Once a citation has been read, it's proved to get the right works and page, by the rules in this
+section, for any sequence of citations and any bibliography. It's also proved that the rewriting
+loses nothing that the author wrote. Reading the text is only tested. So a citation that's misread
+can still be counted for the wrong work or page, with no mark, and a work whose full citation was
+missed is no candidate. `stet prove --thorough` checks the proofs, and `stet test --thorough
+--scripts` runs the tests.
+
+The proved rules also rely on judgments that are only tested: whether a name or a title fits a work,
+whether two works, books, issues or volumes are the same, what a leaf or a shelf mark is, and where
+each note and chapter ends.
+
+Here, a *place* says where to look in a work, and is usually a page. In an archive, it may be a
+*shelf mark*, such as `HO 42/95`, and a *leaf*, such as `fol. 3`. An *entry* is a work's line in the
+bibliography.
+
+### Proved
+**Which work a citation gets**
+- Only citations in the notes are reported, and never the bibliography's entries. The bibliography's
+  works are numbered first, in its order.
+- A work keeps its number and its details. Only its "hereafter" name can change, and the authors
+  that it may have from a list.
+- A full citation gets each earlier work that's the same, or else is one new work.
+- A shorthand by itself adds no work. It only gets works from the bibliography or earlier citations.
+- A shorthand gets every work that it may mean and no others. It's resolved if there's just one, and
+  lists them all if there are more.
+  - A shortened citation may mean any work that its name and title fit. An abbreviation fits every
+    work that has it.
+  - An op. cit. or a loc. cit. may mean any work that fits, if an earlier citation was counted for
+    that work or listed it as a candidate.
+  - A pointer may mean the works that fit in the note that it names. With no name or title, it's
+    unresolved if any citation in that note is.
+  - An ibid. refers to the last citation in its own note, or else to all those in the note before.
+    It's unresolved if any of them is. Otherwise it may mean their works, and a name or a title
+    chooses among those citations. Only with a name does it reach over a note with no citation.
+  - An idem that means "the same author" stands for the author of the last citation in its own note
+    or the one before. It's unresolved and adds no work if there's no such citation, or if the
+    author isn't certain.
+- The exception is a shorthand that names another issue or volume. It's unresolved if it names
+  another issue of any article that it may mean, or another volume of any such essay. It's also
+  unresolved if it may mean only articles, and names a volume that none of them is in.
+- An essay "in" a shorthand is placed in the one book that the shorthand means, or in the book of
+  the one essay that it means. It gets every earlier essay there that fits it, or else is one new
+  work. It isn't resolved if it has no certain author, or if the shorthand means an article, several
+  works or none.
+
+**Which page it gets**
+- A page that was read is never replaced by an inherited one. None is inherited where a page was
+  spotted that can't be read. If a shorthand names an article's own issue and then a page, that's
+  its page.
+- With no page or volume of its own, an ibid. inherits the page of the last citation of that work
+  among those that it refers to. If that one has no page, it gets none. The same goes for a pointer
+  that means the same place.
+- Loc. cit. inherits the page of the work's latest citation, and none if that was ambiguous. It
+  passes over unresolved citations.
+- No other shorthand inherits a page, and nor does one with its own volume. Nothing is inherited for
+  a work that's only been in the bibliography so far.
+- "xii, 3" is a volume and a page if the shorthand would otherwise inherit a volume in lower-case
+  roman numerals. If not, it's two pages.
+- If a place begins with a leaf, and the place that it would otherwise inherit has a shelf mark, it
+  becomes that mark, a comma and all that was written, unless the leaf was read as having a mark of
+  its own. Each candidate keeps its own mark, and no other written place gains one. Keeping a mark
+  plays no part in which work a citation gets. How much of the earlier place is kept as the mark is
+  only tested, and so is spotting a leaf's own mark.
+- For an essay "in" a shorthand, less is proved: a written page is kept, and the essay inherits no
+  page if it's resolved.
+
+**What's written out**
+- The rewritten notes are the input with nothing changed but its citations. Each of those keeps its
+  wording, and gains only its expansion, its mark and perhaps a period.
+- An expansion is the work's wording, and then the volume and pages that the citation got.
+- The record for a line of JSON has the citation's work and pages, or else all of its candidates.
+
+### Checked as it runs
+That the citations are in order, and don't overlap, is checked as the notes are rewritten. That the
+scan of a note or an entry never passes its end is checked at each step. When the scan corrects
+itself and starts a citation again, it's checked that the correction is a new one. The program isn't
+proved to finish, or to be free of panics.
+
+### Only tested
+- Finding the notes, chapters, headings, citations, dates and pages in the text is only tested. That
+  covers which form a wording has, where it ends and when a period is added, and each rule under
+  [What it reads](#what-it-reads).
+- So it's only tested that a work is one work at any page, that its first wording has no page in it
+  and goes as far as its imprint, and that no commentary or second citation is taken into a
+  citation.
+- It's only tested that a shelf mark is kept whole and takes in nothing from the sentence after it,
+  and how much of it is kept before a leaf.
+- Reading the bibliography is only tested. That covers its bad lines, spelling out its entries and
+  dropping their pages, turning their authors' names round, and giving abbreviations to works and
+  finding them in the notes.
+- Telling books, essays and articles apart is only tested, and so is putting a work's wording
+  together from its first citation, or an essay's from its book's.
+- It's only tested which authors a work may have if it's listed after another, and which of them an
+  idem after it means.
+- Remembering the volume that an essay was cited in is only tested. So are the volume of an essay
+  "in" a shorthand, and the pages and shelf marks that its candidates inherit.
+- It's only tested that each citation is passed on with the page and issue that were read for it,
+  and with its note's number.
+- The order of candidates, the reason that an unresolved citation is given, the counts on standard
+  error, and reading and printing are only tested. So is encoding one line of JSON for each
+  citation.
+
+The tests have examples of each form, in a file for each subject. They compare the whole output for
+generated books with a plain model's, with and without a bibliography, and they undo the marks in
+jumbled notes and expect the input back. Many of them try every combination of a few wordings, or
+compare two that should mean the same, such as an idem and the author's name. They also run books of
+20,000 notes, which take up to a few seconds. Time grows with the number of citations times the
+number of works, so give it a book at a time.
 
 ## What it reads
 The input is UTF-8 text. A note begins with `3.`, `3)`, `3`, `[3]` or `[^3]:`, and may run over
@@ -38,13 +161,13 @@ several lines. If no line has a label, each line is a note. A stray number isn't
 `42 U.S.C. § 1983`. Text before the first note, or between a heading and the next note, is only
 copied. A title can be plain, in quotation marks or in `*italics*`.
 
-A heading begins with `#` or a word such as "Chapter". Any other line is one too if it stands between
-blank lines, just before a later chapter's note 1, and has no period after its last word. It may
-begin with a number, but not the one that would carry on the notes, and it adds no chapter of its
-own. The rule has a limit each way. `3. The Terror` is a note if it follows note 2, and so is `1. The
-Terror` before any note. A title that has a period or two lines is part of the note before. And a
-chapter's last paragraph goes unread if it's one line with no period, as does such a last note if
-it skips a number, unless it's a Markdown footnote. Since `1. The Terror` can be a title, a later
+A heading begins with `#` or a word such as "Chapter". Any other line is one too if it stands
+between blank lines, just before a later chapter's note 1, and has no period after its last word. It
+may begin with a number, but not the one that would carry on the notes, and it adds no chapter of
+its own. The rule has a limit each way. `3. The Terror` is a note if it follows note 2, and so is
+`1. The Terror` before any note. A title that has a period or two lines is part of the note before.
+And a chapter's last paragraph goes unread if it's one line with no period, as does such a last note
+if it skips a number, unless it's a Markdown footnote. Since `1. The Terror` can be a title, a later
 chapter's only note goes unread too, if it's set like one, as `1. Bloch, Feudal, 9` may be.
 
 HTML isn't read, so take its tags out first: `<em>Ibid</em>., 46` shows the earlier page. Nor is the
@@ -138,9 +261,9 @@ missed.
 ### A second citation in a place
 Words after an ibid., op. cit., loc. cit. or abbreviation and a comma are usually its place. But the
 place ends before any full citation, and before a name and a title that fit another earlier work. A
-name with op. cit., loc. cit. or a pointer ends it too. The words that lead up to that citation, back
-to the last number or punctuation, are commentary. So in `Ibid., following Bloch, Feudal, 9`, the
-ibid. has no page. In `Ibid., Bloch, Feudal, 9`, the comma is read as a semicolon would be.
+name with op. cit., loc. cit. or a pointer ends it too. The words that lead up to that citation,
+back to the last number or punctuation, are commentary. So in `Ibid., following Bloch, Feudal, 9`,
+the ibid. has no page. In `Ibid., Bloch, Feudal, 9`, the comma is read as a semicolon would be.
 
 The rule has a limit each way:
 - A name and a title are still taken for the place, word for word, if they fit no earlier work or
@@ -261,13 +384,14 @@ for one. And a bare number in the book's details, as in `Works, 3 (York, 1990)`,
 
 ## A bibliography
 `--bibliography FILE` gives the works that the notes only name. The file is UTF-8, with an entry or
-an abbreviation on each line. Blank lines, and those beginning with `#`, are skipped. Given this:
+an abbreviation on each line. Blank lines, and those beginning with `#`, are skipped. Given
+samples/bibliography.txt:
 
     Bloch, Marc. Feudal Society. Translated by L. A. Manyon. London, 1961.
     ———. Strange Defeat. Oxford, 1949.
     CJ = Journals of the House of Commons
 
-and these notes:
+and samples/short_notes.txt:
 
     1. Bloch, Feudal, 45.
     2. Bloch, op. cit., 46.
@@ -339,15 +463,15 @@ Coauthors need an "and", and each needs a given name or an initial, all in the s
 the notes aren't turned round, so a note's own `Thomas, Keith, Religion…` is another work.
 
 ### Abbreviations
-`CJ = Journals of the House of Commons` gives a work a name, which is all that's before the first
-` = `. If the rest is an entry, it's that work. Otherwise it's a book, kept word for word, that only
-its names fit. The same wording twice is one work.
+`CJ = Journals of the House of Commons` gives a work an abbreviation, which is all that's before the
+first ` = `. If the rest is an entry, it's that work. Otherwise it's a book, kept word for word,
+that only its abbreviations fit. The same wording twice is one work.
 
-A name matches as whole words, with the same capitals, in italics or not, and the longest wins. It's
-a citation if a place with a digit or "s.v." follows it, or if it's alone in its clause apart from
-"see" and the like. Otherwise it's commentary. Its place is read as after an ibid., but nothing is
-inherited. An essay can be "in" it. It lists every work that has that name, also from a "hereafter",
-and any other that its words fit as an author or a short title.
+An abbreviation matches as whole words, with the same capitals, in italics or not, and the longest
+wins. It's a citation if a place with a digit or "s.v." follows it, or if it's alone in its clause
+apart from "see" and the like. Otherwise it's commentary. Its place is read as after an ibid., but
+nothing is inherited. An essay can be "in" it. It lists every work that has that abbreviation, also
+from a "hereafter", and any other that its words fit as an author or a short title.
 
 It's left alone inside another citation. That's so in a shorthand's place, after an article's title
 or a volume's number, as in `88 HLR 1457`, and after an author, as in `Bloch, FS, 45`. It's also so
@@ -358,8 +482,8 @@ These are the limits:
 - Prose can pass for a place, as in `The AHR, founded in 1895, agreed`. The other way, `CJ, passim`
   and `CJ, xii` are commentary, and so an ibid. reaches over them if their note has a citation.
 - A place that begins with a word needs its comma, as in `TNA, SP 16/451/57`.
-- A second name is part of a place that's taken word for word, as in `Ibid., CJ, 45` or `TNA, HO
-  42/95, CJ, 45`. A semicolon avoids that.
+- A second abbreviation is part of a place that's taken word for word, as in `Ibid., CJ, 45` or
+  `TNA, HO 42/95, CJ, 45`. A semicolon avoids that.
 - A capitalized word and a comma that open a clause are taken for an author, so `Famously, CJ, 45`
   is unresolved.
 - A mistake in the entry after ` = ` isn't reported, since that's then a wording with no date.
@@ -415,11 +539,11 @@ The same goes for each form that inherits a page, and each candidate keeps its o
 doesn't go for op. cit., a short title, an abbreviation or a shorthand that gives a volume.
 
 The rule has a limit each way:
-- A mark that comes after the earlier leaf isn't kept. So `HO 42/95, fol. 3, HO 42/96, fol. 1` leaves
-  the first mark, and `fol. 4 of HO 42/96` leaves none. Nothing is kept of another kind of mark,
-  such as `HO 42`, or before another kind of place, such as `p. 4` or `f. A3`. Nor is it where the
-  leaf isn't read as the place, as in `Ibid. (fol. 4)`, or in `Id., Fol. 4`, where the capital makes
-  it a title.
+- A mark that comes after the earlier leaf isn't kept. So `HO 42/95, fol. 3, HO 42/96, fol. 1`
+  leaves the first mark, and `fol. 4 of HO 42/96` leaves none. Nothing is kept of another kind of
+  mark, such as `HO 42`, or before another kind of place, such as `p. 4` or `f. A3`. Nor is it where
+  the leaf isn't read as the place, as in `Ibid. (fol. 4)`, or in `Id., Fol. 4`, where the capital
+  makes it a title.
 - Too much is kept if the earlier page is written in another way, as in `HO 42/95, 3` or `HO 42/95,
   f. A3`. A letter's names and date are kept too, though the new leaf may be another letter's. And a
   date or pages with a slash, such as `3/5/1666` or `45/6`, pass for a mark.
@@ -431,111 +555,3 @@ those four fields, and an `unresolved` one adds `reason`. All citations of a wor
 `work` number. `chapter` starts at 1, and goes up each time that the notes' numbering starts again.
 
     {"chapter":1,"note":"2","original":"Ibid.","status":"resolved","work":1,"citation":"Marc Bloch, Feudal Society (London, 1961), 45","pages":"45"}
-
-## What's proved, and what's tested
-Reading the text is only tested. The proofs begin once a citation has been read, and hold for any
-sequence of citations and any bibliography. So a citation that's misread can still be counted for
-the wrong work or page, with no mark, and a work whose full citation was missed is no candidate.
-REVIEWS.md has examples, and says which are still open.
-
-The rules below also rely on judgments that are only tested: whether a name or a title fits a work,
-whether two works, books, issues or volumes are the same, what a leaf or a shelf mark is, and where
-each note and chapter ends.
-
-### Proved
-**Which work a citation gets**
-- Only citations in the notes are reported, and never the bibliography's entries. The bibliography's
-  works are numbered first, in its order.
-- A work keeps its number and its details. Only its "hereafter" name can change, and the authors
-  that it may have from a list.
-- A full citation gets each earlier work that's the same, or else is one new work.
-- A shorthand by itself adds no work. It only gets works from the bibliography or earlier citations.
-- A shorthand gets every work that it may mean and no others. It's resolved if there's just one, and
-  lists them all if there are more.
-  - A shortened citation may mean any work that its name and title fit. An abbreviation fits every
-    work that has it.
-  - An op. cit. or a loc. cit. may mean any work that fits, if an earlier citation was counted for
-    that work or listed it as a candidate.
-  - A pointer may mean the works that fit in the note that it names. With no name or title, it's
-    unresolved if any citation in that note is.
-  - An ibid. refers to the last citation in its own note, or else to all those in the note before.
-    It's unresolved if any of them is. Otherwise it may mean their works, and a name or a title
-    chooses among those citations. Only with a name does it reach over a note with no citation.
-  - An idem that means "the same author" stands for the author of the last citation in its own note
-    or the one before. It's unresolved and adds no work if there's no such citation, or if the
-    author isn't certain.
-- The exception is a shorthand that names another issue or volume. It's unresolved if it names
-  another issue of any article that it may mean, or another volume of any such essay. It's also
-  unresolved if it may mean only articles, and names a volume that none of them is in.
-- An essay "in" a shorthand is placed in the one book that the shorthand means, or in the book of
-  the one essay that it means. It gets every earlier essay there that fits it, or else is one new
-  work. It isn't resolved if it has no certain author, or if the shorthand means an article, several
-  works or none.
-
-**Which page it gets**
-- A page that was read is never replaced by an inherited one. None is inherited where a page was
-  spotted that can't be read. If a shorthand names an article's own issue and then a page, that's
-  its page.
-- With no page or volume of its own, an ibid. inherits the page of the last citation of that work
-  among those that it refers to. If that one has no page, it gets none. The same goes for a pointer
-  that means the same place.
-- Loc. cit. inherits the page of the work's latest citation, and none if that was ambiguous. It
-  passes over unresolved citations.
-- No other shorthand inherits a page, and nor does one with its own volume. Nothing is inherited for
-  a work that's only been in the bibliography so far.
-- "xii, 3" is a volume and a page if the shorthand would otherwise inherit a volume in lower-case
-  roman numerals. If not, it's two pages.
-- If a place begins with a leaf, and the place that it would otherwise inherit has a shelf mark, it
-  becomes that mark, a comma and all that was written, unless the leaf was read as having a mark of
-  its own. Each candidate keeps its own mark, and no other written place gains one. Keeping a mark
-  plays no part in which work a citation gets. How much of the earlier place is kept as the mark is
-  only tested, and so is spotting a leaf's own mark.
-- For an essay "in" a shorthand, less is proved: a written page is kept, and the essay inherits no
-  page if it's resolved.
-
-**What's written out**
-- The rewritten notes are the input with nothing changed but its citations. Each of those keeps its
-  wording, and gains only its expansion, its mark and perhaps a period.
-- An expansion is the work's wording, and then the volume and pages that the citation got.
-- The record for a line of JSON has the citation's work and pages, or else all of its candidates.
-
-### Checked as it runs
-That the citations are in order, and don't overlap, is checked as the notes are rewritten. That the
-scan of a note or an entry never passes its end is checked at each step. The program isn't proved to
-finish, or to be free of panics.
-
-### Only tested
-- Finding the notes, chapters, citations, dates and pages in the text. That includes pages before
-  the date, lettered pages, pages that look like years or can't be read, volumes, dates in figures,
-  shortened citations before other words or after an ibid., an idem in prose, which form a wording
-  has, where it ends, and when a period is added. So it's only tested that a work is one work at any
-  page, that its first wording has no page in it, and that no commentary is taken into a citation.
-- That a name or a title before an ibid. is read as part of it, that a place ends before another
-  citation, that a full citation is read as far as its imprint, and that a heading is only copied.
-- That a shelf mark is kept whole, and takes in nothing from the sentence after it.
-- What counts as a leaf or a shelf mark, and how much of a mark is kept before a leaf.
-- Reading the bibliography: its bad lines, spelling out its entries and dropping their pages, and
-  which works have which names. Finding those names in the notes, and the order of candidates.
-- That an entry is the same work whether its authors are given surname first or last.
-- Which authors a listed work may have, and which one it was cited under, for an idem after it.
-- Remembering the volume that an essay was cited in.
-- Passing each citation on with the page and issue that were read for it, and its note's number.
-- Telling books, essays and articles apart, whether a name or a title fits, and whether two works,
-  books, issues or volumes are the same.
-- The volume of an essay "in" a shorthand, and the pages and shelf marks that its candidates inherit.
-- Putting a work's wording together from its first citation, and an essay's from its book's.
-- Which reason an unresolved citation is given, that each citation gets one line of JSON, encoding
-  that, the counts on standard error, and reading and printing.
-
-The tests have examples of each form, and compare the whole output for generated books with a plain
-model's, with and without a bibliography. They undo the marks in jumbled notes and expect the input
-back, write a page in many ways after each shorthand that could inherit one, draw works at different
-pages and pairs of issues, and compare lettered pages with numbers. They wrap notes and put lists in
-them, pair works that look alike, and compare idem with the author's name, a listed work with a
-named one, a high page with a low one, a comma with a semicolon, an entry with a note's full
-citation, a surname given first with one given last, and an abbreviation's place with an ibid.'s.
-They put each kind of sentence after each kind of shelf mark, and each kind of leaf after each
-shorthand that inherits. They name each article before an ibid. that means another, and put each kind
-of citation after a place, of year before an imprint and of title between chapters. They also run
-books of 20,000 notes, which take up to a few seconds. Time grows with the number of citations times
-the number of works, so give it a book at a time.

@@ -2,15 +2,7 @@
 # Runs the built program, $PROGRAM, on README.md's examples and on eight very long books.
 set -e
 
-cat > notes.txt <<'END'
-1. Marc Bloch, Feudal Society (London, 1961), 45.
-2. Ibid. Few now agree.
-3. Idem, Strange Defeat (Oxford, 1949), 7.
-4. Bloch, Feudal, 60; see also Bloch, supra note 3, at 9.
-5. Bloch, op. cit., 12.
-6. Duby, op. cit., 3.
-7. Ibid., 4.
-END
+samples=$(dirname "$0")/../samples
 
 cat > expected <<'END'
 1. Marc Bloch, Feudal Society (London, 1961), 45.
@@ -22,7 +14,7 @@ cat > expected <<'END'
 7. Ibid., 4 [unresolved: it follows an unresolved citation].
 END
 
-"$PROGRAM" notes.txt > out 2> err
+"$PROGRAM" "$samples/notes.txt" > out 2> err
 diff expected out
 echo 'ibid: 1 ambiguous and 2 unresolved, of 8 citations' | diff - err
 
@@ -91,12 +83,6 @@ test "$(grep -c '"volume":"ii","pages":"8"' out)" = 8000
 grep -qF '"original":"Ames3999, City3999, 1500","status":"resolved","work":8000,' out
 
 # README.md's example of a bibliography.
-cat > works.txt <<'END'
-Bloch, Marc. Feudal Society. Translated by L. A. Manyon. London, 1961.
-———. Strange Defeat. Oxford, 1949.
-CJ = Journals of the House of Commons
-END
-
 cat > expected <<'END'
 1. Marc Bloch, Feudal Society, trans. L. A. Manyon (London, 1961), 45 [was: Bloch, Feudal, 45].
 2. Marc Bloch, Feudal Society, trans. L. A. Manyon (London, 1961), 46 [was: Bloch, op. cit., 46].
@@ -104,12 +90,7 @@ cat > expected <<'END'
 4. Journals of the House of Commons, vol. ii, 47 [was: Ibid., 47]. The CJ says no more.
 END
 
-"$PROGRAM" --bibliography works.txt > out <<'END'
-1. Bloch, Feudal, 45.
-2. Bloch, op. cit., 46.
-3. CJ, ii, 45.
-4. Ibid., 47. The CJ says no more.
-END
+"$PROGRAM" --bibliography "$samples/bibliography.txt" "$samples/short_notes.txt" > out
 diff expected out
 
 # 20,000 notes cite a bibliography of 4,000 books, 4,000 articles and 4,000 abbreviations.
