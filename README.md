@@ -50,8 +50,8 @@ Once a citation has been read, it's proved to get the right works and page, by t
 section, for any sequence of citations and any bibliography. It's also proved that the rewriting
 loses nothing that the author wrote. Reading the text is only tested. So a citation that's misread
 can still be counted for the wrong work or page, with no mark, and a work whose full citation was
-missed is no candidate. `stet prove --thorough` checks the proofs, and `stet test --thorough
---scripts` runs the tests.
+missed is no candidate. [Known limits](#known-limits) has examples. `stet prove --thorough` checks
+the proofs, and `stet test --thorough --scripts` runs the tests.
 
 The proved rules also rely on judgments that are only tested: whether a name or a title fits a work,
 whether two works, books, issues or volumes are the same, what a leaf or a shelf mark is, and where
@@ -155,20 +155,119 @@ compare two that should mean the same, such as an idem and the author's name. Th
 20,000 notes, which take up to a few seconds. Time grows with the number of citations times the
 number of works, so give it a book at a time.
 
+## Known limits
+The program is known to get these wrong. Each leaves no mark, unless one is mentioned. TNA, BL, HO
+and CJ stand for abbreviations in a bibliography. The sections after this one give more limits, each
+beside its rule.
+
+### A citation is counted for the wrong work
+- Coauthors who share a surname, or who are joined by "et", "und" or a slash, are read as the last
+  one alone. `S. and B. Webb, op. cit.` is counted for a book by Beatrice Webb only, and `Bloch et
+  Febvre, op. cit.` for one by Febvre.
+- A letter with a page or a leaf is counted for a book whose author has its recipient's surname.
+  `Smith to Hill, fol. 2` goes to Christopher Hill's book, and likewise `Diary, 3 May, p. 4` goes to
+  Henry May's.
+- A legal case that's cited in short is counted for a book whose author has a party's surname. `Roe
+  v. Wade, supra, at 120` goes to a book by Wade.
+- An author with "III" doesn't fit his own surname, in a note or an entry. After `John Smith III,
+  Rome` and `Ann Smith, Rome and Greece`, `Smith, Rome` is Ann's, and `John Smith, op. cit.` is
+  marked as unresolved.
+- Only a name's last word is its surname. `Mao, op. cit.` picks Douglas Mao's book over Mao
+  Zedong's, and `García, op. cit.` picks Ana García's over García Márquez's.
+- A later edition is counted and spelled out as the first if it's written as `Rome (York, 1990; 2nd
+  ed., 2005)`. So is `Ibid., 2nd ed. (York, 2005), 9`, whose page becomes "2nd ed.".
+- A work whose full citation can't be read is never a candidate. After Ann Bell's `Rome (York,
+  1990)` and `Greece (York, in press)`, `Bell, op. cit.` is Rome. So is `Bell, ed., op. cit.` after
+  an essay `in Ann Bell, ed., Greece (York, 1992)`.
+- An ibid. means the citation before it, whatever the prose says. After Duby is cited, the one in
+  `As Bloch says (ibid., 9)` is Duby's. So is the id. in `Ibid., 9 (quoting Duby, Orders, 5). See
+  also id. at 10`, though law style means the work before the parenthesis.
+- Only English months are known. `Ibid., 5 juin 1968, 2` is counted for the issue `*Le Monde*, 3 May
+  1968`.
+
+### A work is made up, or counted twice
+- A review becomes a work by the author who was reviewed. `Bo Cole, review of Rome, by Ann Bell, AHR
+  96 (1991): 5` is counted as `Ann Bell, AHR 96 (1991)`.
+- A person with a title and dates becomes a work, and takes the next ibid. That's so in `Thomas
+  Cromwell, Earl of Essex (1485–1540), agreed`.
+- A question mark before a subtitle splits a plain title. In `Robert Dahl, Who Governs? Democracy
+  and Power (New Haven, 1961)`, the first half is marked as unresolved and the second is a work with
+  no author, which `Dahl, op. cit.` doesn't find. A period does the same, as in `The Life of Gen.
+  Robert Lee`. And the first half of `Ann Bell, Rome. The Later Years (York, 1995)` is counted for
+  her earlier Rome. Italics avoid these.
+- An essay is two works if its editor changes places, as from `in Albion, ed. Peter Burke` to `in
+  Peter Burke, ed., Albion`.
+- A book is two works if each citation has a detail that the other lacks, as with `(London:
+  Routledge, 1961)` and `trans. L. A. Manyon (London, 1961)`. A short title with a date, as in
+  `Bloch, Feudal (1961), 9`, is a new work too.
+- A title that's hyphenated at a line's end is kept as "Feudal So- ciety", and is another work.
+- An abbreviation and a plain page can run on into a full citation whose title begins with a word
+  such as "On". `TNA, 45 in J. S. Mill, On Liberty (London, 1859)` is counted as one new work.
+- Prose is counted in `The abbreviation ibid. is used throughout`, and in `Where did he go? Rome.`
+  after a book of that name. So is a citation in a quotation that has the same marks nested in it,
+  as in `"see "Rome," ibid., 4"`.
+
+### A citation gets the wrong place
+- A volume of xc or higher doesn't replace the earlier one. After `CJ, vol. lxxxix, 45`, `Ibid.,
+  vol. xc, 4` is spelled out with both volumes, and stays in lxxxix.
+- Nor does a volume that comes after other words, as in `Ibid., p. 9 of vol. 3` and `Ibid., 2nd
+  ser., vol. 3, 9`, or one that's written as `t. 3` or `volume three`. After `CJ, 3rd ser., vol. 12,
+  col. 45`, `Ibid., col. 46` has no series or volume.
+- `v. 2, p. 45` is read as volume five, which the next ibid. inherits. After `1:4, 2:9`, `Ibid., 10`
+  is in volume 1.
+- A page before a colon and a number in prose becomes a volume. `Ibid., 45: 300 men died` is page
+  300 of volume 45, and the next ibid. stays in that volume.
+- A pointer with a name that points to several notes gives them as its pages. `Bloch, supra notes 1
+  and 2` has the place "notes 1 and 2", which the next ibid. inherits.
+- A book, a chapter and a paragraph can be split. `Ibid., IV.ii.9` has the place "IV", and the rest
+  is marked as unresolved, as is the next ibid. `I.x.3` is read whole.
+- A pointer's shelf mark is split at its slash. `See note 1 above, 42/96, fol. 1` has the place
+  "42".
+- A period with no space after it still ends a shelf mark. After `BL, Royal MS 18.D.II.`, `Ibid.,
+  fol. 2` is "Royal MS 18, fol. 2".
+- One `Ibid., p. 4` or `Ibid. (fol. 5)` loses the shelf mark for each leaf that follows.
+- Prose with a number in it becomes the page in `Bloch, op. cit., discusses the events of 1066 at
+  length`.
+- Loc. cit. passes over an unresolved `Ibid., 90`, and inherits the page or the shelf mark before
+  that.
+- A number on the line after a bare `Ibid.` is its page, unless it's read as a label. That's so of a
+  printed page's number, the label `2a.`, a label with no space after it (`3.Duby`), and the last
+  label in notes `1`, `2`, `4`. Those notes also become part of the one before.
+
+### Text is passed over, or taken for a note
+- A note's later paragraph is taken for a heading if its first line is short and begins with a word
+  such as "Part" or "Chapter", as `Part of the story is told in` does. The citations in the rest of
+  that note are lost.
+- The apostrophe of `the '60s` opens a quotation if a later one can close it, and hides the
+  citations between.
+- The entry `Bodanis, David. E = mc2: A Biography. London, 2000.` is taken for an abbreviation, so
+  `Bodanis, 4` doesn't find it.
+- In Markdown, body text after a footnote's definition is read as more of that note. `The lord gave
+  land.[^2]` is marked as unresolved, and so an ibid. in the next footnote is too. Likewise, a list
+  under a plain "Bibliography" is counted as citations in the last note.
+- If files that begin with a byte order mark are joined by `cat`, each later file's first note
+  becomes part of the note before. Its label is marked as unresolved, and so is a pointer to it.
+
+### A very long sentence is slow
+Time grows with the square of a list of names in one sentence. `Signed: John Ba, John Ca, …, all of
+Leeds.` takes about a second with 1,000 names, and 14 seconds with 4,000.
+
 ## What it reads
 The input is UTF-8 text. A note begins with `3.`, `3)`, `3`, `[3]` or `[^3]:`, and may run over
-several lines. If no line has a label, each line is a note. A stray number isn't a label, as in
-`42 U.S.C. § 1983`. Text before the first note, or between a heading and the next note, is only
-copied. A title can be plain, in quotation marks or in `*italics*`.
+several lines. If no line has a label, each line is a note. A stray number isn't a label, as in `42
+U.S.C. § 1983`. Text before the first note, or between a heading and the next note, is only copied.
+A title can be in quotation marks or in `*italics*`. It can also be plain, but then a question mark
+or a period can split it.
 
-A heading begins with `#` or a word such as "Chapter". Any other line is one too if it stands
-between blank lines, just before a later chapter's note 1, and has no period after its last word. It
-may begin with a number, but not the one that would carry on the notes, and it adds no chapter of
-its own. The rule has a limit each way. `3. The Terror` is a note if it follows note 2, and so is
-`1. The Terror` before any note. A title that has a period or two lines is part of the note before.
-And a chapter's last paragraph goes unread if it's one line with no period, as does such a last note
-if it skips a number, unless it's a Markdown footnote. Since `1. The Terror` can be a title, a later
-chapter's only note goes unread too, if it's set like one, as `1. Bloch, Feudal, 9` may be.
+A heading begins with `#` or a word such as "Chapter", even if it's really a note's later paragraph.
+Any other line is one too if it stands between blank lines, just before a later chapter's note 1,
+and has no period after its last word. It may begin with a number, but not the one that would carry
+on the notes, and it adds no chapter of its own. The rule has a limit each way. `3. The Terror` is a
+note if it follows note 2, and so is `1. The Terror` before any note. A title that has a period or
+two lines is part of the note before. And a chapter's last paragraph goes unread if it's one line
+with no period, as does such a last note if it skips a number, unless it's a Markdown footnote.
+Since `1. The Terror` can be a title, a later chapter's only note goes unread too, if it's set like
+one, as `1. Bloch, Feudal, 9` may be.
 
 HTML isn't read, so take its tags out first: `<em>Ibid</em>., 46` shows the earlier page. Nor is the
 program's own output, where a second run counts each expansion and its `[was: …]` as two citations.
@@ -192,18 +291,23 @@ list.
 | Pointer alone | `See note 3 above` | yes |
 | Essay in a shorthand | `Hay, "Property," in ibid.`, `Idem, "Poaching," in Burke, op. cit.` | no |
 
-Shelf marks that follow no shorthand, legal cases, author-date references and pointers to several
-notes, or into another chapter or book, are marked as unresolved. Citations are told from commentary
-by their shape, so one that reads just like prose can be missed. Nothing in a quotation is a
-citation, and a single quotation mark after an s is taken for a possessive if a word follows it. So
-in `‘vassals’ and`, the quotation runs on to any later mark that could close it, and a citation
-between them is missed.
+Shelf marks that follow no shorthand, letters, legal cases, author-date references and pointers to
+several notes, or into another chapter or book, can't be resolved. They're usually marked as
+unresolved, but one that has an author's surname in it can be counted for that author's work, as
+[Known limits](#known-limits) shows. Citations are told from commentary by their shape, so one that
+reads just like prose can be missed, and prose that reads like one can be counted.
+
+Nothing in a quotation is a citation, unless the same marks are nested in it. A single quotation
+mark after an s is taken for a possessive if a word follows it. So in `‘vassals’ and`, the quotation
+runs on to any later mark that could close it, and a citation between them is missed.
 
 ### A work that's cited in full again
-With more or fewer details, it's the same work, and keeps its first wording. So a vague citation
-stands for later ones that differ from each other, with no mark: after `J. Smith, Rome (York,
-1990)`, John Smith's and Jane Smith's are both counted for it. Titles that differ only in small
-words, such as `Letters to` and `Letters from`, are one title.
+It's the same work if one citation has all the details of the other, in the same order, and it keeps
+its first wording. So a vague citation stands for later ones that differ from each other, with no
+mark: after `J. Smith, Rome (York, 1990)`, John Smith's and Jane Smith's are both counted for it. So
+are `Rome: The Republic` and `Rome: The Empire`, and two articles in one issue can be one work in
+that way, even if the bibliography lists both. Titles that differ only in small words, such as
+`Letters to` and `Letters from`, are one title.
 
 ### A year before the imprint
 A year or a range isn't the date if an imprint in parentheses follows it, with at most a subtitle,
@@ -230,7 +334,8 @@ with that name. Otherwise it's spelled out with no name. This doesn't apply afte
 a work that's dated to a day.
 
 The rule has a limit each way. The name also fits a listed work that really has no author, such as
-`Domesday Book (London, 1783)`. And it doesn't fit one after other words, such as `and also`.
+`Domesday Book (London, 1783)`. And it doesn't fit one after other words, such as `and also`, so
+`Bloch, op. cit.` then picks the first work alone.
 
 ### After a note with no citation
 Such a note may be commentary, or a source that wasn't recognized, such as an interview. So if the
@@ -358,9 +463,9 @@ page stays in the title, so that another page counts as another work. To avoid b
 after the date.
 
 ### Issues of a periodical
-A shorthand that names another issue is unresolved. That's one that gives a number and another year
-in parentheses after a journal article, as in `Ibid., 92 (1987): 14`, or another day after a work
-that's dated to a day, as in `Ibid., May 5, 1920, 7`.
+A shorthand that names another issue, in English or in figures, is unresolved. That's one that gives
+a number and another year in parentheses after a journal article, as in `Ibid., 92 (1987): 14`, or
+another day after a work that's dated to a day, as in `Ibid., May 5, 1920, 7`.
 
 A date in figures, such as `5/5/1920`, `5.5.20` or `1920-05-05`, is another issue after any work
 that's dated to a day, even if it may be the same day. After any other work, it's the page, whole.
@@ -380,7 +485,8 @@ details name one.
 mean a work that could be in volume 92. A roman numeral is only compared if the journal has them.
 
 The rule has a limit each way. A part that's written like a volume, as in `Ibid., II, 7`, is taken
-for one. And a bare number in the book's details, as in `Works, 3 (York, 1990)`, isn't.
+for one. And a bare number in the book's details, as in `Works, 3 (York, 1990)`, isn't. Nor is a
+volume that comes after other words in the shorthand, or one of xc or higher.
 
 ## A bibliography
 `--bibliography FILE` gives the works that the notes only name. The file is UTF-8, with an entry or
