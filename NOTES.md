@@ -1,74 +1,107 @@
 # Notes
 
 ## Rules that must always hold
+README.md gives the limits of each, and the wordings that are known to be misread.
+
 1. A shorthand is only ever credited to a work in the bibliography, or one cited earlier in the
-   notes.
+   notes. The book that an essay is spelled out with has been named earlier too.
 2. A page that the author wrote is never replaced by an inherited one.
 3. If two works fit, I'm shown both, wherever each was given, and neither is picked for me.
-4. An ibid. that follows an unresolved citation stays unresolved.
+4. An ibid. that follows an unresolved citation stays unresolved. An ibid. or idem with no name is
+   never resolved from a note earlier than the one just before it.
 5. Nothing that the author wrote is lost: commentary is untouched, and each expanded citation has
    its original wording beside it.
-6. A work is one work at whatever page it's cited, and is spelled out with that citation's pages
-   alone. README.md gives the limit of the rule for pages before the date.
-7. A shorthand that names another issue is never counted for the earlier one.
-8. A citation that names one article or essay is never counted for another, and the book that an
-   essay is spelled out with has been named earlier. README.md gives the limits of the rule for a
-   name or a title before an ibid.
-9. An ibid. or idem with no name is never resolved from a note earlier than the one just before it.
-10. The bibliography is never counted: every citation that's reported stands in a note, and no page
-    is ever inherited from an entry.
-11. An entry is the same work whether its author's name is given surname first or last. README.md
-    gives the rule for telling given names from a title, and its limits.
-12. A shelf mark that's read is kept whole, and takes in nothing from the sentence after it.
-    README.md gives the limits of the rules for where one ends.
-13. An ibid. that gives only a leaf is spelled out with the shelf mark of the citation that it
-    refers to, and so is any other shorthand that can inherit a page. README.md gives the rule and
-    its limits.
-14. Keeping a shelf mark never changes which work a citation is counted for.
-15. A place never takes in a citation of another known work. README.md gives the rule's limits.
-16. A kept shelf mark is whole, and never includes the earlier leaf.
+6. A work is one work at whatever page it's cited, and whether its entry gives the author's surname
+   first or last. It's spelled out with that citation's pages alone.
+7. A citation that names one issue, article or essay is never counted for another.
+8. The bibliography is never counted: every citation that's reported stands in a note, and no page
+   is ever inherited from an entry.
+9. A shelf mark that's read is kept whole, and takes in nothing from the sentence after it. A
+   shorthand that can inherit a page, and gives only a leaf, is spelled out with the whole shelf
+   mark of the citation that it refers to, and never with the earlier leaf. That never changes which
+   work it's counted for.
+10. A place never takes in a citation of another known work.
 
 ## Other rules
 - Where it's a choice between a gap and a guess, the program leaves the gap, since a wrong count is
   harder to notice than a missing one.
-- An ibid. after a note that cites several works lists them all. Inside one note, it means the
-  citation just before it.
-- After a note in which no citation was found, an ibid. or a same-author mark that's the next note's
-  first citation is unresolved, even if commentary comes before it. A title is no name, so that goes
-  for "*Feudal*, ibid." too. "Duby, id." is an idem, and doesn't reach back. "Idem, infra note 9"
-  keeps its own reason.
-- No ibid. reaches over something that looks like a reference and can't be read, such as an
-  archive's shelf mark.
-- After a note that cites several authors, idem means the last one.
-- A listed work may be by any author that the citation before it may have, and by the name that's
-  written there if that's unresolved. If it's in several lists, each one's name fits it.
+
+### Ibid., op. cit. and idem
+- A title is no name, so "*Feudal*, ibid." doesn't reach over a note with no citation. Nor does
+  "Duby, id.", which is an idem. "Idem, infra note 9" keeps its own reason there.
+- No ibid. reaches over something that's marked as a reference that can't be read.
+- An ibid. after an ambiguous citation lists the same candidates, even with a name before it.
+- Op. cit. or loc. cit. with no name or title is unresolved.
 - "Eidem", "iidem" and "eaedem" are commentary in prose, just as idem is.
-- A listed work is an earlier work, or an entry, if it would be the same with the name of an author
-  that it may have. If it's also the same as an earlier one with no author, both are listed.
-- An idem after a listed work is unresolved, unless that's an earlier work with an author, or was
-  cited by the name, as in "Bloch, Defeat, 7" or an ibid. after that.
-- A page is inherited after ibid., loc. cit., an idem with no title and a bare "see note 3", which
-  mean "the same place". Op. cit., a short title and "Smith, supra note 3" mean only the work.
-- A shorthand before a page that can't be read stays in the same volume, and those words stay after
-  it. "Ibid. (see p. 12 above)" has no such page.
-- The "I" of "Ibid. I have doubts" or "Ibid. I, too, doubt it" is commentary, and not a page. So are
-  the words after the page in "Ibid., 46 discusses this".
-- "Ibid.; p. 9" and "Ibid., and p. 9" add a page, and don't replace one. So the earlier page is
-  inherited, and "p. 9" is marked as a reference that can't be read.
-- "Ibid. 40 were killed" has page 40, since it can't be told from "Ibid. 40 is the source". The
-  number is kept in the original wording, but leaves the commentary.
-- A number that begins a paragraph isn't a page, unless a comma or "p." leads up to it.
+- "Idem, supra note 3", "Idem, Title, ibid." and "Idem, Title, loc. cit." are read as they would be
+  with the author's name. "Idem, loc. cit." alone is an ibid.
+
+### Pointers
+- Works are remembered for the whole book, but a pointer only reaches earlier notes in its chapter.
+  "Note 1" finds a note that's labeled "01".
+- "See note 3, chapter 2" and "See note 3 on p. 45" say where the note is, and are unresolved. With
+  a name, "supra" or "above", the chapter or page is taken to be in the work.
+
+### Names and titles
+- Names and titles match whatever their case and accents. A short title's words have to be in the
+  full title, in order. "Marx" doesn't fit "Marx and Engels", but "Marx et al." does. "Bell Sr."
+  doesn't fit "Bell Jr.", but "Bell" fits both.
+- A phrase that could be prose, such as "in Thompson, Making", counts only if an earlier work fits
+  it.
+- The work that fits a shortened citation before other words may be in the same sentence. The whole
+  name has to fit, so "Maurice Bloch" and "Duby and Bloch" aren't Marc Bloch.
+- "Bloch, Feudal, and Duby, Orders" is two citations if a work fits the first, unless those three
+  names have been cited as coauthors. "Hay, Property, in ibid." is one, if an essay fits it.
+- Before an ibid., a quotation that follows a colon and has words of prose in it isn't a title. Nor
+  are "Notably", "Discussed by Hay" and "Table 3" names or titles there.
+
+### Which works are the same
+- A work that's cited in full with another year is another work. A second "hereafter" replaces its
+  first.
+- A year before an imprint is part of the title for a shortened citation, and a full one may leave
+  it out. A parenthesis with a month in it, or that ends like "in 1980", isn't such an imprint.
+- A word more in a newspaper's name makes it another newspaper, though a journal's name may be cut
+  short. A title in italics, or a plain one with an imprint, is a book, and is never the same work
+  as an essay or an article.
+- An essay is never the same work as its book, even if they have the same author and title.
 - A volume is no part of a book if it comes just before the date, or between the title and an editor
   or an edition. One that has a title of its own is.
+- "Thompson, Making, 45 (1832)", with a comma before the page and only a year after it, is a
+  shortened citation if an earlier work fits it, and otherwise a full one. If that work is a
+  journal's article of another year, it names another issue.
+- "Liptak, Justices, A15 (2010)", with a lettered page and then only a year or an issue's date, is a
+  shortened citation if an earlier work fits it, and otherwise a full one.
+
+### Listed works
+- A listed work may be by any author that the citation before it may have, and by the name that's
+  written there if that's unresolved. If it's in several lists, each one's name fits it.
+- If a listed work is the same as an earlier one with its author's name, and also as one with no
+  author, both are listed.
+- An idem after a listed work is unresolved, unless that's an earlier work with an author, or was
+  cited by the name, as in "Bloch, Defeat, 7" or an ibid. after that.
+
+### Pages and volumes
+- An expanded citation drops "p." and "pp.", and writes a volume as "vol. 2".
+- An ibid. with a page but no volume stays in the same volume. So does a shorthand before a page
+  that can't be read, and those words stay after it. "Ibid. (see p. 12 above)" has no such page.
+- The "I" of "Ibid. I have doubts" or "Ibid. I, too, doubt it" is commentary, and not a page. So are
+  the words after the page in "Ibid., 46 discusses this".
+- "Ibid.; p. 9" and "Ibid., and p. 9" add a page, so "p. 9" is marked as a reference that can't be
+  read.
+- A number that begins a paragraph isn't a page, unless a comma or "p." leads up to it.
 - A citation that names its volume in another way, as in "vol. 2, ii, 8", has "ii" as a page.
   Whether "Ibid., xii, 3" names a volume is decided for each of its candidates.
-- An ibid. after an ambiguous citation lists the same candidates, even with a name before it.
-- An ibid. or a bare pointer is unresolved if any citation in the note that it refers to is.
-- An ibid. with a page but no volume stays in the same volume. One with a new volume inherits no
-  page.
+- A number after a name and a title is a date if it's a year of any work that they fit, even a
+  reprint's. If it's a page, each work that they fit is a candidate, however that's dated.
+- Before a date, "§ 3" and "vii" are pages too. The numbers of "Catch-22" and "Henry VIII" aren't.
+- A lettered page can be in a range or a list, and have a suffix in lower case ("A14ff."). After a
+  word that doesn't lead up to pages, as in "table A1", it isn't one.
+- A reference that can't be read is spotted by a lettered page, as it is by a number.
+
+### Other places
 - An unusual place after ibid., such as "Smith to Jones, 3 May 1820", is kept word for word as its
-  page, unless it names another issue, or the same one and then a page. It ends with its sentence
-  or paragraph, as a shelf mark does. A comma or a word such as "to" leads it over a blank line.
+  page, unless it names another issue, or the same one and then a page. It ends with its sentence or
+  paragraph, as a shelf mark does. A comma or a word such as "to" leads it over a blank line.
 - The last words of a shelf mark, as in "95/A" or "MS Nero D", stay in the place even if only words
   come between them and a second citation. The period of "repr." or "cf." isn't punctuation there.
 - A place is also kept whole if its first slash follows a lettered page or a marked number, as in
@@ -78,77 +111,28 @@
 - A kept shelf mark loses the comma, colon, "at" or "esp." that led up to the earlier leaf. A leaf
   inside quotation marks doesn't end it.
 - An essay in a shorthand keeps no shelf mark, though its candidates do if it's ambiguous.
+
+### Issues
 - After an article, a shorthand also names another issue if it gives another month ("Ibid., June
   1987, 7"), or the same year with another number and then a page ("Ibid., 91, no. 3 (1986): 14").
-- A shorthand is unresolved if it names another issue of any work that it may mean, so "Scott, op.
-  cit., 17 (1991): 780" doesn't choose between her articles. Whenever one that names an issue is
-  unresolved, the mark follows the whole of it.
+- Whenever a shorthand that names an issue is unresolved, the mark follows the whole of it.
 - A shorthand that names the same issue with no page after it, such as "Ibid., 1060 (1986)", keeps
   what comes first as its page. If it may mean an article or a book, each has the page that it would
   alone.
-- If a shorthand names the volume that's in its essay's wording, it's spelled out with that twice.
-- Loc. cit. takes the page of that work's latest citation, and none if that citation was ambiguous.
-- Op. cit. or loc. cit. with no name or title is unresolved.
-- A work that's cited in full again, with more or fewer details, is the same work and keeps its
-  first wording. Another year makes it another work. A second "hereafter" replaces its first.
-- A year before an imprint is part of the title for a shortened citation, and a full one may leave it
-  out. A parenthesis with a month in it, or that ends like "in 1980", isn't such an imprint.
-- A word more in a newspaper's name makes it another newspaper, though a journal's name may be cut
-  short. A title in italics, or a plain one with an imprint, is a book, and is never the same work
-  as an essay or an article.
-- A vague full citation stands for later ones that differ from each other. After "J. Smith, Rome
-  (York, 1990)", John Smith's and Jane Smith's are both counted for it, and so are "Rome: The
-  Republic" and "Rome: The Empire". "Letters to" and "Letters from" are one title too.
-- "Thompson, Making, 45 (1832)", with a comma before the page and only a year after it, is a
-  shortened citation if an earlier work fits it, and otherwise a full one. If that work is a
-  journal's article of another year, it names another issue.
-- A number after a name and a title is a date if it's a year of any work that they fit, even a
-  reprint's. If it's a page, each work that they fit is a candidate, however that's dated.
-- Before a date, "§ 3" and "vii" are pages too. The numbers of "Catch-22" and "Henry VIII" aren't.
-- A lettered page can be in a range or a list, and have a suffix in lower case ("A14ff."). After a
-  word that doesn't lead up to pages, as in "table A1", it isn't one.
-- "Liptak, Justices, A15 (2010)", with a lettered page and then only a year or an issue's date, is a
-  shortened citation if an earlier work fits it, and otherwise a full one.
-- A lettered page with nothing to lead up to it isn't a page, as in "Greenhouse (n 4) B4", though a
-  number is. "Ibid. A14." is the one exception, since it would otherwise inherit a page.
-- A reference that can't be read is spotted by a lettered page, as it is by a number.
-- If two earlier essays in the same book fit an essay's author and title, both are listed.
+
+### Essays
 - An essay with no author, or whose title isn't in quotation marks, is unresolved if it's "in" a
   shorthand that means another essay. If that means a book, it counts for the book.
-- A name or a title before an ibid. is read the same after prose and a "see", as in `For the fire,
-  see "Fire at York," ibid.` After a colon, a quotation with words of prose in it isn't a title.
-  "Notably", "Discussed by Hay" and "Table 3" aren't names or titles there either.
-- A shorthand can't mean a book that's only been named inside an essay's citation. After
-  `Hay, "Property," in Albion's Fatal Tree (London, 1975)`, an essay "in ibid." is resolved, but one
-  "in Albion's Fatal Tree, 65" isn't.
+- A shorthand can't mean a book that's only been named inside an essay's citation. After `Hay,
+  "Property," in Albion's Fatal Tree (London, 1975)`, an essay "in ibid." is resolved, but one "in
+  Albion's Fatal Tree, 65" isn't.
 - The idem in `Hay, "Property," in idem, Essays (London, 1975)` isn't spelled out, since that's a
   full citation. An essay "in ibid." after it repeats "idem, Essays" word for word.
-- An essay is never the same work as its book, even if they have the same author and title.
 - In `Hay, "Property," in idem, Essays`, idem means Hay. After an essay whose book is ambiguous,
   idem is unresolved, unless the essay and all the candidates have the same author.
 - `Scott, "Gender," in note 3 above` means the work in that note, if it fits. Otherwise it's an
   essay in that note's book.
-- Names and titles match whatever their case and accents. A short title's words have to be in the
-  full title, in order. "Marx" doesn't fit "Marx and Engels", but "Marx et al." does. "Bell
-  Sr." doesn't fit "Bell Jr.", but "Bell" fits both.
-- Works are remembered for the whole book, but a pointer only reaches earlier notes in its chapter.
-  "Note 1" finds a note that's labeled "01".
-- "See note 3, chapter 2" and "See note 3 on p. 45" say where the note is, and are unresolved. With
-  a name, "supra" or "above", the chapter or page is taken to be in the work.
-- "Idem, supra note 3", "Idem, Title, ibid." and "Idem, Title, loc. cit." are read as they would be
-  with the author's name. "Idem, loc. cit." alone is an ibid.
-- A phrase that could be prose, such as "in Thompson, Making", counts only if an earlier work fits
-  it.
-- A name, a comma and a title, followed by a comma and a word in lower case, are a shortened
-  citation whenever an earlier work fits both, even one in the same sentence. The whole name has to
-  fit, so "Maurice Bloch" and "Duby and Bloch" aren't Marc Bloch.
-- So "Bloch, Feudal, and Duby, Orders" is two citations if a work fits the first, unless those three
-  names have been cited as coauthors. "Hay, Property, in ibid." is still one, if an essay fits it.
-- Nothing inside a quotation is a citation. The second mark in "‘vassals’ and" is taken for a
-  possessive, and doesn't end the quotation.
-- Neither HTML nor the program's own output is read. "<em>Ibid</em>., 46" shows the earlier page,
-  and a second run counts each expansion and its "[was: …]" as two citations.
-- An expanded citation drops "p." and "pp.", and writes a volume as "vol. 2".
+- If a shorthand names the volume that's in its essay's wording, it's spelled out with that twice.
 
 ### With a bibliography
 - "Art. cit.", "Bloch, supra" and "Bloch, cited above" fit an entry only when op. cit. would, and so
@@ -161,16 +145,14 @@
   it can be, so "edited by" is kept. After any other entry, it's read in bibliography style.
 - Among an entry's three given names, "J.-P." is one and "de" is none. An initial needs no period.
   "Ed." with a period is a role, and "St" goes with a surname as "de" does.
-- An entry with a series after its title is the same work as a full citation with or without that.
-  A book's entry loses its volume, as a full citation does.
+- An entry with a series after its title is the same work as a full citation with or without that. A
+  book's entry loses its volume, as a full citation does.
 - An abbreviation for an entry that's the same as two earlier ones names both.
 - An abbreviation's wording that isn't an entry has no author, so an idem after it is unresolved. It
   keeps a final period, and is never the same work as a full citation.
-- A name in another shorthand's place is left alone, so "Ibid., CJ, ii, 45" is only an ibid.
-- A name doesn't beat an author or a short title with the same words. If "Leviathan" names one
-  edition and the notes cite another, "Leviathan, 45" lists both.
-- A name can come before ibid., op. cit., loc. cit. or a pointer, as a "hereafter" name can.
-- A name that's alone in parentheses or after a colon is a citation. One that's alone before ", and"
-  or ", which" needs a "see" or the like. After an essay's "in", its place needs no digit.
-- A name with no word in it, such as "†", is never found.
-- A "hereafter" doesn't replace a name from the file.
+- An abbreviation can come before ibid., op. cit., loc. cit. or a pointer, as a "hereafter" name
+  can.
+- An abbreviation that's alone in parentheses or after a colon is a citation. One that's alone
+  before ", and" or ", which" needs a "see" or the like. After an essay's "in", its place needs no
+  digit.
+- An abbreviation with no word in it, such as "†", is never found.
